@@ -1,0 +1,91 @@
+// Irons out the ways in which people type the same thing.
+import unicode
+import ./numerals
+
+// Makes wide digits and letters plain, narrow kana wide, every dash a hyphen, and every gap one
+// space.
+pub fn tidy(text: Str) -> Text {
+  var tidied = "", previous = ' '
+  for c in unicode.nfkc(text).chars {
+    if unicode.is_default_ignorable(c) or (c.is_space() and previous == ' ') { continue }
+    previous = plain_form(c, previous)
+    tidied.push_char(previous)
+  }
+
+  tidied.trim()
+}
+
+fn plain_form(c: Char, previous: Char) -> Char {
+  match c {
+    '‐' | '‒' | '–' | '—' | '―' | '−' | '─' | '━' => '-'
+    // A Japanese keyboard gives the long vowel mark for a hyphen. After kana, as in タワー, it's
+    // meant.
+    'ー' if not is_kana(previous) => '-'
+    else => if c.is_space() { ' ' } else { c }
+  }
+}
+
+fn is_kana(c: Char) -> Bool { c is 'ぁ'..='ゖ' | 'ァ'..='ヺ' }
+
+// Two spellings have the same key if they differ only in width, case, spacing, the kind of kana,
+// the kind of digit, or the old and new forms of a kanji. A key is for comparing, and never shown.
+pub fn key_of(text: Str) -> Text {
+  var folded = ""
+  for c in tidy(text).chars {
+    if c is not ' ' | '・' | '-' | '.' { folded.push_char(fold(c)) }
+  }
+
+  folded
+}
+
+fn fold(c: Char) -> Char {
+  if numerals.kanji_digit(c) is some(digit) { return shifted('0', digit) }
+  if c is 'ぁ'..='ゖ' { return shifted(c, Int('ァ') - Int('ぁ')) }
+  usual_form(c) else c.lower_ascii()
+}
+
+fn shifted(c: Char, distance: Int) -> Char {
+  Char.of(u32(Int(c) + distance)) else panic("digits and kana are all characters")
+}
+
+table usual_form(c: Char) -> Char? {
+  '髙'                 => '高'
+  '﨑' or '嵜'         => '崎'
+  '邊' or '邉'         => '辺'
+  '齋' or '齊' or '斎' => '斉'
+  '澤'                 => '沢'
+  '濱' or '濵'         => '浜'
+  '廣'                 => '広'
+  '櫻'                 => '桜'
+  '國'                 => '国'
+  '嶋'                 => '島'
+  'ヶ' or 'ヵ'         => 'ケ'
+  else                 => none
+}
+
+// Returns the text without the first of `prefixes` that it starts with.
+pub fn without_prefix(text: Str, prefixes: [Str]) -> Str? {
+  from text
+
+  for prefix in prefixes {
+    if text.strip_prefix(prefix) is some(rest) { return rest }
+  }
+
+  none
+}
+
+// Returns the text without the first of `suffixes` that it ends with.
+pub fn without_suffix(text: Str, suffixes: [Str]) -> Str? {
+  from text
+
+  for suffix in suffixes {
+    if text.strip_suffix(suffix) is some(rest) { return rest }
+  }
+
+  none
+}
+
+expect tidy("　１ー２−３\u{3000}　ｻｸﾗﾀﾜｰ２０１ ") == "1-2-3 サクラタワー201"
+expect key_of("髙橋　一郎") == key_of("高橋一郎")
+expect key_of("第二さくらハイツ") == key_of("第２ サクラ・ハイツ")
+expect key_of("高橋一郎") != key_of("高橋二郎")
