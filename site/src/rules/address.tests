@@ -1,0 +1,130 @@
+import ./numerals
+
+fn label_of(written: Str) -> Text {
+  match parse(written) {
+    :clear(address) => address.label()
+    :unclear(doubt) => "{doubt.problem.name} {doubt.numbers.map(n => "{n}").join("-")}".trim()
+  }
+}
+
+fn floor_in(written: Str) -> Int? {
+  :clear(address) = parse(written) else panic("the address is clear")
+  address.floor
+}
+
+test "one house, however it's written" {
+  spellings: List<Text> = [
+    "桜台1-2-3",
+    "桜台一丁目二番三号",
+    "桜台１丁目２番３号",
+    "桜台１ー２ー３",
+    "桜台１－２−３",
+    "桜台一の二の三",
+    "桜台一ー二ー三",
+    "桜台1丁目2番地の3",
+    "桜台一丁目2-3",
+    "桜台1丁目 2番 3号",
+    "桜台01-02-03",
+    "〒176-0002 桜台1-2-3",
+    "桜台1-2-3 田中様方",
+    "桜台1-2-3（田中方）",
+  ]
+  for written in spellings { expect label_of(written) == "桜台1-2-3" }
+}
+
+test "one apartment, however it's written" {
+  spellings: List<Text> = [
+    "1-2-3 さくらタワー201",
+    "1-2-3さくらタワー２０１号室",
+    "一丁目二番三号さくらタワー二〇一",
+    "一丁目二番三号 さくらタワー 二百一号",
+    "1-2-3（さくらタワー201）",
+    "1-2-3 さくらタワー-201",
+    "1-2-3 さくらタワー2階201",
+    "1-2-3 さくらタワー201 田中方",
+  ]
+  for written in spellings {
+    expect label_of(written) == "1-2-3 さくらタワー 201"
+    expect floor_in(written) == 2
+  }
+}
+
+test "a numeral in a name isn't taken for one of the numbers" {
+  expect label_of("三軒茶屋二丁目3-4") == "三軒茶屋2-3-4"
+  expect label_of("麻布十番1-2-3") == "麻布十番1-2-3"
+  expect label_of("麻布十番一丁目二番三号") == "麻布十番1-2-3"
+  expect label_of("三ノ輪1-2-3") == "三ノ輪1-2-3"
+  expect label_of("八王子市千人町二丁目十番十一号") == "八王子市千人町2-10-11"
+  expect label_of("1-2-3三井ハイツ101") == "1-2-3 三井ハイツ 101"
+  expect label_of("1-2-3 第2コーポ 5号室") == "1-2-3 第2コーポ 5"
+}
+
+test "rooms and floors" {
+  expect label_of("1-2-3-201") == "1-2-3 201"
+  expect label_of("1丁目2番3-201号") == "1-2-3 201"
+  expect label_of("1-2-3 桜団地Ａー３０５") == "1-2-3 桜団地A 305"
+  expect label_of("1-2-3 田中ビル3階") == "1-2-3 田中ビル 3F"
+  expect label_of("1-2-3 田中ビル地下1階") == "1-2-3 田中ビル B1F"
+  expect floor_in("1-2-3-1203") == 12
+  expect floor_in("1-2-3-5") is none
+  expect floor_in("1-2-3") is none
+}
+
+test "an address that would need a guess is unclear" {
+  expect label_of(" ") == "blank"
+  expect label_of("公園の隣") == "missing_number"
+  expect label_of("2丁目") == "missing_number 2"
+  expect label_of("桜台二丁目五番") == "missing_number 2-5"
+  expect label_of("2-5-201") == "missing_number 2-5"
+  expect label_of("2-5-3号室") == "missing_number 2-5"
+  expect label_of("2丁目5番 三井ハイツ201") == "missing_number 2-5"
+  expect label_of("2001/2/3") == "turned_into_date"
+  expect label_of("1-2-3 さくらハイツ") == "no_room 1-2-3"
+  expect label_of("1-2-3 コーポ田中2") == "no_room 1-2-3"
+}
+
+test "private words and phone numbers aren't taken for part of an address" {
+  expect label_of("1-2-3（車椅子）") == "no_room 1-2-3"
+  expect label_of("1-2-3 母85") == "no_room 1-2-3"
+  expect label_of("1-2-3 090-1234-5678") == "no_room 1-2-3"
+  expect label_of("090-1234-5678") == "missing_number"
+  expect parse("03-1234-5678") is :unclear(_)
+}
+
+type Small = Int where 1 <= it <= 99
+type Room = Int where 101 <= it <= 4099
+type Way = Int where 0 <= it < 5
+type Style = digits | wide | by_place | spoken
+
+const ways: List<(Text, Text, Text)> = [
+  ("丁目", "番", "号"), ("-", "-", " "), ("ー", "ー", " "), ("の", "の", " "), ("丁目", "－", " "),
+]
+
+fn spell(number: Int, style: Style) -> Text {
+  match style {
+    :digits => "{number}"
+    :wide => "{number}".char_list().map(c => "{Char.of(u32(c) + 0xfee0) else c}").join("")
+    :by_place => numerals.by_place(number)
+    :spoken => numerals.spoken(number)
+  }
+}
+
+test "any mix of spellings reads back" (
+  numbers: (Small, Small, Small, Room),
+  styles: (Style, Style, Style, Style),
+  way: Way,
+) {
+  links = ways[way]
+  (district, block, number, room) = numbers
+  written = "桜台{spell(district, styles.0)}{links.0}{spell(block, styles.1)}{links.1}"
+    + "{spell(number, styles.2)}{links.2}コーポ梅{spell(room, styles.3)}"
+  lot = Lot { district, block, number }
+  address = Address { town: "桜台", lot, building: "コーポ梅", floor: room / 100, room }
+  expect parse(written) == :clear(address)
+  expect parse(address.label()) == :clear(address)
+}
+
+test "no text makes it panic" (text: Text) {
+  _ = parse(text)
+  _ = parse("1-2-3{text}")
+}
