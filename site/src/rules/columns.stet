@@ -1,0 +1,128 @@
+// Works out what each column of the roster holds.
+import ./address
+import ./cells { Row }
+import ./spelling
+
+// `heading` is what the page writes above a column when the secretary chooses its role.
+pub table Role | heading: Str {
+  full_name    | "氏名"
+  address      | "住所"
+  building     | "建物名"
+  room         | "部屋番号"
+  people       | "人数"
+  phone        | "電話"
+  help         | "要支援"
+  consent      | "同意"
+  unused       | "(不使用)"
+}
+
+// Rows that share their columns. Two lists that are pasted one after the other are two sections.
+pub data Section { heading: Row?, roles: List<Role>, rows: List<Row> }
+
+pub fn sections_of(text: Str) -> List<Section> {
+  var sections = List<Section>()
+  for row in cells.rows_of(text) {
+    if heading_roles(row) is some(roles) {
+      sections.push(Section { heading: row, roles, rows: [] })
+    } else if edit sections.last() is some(section) {
+      section.rows.push(row)
+    } else {
+      sections.push(Section { heading: none, roles: [], rows: [row] })
+    }
+  }
+
+  if edit sections.first() is some(first) and first.heading is none {
+    first.roles = guess_roles(first.rows)
+  }
+
+  sections
+}
+
+// Returns none if the row isn't a row of headings.
+fn heading_roles(row: Row) -> List<Role>? {
+  roles = row.cells.map(cell => role_named(cell))
+  if not roles.has(some(Role.address)) or row.cells.any(cell => is_address(cell)) { return none }
+  if roles.count(role => role is not none) < min(2, roles.size) { return none }
+  roles.map(role => role else :unused)
+}
+
+fn role_named(heading: Str) -> Role? {
+  text = spelling.tidy(heading).lower_ascii().replace(" ", "")
+  (word, remark) = text.cut('(')
+  if remark is none { return role_of_word(word) }
+  if word.is_empty() { return :unused }
+
+  // A remark can turn consent around, as in 同意(しない人は○), "circle if you don't agree".
+  role = try role_of_word(word)
+  if role is :consent { :unused } else { role }
+}
+
+table role_of_word(word: Str) -> Role? {
+  "氏名" or "名前" or "お名前" or "世帯主" or "世帯主名" or "世帯主氏名" => :full_name
+  "姓" or "名" or "name" or "household" => :full_name
+  "住所" or "ご住所" or "現住所" or "番地" or "所在地" or "address" => :address
+  "町名" or "丁目" or "番" or "号"      => :address
+  "建物" or "建物名" or "マンション名" or "方書" or "building" => :building
+  "部屋" or "部屋番号" or "号室" or "室番号" or "room" => :room
+  "人数" or "世帯人数" or "家族数" or "世帯員数" or "people" => :people
+  "電話" or "電話番号" or "携帯" or "携帯電話" or "連絡先" or "tel" or "phone" => :phone
+  "要支援" or "支援" or "要支援者" or "要援護" or "要配慮" or "支援内容" => :help
+  "help" or "needshelp"                 => :help
+  "同意" or "同意欄" or "共有同意" or "情報共有" or "共有可否" or "consent" => :consent
+  else                                  => none
+}
+
+fn is_address(cell: Str) -> Bool { address.parse(cell) is :clear(_) }
+
+fn is_phone(cell: Str) -> Bool {
+  digits = spelling.key_of(cell)
+  digits.size is 10 | 11 and digits.starts_with("0") and digits.to_int() is not none
+}
+
+// Without headings, only the columns that give themselves away are read. Consent is never guessed:
+// a column of circles might as well mean that the dues are paid.
+fn guess_roles(rows: [Row]) -> List<Role> {
+  var roles = List.filled(rows.map(row => row.cells.size).max() else 1, Role.unused)
+  if likeliest(rows, roles, is_phone) is some(column) and roles.size > 1 { roles[column] = :phone }
+  if likeliest(rows, roles, is_address) is some(column) {
+    roles[column] = :address
+  } else {
+    roles[roles.size - 1] = :address
+  }
+
+  if likeliest(rows, roles, is_wordy) is some(column) and column < 2 { roles[column] = :full_name }
+  roles
+}
+
+fn is_wordy(cell: Str) -> Bool {
+  cell.char_count() > 1 and not cell.char_list().any(c => c.is_digit())
+}
+
+// Returns the first of the unused columns in which the most cells pass, unless none does.
+fn likeliest(rows: [Row], roles: [Role], passes: fn(Str) -> Bool) -> Int? {
+  var best: Int? = none
+  var most = 0
+  for column, role in roles {
+    if role is not :unused { continue }
+    count = rows.count(row => passes(row.cell(column)))
+    if count > most { (best, most) = (column, count) }
+  }
+
+  best
+}
+
+// A row of headings is known by its address column, so the last of those has to stay.
+pub fn Section.can_change(self, column: Int) -> Bool {
+  @roles[column] is not :address or @roles.count(role => role is :address) > 1
+}
+
+// Returns the text with a heading that gives the column this role. The choice is kept in the text,
+// so that it can't carry over to the next roster that's pasted.
+pub fn with_role(text: Str, section: Section, column: Int, role: Role) -> Text {
+  var heading = copy section.heading else {
+    Row { ..section.rows[0], height: 0, cells: section.roles.map(known => Text(known.heading)) }
+  }
+
+  heading.cells[column] = role.heading
+  cells.with_row(text, heading)
+}

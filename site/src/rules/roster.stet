@@ -1,0 +1,117 @@
+// Turns the pasted text into entries, one for each row that isn't a heading.
+import ./cells { Row }
+import ./columns { Role, Section }
+import ./consent { Consent, Detail }
+import ./numerals
+import ./spelling
+
+pub data Entry {
+  line: Int,
+  address: Text,
+  name: Text = "",
+  people: Text = "",
+  phone: Text = "",
+  // It's empty unless someone there needs help.
+  help: Text = "",
+  consent: Consent = :unrecorded,
+}
+
+pub fn Entry.detail(self, detail: Detail) -> Str {
+  match detail {
+    :name => @name
+    :people => @people
+    :phone => @phone
+    :help => @help
+  }
+}
+
+const ditto_marks: [Str] = ["同上", "\u{3003}"]
+
+const no_help_words: [Str] = [
+  "なし", "無", "無し", "特になし", "不要", "いいえ", "否", "×", "✕", "x", "-", "0", "no", "none",
+  "false",
+]
+
+pub fn entries_of(sections: [Section]) -> List<Entry> {
+  sections.flat_map(section => without_dittos(section).map(row => entry_of(row, section.roles)))
+}
+
+fn is_part_of_address(role: Role) -> Bool { role is :address | :building | :room }
+
+// A ditto in an address stands for the cell above. Consent is never inherited like that.
+fn without_dittos(section: Section) -> List<Row> {
+  var rows = section.rows
+  for at in 1..max(rows.size, 1) {
+    for column, role in section.roles {
+      if is_part_of_address(role) and ditto_marks.has(rows[at].cell(column)) {
+        rows[at].cells[column] = Text(rows[at - 1].cell(column))
+      }
+    }
+  }
+
+  rows
+}
+
+fn entry_of(row: Row, roles: [Role]) -> Entry {
+  Entry {
+    line: row.line,
+    address: address_in(row, roles),
+    name: cells_for(:full_name, row, roles).join(" "),
+    people: spelling.tidy(cells_for(:people, row, roles).join(" ")),
+    phone: spelling.tidy(cells_for(:phone, row, roles).join(" / ")),
+    help: cells_for(:help, row, roles).filter(cell => asks_for_help(cell)).join(" / "),
+    consent: consent_in(row, roles),
+  }
+}
+
+fn cells_for(wanted: Role, row: Row, roles: [Role]) -> List<Text> {
+  var found = List<Text>()
+  for column, role in roles {
+    cell = row.cell(column)
+    if role == wanted and not cell.is_empty() { found.push(cell.replace("\n", " ")) }
+  }
+
+  found
+}
+
+fn address_in(row: Row, roles: [Role]) -> Text {
+  rooms = cells_for(:room, row, roles).map(room => marked_as_room(room))
+  (cells_for(:address, row, roles) + cells_for(:building, row, roles) + rooms).join(" ")
+}
+
+fn marked_as_room(cell: Str) -> Text {
+  if numerals.trailing(spelling.tidy(cell)) is none { cell } else { "{cell}号室" }
+}
+
+// Anything but a plain no counts, since a few spare minutes cost less than too few.
+fn asks_for_help(cell: Str) -> Bool { not no_help_words.has(spelling.tidy(cell).lower_ascii()) }
+
+fn consent_in(row: Row, roles: [Role]) -> Consent {
+  // A stray comma moves the later cells along, and then the "yes" under consent is another
+  // column's.
+  if row.cells.size > roles.size and roles.has(:consent) { return :unreadable }
+  consent.parse(cells_for(:consent, row, roles).join(" "))
+}
+
+// Returns the text with a new address on one row, in place of all its address cells.
+pub fn with_address(text: Str, line: Int, address: Str) -> Text {
+  (found, roles) = row_at(text, line) else return text
+  var row = found
+  if row.cells.size < roles.size { row.cells.grow_by(roles.size - row.cells.size, "") }
+  for column, role in roles {
+    if is_part_of_address(role) { row.cells[column] = "" }
+  }
+
+  row.cells[roles.find(:address) else panic("every section has an address column")] = address
+  cells.with_row(text, row)
+}
+
+fn row_at(text: Str, line: Int) -> (Row, List<Role>)? {
+  for section in columns.sections_of(text) {
+    if section.rows.first_where(row => row.line == line) is some(row) {
+      return (row, section.roles)
+    }
+  }
+
+  none
+}

@@ -1,0 +1,83 @@
+fn read(text: Str) -> List<Entry> { entries_of(columns.sections_of(text)) }
+
+test "columns are found by their headings, in any order, and the others are ignored" {
+  text = "同意\t班\tお名前\t電話（携帯）\t住所\t世帯人数\t要支援\t備考\n○\t3\t山田 花\t０９０－１\t1-2-3\t２\t杖\t会費未納"
+  expect read(text) == [
+    Entry {
+      line: 2,
+      address: "1-2-3",
+      name: "山田 花",
+      people: "2",
+      phone: "090-1",
+      help: "杖",
+      consent: :everything,
+    },
+  ]
+}
+
+test "an address and a name can be spread over several columns" {
+  entries = read("姓,名,部屋番号,町名,丁目,番,号,建物名\n山田,花,5,桜台,1,2,3,梅荘")
+  expect entries == [Entry { line: 2, address: "桜台 1 2 3 梅荘 5号室", name: "山田 花" }]
+}
+
+test "a second list brings its own columns" {
+  entries = read("氏名,住所,同意\n山田,1-2-3,○\nAddress\tName\tHelp\n4-5-6\t林\t○")
+  expect entries == [
+    Entry { line: 2, address: "1-2-3", name: "山田", consent: :everything },
+    Entry { line: 4, address: "4-5-6", name: "林", help: "○" },
+  ]
+}
+
+test "without headings, consent is never guessed" {
+  entries = read("1,山田 花,1-2-3,03-0000-0001,○\n2,林 実,一丁目二番四号,,○")
+  expect entries == [
+    Entry { line: 1, address: "1-2-3", name: "山田 花", phone: "03-0000-0001" },
+    Entry { line: 2, address: "一丁目二番四号", name: "林 実" },
+  ]
+}
+
+test "a heading that turns consent around isn't taken for consent" {
+  for heading in ["不同意", "非公開", "同意しない", "同意（しない人は○）"] {
+    expect read("氏名,住所,{heading}\n山田,1-2-3,○")[0].consent == :unrecorded
+  }
+}
+
+test "a row whose cells have slipped gives no consent" {
+  entries = read("氏名,住所,要支援,同意\n山田,1-2-3,梅荘201,あり,×")
+  expect entries[0].consent == :unreadable
+}
+
+test "a household's row isn't taken for headings" {
+  expect read("氏名,住所\n山田,住所（不明）\n林,1-2-3").map(entry => entry.name) == ["山田", "林"]
+}
+
+test "a ditto repeats an address, but not a consent" {
+  entries = read("住所,同意\n1-2-3,○\n同上,\u{3003}\n\u{3003},")
+  expect entries.map(entry => entry.address) == ["1-2-3", "1-2-3", "1-2-3"]
+  expect entries.map(entry => entry.consent) == [:everything, :unreadable, :unrecorded]
+}
+
+test "anything but a plain no asks for help" {
+  entries = read("住所,要支援\na,なし\nb,ー\nc,\nd,〇\ne,未確認")
+  expect entries.map(entry => entry.help) == ["", "", "", "〇", "未確認"]
+}
+
+test "a corrected address replaces all the address cells of its row" {
+  text = "氏名,住所,建物名,同意\n山田,1-2,梅荘,○\n林"
+  expect with_address(text, 2, "1-2-3 梅荘5号")
+    == "氏名,住所,建物名,同意\n山田,1-2-3 梅荘5号,,○\n林"
+  expect read(with_address(text, 3, "4-5-6"))[1] == Entry { line: 3, address: "4-5-6", name: "林" }
+}
+
+test "choosing a column's role writes its heading" {
+  text = "山田,1-2-3,○"
+  headed = columns.with_role(text, columns.sections_of(text)[0], 2, :consent)
+  expect headed == "氏名,住所,同意\n山田,1-2-3,○"
+  unnamed = columns.with_role(headed, columns.sections_of(headed)[0], 0, :unused)
+  expect read(unnamed) == [Entry { line: 2, address: "1-2-3", consent: :everything }]
+}
+
+test "every role's heading reads back as that role" {
+  text = Role.all.map(role => Text(role.heading)).join(",")
+  expect columns.sections_of(text)[0].roles == Role.all.list()
+}
