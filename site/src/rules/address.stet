@@ -43,6 +43,13 @@ const after_room: [Str] = ["号室", "号", "室"]
 const after_floor: [Str] = ["階", "F", "f"]
 const before_basement: [Str] = ["地下", "B"]
 
+pub fn Place.address(self) -> Address? {
+  match self {
+    :clear(address) => address
+    :unclear(_) => none
+  }
+}
+
 pub fn Lot.numbers(self) -> List<Int> { [@district, @block, @number] }
 
 pub fn Lot.label(self) -> Text { "{@district}-{@block}-{@number}" }

@@ -63,6 +63,12 @@ table usual_form(c: Char) -> Char? {
   else                 => none
 }
 
+// Returns the spelling that's used most, or the first of those that tie.
+pub fn commonest(spellings: [Text]) -> Text {
+  groups = spellings.group_by(spelling => Text(spelling)).values()
+  (groups.min_by(group => -group.size) else return "")[0]
+}
+
 // Returns the text without the first of `prefixes` that it starts with.
 pub fn without_prefix(text: Str, prefixes: [Str]) -> Str? {
   from text

@@ -1,0 +1,63 @@
+// Settles which town each address is in. One row says 東京都練馬区桜ヶ丘, the next 桜が丘, and most
+// leave the town out.
+import ./address { Address, Problem }
+import ./spelling
+
+// `full_key` is the key of the town's longest spelling, and `name` is its shortest.
+data Town { full_key: Text, name: Text, districts: List<Int> }
+
+pub type Towns { known: List<Town> }
+
+const region_endings: [Str] = ["都", "道", "府", "県", "市", "区", "郡", "町", "村"]
+
+fn town_key(town: Str) -> Text { spelling.key_of(town).replace("ガ", "ケ") }
+
+pub fn Towns.new(addresses: [Address]) -> Towns {
+  var by_key = addresses.group_by(found => town_key(found.town))
+  by_key.retain((key, group) => not key.is_empty() and looks_like_town(group))
+  keys = by_key.keys()
+  full_keys = keys.filter(key => not keys.any(other => is_shortened(key, other)))
+  Towns { known: full_keys.map(full_key => gather(full_key, full_keys, by_key)) }
+}
+
+// In "山田 1-2-3" the word before the numbers is a person. A town is written with no space after
+// it, or else has more than one building.
+fn looks_like_town(group: [Address]) -> Bool {
+  group.any(found => not found.town.has(' ') or found.lot != group[0].lot)
+}
+
+// Whether `key` is `longer` without its prefecture, city or ward.
+fn is_shortened(key: Str, longer: Str) -> Bool {
+  region = longer.strip_suffix(key) else return false
+  spelling.without_suffix(region, region_endings) is not none
+}
+
+fn may_mean(key: Str, full_key: Str) -> Bool {
+  key.is_empty() or key == full_key or is_shortened(key, full_key)
+}
+
+// Describes a town from the addresses that can mean no other.
+fn gather(full_key: Str, full_keys: [Text], by_key: Map<Text, List<Address>>) -> Town {
+  own_keys =
+    by_key.keys().filter(key => full_keys.filter(other => may_mean(key, other)) == [Text(full_key)])
+  shortest = own_keys.min_by(key => key.size) else panic("a full key means only itself")
+  Town {
+    full_key,
+    name: spelling.commonest(by_key[shortest].map(found => found.town.replace(" ", ""))),
+    districts: own_keys.flat_map(key => by_key[key].map(found => found.lot.district)),
+  }
+}
+
+// Returns the name to print for the address's town, or fails if that would be a guess.
+pub fn Towns.name_for(self, found: Address) -> Text {
+  key = town_key(found.town)
+  if key.is_empty() and @known.is_empty() { return "" }
+
+  candidates = @known.filter(town => may_mean(key, town.full_key))
+  if candidates.is_empty() { fail Problem.unknown_town }
+  if candidates.size == 1 { return candidates[0].name }
+
+  with_district = candidates.filter(town => town.districts.has(found.lot.district))
+  if with_district.size != 1 { fail Problem.which_town }
+  with_district[0].name
+}

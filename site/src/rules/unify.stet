@@ -1,0 +1,76 @@
+// Gives every entry one agreed address, using the rest of the roster to fill in what a row left
+// out.
+import ./address { Address, Doubt, Lot, Place, Problem }
+import ./roster { Entry }
+import ./spelling
+import ./towns { Towns }
+
+pub data Placed { entry: Entry, place: Place }
+
+// A surname alone may well be part of a town's or a building's name, as in 山田荘.
+const shortest_full_name = 4
+
+pub fn place_all(entries: [Entry]) -> List<Placed> {
+  claim result.map(placed => placed.entry) == entries
+
+  as_read = entries.map(entry => read_place(entry))
+  towns = Towns(clear_among(as_read))
+  in_towns =
+    as_read.map(place => settle(place, found => Address { ..found, town: towns.name_for(found) }))
+  names = building_names(clear_among(in_towns))
+  places = in_towns.map(place => settle(place, found => Address {
+    ..found,
+    building: building_for(found, names),
+  }))
+
+  List.filled_by(entries.size, at => Placed { entry: entries[at], place: places[at] })
+}
+
+fn clear_among(places: [Place]) -> List<Address> { places.filter_map(place => place.address()) }
+
+// Applies a step to a clear address. If the step fails, the address becomes unclear.
+fn settle(place: Place, step: fn(Address) -> Address fails Problem) -> Place {
+  :clear(found) = place else return place
+  :clear(step(found)) catch problem { :unclear(Doubt { problem, numbers: found.lot.numbers() }) }
+}
+
+// An address is printed without consent, so it mustn't carry the household's name.
+fn read_place(entry: Entry) -> Place {
+  name = spelling.key_of(entry.name)
+  settle(address.parse(entry.address), found => {
+    is_named = spelling.key_of(found.label()).contains(name)
+    if is_named and name.char_count() >= shortest_full_name { fail Problem.name_in_address }
+    found
+  })
+}
+
+// For each lot, the name to print for each of its buildings, by key.
+type BuildingNames = Map<(Text, Lot), Map<Text, Text>>
+
+// A棟101 and A-101 are in the same wing.
+fn building_key(name: Str) -> Text {
+  spelling.key_of(spelling.without_suffix(name, ["号棟", "棟"]) else name)
+}
+
+fn building_names(addresses: [Address]) -> BuildingNames {
+  var names = BuildingNames()
+  named = addresses.filter(found => not found.building.is_empty())
+  for (town, lot, key), group in named.group_by(
+    found => (found.town, found.lot, building_key(found.building))
+  ) {
+    edit on_lot = names.get_or_insert((town, lot), Map())
+    on_lot[key] = spelling.commonest(group.map(found => found.building))
+  }
+
+  names
+}
+
+// A room with no building's name is in the lot's only building. An address with no room may be the
+// landlord's house beside it, so that's left alone.
+fn building_for(found: Address, names: BuildingNames) -> Text {
+  on_lot = names.get((found.town, found.lot)) else return ""
+  if not found.building.is_empty() { return on_lot[building_key(found.building)] }
+  if found.door_label().is_empty() { return "" }
+  if on_lot.size > 1 { fail Problem.which_building }
+  on_lot.values()[0]
+}

@@ -1,0 +1,71 @@
+fn label_of(placed: Placed) -> Text {
+  match placed.place {
+    :clear(found) => found.label()
+    :unclear(doubt) => doubt.problem.name
+  }
+}
+
+fn unified(written: [Str]) -> List<Text> {
+  place_all(written.map(text => Entry { line: 1, address: text })).map(placed => label_of(placed))
+}
+
+test "one town gets its shortest and commonest spelling" {
+  labels =
+    unified(["東京都練馬区桜ヶ丘1-1-1", "桜が丘1-1-2", "桜ケ丘 1-1-3", "桜ケ丘1-1-4", "2-1-5"])
+  expect labels == ["桜ケ丘1-1-1", "桜ケ丘1-1-2", "桜ケ丘1-1-3", "桜ケ丘1-1-4", "桜ケ丘2-1-5"]
+}
+
+test "a roster needs no town at all" {
+  expect unified(["1-1-1", "二丁目一番一号"]) == ["1-1-1", "2-1-1"]
+}
+
+test "towns whose names only end alike are kept apart" {
+  expect unified(["南桜台1-1-1", "桜台1-1-1"]) == ["南桜台1-1-1", "桜台1-1-1"]
+  expect unified(["東市本町1-1-1", "西市本町1-1-1", "本町1-1-2"])
+    == ["東市本町1-1-1", "西市本町1-1-1", "which_town"]
+}
+
+test "among several towns, a missing one is filled in only if just one has that district" {
+  labels = unified(["桜台1-1-1", "桜台2-1-1", "緑町2-1-1", "1-5-5", "2-5-5", "3-5-5"])
+  expect labels[3..] == ["桜台1-5-5", "which_town", "which_town"]
+}
+
+test "a person's name isn't taken for a town or a building" {
+  expect unified(["桜台1-1-1", "山田 1-1-2"]) == ["桜台1-1-1", "unknown_town"]
+  expect unified(["桜台 1-1-1", "桜台 1-1-2"]) == ["桜台1-1-1", "桜台1-1-2"]
+  placed = place_all([
+    Entry { line: 1, name: "山田 花子", address: "1-1-1 山田花子 201" },
+    Entry { line: 2, name: "山田", address: "1-1-2 山田荘201" },
+  ])
+  expect placed.map(one => label_of(one)) == ["name_in_address", "1-1-2 山田荘 201"]
+}
+
+test "one building gets one name, even on a row that leaves it out" {
+  labels = unified([
+    "1-1-1 ｻｸﾗﾊｲﾂ101",
+    "1-1-1 さくらハイツ102",
+    "1-1-1 さくらハイツ201",
+    "1-1-1-202",
+    "1-1-1",
+  ])
+  expect labels == [
+    "1-1-1 さくらハイツ 101",
+    "1-1-1 さくらハイツ 102",
+    "1-1-1 さくらハイツ 201",
+    "1-1-1 さくらハイツ 202",
+    "1-1-1",
+  ]
+}
+
+test "a room on a lot with two buildings has to say which" {
+  labels = unified([
+    "1-1-1 桜団地A棟101", "1-1-1 桜団地A-102", "1-1-1 桜団地B棟101", "1-1-1-201", "1-1-2-201",
+  ])
+  expect labels == [
+    "1-1-1 桜団地A棟 101",
+    "1-1-1 桜団地A棟 102",
+    "1-1-1 桜団地B棟 101",
+    "which_building",
+    "1-1-2 201",
+  ]
+}
