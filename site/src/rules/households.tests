@@ -1,0 +1,49 @@
+import ./columns
+
+pub fn households_in(rows: Str) -> List<Household> {
+  text = "氏名,住所,同意,電話,要支援\n{rows}"
+  combine(unify.place_all(roster.entries_of(columns.sections_of(text))))
+}
+
+fn lines_in(rows: Str) -> List<List<Int>> {
+  households_in(rows).map(household => household.lines())
+}
+
+test "the same name at the same door is one household, however each is spelled" {
+  expect lines_in("髙橋 一郎,1-2-3\n林,1-2-4\n高橋一郎様,一丁目二番三号") == [[2, 4], [3]]
+  expect lines_in("林,1-2-3 梅荘101\n林,１ー２ー３ー１０１") == [[2, 3]]
+}
+
+test "another name, another door or no name is another household" {
+  expect lines_in("高橋一郎,1-2-3\n高橋二郎,1-2-3") == [[2], [3]]
+  expect lines_in("林,1-2-3-101\n林,1-2-3-102") == [[2], [3]]
+  expect lines_in(",1-2-3\n,1-2-3") == [[2], [3]]
+}
+
+test "unclear rows are combined only if they say the same thing" {
+  expect lines_in("林,2丁目\n林,２丁目\n林,3丁目\n林,\n林,") == [[2, 3], [4], [5], [6]]
+}
+
+test "a need for help on any row counts" {
+  expect households_in("林,1-2-3,○\n林,1-2-3,×,,杖")[0].needs_help()
+  expect not households_in("林,1-2-3,○,,なし")[0].needs_help()
+}
+
+test "a no on one row outweighs a yes on another" {
+  household = households_in("林,1-2-3,○,111\n林,1-2-3,×,222")[0]
+  expect Detail.all.all(detail => household.shared(detail).is_empty())
+  expect household.has_mixed_consent()
+}
+
+test "a limited yes narrows a full one" {
+  household = households_in("林,1-2-3,○,111\n林,1-2-3,氏名のみ,222")[0]
+  expect household.shared(:name) == ["林", "林"]
+  expect household.shared(:phone).is_empty()
+}
+
+test "a row with no answer neither objects nor borrows another row's yes" {
+  household = households_in("林,1-2-3,○,111\n林,1-2-3,,222,透析")[0]
+  expect household.shared(:phone) == ["111"]
+  expect household.shared(:help).is_empty()
+  expect not household.has_mixed_consent()
+}
