@@ -1,0 +1,69 @@
+// Cuts the walk into a round for each team.
+import json { Json }
+import ./balance
+import ./walk { Grain, Stop, end_to_end }
+
+pub const most_teams = 99
+
+pub type Teams = Int where 1 <= it <= most_teams
+pub type VisitMinutes = Int where 1 <= it <= 15
+pub type HelpMinutes = Int where 0 <= it <= 30
+
+pub data Settings {
+  teams: Teams = 4,
+  visit_minutes: VisitMinutes = 3,
+  help_minutes: HelpMinutes = 7,
+  // No round ends partway through one of these.
+  kept_whole: Grain = :door,
+}
+
+pub Settings is Json
+
+pub fn minutes_for(stops: [Stop], settings: Settings) -> Int {
+  stops.size * settings.visit_minutes + needing_help(stops) * settings.help_minutes
+}
+
+pub fn needing_help(stops: [Stop]) -> Int { stops.count(stop => stop.household.needs_help()) }
+
+// There are fewer rounds than teams if there aren't enough doors, buildings or blocks to go round.
+pub fn cut(stops: [Stop], settings: Settings) -> List<List<Stop>> {
+  // Laid end to end, the rounds are the walk. So each is an unbroken stretch of it.
+  claim identical(end_to_end(result), stops)
+  claim every round in result { not round.is_empty() }
+  claim result.size <= settings.teams
+
+  stretches = walk.stretches(stops, settings.kept_whole)
+  if stretches.is_empty() { return [] }
+
+  count = min(settings.teams, stretches.size)
+  starts = balance.best_cut(timeline_of(stretches, settings), count)
+  var rounds = List<List<Stop>>()
+  for round in 0..count {
+    invariant rounds.size == round
+      and identical(end_to_end(rounds), end_to_end(stretches[..starts[round]]))
+    invariant every done in rounds { not done.is_empty() }
+
+    rounds.push(stretches[starts[round]..starts[round + 1]].flatten())
+  }
+
+  rounds
+}
+
+fn timeline_of(stretches: [List<Stop>], settings: Settings) -> List<Int> {
+  claim balance.is_timeline(result) and result.size == stretches.size + 1
+  claim every at in 0..stretches.size {
+    result[at + 1] - result[at] == minutes_for(stretches[at], settings)
+  }
+
+  var timeline: List<Int> = [0]
+  for at, stretch in stretches {
+    invariant balance.is_timeline(timeline) and timeline.size == at + 1
+    invariant every done in 0..at {
+      timeline[done + 1] - timeline[done] == minutes_for(stretches[done], settings)
+    }
+
+    timeline.push(timeline[at] + minutes_for(stretch, settings))
+  }
+
+  timeline
+}

@@ -1,0 +1,70 @@
+// Puts the households in the order that a volunteer walks them. Building numbers run clockwise
+// round a Japanese block, so counting upward is a lap of it.
+import ./address { Address, Doubt, Lot }
+import ./households { Household }
+
+pub data Stop { address: Address, household: Household }
+pub data Unclear { doubt: Doubt, household: Household }
+
+// The size of a building's name comes before the name, so that 2号棟 is visited before 10号棟.
+pub fn position(address: Address) -> (Text, Int, Int, Int, (Int, Text), Int, Int) {
+  lot = address.lot
+  building = (address.building.size, address.building)
+  (
+    address.town,
+    lot.district,
+    lot.block,
+    lot.number,
+    building,
+    address.floor else 0,
+    address.room else 0,
+  )
+}
+
+pub data Sorted { walk: List<Stop>, unclear: List<Unclear> }
+
+pub fn sort_out(all: [Household]) -> Sorted {
+  // Each household is on the walk or on the unclear list, and it's the address that decides which.
+  claim every household: Household {
+    result.walk.count(stop => stop.household == household)
+        + result.unclear.count(lost => lost.household == household)
+      == all.count(other => other == household)
+  }
+
+  claim every stop in result.walk { stop.household.place == :clear(stop.address) }
+  claim every lost in result.unclear { lost.household.place == :unclear(lost.doubt) }
+  claim result.walk.is_sorted_by(stop => position(stop.address))
+
+  var walk = List<Stop>(), unclear = List<Unclear>()
+  for household in all {
+    match household.place {
+      :clear(address) => walk.push(Stop { address, household })
+      :unclear(doubt) => unclear.push(Unclear { doubt, household })
+    }
+  }
+
+  walk.sort_by(stop => position(stop.address))
+  Sorted { walk, unclear }
+}
+
+// How much of an address two stops may have in common.
+pub type Grain = door | building | block
+
+// Returns the address with everything finer than `grain` wiped out.
+pub fn coarsened(address: Address, grain: Grain) -> Address {
+  match grain {
+    :door => address
+    :building => Address { ..address, floor: none, room: none }
+    :block => Address { town: address.town, lot: Lot { ..address.lot, number: 0 } }
+  }
+}
+
+pub spec fn end_to_end(parts: [List<Stop>]) -> [Stop] { parts.flat_map(part => part) }
+
+// Cuts the walk wherever it goes on to another door, building or block.
+pub fn stretches(stops: [Stop], grain: Grain) -> List<List<Stop>> {
+  claim identical(end_to_end(result), stops)
+  claim every stretch in result { not stretch.is_empty() }
+
+  stops.chunks_by(stop => coarsened(stop.address, grain)).map(stretch => stretch.list())
+}

@@ -1,0 +1,33 @@
+pub fn walk_in(rows: Str) -> List<Stop> { sort_out(households.households_in(rows)).walk }
+
+fn walk_of(addresses: [Str]) -> List<Stop> {
+  walk_in(addresses.map(address => ",{address}").join("\n"))
+}
+
+fn labels(stops: [Stop]) -> List<Text> { stops.map(stop => stop.address.label()) }
+
+test "districts, blocks and buildings go by their numbers, and not by their spelling" {
+  walk = walk_of(["二丁目一番一号", "1-10-1", "１－２－１０", "1-2-九"])
+  expect labels(walk) == ["1-2-9", "1-2-10", "1-10-1", "2-1-1"]
+}
+
+test "a building is finished, from the lowest floor up, before the next is begun" {
+  walk = walk_of([
+    "1-1-1 10号棟101", "1-1-1 2号棟1001", "1-1-1 2号棟202", "1-1-1 2号棟3階", "1-1-1 2号棟201",
+    "1-1-1 2号棟B1F", "1-1-1",
+  ])
+  expect walk.map(stop => stop.address.door_label())
+    == ["", "B1F", "201", "202", "3F", "1001", "101"]
+}
+
+test "a town is finished before the next is begun" {
+  expect labels(walk_of(["緑町1-1-1", "桜台1-1-2", "緑町1-1-3"]))
+    == ["桜台1-1-2", "緑町1-1-1", "緑町1-1-3"]
+}
+
+test "stretches end at a door, a building or a block" {
+  walk = walk_of(["1-1-1", "1-1-1", "1-1-2-101", "1-1-2-201", "1-2-2", "2-2-2"])
+  expect stretches(walk, :door).map(stretch => stretch.size) == [2, 1, 1, 1, 1]
+  expect stretches(walk, :building).map(stretch => stretch.size) == [2, 2, 1, 1]
+  expect stretches(walk, :block).map(stretch => stretch.size) == [4, 1, 1]
+}
