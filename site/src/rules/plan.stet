@@ -1,0 +1,38 @@
+// Joins the stages together, from the roster's entries to the rounds.
+import ./households { Household, times_listed }
+import ./roster { Entry }
+import ./rounds { Settings }
+import ./unify
+import ./walk { Stop, Unclear, end_to_end }
+
+pub data Plan { rounds: List<List<Stop>>, unclear: List<Unclear> }
+
+pub fn households_of(entries: [Entry]) -> List<Household> {
+  // Every row is in exactly one household.
+  claim every entry: Entry {
+    times_listed(entry, result) == entries.count(other => other == entry)
+  }
+
+  households.combine(unify.place_all(entries))
+}
+
+pub fn make(all: [Household], settings: Settings) -> Plan {
+  // Every household is on exactly one round, or else on the unclear list.
+  claim every household: Household {
+    end_to_end(result.rounds).count(stop => stop.household == household)
+        + result.unclear.count(lost => lost.household == household)
+      == all.count(other => other == household)
+  }
+
+  // Nobody with a clear address goes unvisited, and nobody is sought at another's door.
+  claim every lost in result.unclear { lost.household.place is :unclear(_) }
+  claim every stop in end_to_end(result.rounds) { stop.household.place == :clear(stop.address) }
+
+  // Each round is an unbroken stretch of the walking order, and starts where the last one ended.
+  claim end_to_end(result.rounds).is_sorted_by(stop => walk.position(stop.address))
+  claim result.rounds.size <= settings.teams
+    and every round in result.rounds { not round.is_empty() }
+
+  sorted = walk.sort_out(all)
+  Plan { rounds: rounds.cut(sorted.walk, settings), unclear: sorted.unclear }
+}
