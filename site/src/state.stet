@@ -1,0 +1,44 @@
+// What the page knows. The pasted text is the only record of the roster: every correction is
+// written back into it, and everything else is worked out from it.
+import extra/code_view
+import ./rules/columns { Role }
+import ./rules/roster
+
+const sample: Str = embed "sample.csv"
+
+// The roster is private, and the computer may be the community hall's. So it outlasts a reload, but
+// not the tab.
+const roster_key = "roster"
+
+pub var text = Storage.get(:tab, roster_key) else ""
+
+pub live sections = columns.sections_of(@text)
+pub live entries = roster.entries_of(@sections)
+pub live is_sample = @text == sample
+
+task keep_text {
+  restart on @text
+
+  // If there's no room, an older roster mustn't come back in its place.
+  if not Storage.set(:tab, roster_key, @text) { _ = Storage.set(:tab, roster_key, none) }
+}
+
+pub fn load_sample() { @text = sample }
+
+pub fn replace_text(new_text: Str) { @text = new_text }
+
+pub fn set_role(section: Int, column: Int, role: Role) {
+  @text = columns.with_role(@text, @sections[section], column, role)
+}
+
+// This view is here because only a var's own file can tie a field to it.
+pub view TextField(label: Str, placeholder: Str) {
+  <code_view.CodeField
+    id="roster"
+    aria-label={label}
+    placeholder={placeholder}
+    lang="ja"
+    indent={"\t"}
+    value={edit @text}
+  />
+}

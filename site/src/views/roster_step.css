@@ -1,0 +1,22 @@
+.workbench {
+  display: grid;
+  grid-template-columns: minmax(0, 1fr) 21rem;
+  gap: 1.5rem;
+  align-items: start;
+  --code-min-height: 16rem;
+  --code-max-height: 36rem;
+}
+
+@media (width < 56rem) {
+  .workbench { grid-template-columns: minmax(0, 1fr) }
+}
+
+.column-list { display: grid; gap: 0.5rem; margin: 0; padding: 0; list-style: none }
+.column-list li { display: grid; grid-template-columns: minmax(0, 1fr) 9.5rem; gap: 0.75rem; align-items: center }
+.column-list b, .column-list small { display: block; overflow: hidden; white-space: nowrap; text-overflow: ellipsis; line-height: 1.3 }
+
+.consent-guide { display: block; margin: 0 }
+.consent-guide dt { display: flex; flex-wrap: wrap; gap: 0.3rem }
+.consent-guide kbd { font: inherit; padding: 0 0.45rem; color: var(--foreground) }
+.consent-guide dd { margin: 0.25rem 0 0.8rem; color: var(--muted-foreground); font-size: 0.9rem }
+.consent-guide dd:last-child { margin-bottom: 0 }

@@ -1,0 +1,119 @@
+// The first step, where the secretary pastes the roster and checks that its columns were
+// understood.
+import icons { Icon }
+import messages
+import widgets/dialog
+import ../rules/columns { Role, Section }
+import ../state
+
+table Say                         | text: Literal? {
+  roster                          | `Roster`
+  paste_here                      | `Paste the roster here, from a spreadsheet or as lines with commas.`
+  stays_here                      | `It never leaves this browser, and it’s forgotten when you close the tab.`
+  is_sample                       | `This is a sample, and everyone in it is invented. Clear it before you paste your own.`
+  try_sample                      | `Try a sample neighborhood`
+  clear                           | `Clear`
+  ask_clear                       | `Clear the roster?`
+  corrections_go                  | `Any corrections that you made here go with it.`
+  columns                         | `Columns`
+  columns_from(line: Int)         | `Columns from line {line}`
+  column(number: Int)             | `Column {number}`
+  role_of(number: Int, line: Int) | `Column {number}, from line {line}`
+  no_consent                      | `No column records consent, so these households will be printed as addresses only.`
+  role(role: Role)                | `{role, select, full_name {Name} address {Address} building {Building name} room {Room} people {People} phone {Phone} help {Help needed} consent {Consent} other {Not used}}`
+  how_consent                     | `How consent is read`
+  consent_all                     | `Name, number of people, phone and help needed are printed.`
+  consent_some                    | `Only the details that are listed are printed.`
+  consent_none                    | `Only the address is printed. So it is for a blank, or anything that isn’t understood.`
+}
+
+Say is translated
+
+pub view RosterStep() {
+  <div class="workbench">
+    <section class="stack">
+      <header class="row">
+        <h2>{say(:roster)}</h2>
+        <div class="row end">
+          if state.text.is_blank() {
+            <button class="primary" on.click={state.load_sample()}>{say(:try_sample)}</button>
+          } else {
+            <button on.click={clear()}><Icon name={icons.eraser}/>{say(:clear)}</button>
+          }
+        </div>
+      </header>
+      if state.is_sample { <p class="alert">{say(:is_sample)}</p> }
+      <state.TextField label={say(:roster)} placeholder={say(:paste_here)}/>
+      <p class="muted hint"><Icon name={icons.lock}/>{say(:stays_here)}</p>
+    </section>
+    <aside class="stack">
+      for at, section in state.sections key at { <Columns at={at} section={section}/> }
+      <ConsentGuide/>
+    </aside>
+  </div>
+}
+
+action clear() {
+  skip if running
+
+  is_sure = state.is_sample
+    or await dialog.confirm(
+      say(:ask_clear),
+      detail: say(:corrections_go),
+      accept: say(:clear),
+      is_destructive: true,
+    )
+  if is_sure {
+    state.replace_text("")
+    Window.focus("roster")
+  }
+}
+
+view Columns(at: Int, section: Section) {
+  line = (section.heading else section.rows[0]).line
+
+  <section class="card stack">
+    <h3>
+      {if state.sections.size == 1 { say(:columns) } else { say(:columns_from(line)) }}
+    </h3>
+    <ul class="column-list">
+      for column, role in section.roles key column {
+        <li>
+          <div>
+            <b>{section.heading?.cell(column) else say(:column(column + 1))}</b>
+            <small class="muted" lang="ja">{example_of(section, column)}</small>
+          </div>
+          <select
+            aria-label={say(:role_of(column + 1, line))}
+            disabled={not section.can_change(column)}
+            value={role}
+            on.change={state.set_role(at, column, value)}
+          >
+            for choice in Role.all {
+              <option value={choice.name}>{say(:role(choice))}</option>
+            }
+          </select>
+        </li>
+      }
+    </ul>
+    if not section.roles.has(:consent) { <p class="alert warning">{say(:no_consent)}</p> }
+  </section>
+}
+
+fn example_of(section: Section, column: Int) -> Text {
+  section.rows.first_where(row => not row.cell(column).is_empty())?.cell(column) else ""
+}
+
+view ConsentGuide() {
+  <section class="card stack">
+    <h3>{say(:how_consent)}</h3>
+    <dl class="consent-guide">
+      <dt lang="ja"><kbd>"○"</kbd><kbd>"可"</kbd><kbd>"yes"</kbd></dt>
+      <dd>{say(:consent_all)}</dd>
+      <dt lang="ja"><kbd>"氏名と支援のみ"</kbd><kbd>"name only"</kbd></dt>
+      <dd>{say(:consent_some)}</dd>
+      <dt lang="ja"><kbd>"×"</kbd><kbd>"不可"</kbd><kbd>"no"</kbd></dt>
+      <dd>{say(:consent_none)}</dd>
+    </dl>
+  </section>
+}

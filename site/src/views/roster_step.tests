@@ -1,0 +1,44 @@
+import test_tabs { css, open_tab }
+
+with test_tabs
+
+test "pasted columns are named, and a missing consent column can be chosen" {
+  tab = open_tab("/")
+  tab.type(css("#roster"), "林 実,1-1-1,○")
+  expect tab.value("Column 1, from line 1") == "full_name"
+  expect tab.is_disabled("Column 2, from line 1")
+  expect tab.count(css(".alert.warning")) == 1
+
+  tab.type("Column 3, from line 1", "Consent")
+  expect tab.value(css("#roster")) == "氏名,住所,同意\n林 実,1-1-1,○"
+  expect tab.count(css(".alert.warning")) == 0
+}
+
+test "the roster outlasts a reload, and no other tab can read it" {
+  tab = open_tab("/")
+  tab.type(css("#roster"), "林,1-1-1")
+  tab.reload()
+  expect tab.value(css("#roster")) == "林,1-1-1"
+  expect open_tab("/").value(css("#roster")) == ""
+}
+
+test "clearing a real roster asks first, and then forgets it" {
+  tab = open_tab("/")
+  tab.type(css("#roster"), "林,1-1-1")
+  tab.click("Clear")
+  tab.click("Cancel")
+  expect tab.value(css("#roster")) == "林,1-1-1"
+
+  tab.click("Clear")
+  tab.click(css("dialog .danger"))
+  tab.reload()
+  expect tab.value(css("#roster")) == ""
+}
+
+test "the sample says that it's a sample, and clears at once" {
+  tab = open_tab("/")
+  tab.click("Try a sample neighborhood")
+  expect tab.has_text(css(".alert"), "everyone in it is invented")
+  tab.click("Clear")
+  expect tab.value(css("#roster")) == ""
+}
