@@ -22,3 +22,43 @@ h3 { font-size: 1rem }
 
 .hint { display: flex; gap: 0.5rem; align-items: center; font-size: 0.9rem }
 .hint svg { flex: none }
+
+.sections { display: grid; grid-template-columns: minmax(0, 1fr); gap: 2.25rem }
+.tiles { display: grid; grid-template-columns: repeat(auto-fill, minmax(min(21rem, 100%), 1fr)); gap: 1rem }
+.strong { font-weight: 650 }
+.onward { display: flex; justify-content: end; margin-top: 1.5rem }
+
+/* The steps, which read from left to right like a production line. */
+.steps { display: grid; grid-auto-flow: column; grid-auto-columns: minmax(0, 1fr); gap: 0.5rem; margin-bottom: 1.75rem; padding: 3px; margin-inline: -3px; border: 0; box-shadow: none }
+.steps [role=tab] {
+  display: grid;
+  grid-template-columns: auto minmax(0, 1fr);
+  gap: 0 0.65rem;
+  align-content: center;
+  height: auto;
+  min-height: 3.75rem;
+  padding: 0.5rem 0.8rem;
+  border: 1px solid var(--border);
+  border-radius: 0.75rem;
+  background: var(--card);
+  box-shadow: none;
+  color: var(--foreground);
+  line-height: 1.3;
+  text-align: start;
+  white-space: normal;
+}
+.steps [role=tab]:hover { border-color: var(--primary) }
+.steps [role=tab][aria-selected=true] { border-color: var(--primary); background: var(--primary); color: var(--primary-foreground) }
+.step-number { display: grid; grid-row: 1 / span 2; place-items: center; width: 1.8rem; height: 1.8rem; border: 1.5px solid; border-radius: 50%; font-weight: 700; opacity: 0.75 }
+.step-name { font-weight: 700 }
+.step-name:last-child { grid-row: 1 / span 2 }
+.step-result { font-weight: 400; color: var(--muted-foreground) }
+.step-result.warning { font-weight: 700; color: light-dark(#b8430a, #ffa366) }
+[aria-selected=true] .step-result { color: inherit }
+
+@media (width < 50rem) {
+  .steps { gap: 0.25rem }
+  .steps [role=tab] { display: flex; flex-direction: column; justify-content: start; gap: 0.15rem; padding: 0.5rem 0; font-size: 0.7rem; text-align: center }
+  .step-number { width: 1.4rem; height: 1.4rem }
+  .step-result { font-size: 0.65rem }
+}

@@ -1,24 +1,99 @@
-// The page's frame.
+// The page's frame: a tab for each stage, with what that stage has made of the roster.
 import icons { Icon }
 import messages
 import site
 import widgets/dialog
+import widgets/tabs
+import widgets/toasts
+import widgets/tooltips
+import ./state
+import ./views/addresses_step { AddressesStep }
 import ./views/roster_step { RosterStep }
 
 const config = site.Config { base: "./" }
 
-table Say | text: Literal? {
-  title   | `Roster to Doorknock Sheets`
+type Step = roster | addresses
+
+table Say             | text: Literal? {
+  title               | `Roster to Doorknock Sheets`
+  steps               | `Steps`
+  step(step: Step)    | `{step, select, roster {Roster} other {Addresses}}`
+  next(step: Text)    | `Next: {step}`
+  rows(count: Int)    | `{count, plural, one {# row} other {# rows}}`
+  unclear(count: Int) | `{count, plural, =0 {All clear} other {# unclear}}`
+  nothing_yet         | `There’s nothing here until there’s a roster.`
+  go_paste            | `Paste a roster`
 }
 
 Say is translated
+
+var step = Step.roster
 
 view Page() {
   <div class="app">
     <header class="masthead">
       <h1><Icon name={icons.door_open}/>{say(:title)}</h1>
     </header>
-    <main><RosterStep/></main>
+    <main>
+      <tabs.Tabs
+        id="steps"
+        class="steps"
+        aria-label={say(:steps)}
+        items={Step.all}
+        selected={@step}
+        on.select={@step = value}
+      >
+        view label(step) { <StepLabel step={step}/> }
+      </tabs.Tabs>
+      <tabs.Panel id="steps"><CurrentStep/></tabs.Panel>
+    </main>
     <dialog.ConfirmDialog/>
+    <toasts.ToastList/>
+    <tooltips.Tooltips/>
   </div>
+}
+
+view StepLabel(step: Step) {
+  has_problem = step is :addresses and not state.current_plan.unclear.is_empty()
+
+  <span class="step-number" aria-hidden="true">"{Int(step) + 1}"</span>
+  <span class="step-name">{say(:step(step))}</span>
+  if not state.entries.is_empty() {
+    <small class="step-result" class.warning={has_problem}>{result_of(step)}</small>
+  }
+}
+
+fn result_of(step: Step) -> Text {
+  match step {
+    :roster => say(:rows(state.entries.size))
+    :addresses => say(:unclear(state.current_plan.unclear.size))
+  }
+}
+
+view CurrentStep() {
+  if @step is not :roster and state.entries.is_empty() {
+    <div class="empty">
+      <p>{say(:nothing_yet)}</p>
+      <button class="primary" on.click={@step = :roster}>{say(:go_paste)}</button>
+    </div>
+    return
+  }
+
+  match @step {
+    :roster => <RosterStep/>
+    :addresses => <AddressesStep/>
+  }
+  if Step.all.get(Int(@step) + 1) is some(next) and not state.entries.is_empty() {
+    <footer class="onward">
+      <button class="primary" on.click={go_to(next)}>
+        {say(:next(say(:step(next))))}<Icon name={icons.arrow_right}/>
+      </button>
+    </footer>
+  }
+}
+
+// The button that was pressed is at the foot of the page, and the next step is read from its top.
+fn go_to(next: Step) {
+  @step = next
+  Window.focus_match(".steps [aria-selected=true]", 0)
 }

@@ -1,8 +1,11 @@
 // What the page knows. The pasted text is the only record of the roster: every correction is
 // written back into it, and everything else is worked out from it.
+import storage
 import extra/code_view
 import ./rules/columns { Role }
+import ./rules/plan
 import ./rules/roster
+import ./rules/rounds { Settings }
 
 const sample: Str = embed "sample.csv"
 
@@ -12,9 +15,15 @@ const roster_key = "roster"
 
 pub var text = Storage.get(:tab, roster_key) else ""
 
+live saved_settings = storage.slot("settings", Settings {})
+pub live settings = @saved_settings.value
+
 pub live sections = columns.sections_of(@text)
 pub live entries = roster.entries_of(@sections)
+pub live households = plan.households_of(@entries)
+pub live current_plan = plan.make(@households, @settings)
 pub live is_sample = @text == sample
+pub live has_sample_rows = @text.contains(sample.lines()[1])
 
 task keep_text {
   restart on @text

@@ -36,10 +36,10 @@ pub fn entries_of(sections: [Section]) -> List<Entry> {
   sections.flat_map(section => without_dittos(section).map(row => entry_of(row, section.roles)))
 }
 
-fn is_part_of_address(role: Role) -> Bool { role is :address | :building | :room }
+pub fn is_part_of_address(role: Role) -> Bool { role is :address | :building | :room }
 
 // A ditto in an address stands for the cell above. Consent is never inherited like that.
-fn without_dittos(section: Section) -> List<Row> {
+pub fn without_dittos(section: Section) -> List<Row> {
   var rows = section.rows
   for at in 1..max(rows.size, 1) {
     for column, role in section.roles {
@@ -91,27 +91,4 @@ fn consent_in(row: Row, roles: [Role]) -> Consent {
   // column's.
   if row.cells.size > roles.size and roles.has(:consent) { return :unreadable }
   consent.parse(cells_for(:consent, row, roles).join(" "))
-}
-
-// Returns the text with a new address on one row, in place of all its address cells.
-pub fn with_address(text: Str, line: Int, address: Str) -> Text {
-  (found, roles) = row_at(text, line) else return text
-  var row = found
-  if row.cells.size < roles.size { row.cells.grow_by(roles.size - row.cells.size, "") }
-  for column, role in roles {
-    if is_part_of_address(role) { row.cells[column] = "" }
-  }
-
-  row.cells[roles.find(:address) else panic("every section has an address column")] = address
-  cells.with_row(text, row)
-}
-
-fn row_at(text: Str, line: Int) -> (Row, List<Role>)? {
-  for section in columns.sections_of(text) {
-    if section.rows.first_where(row => row.line == line) is some(row) {
-      return (row, section.roles)
-    }
-  }
-
-  none
 }

@@ -62,13 +62,6 @@ test "anything but a plain no asks for help" {
   expect entries.map(entry => entry.help) == ["", "", "", "〇", "未確認"]
 }
 
-test "a corrected address replaces all the address cells of its row" {
-  text = "氏名,住所,建物名,同意\n山田,1-2,梅荘,○\n林"
-  expect with_address(text, 2, "1-2-3 梅荘5号")
-    == "氏名,住所,建物名,同意\n山田,1-2-3 梅荘5号,,○\n林"
-  expect read(with_address(text, 3, "4-5-6"))[1] == Entry { line: 3, address: "4-5-6", name: "林" }
-}
-
 test "choosing a column's role writes its heading" {
   text = "山田,1-2-3,○"
   headed = columns.with_role(text, columns.sections_of(text)[0], 2, :consent)

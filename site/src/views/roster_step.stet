@@ -42,7 +42,7 @@ pub view RosterStep() {
           }
         </div>
       </header>
-      if state.is_sample { <p class="alert">{say(:is_sample)}</p> }
+      if state.has_sample_rows { <p class="alert primary">{say(:is_sample)}</p> }
       <state.TextField label={say(:roster)} placeholder={say(:paste_here)}/>
       <p class="muted hint"><Icon name={icons.lock}/>{say(:stays_here)}</p>
     </section>

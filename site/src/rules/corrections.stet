@@ -1,0 +1,60 @@
+// The changes that the secretary makes from the unclear list. Each gives the roster's new text.
+import ./address { Place }
+import ./cells { Row }
+import ./columns { Role }
+import ./households { Household }
+import ./roster
+import ./unify
+
+// Both go from the last row up, since a row that shrinks moves the lines below it.
+pub fn readdress(text: Str, household: Household, address: Str) -> Text {
+  var changed = Text(text)
+  for line in reverse household.lines() { changed = with_address(changed, line, address) }
+  changed
+}
+
+pub fn remove(text: Str, household: Household) -> Text {
+  var changed = Text(text)
+  for line in reverse household.lines() { changed = without_line(changed, line) }
+  changed
+}
+
+// Where the household would be with this address. That depends on the rest of the roster too.
+pub fn place_with(text: Str, household: Household, address: Str) -> Place? {
+  entries = roster.entries_of(columns.sections_of(readdress(text, household, address)))
+  unify.place_all(entries).first_where(placed => placed.entry.line == household.line())?.place
+}
+
+// The new address goes in place of all the row's address cells.
+fn with_address(text: Str, line: Int, address: Str) -> Text {
+  (loosened, found, roles) = loosen(text, line)
+  var row = found
+  if row.cells.size < roles.size { row.cells.grow_by(roles.size - row.cells.size, "") }
+  for column, role in roles {
+    if roster.is_part_of_address(role) { row.cells[column] = "" }
+  }
+
+  row.cells[roles.find(:address) else panic("every section has an address column")] = address
+  cells.with_row(loosened, row)
+}
+
+fn without_line(text: Str, line: Int) -> Text {
+  (loosened, row, _) = loosen(text, line)
+  cells.without_row(loosened, row)
+}
+
+// Finds the row on a line, and writes out any dittos below it. Otherwise changing this row would
+// quietly move the next household too.
+fn loosen(text: Str, line: Int) -> (Text, Row, List<Role>) {
+  for section in columns.sections_of(text) {
+    at = section.rows.find_where(row => row.line == line) else continue
+    written_out = roster.without_dittos(section)
+    if written_out.get(at + 1) is some(next) and next != section.rows[at + 1] {
+      return (cells.with_row(text, next), section.rows[at], section.roles)
+    }
+
+    return (text, section.rows[at], section.roles)
+  }
+
+  panic("a household's lines are all in the text")
+}

@@ -1,0 +1,134 @@
+// The second step, which shows how each address was read, and lets the unclear ones be corrected.
+import fields
+import icons { Icon }
+import messages
+import extra/data_table { DataTable }
+import ../rules/corrections
+import ../rules/households { Household }
+import ../rules/walk { Unclear }
+import ../state
+import ./changes
+import ./problems
+
+table Say                 | text: Literal? {
+  unclear(count: Int)     | `{count, plural, one {# unclear address} other {# unclear addresses}}`
+  unclear_help            | `Correct what you can. The rest are printed on a list of their own, so that nobody is forgotten.`
+  all_clear               | `Every address was understood.`
+  on_line(line: Int)      | `Line {line}`
+  address_on(line: Int)   | `Address on line {line}`
+  reads_as(address: Text) | `Reads as {address}`
+  save                    | `Save`
+  saved(line: Int)        | `Line {line} was corrected.`
+  remove(line: Int)       | `Remove line {line} from the roster`
+  removed(line: Int)      | `Line {line} was removed.`
+  unified                 | `Unified addresses`
+  unified_help            | `Kanji, wide digits and hyphens all come out one way. Addresses are printed for everyone, with or without consent.`
+  line                    | `Line`
+  written                 | `As written`
+  town                    | `Town`
+  numbers                 | `District, block, number`
+  building                | `Building`
+  door                    | `Room`
+}
+
+Say is translated
+
+pub view AddressesStep() {
+  live unclear = state.current_plan.unclear
+
+  <div class="sections">
+    if @unclear.is_empty() {
+      <p class="alert success">{say(:all_clear)}</p>
+    } else {
+      <section class="stack">
+        <hgroup><h2>{say(:unclear(@unclear.size))}</h2><p>{say(:unclear_help)}</p></hgroup>
+        <div class="tiles">
+          // A draft belongs to the row that it was begun on, and not to whichever moves up to its
+          // line.
+          for lost in @unclear
+              key "{lost.household.entries[0].name}/{lost.household.entries[0].address}/{lost.household.line()}" {
+            <Correction lost={lost}/>
+          }
+        </div>
+      </section>
+    }
+    <UnifiedTable/>
+  </div>
+}
+
+view Correction(lost: Unclear) {
+  var draft = lost.household.entries[0].address
+  live line = lost.household.line()
+  live place = if @draft == lost.household.entries[0].address {
+    lost.household.place
+  } else {
+    corrections.place_with(state.text, lost.household, @draft) else lost.household.place
+  }
+
+  fn save() {
+    changes.make(corrections.readdress(state.text, lost.household, @draft), say(:saved(@line)))
+  }
+
+  fn remove() {
+    changes.make(corrections.remove(state.text, lost.household), say(:removed(@line)))
+  }
+
+  <form class="card correction" on.submit={save()}>
+    <div class="row">
+      <b lang="ja">{lost.household.entries[0].name}</b>
+      <small class="muted">{say(:on_line(@line))}</small>
+      <button
+        type="button"
+        class="ghost icon small end"
+        aria-label={say(:remove(@line))}
+        data-tip={say(:remove(@line))}
+        on.click={remove()}
+      >
+        <Icon name={icons.trash_2}/>
+      </button>
+    </div>
+    <div class="entry">
+      <input aria-label={say(:address_on(@line))} lang="ja" value={edit @draft}/>
+      <button disabled={@place is :unclear(_)}>{say(:save)}</button>
+    </div>
+    <p class="verdict" role="status">
+      match @place {
+        :clear(address) => <span class="success">{say(:reads_as(address.label()))}</span>
+        :unclear(doubt) => <span class="muted">{problems.explain(doubt.problem)}</span>
+      }
+    </p>
+  </form>
+}
+
+data Unified { line: Int, written: Text, town: Text, numbers: Text, building: Text, door: Text }
+Unified is fields.Fields
+
+fn rows_for(household: Household) -> List<Unified> {
+  address = household.place.address() else return []
+  household.entries.map(entry => Unified {
+    line: entry.line,
+    written: entry.address,
+    town: address.town,
+    numbers: address.lot.label(),
+    building: address.building,
+    door: address.door_label(),
+  })
+}
+
+view UnifiedTable() {
+  live rows = state.households.flat_map(household => rows_for(household)).sorted_by(row => row.line)
+  live columns = [
+    data_table.column("line", say(:line), numeric: true),
+    data_table.column("written", say(:written)),
+    data_table.column("town", say(:town)),
+    data_table.column("numbers", say(:numbers), cell_class: "strong"),
+    data_table.column("building", say(:building)),
+    data_table.column("door", say(:door)),
+  ]
+  live table = data_table.table(@rows, row => "{row.line}", @columns)
+
+  <section class="stack">
+    <hgroup><h2>{say(:unified)}</h2><p>{say(:unified_help)}</p></hgroup>
+    <div class="card"><DataTable table={@table} label={say(:unified)}/></div>
+  </section>
+}

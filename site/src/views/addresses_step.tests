@@ -1,0 +1,52 @@
+import test_tabs { css }
+import ../helpers { go, open_with }
+
+with test_tabs
+
+test "each row is shown as it was written and as it was read" {
+  tab = open_with(["林,桜台一丁目二番三号 梅荘二〇一", "森,１ー２ー３ー１０２"])
+  go(tab, "Addresses")
+  expect tab.is_visible("Every address was understood.")
+  expect tab.texts(css("tbody td")) == [
+    "2", "桜台一丁目二番三号 梅荘二〇一", "桜台", "1-2-3", "梅荘", "201",
+    "3", "１ー２ー３ー１０２", "桜台", "1-2-3", "梅荘", "102",
+  ]
+}
+
+test "a correction is checked as it's typed, and saved to every row of the household" {
+  tab = open_with(["林,2丁目5番,,,,○", "森,桜台1-1-1", "林,２丁目５番"])
+  go(tab, "Addresses")
+  expect tab.is_visible("1 unclear address") and tab.is_disabled("Save")
+
+  tab.type("Address on line 2", "2-5-3 梅荘")
+  expect tab.has_text(css(".verdict"), "no room number") and tab.is_disabled("Save")
+  tab.type("Address on line 2", "二丁目五番三号")
+  expect tab.texts(css(".verdict")) == ["Reads as 桜台2-5-3"]
+  tab.click("Save")
+  expect tab.is_visible("Every address was understood.")
+
+  go(tab, "Roster")
+  expect tab.value(css("#roster")).lines()[1..]
+    == ["林,二丁目五番三号,,,,○", "森,桜台1-1-1", "林,二丁目五番三号,,,,"]
+}
+
+test "a removed row can be brought back, and its draft doesn't pass to the next" {
+  tab = open_with(["名簿,", "森,どこか"])
+  go(tab, "Addresses")
+  tab.type("Address on line 2", "1-1-1")
+  tab.click("Remove line 2 from the roster")
+  expect tab.value("Address on line 2") == "どこか"
+  tab.click("Undo")
+  expect tab.is_visible("2 unclear addresses")
+}
+
+test "Undo doesn't erase what has been typed since" {
+  tab = open_with(["林,どこか", "森,1-1-1"])
+  go(tab, "Addresses")
+  tab.click("Remove line 2 from the roster")
+  go(tab, "Roster")
+  tab.type(css("#roster"), "岡,1-1-2")
+  tab.click("Undo")
+  expect tab.value(css("#roster")) == "岡,1-1-2"
+  expect tab.is_visible("That can’t be undone, because the roster has changed since.")
+}
