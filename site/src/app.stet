@@ -8,21 +8,23 @@ import widgets/toasts
 import widgets/tooltips
 import ./state
 import ./views/addresses_step { AddressesStep }
+import ./views/households_step { HouseholdsStep }
 import ./views/roster_step { RosterStep }
 
 const config = site.Config { base: "./" }
 
-type Step = roster | addresses
+type Step = roster | addresses | households
 
-table Say             | text: Literal? {
-  title               | `Roster to Doorknock Sheets`
-  steps               | `Steps`
-  step(step: Step)    | `{step, select, roster {Roster} other {Addresses}}`
-  next(step: Text)    | `Next: {step}`
-  rows(count: Int)    | `{count, plural, one {# row} other {# rows}}`
-  unclear(count: Int) | `{count, plural, =0 {All clear} other {# unclear}}`
-  nothing_yet         | `There’s nothing here until there’s a roster.`
-  go_paste            | `Paste a roster`
+table Say                | text: Literal? {
+  title                  | `Roster to Doorknock Sheets`
+  steps                  | `Steps`
+  step(step: Step)       | `{step, select, roster {Roster} addresses {Addresses} other {Households}}`
+  next(step: Text)       | `Next: {step}`
+  rows(count: Int)       | `{count, plural, one {# row} other {# rows}}`
+  unclear(count: Int)    | `{count, plural, =0 {All clear} other {# unclear}}`
+  households(count: Int) | `{count, plural, one {# household} other {# households}}`
+  nothing_yet            | `There’s nothing here until there’s a roster.`
+  go_paste               | `Paste a roster`
 }
 
 Say is translated
@@ -67,6 +69,7 @@ fn result_of(step: Step) -> Text {
   match step {
     :roster => say(:rows(state.entries.size))
     :addresses => say(:unclear(state.current_plan.unclear.size))
+    :households => say(:households(state.households.size))
   }
 }
 
@@ -82,6 +85,7 @@ view CurrentStep() {
   match @step {
     :roster => <RosterStep/>
     :addresses => <AddressesStep/>
+    :households => <HouseholdsStep/>
   }
   if Step.all.get(Int(@step) + 1) is some(next) and not state.entries.is_empty() {
     <footer class="onward">

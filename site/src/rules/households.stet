@@ -61,6 +61,9 @@ pub fn combine(rows: [Placed]) -> List<Household> {
 // The line of its first row, which no other household has.
 pub fn Household.line(self) -> Int { @entries[0].line }
 
+// This ignores consent, so it's only for the secretary's screen.
+pub fn Household.name(self) -> Str { @entries[0].name }
+
 pub fn Household.lines(self) -> List<Int> { @entries.map(entry => entry.line) }
 
 // This goes by every row, whatever its consent, and so is only for the secretary and for timing.

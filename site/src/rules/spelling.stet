@@ -63,6 +63,12 @@ table usual_form(c: Char) -> Char? {
   else                 => none
 }
 
+// Leaves out the blanks, and any text that's just another spelling of an earlier one.
+pub fn distinct(texts: [Text]) -> List<Text> {
+  filled = texts.filter(text => not text.is_empty())
+  filled.group_by(text => key_of(text)).values().map(spellings => spellings[0])
+}
+
 // Returns the spelling that's used most, or the first of those that tie.
 pub fn commonest(spellings: [Text]) -> Text {
   groups = spellings.group_by(spelling => Text(spelling)).values()
@@ -95,3 +101,4 @@ expect tidy("　１ー２−３\u{3000}　ｻｸﾗﾀﾜｰ２０１ ") == "1-2
 expect key_of("髙橋　一郎") == key_of("高橋一郎")
 expect key_of("第二さくらハイツ") == key_of("第２ サクラ・ハイツ")
 expect key_of("高橋一郎") != key_of("高橋二郎")
+expect distinct(["髙橋 誠", "", "林", "高橋誠"]) == ["髙橋 誠", "林"]

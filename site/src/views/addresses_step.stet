@@ -46,7 +46,7 @@ pub view AddressesStep() {
           // A draft belongs to the row that it was begun on, and not to whichever moves up to its
           // line.
           for lost in @unclear
-              key "{lost.household.entries[0].name}/{lost.household.entries[0].address}/{lost.household.line()}" {
+              key "{lost.household.name()}/{lost.household.entries[0].address}/{lost.household.line()}" {
             <Correction lost={lost}/>
           }
         </div>
@@ -75,7 +75,7 @@ view Correction(lost: Unclear) {
 
   <form class="card correction" on.submit={save()}>
     <div class="row">
-      <b lang="ja">{lost.household.entries[0].name}</b>
+      <b lang="ja">{lost.household.name()}</b>
       <small class="muted">{say(:on_line(@line))}</small>
       <button
         type="button"

@@ -1,0 +1,48 @@
+// Finds what the secretary may want to check. None of it stops the sheets from being printed.
+import ./consent { Detail }
+import ./households { Household, name_key }
+
+pub type Concern = mixed_consent | unreadable_consent | silent_help | same_door | same_name
+
+// `names` has one for each household that the note is about, and `lines` has all their rows.
+pub data Note { concern: Concern, names: List<Text>, lines: List<Int> }
+
+pub fn notes_on(all: [Household]) -> List<Note> {
+  Concern.all.flat_map(concern => groups_with(concern, all).map(group => note_on(concern, group)))
+}
+
+fn groups_with(concern: Concern, all: [Household]) -> List<List<Household>> {
+  match concern {
+    :mixed_consent => each_alone(all, household => household.has_mixed_consent())
+    :unreadable_consent =>
+      each_alone(all, household => household.entries.any(entry => entry.consent is :unreadable))
+    :silent_help =>
+      each_alone(all, household => household.needs_help() and household.shared(:help).is_empty())
+    :same_door => sharing(all, household => household.place.address()?.label() else "")
+    :same_name => sharing(all, household => name_key(household.name()))
+  }
+}
+
+fn each_alone(all: [Household], has_concern: fn(Household) -> Bool) -> List<List<Household>> {
+  all.filter(has_concern).map(household => [household].list())
+}
+
+// The groups of households that have the same text, unless it's empty.
+fn sharing(all: [Household], text_of: fn(Household) -> Text) -> List<List<Household>> {
+  var groups = all.group_by(text_of)
+  groups.retain((text, group) => not text.is_empty() and group.size > 1)
+  groups.values()
+}
+
+fn note_on(concern: Concern, group: [Household]) -> Note {
+  Note {
+    concern,
+    names: group.map(household => Text(household.name())),
+    lines: group.flat_map(household => household.lines()).sorted(),
+  }
+}
+
+// The details that will be printed for a household.
+pub fn printed_details(household: Household) -> List<Detail> {
+  Detail.all.filter(detail => not household.shared(detail).is_empty())
+}

@@ -1,0 +1,30 @@
+import test_tabs { css }
+import ../helpers { go, open_with }
+
+with test_tabs
+
+test "repeats are shown with their rows, and each household with what it shares" {
+  tab = open_with([
+    "森,1-1-2,3,222,,○",
+    "髙橋,1-1-1,2,111,杖,○",
+    "岡,どこか,1,333,透析,",
+    "高橋,一丁目一番一号,2,111,杖,氏名と支援のみ",
+  ])
+  go(tab, "Households")
+  expect tab.is_visible("1 repeat row combined")
+  expect tab.texts(css(".repeat .line")) == ["3", "5"]
+  expect tab.texts(css(".repeat p")) == ["髙橋 1-1-1"]
+  expect tab.texts(css(".notes li")) == ["髙橋 Lines 3, 5", "岡 Line 4"]
+  expect tab.texts(css("tbody td:not(:has(.badge))")) == [
+    "1-1-1", "髙橋", "杖", "3, 5",
+    "1-1-2", "森", "", "2",
+    "Unclear", "岡", "透析", "4",
+  ]
+  expect tab.texts(css("tbody .badge")) == ["Name", "Help", "Name", "People", "Phone", "Nothing"]
+}
+
+test "a tidy roster has nothing to look at" {
+  tab = open_with(["森,1-1-2,3,222,,○"])
+  go(tab, "Households")
+  expect tab.texts(css("h2")) == ["No repeat rows", "Households"]
+}
