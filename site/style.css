@@ -7,6 +7,9 @@
   --font-sans: system-ui, "BIZ UDPGothic", "Hiragino Sans", "Yu Gothic UI", "Noto Sans JP", sans-serif;
   --desk: light-dark(#f6f2ea, #16171b);
   --signal: #e8590c;
+  --road: light-dark(#434a59, #596173);
+  --pavement: light-dark(#ddd7c9, #33363f);
+  --wall: light-dark(#e9e4d8, #2b2d35);
 }
 
 body { background: var(--desk) }
@@ -62,3 +65,13 @@ h3 { font-size: 1rem }
   .step-number { width: 1.4rem; height: 1.4rem }
   .step-result { font-size: 0.65rem }
 }
+
+/* A color for each round. All are dark enough for white text. */
+.round-1 { --round: #2463b8 }
+.round-2 { --round: #c4500b }
+.round-3 { --round: #1b7f5c }
+.round-4 { --round: #9340a8 }
+.round-5 { --round: #8a6a00 }
+.round-6 { --round: #0b7a94 }
+.round-7 { --round: #c2336b }
+.round-8 { --round: #56741c }

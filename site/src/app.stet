@@ -10,21 +10,23 @@ import ./state
 import ./views/addresses_step { AddressesStep }
 import ./views/households_step { HouseholdsStep }
 import ./views/roster_step { RosterStep }
+import ./views/rounds_step { RoundsStep }
 
 const config = site.Config { base: "./" }
 
-type Step = roster | addresses | households
+type Step = roster | addresses | households | rounds
 
-table Say                | text: Literal? {
-  title                  | `Roster to Doorknock Sheets`
-  steps                  | `Steps`
-  step(step: Step)       | `{step, select, roster {Roster} addresses {Addresses} other {Households}}`
-  next(step: Text)       | `Next: {step}`
-  rows(count: Int)       | `{count, plural, one {# row} other {# rows}}`
-  unclear(count: Int)    | `{count, plural, =0 {All clear} other {# unclear}}`
-  households(count: Int) | `{count, plural, one {# household} other {# households}}`
-  nothing_yet            | `There’s nothing here until there’s a roster.`
-  go_paste               | `Paste a roster`
+table Say                          | text: Literal? {
+  title                            | `Roster to Doorknock Sheets`
+  steps                            | `Steps`
+  step(step: Step)                 | `{step, select, roster {Roster} addresses {Addresses} households {Households} other {Rounds}}`
+  next(step: Text)                 | `Next: {step}`
+  rows(count: Int)                 | `{count, plural, one {# row} other {# rows}}`
+  unclear(count: Int)              | `{count, plural, =0 {All clear} other {# unclear}}`
+  households(count: Int)           | `{count, plural, one {# household} other {# households}}`
+  rounds(count: Int, minutes: Int) | `{count, plural, =0 {None yet} one {# round, {minutes} min} other {# rounds, ≤ {minutes} min}}`
+  nothing_yet                      | `There’s nothing here until there’s a roster.`
+  go_paste                         | `Paste a roster`
 }
 
 Say is translated
@@ -70,6 +72,7 @@ fn result_of(step: Step) -> Text {
     :roster => say(:rows(state.entries.size))
     :addresses => say(:unclear(state.current_plan.unclear.size))
     :households => say(:households(state.households.size))
+    :rounds => say(:rounds(state.round_minutes.size, state.round_minutes.max() else 0))
   }
 }
 
@@ -86,6 +89,7 @@ view CurrentStep() {
     :roster => <RosterStep/>
     :addresses => <AddressesStep/>
     :households => <HouseholdsStep/>
+    :rounds => <RoundsStep/>
   }
   if Step.all.get(Int(@step) + 1) is some(next) and not state.entries.is_empty() {
     <footer class="onward">

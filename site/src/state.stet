@@ -22,6 +22,7 @@ pub live sections = columns.sections_of(@text)
 pub live entries = roster.entries_of(@sections)
 pub live households = plan.households_of(@entries)
 pub live current_plan = plan.make(@households, @settings)
+pub live round_minutes = @current_plan.rounds.map(round => rounds.minutes_for(round, @settings))
 pub live is_sample = @text == sample
 pub live has_sample_rows = @text.contains(sample.lines()[1])
 
@@ -35,6 +36,8 @@ task keep_text {
 pub fn load_sample() { @text = sample }
 
 pub fn replace_text(new_text: Str) { @text = new_text }
+
+pub fn set_settings(settings: Settings) { @saved_settings.set(settings) }
 
 pub fn set_role(section: Int, column: Int, role: Role) {
   @text = columns.with_role(@text, @sections[section], column, role)

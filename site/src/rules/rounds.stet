@@ -14,7 +14,7 @@ pub data Settings {
   visit_minutes: VisitMinutes = 3,
   help_minutes: HelpMinutes = 7,
   // No round ends partway through one of these.
-  kept_whole: Grain = :door,
+  kept_whole: Grain = :floor,
 }
 
 pub Settings is Json
@@ -25,7 +25,13 @@ pub fn minutes_for(stops: [Stop], settings: Settings) -> Int {
 
 pub fn needing_help(stops: [Stop]) -> Int { stops.count(stop => stop.household.needs_help()) }
 
-// There are fewer rounds than teams if there aren't enough doors, buildings or blocks to go round.
+// Rounds have letters, since an address has numbers enough. After Z come AA and AB.
+pub fn letter(round: Size) -> Text {
+  last = "{Char(u8(Int('A') + round % 26))}"
+  if round < 26 { last } else { letter(round / 26 - 1) + last }
+}
+
+// There are fewer rounds than teams if there are too few of whatever is kept whole.
 pub fn cut(stops: [Stop], settings: Settings) -> List<List<Stop>> {
   // Laid end to end, the rounds are the walk. So each is an unbroken stretch of it.
   claim identical(end_to_end(result), stops)

@@ -48,3 +48,5 @@ test "the longest round is as short as trying every cut makes it" (
   expect (rounds.map(round => minutes_for(round, settings)).max() else 0)
     == best_by_trying(visits, teams)
 }
+
+expect [0, 25, 26, 27, 52].map(round => letter(round)) == ["A", "Z", "AA", "AB", "BA"]

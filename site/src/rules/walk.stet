@@ -48,12 +48,13 @@ pub fn sort_out(all: [Household]) -> Sorted {
 }
 
 // How much of an address two stops may have in common.
-pub type Grain = door | building | block
+pub type Grain = door | floor | building | block
 
 // Returns the address with everything finer than `grain` wiped out.
 pub fn coarsened(address: Address, grain: Grain) -> Address {
   match grain {
     :door => address
+    :floor => Address { ..address, room: none }
     :building => Address { ..address, floor: none, room: none }
     :block => Address { town: address.town, lot: Lot { ..address.lot, number: 0 } }
   }
@@ -61,7 +62,7 @@ pub fn coarsened(address: Address, grain: Grain) -> Address {
 
 pub spec fn end_to_end(parts: [List<Stop>]) -> [Stop] { parts.flat_map(part => part) }
 
-// Cuts the walk wherever it goes on to another door, building or block.
+// Cuts the walk wherever it goes on to another door, floor, building or block.
 pub fn stretches(stops: [Stop], grain: Grain) -> List<List<Stop>> {
   claim identical(end_to_end(result), stops)
   claim every stretch in result { not stretch.is_empty() }

@@ -25,9 +25,10 @@ test "a town is finished before the next is begun" {
     == ["桜台1-1-2", "緑町1-1-1", "緑町1-1-3"]
 }
 
-test "stretches end at a door, a building or a block" {
-  walk = walk_of(["1-1-1", "1-1-1", "1-1-2-101", "1-1-2-201", "1-2-2", "2-2-2"])
-  expect stretches(walk, :door).map(stretch => stretch.size) == [2, 1, 1, 1, 1]
-  expect stretches(walk, :building).map(stretch => stretch.size) == [2, 2, 1, 1]
-  expect stretches(walk, :block).map(stretch => stretch.size) == [4, 1, 1]
+test "stretches end at a door, a floor, a building or a block" {
+  walk = walk_of(["1-1-1", "1-1-1", "1-1-2-101", "1-1-2-102", "1-1-2-201", "1-2-2", "2-2-2"])
+  expect stretches(walk, :door).map(stretch => stretch.size) == [2, 1, 1, 1, 1, 1]
+  expect stretches(walk, :floor).map(stretch => stretch.size) == [2, 2, 1, 1, 1]
+  expect stretches(walk, :building).map(stretch => stretch.size) == [2, 3, 1, 1]
+  expect stretches(walk, :block).map(stretch => stretch.size) == [5, 1, 1]
 }

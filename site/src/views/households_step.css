@@ -9,6 +9,7 @@ p { margin: 0 }
 .repeat p { margin-top: 0.5rem; padding-top: 0.5rem; border-top: 1px dashed var(--border) }
 .repeat p::before { content: "↳" / ""; display: inline-block; width: 1.87em; color: var(--signal) }
 
+.tiles { grid-template-columns: repeat(auto-fit, minmax(min(16rem, 100%), 1fr)) }
 .notes { display: grid; gap: 0.6rem; align-content: start }
 .notes ul { max-height: 11rem; overflow-y: auto }
 

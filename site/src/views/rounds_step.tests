@@ -1,0 +1,88 @@
+import test_tabs { BrowserTab, css }
+import ../helpers { go, open_with }
+
+with test_tabs
+
+// In walking order these take 10, 3, 3, 3, 3 and 3 minutes.
+fn open_street() -> BrowserTab {
+  tab = open_with([
+    "e,1-2-1",
+    "d,1-1-5 梅荘201",
+    "a,1-1-2,,,杖,×",
+    "c,1-1-5 梅荘102",
+    "lost,どこか,,,杖",
+    "b,1-1-5 梅荘101",
+    "f,1-2-9",
+    "f,1-2-9",
+  ])
+  go(tab, "Rounds")
+  tab.type("Teams", "2")
+  tab.press("enter")
+  tab.click("Door")
+  tab
+}
+
+test "each round shows its time and its households, and they all add up" {
+  tab = open_street()
+  expect tab.texts(css(".minutes")) == ["13 min", "12 min"]
+  expect tab.texts(css(".size")) == ["2 households", "4 households"]
+  expect tab.texts(css(".helped")) == ["1 needing help"]
+  expect tab.attribute(css(".round:first-child .for-help"), "style") == "width: 53%;"
+  expect tab.texts(css(".tally")) == ["6 on rounds + 1 unclear = 7 households"]
+  expect tab.is_visible("2 rounds, ≤ 13 min")
+}
+
+test "the street has each door in its block, on its floor, and marked with its round" {
+  tab = open_street()
+  expect tab.texts(css(".block h3")) == ["District 1, block 1", "District 1, block 2"]
+  expect tab.texts(css(".lot")) == ["2", "5", "1", "9"]
+  expect tab.texts(css(".house .lot")) == ["2", "1", "9"]
+  expect tab.texts(css(".door b")) == ["A", "A", "B", "B", "B", "B"]
+  expect tab.count(css(".door.round-2")) == 4
+  expect tab.attribute(css(".door:has(.help-mark)"), "aria-label")
+    == "Round A: 1-1-2 a (Needs help)"
+
+  top_of = ["101", "102", "201"].map(room => tab.bounding_box(css(".door small", text: room)).y)
+  expect top_of[0] == top_of[1] and top_of[2] < top_of[0]
+}
+
+test "each setting moves the cut, and outlasts a reload" {
+  tab = open_street()
+  tab.click("Building")
+  expect tab.texts(css(".minutes")) == ["10 min", "15 min"]
+  tab.type("Extra minutes for help", "0")
+  tab.type("Minutes for each household", "5")
+  expect tab.texts(css(".minutes")) == ["20 min", "10 min"]
+
+  tab.reload()
+  go(tab, "Rounds")
+  expect tab.texts(css(".minutes")) == ["20 min", "10 min"]
+}
+
+test "spare teams are pointed out, and there's always at least one" {
+  tab = open_street()
+  tab.click("Block")
+  tab.click("One more team")
+  expect tab.has_text(css(".alert"), "1 team has no round")
+  tab.click("One team fewer")
+  tab.click("One team fewer")
+  expect tab.texts(css(".minutes")) == ["25 min"] and tab.is_disabled("One team fewer")
+  tab.type("Teams", "0")
+  tab.press("enter")
+  expect tab.texts(css(".minutes")) == ["25 min"]
+}
+
+test "picking a round fades the others, until that round is gone" {
+  tab = open_street()
+  tab.click(css(".round.round-2"))
+  expect tab.texts(css(".door.faded b")) == ["A", "A"]
+  tab.click("One team fewer")
+  expect tab.count(css(".door.faded")) == 0
+}
+
+test "with no clear address there's no walk" {
+  tab = open_with(["林,どこか"])
+  go(tab, "Rounds")
+  expect tab.is_visible("No address is clear yet, so there’s nothing to walk.")
+  expect tab.texts(css(".tally")) == ["0 on rounds + 1 unclear = 1 household"]
+}
