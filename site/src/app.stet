@@ -9,22 +9,25 @@ import widgets/tooltips
 import ./state
 import ./views/addresses_step { AddressesStep }
 import ./views/households_step { HouseholdsStep }
+import ./views/print_step { PrintStep }
 import ./views/roster_step { RosterStep }
 import ./views/rounds_step { RoundsStep }
 
-const config = site.Config { base: "./" }
+const config = site.Config { base: "./", stylesheets: ["style.css", "paper.css"] }
 
-type Step = roster | addresses | households | rounds
+type Step = roster | addresses | households | rounds | print
 
 table Say                          | text: Literal? {
   title                            | `Roster to Doorknock Sheets`
   steps                            | `Steps`
-  step(step: Step)                 | `{step, select, roster {Roster} addresses {Addresses} households {Households} other {Rounds}}`
+  step(step: Step)                 | `{step, select, roster {Roster} addresses {Addresses} households {Households} rounds {Rounds} other {Print}}`
   next(step: Text)                 | `Next: {step}`
   rows(count: Int)                 | `{count, plural, one {# row} other {# rows}}`
   unclear(count: Int)              | `{count, plural, =0 {All clear} other {# unclear}}`
   households(count: Int)           | `{count, plural, one {# household} other {# households}}`
   rounds(count: Int, minutes: Int) | `{count, plural, =0 {None yet} one {# round, {minutes} min} other {# rounds, ≤ {minutes} min}}`
+  sheets(count: Int)               | `{count, plural, one {# check sheet} other {# check sheets}}`
+  print_from_last_step             | `This step is private. Go to step 5 to print the sheets.`
   nothing_yet                      | `There’s nothing here until there’s a roster.`
   go_paste                         | `Paste a roster`
 }
@@ -49,7 +52,8 @@ view Page() {
       >
         view label(step) { <StepLabel step={step}/> }
       </tabs.Tabs>
-      <tabs.Panel id="steps"><CurrentStep/></tabs.Panel>
+      <tabs.Panel id="steps" class.private={@step is not :print}><CurrentStep/></tabs.Panel>
+      if @step is not :print { <p class="only-on-paper">{say(:print_from_last_step)}</p> }
     </main>
     <dialog.ConfirmDialog/>
     <toasts.ToastList/>
@@ -73,6 +77,7 @@ fn result_of(step: Step) -> Text {
     :addresses => say(:unclear(state.current_plan.unclear.size))
     :households => say(:households(state.households.size))
     :rounds => say(:rounds(state.round_minutes.size, state.round_minutes.max() else 0))
+    :print => say(:sheets(state.round_minutes.size))
   }
 }
 
@@ -90,6 +95,7 @@ view CurrentStep() {
     :addresses => <AddressesStep/>
     :households => <HouseholdsStep/>
     :rounds => <RoundsStep/>
+    :print => <PrintStep/>
   }
   if Step.all.get(Int(@step) + 1) is some(next) and not state.entries.is_empty() {
     <footer class="onward">

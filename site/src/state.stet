@@ -3,6 +3,7 @@
 import storage
 import extra/code_view
 import ./rules/columns { Role }
+import ./rules/papers { Heading }
 import ./rules/plan
 import ./rules/roster
 import ./rules/rounds { Settings }
@@ -16,7 +17,9 @@ const roster_key = "roster"
 pub var text = Storage.get(:tab, roster_key) else ""
 
 live saved_settings = storage.slot("settings", Settings {})
+live saved_heading = storage.slot("heading", Heading {})
 pub live settings = @saved_settings.value
+pub live heading = @saved_heading.value
 
 pub live sections = columns.sections_of(@text)
 pub live entries = roster.entries_of(@sections)
@@ -38,6 +41,8 @@ pub fn load_sample() { @text = sample }
 pub fn replace_text(new_text: Str) { @text = new_text }
 
 pub fn set_settings(settings: Settings) { @saved_settings.set(settings) }
+
+pub fn set_heading(heading: Heading) { @saved_heading.set(heading) }
 
 pub fn set_role(section: Int, column: Int, role: Role) {
   @text = columns.with_role(@text, @sections[section], column, role)

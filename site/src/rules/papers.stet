@@ -1,10 +1,15 @@
 // What goes on paper. The views that print are given these records and nothing else, so a detail
 // that isn't copied here can't be printed.
+import json { Json }
 import ./address { Address, Doubt }
 import ./consent { Detail }
 import ./households { Household }
 import ./plan { Plan }
 import ./walk { Stop, Unclear }
+
+// What the secretary has typed for the top of each page.
+pub data Heading { neighborhood: Text = "", meeting_point: Text = "" }
+pub Heading is Json
 
 pub data Shared { names: List<Text>, people: List<Text>, phones: List<Text>, help: List<Text> }
 

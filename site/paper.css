@@ -1,0 +1,51 @@
+/* The printed pages. They're black on white on the screen too, and need no printed backgrounds. */
+@page { size: A4; margin: 12mm }
+
+.paper { color-scheme: light; background: #fff; color: #000; font-size: 11pt; line-height: 1.3 }
+.paper + .paper { break-before: page }
+
+@media screen {
+  .paper { box-sizing: border-box; width: 210mm; min-height: 297mm; padding: 12mm; box-shadow: 0 1px 3px #0003, 0 8px 24px #0002 }
+}
+
+/* The other steps show details that have no consent, so they never reach paper. */
+@media print {
+  body { background: none }
+  .app { max-width: none; padding: 0 }
+  .masthead, .steps, .private, .toasts { display: none !important }
+}
+
+@media screen {
+  .only-on-paper { display: none }
+}
+
+.paper > header { display: flex; align-items: center; justify-content: space-between; gap: 6mm; margin: 0 }
+.paper p, .paper h2 { margin: 0; color: inherit; font-size: inherit }
+.paper h2 { font-size: 22pt; line-height: 1.2 }
+.paper .title { display: flex; align-items: center; gap: 4mm; overflow-wrap: anywhere }
+.paper .mark { display: grid; flex: none; place-items: center; min-width: 22mm; height: 22mm; border: 1mm solid; border-radius: 3mm; font-size: 40pt; font-weight: 800; line-height: 1 }
+.paper .blanks { display: grid; flex: none; gap: 1mm; width: 55mm }
+.paper .blank { height: 10mm; border-bottom: 0.3mm solid; font-size: 8.5pt }
+.paper .advice { margin-block: 4mm 3mm; overflow-wrap: anywhere }
+
+.paper table { display: table; width: 100%; margin: 0; border-collapse: collapse; table-layout: fixed; font-size: inherit }
+.paper tr { break-inside: avoid; background: none }
+.paper :is(th, td) { height: auto; padding: 1mm 2mm; border: 0.25mm solid #000; background: none; color: inherit; vertical-align: middle; white-space: normal; overflow-wrap: anywhere }
+.paper thead th { font-size: 9pt; font-weight: 700; line-height: 1.15 }
+.paper .group { break-after: avoid }
+.paper .group th { border-top-width: 0.7mm; background: #eee; font-size: 1.05em; font-weight: 700 }
+.paper .stop { width: 12mm; padding-inline: 0; text-align: center }
+.paper .outcome { width: 15mm; padding-inline: 0; text-align: center }
+.paper .box { display: block; width: 4mm; height: 4mm; margin: auto; border: 0.4mm solid }
+.paper .help b { padding: 0 1.2mm; border: 0.45mm solid; border-radius: 1mm; white-space: nowrap }
+
+/* A check sheet is read by flashlight, and marked in gloves. */
+.sheet tbody td { height: 13.5mm }
+.sheet th.where { width: 45mm }
+.sheet th.notes { width: 20mm }
+.sheet .where b { font-size: 17pt; line-height: 1.15; white-space: nowrap }
+.sheet .room { padding-inline: 1mm; border-bottom: 0.5mm solid }
+.sheet .name { font-size: 15pt; line-height: 1.2 }
+.sheet :is(.building-name, .name, .facts, .help) { display: block }
+.sheet .help { margin-block: 0.6mm; font-size: 12pt }
+.sheet .box { width: 7.5mm; height: 7.5mm }

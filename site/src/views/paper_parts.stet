@@ -1,0 +1,67 @@
+// The pieces that every printed page is made of. Nothing here can reach the roster.
+import messages
+import ../rules/address { Address }
+import ../rules/papers { Heading, Line, Shared }
+import ../rules/spelling
+
+table Say                       | text: Literal? {
+  safety_check                  | `Safety check`
+  people(count: Int)            | `{count, plural, one {# person} other {# people}}`
+  needs_help                    | `Needs help`
+  safe                          | `Safe`
+  needs_rescue                  | `Needs rescue`
+  no_answer                     | `No answer`
+  span(first: Text, last: Text) | `{first} to {last}`
+}
+
+Say is translated
+
+pub view Title(heading: Heading, title: Str, mark: Str = "", detail: Str) {
+  <div class="title">
+    if not mark.is_empty() { <span class="mark" aria-hidden="true">{mark}</span> }
+    <div>
+      <p>{"{heading.neighborhood} {say(:safety_check)}".trim()}</p>
+      <h2>{title}</h2>
+      <p class="detail">{detail}</p>
+    </div>
+  </div>
+}
+
+// From the first door of a sheet to its last.
+pub fn span_of(sheet: [Line]) -> Text {
+  (first, last) = (sheet[0].address, sheet[sheet.size - 1].address)
+  if first == last { short_label(first) } else { say(:span(short_label(first), short_label(last))) }
+}
+
+fn short_label(address: Address) -> Text { Address { ..address, building: "" }.label() }
+
+// A household that shares nothing gets a blank, and no remark that would single it out.
+pub view Details(shared: Shared) {
+  facts = spelling.distinct(shared.people).map(count => people_label(count))
+    + spelling.distinct(shared.phones)
+
+  if shared.names.first() is some(name) { <b class="name" lang="ja">{name}</b> }
+  if not facts.is_empty() { <span class="facts">{facts.join(" · ")}</span> }
+  if not shared.help.is_empty() {
+    <span class="help" lang="ja">
+      <b>{say(:needs_help)}</b>" {spelling.distinct(shared.help).join(" / ")}"
+    </span>
+  }
+}
+
+fn people_label(written: Str) -> Text { say(:people(written.to_int() else return written)) }
+
+pub view OutcomeHeadings() {
+  <th scope="col" class="outcome">{say(:safe)}</th>
+  <th scope="col" class="outcome">{say(:needs_rescue)}</th>
+  <th scope="col" class="outcome">{say(:no_answer)}</th>
+}
+
+pub view OutcomeBoxes() {
+  for column in 0..3 { <td class="outcome"><span class="box"></span></td> }
+}
+
+// Something to fill in by hand.
+pub view Blank(label: Str) {
+  <span class="blank">{label}</span>
+}

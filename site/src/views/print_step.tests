@@ -1,0 +1,69 @@
+import test_tabs { BrowserTab, css }
+import ../helpers { go, open_with }
+
+with test_tabs
+
+// Everything that has no consent has "secret" in it. The stops take 10, 10, 3, 3 and 10 minutes, so
+// two teams part after 1-1-5 101.
+fn open_papers() -> BrowserTab {
+  tab = open_with([
+    "Eto,1-2-1,5,090-5,,name and people only",
+    "secret-d,1-1-5 梅荘201,secret,secret,,",
+    "Abe,1-1-2,1,090-1,cane,○",
+    "Baba,1-1-5 梅荘101,secret,secret,secret,氏名のみ",
+    "secret-f,1-2-9,secret,secret,,○",
+    "secret-f,１－２－９,secret,secret,secret,×",
+    "Goto,2丁目5番,2,090-7,,○",
+    "secret-h,2-5-1 secret,secret,secret,secret,保留",
+  ])
+  go(tab, "Rounds")
+  tab.type("Teams", "2")
+  tab.press("enter")
+  tab.click("Next: Print")
+  tab
+}
+
+test "each sheet has its round's doors in order, and the details that were agreed to" {
+  tab = open_papers()
+  expect tab.texts(css(".sheet h2")) == ["Round A", "Round B"]
+  expect tab.texts(css(".sheet .detail"))
+    == ["2 households, 1-1-2 to 1-1-5 101", "3 households, 1-1-5 201 to 1-2-9"]
+  expect tab.texts(css(".sheet .group"))
+    == ["District 1, block 1", "District 1, block 1", "District 1, block 2"]
+  expect tab.texts(css(".sheet td.stop")) == ["A1", "A2", "B1", "B2", "B3"]
+  expect tab.texts(css(".sheet td.where"))
+    == ["1-1-2", "1-1-5 101 梅荘", "1-1-5 201 梅荘", "1-2-1", "1-2-9"]
+  expect tab.texts(css(".sheet .who"))
+    == ["Abe 1 person · 090-1 Needs help cane", "Baba", "", "Eto 5 people", ""]
+}
+
+test "nothing without consent is on any paper, and nor is a round's time" {
+  tab = open_papers()
+  expect tab.has_text(css(".papers"), "Abe")
+  expect not tab.has_text(css(".papers"), "secret")
+  expect not tab.has_text(css(".papers"), " min")
+}
+
+test "printing from another step doesn't print the secretary's view" {
+  tab = open_papers()
+  for step in ["Roster", "Addresses", "Households", "Rounds"] {
+    go(tab, step)
+    tab.set_printing(true)
+    expect tab.screen().contains("This step is private.")
+    expect not tab.is_visible(css("[role=tabpanel]"))
+    tab.set_printing(false)
+    expect tab.is_visible(css("[role=tabpanel]"))
+  }
+
+  go(tab, "Print")
+  tab.set_printing(true)
+  expect tab.is_visible("Round A") and not tab.is_visible("Print these")
+}
+
+test "the neighborhood and the meeting point are on every sheet" {
+  tab = open_papers()
+  tab.type("Neighborhood", "Sakura")
+  tab.type("Meeting point", "the park")
+  expect tab.count(css(".sheet .title p", text: "Sakura Safety check")) == 2
+  expect tab.count(css(".sheet b", text: "Bring this sheet back to the park.")) == 2
+}
