@@ -37,6 +37,8 @@
 .paper .stop { width: 12mm; padding-inline: 0; text-align: center }
 .paper .outcome { width: 15mm; padding-inline: 0; text-align: center }
 .paper .box { display: block; width: 4mm; height: 4mm; margin: auto; border: 0.4mm solid }
+.paper .facts span { display: inline-block }
+.paper .help { line-height: 1.55 }
 .paper .help b { padding: 0 1.2mm; border: 0.45mm solid; border-radius: 1mm; white-space: nowrap }
 
 /* A check sheet is read by flashlight, and marked in gloves. */
@@ -49,3 +51,19 @@
 .sheet :is(.building-name, .name, .facts, .help) { display: block }
 .sheet .help { margin-block: 0.6mm; font-size: 12pt }
 .sheet .box { width: 7.5mm; height: 7.5mm }
+
+.master table { margin-top: 5mm }
+.master .dispatch td { height: 10mm }
+.master .dispatch b { font-size: 15pt }
+.master .count { width: 25mm; padding-inline: 0; text-align: center }
+.master .volunteers { width: 40mm }
+.master .address { width: 54mm }
+.master .everyone { font-size: 9.5pt }
+.master .everyone tbody { border-top: 0.7mm solid #000 }
+.master .who > * { display: inline-block; margin-inline-end: 2mm }
+
+.unclear tbody td { height: 16mm }
+.unclear :is(.where, .who) > * { display: block }
+.unclear :is(.where b, .name) { font-size: 14pt }
+.unclear .where small { color: inherit; font-size: 8.5pt }
+.unclear .box { width: 7.5mm; height: 7.5mm }

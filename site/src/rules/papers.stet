@@ -95,3 +95,10 @@ pub fn shared_by(household: Household) -> Shared {
     help: household.shared(:help),
   }
 }
+
+// The address as it was written, if that may be shared, and otherwise just its numbers, as in
+// 2-5-?.
+pub fn UnclearLine.known(self) -> Text {
+  if not @as_written.is_empty() { return @as_written }
+  List.filled_by(3, at => @doubt.numbers.get(at).map(number => "{number}") else "?").join("-")
+}

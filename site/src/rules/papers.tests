@@ -59,3 +59,8 @@ test "the papers have one line for each name at each house" (
   expect houses == distinct.map(pair => Int(pair.0)).filter(house => house > 0).sorted()
   expect papers.unclear.size == distinct.count(pair => pair.0 == 0)
 }
+
+test "the numbers that are missing from an unclear address are marked" {
+  unclear = papers_for("林,2丁目5番\n森,どこか", Settings {}).unclear
+  expect unclear.map(line => line.known()) == ["2-5-?", "?-?-?"]
+}

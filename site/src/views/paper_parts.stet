@@ -41,7 +41,14 @@ pub view Details(shared: Shared) {
     + spelling.distinct(shared.phones)
 
   if shared.names.first() is some(name) { <b class="name" lang="ja">{name}</b> }
-  if not facts.is_empty() { <span class="facts">{facts.join(" · ")}</span> }
+  if not facts.is_empty() {
+    <span class="facts">
+      for at, fact in facts key at {
+        if at > 0 { " · " }
+        <span>{fact}</span>
+      }
+    </span>
+  }
   if not shared.help.is_empty() {
     <span class="help" lang="ja">
       <b>{say(:needs_help)}</b>" {spelling.distinct(shared.help).join(" / ")}"

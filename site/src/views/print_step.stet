@@ -2,33 +2,51 @@
 import icons { Icon }
 import messages
 import ../rules/papers { Heading }
+import ../rules/rounds
 import ../state
 import ./check_sheet { CheckSheet }
+import ./master_list { MasterList, UnclearList }
 
-table Say       | text: Literal? {
-  neighborhood  | `Neighborhood`
-  meeting_point | `Meeting point`
-  print         | `Print`
-  print_now     | `Print these`
-  about         | `A4, in black and white. Every page has only what its households agreed to share. Print them now, since the power may be out when they’re needed.`
+// Which papers to show and print. A team that has lost its sheet only needs that one again.
+type Choice = everything | meeting_point | round(Size)
+
+table Say                  | text: Literal? {
+  neighborhood             | `Neighborhood`
+  meeting_point            | `Meeting point`
+  print                    | `Print`
+  print_now                | `Print these`
+  about                    | `A4, in black and white. Every page has only what its households agreed to share. Print them now, since the power may be out when they’re needed.`
+  which                    | `Papers`
+  everything               | `Everything`
+  for_meeting_point        | `Only the meeting point’s`
+  only_round(letter: Text) | `Only round {letter}`
 }
 
 Say is translated
 
 pub view PrintStep() {
+  var choice = Choice.everything
   live pages = papers.of(state.current_plan)
 
   <div class="print-room">
-    <Options/>
+    <Options><Chooser choice={edit @choice} sheets={@pages.sheets.size}/></Options>
     <div class="papers">
       for round, sheet in @pages.sheets key round {
-        <CheckSheet round={round} sheet={sheet} heading={state.heading}/>
+        if @choice is :everything or @choice == :round(round) {
+          <CheckSheet round={round} sheet={sheet} heading={state.heading}/>
+        }
+      }
+      if @choice is not :round(_) {
+        <MasterList papers={@pages} heading={state.heading}/>
+        if not @pages.unclear.is_empty() {
+          <UnclearList lines={@pages.unclear} heading={state.heading}/>
+        }
       }
     </div>
   </div>
 }
 
-view Options() {
+view Options(children: view()) {
   <section class="card stack options">
     <h2>{say(:print)}</h2>
     <label>
@@ -45,9 +63,30 @@ view Options() {
         on.input={state.set_heading(Heading { ..state.heading, meeting_point: value })}
       />
     </label>
+    children()
     <button class="primary" on.click={Window.print()}>
       <Icon name={icons.printer}/>{say(:print_now)}
     </button>
     <small class="muted">{say(:about)}</small>
   </section>
+}
+
+view Chooser(edit choice: Choice, sheets: Size) {
+  live choices = [Choice.everything, :meeting_point].list()
+    + List.filled_by(sheets, round => Choice.round(round))
+
+  <label>
+    {say(:which)}
+    <select value={@choices.find(@choice) else 0} on.change={@choice = @choices[value]}>
+      for at, offered in @choices key at { <option value="{at}">{label_of(offered)}</option> }
+    </select>
+  </label>
+}
+
+fn label_of(choice: Choice) -> Text {
+  match choice {
+    :everything => say(:everything)
+    :meeting_point => say(:for_meeting_point)
+    :round(round) => say(:only_round(rounds.letter(round)))
+  }
 }

@@ -3,18 +3,18 @@ import ../helpers { go, open_with }
 
 with test_tabs
 
-// Everything that has no consent has "secret" in it. The stops take 10, 10, 3, 3 and 10 minutes, so
+// Everything that has no consent has "hush" in it. The stops take 10, 10, 3, 3 and 10 minutes, so
 // two teams part after 1-1-5 101.
 fn open_papers() -> BrowserTab {
   tab = open_with([
     "Eto,1-2-1,5,090-5,,name and people only",
-    "secret-d,1-1-5 梅荘201,secret,secret,,",
+    "hush-d,1-1-5 梅荘201,hush,hush,,",
     "Abe,1-1-2,1,090-1,cane,○",
-    "Baba,1-1-5 梅荘101,secret,secret,secret,氏名のみ",
-    "secret-f,1-2-9,secret,secret,,○",
-    "secret-f,１－２－９,secret,secret,secret,×",
+    "Baba,1-1-5 梅荘101,hush,hush,hush,氏名のみ",
+    "hush-f,1-2-9,hush,hush,,○",
+    "hush-f,１－２－９,hush,hush,hush,×",
     "Goto,2丁目5番,2,090-7,,○",
-    "secret-h,2-5-1 secret,secret,secret,secret,保留",
+    "hush-h,2-5-1 hush,hush,hush,hush,保留",
   ])
   go(tab, "Rounds")
   tab.type("Teams", "2")
@@ -40,7 +40,7 @@ test "each sheet has its round's doors in order, and the details that were agree
 test "nothing without consent is on any paper, and nor is a round's time" {
   tab = open_papers()
   expect tab.has_text(css(".papers"), "Abe")
-  expect not tab.has_text(css(".papers"), "secret")
+  expect not tab.has_text(css(".papers"), "hush")
   expect not tab.has_text(css(".papers"), " min")
 }
 
@@ -66,4 +66,40 @@ test "the neighborhood and the meeting point are on every sheet" {
   tab.type("Meeting point", "the park")
   expect tab.count(css(".sheet .title p", text: "Sakura Safety check")) == 2
   expect tab.count(css(".sheet b", text: "Bring this sheet back to the park.")) == 2
+}
+
+test "the master list has every round, and every door under its sheet's number" {
+  tab = open_papers()
+  expect tab.texts(css(".master .detail"))
+    == ["7 households: 5 on rounds, and 2 on the unclear address list"]
+  expect tab.texts(css(".dispatch td:nth-child(-n+3)"))
+    == ["A", "1-1-2 to 1-1-5 101", "2", "B", "1-1-5 201 to 1-2-9", "3"]
+  expect tab.texts(css(".everyone td.stop")) == ["A1", "A2", "B1", "B2", "B3"]
+  expect tab.texts(css(".everyone .where"))
+    == ["1-1-2", "1-1-5 梅荘 101", "1-1-5 梅荘 201", "1-2-1", "1-2-9"]
+  expect tab.texts(css(".everyone .name")) == ["Abe", "Baba", "Eto"]
+}
+
+test "the unclear list quotes an address only with consent" {
+  tab = open_papers()
+  expect tab.texts(css(".unclear .detail")) == ["2 households are on no round"]
+  expect tab.texts(css(".unclear td.stop")) == ["8", "9"]
+  expect tab.texts(css(".unclear .where b")) == ["2丁目5番", "2-5-1"]
+  expect tab.texts(css(".unclear .who")) == ["Goto 2 people · 090-7", ""]
+}
+
+test "one round's sheet, or the meeting point's papers, can be printed alone" {
+  tab = open_papers()
+  expect tab.texts(css(".paper h2")) == ["Round A", "Round B", "Master list", "Unclear addresses"]
+  tab.type("Papers", "Only round B")
+  expect tab.texts(css(".paper h2")) == ["Round B"]
+  tab.type("Papers", "Only the meeting point’s")
+  expect tab.texts(css(".paper h2")) == ["Master list", "Unclear addresses"]
+}
+
+test "there's an unclear list only if someone is on it" {
+  tab = open_with(["林,1-1-1"])
+  go(tab, "Print")
+  expect tab.texts(css(".paper h2")) == ["Round A", "Master list"]
+  expect tab.texts(css(".sheet .detail")) == ["1 household, 1-1-1"]
 }
