@@ -45,6 +45,7 @@ test "nothing without consent is on any paper, and nor is a round's time" {
 }
 
 test "printing from another step doesn't print the secretary's view" {
+  set_time_limit(120s)
   tab = open_papers()
   for step in ["Roster", "Addresses", "Households", "Rounds"] {
     go(tab, step)

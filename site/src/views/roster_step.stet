@@ -5,11 +5,12 @@ import messages
 import widgets/dialog
 import ../rules/columns { Role, Section }
 import ../state
+import ./roster_files { OpenButton, SaveButton }
 
 table Say                         | text: Literal? {
   roster                          | `Roster`
   paste_here                      | `Paste the roster here, from a spreadsheet or as lines with commas.`
-  stays_here                      | `It never leaves this browser, and it’s forgotten when you close the tab.`
+  stays_here                      | `It never leaves this browser, and goes when you close the tab. Save a copy to keep your corrections.`
   is_sample                       | `This is a sample, and everyone in it is invented. Clear it before you paste your own.`
   try_sample                      | `Try a sample neighborhood`
   clear                           | `Clear`
@@ -35,9 +36,11 @@ pub view RosterStep() {
       <header class="row">
         <h2>{say(:roster)}</h2>
         <div class="row end">
+          <OpenButton/>
           if state.text.is_blank() {
             <button class="primary" on.click={state.load_sample()}>{say(:try_sample)}</button>
           } else {
+            <SaveButton/>
             <button on.click={clear()}><Icon name={icons.eraser}/>{say(:clear)}</button>
           }
         </div>
