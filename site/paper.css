@@ -10,7 +10,7 @@
 
 /* The other steps show details that have no consent, so they never reach paper. */
 @media print {
-  body { background: none }
+  html, body { background: none }
   .app { max-width: none; padding: 0 }
   .masthead, .steps, .private, .toasts { display: none !important }
 }

@@ -5,14 +5,14 @@
 
 :root {
   --font-sans: system-ui, "BIZ UDPGothic", "Hiragino Sans", "Yu Gothic UI", "Noto Sans JP", sans-serif;
-  --desk: light-dark(#f6f2ea, #16171b);
+  --desk: light-dark(#f6f2ea, #11100e);
   --signal: #e8590c;
   --road: light-dark(#434a59, #596173);
   --pavement: light-dark(#ddd7c9, #33363f);
   --wall: light-dark(#e9e4d8, #2b2d35);
 }
 
-body { background: var(--desk) }
+html, body { background: var(--desk) }
 
 .app { max-width: 78rem; margin-inline: auto; padding: 0 clamp(0.75rem, 3vw, 2rem) 4rem }
 
@@ -60,8 +60,8 @@ h3 { font-size: 1rem }
 [aria-selected=true] .step-result { color: inherit }
 
 @media (width < 50rem) {
-  .steps { gap: 0.25rem }
-  .steps [role=tab] { display: flex; flex-direction: column; justify-content: start; gap: 0.15rem; padding: 0.5rem 0; font-size: 0.7rem; text-align: center }
+  .steps { grid-auto-columns: auto; gap: 0.25rem }
+  .steps [role=tab] { display: flex; flex-direction: column; justify-content: start; gap: 0.15rem; padding: 0.5rem 0.25rem; font-size: 0.7rem; text-align: center }
   .step-number { width: 1.4rem; height: 1.4rem }
   .step-result { font-size: 0.65rem }
 }

@@ -12,6 +12,7 @@ import ./views/households_step { HouseholdsStep }
 import ./views/print_step { PrintStep }
 import ./views/roster_step { RosterStep }
 import ./views/rounds_step { RoundsStep }
+import ./views/welcome { Welcome }
 
 const config = site.Config { base: "./", stylesheets: ["style.css", "paper.css"] }
 
@@ -42,6 +43,7 @@ view Page() {
       <h1><Icon name={icons.door_open}/>{say(:title)}</h1>
     </header>
     <main>
+      if state.text.is_blank() { <Welcome/> }
       <tabs.Tabs
         id="steps"
         class="steps"

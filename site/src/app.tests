@@ -1,7 +1,61 @@
 import test_tabs { css, open_tab }
+import ./helpers { go, open_sample }
 
-test "the page opens on an empty roster" with test_tabs {
+with test_tabs
+
+test "the page opens on a welcome and an empty roster" {
   tab = open_tab("/")
   expect tab.texts(css("h1")) == ["Roster to Doorknock Sheets"]
+  expect tab.texts(css(".spellings b")) == ["1-2-3"]
   expect tab.value(css("#roster")) == ""
+}
+
+test "with no roster, each later step leads back to the first" {
+  tab = open_tab("/")
+  for step in ["Addresses", "Households", "Rounds", "Print"] {
+    go(tab, step)
+    tab.click("Paste a roster")
+    expect tab.is_visible(css("#roster"))
+  }
+}
+
+// The sample has 55 rows, of which 4 are repeats. Of the 48 households with a clear address, 10
+// need help, which makes 48 × 3 + 10 × 7 = 214 minutes. Round B is 12 × 3 + 3 × 7.
+test "the sample goes from paste to paper" {
+  set_time_limit(120s)
+  tab = open_sample()
+  expect tab.texts(css(".step-result"))
+    == ["55 rows", "3 unclear", "51 households", "4 rounds, ≤ 57 min", "4 check sheets"]
+
+  tab.click("Next: Addresses")
+  tab.type("Address on line 39", "1-3-7")
+  tab.press("enter")
+  tab.click("Next: Households")
+  tab.click("Next: Rounds")
+  tab.click("One more team")
+  tab.click("Next: Print")
+  expect tab.count(css(".sheet")) == 5
+  expect tab.count(css(".sheet td.stop")) == 49
+  expect tab.texts(css(".unclear td.stop")) == ["30", "46"]
+  expect tab.has_text(css(".papers"), "近藤 武")
+  for private in ["小林", "在宅酸素", "山口", "認知症", "福田", "阿部", "班長", "090-0000-0120"] {
+    expect not tab.has_text(css(".papers"), private)
+  }
+}
+
+test "every step fits a phone" {
+  set_time_limit(120s)
+  tab = open_tab("/")
+  tab.resize(390, 800)
+  expect not tab.overflows_horizontally(css("html"))
+  tab.click("Try a sample neighborhood")
+  for step in ["Roster", "Addresses", "Households", "Rounds", "Print"] {
+    go(tab, step)
+    expect not tab.overflows_horizontally(css("html"))
+  }
+}
+
+test "clicking and typing at random breaks nothing" {
+  set_time_limit(120s)
+  open_sample().run_random_steps(60)
 }

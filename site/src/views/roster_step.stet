@@ -12,7 +12,6 @@ table Say                         | text: Literal? {
   paste_here                      | `Paste the roster here, from a spreadsheet or as lines with commas.`
   stays_here                      | `It never leaves this browser, and goes when you close the tab. Save a copy to keep your corrections.`
   is_sample                       | `This is a sample, and everyone in it is invented. Clear it before you paste your own.`
-  try_sample                      | `Try a sample neighborhood`
   clear                           | `Clear`
   ask_clear                       | `Clear the roster?`
   corrections_go                  | `Any corrections that you made here go with it.`
@@ -25,10 +24,12 @@ table Say                         | text: Literal? {
   how_consent                     | `How consent is read`
   consent_all                     | `Name, number of people, phone and help needed are printed.`
   consent_some                    | `Only the details that are listed are printed.`
-  consent_none                    | `Only the address is printed. So it is for a blank, or anything that isn’t understood.`
+  consent_none                    | `Only the address is printed. The same goes for a blank, or anything that isn’t understood.`
 }
 
 Say is translated
+
+const example = "氏名,住所,人数,電話,要支援,同意\n山田 花子,一丁目二番三号,2,090-0000-0000,車椅子,○"
 
 pub view RosterStep() {
   <div class="workbench">
@@ -37,16 +38,14 @@ pub view RosterStep() {
         <h2>{say(:roster)}</h2>
         <div class="row end">
           <OpenButton/>
-          if state.text.is_blank() {
-            <button class="primary" on.click={state.load_sample()}>{say(:try_sample)}</button>
-          } else {
+          if not state.text.is_blank() {
             <SaveButton/>
             <button on.click={clear()}><Icon name={icons.eraser}/>{say(:clear)}</button>
           }
         </div>
       </header>
       if state.has_sample_rows { <p class="alert primary">{say(:is_sample)}</p> }
-      <state.TextField label={say(:roster)} placeholder={say(:paste_here)}/>
+      <state.TextField label={say(:roster)} placeholder="{say(:paste_here)}\n\n{example}"/>
       <p class="muted hint"><Icon name={icons.lock}/>{say(:stays_here)}</p>
     </section>
     <aside class="stack">

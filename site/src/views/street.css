@@ -45,6 +45,10 @@
 .help-mark :global(svg) { width: 0.7rem; height: 0.7rem; fill: currentColor }
 .door .help-mark { position: absolute; top: 1px; right: 1px; width: 0.95rem; height: 0.95rem }
 
+@media (width < 30rem) {
+  .street { zoom: 0.8 }
+}
+
 @media (prefers-reduced-motion: reduce) {
   .door { transition: none }
 }
