@@ -1,5 +1,6 @@
 // The page's frame: a tab for each stage, with what that stage has made of the roster.
 import icons { Icon }
+import locale
 import messages
 import site
 import widgets/dialog
@@ -41,6 +42,7 @@ view Page() {
   <div class="app">
     <header class="masthead">
       <h1><Icon name={icons.door_open}/>{say(:title)}</h1>
+      <LanguageLink/>
     </header>
     <main>
       if state.text.is_blank() { <Welcome/> }
@@ -61,6 +63,17 @@ view Page() {
     <toasts.ToastList/>
     <tooltips.Tooltips/>
   </div>
+}
+
+// A static host goes by the file's name, and `stet run` by the query. The roster stays in the tab.
+view LanguageLink() {
+  if locale.language() == "ja" {
+    <a class="button ghost" href="index.html?lang=en" lang="en"><Icon name={icons.languages}/>"English"</a>
+  } else {
+    <a class="button ghost" href="index.ja.html?lang=ja" lang="ja">
+      <Icon name={icons.languages}/>"日本語"
+    </a>
+  }
 }
 
 view StepLabel(step: Step) {

@@ -59,3 +59,14 @@ test "clicking and typing at random breaks nothing" {
   set_time_limit(120s)
   open_sample().run_random_steps(60)
 }
+
+test "switching to Japanese keeps the roster, and the sheets are in Japanese too" {
+  tab = open_sample()
+  tab.click("日本語")
+  go(tab, "印刷")
+  expect tab.texts(css(".paper h2"))
+    == ["Aコース", "Bコース", "Cコース", "Dコース", "本部用一覧", "住所不明リスト"]
+  expect tab.texts(css(".sheet .group"))[0] == "桜ヶ丘 1丁目1番"
+  tab.click("English")
+  expect tab.is_visible("55 rows")
+}

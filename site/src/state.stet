@@ -10,8 +10,7 @@ import ./rules/rounds { Settings }
 
 const sample: Str = embed "sample.csv"
 
-// The roster is private, and the computer may be the community hall's. So it outlasts a reload, but
-// not the tab.
+// The roster is private, and the computer may be the community hall's. So only this tab keeps it.
 const roster_key = "roster"
 
 pub var text = Storage.get(:tab, roster_key) else ""

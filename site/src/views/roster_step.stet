@@ -10,7 +10,7 @@ import ./roster_files { OpenButton, SaveButton }
 table Say                         | text: Literal? {
   roster                          | `Roster`
   paste_here                      | `Paste the roster here, from a spreadsheet or as lines with commas.`
-  stays_here                      | `It never leaves this browser, and goes when you close the tab. Save a copy to keep your corrections.`
+  stays_here                      | `It stays in this tab, and is sent nowhere. Save a copy to keep your corrections, and clear it if the computer is shared.`
   is_sample                       | `This is a sample, and everyone in it is invented. Clear it before you paste your own.`
   clear                           | `Clear`
   ask_clear                       | `Clear the roster?`
