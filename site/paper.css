@@ -1,5 +1,9 @@
 /* The printed pages. They're black on white on the screen too, and need no printed backgrounds. */
-@page { size: A4; margin: 12mm }
+@page {
+  size: A4;
+  margin: 12mm;
+  @bottom-center { content: counter(page) " / " counter(pages); font: 8pt sans-serif }
+}
 
 .paper { color-scheme: light; background: #fff; color: #000; font-size: 11pt; line-height: 1.3 }
 .paper + .paper { break-before: page }
@@ -11,7 +15,7 @@
 /* The other steps show details that have no consent, so they never reach paper. */
 @media print {
   html, body { background: none }
-  .app { max-width: none; padding: 0 }
+  .app { max-width: none; padding: 0 0.5mm }
   .masthead, .steps, .private, .toasts { display: none !important }
 }
 
@@ -42,7 +46,7 @@
 .paper .help b { padding: 0 1.2mm; border: 0.45mm solid; border-radius: 1mm; white-space: nowrap }
 
 /* A check sheet is read by flashlight, and marked in gloves. */
-.sheet tbody td { height: 13.5mm }
+.sheet tbody td { height: 13mm }
 .sheet th.where { width: 45mm }
 .sheet th.notes { width: 20mm }
 .sheet .where b { font-size: 17pt; line-height: 1.15; white-space: nowrap }
@@ -50,6 +54,7 @@
 .sheet .name { font-size: 15pt; line-height: 1.2 }
 .sheet :is(.building-name, .name, .facts, .help) { display: block }
 .sheet .help { margin-block: 0.6mm; font-size: 12pt }
+.sheet .ending { margin-top: 2mm; break-before: avoid; font-weight: 700; text-align: end }
 .sheet .box { width: 7.5mm; height: 7.5mm }
 
 .master table { margin-top: 5mm }

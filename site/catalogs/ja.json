@@ -83,6 +83,7 @@
   "site/src/views/check_sheet.Say.block: {town} District {district}, block {block}": "{town} {district}丁目{block}番",
   "site/src/views/check_sheet.Say.advice: Knock at every door, named or not. Stay out of damaged buildings. For fire or injury, call 119.": "名前の記載がないお宅も必ず訪ねてください。壊れた建物には入らないでください。火災やけが人は119番へ。",
   "site/src/views/check_sheet.Say.return_to: Bring this sheet back to {place}.": "この票は{place}へ持ち帰ってください。",
+  "site/src/views/check_sheet.Say.ending: End of round {letter}": "{letter}コースはここまで",
   "site/src/views/check_sheet.Say.return_it: Bring this sheet back to the meeting point.": "この票は集合場所へ持ち帰ってください。",
   "site/src/views/households_step.Say.repeats: {count, plural, =0 {No repeat rows} one {# repeat row combined} other {# repeat rows combined}}": "{count, plural, =0 {重複はありません} other {重複していた#行をまとめました}}",
   "site/src/views/households_step.Say.repeats_help: Rows are one household if they have the same name at the same door.": "住所と氏名がどちらも同じ行を、一つの世帯とします。",

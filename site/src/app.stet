@@ -68,7 +68,9 @@ view Page() {
 // A static host goes by the file's name, and `stet run` by the query. The roster stays in the tab.
 view LanguageLink() {
   if locale.language() == "ja" {
-    <a class="button ghost" href="index.html?lang=en" lang="en"><Icon name={icons.languages}/>"English"</a>
+    <a class="button ghost" href="index.html?lang=en" lang="en">
+      <Icon name={icons.languages}/>"English"
+    </a>
   } else {
     <a class="button ghost" href="index.ja.html?lang=ja" lang="ja">
       <Icon name={icons.languages}/>"日本語"

@@ -1,3 +1,5 @@
+import ./plan
+
 test "a corrected address replaces all the address cells of its row" {
   text = "氏名,住所,建物名,同意\n山田,1-2,梅荘,○\n林"
   expect with_address(text, 2, "1-2-3 梅荘5号")
@@ -11,4 +13,24 @@ test "a ditto keeps its meaning when the row above it changes or goes" {
   text = "氏名,住所\n岡,1-1-1\n林,2丁目\n森,同上"
   expect without_line(text, 3) == "氏名,住所\n岡,1-1-1\n森,2丁目"
   expect with_address(text, 3, "2-2-2") == "氏名,住所\n岡,1-1-1\n林,2-2-2\n森,2丁目"
+}
+
+const pieces: List<Text> = [
+  "氏名", "住所", "同意", "林", "1-1-1", "2丁目", "同上", "○", ",", ",", "\t", "、", "\"", "\n",
+  "\n",
+]
+
+type Piece = Int where 0 <= it < 15
+
+test "no jumble of a roster makes a correction panic" (jumble: List<Piece>, typed: List<Piece>) {
+  text = jumble.map(piece => pieces[piece]).join("")
+  address = typed.map(piece => pieces[piece]).join("").replace("\n", "")
+  for household in plan.households_of(roster.entries_of(columns.sections_of(text))) {
+    _ = place_with(text, household, address)
+    _ = remove(text, household)
+  }
+
+  for section in columns.sections_of(text) {
+    _ = columns.with_role(text, section, section.roles.size - 1, :help)
+  }
 }

@@ -50,3 +50,12 @@ test "Undo doesn't erase what has been typed since" {
   expect tab.value(css("#roster")) == "岡,1-1-2"
   expect tab.is_visible("That can’t be undone, because the roster has changed since.")
 }
+
+test "the roster's last row can be removed while its correction is half typed" {
+  tab = open_with(["森,1-1-1", "林,どこか"])
+  go(tab, "Addresses")
+  tab.type("Address on line 3", "1-1")
+  tab.click("Remove line 3 from the roster")
+  expect tab.is_visible("Every address was understood.")
+  expect not tab.screen().contains("Something went wrong")
+}

@@ -18,6 +18,7 @@ table Say                                      | text: Literal? {
   advice                                       | `Knock at every door, named or not. Stay out of damaged buildings. For fire or injury, call 119.`
   return_to(place: Text)                       | `Bring this sheet back to {place}.`
   return_it                                    | `Bring this sheet back to the meeting point.`
+  ending(letter: Text)                         | `End of round {letter}`
 }
 
 Say is translated
@@ -62,6 +63,8 @@ pub view CheckSheet(round: Size, sheet: List<Line>, heading: Heading) {
         }
       </tbody>
     </table>
+    // A long round runs on to more pages, so this shows that none of them has been left behind.
+    <p class="ending">{say(:ending(letter))}</p>
   </article>
 }
 

@@ -30,6 +30,7 @@ test "each sheet has its round's doors in order, and the details that were agree
     == ["2 households, 1-1-2 to 1-1-5 101", "3 households, 1-1-5 201 to 1-2-9"]
   expect tab.texts(css(".sheet .group"))
     == ["District 1, block 1", "District 1, block 1", "District 1, block 2"]
+  expect tab.texts(css(".sheet .ending")) == ["End of round A", "End of round B"]
   expect tab.texts(css(".sheet td.stop")) == ["A1", "A2", "B1", "B2", "B3"]
   expect tab.texts(css(".sheet td.where"))
     == ["1-1-2", "1-1-5 101 梅荘", "1-1-5 201 梅荘", "1-2-1", "1-2-9"]
