@@ -43,17 +43,26 @@ pub view AddressesStep() {
       <section class="stack">
         <hgroup><h2>{say(:unclear(@unclear.size))}</h2><p>{say(:unclear_help)}</p></hgroup>
         <div class="tiles">
-          // A draft belongs to the row that it was begun on, and not to whichever moves up to its
-          // line.
-          for lost in @unclear
-              key "{lost.household.name()}/{lost.household.entries[0].address}/{lost.household.line()}" {
-            <Correction lost={lost}/>
-          }
+          for key, lost in keyed(@unclear) { <Correction lost={lost}/> }
         </div>
       </section>
     }
     <UnifiedTable/>
   </div>
+}
+
+// A half-typed correction has to stay with its household when a removal moves the lines up. So the
+// key is what the row says, with a mark to tell apart rows that say the same.
+fn keyed(unclear: [Unclear]) -> Map<Text, Unclear> {
+  var by_key = Map<Text, Unclear>()
+  for lost in unclear {
+    entry = lost.household.entries[0]
+    var key = "{entry.name}/{entry.address}/{entry.phone}"
+    if by_key.has(key) { key.add("/{entry.line}") }
+    by_key[key] = lost
+  }
+
+  by_key
 }
 
 view Correction(lost: Unclear) {

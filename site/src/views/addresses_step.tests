@@ -59,3 +59,11 @@ test "the roster's last row can be removed while its correction is half typed" {
   expect tab.is_visible("Every address was understood.")
   expect not tab.screen().contains("Something went wrong")
 }
+
+test "a half-typed correction outlasts the removal of a row above it" {
+  tab = open_with(["名簿,", "林,どこか"])
+  go(tab, "Addresses")
+  tab.type("Address on line 3", "1-1-1")
+  tab.click("Remove line 2 from the roster")
+  expect tab.value("Address on line 2") == "1-1-1"
+}
