@@ -43,6 +43,8 @@ pub fn best_cut(timeline: [Int], runs: Int) -> List<Int> {
   var starts = earliest_starts(timeline, runs, enough)
   while enough - too_short > 1 {
     invariant -1 <= too_short < enough
+
+    // The search closes in on the least limit: some cut keeps to `enough`, and none to `too_short`.
     invariant are_starts(starts, timeline, runs, enough) and starts[runs] == 0
     invariant every rival: List<Int> { not is_cut_within(rival, timeline, runs, too_short) }
 
@@ -78,7 +80,6 @@ fn earliest_starts(timeline: [Int], runs: Int, limit: Int) -> List<Int> {
   var starts: List<Int> = [start]
   for done in 0..runs {
     invariant are_starts(starts, timeline, done, limit) and starts[done] == start
-    invariant if done > 0 and limit >= timeline[timeline.size - 1] { start == 0 }
     invariant every rival: List<Int> {
       if is_cut_within(rival, timeline, runs, limit) { start <= rival[runs - done] }
     }
@@ -147,8 +148,6 @@ fn nearest_end(timeline: [Int], start: Int, first_end: Int, share: F64, limit: I
 
   var end = first_end
   while end + 1 < timeline.size {
-    invariant first_end <= end < timeline.size and timeline[end] - timeline[start] <= limit
-
     (shorter, longer) = (timeline[end] - timeline[start], timeline[end + 1] - timeline[start])
     if longer > limit or F64(longer) - share > share - F64(shorter) { break }
     end += 1

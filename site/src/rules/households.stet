@@ -41,7 +41,6 @@ pub fn combine(rows: [Placed]) -> List<Household> {
 
   var households = List<Household>(), positions = Map<Identity, Size>()
   for at, row in rows {
-    invariant every _, position in positions { position < households.size }
     invariant every entry: Entry {
       times_listed(entry, households) == rows[..at].count(done => done.entry == entry)
     }

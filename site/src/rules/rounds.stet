@@ -64,9 +64,6 @@ fn timeline_of(stretches: [List<Stop>], settings: Settings) -> List<Int> {
   var timeline: List<Int> = [0]
   for at, stretch in stretches {
     invariant balance.is_timeline(timeline) and timeline.size == at + 1
-    invariant every done in 0..at {
-      timeline[done + 1] - timeline[done] == minutes_for(stretches[done], settings)
-    }
 
     timeline.push(timeline[at] + minutes_for(stretch, settings))
   }

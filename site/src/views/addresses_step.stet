@@ -43,7 +43,7 @@ pub view AddressesStep() {
       <section class="stack">
         <hgroup><h2>{say(:unclear(@unclear.size))}</h2><p>{say(:unclear_help)}</p></hgroup>
         <div class="tiles">
-          for key, lost in keyed(@unclear) { <Correction lost={lost}/> }
+          for id, lost in keyed(@unclear) key id { <Correction lost={lost}/> }
         </div>
       </section>
     }
