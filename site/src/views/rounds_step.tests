@@ -53,6 +53,7 @@ test "each setting moves the cut, and outlasts a reload" {
   tab.type("Extra minutes for help", "0")
   tab.type("Minutes for each household", "5")
   expect tab.texts(css(".minutes")) == ["20 min", "10 min"]
+  expect tab.attribute(css(".round:last-child .bar > :first-child"), "style") == "width: 50%;"
 
   tab.reload()
   go(tab, "Rounds")
