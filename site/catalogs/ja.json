@@ -124,7 +124,7 @@
   "site/src/views/print_step.Say.meeting_point: Meeting point": "集合場所",
   "site/src/views/print_step.Say.print: Print": "印刷",
   "site/src/views/print_step.Say.print_now: Print these": "印刷する",
-  "site/src/views/print_step.Say.about: A4, in black and white. Every page has only what its households agreed to share. Print them now, since the power may be out when they’re needed.": "A4・白黒です。どのページにも、同意のある情報だけが載ります。災害時は停電のおそれがあるので、前もって印刷しておきましょう。",
+  "site/src/views/print_step.Say.about: Use A4, on one side only. Every page has only what its households agreed to share. Print them now, since the power may be out when they’re needed.": "A4の片面に印刷してください。どのページにも、同意のある情報だけが載ります。災害時は停電のおそれがあるので、前もって印刷しておきましょう。",
   "site/src/views/print_step.Say.which: Papers": "印刷するもの",
   "site/src/views/print_step.Say.everything: Everything": "すべて",
   "site/src/views/print_step.Say.for_meeting_point: Only the meeting point’s": "本部用のみ",

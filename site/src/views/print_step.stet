@@ -15,7 +15,7 @@ table Say                  | text: Literal? {
   meeting_point            | `Meeting point`
   print                    | `Print`
   print_now                | `Print these`
-  about                    | `A4, in black and white. Every page has only what its households agreed to share. Print them now, since the power may be out when they’re needed.`
+  about                    | `Use A4, on one side only. Every page has only what its households agreed to share. Print them now, since the power may be out when they’re needed.`
   which                    | `Papers`
   everything               | `Everything`
   for_meeting_point        | `Only the meeting point’s`

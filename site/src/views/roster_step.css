@@ -11,6 +11,8 @@
   .workbench { grid-template-columns: minmax(0, 1fr) }
 }
 
+.workbench :global(textarea::placeholder) { white-space: pre-wrap }
+
 .column-list { display: grid; gap: 0.5rem; margin: 0; padding: 0; list-style: none }
 .column-list li { display: grid; grid-template-columns: minmax(0, 1fr) 9.5rem; gap: 0.75rem; align-items: center }
 .column-list b, .column-list small { display: block; overflow: hidden; white-space: nowrap; text-overflow: ellipsis; line-height: 1.3 }

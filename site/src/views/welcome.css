@@ -18,4 +18,9 @@
 .spellings :is(span, b) { padding: 0.25rem 0.65rem; border: 1px solid var(--border); border-radius: 0.4rem; background: var(--card) }
 .spellings span:nth-child(odd) { rotate: -2.5deg }
 .spellings span:nth-child(even) { rotate: 2deg }
-.spellings b { border-color: var(--signal); box-shadow: 0 0 0 1px var(--signal); font-size: 1.2rem }
+.spellings b { border-color: var(--signal); box-shadow: 0 0 0 1px var(--signal); font-size: 1.2em }
+
+@media (width < 30rem) {
+  .spellings { gap: 0.3rem; font-size: 0.75rem }
+  .spellings :is(span, b) { padding-inline: 0.4rem }
+}
