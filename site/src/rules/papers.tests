@@ -18,6 +18,56 @@ test "an unclear address is quoted only with full consent" {
   expect unclear[1].doubt.numbers == [1, 1, 2] and unclear[1].shared.names == ["森"]
 }
 
+const yamada = "山田 太郎,1-2-3 梅荘101,2,090-1111-2222,杖,○"
+
+const all_four = Shared {
+  names: ["山田 太郎"],
+  people: ["2"],
+  phones: ["090-1111-2222"],
+  help: ["杖"],
+}
+
+const nothing = Shared { names: [], people: [], phones: [], help: [] }
+
+fn doors_on(papers: Papers) -> List<(Text, Shared)> {
+  papers.sheets.flatten().map(line => (line.address.label(), line.shared))
+}
+
+fn unclear_on(papers: Papers) -> List<(Int, Text, Shared)> {
+  papers.unclear.map(line => (line.roster_line, line.known(), line.shared))
+}
+
+test "a no counts even if its row leaves off the room, or the building too" {
+  no_room = papers_for("{yamada}\n山田 太郎,1-2-3 梅荘,,,,×", Settings {})
+  expect doors_on(no_room) == [("1-2-3 梅荘 101", nothing)]
+  expect unclear_on(no_room) == [(3, "1-2-3", nothing)]
+
+  no_building = papers_for("{yamada}\n山田 太郎,1-2-3,,,,×", Settings {})
+  expect doors_on(no_building) == [("1-2-3", nothing), ("1-2-3 梅荘 101", nothing)]
+}
+
+test "a limited yes with an unreadable address narrows a full one" {
+  papers = papers_for("{yamada}\n山田太郎,2001/2/3,,,,氏名のみ", Settings {})
+  expect doors_on(papers) == [("1-2-3 梅荘 101", Shared { ..nothing, names: ["山田 太郎"] })]
+  expect unclear_on(papers) == [(3, "?-?-?", Shared { ..nothing, names: ["山田太郎"] })]
+}
+
+test "a no counts between unclear rows that are spelled differently, and stops the quoting" {
+  papers = papers_for("林,2丁目5番 角の家,2,111,杖,○\n林様,二丁目五番,,,,×", Settings {})
+  expect unclear_on(papers) == [(2, "2-5-?", nothing), (3, "2-5-?", nothing)]
+}
+
+test "a no at another building number is someone else's" {
+  papers = papers_for("{yamada}\n山田 太郎,2-5-1,,,,×", Settings {})
+  expect doors_on(papers) == [("1-2-3 梅荘 101", all_four), ("2-5-1", nothing)]
+}
+
+test "a blank under the same name neither objects nor borrows the yes" {
+  papers = papers_for("{yamada}\n山田 太郎,1-2-3 梅荘,2,,,", Settings {})
+  expect doors_on(papers) == [("1-2-3 梅荘 101", all_four)]
+  expect unclear_on(papers) == [(3, "1-2-3", nothing)]
+}
+
 table Answer | cell: Str  | keeps_phone_private: Bool {
   yes        | "○"        | false
   phone_only | "電話のみ" | false

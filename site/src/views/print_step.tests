@@ -45,6 +45,16 @@ test "nothing without consent is on any paper, and nor is a round's time" {
   expect not tab.has_text(css(".papers"), " min")
 }
 
+test "someone who withdraws without giving their room is on no paper, but keeps their time" {
+  tab = open_with(["山田 太郎,1-2-3 梅荘101,2,090-1111-2222,杖,○", "山田 太郎,1-2-3 梅荘,,,,×"])
+  go(tab, "Print")
+  expect tab.texts(css(".step-result"))
+    == ["2 rows", "1 unclear", "2 households", "1 round, 10 min", "1 check sheet"]
+  expect tab.texts(css(".papers td.stop")) == ["A1", "A1", "3"]
+  expect tab.texts(css(".papers td.where b")) == ["1-2-3", "101", "1-2-3"]
+  expect tab.texts(css(".papers .who")) == ["", "", ""]
+}
+
 test "printing from another step doesn't print the secretary's view" {
   set_time_limit(120s)
   tab = open_papers()
