@@ -32,11 +32,34 @@ pub spec fn times_listed(entry: Entry, households: [Household]) -> Int {
   households.sum(household => household.entries.count(listed => listed == entry))
 }
 
+// Whether a row has a say over a household. It needs the same name, and then only two clear
+// addresses that lead to different buildings show that it's about someone else.
+spec fn has_say(row: Placed, household: Household) -> Bool {
+  name = name_key(row.entry.name)
+  not name.is_empty()
+    and name == name_key(household.name())
+    and match (row.place, household.place) {
+      (:clear(one), :clear(other)) => one.town == other.town and one.lot == other.lot
+      else => true
+    }
+}
+
 // Households are in the order of their first rows.
 pub fn combine(rows: [Placed]) -> List<Household> {
   // No row is lost, and none is counted in two households.
   claim every entry: Entry {
     times_listed(entry, result) == rows.count(row => row.entry == entry)
+  }
+
+  // What someone refused isn't shared, whichever household their refusal ended up in.
+  claim every household in result {
+    every row in rows {
+      every detail: Detail {
+        if has_say(row, household) and not household.shared(detail).is_empty() {
+          row.entry.consent is :unrecorded or row.entry.consent.allows(detail)
+        }
+      }
+    }
   }
 
   var households = List<Household>(), positions = Map<Identity, Size>()

@@ -110,6 +110,76 @@ test "the papers have one line for each name at each house" (
   expect papers.unclear.size == distinct.count(pair => pair.0 == 0)
 }
 
+// `building` is the same for clear addresses with the same town and numbers, and none if unclear.
+table Home    | written: Str        | building: Int? {
+  room        | "桜台1-2-3 梅荘101" | 1
+  next_room   | "桜台1-2-3 梅荘102" | 1
+  house       | "桜台1-2-3"         | 1
+  next_number | "桜台1-2-4"         | 2
+  next_block  | "桜台1-3-3"         | 3
+  next_area   | "桜台2-2-3"         | 4
+  next_town   | "緑町1-2-3"         | 5
+  no_room     | "桜台1-2-3 梅荘"    | none
+  no_number   | "桜台2丁目5番"      | none
+  date        | "2001/2/3"          | none
+}
+
+table Name    | written: Str | person: Int? {
+  yamada      | "山田 太郎"  | 1
+  yamada_sama | "山田太郎様" | 1
+  hayashi     | "林"         | 2
+  nameless    | ""           | none
+}
+
+data Filed { name: Name, home: Home, answer: Answer }
+
+fn may_be_one_person(a: Filed, b: Filed) -> Bool {
+  a.name.person is not none
+    and a.name.person == b.name.person
+    and (a.home.building is none or b.home.building is none or a.home.building == b.home.building)
+}
+
+// Each row has a phone of its own, so the papers show whose was printed.
+fn expect_answers_kept(rows: [Filed]) {
+  text = List.filled_by(rows.size, at => {
+    "{rows[at].name.written},{rows[at].home.written},,{at},,{rows[at].answer.cell}"
+  })
+
+  papers = papers_for(text.join("\n"), Settings {})
+  phones = papers.sheets.flatten().flat_map(line => line.shared.phones)
+    + papers.unclear.flat_map(line => line.shared.phones)
+  for at, row in rows {
+    answers = rows.filter(other => may_be_one_person(row, other)).map(other => other.answer)
+    is_refused = answers.any(answer => answer is :name_only | :no | :unsure)
+    expect phones.has("{at}") == (row.answer is :yes | :phone_only and not is_refused)
+
+    line = papers.unclear.first_where(lost => lost.roster_line == at + 2) else continue
+    is_limited = row.answer is not :yes or answers.any(answer => answer is not :yes | :blank)
+    has_blank_repeat = row.name.person is not none and rows.any(other => {
+      other.name.person == row.name.person and other.home == row.home and other.answer is :blank
+    })
+
+    expect line.as_written == if is_limited or has_blank_repeat { "" } else { row.home.written }
+  }
+}
+
+test "a row is printed just when it agrees, and no row that may be the same person objects" (
+  rows: List<Filed>,
+) {
+  expect_answers_kept(rows)
+}
+
+test "that holds for a yes and a no at every pair of addresses" {
+  for first in Home.all {
+    for second in Home.all {
+      expect_answers_kept([
+        Filed { name: :yamada, home: first, answer: :yes },
+        Filed { name: :yamada_sama, home: second, answer: :no },
+      ])
+    }
+  }
+}
+
 test "the numbers that are missing from an unclear address are marked" {
   unclear = papers_for("林,2丁目5番\n森,どこか", Settings {}).unclear
   expect unclear.map(line => line.known()) == ["2-5-?", "?-?-?"]
