@@ -19,6 +19,11 @@ pub fn Consent.allows(self, detail: Detail) -> Bool {
   }
 }
 
+// A blank cell says nothing either way. Any other answer that doesn't allow a detail objects to it.
+pub fn Consent.objects_to(self, detail: Detail) -> Bool {
+  self is not :unrecorded and not @allows(detail)
+}
+
 const yes_words: [Str] = [
   "○", "〇", "◯", "◎", "✓", "✔", "可", "はい", "同意", "同意する", "同意済", "同意済み", "あり",
   "有", "すべて", "全て", "yes", "ok", "all",

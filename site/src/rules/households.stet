@@ -8,7 +8,9 @@ import ./unify { Placed }
 
 pub type Entries = List<Entry> where not it.is_empty()
 
-pub data Household { place: Place, entries: Entries }
+// `objectors` are the rows that object to anything and may be about the same people, whether or not
+// they were combined into this household. They can only hold details back.
+pub data Household { place: Place, entries: Entries, objectors: List<Entry> }
 
 // Knocking twice costs a minute, and a wrong merge can leave someone under the rubble. So rows are
 // only combined if they have the same name at the same address.
@@ -32,15 +34,27 @@ pub spec fn times_listed(entry: Entry, households: [Household]) -> Int {
   households.sum(household => household.entries.count(listed => listed == entry))
 }
 
-// Whether a row has a say over a household. It needs the same name, and then only two clear
-// addresses that lead to different buildings show that it's about someone else.
-spec fn has_say(row: Placed, household: Household) -> Bool {
-  name = name_key(row.entry.name)
-  not name.is_empty()
-    and name == name_key(household.name())
-    and match (row.place, household.place) {
+// Whether a row has a say over whoever has this name and place. It needs the same name, and then
+// only two clear addresses that lead to different buildings show that it's about someone else.
+spec fn has_say(row: Placed, name: Str, place: Place) -> Bool {
+  not name_key(name).is_empty()
+    and name_key(row.entry.name) == name_key(name)
+    and match (row.place, place) {
       (:clear(one), :clear(other)) => one.town == other.town and one.lot == other.lot
       else => true
+    }
+}
+
+// Whether `objectors` has every row with a say that withholds anything, and no other.
+pub spec fn are_objectors(objectors: [Entry], name: Str, place: Place, rows: [Placed]) -> Bool {
+  (every row in rows {
+    if has_say(row, name, place) and row.entry.consent is not :unrecorded | :everything {
+      objectors.has(row.entry)
+    }
+  })
+    and every objector in objectors {
+      objector.consent is not :unrecorded | :everything
+        and any row in rows { row.entry == objector and has_say(row, name, place) }
     }
 }
 
@@ -55,17 +69,35 @@ pub fn combine(rows: [Placed]) -> List<Household> {
   claim every household in result {
     every row in rows {
       every detail: Detail {
-        if has_say(row, household) and not household.shared(detail).is_empty() {
+        if has_say(row, household.name(), household.place)
+            and not household.shared(detail).is_empty() {
           row.entry.consent is :unrecorded or row.entry.consent.allows(detail)
         }
       }
     }
   }
 
+  claim every household in result {
+    every row in rows {
+      if has_say(row, household.name(), household.place) and household.may_be_quoted() {
+        row.entry.consent is :unrecorded | :everything
+      }
+    }
+  }
+
+  claim every household in result {
+    are_objectors(household.objectors, household.name(), household.place, rows)
+  }
+
+  objecting = objecting_by_name(rows)
   var households = List<Household>(), positions = Map<Identity, Size>()
   for at, row in rows {
     invariant every entry: Entry {
       times_listed(entry, households) == rows[..at].count(done => done.entry == entry)
+    }
+
+    invariant every household in households {
+      are_objectors(household.objectors, household.name(), household.place, rows)
     }
 
     identity = identity_of(row)
@@ -73,11 +105,49 @@ pub fn combine(rows: [Placed]) -> List<Household> {
       households[position].entries.push(row.entry)
     } else {
       positions[identity] = households.size
-      households.push(Household { place: row.place, entries: [row.entry] })
+      objectors = objectors_to(row, objecting)
+      proof finds_objectors(row, rows)
+      households.push(Household { place: row.place, entries: [row.entry], objectors })
     }
   }
 
   households
+}
+
+fn objecting_by_name(rows: [Placed]) -> Map<Text, List<Placed>> {
+  claim every row in rows {
+    if row.entry.consent is not :unrecorded | :everything {
+      result.get(name_key(row.entry.name)) is some(group) and group.has(row)
+    }
+  }
+
+  claim every name, group in result {
+    every row in group {
+      rows.has(row)
+        and name_key(row.entry.name) == name
+        and row.entry.consent is not :unrecorded | :everything
+    }
+  }
+
+  rows
+    .filter(row => row.entry.consent is not :unrecorded | :everything)
+    .group_by(row => name_key(row.entry.name))
+}
+
+proof fn finds_objectors(row: Placed, rows: [Placed]) {
+  claim are_objectors(objectors_to(row, objecting_by_name(rows)), row.entry.name, row.place, rows)
+}
+
+// Combining rows takes certainty, but holding a detail back only takes a doubt.
+fn objectors_to(row: Placed, objecting: Map<Text, List<Placed>>) -> List<Entry> {
+  name = name_key(row.entry.name)
+  if name.is_empty() { return [] }
+  namesakes = objecting.get(name) else return []
+  namesakes.filter(other => not are_apart(row.place, other.place)).map(other => other.entry)
+}
+
+fn are_apart(a: Place, b: Place) -> Bool {
+  a is :clear(one) and b is :clear(other) and (one.town != other.town or one.lot != other.lot)
 }
 
 // The line of its first row, which no other household has.
@@ -91,9 +161,9 @@ pub fn Household.lines(self) -> List<Int> { @entries.map(entry => entry.line) }
 // This goes by every row, whatever its consent, and so is only for the secretary and for timing.
 pub fn Household.needs_help(self) -> Bool { @entries.any(entry => not entry.help.is_empty()) }
 
-// A blank cell says nothing either way. Any other answer that doesn't allow a detail objects to it.
+// Whether one of its own rows objects.
 pub fn Household.objects_to(self, detail: Detail) -> Bool {
-  @entries.any(entry => entry.consent is not :unrecorded and not entry.consent.allows(detail))
+  @entries.any(entry => entry.consent.objects_to(detail))
 }
 
 // What may be printed for one detail. Rows carry no dates, so where they disagree, no wins.
@@ -111,19 +181,32 @@ pub fn Household.shared(self, detail: Detail) -> List<Text> {
     if entry.consent is :only(details) and not details.has(detail) { result.is_empty() }
   }
 
+  claim every objector in @objectors {
+    if objector.consent.objects_to(detail) { result.is_empty() }
+  }
+
   // What was agreed to isn't held back.
   claim every entry in @entries {
     if entry.consent.allows(detail)
         and not entry.detail(detail).is_empty()
-        and not @objects_to(detail) {
+        and not @objects_to(detail)
+        and not @objectors.any(objector => objector.consent.objects_to(detail)) {
       result.has(entry.detail(detail))
     }
   }
 
-  if @objects_to(detail) { return [] }
+  if @objects_to(detail) or @objectors.any(objector => objector.consent.objects_to(detail)) {
+    return []
+  }
+
   @entries
     .filter(entry => entry.consent.allows(detail) and not entry.detail(detail).is_empty())
     .map(entry => Text(entry.detail(detail)))
+}
+
+// What made an address unclear may be private, so quoting it takes full consent and no objection.
+pub fn Household.may_be_quoted(self) -> Bool {
+  @entries.all(entry => entry.consent is :everything) and @objectors.is_empty()
 }
 
 // Whether one row allows something that another objects to.

@@ -15,7 +15,7 @@ pub data Shared { names: List<Text>, people: List<Text>, phones: List<Text>, hel
 
 pub data Line { address: Address, shared: Shared }
 
-// `as_written` is empty without full consent, since what made an address unclear may be private.
+// `as_written` is empty unless the household may be quoted.
 pub data UnclearLine { roster_line: Int, doubt: Doubt, as_written: Text, shared: Shared }
 
 // A sheet has no time estimate, which would give away how many people on it need help.
@@ -29,6 +29,9 @@ spec fn is_agreed(values: [Text], detail: Detail, household: Household) -> Bool 
     })
       and every entry in household.entries {
         entry.consent is :unrecorded or entry.consent.allows(detail)
+      }
+      and every objector in household.objectors {
+        objector.consent is :unrecorded or objector.consent.allows(detail)
       }
   }
 }
@@ -50,7 +53,8 @@ spec fn is_line_for(line: UnclearLine, lost: Unclear) -> Bool {
   line.roster_line == lost.household.line()
     and is_all_agreed(line.shared, lost.household)
     and (line.as_written.is_empty()
-      or lost.household.entries.all(entry => entry.consent is :everything))
+      or (lost.household.entries.all(entry => entry.consent is :everything)
+        and lost.household.objectors.is_empty()))
 }
 
 pub fn of(plan: Plan) -> Papers {
@@ -76,11 +80,10 @@ fn line_for(lost: Unclear) -> UnclearLine {
   claim is_line_for(result, lost)
 
   household = lost.household
-  shares_everything = household.entries.all(entry => entry.consent is :everything)
   UnclearLine {
     roster_line: household.line(),
     doubt: lost.doubt,
-    as_written: if shares_everything { household.entries[0].address } else { "" },
+    as_written: if household.may_be_quoted() { household.entries[0].address } else { "" },
     shared: shared_by(household),
   }
 }

@@ -1,5 +1,5 @@
 // Joins the stages together, from the roster's entries to the rounds.
-import ./households { Household, times_listed }
+import ./households { Household, are_objectors, times_listed }
 import ./roster { Entry }
 import ./rounds { Settings }
 import ./unify
@@ -11,6 +11,11 @@ pub fn households_of(entries: [Entry]) -> List<Household> {
   // Every row is in exactly one household.
   claim every entry: Entry {
     times_listed(entry, result) == entries.count(other => other == entry)
+  }
+
+  // Each household knows of every objection that may be its own.
+  claim every household in result {
+    are_objectors(household.objectors, household.name(), household.place, unify.place_all(entries))
   }
 
   households.combine(unify.place_all(entries))
