@@ -2,7 +2,13 @@
 import ./consent { Detail }
 import ./households { Household, name_key }
 
-pub type Concern = mixed_consent | unreadable_consent | silent_help | same_door | same_name
+pub type Concern =
+  | mixed_consent
+  | held_back
+  | unreadable_consent
+  | silent_help
+  | same_door
+  | same_name
 
 // `names` has one for each household that the note is about, and `lines` has all their rows.
 pub data Note { concern: Concern, names: List<Text>, lines: List<Int> }
@@ -14,6 +20,7 @@ pub fn notes_on(all: [Household]) -> List<Note> {
 fn groups_with(concern: Concern, all: [Household]) -> List<List<Household>> {
   match concern {
     :mixed_consent => each_alone(all, household => household.has_mixed_consent())
+    :held_back => held_back_groups(all)
     :unreadable_consent =>
       each_alone(all, household => household.entries.any(entry => entry.consent is :unreadable))
     :silent_help =>
@@ -21,6 +28,30 @@ fn groups_with(concern: Concern, all: [Household]) -> List<List<Household>> {
     :same_door => sharing(all, household => household.place.address()?.label() else "")
     :same_name => sharing(all, household => name_key(household.name()))
   }
+}
+
+// For each name, the households that lose something to another's row, and the ones with those rows.
+fn held_back_groups(all: [Household]) -> List<List<Household>> {
+  var lines = Set<Int>()
+  for household in all {
+    holding_back = lines_holding_back(household)
+    if not holding_back.is_empty() { lines.extend(household.lines() + holding_back) }
+  }
+
+  involved = all.filter(household => household.entries.any(entry => lines.has(entry.line)))
+  sharing(involved, household => name_key(household.name()))
+}
+
+// The lines that object to something which the household's own rows would have had printed.
+fn lines_holding_back(household: Household) -> List<Int> {
+  if household.objectors.is_empty() { return [] }
+  alone = Household { place: household.place, entries: household.entries, objectors: [] }
+  details = printed_details(alone)
+  loses_quote =
+    alone.place is :unclear(_) and alone.may_be_quoted() and not alone.entries[0].address.is_empty()
+  household.objectors
+    .filter(objector => loses_quote or details.any(detail => objector.consent.objects_to(detail)))
+    .map(objector => objector.line)
 }
 
 fn each_alone(all: [Household], has_concern: fn(Household) -> Bool) -> List<List<Household>> {

@@ -11,3 +11,21 @@ test outline {
   "林 実,1-1-1\n林実,2丁目"              => [(:same_name, [2, 3])]
   ",どこか\n,どこか"                     => []
 }
+
+fn held_back(rows: Str) -> List<List<Int>> {
+  outline(rows).filter(note => note.0 is :held_back).map(note => note.1)
+}
+
+test held_back {
+  "林,1-1-1,○\n森,1-1-2,×\n林,2丁目,×\n林,1-1-1"     => [[2, 4, 5]]
+  "林,1-1-1,○\n林,1-1-2,○\n林,,×\n森,,○\n森,,保留"   => [[2, 3, 4], [5, 6]]
+  "林,1-1-1,○\n林,1-1-1-101,×\n林,2-2-2,×\n林,2丁目" => [[2, 3]]
+  "林,1-1-1,○,111\n林,2丁目,氏名のみ"                => [[2, 3]]
+  // Only the quoting of the address is held back.
+  "林,2丁目,○\n林,1-1-1,氏名のみ"                    => [[2, 3]]
+  // In these, no other household's row changes what's printed.
+  "林,1-1-1,○\n林,2丁目,氏名のみ"                    => []
+  "林,1-1-1,○\n林,1-1-1,×"                           => []
+  "林,1-1-1\n林,2丁目,×"                             => []
+  ",1-1-1,○,111\n,2丁目,×"                           => []
+}

@@ -23,6 +23,18 @@ test "repeats are shown with their rows, and each household with what it shares"
   expect tab.texts(css("tbody .badge")) == ["Name", "Help", "Name", "People", "Phone", "Nothing"]
 }
 
+test "a detail that another household's row holds back is left out, and the lines are listed" {
+  tab = open_with([
+    "山田 太郎,1-2-3 梅荘101,2,090-1111-2222,杖,○",
+    "森,1-1-2,,222,,○",
+    "山田太郎,2001/2/3,,,,氏名のみ",
+  ])
+  go(tab, "Households")
+  expect tab.texts(css("tbody .badge")) == ["Name", "Phone", "Name", "Name"]
+  expect tab.has_text(css(".notes:first-child p"), "held back for the others too")
+  expect tab.texts(css(".notes:first-child li")) == ["山田 太郎 and 山田太郎 Lines 2, 4"]
+}
+
 test "a tidy roster has nothing to look at" {
   tab = open_with(["森,1-1-2,3,222,,○"])
   go(tab, "Households")
