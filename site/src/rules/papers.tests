@@ -68,6 +68,32 @@ test "a blank under the same name neither objects nor borrows the yes" {
   expect unclear_on(papers) == [(3, "1-2-3", nothing)]
 }
 
+const sample: Str = embed "../sample.csv"
+
+fn sample_with(more: Str) -> Papers {
+  entries = roster.entries_of(columns.sections_of("{sample.trim()}\n{more}"))
+  of(plan.make(plan.households_of(entries), Settings {}))
+}
+
+test "a landlord's town, or a mistyped one, leaves the sample's sheets as they were" {
+  for address in ["大阪市北区梅田1-1-3", "桜ヶ岡1-2-12", "大阪府豊中市桜ヶ丘1-1-3"] {
+    papers = sample_with("大野 正,{address},1,,,○,家主")
+    expect papers.unclear.map(line => line.roster_line) == [30, 39, 46, 57]
+    expect papers.sheets == sample_with("").sheets
+  }
+}
+
+test "where no other row names a town, one row's town isn't given to the rest" {
+  locals = "林,1-2-3,,,,○\n森,1-2-4,,,,○\n岡,2-1-1,,,,○"
+  landlord = papers_for("{locals}\n大野,大阪市北区梅田3-1-1,,,,○", Settings {})
+  expect doors_on(landlord).map(door => door.0) == ["1-2-3", "1-2-4", "2-1-1"]
+  expect landlord.unclear.map(line => line.known()) == ["大阪市北区梅田3-1-1"]
+
+  patient = papers_for("{locals}\n大野,入院中1-2-5,,,,×", Settings {})
+  expect patient.sheets == landlord.sheets
+  expect unclear_on(patient) == [(5, "1-2-5", nothing)]
+}
+
 table Answer | cell: Str  | keeps_phone_private: Bool {
   yes        | "○"        | false
   phone_only | "電話のみ" | false

@@ -30,6 +30,18 @@ test "among several towns, a missing one is filled in only if just one has that 
   expect labels[3..] == ["桜台1-5-5", "which_town", "which_town"]
 }
 
+test "a town's spellings vouch for each other" {
+  expect unified(["桜台1-2-3", "東京都練馬区桜台1-2-4", "1-2-5"])
+    == ["桜台1-2-3", "桜台1-2-4", "桜台1-2-5"]
+  expect unified(["桜ヶ丘1-2-3", "桜が丘1-2-4", "1-2-5"])[2] == "桜ヶ丘1-2-5"
+  expect unified(["練馬区桜台1-2-3", "桜台 1-2-4", "1-2-5"])[2] == "練馬区桜台1-2-5"
+}
+
+test "where every address that reads names its town, one building number is enough" {
+  expect unified(["桜台1-2-3", "緑町1-2-4"]) == ["桜台1-2-3", "緑町1-2-4"]
+  expect unified(["桜台1-2-3", "2丁目", "1-2-4 梅荘", ""])[0] == "桜台1-2-3"
+}
+
 test "a person's name isn't taken for a town or a building" {
   expect unified(["桜台1-1-1", "山田 1-1-2"]) == ["桜台1-1-1", "unknown_town"]
   expect unified(["桜台 1-1-1", "桜台 1-1-2"]) == ["桜台1-1-1", "桜台1-1-2"]
