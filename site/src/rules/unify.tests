@@ -81,3 +81,63 @@ test "a room on a lot with two buildings has to say which" {
     "1-1-2 201",
   ]
 }
+
+// `town` is the same for spellings of one town, and is what its printed name ends with.
+table Naming | written: Str       | town: Str {
+  left_out   | ""                 | ""
+  short      | "桜台"             | "桜台"
+  long       | "東京都練馬区桜台" | "桜台"
+  next_door  | "緑町"             | "緑町"
+  far        | "大阪市北区梅田"   | "梅田"
+}
+
+// There are few building numbers, so that rows often share one.
+type OneOrTwo = Int where 1 <= it <= 2
+data Numbers { district: OneOrTwo, block: OneOrTwo, number: OneOrTwo }
+data Listed { naming: Naming, numbers: Numbers }
+
+fn Numbers.label(self) -> Text { "{@district}-{@block}-{@number}" }
+
+fn is_trusted(town: Str, rows: [Listed]) -> Bool {
+  lots = Set.of(rows.filter(row => row.naming.town == town).map(row => row.numbers.label()))
+  lots.size > 1 or rows.all(row => row.naming is not :left_out)
+}
+
+// The town that a row should be printed in, or none if it should be unclear.
+fn expected_town(row: Listed, rows: [Listed]) -> Text? {
+  if row.naming is not :left_out {
+    return if is_trusted(row.naming.town, rows) { Text(row.naming.town) } else { none }
+  }
+
+  trusted =
+    rows.filter(other => other.naming is not :left_out and is_trusted(other.naming.town, rows))
+  if trusted.is_empty() { return "" }
+  if trusted.all(other => other.naming.town == trusted[0].naming.town) {
+    return Text(trusted[0].naming.town)
+  }
+
+  near = trusted.filter(other => other.numbers.district == row.numbers.district)
+  if Set.of(near.map(other => Text(other.naming.town))).size == 1 {
+    Text(near[0].naming.town)
+  } else {
+    none
+  }
+}
+
+fn addresses_of(written: [Text]) -> List<Address?> {
+  place_all(written.map(text => Entry { line: 1, address: text }))
+    .map(placed => placed.place.address())
+}
+
+type FewListed = List<Listed> where it.size <= 8
+
+test "only a trusted town is printed, or has any effect on the rows that name none" (
+  rows: FewListed,
+) {
+  found = addresses_of(rows.map(row => "{row.naming.written}{row.numbers.label()}"))
+  for at, row in rows {
+    town =
+      found[at].map(address => address.town.replace("東京都練馬区", "").replace("大阪市北区", ""))
+    expect town == expected_town(row, rows)
+  }
+}
