@@ -136,6 +136,7 @@
   "site/src/views/problems.Say.no_room: It has no room number, or has words that aren’t part of an address.": "部屋番号がないか、住所以外の言葉が入っています。",
   "site/src/views/problems.Say.name_in_address: The household’s name is in the address, where it would be printed without consent.": "住所に氏名が入っており、同意なしに印刷されてしまいます。",
   "site/src/views/problems.Say.unknown_town: The words before the numbers may not be a town. If they are, take out the space.": "番地の前の言葉が町名かどうかわかりません。町名なら空白を取ってください。",
+  "site/src/views/problems.Say.untrusted_town: No other address names this town. If the household lives in the neighborhood, the town can be taken out.": "この町名は、ほかのどの住所にもありません。町内にお住まいの世帯なら、町名を消してかまいません。",
   "site/src/views/problems.Say.which_town: It could be in more than one town.": "どの町の住所か決められません。",
   "site/src/views/problems.Say.which_building: There’s more than one building at this number.": "この番地には建物が複数あります。",
   "site/src/views/roster_files.Say.open: Open a file": "ファイルを開く",

@@ -23,6 +23,7 @@ pub type Problem =
   | no_room
   | name_in_address
   | unknown_town
+  | untrusted_town
   | which_town
   | which_building
 

@@ -1,12 +1,13 @@
 // Settles which town each address is in. One row says 東京都練馬区桜ヶ丘, the next 桜が丘, and most
 // leave the town out.
-import ./address { Address, Problem }
+import ./address { Address, Lot, Problem }
 import ./spelling
 
 // `full_key` is the key of the town's longest spelling, and `name` is its shortest.
 data Town { full_key: Text, name: Text, districts: List<Int> }
 
-pub type Towns { known: List<Town> }
+// `untrusted` has the full keys of the towns that no address is put in.
+pub type Towns { known: List<Town>, untrusted: List<Text> }
 
 const region_endings: [Str] = ["都", "道", "府", "県", "市", "区", "郡", "町", "村"]
 
@@ -14,10 +15,38 @@ fn town_key(town: Str) -> Text { spelling.key_of(town).replace("ガ", "ケ") }
 
 pub fn Towns.new(addresses: [Address]) -> Towns {
   var by_key = addresses.group_by(found => town_key(found.town))
-  by_key.retain((key, group) => not key.is_empty() and looks_like_town(group))
+  is_left_out = by_key.has("")
+  by_key.retain((key, _) => not key.is_empty())
+  lots = Map.of(by_key.keys(), key => (Text(key), by_key[key].map(found => found.lot)))
+  by_key.retain((_, group) => looks_like_town(group))
   keys = by_key.keys()
   full_keys = keys.filter(key => not keys.any(other => is_shortened(key, other)))
-  Towns { known: full_keys.map(full_key => gather(full_key, full_keys, by_key)) }
+  trusted = if is_left_out { named_at_several_lots(full_keys, lots) } else { full_keys }
+  Towns {
+    known: trusted.map(full_key => gather(full_key, trusted, by_key)),
+    untrusted: full_keys.filter(full_key => not trusted.has(full_key)),
+  }
+}
+
+// A town that's named at just one lot may be a landlord's, or a slip, so it mustn't be given to the
+// rows that leave theirs out.
+//
+// A short spelling that could mean several towns vouches for only one, so that a stray 大阪市桜台
+// can't take 桜台 away from 練馬区桜台. That's a town which its longer spellings have already
+// vouched for, or else the one that the roster names first.
+fn named_at_several_lots(full_keys: [Text], lots: Map<Text, List<Lot>>) -> List<Text> {
+  keys = lots.keys()
+  first_named = full_keys.sorted_by(full_key => keys.map(key => not may_mean(key, full_key)))
+  var named_at = Map.of(full_keys, full_key => (Text(full_key), Set<Lot>()))
+  for key in keys.sorted_by(key => -key.size) {
+    meant = first_named.filter(full_key => may_mean(key, full_key))
+    for full_key in meant {
+      if meant.any(other => named_at[other].size > 1) { break }
+      named_at[full_key].extend(lots[key])
+    }
+  }
+
+  full_keys.filter(full_key => named_at[full_key].size > 1)
 }
 
 // In "山田 1-2-3" the word before the numbers is a person. A town is written with no space after
@@ -54,7 +83,11 @@ pub fn Towns.name_for(self, found: Address) -> Text {
   if key.is_empty() and @known.is_empty() { return "" }
 
   candidates = @known.filter(town => may_mean(key, town.full_key))
-  if candidates.is_empty() { fail Problem.unknown_town }
+  if candidates.is_empty() {
+    if @untrusted.any(full_key => may_mean(key, full_key)) { fail Problem.untrusted_town }
+    fail Problem.unknown_town
+  }
+
   if candidates.size == 1 { return candidates[0].name }
 
   with_district = candidates.filter(town => town.districts.has(found.lot.district))

@@ -26,8 +26,8 @@ test "towns whose names only end alike are kept apart" {
 }
 
 test "among several towns, a missing one is filled in only if just one has that district" {
-  labels = unified(["桜台1-1-1", "桜台2-1-1", "緑町2-1-1", "1-5-5", "2-5-5", "3-5-5"])
-  expect labels[3..] == ["桜台1-5-5", "which_town", "which_town"]
+  labels = unified(["桜台1-1-1", "桜台2-1-1", "緑町2-1-1", "緑町2-1-2", "1-5-5", "2-5-5", "3-5-5"])
+  expect labels[4..] == ["桜台1-5-5", "which_town", "which_town"]
 }
 
 test "a town's spellings vouch for each other" {
@@ -40,6 +40,18 @@ test "a town's spellings vouch for each other" {
 test "where every address that reads names its town, one building number is enough" {
   expect unified(["桜台1-2-3", "緑町1-2-4"]) == ["桜台1-2-3", "緑町1-2-4"]
   expect unified(["桜台1-2-3", "2丁目", "1-2-4 梅荘", ""])[0] == "桜台1-2-3"
+}
+
+test "two rooms at one building number don't make a town trusted" {
+  expect unified(["桜台1-1-1-101", "練馬区桜台1-1-1-102", "桜台 1-1-1", "1-1-2", "山田 1-1-3"])
+    == ["untrusted_town", "untrusted_town", "untrusted_town", "1-1-2", "unknown_town"]
+}
+
+test "a short spelling vouches for just one of the towns that it could mean" {
+  expect unified(["東市本町1-1-1", "西市本町1-1-2", "本町1-1-3", "1-1-4"])
+    == ["本町1-1-1", "untrusted_town", "本町1-1-3", "本町1-1-4"]
+  expect unified(["東市本町1-1-1", "西市本町1-1-2", "西市本町1-1-5", "本町1-1-3", "1-1-4"])
+    == ["untrusted_town", "本町1-1-2", "本町1-1-5", "本町1-1-3", "本町1-1-4"]
 }
 
 test "a person's name isn't taken for a town or a building" {
@@ -140,4 +152,35 @@ test "only a trusted town is printed, or has any effect on the rows that name no
       found[at].map(address => address.town.replace("東京都練馬区", "").replace("大阪市北区", ""))
     expect town == expected_town(row, rows)
   }
+}
+
+// These are shortened forms of each other in every way, and a space makes one doubtful.
+const tangled: List<Text> = [
+  "", "本町", "本町 ", "東区本町", "西区本町", "北市東区本町", "南市東区本町", "北市東区本町 ",
+  "緑町",
+]
+
+type Tangled = Int where 0 <= it < 9
+type TangledRows = List<(Tangled, OneOrTwo)> where it.size <= 8
+
+fn expect_untrusted_rows_idle(named: [Text]) {
+  written = named.list() + ["1-9-9"]
+  placed = place_all(written.map(text => Entry { line: 1, address: text }))
+  for at, row in placed {
+    if label_of(row) != "untrusted_town" { continue }
+    var others = placed.map(other => other.place.address()), without = copy written
+    others.remove(at)
+    without.remove(at)
+    expect addresses_of(without) == others
+  }
+}
+
+test "a row whose town isn't trusted changes no other address, wherever it's added" (
+  rows: TangledRows,
+) {
+  expect_untrusted_rows_idle(rows.map(row => "{tangled[row.0]}1-1-{row.1}"))
+}
+
+test "the town that's named first stays first when a longer spelling of it is added" {
+  expect_untrusted_rows_idle(["東区本町1-1-1", "西区本町1-1-1", "本町1-1-2", "北市東区本町1-1-1"])
 }

@@ -1,20 +1,23 @@
-import test_tabs { css }
+import test_tabs { css, open_tab }
 import ../helpers { go, open_with }
 
 with test_tabs
 
+const sample: Str = embed "../sample.csv"
+
 test "each row is shown as it was written and as it was read" {
-  tab = open_with(["林,桜台一丁目二番三号 梅荘二〇一", "森,１ー２ー３ー１０２"])
+  tab = open_with(["林,桜台一丁目二番三号 梅荘二〇一", "森,１ー２ー３ー１０２", "岡,桜台1-2-4"])
   go(tab, "Addresses")
   expect tab.is_visible("Every address was understood.")
   expect tab.texts(css("tbody td")) == [
     "2", "桜台一丁目二番三号 梅荘二〇一", "桜台", "1-2-3", "梅荘", "201",
     "3", "１ー２ー３ー１０２", "桜台", "1-2-3", "梅荘", "102",
+    "4", "桜台1-2-4", "桜台", "1-2-4", "", "",
   ]
 }
 
 test "a correction is checked as it's typed, and saved to every row of the household" {
-  tab = open_with(["林,2丁目5番,,,,○", "森,桜台1-1-1", "林,２丁目５番"])
+  tab = open_with(["林,2丁目5番,,,,○", "森,桜台1-1-1", "林,２丁目５番", "岡,桜台1-1-2"])
   go(tab, "Addresses")
   expect tab.is_visible("1 unclear address") and tab.is_disabled("Save")
 
@@ -27,7 +30,34 @@ test "a correction is checked as it's typed, and saved to every row of the house
 
   go(tab, "Roster")
   expect tab.value(css("#roster")).lines()[1..]
-    == ["林,二丁目五番三号,,,,○", "森,桜台1-1-1", "林,二丁目五番三号,,,,"]
+    == ["林,二丁目五番三号,,,,○", "森,桜台1-1-1", "林,二丁目五番三号,,,,", "岡,桜台1-1-2"]
+}
+
+test "a town that no other address names is explained, and can be taken out" {
+  set_time_limit(120s)
+  tab = open_tab("/")
+  tab.paste(css("#roster"), "{sample.trim()}\n大野 正,桜ヶ岡1-2-12,1,,,○,家主")
+  expect tab.texts(css(".step-result"))
+    == ["56 rows", "4 unclear", "52 households", "4 rounds, ≤ 57 min", "4 check sheets"]
+  go(tab, "Print")
+  expect tab.texts(css(".unclear td.stop")) == ["30", "39", "46", "57"]
+  expect not tab.has_text(css(".papers"), "山口")
+
+  go(tab, "Addresses")
+  expect tab.texts(css(".verdict"))[3]
+    == "No other address names this town. If the household lives in the neighborhood, the town can be taken out."
+  tab.type("Address on line 57", "1-2-12")
+  tab.press("enter")
+  expect tab.is_visible("3 unclear addresses")
+  go(tab, "Print")
+  expect tab.texts(css(".everyone .where")).has("桜ヶ丘1-2-12")
+}
+
+test "that explanation is in Japanese too" {
+  tab = open_with(["林,1-1-1", "大野,大阪市北区梅田3-1-1"])
+  tab.click("日本語")
+  go(tab, "住所")
+  expect tab.has_text(css(".verdict"), "この町名は、ほかのどの住所にもありません。")
 }
 
 test "a removed row can be brought back, and its draft doesn't pass to the next" {
