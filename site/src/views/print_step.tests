@@ -55,6 +55,23 @@ test "someone who withdraws without giving their room is on no paper, but keeps 
   expect tab.texts(css(".papers .who")) == ["", "", ""]
 }
 
+test "a no in the help column isn't printed as a need, and takes no extra time" {
+  tab = open_with([
+    "a,1-1-1,,,ない,○",
+    "b,1-1-2,,,特に無し,○",
+    "c,1-1-3,,,なし。,○",
+    "d,1-1-4,,,✖,○",
+    "e,1-1-5,,,\u{ff0f},○",
+    "f,1-1-6,,,歩けない,○",
+  ])
+  go(tab, "Rounds")
+  tab.type("Teams", "1")
+  tab.press("enter")
+  tab.click("Next: Print")
+  expect tab.texts(css(".sheet .who")) == ["a", "b", "c", "d", "e", "f Needs help 歩けない"]
+  expect tab.is_visible("1 round, 25 min")
+}
+
 test "printing from another step doesn't print the secretary's view" {
   set_time_limit(120s)
   tab = open_papers()
