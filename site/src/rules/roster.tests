@@ -62,6 +62,27 @@ test "anything but a plain no asks for help" {
   expect entries.map(entry => entry.help) == ["", "", "", "〇", "未確認"]
 }
 
+const plain_noes = "なし ない 無 無し 特になし 特にない 特に無し 不要 不要です いいえ 否"
+  + " × ✕ ✖ ✖\u{fe0f} ☓ x Ｘ - ー / \u{ff0f} 0 ０ No none FALSE"
+
+fn help_read_from(cell: Str) -> Text { read("住所,要支援\n1-1-1,{cell}")[0].help }
+
+test "every plain no means no, with or without a full stop" {
+  for no in plain_noes.split(' ') {
+    for stop in ["", "。", "｡", ".", "．"] { expect help_read_from("{no}{stop}") == "" }
+  }
+}
+
+test "a no that's only part of the cell still asks for help" {
+  for no in plain_noes.split(' ') {
+    for cell in ["歩け{no}", "歩け{no}。", "{no}。杖", "{no}?", "{no}…", "。{no}"] {
+      expect help_read_from(cell) == cell
+    }
+  }
+
+  expect help_read_from("。") == "。"
+}
+
 test "choosing a column's role writes its heading" {
   text = "山田,1-2-3,○"
   headed = columns.with_role(text, columns.sections_of(text)[0], 2, :consent)
