@@ -28,9 +28,11 @@ pub fn Entry.detail(self, detail: Detail) -> Str {
 const ditto_marks: [Str] = ["同上", "\u{3003}"]
 
 const no_help_words: [Str] = [
-  "なし", "無", "無し", "特になし", "不要", "いいえ", "否", "×", "✕", "x", "-", "0", "no", "none",
-  "false",
+  "なし", "ない", "無", "無し", "特になし", "特にない", "特に無し", "不要", "不要です", "いいえ",
+  "否", "×", "✕", "✖", "☓", "x", "-", "/", "0", "no", "none", "false",
 ]
+
+const full_stops: [Str] = ["。", "."]
 
 pub fn entries_of(sections: [Section]) -> List<Entry> {
   sections.flat_map(section => without_dittos(section).map(row => entry_of(row, section.roles)))
@@ -84,7 +86,10 @@ fn marked_as_room(cell: Str) -> Text {
 }
 
 // Anything but a plain no counts, since a few spare minutes cost less than too few.
-fn asks_for_help(cell: Str) -> Bool { not no_help_words.has(spelling.tidy(cell).lower_ascii()) }
+fn asks_for_help(cell: Str) -> Bool {
+  text = spelling.tidy(cell).lower_ascii()
+  not no_help_words.has(spelling.without_suffix(text, full_stops) else text)
+}
 
 fn consent_in(row: Row, roles: [Role]) -> Consent {
   // A stray comma moves the later cells along, and then the "yes" under consent is another
