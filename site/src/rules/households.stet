@@ -9,8 +9,9 @@ import ./unify { Placed }
 pub type Entries = List<Entry> where not it.is_empty()
 
 // `objectors` are the rows that object to anything and may be about the same people, whether or not
-// they were combined into this household. They can only hold details back.
-pub data Household { place: Place, entries: Entries, objectors: List<Entry> }
+// they were combined into this household. They can only hold details back. A common name can have
+// many, so they're frozen, and not copied along with the household at each stage.
+pub data Household { place: Place, entries: Entries, objectors: Frozen<List<Entry>> }
 
 // Knocking twice costs a minute, and a wrong merge can leave someone under the rubble. So rows are
 // only combined if they have the same name at the same address.
@@ -77,6 +78,7 @@ pub fn combine(rows: [Placed]) -> List<Household> {
     }
   }
 
+  // Nor is an address quoted against the wish of anyone who may live there.
   claim every household in result {
     every row in rows {
       if has_say(row, household.name(), household.place) and household.may_be_quoted() {
@@ -85,6 +87,7 @@ pub fn combine(rows: [Placed]) -> List<Household> {
     }
   }
 
+  // Nothing is held back for a row that has no say.
   claim every household in result {
     are_objectors(household.objectors, household.name(), household.place, rows)
   }
@@ -107,7 +110,11 @@ pub fn combine(rows: [Placed]) -> List<Household> {
       positions[identity] = households.size
       objectors = objectors_to(row, objecting)
       proof finds_objectors(row, rows)
-      households.push(Household { place: row.place, entries: [row.entry], objectors })
+      households.push(Household {
+        place: row.place,
+        entries: [row.entry],
+        objectors: Frozen.of(objectors),
+      })
     }
   }
 
@@ -143,7 +150,7 @@ fn objectors_to(row: Placed, objecting: Map<Text, List<Placed>>) -> List<Entry> 
   name = name_key(row.entry.name)
   if name.is_empty() { return [] }
   namesakes = objecting.get(name) else return []
-  namesakes.filter(other => not are_apart(row.place, other.place)).map(other => other.entry)
+  namesakes.filter_map(other => if are_apart(row.place, other.place) { none } else { other.entry })
 }
 
 fn are_apart(a: Place, b: Place) -> Bool {

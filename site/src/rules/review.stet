@@ -1,5 +1,6 @@
 // Finds what the secretary may want to check. None of it stops the sheets from being printed.
 import ./consent { Detail }
+import ./roster { Entry }
 import ./households { Household, name_key }
 
 pub type Concern =
@@ -45,7 +46,12 @@ fn held_back_groups(all: [Household]) -> List<List<Household>> {
 // The lines that object to something which the household's own rows would have had printed.
 fn lines_holding_back(household: Household) -> List<Int> {
   if household.objectors.is_empty() { return [] }
-  alone = Household { place: household.place, entries: household.entries, objectors: [] }
+  alone = Household {
+    place: household.place,
+    entries: household.entries,
+    objectors: Frozen.of(List<Entry>()),
+  }
+
   details = printed_details(alone)
   loses_quote =
     alone.place is :unclear(_) and alone.may_be_quoted() and not alone.entries[0].address.is_empty()

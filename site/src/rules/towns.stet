@@ -21,7 +21,7 @@ pub fn Towns.new(addresses: [Address]) -> Towns {
   by_key.retain((_, group) => looks_like_town(group))
   keys = by_key.keys()
   full_keys = keys.filter(key => not keys.any(other => is_shortened(key, other)))
-  trusted = if is_left_out { named_at_several_lots(full_keys, lots) } else { full_keys }
+  trusted = if is_left_out { named_at_several_lots(full_keys, lots) } else { copy full_keys }
   Towns {
     known: trusted.map(full_key => gather(full_key, trusted, by_key)),
     untrusted: full_keys.filter(full_key => not trusted.has(full_key)),
