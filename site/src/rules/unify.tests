@@ -64,6 +64,17 @@ test "a person's name isn't taken for a town or a building" {
   expect placed.map(one => label_of(one)) == ["name_in_address", "1-1-2 山田荘 201"]
 }
 
+test "a name is found in its address, whichever of them has a title after it" {
+  for title in ["様", "さん", "殿"] {
+    placed = place_all([
+      Entry { line: 1, name: "山田 花子{title}", address: "1-1-1 山田花子 201" },
+      Entry { line: 2, name: "山田 花子", address: "1-1-2 山田花子{title} 201" },
+      Entry { line: 3, name: "田中 実{title}", address: "1-1-3 田中実{title} 201" },
+    ])
+    expect placed.all(one => label_of(one) == "name_in_address")
+  }
+}
+
 test "one building gets one name, even on a row that leaves it out" {
   labels = unified([
     "1-1-1 ｻｸﾗﾊｲﾂ101",
