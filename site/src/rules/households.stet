@@ -3,7 +3,7 @@
 import ./address { Address, Place }
 import ./consent { Detail }
 import ./roster { Entry }
-import ./spelling
+import ./spelling { name_key }
 import ./unify { Placed }
 
 pub type Entries = List<Entry> where not it.is_empty()
@@ -25,10 +25,6 @@ fn identity_of(placed: Placed) -> Identity {
     :clear(found) => :resident(found, name)
     :unclear(_) => :as_written(written, name)
   }
-}
-
-pub fn name_key(name: Str) -> Text {
-  spelling.key_of(spelling.without_suffix(name, ["様", "さん", "殿"]) else name)
 }
 
 pub spec fn times_listed(entry: Entry, households: [Household]) -> Int {

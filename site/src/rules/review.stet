@@ -1,7 +1,8 @@
 // Finds what the secretary may want to check. None of it stops the sheets from being printed.
 import ./consent { Detail }
+import ./households { Household }
 import ./roster { Entry }
-import ./households { Household, name_key }
+import ./spelling { name_key }
 
 pub type Concern =
   | mixed_consent

@@ -38,6 +38,9 @@ pub fn key_of(text: Str) -> Text {
   folded
 }
 
+// A person's name has the same key with or without a title after it.
+pub fn name_key(name: Str) -> Text { key_of(without_suffix(name, ["様", "さん", "殿"]) else name) }
+
 fn fold(c: Char) -> Char {
   if numerals.kanji_digit(c) is some(digit) { return shifted('0', digit) }
   if c is 'ぁ'..='ゖ' { return shifted(c, Int('ァ') - Int('ぁ')) }

@@ -36,10 +36,11 @@ fn settle(place: Place, step: fn(Address) -> Address fails Problem) -> Place {
 
 // An address is printed without consent, so it mustn't carry the household's name.
 fn read_place(entry: Entry) -> Place {
-  name = spelling.key_of(entry.name)
+  names = [spelling.key_of(entry.name), spelling.name_key(entry.name)]
   settle(address.parse(entry.address), found => {
-    is_named = spelling.key_of(found.label()).contains(name)
-    if is_named and name.char_count() >= shortest_full_name { fail Problem.name_in_address }
+    label = spelling.key_of(found.label())
+    is_named = names.any(name => name.char_count() >= shortest_full_name and label.contains(name))
+    if is_named { fail Problem.name_in_address }
     found
   })
 }
