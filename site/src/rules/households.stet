@@ -17,18 +17,45 @@ pub data Household { place: Place, entries: Entries, objectors: Frozen<List<Entr
 // only combined if they have the same name at the same address.
 type Identity = resident(Address, Text) | as_written(Text, Text) | alone(Int)
 
-fn identity_of(placed: Placed) -> Identity {
+fn identity_of(placed: Placed, at: Int) -> Identity {
   name = name_key(placed.entry.name)
   written = spelling.tidy(placed.entry.address)
-  if name.is_empty() or written.is_empty() { return :alone(placed.entry.line) }
+  if name.is_empty() { return :alone(at) }
   match placed.place {
     :clear(found) => :resident(found, name)
+    :unclear(_) if written.is_empty() => :alone(at)
     :unclear(_) => :as_written(written, name)
   }
 }
 
 pub spec fn times_listed(entry: Entry, households: [Household]) -> Int {
   households.sum(household => household.entries.count(listed => listed == entry))
+}
+
+// Whether a row has this household's name and door. An unclear address has no door to compare, so
+// it has to be written the same way.
+spec fn is_repeat(row: Placed, household: Household) -> Bool {
+  written = spelling.tidy(row.entry.address)
+  not name_key(row.entry.name).is_empty()
+    and name_key(row.entry.name) == name_key(household.entries[0].name)
+    and match (row.place, household.place) {
+      (:clear(one), :clear(other)) => one == other
+      (:unclear(_), :unclear(_)) =>
+        not written.is_empty() and written == spelling.tidy(household.entries[0].address)
+      else => false
+    }
+}
+
+// Whether a household has the place of its first row, and all its other rows are repeats.
+pub spec fn is_made_from(household: Household, rows: [Placed]) -> Bool {
+  (any row in rows {
+    row.entry == household.entries[0] and row.place == household.place
+  })
+    and every at in 1..household.entries.size {
+      any row in rows {
+        row.entry == household.entries[at] and is_repeat(row, household)
+      }
+    }
 }
 
 // Whether a row has a say over whoever has this name and place. It needs the same name, and then
@@ -60,6 +87,19 @@ pub fn combine(rows: [Placed]) -> List<Household> {
   // No row is lost, and none is counted in two households.
   claim every entry: Entry {
     times_listed(entry, result) == rows.count(row => row.entry == entry)
+  }
+
+  // Nobody is hidden behind another's name, or sought at another's door.
+  claim every household in result { is_made_from(household, rows) }
+
+  // No two households have the same name at the same door.
+  claim every later, household in result {
+    every earlier in 0..later {
+      if household.place is :clear(_) and household.place == result[earlier].place {
+        name_key(household.name()).is_empty()
+          or name_key(household.name()) != name_key(result[earlier].name())
+      }
+    }
   }
 
   // What someone refused isn't shared, whichever household their refusal ended up in.
@@ -99,7 +139,18 @@ pub fn combine(rows: [Placed]) -> List<Household> {
       are_objectors(household.objectors, household.name(), household.place, rows)
     }
 
-    identity = identity_of(row)
+    invariant every household in households { is_made_from(household, rows) }
+    invariant every known, position in positions {
+      position < households.size and is_identity_of(known, households[position], at)
+    }
+
+    invariant every position, household in households {
+      if household.place is :clear(door) and not name_key(household.name()).is_empty() {
+        positions.get(:resident(door, name_key(household.name()))) == position
+      }
+    }
+
+    identity = identity_of(row, at)
     if positions.get(identity) is some(position) {
       households[position].entries.push(row.entry)
     } else {
@@ -115,6 +166,18 @@ pub fn combine(rows: [Placed]) -> List<Household> {
   }
 
   households
+}
+
+// Whether `identity` is that of the household's first row, which is among the first `done` rows.
+spec fn is_identity_of(identity: Identity, household: Household, done: Int) -> Bool {
+  first = household.entries[0]
+  match identity {
+    :resident(door, name) => household.place == :clear(door) and name == name_key(first.name)
+    :as_written(written, name) => household.place is :unclear(_)
+      and written == spelling.tidy(first.address)
+      and name == name_key(first.name)
+    :alone(at) => at < done
+  }
 }
 
 fn objecting_by_name(rows: [Placed]) -> Map<Text, List<Placed>> {

@@ -1,7 +1,8 @@
 // Joins the stages together, from the roster's entries to the rounds.
-import ./households { Household, are_objectors, times_listed }
+import ./households { Household, are_objectors, is_made_from, times_listed }
 import ./roster { Entry }
 import ./rounds { Settings }
+import ./spelling { name_key }
 import ./unify
 import ./walk { Stop, Unclear, end_to_end }
 
@@ -11,6 +12,20 @@ pub fn households_of(entries: [Entry]) -> List<Household> {
   // Every row is in exactly one household.
   claim every entry: Entry {
     times_listed(entry, result) == entries.count(other => other == entry)
+  }
+
+  // A household's place is the one that was settled for its own rows, which share a name and a
+  // door.
+  claim every household in result { is_made_from(household, unify.place_all(entries)) }
+
+  // No two households have the same name at the same door.
+  claim every later, household in result {
+    every earlier in 0..later {
+      if household.place is :clear(_) and household.place == result[earlier].place {
+        name_key(household.name()).is_empty()
+          or name_key(household.name()) != name_key(result[earlier].name())
+      }
+    }
   }
 
   // Each household knows of every objection that may be its own.
@@ -30,7 +45,7 @@ pub fn make(all: [Household], settings: Settings) -> Plan {
   }
 
   // Nobody with a clear address goes unvisited, and nobody is sought at another's door.
-  claim every lost in result.unclear { lost.household.place is :unclear(_) }
+  claim every lost in result.unclear { lost.household.place == :unclear(lost.doubt) }
   claim every stop in end_to_end(result.rounds) { stop.household.place == :clear(stop.address) }
 
   // Each round is an unbroken stretch of the walking order, and starts where the last one ended.

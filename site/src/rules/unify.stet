@@ -10,8 +10,22 @@ pub data Placed { entry: Entry, place: Place }
 // A surname alone may well be part of a town's or a building's name, as in 山田荘.
 const shortest_full_name = 4
 
+spec fn keeps_numbers(settled: Place, written: Place) -> Bool {
+  if settled is :clear(door) {
+    written is :clear(own)
+      and door.lot == own.lot
+      and door.floor == own.floor
+      and door.room == own.room
+  }
+}
+
 pub fn place_all(entries: [Entry]) -> List<Placed> {
   claim result.map(placed => placed.entry) == entries
+
+  // Other rows can supply a town or a building's name, but never a number, a floor or a room.
+  claim every placed in result {
+    keeps_numbers(placed.place, address.parse(placed.entry.address))
+  }
 
   as_read = entries.map(entry => read_place(entry))
   towns = Towns(clear_among(as_read))
