@@ -6,14 +6,17 @@ import ./spelling { without_prefix, without_suffix }
 // The three numbers that lead to a building: 丁目, 番 and 号.
 pub data Lot { district: Int, block: Int, number: Int }
 
-// The town and the building's name are empty if they weren't written. A basement's floor is
-// negative.
+// A basement's floor is negative. No floor or room is 0, which the walk uses for a missing one.
+pub type FloorNumber = Int where it != 0
+pub type RoomNumber = Int where it > 0
+
+// The town and the building's name are empty if they weren't written.
 pub data Address {
   town: Text,
   lot: Lot,
   building: Text = "",
-  floor: Int? = none,
-  room: Int? = none,
+  floor: FloorNumber? = none,
+  room: RoomNumber? = none,
 }
 
 pub type Problem =
@@ -182,14 +185,14 @@ fn trim_links(text: Str) -> Str {
 }
 
 // A small number after a name is only a room if it says so, since コーポ田中2 is a building's name.
-fn split_room(text: Str) -> (Str, Int?) {
+fn split_room(text: Str) -> (Str, RoomNumber?) {
   marked = without_suffix(text, after_room)
   (before, numeral) = numerals.trailing((marked else text).trim()) else return (text, none)
   is_sure = marked is not none or numeral.value >= 100 or before.is_empty() or before.ends_with("-")
   if is_sure and 1 <= numeral.value <= 9999 { (before, numeral.value) } else { (text, none) }
 }
 
-fn split_floor(text: Str) -> (Str, Int?) {
+fn split_floor(text: Str) -> (Str, FloorNumber?) {
   unmarked = without_suffix(text, after_floor) else return (text, none)
   (before, numeral) = numerals.trailing(unmarked) else return (text, none)
   if not 1 <= numeral.value <= 99 { return (text, none) }
@@ -198,7 +201,7 @@ fn split_floor(text: Str) -> (Str, Int?) {
 }
 
 // Room 1203 is on the twelfth floor. Room 5 could be on any.
-fn floor_of(room: Int?) -> Int? {
+fn floor_of(room: RoomNumber?) -> FloorNumber? {
   number = try room
   if number < 100 { none } else { number / 100 }
 }

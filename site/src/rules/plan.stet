@@ -49,7 +49,7 @@ pub fn make(all: [Household], settings: Settings) -> Plan {
   claim every stop in end_to_end(result.rounds) { stop.household.place == :clear(stop.address) }
 
   // Each round is an unbroken stretch of the walking order, and starts where the last one ended.
-  claim end_to_end(result.rounds).is_sorted_by(stop => walk.position(stop.address))
+  claim walk.is_in_walking_order(end_to_end(result.rounds))
   claim result.rounds.size <= settings.teams
     and every round in result.rounds { not round.is_empty() }
 

@@ -6,8 +6,29 @@ import ./households { Household }
 pub data Stop { address: Address, household: Household }
 pub data Unclear { doubt: Doubt, household: Household }
 
+// The walking order, said without the key that the sort uses.
+pub spec fn comes_before(a: Address, b: Address) -> Bool {
+  if a.town != b.town { return a.town < b.town }
+  if a.lot.district != b.lot.district { return a.lot.district < b.lot.district }
+  if a.lot.block != b.lot.block { return a.lot.block < b.lot.block }
+  if a.lot.number != b.lot.number { return a.lot.number < b.lot.number }
+  if a.building.size != b.building.size { return a.building.size < b.building.size }
+  if a.building != b.building { return a.building < b.building }
+  if a.floor != b.floor { return (a.floor else 0) < (b.floor else 0) }
+  (a.room else 0) < (b.room else 0)
+}
+
+pub spec fn is_in_walking_order(stops: [Stop]) -> Bool {
+  every later in 0..stops.size {
+    every earlier in 0..later {
+      stops[earlier].address == stops[later].address
+        or comes_before(stops[earlier].address, stops[later].address)
+    }
+  }
+}
+
 // The size of a building's name comes before the name, so that 2号棟 is visited before 10号棟.
-pub fn position(address: Address) -> (Text, Int, Int, Int, (Int, Text), Int, Int) {
+fn position(address: Address) -> (Text, Int, Int, Int, (Int, Text), Int, Int) {
   lot = address.lot
   building = (address.building.size, address.building)
   (
@@ -33,7 +54,7 @@ pub fn sort_out(all: [Household]) -> Sorted {
 
   claim every stop in result.walk { stop.household.place == :clear(stop.address) }
   claim every lost in result.unclear { lost.household.place == :unclear(lost.doubt) }
-  claim result.walk.is_sorted_by(stop => position(stop.address))
+  claim is_in_walking_order(result.walk)
 
   var walk = List<Stop>(), unclear = List<Unclear>()
   for household in all {

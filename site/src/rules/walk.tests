@@ -25,6 +25,38 @@ test "a town is finished before the next is begun" {
     == ["桜台1-1-2", "緑町1-1-1", "緑町1-1-3"]
 }
 
+// Wherever one part of the address goes up, the parts after it go down.
+const in_order: [Str] = [
+  "桜台2-9-8-1001",
+  "桜台2-9-9",
+  "桜台2-9-9 2号棟B2F",
+  "桜台2-9-9 2号棟B1F",
+  "桜台2-9-9 2号棟9号室",
+  "桜台2-9-9 2号棟10号室",
+  "桜台2-9-9 2号棟1階",
+  "桜台2-9-9 2号棟1階5号室",
+  "桜台2-9-9 2号棟101",
+  "桜台2-9-9 2号棟2階1号室",
+  "桜台2-9-9 2号棟901",
+  "桜台2-9-9 2号棟1001",
+  "桜台2-9-9 3号棟201",
+  "桜台2-9-9 10号棟101",
+  "桜台2-9-10",
+  "桜台2-10-2",
+  "桜台10-2-1",
+  "緑町1-1-1",
+]
+
+test "every two addresses are walked in one order, whichever is written first" {
+  for at, later in in_order {
+    for earlier in in_order[..at] {
+      for walk in [walk_of([earlier, later]), walk_of([later, earlier])] {
+        expect walk.map(stop => stop.household.entries[0].address) == [Text(earlier), Text(later)]
+      }
+    }
+  }
+}
+
 test "stretches end at a door, a floor, a building or a block" {
   walk = walk_of(["1-1-1", "1-1-1", "1-1-2-101", "1-1-2-102", "1-1-2-201", "1-2-2", "2-2-2"])
   expect stretches(walk, :door).map(stretch => stretch.size) == [2, 1, 1, 1, 1, 1]
