@@ -53,6 +53,10 @@ pub fn make(all: [Household], settings: Settings) -> Plan {
   claim result.rounds.size <= settings.teams
     and every round in result.rounds { not round.is_empty() }
 
+  // No two teams go to the same door, or to the same floor, building or block if that's kept whole.
+  claim walk.keeps_whole(result.rounds, settings.kept_whole)
+  claim walk.keeps_whole(result.rounds, :door)
+
   sorted = walk.sort_out(all)
   Plan { rounds: rounds.cut(sorted.walk, settings), unclear: sorted.unclear }
 }

@@ -1,7 +1,7 @@
 // Cuts the walk into a round for each team.
 import json { Json }
 import ./balance
-import ./walk { Grain, Stop, end_to_end }
+import ./walk { Grain, Stop, end_to_end, keeps_whole }
 
 pub const most_teams = 99
 
@@ -37,6 +37,7 @@ pub fn cut(stops: [Stop], settings: Settings) -> List<List<Stop>> {
   claim identical(end_to_end(result), stops)
   claim every round in result { not round.is_empty() }
   claim result.size <= settings.teams
+  claim if walk.is_in_walking_order(stops) { keeps_whole(result, settings.kept_whole) }
 
   stretches = walk.stretches(stops, settings.kept_whole)
   if stretches.is_empty() { return [] }
@@ -48,11 +49,44 @@ pub fn cut(stops: [Stop], settings: Settings) -> List<List<Stop>> {
     invariant rounds.size == round
       and identical(end_to_end(rounds), end_to_end(stretches[..starts[round]]))
     invariant every done in rounds { not done.is_empty() }
+    invariant every at, done in rounds {
+      identical(done, end_to_end(stretches[starts[at]..starts[at + 1]]))
+    }
 
     rounds.push(stretches[starts[round]..starts[round + 1]].flatten())
   }
 
+  proof joining_keeps_whole(rounds, stretches, starts, settings.kept_whole)
   rounds
+}
+
+// Whether each round is the stretches from its own start to the next round's.
+spec fn is_joined(rounds: [List<Stop>], stretches: [List<Stop>], starts: [Int]) -> Bool {
+  balance.is_cut(starts, stretches.size, rounds.size) and every at, round in rounds {
+    identical(round, end_to_end(stretches[starts[at]..starts[at + 1]]))
+  }
+}
+
+proof fn joining_keeps_whole(
+  rounds: [List<Stop>],
+  stretches: [List<Stop>],
+  starts: [Int],
+  grain: Grain,
+) {
+  require is_joined(rounds, stretches, starts)
+  claim if keeps_whole(stretches, grain) { keeps_whole(rounds, grain) }
+
+  prove every later in 0..starts.size {
+    every earlier in 0..later { starts[earlier + 1] <= starts[later] }
+  }
+
+  prove every at, round in rounds {
+    every stop in round {
+      any piece in starts[at]..starts[at + 1] {
+        any other in stretches[piece] { other.address == stop.address }
+      }
+    }
+  }
 }
 
 fn timeline_of(stretches: [List<Stop>], settings: Settings) -> List<Int> {

@@ -71,6 +71,18 @@ pub fn sort_out(all: [Household]) -> Sorted {
 // How much of an address two stops may have in common.
 pub type Grain = door | floor | building | block
 
+// Whether two addresses have the same door, floor, building or block.
+pub spec fn are_together(a: Address, b: Address, grain: Grain) -> Bool {
+  same_block = a.town == b.town and a.lot.district == b.lot.district and a.lot.block == b.lot.block
+  same_building = same_block and a.lot.number == b.lot.number and a.building == b.building
+  match grain {
+    :door => same_building and a.floor == b.floor and a.room == b.room
+    :floor => same_building and a.floor == b.floor
+    :building => same_building
+    :block => same_block
+  }
+}
+
 // Returns the address with everything finer than `grain` wiped out.
 pub fn coarsened(address: Address, grain: Grain) -> Address {
   match grain {
@@ -83,10 +95,76 @@ pub fn coarsened(address: Address, grain: Grain) -> Address {
 
 pub spec fn end_to_end(parts: [List<Stop>]) -> [Stop] { parts.flat_map(part => part) }
 
+// Whether no door, floor, building or block is split between two parts.
+pub spec fn keeps_whole(parts: [List<Stop>], grain: Grain) -> Bool {
+  every later in 0..parts.size {
+    every earlier in 0..later { are_separate(parts[earlier], parts[later], grain) }
+  }
+}
+
+pub spec fn are_separate(these: [Stop], those: [Stop], grain: Grain) -> Bool {
+  every one in these {
+    every other in those { not are_together(one.address, other.address, grain) }
+  }
+}
+
+pub spec fn is_one_piece(stops: [Stop], grain: Grain) -> Bool {
+  every stop in stops { are_together(stops[0].address, stop.address, grain) }
+}
+
 // Cuts the walk wherever it goes on to another door, floor, building or block.
 pub fn stretches(stops: [Stop], grain: Grain) -> List<List<Stop>> {
   claim identical(end_to_end(result), stops)
   claim every stretch in result { not stretch.is_empty() }
+  claim every stretch in result { is_one_piece(stretch, grain) }
+  claim if is_in_walking_order(stops) { keeps_whole(result, grain) }
 
+  proof runs_are_whole(stops, grain)
   stops.chunks_by(stop => coarsened(stop.address, grain)).map(stretch => stretch.list())
+}
+
+// The walk never goes back to a door, floor, building or block that it has left.
+proof fn runs_are_whole(stops: [Stop], grain: Grain) {
+  decreases stops.size
+
+  spec runs = stops.chunks_by(stop => coarsened(stop.address, grain))
+  claim every run in runs { is_one_piece(run, grain) }
+  claim every run in runs {
+    every stop in run {
+      any other in stops { other.address == stop.address }
+    }
+  }
+
+  claim if is_in_walking_order(stops) { keeps_whole(runs, grain) }
+
+  if stops.size > 0 {
+    end = runs[0].size
+    prove identical(runs[0], stops[..end])
+    prove identical(runs[1..], stops[end..].chunks_by(stop => coarsened(stop.address, grain)))
+    runs_are_whole(stops[end..], grain)
+    prove every stop in stops {
+      (coarsened(stop.address, grain) == coarsened(stops[0].address, grain))
+        == are_together(stops[0].address, stop.address, grain)
+    }
+
+    prove is_one_piece(runs[0], grain)
+    if is_in_walking_order(stops) and end < stops.size {
+      prove not are_together(stops[0].address, stops[end].address, grain)
+      prove every at in end + 1..stops.size {
+        not are_together(stops[0].address, stops[at].address, grain)
+      } by {
+        nothing_comes_between(stops[0].address, stops[end].address, stops[at].address, grain)
+      }
+
+      prove are_separate(stops[..end], stops[end..], grain)
+      prove is_in_walking_order(stops[end..])
+      prove every later in 1..runs.size { are_separate(runs[0], runs[later], grain) }
+    }
+  }
+}
+
+proof fn nothing_comes_between(first: Address, middle: Address, last: Address, grain: Grain) {
+  require first == middle or comes_before(first, middle)
+  require middle == last or comes_before(middle, last)
+  claim if are_together(first, last, grain) { are_together(first, middle, grain) }
 }
