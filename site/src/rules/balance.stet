@@ -25,6 +25,11 @@ pub spec fn is_cut_within(cut: [Int], timeline: [Int], runs: Int, limit: Int) ->
     and every run in 0..runs { timeline[cut[run + 1]] - timeline[cut[run]] <= limit }
 }
 
+// The same, for a cut that may have fewer runs.
+pub spec fn is_rival(cut: [Int], timeline: [Int], most_runs: Int, limit: Int) -> Bool {
+  cut.size - 1 <= most_runs and is_cut_within(cut, timeline, cut.size - 1, limit)
+}
+
 pub fn best_cut(timeline: [Int], runs: Int) -> List<Int> {
   proved require is_timeline(timeline)
   require 1 <= runs < timeline.size
@@ -33,7 +38,7 @@ pub fn best_cut(timeline: [Int], runs: Int) -> List<Int> {
   // Whatever limit any other cut keeps to, this one does too.
   claim every rival: List<Int> {
     every limit: Int {
-      if is_cut_within(rival, timeline, runs, limit) {
+      if is_rival(rival, timeline, runs, limit) {
         is_cut_within(result, timeline, runs, limit)
       }
     }
@@ -46,7 +51,7 @@ pub fn best_cut(timeline: [Int], runs: Int) -> List<Int> {
 
     // The search closes in on the least limit: some cut keeps to `enough`, and none to `too_short`.
     invariant are_starts(starts, timeline, runs, enough) and starts[runs] == 0
-    invariant every rival: List<Int> { not is_cut_within(rival, timeline, runs, too_short) }
+    invariant every rival: List<Int> { not is_rival(rival, timeline, runs, too_short) }
 
     middle = too_short + (enough - too_short) / 2
     tried = earliest_starts(timeline, runs, middle)
@@ -73,7 +78,7 @@ fn earliest_starts(timeline: [Int], runs: Int, limit: Int) -> List<Int> {
   claim are_starts(result, timeline, runs, limit)
   claim if limit >= timeline[timeline.size - 1] { result[runs] == 0 }
   claim every rival: List<Int> {
-    if is_cut_within(rival, timeline, runs, limit) { result[runs] == 0 }
+    if is_rival(rival, timeline, runs, limit) { result[runs] == 0 }
   }
 
   var start = timeline.size - 1
@@ -81,7 +86,7 @@ fn earliest_starts(timeline: [Int], runs: Int, limit: Int) -> List<Int> {
   for done in 0..runs {
     invariant are_starts(starts, timeline, done, limit) and starts[done] == start
     invariant every rival: List<Int> {
-      if is_cut_within(rival, timeline, runs, limit) { start <= rival[runs - done] }
+      if is_rival(rival, timeline, runs, limit) { start <= rival[max(rival.size - 1 - done, 0)] }
     }
 
     start = earliest_start(timeline, start, limit)

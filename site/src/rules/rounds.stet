@@ -3,6 +3,8 @@ import json { Json }
 import ./balance
 import ./walk { Grain, Stop, end_to_end, keeps_whole }
 
+part proofs/rounds
+
 pub const most_teams = 99
 
 pub type Teams = Int where 1 <= it <= most_teams
@@ -19,7 +21,40 @@ pub data Settings {
 
 pub Settings is Json
 
+// Each household takes a visit, and extra time if any of its rows needs help, with consent or not.
+pub spec fn time_for(stops: [Stop], settings: Settings) -> Int {
+  stops.sum(stop => {
+    needs_help = any entry in stop.household.entries { not entry.help.is_empty() }
+    settings.visit_minutes + if needs_help { settings.help_minutes } else { 0 }
+  })
+}
+
+pub spec fn are_within(rounds: [List<Stop>], settings: Settings, limit: Int) -> Bool {
+  every round in rounds { time_for(round, settings) <= limit }
+}
+
+// Whether these rounds are a way to share out the walk that the settings allow.
+pub spec fn is_allowed(rounds: [List<Stop>], stops: [Stop], settings: Settings) -> Bool {
+  identical(end_to_end(rounds), stops)
+    and rounds.size <= settings.teams
+    and keeps_whole(rounds, settings.kept_whole)
+    and every round in rounds { not round.is_empty() }
+}
+
+// Whether no other way to share out the same walk has a shorter longest round.
+pub spec fn is_balanced(rounds: [List<Stop>], settings: Settings) -> Bool {
+  every rival: List<List<Stop>> {
+    every limit: Int {
+      if is_allowed(rival, end_to_end(rounds), settings) and are_within(rival, settings, limit) {
+        are_within(rounds, settings, limit)
+      }
+    }
+  }
+}
+
 pub fn minutes_for(stops: [Stop], settings: Settings) -> Int {
+  claim result == time_for(stops, settings)
+
   stops.size * settings.visit_minutes + needing_help(stops) * settings.help_minutes
 }
 
@@ -38,12 +73,18 @@ pub fn cut(stops: [Stop], settings: Settings) -> List<List<Stop>> {
   claim every round in result { not round.is_empty() }
   claim result.size <= settings.teams
   claim if walk.is_in_walking_order(stops) { keeps_whole(result, settings.kept_whole) }
+  claim is_balanced(result, settings)
+
+  // A team is only left without a round if no round could be split.
+  claim result.size == settings.teams
+    or every round in result { walk.is_one_piece(round, settings.kept_whole) }
 
   stretches = walk.stretches(stops, settings.kept_whole)
   if stretches.is_empty() { return [] }
 
   count = min(settings.teams, stretches.size)
-  starts = balance.best_cut(timeline_of(stretches, settings), count)
+  timeline = timeline_of(stretches, settings)
+  starts = balance.best_cut(timeline, count)
   var rounds = List<List<Stop>>()
   for round in 0..count {
     invariant rounds.size == round
@@ -57,36 +98,19 @@ pub fn cut(stops: [Stop], settings: Settings) -> List<List<Stop>> {
   }
 
   proof joining_keeps_whole(rounds, stretches, starts, settings.kept_whole)
-  rounds
-}
-
-// Whether each round is the stretches from its own start to the next round's.
-spec fn is_joined(rounds: [List<Stop>], stretches: [List<Stop>], starts: [Int]) -> Bool {
-  balance.is_cut(starts, stretches.size, rounds.size) and every at, round in rounds {
-    identical(round, end_to_end(stretches[starts[at]..starts[at + 1]]))
-  }
-}
-
-proof fn joining_keeps_whole(
-  rounds: [List<Stop>],
-  stretches: [List<Stop>],
-  starts: [Int],
-  grain: Grain,
-) {
-  require is_joined(rounds, stretches, starts)
-  claim if keeps_whole(stretches, grain) { keeps_whole(rounds, grain) }
-
-  prove every later in 0..starts.size {
-    every earlier in 0..later { starts[earlier + 1] <= starts[later] }
-  }
-
-  prove every at, round in rounds {
-    every stop in round {
-      any piece in starts[at]..starts[at + 1] {
-        any other in stretches[piece] { other.address == stop.address }
+  proof one_stretch_each(rounds, stretches, starts)
+  proof joining_adds_times(rounds, stretches, starts, timeline, settings)
+  prove every rival: List<List<Stop>> {
+    every limit: Int {
+      if is_allowed(rival, stops, settings) and are_within(rival, settings, limit) {
+        balance.is_cut_within(starts, timeline, count, limit)
       }
     }
+  } by {
+    rival_is_a_cut(rival, stretches, timeline, settings, limit)
   }
+
+  rounds
 }
 
 fn timeline_of(stretches: [List<Stop>], settings: Settings) -> List<Int> {
@@ -95,10 +119,16 @@ fn timeline_of(stretches: [List<Stop>], settings: Settings) -> List<Int> {
     result[at + 1] - result[at] == minutes_for(stretches[at], settings)
   }
 
+  claim is_timeline_of(result, stretches, settings)
+
   var timeline: List<Int> = [0]
   for at, stretch in stretches {
     invariant balance.is_timeline(timeline) and timeline.size == at + 1
+    invariant every done in 0..=at {
+      timeline[done] == time_for(end_to_end(stretches[..done]), settings)
+    }
 
+    proof times_add_up(stretches, at, at + 1, settings)
     timeline.push(timeline[at] + minutes_for(stretch, settings))
   }
 

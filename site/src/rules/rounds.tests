@@ -1,3 +1,6 @@
+import ./households
+import ./plan
+
 fn sizes(rows: Str, settings: Settings) -> List<Int> {
   cut(walk.walk_in(rows), settings).map(round => round.size)
 }
@@ -47,6 +50,71 @@ test "the longest round is as short as trying every cut makes it" (
   expect rounds.size == min(teams, houses.size)
   expect (rounds.map(round => minutes_for(round, settings)).max() else 0)
     == best_by_trying(visits, teams)
+}
+
+// There are few of each, so that households often share a door, a floor, a building or a block.
+type OneOrTwo = Int where 1 <= it <= 2
+
+table Block     | written: Str {
+  first         | "桜台1-1"
+  next_block    | "桜台1-2"
+  next_district | "桜台2-2"
+  next_town     | "緑町2-2"
+}
+
+// These are in walking order. Homes on one floor or in one building have the same number there.
+table Home    | written: Str | floor: Int | building: Int {
+  house       | "1"          | 1          | 1
+  a_101       | "1 A棟101"   | 2          | 2
+  a_102       | "1 A棟102"   | 2          | 2
+  a_201       | "1 A棟201"   | 3          | 2
+  b_201       | "1 B棟201"   | 4          | 3
+  next_number | "2 B棟201"   | 5          | 4
+}
+
+data Resident { block: Block, home: Home, name: OneOrTwo, needs_help: Bool }
+type FewResidents = List<Resident> where it.size <= 12
+
+fn Resident.piece(self, grain: Grain) -> (Int, Int) {
+  within_block = match grain {
+    :door => Int(@home)
+    :floor => @home.floor
+    :building => @home.building
+    :block => 0
+  }
+
+  (Int(@block), within_block)
+}
+
+test "the same goes for apartments and repeated rows, whatever is kept whole" (
+  residents: FewResidents,
+  teams: FewTeams,
+  drawn: Settings,
+) {
+  settings = Settings { ..drawn, teams }
+  rows = residents.map(
+    one => "住民{one.name},{one.block.written}-{one.home.written},,,{if one.needs_help { "杖" } else { "" }}"
+  )
+  made = plan.make(households.households_in(rows.join("\n")), settings).rounds
+
+  pieces = residents
+    .sorted_by(one => one.piece(settings.kept_whole))
+    .group_by(one => one.piece(settings.kept_whole))
+  times = pieces.values().map(piece => {
+    visits = piece.group_by(one => (Int(one.home), one.name)).values()
+    visits.size * settings.visit_minutes
+      + visits.count(visit => visit.any(one => one.needs_help)) * settings.help_minutes
+  })
+
+  visited = made.flat_map(
+    round => Set.of(
+      round.map(stop => residents[stop.household.line() - 2].piece(settings.kept_whole))
+    ).keys()
+  )
+  expect visited == pieces.keys()
+  expect made.size == min(teams, pieces.size)
+  expect (made.map(round => minutes_for(round, settings)).max() else 0)
+    == best_by_trying(times, teams)
 }
 
 expect [0, 25, 26, 27, 52].map(round => letter(round)) == ["A", "Z", "AA", "AB", "BA"]
