@@ -60,7 +60,7 @@ pub spec fn is_made_from(household: Household, rows: [Placed]) -> Bool {
 
 // Whether a row has a say over whoever has this name and place. It needs the same name, and then
 // only two clear addresses that lead to different buildings show that it's about someone else.
-spec fn has_say(row: Placed, name: Str, place: Place) -> Bool {
+pub spec fn has_say(row: Placed, name: Str, place: Place) -> Bool {
   not name_key(name).is_empty()
     and name_key(row.entry.name) == name_key(name)
     and match (row.place, place) {

@@ -3,8 +3,11 @@
 import json { Json }
 import ./address { Address, Doubt }
 import ./consent { Detail }
-import ./households { Household }
+import ./households { Household, has_say }
 import ./plan { Plan }
+import ./roster { Entry }
+import ./rounds { Settings }
+import ./unify { Placed }
 import ./walk { Stop, Unclear }
 
 // What the secretary has typed for the top of each page.
@@ -36,29 +39,63 @@ spec fn is_agreed(values: [Text], detail: Detail, household: Household) -> Bool 
   }
 }
 
-spec fn is_all_agreed(shared: Shared, household: Household) -> Bool {
-  is_agreed(shared.names, :name, household)
-    and is_agreed(shared.people, :people, household)
-    and is_agreed(shared.phones, :phone, household)
-    and is_agreed(shared.help, :help, household)
+// Whether every value that a row gives with consent is there, unless some row objects.
+spec fn is_complete(values: [Text], detail: Detail, household: Household) -> Bool {
+  is_unopposed = (every entry in household.entries {
+    entry.consent is :unrecorded or entry.consent.allows(detail)
+  })
+    and every objector in household.objectors {
+      objector.consent is :unrecorded or objector.consent.allows(detail)
+    }
+
+  every entry in household.entries {
+    if is_unopposed and entry.consent.allows(detail) and not entry.detail(detail).is_empty() {
+      values.has(entry.detail(detail))
+    }
+  }
+}
+
+spec fn Shared.values(self, detail: Detail) -> [Text] {
+  match detail {
+    :name => @names
+    :people => @people
+    :phone => @phones
+    :help => @help
+  }
+}
+
+spec fn is_just_as_agreed(shared: Shared, household: Household) -> Bool {
+  every detail: Detail {
+    is_agreed(shared.values(detail), detail, household)
+      and is_complete(shared.values(detail), detail, household)
+      // Even an empty need for help would be marked on the sheet.
+      and every value in shared.values(detail) { not value.is_empty() }
+  }
 }
 
 spec fn is_sheet_for(sheet: [Line], round: [Stop]) -> Bool {
   sheet.size == round.size and every at in 0..round.size {
-    sheet[at].address == round[at].address and is_all_agreed(sheet[at].shared, round[at].household)
+    sheet[at].address == round[at].address
+      and is_just_as_agreed(sheet[at].shared, round[at].household)
   }
 }
 
 spec fn is_line_for(line: UnclearLine, lost: Unclear) -> Bool {
-  line.roster_line == lost.household.line()
-    and is_all_agreed(line.shared, lost.household)
-    and (line.as_written.is_empty()
-      or (lost.household.entries.all(entry => entry.consent is :everything)
-        and lost.household.objectors.is_empty()))
+  household = lost.household
+  is_quoted =
+    household.entries.all(entry => entry.consent is :everything) and household.objectors.is_empty()
+  line.roster_line == household.entries[0].line
+    and line.doubt == lost.doubt
+    and is_just_as_agreed(line.shared, household)
+    and if is_quoted {
+      line.as_written == household.entries[0].address
+    } else {
+      line.as_written.is_empty()
+    }
 }
 
 pub fn of(plan: Plan) -> Papers {
-  // There's a line for each household, in order, and it has only what that household agreed to.
+  // There's a line for each household, in order, with all that it agreed to and nothing else.
   claim result.sheets.size == plan.rounds.size
   claim every at in 0..plan.rounds.size { is_sheet_for(result.sheets[at], plan.rounds[at]) }
   claim result.unclear.size == plan.unclear.size
@@ -89,7 +126,7 @@ fn line_for(lost: Unclear) -> UnclearLine {
 }
 
 pub fn shared_by(household: Household) -> Shared {
-  claim is_all_agreed(result, household)
+  claim is_just_as_agreed(result, household)
 
   Shared {
     names: household.shared(:name),
@@ -104,4 +141,55 @@ pub fn shared_by(household: Household) -> Shared {
 pub fn UnclearLine.known(self) -> Text {
   if not @as_written.is_empty() { return @as_written }
   List.filled_by(3, at => @doubt.numbers.get(at).map(number => "{number}") else "?").join("-")
+}
+
+// The stages' claims, joined up and said from a resident's side: if a row asks for help, agrees to
+// share that and has a clear address, a volunteer reads it at that door, unless a row with a say
+// objects.
+pub proof fn help_reaches_a_volunteer(
+  rows: [Placed],
+  settings: Settings,
+  row: Placed,
+  door: Address,
+) {
+  require rows.has(row) and row.place == :clear(door)
+  require every other in rows {
+    if other.entry.line == row.entry.line { other == row }
+  }
+
+  require row.entry.consent.allows(:help) and not row.entry.help.is_empty()
+  require every other in rows {
+    if has_say(other, row.entry.name, row.place) { not other.entry.consent.objects_to(:help) }
+  }
+
+  claim any sheet in of(plan.make(households.combine(rows), settings)).sheets {
+    any line in sheet {
+      line.address == door and line.shared.help.has(row.entry.help)
+    }
+  }
+
+  all = households.combine(rows)
+  made = plan.make(all, settings)
+  prove rows.count(other => other.entry == row.entry) > 0
+  prove households.times_listed(row.entry, all) > 0
+  prove any household in all { household.entries.has(row.entry) }
+  if all.first_where(household => household.entries.has(row.entry)) is some(home) {
+    prove home.place == row.place
+    prove every entry in home.entries { not entry.consent.objects_to(:help) }
+    prove every objector in home.objectors { not objector.consent.objects_to(:help) }
+    prove all.count(other => other == home) > 0
+    prove made.unclear.count(lost => lost.household == home) == 0
+    prove walk.end_to_end(made.rounds).count(stop => stop.household == home) > 0
+    prove any round in made.rounds {
+      any stop in round { stop.household == home and stop.address == door }
+    }
+
+    prove every at, round in made.rounds {
+      every number, stop in round {
+        if stop.household == home {
+          is_complete(of(made).sheets[at][number].shared.values(:help), :help, home)
+        }
+      }
+    }
+  }
 }

@@ -1,6 +1,4 @@
 import ./columns
-import ./roster
-import ./rounds { Settings }
 
 fn papers_for(rows: Str, settings: Settings) -> Papers {
   entries = roster.entries_of(columns.sections_of("氏名,住所,人数,電話,要支援,同意\n{rows}"))
