@@ -38,9 +38,7 @@ pub fn best_cut(timeline: [Int], runs: Int) -> List<Int> {
   // Whatever limit any other cut keeps to, this one does too.
   claim every rival: List<Int> {
     every limit: Int {
-      if is_rival(rival, timeline, runs, limit) {
-        is_cut_within(result, timeline, runs, limit)
-      }
+      if is_rival(rival, timeline, runs, limit) { is_cut_within(result, timeline, runs, limit) }
     }
   }
 

@@ -193,3 +193,43 @@ pub proof fn help_reaches_a_volunteer(
     }
   }
 }
+
+// Whether a row at this door gives the value with consent, and no row with a say objects.
+spec fn is_agreed_at(door: Address, detail: Detail, value: Str, rows: [Placed]) -> Bool {
+  any row in rows {
+    row.place == :clear(door)
+      and row.entry.detail(detail) == value
+      and row.entry.consent.allows(detail)
+      and every other in rows {
+        if has_say(other, row.entry.name, row.place) { not other.entry.consent.objects_to(detail) }
+      }
+  }
+}
+
+// The other way round: whatever a volunteer reads at a door was agreed to by someone who lives
+// there.
+pub proof fn sheets_have_only_what_was_agreed(rows: [Placed], settings: Settings, detail: Detail) {
+  claim every sheet in of(plan.make(households.combine(rows), settings)).sheets {
+    every line in sheet {
+      every value in line.shared.values(detail) { is_agreed_at(line.address, detail, value, rows) }
+    }
+  }
+
+  all = households.combine(rows)
+  made = plan.make(all, settings)
+  prove every at, round in made.rounds {
+    every number, stop in round {
+      every value in of(made).sheets[at][number].shared.values(detail) {
+        is_agreed_at(stop.address, detail, value, rows)
+      }
+    }
+  } by {
+    home = stop.household
+    prove walk.end_to_end(made.rounds).count(other => other.household == home) > 0
+    prove all.count(other => other == home) > 0
+    prove home.place == :clear(stop.address)
+    prove households.is_made_from(home, rows)
+    prove households.are_objectors(home.objectors, home.name(), home.place, rows)
+    prove is_agreed(of(made).sheets[at][number].shared.values(detail), detail, home)
+  }
+}

@@ -59,7 +59,8 @@ pub fn make(all: [Household], settings: Settings) -> Plan {
 
   // The longest round is as short as it can be, and no team is idle while a round could be split.
   claim rounds.is_balanced(result.rounds, settings)
-  claim result.rounds.size == settings.teams or every round in result.rounds { walk.is_one_piece(round, settings.kept_whole) }
+  claim result.rounds.size == settings.teams
+    or every round in result.rounds { walk.is_one_piece(round, settings.kept_whole) }
 
   sorted = walk.sort_out(all)
   Plan { rounds: rounds.cut(sorted.walk, settings), unclear: sorted.unclear }
