@@ -1,8 +1,11 @@
 import ./columns
 
+fn papers_from(text: Str, settings: Settings) -> Papers {
+  of(plan.make(plan.households_of(roster.entries_of(columns.sections_of(text))), settings))
+}
+
 fn papers_for(rows: Str, settings: Settings) -> Papers {
-  entries = roster.entries_of(columns.sections_of("氏名,住所,人数,電話,要支援,同意\n{rows}"))
-  of(plan.make(plan.households_of(entries), settings))
+  papers_from("氏名,住所,人数,電話,要支援,同意\n{rows}", settings)
 }
 
 test "each detail goes to its own place on the line" {
@@ -68,10 +71,7 @@ test "a blank under the same name neither objects nor borrows the yes" {
 
 const sample: Str = embed "../sample.csv"
 
-fn sample_with(more: Str) -> Papers {
-  entries = roster.entries_of(columns.sections_of("{sample.trim()}\n{more}"))
-  of(plan.make(plan.households_of(entries), Settings {}))
-}
+fn sample_with(more: Str) -> Papers { papers_from("{sample.trim()}\n{more}", Settings {}) }
 
 test "a landlord's town, or a mistyped one, leaves the sample's sheets as they were" {
   for address in ["大阪市北区梅田1-1-3", "桜ヶ岡1-2-12", "大阪府豊中市桜ヶ丘1-1-3"] {
@@ -92,42 +92,93 @@ test "where no other row names a town, one row's town isn't given to the rest" {
   expect unclear_on(patient) == [(5, "1-2-5", nothing)]
 }
 
-table Answer | cell: Str  | keeps_phone_private: Bool {
-  yes        | "○"        | false
-  phone_only | "電話のみ" | false
-  name_only  | "氏名のみ" | true
-  blank      | ""         | true
-  no         | "×"        | true
-  unsure     | "確認中"   | true
+table Answer  | cell: Str {
+  yes         | "○"
+  phone_only  | "電話のみ"
+  name_only   | "氏名のみ"
+  people_only | "人数のみ"
+  help_only   | "支援のみ"
+  blank       | ""
+  no          | "×"
+  unsure      | "確認中"
 }
+
+table Column | heading: Str {
+  full_name  | "氏名"
+  address    | "住所"
+  people     | "人数"
+  phone      | "電話"
+  help       | "要支援"
+  consent    | "同意"
+  dues       | "会費"
+  remarks    | "備考"
+}
+
+// A need for help is written in words, or as a mark that looks just like a yes.
+type Need = no_need | in_words | marked
 
 // There are few of each, so that rows often repeat a household. House 0 is an unclear address.
 type Few = Int where 0 <= it <= 3
-data Resident { name: Few, house: Few, needs_help: Bool, answer: Answer }
+data Resident { name: Few, house: Few, need: Need, answer: Answer }
 
-fn rows_for(residents: [Resident], private_phone: Str) -> Text {
-  residents
-    .map(resident => {
-      phone = if resident.answer.keeps_phone_private { private_phone } else { "111" }
-      help = if resident.needs_help { "杖" } else { "" }
-      "住民{resident.name},1-1-{resident.house},2,{phone},{help},{resident.answer.cell}"
-    })
-    .join("\n")
+// The two worlds differ in everything that's private, but for whether someone needs help at all,
+// which README.md allows to change the rounds.
+type World = Int where 0 <= it <= 1
+
+fn Resident.cell(self, column: Column, world: World, all: [Resident]) -> Text {
+  is_shared = @answer is :yes
+    or (column, @answer) is (:full_name, :name_only)
+      | (:people, :people_only)
+      | (:phone, :phone_only)
+      | (:help, :help_only)
+  version = if is_shared { 0 } else { world }
+  match column {
+    // A name links its rows. So if another of them shares it, only this row's spelling is private.
+    :full_name => {
+      is_known = all.any(other => other.name == @name and other.answer is :yes | :name_only)
+      ["住民{@name}", if is_known { "住民 {@name}様" } else { "別人{3 - @name}" }][version]
+    }
+    :address => "1-1-{@house}"
+    :people => ["2", "5"][version]
+    :phone => ["090-1111-2222", "03-3333-4444"][version]
+    :help => match @need {
+      :no_need => ["特になし", "不要"][version]
+      :in_words => ["杖", "人工透析"][version]
+      :marked => ["○", "あり"][version]
+    }
+    :consent => @answer.cell
+    :dues => ["○", "OK"][world]
+    :remarks => ["入院中", "長男 080-5555-6666"][world]
+  }
+}
+
+fn papers_in(world: World, residents: [Resident], order: [Column], settings: Settings) -> Papers {
+  headings = order.map(column => Text(column.heading)).join(",")
+  rows = residents.map(
+    resident => order.map(column => resident.cell(column, world, residents)).join(",")
+  )
+  papers_from("{headings}\n{rows.join("\n")}", settings)
+}
+
+// All the columns, with these ones first.
+fn starting_with(first: [Column]) -> List<Column> {
+  Column.all.sorted_by(column => first.find(column) else first.size)
 }
 
 test "changing a private detail changes nothing on paper" (
   residents: List<Resident>,
+  first: List<Column>,
   settings: Settings,
 ) {
-  expect papers_for(rows_for(residents, "222"), settings)
-    == papers_for(rows_for(residents, "333"), settings)
+  order = starting_with(first)
+  expect papers_in(0, residents, order, settings) == papers_in(1, residents, order, settings)
 }
 
 test "the papers have one line for each name at each house" (
   residents: List<Resident>,
   settings: Settings,
 ) {
-  papers = papers_for(rows_for(residents, "222"), settings)
+  papers = papers_in(0, residents, Column.all, settings)
   distinct = Set.of(residents.map(resident => (resident.house, resident.name))).keys()
   houses = papers.sheets.flatten().map(line => line.address.lot.number)
   expect houses == distinct.map(pair => Int(pair.0)).filter(house => house > 0).sorted()
@@ -174,7 +225,7 @@ fn expect_answers_kept(rows: [Filed]) {
     + papers.unclear.flat_map(line => line.shared.phones)
   for at, row in rows {
     answers = rows.filter(other => may_be_one_person(row, other)).map(other => other.answer)
-    is_refused = answers.any(answer => answer is :name_only | :no | :unsure)
+    is_refused = answers.any(answer => answer is not :yes | :phone_only | :blank)
     expect phones.has("{at}") == (row.answer is :yes | :phone_only and not is_refused)
 
     line = papers.unclear.first_where(lost => lost.roster_line == at + 2) else continue
