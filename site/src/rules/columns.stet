@@ -111,6 +111,15 @@ fn likeliest(rows: [Row], roles: [Role], passes: fn(Str) -> Bool) -> Int? {
   best
 }
 
+const remarks_headings: [Str] = ["備考", "メモ", "notes", "remarks"]
+
+// Whether a column may be filled in with ○ or あり. Any that the page doesn't know may be.
+pub fn Section.may_hold_marks(self, column: Int) -> Bool {
+  role = @roles.get(column) else return false
+  is_remarks = @heading is some(row) and remarks_headings.has(spelling.key_of(row.cell(column)))
+  role is :help | :consent | :unused and not is_remarks
+}
+
 // A row of headings is known by its address column, so the last of those has to stay.
 pub fn Section.can_change(self, column: Int) -> Bool {
   @roles[column] is not :address or @roles.count(role => role is :address) > 1

@@ -1,7 +1,7 @@
 // The changes that the secretary makes from the unclear list. Each gives the roster's new text.
 import ./address { Place }
 import ./cells { Row }
-import ./columns { Role }
+import ./columns { Section }
 import ./households { Household }
 import ./roster
 import ./unify
@@ -27,14 +27,22 @@ pub fn place_with(text: Str, household: Household, address: Str) -> Place? {
 
 // The new address goes in place of all the row's address cells.
 fn with_address(text: Str, line: Int, address: Str) -> Text {
-  (loosened, found, roles) = loosen(text, line)
-  var row = found
+  (loosened, found, section) = loosen(text, line)
+  roles = section.roles
+  var row = copy found
   if row.cells.size < roles.size { row.cells.grow_by(roles.size - row.cells.size, "") }
   for column, role in roles {
     if roster.is_part_of_address(role) { row.cells[column] = "" }
   }
 
   row.cells[roles.find(:address) else panic("every section has an address column")] = address
+
+  // A short row has now been filled out, so any doubt about its consent has to be written down.
+  if roles.find(:consent) is some(column)
+      and roster.consent_in(row, section) != roster.consent_in(found, section) {
+    row.cells[column].add("?")
+  }
+
   cells.with_row(loosened, row)
 }
 
@@ -45,15 +53,15 @@ fn without_line(text: Str, line: Int) -> Text {
 
 // Finds the row on a line, and writes out any dittos below it. Otherwise changing this row would
 // quietly move the next household too.
-fn loosen(text: Str, line: Int) -> (Text, Row, List<Role>) {
+fn loosen(text: Str, line: Int) -> (Text, Row, Section) {
   for section in columns.sections_of(text) {
     at = section.rows.find_where(row => row.line == line) else continue
     written_out = roster.without_dittos(section)
     if written_out.get(at + 1) is some(next) and next != section.rows[at + 1] {
-      return (cells.with_row(text, next), section.rows[at], section.roles)
+      return (cells.with_row(text, next), section.rows[at], section)
     }
 
-    return (text, section.rows[at], section.roles)
+    return (text, section.rows[at], section)
   }
 
   panic("a household's lines are all in the text")

@@ -9,6 +9,12 @@ test "a corrected address replaces all the address cells of its row" {
   expect with_address(text, 3, "4-5-6") == "氏名,住所,建物名,同意\n山田,1-2,梅荘,○\n林\t4-5-6\t\t"
 }
 
+test "correcting a short row's address neither gives it consent nor takes away its objection" {
+  expect with_address("氏名,住所,電話,同意,要支援\n林,2丁目,×,あり", 2, "2-1-1").lines()[1]
+    == "林,2-1-1,×,あり?,"
+  expect with_address("氏名,住所,電話,同意\n林,×", 2, "2-1-1").lines()[1] == "林,2-1-1,,?"
+}
+
 test "a ditto keeps its meaning when the row above it changes or goes" {
   text = "氏名,住所\n岡,1-1-1\n林,2丁目\n森,同上"
   expect without_line(text, 3) == "氏名,住所\n岡,1-1-1\n森,2丁目"

@@ -58,6 +58,13 @@ test "a no counts between unclear rows that are spelled differently, and stops t
   expect unclear_on(papers) == [(2, "2-5-?", nothing), (3, "2-5-?", nothing)]
 }
 
+test "a no counts even if its row has too few commas, or too many" {
+  for commas in 1..=6 {
+    papers = papers_for("{yamada}\n山田 太郎,1-2-3 梅荘101{",".repeat(commas)}×", Settings {})
+    expect doors_on(papers) == [("1-2-3 梅荘 101", nothing)]
+  }
+}
+
 test "a no at another building number is someone else's" {
   papers = papers_for("{yamada}\n山田 太郎,2-5-1,,,,×", Settings {})
   expect doors_on(papers) == [("1-2-3 梅荘 101", all_four), ("2-5-1", nothing)]

@@ -35,7 +35,7 @@ const no_help_words: [Str] = [
 const full_stops: [Str] = ["。", "."]
 
 pub fn entries_of(sections: [Section]) -> List<Entry> {
-  sections.flat_map(section => without_dittos(section).map(row => entry_of(row, section.roles)))
+  sections.flat_map(section => without_dittos(section).map(row => entry_of(row, section)))
 }
 
 pub fn is_part_of_address(role: Role) -> Bool { role is :address | :building | :room }
@@ -54,7 +54,8 @@ pub fn without_dittos(section: Section) -> List<Row> {
   rows
 }
 
-fn entry_of(row: Row, roles: [Role]) -> Entry {
+fn entry_of(row: Row, section: Section) -> Entry {
+  roles = section.roles
   Entry {
     line: row.line,
     address: address_in(row, roles),
@@ -62,7 +63,7 @@ fn entry_of(row: Row, roles: [Role]) -> Entry {
     people: spelling.tidy(cells_for(:people, row, roles).join(" ")),
     phone: spelling.tidy(cells_for(:phone, row, roles).join(" / ")),
     help: cells_for(:help, row, roles).filter(cell => asks_for_help(cell)).join(" / "),
-    consent: consent_in(row, roles),
+    consent: consent_in(row, section),
   }
 }
 
@@ -91,9 +92,53 @@ fn asks_for_help(cell: Str) -> Bool {
   not no_help_words.has(spelling.without_suffix(text, full_stops) else text)
 }
 
-fn consent_in(row: Row, roles: [Role]) -> Consent {
+pub fn consent_in(row: Row, section: Section) -> Consent {
   // A stray comma moves the later cells along, and then the "yes" under consent is another
   // column's.
+  roles = section.roles
   if row.cells.size > roles.size and roles.has(:consent) { return :unreadable }
-  consent.parse(cells_for(:consent, row, roles).join(" "))
+
+  answer = consent.parse(cells_for(:consent, row, roles).join(" "))
+  if row.cells.size >= roles.size or answer is :refused { return answer }
+
+  // A short row may only have left off its last cells, or may have lost an earlier one. It's read
+  // as it stands, unless that could print something private.
+  column = roles.find(:consent) else return answer
+  if has_no_before(row, column, roles.size - row.cells.size) { return :unreadable }
+  if answer is :unrecorded { return answer }
+  if section.may_hold_marks(column + 1) or may_print_next_cell(row, roles, column, answer) {
+    :unreadable
+  } else {
+    answer
+  }
+}
+
+// Whether a no or an "only" is where the missing cells would have moved it from this column.
+fn has_no_before(row: Row, column: Int, missing: Int) -> Bool {
+  for earlier in max(column - missing, 0)..column {
+    if consent.parse(row.cell(earlier)) is :refused | :only(_) { return true }
+  }
+
+  false
+}
+
+// Whether a cell after the consent would be printed, though it may be a private column's.
+fn may_print_next_cell(row: Row, roles: [Role], consent_column: Int, answer: Consent) -> Bool {
+  for column in consent_column + 1..max(row.cells.size, consent_column + 1) {
+    is_shown = is_printed(roles[column], answer) and not row.cell(column).is_empty()
+    if is_shown and not is_printed(roles[column + 1], answer) { return true }
+  }
+
+  false
+}
+
+fn is_printed(role: Role, answer: Consent) -> Bool {
+  match role {
+    :address | :building | :room => true
+    :full_name => answer.allows(:name)
+    :people => answer.allows(:people)
+    :phone => answer.allows(:phone)
+    :help => answer.allows(:help)
+    :consent | :unused => false
+  }
 }

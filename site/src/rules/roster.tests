@@ -47,6 +47,34 @@ test "a row whose cells have slipped gives no consent" {
   expect entries[0].consent == :unreadable
 }
 
+fn consent_under(headings: Str, cells: Str) -> Consent {
+  read("氏名,住所,{headings}\n山田,1-2-3,{cells}")[0].consent
+}
+
+// Every one of these rows is short.
+test consent_under {
+  // The yes may be the next column's.
+  "電話,同意,要支援", "×,あり"          => :unreadable
+  "電話,同意,要支援", ",あり"           => :unreadable
+  "電話,同意,会費", "確認中,○"          => :unreadable
+  "電話,同意,連絡方法", ",電話のみ"     => :unreadable
+  // The real answer may be further left.
+  "電話,同意", "×"                      => :unreadable
+  "人数,電話,要支援,同意", "氏名のみ"   => :unreadable
+  "電話,同意,備考", "×,OK"              => :unreadable
+  // What would be printed may be the next column's, which is private.
+  "同意,電話,要支援", "電話のみ,透析"   => :unreadable
+  "同意,要支援,備考", "○,会費未納"      => :unreadable
+  // In these, leaving off the last cells does no harm.
+  "電話,同意,備考", "111,○"             => :everything
+  "同意,電話,要支援", "○,111"           => :everything
+  "同意,電話,要支援", "氏名のみ,111"    => :only([:name])
+  "同意,電話,要支援", "電話のみ,"       => :only([:phone])
+  "要支援,電話,同意,備考", "なし,111,○" => :everything
+  "電話,同意,会費", "111,×"             => :refused
+  "電話,同意,会費", "111"               => :unrecorded
+}
+
 test "a household's row isn't taken for headings" {
   expect read("氏名,住所\n山田,住所（不明）\n林,1-2-3").map(entry => entry.name) == ["山田", "林"]
 }
