@@ -159,12 +159,17 @@ fn Resident.cell(self, column: Column, world: World, all: [Resident]) -> Text {
   }
 }
 
-fn papers_in(world: World, residents: [Resident], order: [Column], settings: Settings) -> Papers {
+fn cells_in(world: World, residents: [Resident], order: [Column]) -> List<List<Text>> {
+  residents.map(resident => order.map(column => resident.cell(column, world, residents)))
+}
+
+fn papers_under(order: [Column], rows: [List<Text>], settings: Settings) -> Papers {
   headings = order.map(column => Text(column.heading)).join(",")
-  rows = residents.map(
-    resident => order.map(column => resident.cell(column, world, residents)).join(",")
-  )
-  papers_from("{headings}\n{rows.join("\n")}", settings)
+  papers_from("{headings}\n{rows.map(row => row.join(",")).join("\n")}", settings)
+}
+
+fn papers_in(world: World, residents: [Resident], order: [Column], settings: Settings) -> Papers {
+  papers_under(order, cells_in(world, residents, order), settings)
 }
 
 // All the columns, with these ones first.
@@ -179,6 +184,48 @@ test "changing a private detail changes nothing on paper" (
 ) {
   order = starting_with(first)
   expect papers_in(0, residents, order, settings) == papers_in(1, residents, order, settings)
+}
+
+type Slip = missing | extra_blank | doubled | cut_short
+
+// The first resident's row slips at the given column.
+fn expect_private_despite(slip: Slip, column: Column, residents: [Resident], order: [Column]) {
+  at = order.find(column) else panic("every column is in the order")
+  papers = [0, 1].map(world => {
+    var rows = cells_in(world, residents, order)
+    edit row = rows[0]
+    match slip {
+      :missing => row.remove_range(at, at + 1)
+      :extra_blank => row.insert(at, "")
+      :doubled => row.insert(at, copy row[at])
+      :cut_short => row.truncate(at)
+    }
+
+    papers_under(order, rows, Settings {})
+  })
+
+  expect papers[0] == papers[1]
+}
+
+test "nor does it if a row has a missing or an extra cell" (
+  slip: Slip,
+  column: Column,
+  slipped: Resident,
+  others: List<Resident>,
+  first: List<Column>,
+) {
+  expect_private_despite(slip, column, [slipped].list() + others, starting_with(first))
+}
+
+test "that holds for every slip and answer, whichever column comes after the consent" {
+  next = each(Column.people, Column.phone, Column.help, Column.dues, Column.remarks)
+  order = starting_with([:full_name, :address, :consent, next])
+  for answer in Answer.all {
+    resident = Resident { name: 1, house: 1, need: :marked, answer }
+    for slip in Slip.all {
+      for column in Column.all { expect_private_despite(slip, column, [resident], order) }
+    }
+  }
 }
 
 test "the papers have one line for each name at each house" (
@@ -265,4 +312,9 @@ test "that holds for a yes and a no at every pair of addresses" {
 test "the numbers that are missing from an unclear address are marked" {
   unclear = papers_for("林,2丁目5番\n森,どこか", Settings {}).unclear
   expect unclear.map(line => line.known()) == ["2-5-?", "?-?-?"]
+}
+
+test "a number of people that has slipped into the address isn't printed as a district" {
+  unclear = papers_for("林,5,111,,×\n森,2-5,,,,×", Settings {}).unclear
+  expect unclear.map(line => line.known()) == ["?-?-?", "2-5-?"]
 }

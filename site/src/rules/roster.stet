@@ -14,6 +14,8 @@ pub data Entry {
   // It's empty unless someone there needs help.
   help: Text = "",
   consent: Consent = :unrecorded,
+  // Whether the row has more or fewer cells than there are columns.
+  may_have_slipped: Bool = false,
 }
 
 pub fn Entry.detail(self, detail: Detail) -> Str {
@@ -64,6 +66,7 @@ fn entry_of(row: Row, section: Section) -> Entry {
     phone: spelling.tidy(cells_for(:phone, row, roles).join(" / ")),
     help: cells_for(:help, row, roles).filter(cell => asks_for_help(cell)).join(" / "),
     consent: consent_in(row, section),
+    may_have_slipped: row.cells.size != roles.size,
   }
 }
 

@@ -51,12 +51,24 @@ fn settle(place: Place, step: fn(Address) -> Address fails Problem) -> Place {
 // An address is printed without consent, so it mustn't carry the household's name.
 fn read_place(entry: Entry) -> Place {
   names = [spelling.key_of(entry.name), spelling.name_key(entry.name)]
-  settle(address.parse(entry.address), found => {
+  settle(parse_own(entry), found => {
     label = spelling.key_of(found.label())
     is_named = names.any(name => name.char_count() >= shortest_full_name and label.contains(name))
     if is_named { fail Problem.name_in_address }
     found
   })
+}
+
+// An unclear address's numbers are printed without consent too. If the cells have slipped, a bare 2
+// may be the number of people, so it only counts as a district if it says so.
+fn parse_own(entry: Entry) -> Place {
+  place = address.parse(entry.address)
+  is_partial = place is :unclear(doubt) and doubt.problem is :missing_number
+  if is_partial and entry.may_have_slipped and not entry.address.contains("丁目") {
+    return :unclear(Doubt { problem: :missing_number })
+  }
+
+  place
 }
 
 // For each lot, the name to print for each of its buildings, by key.
