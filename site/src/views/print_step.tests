@@ -38,6 +38,18 @@ test "each sheet has its round's doors in order, and the details that were agree
     == ["Abe 1 person · 090-1 Needs help cane", "Baba", "", "Eto 5 people", ""]
 }
 
+test "every need for help that was agreed to is on every paper that has the household" {
+  tab = open_with([
+    "Abe,1-1-2,,,cane,help only",
+    "Abe,1-1-2,,,oxygen,○",
+    "Goto,2丁目5番,,,deaf,help only",
+  ])
+  go(tab, "Print")
+  expect tab.texts(css(".sheet .who")) == ["Needs help cane / oxygen"]
+  expect tab.texts(css(".everyone .who")) == ["Needs help cane / oxygen"]
+  expect tab.texts(css(".unclear .who")) == ["Needs help deaf"]
+}
+
 test "nothing without consent is on any paper, and nor is a round's time" {
   tab = open_papers()
   expect tab.has_text(css(".papers"), "Abe")
