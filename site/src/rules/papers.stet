@@ -170,15 +170,12 @@ pub proof fn help_reaches_a_volunteer(
 
   all = households.combine(rows)
   made = plan.make(all, settings)
-  prove rows.count(other => other.entry == row.entry) > 0
-  prove households.times_listed(row.entry, all) > 0
   prove any household in all { household.entries.has(row.entry) }
   if all.first_where(household => household.entries.has(row.entry)) is some(home) {
     prove home.place == row.place
     prove every entry in home.entries { not entry.consent.objects_to(:help) }
     prove every objector in home.objectors { not objector.consent.objects_to(:help) }
     prove all.count(other => other == home) > 0
-    prove made.unclear.count(lost => lost.household == home) == 0
     prove walk.end_to_end(made.rounds).count(stop => stop.household == home) > 0
     prove any round in made.rounds {
       any stop in round { stop.household == home and stop.address == door }

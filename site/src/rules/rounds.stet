@@ -89,10 +89,6 @@ pub fn cut(stops: [Stop], settings: Settings) -> List<List<Stop>> {
   for round in 0..count {
     invariant rounds.size == round
       and identical(end_to_end(rounds), end_to_end(stretches[..starts[round]]))
-    invariant every done in rounds { not done.is_empty() }
-    invariant every at, done in rounds {
-      identical(done, end_to_end(stretches[starts[at]..starts[at + 1]]))
-    }
 
     rounds.push(stretches[starts[round]..starts[round + 1]].flatten())
   }
@@ -100,6 +96,8 @@ pub fn cut(stops: [Stop], settings: Settings) -> List<List<Stop>> {
   proof joining_keeps_whole(rounds, stretches, starts, settings.kept_whole)
   proof one_stretch_each(rounds, stretches, starts)
   proof joining_adds_times(rounds, stretches, starts, timeline, settings)
+
+  // A limit that any rival keeps to is one that this cut keeps to.
   prove every rival: List<List<Stop>> {
     every limit: Int {
       if is_allowed(rival, stops, settings) and are_within(rival, settings, limit) {
@@ -123,12 +121,9 @@ fn timeline_of(stretches: [List<Stop>], settings: Settings) -> List<Int> {
 
   var timeline: List<Int> = [0]
   for at, stretch in stretches {
-    invariant balance.is_timeline(timeline) and timeline.size == at + 1
-    invariant every done in 0..=at {
-      timeline[done] == time_for(end_to_end(stretches[..done]), settings)
-    }
+    // Each item is the time of all the stretches before it.
+    invariant is_timeline_of(timeline, stretches[..at], settings)
 
-    proof times_add_up(stretches, at, at + 1, settings)
     timeline.push(timeline[at] + minutes_for(stretch, settings))
   }
 

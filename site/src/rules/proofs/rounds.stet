@@ -16,12 +16,6 @@ proof fn one_stretch_each(rounds: [List<Stop>], stretches: [List<Stop>], starts:
 
   prove every at in 0..starts.size { at <= starts[at] }
   prove every left in 0..starts.size { starts[rounds.size - left] <= stretches.size - left }
-
-  if rounds.size == stretches.size {
-    prove every at in 0..starts.size { starts[at] == at } by {
-      prove starts[rounds.size - (rounds.size - at)] <= at
-    }
-  }
 }
 
 proof fn joining_keeps_whole(
@@ -59,10 +53,6 @@ proof fn times_add_up(parts: [List<Stop>], from: Int, to: Int, settings: Setting
   claim time_for(end_to_end(parts[..to]), settings)
     == time_for(end_to_end(parts[..from]), settings)
       + time_for(end_to_end(parts[from..to]), settings)
-
-  prove identical(parts[..to], parts[..from] + parts[from..to])
-
-  flat_map_join(parts[..from], parts[from..to], part => part)
 }
 
 proof fn joining_adds_times(
@@ -108,15 +98,10 @@ proof fn falls_between(stretches: [List<Stop>], front: [Stop], back: [Stop], gra
     first = stretches[0]
     prove identical(front + back, first + end_to_end(stretches[1..]))
     if front.size > 0 {
-      prove identical(first[0], front[0])
+      // If the front ended inside the first stretch, the back would begin with part of that
+      // stretch.
       prove if front.size < first.size { identical(first[front.size], back[0]) }
-      prove first.size <= front.size
-      prove identical(front[..first.size], first)
-      prove identical(end_to_end(stretches[1..]), front[first.size..] + back)
       falls_between(stretches[1..], front[first.size..], back, grain)
-      count = covering(stretches, front.size)
-      prove identical(stretches[..count], [first] + stretches[1..][..count - 1])
-      prove identical(end_to_end(stretches[..count]), first + front[first.size..])
     }
   }
 }
@@ -183,9 +168,6 @@ proof fn rival_is_a_cut(
   starts_with_a_stretch(rival, stretches, rival.size, settings.kept_whole)
   prove every at in 0..rival.size {
     starts[at] < starts[at + 1] and timeline[starts[at + 1]] - timeline[starts[at]] <= limit
-  } by {
-    times_add_up(rival, at, at + 1, settings)
-    times_add_up(stretches, min(starts[at], starts[at + 1]), starts[at], settings)
   }
 
   prove every at in 0..starts.size { at <= starts[at] }

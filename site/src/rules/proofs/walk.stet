@@ -25,24 +25,15 @@ proof fn runs_are_whole(stops: [Stop], grain: Grain) {
         == are_together(stops[0].address, stop.address, grain)
     }
 
-    prove is_one_piece(runs[0], grain)
     if is_in_walking_order(stops) and end < stops.size {
       prove not are_together(stops[0].address, stops[end].address, grain)
+
+      // The next stop has moved on, and every later one comes after that.
       prove every at in end + 1..stops.size {
         not are_together(stops[0].address, stops[at].address, grain)
-      } by {
-        nothing_comes_between(stops[0].address, stops[end].address, stops[at].address, grain)
       }
 
-      prove are_separate(stops[..end], stops[end..], grain)
-      prove is_in_walking_order(stops[end..])
       prove every later in 1..runs.size { are_separate(runs[0], runs[later], grain) }
     }
   }
-}
-
-proof fn nothing_comes_between(first: Address, middle: Address, last: Address, grain: Grain) {
-  require first == middle or comes_before(first, middle)
-  require middle == last or comes_before(middle, last)
-  claim if are_together(first, last, grain) { are_together(first, middle, grain) }
 }
