@@ -21,6 +21,10 @@ pub fn Consent.allows(self, detail: Detail) -> Bool {
 
 // A blank cell says nothing either way. Any other answer that doesn't allow a detail objects to it.
 pub fn Consent.objects_to(self, detail: Detail) -> Bool {
+  claim if self is :unrecorded | :everything { not result }
+  claim if self is :only(details) { result == not details.has(detail) }
+  claim if self is :refused | :unreadable { result }
+
   self is not :unrecorded and not @allows(detail)
 }
 
