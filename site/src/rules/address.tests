@@ -91,6 +91,13 @@ test "private words and phone numbers aren't taken for part of an address" {
   expect parse("03-1234-5678") is :unclear(_)
 }
 
+test "the name in a care-of is neither a room nor a building" {
+  expect label_of("1-2-3 千葉様方") == "no_room 1-2-3"
+  expect label_of("1-2-3 田中千代様方") == "no_room 1-2-3"
+  expect label_of("1-2-3 山田花子様方 201") == "no_room 1-2-3"
+  expect label_of("1-2-3 3階田中様方") == "1-2-3 3F"
+}
+
 type Small = Int where 1 <= it <= 99
 type Room = Int where 101 <= it <= 4099
 type Way = Int where 0 <= it < 5
