@@ -131,6 +131,34 @@ test "any mix of spellings reads back" (
   expect parse(address.label()) == :clear(address)
 }
 
+const doors: [Str] = [
+  "", "-201", " 梅荘201", " 梅荘二〇一", " 5号室", " 3階", " 2F", " 梅ビル三階", " 2号棟", " 梅荘",
+]
+
+const hosts: [Str] = ["田中", "Fujita", "千葉", "五十嵐", "山田一郎", "田中千代", "山田 花子"]
+
+test "a care-of never changes the door that's printed, though it may make it unclear" {
+  for door in doors {
+    plain = parse("桜台1-2-3{door}")
+    for host in hosts {
+      for gap in ["", " "] {
+        care_of = "{gap}{host}様方"
+        for written in [
+          "桜台1-2-3{door}{care_of}",
+          "桜台1-2-3{care_of} {door}",
+          "{care_of}桜台1-2-3{door}",
+        ] {
+          // With nothing between them, a building's name can't be told from the host's.
+          if written.ends_with("荘{host}様方") { continue }
+          expect parse(written) == plain or parse(written) is :unclear(_)
+        }
+      }
+    }
+
+    expect parse("桜台1-2-3{door} 田中様方") == plain
+  }
+}
+
 test "no text makes it panic" (text: Text) {
   _ = parse(text)
   _ = parse("1-2-3{text}")
