@@ -45,7 +45,10 @@ const after_block: [Str] = ["番地の", "番地", "番の", "番", "-", "の", 
 const after_number: [Str] = ["号棟", "号"]
 const after_room: [Str] = ["号室", "号", "室"]
 const after_floor: [Str] = ["階", "F", "f"]
+const after_door_number: [Str] = ["号棟", "号室", "号", "室", "階", "F", "f"]
 const before_basement: [Str] = ["地下", "B"]
+
+const care_of_words: [Str] = ["様方", "さん方"]
 
 pub fn Place.address(self) -> Address? {
   match self {
@@ -86,10 +89,11 @@ pub fn parse(written: Str) -> Place {
     else return :unclear(Doubt { problem: :missing_number, numbers: reading.numbers })
 
   house = Address { town: reading.before, lot: Lot { district, block, number } }
-  address = with_door(house, without_care_of(reading.after))
-    else return :unclear(Doubt { problem: :no_room, numbers: reading.numbers })
+  if with_door(house, without_care_of(reading.after)) is some(address) and not names_host(address) {
+    return :clear(address)
+  }
 
-  :clear(address)
+  :unclear(Doubt { problem: :no_room, numbers: reading.numbers })
 }
 
 fn without_postcode(text: Str) -> Str {
@@ -157,10 +161,27 @@ fn read_part(text: Str, endings: [Str], largest: Int, may_run_on: Bool = false) 
   }
 }
 
-// "田中様方" means "care of Tanaka". It names a person and not a door, so it's left out.
+// "田中様方" means "care of Tanaka". It names a person and not a door, so it's left out. If it has
+// a kanji numeral, that may be a room's or the 千 of 千葉, so it stays and makes the address
+// unclear.
 fn without_care_of(text: Str) -> Str {
   if not text.ends_with("方") { return text }
-  unicode.split_suffix_where(text, c => c != ' ' and not numerals.is_numeral(c)).0
+  (before, word) = unicode.split_suffix_where(text, c => c != ' ' and not c.is_digit())
+  if word.char_list().any(numerals.is_numeral) { return text }
+
+  // In 3階田中様方, the 階 goes with the number.
+  host = if numerals.trailing(before) is none {
+    word
+  } else {
+    without_prefix(word, after_door_number) else word
+  }
+
+  text[..text.size - host.size]
+}
+
+// Anywhere but at the end, there's no telling where the host's name begins.
+fn names_host(address: Address) -> Bool {
+  care_of_words.any(word => address.town.contains(word) or address.building.contains(word))
 }
 
 // Adds what follows the three numbers. Returns none unless that's a door in a building, since any
