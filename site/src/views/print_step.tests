@@ -138,6 +138,12 @@ test "one round's sheet, or the meeting point's papers, can be printed alone" {
   expect tab.texts(css(".paper h2")) == ["Master list", "Unclear addresses"]
 }
 
+test "a room's floor is printed if its number doesn't give it" {
+  tab = open_with(["林,1-2-3 梅荘1階5号室", "森,1-2-3 梅荘2階5号室", "岡,1-2-3 梅荘2階201"])
+  go(tab, "Print")
+  expect tab.texts(css(".sheet .room")) == ["1F-5", "2F-5", "201"]
+}
+
 test "there's an unclear list only if someone is on it" {
   tab = open_with(["林,1-1-1"])
   go(tab, "Print")
