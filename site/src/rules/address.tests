@@ -159,6 +159,22 @@ test "a care-of never changes the door that's printed, though it may make it unc
   }
 }
 
+test "what's printed for a door tells it from every other in its building" {
+  floors: List<FloorNumber?> = [none, -1, 1, 2, 12]
+  rooms: List<RoomNumber?> = [none, 1, 2, 5, 12, 101, 201, 1201]
+  house = Address { town: "", lot: Lot { district: 1, block: 2, number: 3 } }
+  var labels = Set<Text>()
+  for floor in floors {
+    for room in rooms {
+      // Such a room is always given a floor.
+      if floor is none and (room else 0) >= 100 { continue }
+      label = Address { ..house, floor, room }.label()
+      expect not labels.has(label)
+      labels.add(label)
+    }
+  }
+}
+
 test "no text makes it panic" (text: Text) {
   _ = parse(text)
   _ = parse("1-2-3{text}")
