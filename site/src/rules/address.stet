@@ -61,10 +61,14 @@ pub fn Lot.numbers(self) -> List<Int> { [@district, @block, @number] }
 
 pub fn Lot.label(self) -> Text { "{@district}-{@block}-{@number}" }
 
-// The room's number, or the floor if that's all there is. A house has neither.
+// The room's number, and the floor unless that number gives it, as in 2F-5. A house has neither.
 pub fn Address.door_label(self) -> Text {
-  if @room is some(room) { return "{room}" }
-  @floor.map(floor_label) else ""
+  room = @room else return @floor.map(floor_label) else ""
+  if @floor is some(floor) and @floor != floor_of(room) {
+    "{floor_label(floor)}-{room}"
+  } else {
+    "{room}"
+  }
 }
 
 pub fn floor_label(floor: Int) -> Text {
