@@ -59,6 +59,15 @@ test "a numeral in a name isn't taken for one of the numbers" {
   expect label_of("1-2-3 第2コーポ 5号室") == "1-2-3 第2コーポ 5"
 }
 
+test "a town may have 丁 in its name" {
+  expect label_of("八丁堀一丁目二番三号") == "八丁堀1-2-3"
+  expect label_of("八丁堀2丁目") == "missing_number 2"
+}
+
+test "a circle among kanji numerals is a zero" {
+  expect label_of("1-2-3 梅荘二○一号") == "1-2-3 梅荘 201"
+}
+
 test "rooms and floors" {
   expect label_of("1-2-3-201") == "1-2-3 201"
   expect label_of("1丁目2番3-201号") == "1-2-3 201"

@@ -20,6 +20,12 @@ test "a building is finished, from the lowest floor up, before the next is begun
     == ["", "B1F", "201", "202", "3F", "1001", "101"]
 }
 
+test "wings go by their numbers, in kanji or in digits" {
+  walk = walk_of(["1-1-1 三号棟101", "1-1-1 11号棟102", "1-1-1 十一号棟101", "1-1-1 二号棟101"])
+  expect labels(walk)
+    == ["1-1-1 2号棟 101", "1-1-1 3号棟 101", "1-1-1 11号棟 101", "1-1-1 11号棟 102"]
+}
+
 test "a town is finished before the next is begun" {
   expect labels(walk_of(["緑町1-1-1", "桜台1-1-2", "緑町1-1-3"]))
     == ["桜台1-1-2", "緑町1-1-1", "緑町1-1-3"]
