@@ -110,7 +110,12 @@ test "the name in a care-of is neither a room nor a building" {
 type Small = Int where 1 <= it <= 99
 type Room = Int where 101 <= it <= 4099
 type Way = Int where 0 <= it < 5
-type Style = digits | wide | by_place | spoken
+type Style = digits | wide | by_place | with_circles | spoken
+type Town = Int where 0 <= it < 8
+
+const towns: List<Text> = [
+  "", "桜台", "三軒茶屋", "麻布十番", "三ノ輪", "八丁堀", "六丁の目", "北一条西",
+]
 
 const ways: List<(Text, Text, Text)> = [
   ("丁目", "番", "号"), ("-", "-", " "), ("ー", "ー", " "), ("の", "の", " "), ("丁目", "－", " "),
@@ -121,6 +126,7 @@ fn spell(number: Int, style: Style) -> Text {
     :digits => "{number}"
     :wide => "{number}".char_list().map(c => "{Char.of(u32(c) + 0xfee0) else c}").join("")
     :by_place => numerals.by_place(number)
+    :with_circles => numerals.by_place(number).replace("〇", "○")
     :spoken => numerals.spoken(number)
   }
 }
@@ -129,13 +135,17 @@ test "any mix of spellings reads back" (
   numbers: (Small, Small, Small, Room),
   styles: (Style, Style, Style, Style),
   way: Way,
+  town: Town,
+  wing: (Small, Style)?,
 ) {
   links = ways[way]
   (district, block, number, room) = numbers
-  written = "桜台{spell(district, styles.0)}{links.0}{spell(block, styles.1)}{links.1}"
-    + "{spell(number, styles.2)}{links.2}コーポ梅{spell(room, styles.3)}"
+  written_wing = wing.map(((count, style)) => "{spell(count, style)}号棟") else ""
+  written = "{towns[town]}{spell(district, styles.0)}{links.0}{spell(block, styles.1)}{links.1}"
+    + "{spell(number, styles.2)}{links.2}コーポ梅{written_wing}{spell(room, styles.3)}"
   lot = Lot { district, block, number }
-  address = Address { town: "桜台", lot, building: "コーポ梅", floor: room / 100, room }
+  building = "コーポ梅" + (wing.map(((count, _)) => "{count}号棟") else "")
+  address = Address { town: towns[town], lot, building, floor: room / 100, room }
   expect parse(written) == :clear(address)
   expect parse(address.label()) == :clear(address)
 }
