@@ -43,6 +43,7 @@ const largest_number = 999
 const after_district: [Str] = ["丁目", "丁", "-", "の", "ノ"]
 const after_block: [Str] = ["番地の", "番地", "番の", "番", "-", "の", "ノ"]
 const after_number: [Str] = ["号棟", "号"]
+pub const after_wing: [Str] = ["号棟", "棟"]
 const after_room: [Str] = ["号室", "号", "室"]
 const after_floor: [Str] = ["階", "F", "f"]
 const after_door_number: [Str] = ["号棟", "号室", "号", "室", "階", "F", "f"]
@@ -125,12 +126,22 @@ fn find_numbers(text: Str) -> Reading {
       if numbers.size > best.numbers.size { best = Reading { before: text[..at], numbers, after } }
     }
 
-    // A town's name has no digits and no 丁目, so the numbers can't start any later.
-    if c.is_digit() or c == '丁' { break }
+    // A town's name has no digits and no district, so the numbers can't start any later.
+    if c.is_digit() or ends_district(text[at..]) { break }
+
+    // What looked like a district was part of a name, as in 八丁堀.
+    if c == '丁' { best = Reading {} }
     was_numeral = numerals.is_numeral(c)
   }
 
   best
+}
+
+// Some cities write 三丁 for 三丁目.
+fn ends_district(text: Str) -> Bool {
+  rest = text.strip_prefix("丁") else return false
+  next = rest.char_list().first() else return true
+  next is '目' | ' ' or numerals.is_numeral(next)
 }
 
 // Returns up to three numbers, and what follows the last.
@@ -202,7 +213,14 @@ fn with_door(house: Address, written: Str) -> Address? {
   // More digits than a wing's number has would be part of a phone number.
   if building.char_list().count(c => c.is_digit()) > 3 { return none }
   floor = if written_floor is none { floor_of(room) } else { written_floor }
-  Address { ..house, building, floor, room }
+  Address { ..house, building: with_plain_wing(building), floor, room }
+}
+
+// Writes 十一号棟 as 11号棟, so that it's one wing either way, and sorts by its number.
+fn with_plain_wing(building: Str) -> Text {
+  unmarked = without_suffix(building, after_wing) else return building
+  (name, numeral) = numerals.trailing(unmarked) else return building
+  "{name}{numeral.value}{building[unmarked.size..]}"
 }
 
 fn trim_links(text: Str) -> Str {

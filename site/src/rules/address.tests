@@ -62,6 +62,8 @@ test "a numeral in a name isn't taken for one of the numbers" {
 test "a town may have 丁 in its name" {
   expect label_of("八丁堀一丁目二番三号") == "八丁堀1-2-3"
   expect label_of("八丁堀2丁目") == "missing_number 2"
+  expect label_of("新町三丁五番二号") == "新町3-5-2"
+  expect label_of("新町三丁五番 梅荘2-101") == "missing_number 3-5"
 }
 
 test "a circle among kanji numerals is a zero" {

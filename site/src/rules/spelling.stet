@@ -21,6 +21,8 @@ fn plain_form(c: Char, previous: Char) -> Char {
     // A Japanese keyboard gives the long vowel mark for a hyphen. After kana, as in タワー, it's
     // meant.
     'ー' if not is_kana(previous) => '-'
+    // The zero in 二〇一 is often typed as a circle.
+    '○' | '◯' if numerals.kanji_digit(previous) is not none => '〇'
     else => if c.is_space() { ' ' } else { c }
   }
 }

@@ -76,7 +76,7 @@ type BuildingNames = Map<(Text, Lot), Map<Text, Text>>
 
 // A棟101 and A-101 are in the same wing.
 fn building_key(name: Str) -> Text {
-  spelling.key_of(spelling.without_suffix(name, ["号棟", "棟"]) else name)
+  spelling.key_of(spelling.without_suffix(name, address.after_wing) else name)
 }
 
 fn building_names(addresses: [Address]) -> BuildingNames {
