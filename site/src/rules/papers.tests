@@ -314,6 +314,16 @@ test "the numbers that are missing from an unclear address are marked" {
   expect unclear.map(line => line.known()) == ["2-5-?", "?-?-?"]
 }
 
+test "a phone in the address column isn't printed as a district and a block" {
+  unclear = papers_for("林,03-1234-5678,,,,×\n森,3丁目1234番,,,,×", Settings {}).unclear
+  expect unclear.map(line => line.known()) == ["?-?-?", "3-1234-?"]
+}
+
+test "a short name in an address isn't printed" {
+  papers = papers_for("林 直子,1-2-3 林直子 201,,,,×", Settings {})
+  expect unclear_on(papers) == [(2, "1-2-3", nothing)]
+}
+
 test "a number of people that has slipped into the address isn't printed as a district" {
   unclear = papers_for("林,5,111,,×\n森,2-5,,,,×", Settings {}).unclear
   expect unclear.map(line => line.known()) == ["?-?-?", "2-5-?"]
