@@ -186,6 +186,33 @@ test "changing a private detail changes nothing on paper" (
   expect papers_in(0, residents, order, settings) == papers_in(1, residents, order, settings)
 }
 
+// Beside these there's a town that can be trusted, and a building that's named as a person might
+// be.
+fn papers_beside_neighbors(name: Str, address: Str) -> Papers {
+  papers_for("岡,中野2-1-1 山田荘101,,,,\n森,中野2-1-2,,,,\n{name},{address},,,,×", Settings {})
+}
+
+test "nor does changing a phone that was typed in the address cell" {
+  phones = ["03-1234-5678", "06(8765)4321", "TEL 04-2222-3333", "45-6789", "090-1111-2222"]
+  for before in ["", "中野", "中野1-2-3 梅荘201 "] {
+    papers = phones.map(phone => papers_beside_neighbors("林", "{before}{phone}"))
+    for other in papers { expect other == papers[0] }
+  }
+}
+
+test "nor does changing a name that was typed as the building, however short it is" {
+  names = ["山田 花子", "林 直子", "林直子", "原 実", "岸"]
+  for title in ["", "様"] {
+    papers = names.map(name => papers_beside_neighbors(name, "1-2-3 {name}{title} 201"))
+    for other in papers { expect other == papers[0] }
+  }
+
+  // A surname that's also a town's name, or part of a building's, gives nothing away.
+  for name in ["中野", "中野 実", "山田", "山田 実"] {
+    expect papers_beside_neighbors(name, "中野2-1-1 山田荘102").unclear.is_empty()
+  }
+}
+
 type Slip = missing | extra_blank | doubled | cut_short
 
 // The first resident's row slips at the given column.
