@@ -90,6 +90,10 @@ pub fn parse(written: Str) -> Place {
   if is_date(text) { return :unclear(Doubt { problem: :turned_into_date }) }
 
   reading = find_numbers(text)
+  if may_be_phone(reading.numbers) and not text.contains("丁") {
+    return :unclear(Doubt { problem: :missing_number })
+  }
+
   [district, block, number] = reading.numbers[..]
     else return :unclear(Doubt { problem: :missing_number, numbers: reading.numbers })
 
@@ -113,6 +117,9 @@ fn is_date(text: Str) -> Bool {
   parts = text.split('/').list()
   parts.size == 3 and parts.all(part => part.to_int() is not none)
 }
+
+// An unclear address's numbers are printed for everyone, and 03-1234-5678 starts like 3-1234.
+fn may_be_phone(numbers: [Int]) -> Bool { numbers.size == 2 and numbers[1] >= 1000 }
 
 data Reading { before: Text = "", numbers: List<Int> = [], after: Text = "" }
 

@@ -50,13 +50,19 @@ fn settle(place: Place, step: fn(Address) -> Address fails Problem) -> Place {
 
 // An address is printed without consent, so it mustn't carry the household's name.
 fn read_place(entry: Entry) -> Place {
-  names = [spelling.key_of(entry.name), spelling.name_key(entry.name)]
   settle(parse_own(entry), found => {
-    label = spelling.key_of(found.label())
-    is_named = names.any(name => name.char_count() >= shortest_full_name and label.contains(name))
-    if is_named { fail Problem.name_in_address }
+    if gives_away(found, entry.name) { fail Problem.name_in_address }
     found
   })
+}
+
+fn gives_away(found: Address, name: Str) -> Bool {
+  label = spelling.key_of(found.label())
+  keys = [spelling.key_of(name), spelling.name_key(name)]
+  if keys.any(key => key.char_count() >= shortest_full_name and label.contains(key)) { return true }
+
+  // A shorter name counts if it's all that the building is called.
+  not keys[1].is_empty() and spelling.name_key(found.building) == keys[1]
 }
 
 // An unclear address's numbers are printed without consent too. If the cells have slipped, a bare 2
