@@ -16,6 +16,20 @@ test "stray quotes don't swallow the rows between them" {
   expect outline("a\t\"\tx\nb\t\"\ty") == ["1: a|\"|x", "2: b|\"|y"]
 }
 
+test "quotes that end one row and start the next don't join them" {
+  expect outline("班\t氏名\t備考\n1\t林\t\"\n\"\t森\t")[1..] == ["2: 1|林|\"", "3: \"|森|"]
+}
+
+test "a CSV file's cell may have a line break wherever it is, and a comma beside it" {
+  expect outline("a,b,c\n\"山田\n太郎\",1-2-3,×")[1..] == ["2: 山田\n太郎|1-2-3|×"]
+  expect outline("a,b,c\n山田,\"杖,あり\n透析\",×")[1..] == ["2: 山田|杖,あり\n透析|×"]
+}
+
+test "a rewritten row keeps its quotes" {
+  text = "\"a \"\"b\"\"\",\"x,y\",○"
+  expect outline(with_row(text, rows_of(text)[0])) == outline(text)
+}
+
 test "a row is rewritten, inserted or removed without touching the others" {
   text = "a,b\n\nc,\"d\ne\"\nf\tg"
   row = rows_of(text)[1]

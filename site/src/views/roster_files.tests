@@ -17,6 +17,12 @@ test "a file is read in whichever encoding Excel gave it" {
   expect tab.value(css("#roster")) == "林,4"
 }
 
+test "a file whose lines end as they did on an old Mac has all its rows" {
+  tab = open_tab("/")
+  open_file(tab, "mac.csv", "氏名,住所\r林,1-1-1\r森,1-1-2\r".bytes)
+  expect tab.texts(css(".step-result")).first() == "2 rows"
+}
+
 test "a workbook is refused, and opening the wrong file can be undone" {
   tab = open_tab("/")
   tab.type(css("#roster"), "林,1-1-1")
