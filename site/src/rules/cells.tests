@@ -59,3 +59,44 @@ test "every line with a word on it is in exactly one row" (pieces: List<Piece>) 
 
   expect rows.sum(row => row.cells.sum(cell => cell.count("a"))) == text.count("a")
 }
+
+// What a cell may have between its words. With more separators than a row has, a cell's second line
+// couldn't be told from a row.
+const fillings: List<Text> = ["", " ", ",", "\t", "、", "\"", "\n", ",\n", "\t\n", "\n\n"]
+
+type Filling = Int where 0 <= it < 10
+
+fn cells_read(text: Str) -> List<List<Text>> { rows_of(text).map(row => row.cells) }
+
+test "a table is read back as a spreadsheet saved it, and again once a row is rewritten" (
+  rows: List<(Filling, Int)>,
+  has_commas: Bool,
+) {
+  separator = if has_commas { "," } else { "\t" }
+  var table: List<List<Text>> = [["a", "b", "c"]]
+  for (filling, column) in rows {
+    var cells: List<Text> = ["x", "y", "z"]
+    cells[column.floor_mod(3)] = "v{fillings[filling]}w"
+    table.push(cells)
+  }
+
+  text = table
+    .map(
+      cells => cells
+        .map(cell => if cell.size == 1 { Text(cell) } else { "\"{cell.replace("\"", "\"\"")}\"" })
+        .join(separator)
+    )
+    .join("\n")
+  expect cells_read(text) == table
+  for row in rows_of(text) { expect cells_read(with_row(text, row)) == table }
+}
+
+test "wherever two stray quotes are, each full line stays a row of its own" {
+  for first in 0..9 {
+    for second in first + 1..9 {
+      cells = List.filled_by(9, at => if at == first or at == second { "\"" } else { "x" })
+      lines = cells.chunks(3).map(row => row.join("\t"))
+      expect rows_of("a\tb\tc\n{lines.join("\n")}").map(row => row.line) == [1, 2, 3, 4]
+    }
+  }
+}
