@@ -15,7 +15,7 @@ pub fn rows_of(text: Str) -> List<Row> {
   lines = text.lines()
   var rows = List<Row>(), at = 0
   while at < lines.size {
-    row = first_row(lines[at..], at + 1)
+    row = first_row(lines[at..], at + 1, rows.last()?.cells.size else 0)
     at += row.height
     if row.cells.any(cell => not unicode.trim(cell).is_empty()) { rows.push(row) }
   }
@@ -23,22 +23,30 @@ pub fn rows_of(text: Str) -> List<Row> {
   rows
 }
 
-fn first_row(lines: [Str], line: Int) -> Row {
+// `width` is the number of cells in the row above.
+fn first_row(lines: [Str], line: Int, width: Int) -> Row {
   require not lines.is_empty()
   claim 1 <= result.height <= lines.size
 
   first = lines[0]
+  separator: csv.Separator = if first.has(',') and not first.has('\t') { ',' } else { '\t' }
+  if first.has('"') {
+    // What's inside the quotes may have made the wrong separator look likely.
+    other: csv.Separator = if separator == ',' { '\t' } else { ',' }
+    for height in 1..=min(lines.size, tallest_row) {
+      if quoted_cells(lines[..height], separator, width) is some(cells) {
+        return Row { line, height, separator, cells }
+      }
+
+      if quoted_cells(lines[..height], other, width) is some(cells) and cells.size > 1 {
+        return Row { line, height, separator: other, cells }
+      }
+    }
+  }
+
   if not first.has('\t') and not first.has(',') {
     if first.contains("，") { return plain_row(first.split_text("，"), line, ',') }
     if first.contains("、") { return plain_row(first.split_text("、"), line, ',') }
-  }
-
-  separator: csv.Separator = if first.has(',') and not first.has('\t') { ',' } else { '\t' }
-  if first.has('"') {
-    for height in 1..=min(lines.size, tallest_row) {
-      cells = quoted_cells(lines[..height], separator) else continue
-      return Row { line, height, separator, cells }
-    }
   }
 
   plain_row(first.split(separator).list(), line, separator)
@@ -48,12 +56,18 @@ fn plain_row(cells: [Str], line: Int, separator: csv.Separator) -> Row {
   Row { line, height: 1, separator, cells: cells.map(cell => Text(cell)) }
 }
 
-// Returns none unless the lines are just one row. A cell that has both a line break and the
-// separator is more likely to be two rows with stray quotes.
-fn quoted_cells(lines: [Str], separator: csv.Separator) -> List<Text>? {
+// Returns none unless the lines are just one row.
+fn quoted_cells(lines: [Str], separator: csv.Separator, width: Int) -> List<Text>? {
   rows = csv.rows(lines.join("\n"), separator) catch _ { return none }
   [cells] = rows[..] else return none
-  if cells.any(cell => cell.has('\n') and cell.has(separator)) { none } else { cells }
+
+  // These are the cells that two stray quotes make. The row above shows whether they did.
+  has_rows_inside = cells.any(cell => cell.has('\n') and cell.has(separator))
+  has_quote_alone = cells.any(cell => cell.starts_with("\n") or cell.ends_with("\n"))
+  are_full_rows = lines.count(line => line.split(separator).list().size >= max(width, 2)) > 1
+  if has_rows_inside and (are_full_rows or cells.size != width or width == 1) { return none }
+  if has_quote_alone and are_full_rows and width > 1 { return none }
+  cells
 }
 
 // Returns the text with `row` in place of the lines that it stands on. If its height is 0, it's
@@ -73,6 +87,6 @@ fn splice(text: Str, row: Row, replacement: [Text]) -> Text {
 }
 
 fn quote(cell: Str, separator: csv.Separator) -> Text {
-  if not cell.has(separator) and not cell.has('\n') and not cell.starts_with("\"") { return cell }
+  if not cell.has(separator) and not cell.bytes.any(c => c is '\t' | '\n' | '"') { return cell }
   "\"" + cell.replace("\"", "\"\"") + "\""
 }

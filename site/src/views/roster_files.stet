@@ -41,7 +41,8 @@ action open(files: List<File>) {
   }
 }
 
-// Excel in Japan saves CSV as Shift JIS, and "Unicode text" as UTF-16.
+// Excel in Japan saves CSV as Shift JIS, and "Unicode text" as UTF-16. On a Mac, its lines may end
+// in CR alone.
 fn read_text(file: File) -> Text? {
   bytes = try await Files.read_bytes(file)
   encoding = if bytes.starts_with([0xff, 0xfe]) {
@@ -53,5 +54,9 @@ fn read_text(file: File) -> Text? {
   }
 
   text = TextDecoder(encoding).decode(bytes)
-  if text.has(0) { none } else { text.lines().join("\n") }
+  if text.has(0) {
+    none
+  } else {
+    text.replace("\r\n", "\n").replace("\r", "\n").lines().join("\n")
+  }
 }
