@@ -77,6 +77,16 @@ test consent_under {
 
 test "a household's row isn't taken for headings" {
   expect read("氏名,住所\n山田,住所（不明）\n林,1-2-3").map(entry => entry.name) == ["山田", "林"]
+  expect read("氏名,住所,同意\n山田,住所（不明）,同意\n林,1-2-3,○").map(entry => entry.name)
+    == ["山田", "林"]
+}
+
+test "a second list's circles aren't read as the first list's consent" {
+  for headings in ["氏名,自宅住所,要支援", "会員名,住所,会費"] {
+    entries = read("氏名,住所,同意\n林,1-1-1,○\n{headings}\n山田,1-2-3,○")
+    expect entries.map(entry => (entry.address, entry.consent))
+      == [("1-1-1", :everything), ("1-2-3", :unrecorded)]
+  }
 }
 
 test "a ditto repeats an address, but not a consent" {
