@@ -89,6 +89,39 @@ test "a second list's circles aren't read as the first list's consent" {
   }
 }
 
+test "a list is read the same below another, if its name or its address has a known heading" {
+  (name, address) =
+    each(("氏名", "住所"), ("氏名", "自宅住所"), ("会員名", "住所"), ("Name", "Home"))
+  for third in ["同意", "要支援", "電話", "会費"] {
+    // One known word among unknown ones might be a household's answer.
+    if third == "会費" and address != "住所" { continue }
+    for turn in 0..3 {
+      list = [[name, address, third], ["山田", "1-2-3", "○"], ["森", "1-2-4", "×"]]
+        .map(cells => (cells[turn..].list() + cells[..turn].list()).join(","))
+        .join("\n")
+      below = read("氏名,住所,同意\n林,1-1-1,○\n{list}")[1..].list()
+      expect below == read("\n\n{list}")
+      expect below.map(entry => entry.address) == ["1-2-3", "1-2-4"]
+      expect below[0].consent == if third == "同意" { :everything } else { :unrecorded }
+    }
+  }
+}
+
+test "a household is read, and so is the next, whichever of its answers are also headings" {
+  address = each("1-2-3", "2丁目", "", "公園の隣", "住所（不明）", "住所(確認中)", "番地（未定）")
+  for phone in ["", "携帯", "電話（なし）", "（不明）"] {
+    for help in ["", "要支援"] {
+      for remark in ["", "世帯主"] {
+        entries = read(
+          "氏名,住所,電話,要支援,同意,備考\n山田,{address},{phone},{help},同意,{remark}\n林,1-1-1,,杖,○,"
+        )
+        expect entries.map(entry => (entry.name, entry.help))
+          == [("山田", Text(help)), ("林", "杖")]
+      }
+    }
+  }
+}
+
 test "a ditto repeats an address, but not a consent" {
   entries = read("住所,同意\n1-2-3,○\n同上,\u{3003}\n\u{3003},")
   expect entries.map(entry => entry.address) == ["1-2-3", "1-2-3", "1-2-3"]
