@@ -31,25 +31,48 @@ pub fn sections_of(text: Str) -> List<Section> {
     }
   }
 
-  if edit sections.first() is some(first) and first.heading is none {
-    first.roles = guess_roles(first.rows)
+  for edit section in sections {
+    if section.heading is none {
+      section.roles = guess_roles(section.rows)
+    } else if not section.roles.has(:address) {
+      column = likeliest(section.rows, section.roles, is_address) else continue
+      section.roles[column] = :address
+    }
   }
 
   sections
 }
 
-// Returns none if the row isn't a row of headings.
+// No household would give one of these as an answer, as it might 同意, 要支援 or 世帯主.
+const sure_address_headings: [Str] = ["住所", "ご住所", "現住所", "所在地", "address"]
+const sure_name_headings: [Str] = ["氏名", "名前", "お名前", "世帯主名", "世帯主氏名", "姓", "name"]
+
+// With one of these after it, as in 住所(不明), a heading's word is a household's answer.
+const unknown_remarks: [Str] = ["不明)", "未定)", "確認中)", "未確認)", "なし)", "unknown)"]
+
+// Returns none if the row isn't a row of headings. Missing one would leave its list under the
+// columns of the list above, where a ○ for something else may be read as consent.
 fn heading_roles(row: Row) -> List<Role>? {
   roles = row.cells.map(cell => role_named(cell))
-  if not roles.has(some(Role.address)) or row.cells.any(cell => is_address(cell)) { return none }
-  if roles.count(role => role is not none) < min(2, roles.size) { return none }
-  roles.map(role => role else :unused)
+  known = roles.count(role => role is not none)
+  if known == 0 or row.cells.any(cell => is_address(cell) or is_phone(cell)) { return none }
+
+  words = row.cells.map(cell => spelling.key_of(cell))
+  has_number = words.any(word => word.size > 0 and word[0].is_digit())
+  has_sure_word = words.any(word => {
+    sure_address_headings.has(word) or (known > 1 and sure_name_headings.has(word))
+  })
+
+  is_heading = (roles.has(some(Role.address)) and known >= min(2, roles.size))
+    or (has_sure_word and not has_number)
+  if is_heading { roles.map(role => role else :unused) } else { none }
 }
 
 fn role_named(heading: Str) -> Role? {
   text = spelling.tidy(heading).lower_ascii().replace(" ", "")
   (word, remark) = text.cut('(')
-  if remark is none { return role_of_word(word) }
+  rest = remark else return role_of_word(word)
+  if unknown_remarks.has(rest) { return none }
   if word.is_empty() { return :unused }
 
   // A remark can turn consent around, as in 同意(しない人は○), "circle if you don't agree".
@@ -120,8 +143,10 @@ pub fn Section.may_hold_marks(self, column: Int) -> Bool {
   role is :help | :consent | :unused and not is_remarks
 }
 
-// A row of headings is known by its address column, so the last of those has to stay.
+// A row of headings is known by its address column, so the last of those has to stay. If it has
+// none, it's known by its names.
 pub fn Section.can_change(self, column: Int) -> Bool {
+  if not @roles.has(:address) { return @roles[column] is not :full_name }
   @roles[column] is not :address or @roles.count(role => role is :address) > 1
 }
 
@@ -132,6 +157,22 @@ pub fn with_role(text: Str, section: Section, column: Int, role: Role) -> Text {
     Row { ..section.rows[0], height: 0, cells: section.roles.map(known => Text(known.heading)) }
   }
 
+  // The change may take away the words by which the row was known for headings.
+  if role is not :address and section.roles.find(:address) is some(at) and role_named(heading.cells[at]) is none {
+    heading.cells[at] = Role.address.heading
+  }
+
   heading.cells[column] = role.heading
   cells.with_row(text, heading)
+}
+
+// Returns the text with a blank address column added to a section that has headings.
+pub fn with_address_column(text: Str, section: Section) -> Text {
+  heading = section.heading else panic("without headings, an address column is always guessed")
+  var widened = Text(text)
+  for row in reverse section.rows {
+    widened = cells.with_row(widened, Row { ..row, cells: row.cells + [""] })
+  }
+
+  cells.with_row(widened, Row { ..heading, cells: heading.cells + [Role.address.heading] })
 }

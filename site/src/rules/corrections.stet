@@ -29,13 +29,16 @@ pub fn place_with(text: Str, household: Household, address: Str) -> Place? {
 fn with_address(text: Str, line: Int, address: Str) -> Text {
   (loosened, found, section) = loosen(text, line)
   roles = section.roles
+  at = roles.find(:address)
+    else return with_address(columns.with_address_column(text, section), line, address)
+
   var row = copy found
   if row.cells.size < roles.size { row.cells.grow_by(roles.size - row.cells.size, "") }
   for column, role in roles {
     if roster.is_part_of_address(role) { row.cells[column] = "" }
   }
 
-  row.cells[roles.find(:address) else panic("every section has an address column")] = address
+  row.cells[at] = address
 
   // A short row has now been filled out, so any doubt about its consent has to be written down.
   if roles.find(:consent) is some(column)

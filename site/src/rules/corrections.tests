@@ -15,6 +15,11 @@ test "correcting a short row's address neither gives it consent nor takes away i
   expect with_address("氏名,住所,電話,同意\n林,×", 2, "2-1-1").lines()[1] == "林,2-1-1,,?"
 }
 
+test "a list that has no address column is given one" {
+  text = "氏名,住所,同意\n林,1-1-1,○\n同意,氏名\n×,林\n○,森"
+  expect with_address(text, 4, "1-1-1").lines()[2..] == ["同意,氏名,住所", "×,林,1-1-1", "○,森,"]
+}
+
 test "a ditto keeps its meaning when the row above it changes or goes" {
   text = "氏名,住所\n岡,1-1-1\n林,2丁目\n森,同上"
   expect without_line(text, 3) == "氏名,住所\n岡,1-1-1\n森,2丁目"

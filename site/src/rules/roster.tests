@@ -162,6 +162,21 @@ test "choosing a column's role writes its heading" {
   expect read(unnamed) == [Entry { line: 2, address: "1-2-3", consent: :everything }]
 }
 
+test "headings stay headings whichever role is chosen for a column" {
+  for text in [
+    "氏名,自宅住所,同意\n山田,1-2-3,○", "会員名,住所,会費\n山田,1-2-3,○", "氏名,同意\n山田,×",
+  ] {
+    section = columns.sections_of(text)[0]
+    for column in 0..section.roles.size {
+      if not section.can_change(column) { continue }
+      for role in Role.all {
+        changed = columns.sections_of(columns.with_role(text, section, column, role))[0]
+        expect changed.rows == section.rows and changed.roles[column] == role
+      }
+    }
+  }
+}
+
 test "every role's heading reads back as that role" {
   text = Role.all.map(role => Text(role.heading)).join(",")
   expect columns.sections_of(text)[0].roles == Role.all.list()
