@@ -351,6 +351,11 @@ test "a short name in an address isn't printed" {
   expect unclear_on(papers) == [(2, "1-2-3", nothing)]
 }
 
+test "a number of people that has slipped into the address isn't printed as a room" {
+  papers = papers_from("氏名,住所,部屋番号,人数,同意\n林,1-2-3,2,×", Settings {})
+  expect unclear_on(papers) == [(2, "1-2-3", nothing)]
+}
+
 test "a number of people that has slipped into the address isn't printed as a district" {
   unclear = papers_for("林,5,111,,×\n森,2-5,,,,×", Settings {}).unclear
   expect unclear.map(line => line.known()) == ["?-?-?", "2-5-?"]
