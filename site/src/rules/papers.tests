@@ -113,6 +113,7 @@ table Answer  | cell: Str {
 table Column | heading: Str {
   full_name  | "氏名"
   address    | "住所"
+  room       | "部屋番号"
   people     | "人数"
   phone      | "電話"
   help       | "要支援"
@@ -146,6 +147,7 @@ fn Resident.cell(self, column: Column, world: World, all: [Resident]) -> Text {
       ["住民{@name}", if is_known { "住民 {@name}様" } else { "別人{3 - @name}" }][version]
     }
     :address => "1-1-{@house}"
+    :room => ""
     :people => ["2", "5"][version]
     :phone => ["090-1111-2222", "03-3333-4444"][version]
     :help => match @need {
@@ -253,6 +255,24 @@ test "that holds for every slip and answer, whichever column comes after the con
       for column in Column.all { expect_private_despite(slip, column, [resident], order) }
     }
   }
+}
+
+test "and whichever column is beside the room's" {
+  beside = each(Column.full_name, Column.people, Column.phone, Column.help, Column.remarks)
+  for first in [[Column.address, :room, beside], [Column.address, beside, :room]] {
+    resident = Resident { name: 1, house: 1, need: :in_words, answer: :no }
+    for slip in Slip.all {
+      for column in Column.all {
+        expect_private_despite(slip, column, [resident], starting_with(first))
+      }
+    }
+  }
+}
+
+test "a short row keeps its room if its answer is in place, or the number can't be of people" {
+  headings = "氏名,住所,部屋番号,人数,同意,備考"
+  papers = papers_from("{headings}\n林,1-2-3,5,2,○\n森,1-2-3,6,2,×\n岡,1-2-3,201", Settings {})
+  expect doors_on(papers).map(door => door.0) == ["1-2-3 5", "1-2-3 6", "1-2-3 201"]
 }
 
 test "the papers have one line for each name at each house" (
