@@ -58,6 +58,14 @@ pub fn Place.address(self) -> Address? {
   }
 }
 
+// As many of the district, block and building numbers as could be read.
+pub fn Place.numbers(self) -> List<Int> {
+  match self {
+    :clear(address) => address.lot.numbers()
+    :unclear(doubt) => doubt.numbers
+  }
+}
+
 pub fn Lot.numbers(self) -> List<Int> { [@district, @block, @number] }
 
 pub fn Lot.label(self) -> Text { "{@district}-{@block}-{@number}" }

@@ -1,4 +1,5 @@
 // Turns the pasted text into entries, one for each row that isn't a heading.
+import ./address
 import ./cells { Row }
 import ./columns { Role, Section }
 import ./consent { Consent, Detail }
@@ -60,7 +61,7 @@ fn entry_of(row: Row, section: Section) -> Entry {
   roles = section.roles
   Entry {
     line: row.line,
-    address: address_in(row, roles),
+    address: address_in(row, section),
     name: cells_for(:full_name, row, roles).join(" "),
     people: spelling.tidy(cells_for(:people, row, roles).join(" ")),
     phone: spelling.tidy(cells_for(:phone, row, roles).join(" / ")),
@@ -80,9 +81,47 @@ fn cells_for(wanted: Role, row: Row, roles: [Role]) -> List<Text> {
   found
 }
 
-fn address_in(row: Row, roles: [Role]) -> Text {
-  rooms = cells_for(:room, row, roles).map(room => marked_as_room(room))
-  (cells_for(:address, row, roles) + cells_for(:building, row, roles) + rooms).join(" ")
+// It ends in a ? at the first cell that may have a private number, which leaves it unclear.
+fn address_in(row: Row, section: Section) -> Text {
+  var parts = List<Text>()
+  for wanted in [Role.address, :building, :room] {
+    for column, role in section.roles {
+      cell = row.cell(column).replace("\n", " ")
+      if role != wanted or cell.is_empty() { continue }
+      if may_have_stray_number(row, column, section) { return (parts + ["?"]).join(" ") }
+      parts.push(if role is :room { marked_as_room(cell) } else { cell })
+    }
+  }
+
+  parts.join(" ")
+}
+
+// In a row with too many or too few cells, 2 people could pass for room 2, and so could the end of
+// a name such as 健二.
+fn may_have_stray_number(row: Row, column: Int, section: Section) -> Bool {
+  missing = section.roles.size - row.cells.size
+  if missing == 0 or is_before_sure_answer(row, column, section) { return false }
+
+  cell = row.cell(column)
+  (_, numeral) = numerals.trailing(spelling.tidy(cell)) else return false
+  if numeral.value >= 100 or address.parse(cell).numbers().size > 1 { return false }
+
+  for source in max(column + min(missing, 0), 0)..=column + max(missing, 0) {
+    role = section.roles[source]
+    if role is :people | :full_name or (role is :unused and section.may_hold_marks(source)) {
+      return true
+    }
+  }
+
+  false
+}
+
+// A short row has lost nothing before its consent, if that has an answer that no other column gave.
+fn is_before_sure_answer(row: Row, column: Int, section: Section) -> Bool {
+  consent_column = section.roles.find(:consent) else return false
+  column < consent_column
+    and consent_in(row, section) is not :unrecorded | :unreadable
+    and not section.may_hold_marks(consent_column + 1)
 }
 
 fn marked_as_room(cell: Str) -> Text {
