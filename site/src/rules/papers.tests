@@ -76,6 +76,22 @@ test "a blank under the same name neither objects nor borrows the yes" {
   expect unclear_on(papers) == [(3, "1-2-3", nothing)]
 }
 
+test "a no counts if its name or its town is a ditto" {
+  named = papers_for("{yamada}\n同上,同上,,,,×", Settings {})
+  expect doors_on(named) == [("1-2-3 梅荘 101", nothing)]
+
+  in_town = papers_for("林,桜台1-2-3,,111,,○\n林,\u{3003}1-2-3,,,,×", Settings {})
+  expect doors_on(in_town) == [("桜台1-2-3", nothing)]
+}
+
+test "a ditto doesn't print what the row above keeps private" {
+  quoted = papers_for("林,1-2-3 入院中,,,,×\n森,同上,,,,○", Settings {})
+  expect quoted.unclear.map(line => line.known()) == ["1-2-3", "1-2-3"]
+
+  named = papers_for("山田 花子,1-2-3 山田花子 201,,,,×\n森,同上,,,,○", Settings {})
+  expect doors_on(named) == []
+}
+
 const sample: Str = embed "../sample.csv"
 
 fn sample_with(more: Str) -> Papers { papers_from("{sample.trim()}\n{more}", Settings {}) }
