@@ -1,4 +1,5 @@
 import ./columns
+import ./corrections
 
 fn papers_from(text: Str, settings: Settings) -> Papers {
   of(plan.make(plan.households_of(roster.entries_of(columns.sections_of(text))), settings))
@@ -229,6 +230,55 @@ test "nor does changing a name that was typed as the building, however short it 
   for name in ["中野", "中野 実", "山田", "山田 実"] {
     expect papers_beside_neighbors(name, "中野2-1-1 山田荘102").unclear.is_empty()
   }
+}
+
+test "nor does changing the private words in an address that the next row repeats" {
+  (before, after) = each(("", " 入院中"), ("", " 201"), ("2丁目", ""), ("", ""))
+  ditto = each("同上", "\u{3003}")
+  papers = ["山田花子", "林ハナコ"].map(name => {
+    address = if before.is_empty() { "1-2-3 {name}{after}" } else { "{before}{name}" }
+    text = "氏名,住所,同意\n岡,2-1-1,○\n{name},{address},×\n森,{ditto},○\n原,{ditto},○"
+    above = plan.households_of(roster.entries_of(columns.sections_of(text)))[1]
+
+    // The row above is unclear, so the secretary may correct it or remove it.
+    texts = [text, corrections.readdress(text, above, "1-2-3"), corrections.remove(text, above)]
+    texts.map(changed => papers_from(changed, Settings {}))
+  })
+
+  expect papers[0] == papers[1]
+  for printed in papers[0] {
+    expect printed.unclear.count(line => not line.shared.names.is_empty()) == 2
+  }
+}
+
+data Dittos { name: Bool, town: Bool, address: Bool }
+
+test "a roster has the same sheets with dittos as with everything written out" (
+  rows: List<(Resident, Bool, Dittos)>,
+) {
+  var written = "", with_dittos = ""
+  var above: (Text, Text, Text) = ("", "", "")
+  for (resident, is_next_door, dittos) in rows {
+    (name, town) = ("住民{resident.name}", if is_next_door { "緑町" } else { "桜台" })
+    address = "{town}1-1-{resident.house}"
+    rest = "2,111,,{resident.answer.cell}\n"
+    written.add("{name},{address},{rest}")
+
+    with_dittos.add(if dittos.name and name == above.0 { "同上," } else { "{name}," })
+    with_dittos.add(
+      if dittos.address and address == above.2 {
+        "同上,{rest}"
+      } else if dittos.town and town == above.1 {
+        "\u{3003}1-1-{resident.house},{rest}"
+      } else {
+        "{address},{rest}"
+      }
+    )
+
+    above = (copy name, Text(town), copy address)
+  }
+
+  expect papers_for(with_dittos, Settings {}).sheets == papers_for(written, Settings {}).sheets
 }
 
 type Slip = missing | extra_blank | doubled | cut_short
