@@ -35,6 +35,9 @@ pub data Doubt { problem: Problem, numbers: List<Int> = [] }
 
 pub type Place = clear(Address) | unclear(Doubt)
 
+// A surname alone may well be part of a town's or a building's name, as in 山田荘.
+const shortest_full_name = 4
+
 const largest_district = 99
 const largest_block = 9999
 const largest_number = 999
@@ -90,6 +93,22 @@ pub fn Address.label(self) -> Text {
   parts.filter(part => not part.is_empty()).join(" ")
 }
 
+// Whether printing the address would print this person's name.
+pub fn Address.gives_away(self, name: Str) -> Bool {
+  label = spelling.key_of(@label())
+  keys = [spelling.key_of(name), spelling.name_key(name)]
+  if keys.any(key => key.char_count() >= shortest_full_name and label.contains(key)) { return true }
+
+  // A shorter name counts if it's all that the building is called.
+  not keys[1].is_empty() and spelling.name_key(@building) == keys[1]
+}
+
+// What comes before an address's numbers, even if some of them are missing.
+pub fn town_in(written: Str) -> Text? {
+  reading = find_numbers(without_postcode(spelling.tidy(written)))
+  if reading.numbers.is_empty() { none } else { reading.before }
+}
+
 // A town keeps any space that follows it, since that makes it more likely to be a stray word.
 pub fn parse(written: Str) -> Place {
   tidied = spelling.tidy(written).replace("(", " ").replace(")", " ")
@@ -106,7 +125,8 @@ pub fn parse(written: Str) -> Place {
     else return :unclear(Doubt { problem: :missing_number, numbers: reading.numbers })
 
   house = Address { town: reading.before, lot: Lot { district, block, number } }
-  if with_door(house, without_care_of(reading.after)) is some(address) and not names_host(address) {
+  if with_door(house, without_care_of(reading.after)) is some(address)
+      and not has_stray_word(address) {
     return :clear(address)
   }
 
@@ -209,9 +229,12 @@ fn without_care_of(text: Str) -> Str {
   text[..text.size - host.size]
 }
 
-// Anywhere but at the end, there's no telling where the host's name begins.
-fn names_host(address: Address) -> Bool {
-  care_of_words.any(word => address.town.contains(word) or address.building.contains(word))
+// A care-of anywhere but at the end leaves no telling where the host's name begins, and a ditto
+// that wasn't written out stands for nothing.
+fn has_stray_word(address: Address) -> Bool {
+  words = "{address.town} {address.building}"
+  care_of_words.any(word => words.contains(word))
+    or spelling.ditto_marks.any(mark => words.contains(mark))
 }
 
 // Adds what follows the three numbers. Returns none unless that's a door in a building, since any

@@ -2,6 +2,7 @@
 import ./address { Place }
 import ./cells { Row }
 import ./columns { Section }
+import ./dittos
 import ./households { Household }
 import ./roster
 import ./unify
@@ -21,8 +22,12 @@ pub fn remove(text: Str, household: Household) -> Text {
 
 // Where the household would be with this address. That depends on the rest of the roster too.
 pub fn place_with(text: Str, household: Household, address: Str) -> Place? {
-  entries = roster.entries_of(columns.sections_of(readdress(text, household, address)))
-  unify.place_all(entries).first_where(placed => placed.entry.line == household.line())?.place
+  place_on(readdress(text, household, address), household.line())
+}
+
+fn place_on(text: Str, line: Int) -> Place? {
+  entries = roster.entries_of(columns.sections_of(text))
+  unify.place_all(entries).first_where(placed => placed.entry.line == line)?.place
 }
 
 // The new address goes in place of all the row's address cells.
@@ -55,13 +60,16 @@ fn without_line(text: Str, line: Int) -> Text {
 }
 
 // Finds the row on a line, and writes out any dittos below it. Otherwise changing this row would
-// quietly move the next household too.
+// quietly move the next household too. If that one is unclear, what it repeated may be private, and
+// so is marked.
 fn loosen(text: Str, line: Int) -> (Text, Row, Section) {
   for section in columns.sections_of(text) {
     at = section.rows.find_where(row => row.line == line) else continue
-    written_out = roster.without_dittos(section)
+    written_out = dittos.written_out(section)
     if written_out.get(at + 1) is some(next) and next != section.rows[at + 1] {
-      return (cells.with_row(text, next), section.rows[at], section)
+      is_clear = place_on(text, next.line) is some(:clear(_))
+      kept = if is_clear { copy next } else { dittos.marked(next, section.rows[at + 1], section) }
+      return (cells.with_row(text, kept), section.rows[at], section)
     }
 
     return (text, section.rows[at], section)

@@ -22,8 +22,8 @@ test "a list that has no address column is given one" {
 
 test "a ditto keeps its meaning when the row above it changes or goes" {
   text = "氏名,住所\n岡,1-1-1\n林,2丁目\n森,同上"
-  expect without_line(text, 3) == "氏名,住所\n岡,1-1-1\n森,2丁目"
-  expect with_address(text, 3, "2-2-2") == "氏名,住所\n岡,1-1-1\n林,2-2-2\n森,2丁目"
+  expect without_line(text, 3) == "氏名,住所\n岡,1-1-1\n森,2丁目(同上)"
+  expect with_address(text, 3, "2-2-2") == "氏名,住所\n岡,1-1-1\n林,2-2-2\n森,2丁目(同上)"
 }
 
 const pieces: List<Text> = [

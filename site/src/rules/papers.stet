@@ -82,8 +82,9 @@ spec fn is_sheet_for(sheet: [Line], round: [Stop]) -> Bool {
 
 spec fn is_line_for(line: UnclearLine, lost: Unclear) -> Bool {
   household = lost.household
-  is_quoted =
-    household.entries.all(entry => entry.consent is :everything) and household.objectors.is_empty()
+  is_quoted = household.entries.all(entry => entry.consent is :everything)
+    and household.objectors.is_empty()
+    and not household.entries[0].has_ditto
   line.roster_line == household.entries[0].line
     and line.doubt == lost.doubt
     and is_just_as_agreed(line.shared, household)

@@ -3,6 +3,7 @@ import ./address
 import ./cells { Row }
 import ./columns { Role, Section }
 import ./consent { Consent, Detail }
+import ./dittos
 import ./numerals
 import ./spelling
 
@@ -17,6 +18,8 @@ pub data Entry {
   consent: Consent = :unrecorded,
   // Whether the row has more or fewer cells than there are columns.
   may_have_slipped: Bool = false,
+  // Whether any of its address is another row's, and so isn't covered by its own consent.
+  has_ditto: Bool = false,
 }
 
 pub fn Entry.detail(self, detail: Detail) -> Str {
@@ -28,8 +31,6 @@ pub fn Entry.detail(self, detail: Detail) -> Str {
   }
 }
 
-const ditto_marks: [Str] = ["同上", "\u{3003}"]
-
 const no_help_words: [Str] = [
   "なし", "ない", "無", "無し", "特になし", "特にない", "特に無し", "不要", "不要です", "いいえ",
   "否", "×", "✕", "✖", "☓", "x", "-", "/", "0", "no", "none", "false",
@@ -38,38 +39,31 @@ const no_help_words: [Str] = [
 const full_stops: [Str] = ["。", "."]
 
 pub fn entries_of(sections: [Section]) -> List<Entry> {
-  sections.flat_map(section => without_dittos(section).map(row => entry_of(row, section)))
+  sections.flat_map(section => {
+    rows = dittos.written_out(section)
+    List.filled_by(rows.size, at => entry_of(rows[at], section.rows[at], section))
+  })
 }
 
 pub fn is_part_of_address(role: Role) -> Bool { role is :address | :building | :room }
 
-// A ditto in an address stands for the cell above. Consent is never inherited like that.
-pub fn without_dittos(section: Section) -> List<Row> {
-  var rows = section.rows
-  for at in 1..max(rows.size, 1) {
-    for column, role in section.roles {
-      if is_part_of_address(role) and ditto_marks.has(rows[at].cell(column)) {
-        rows[at].cells[column] = Text(rows[at - 1].cell(column))
-      }
-    }
-  }
-
-  rows
-}
-
-fn entry_of(row: Row, section: Section) -> Entry {
+// `own` is the row before its dittos were written out.
+fn entry_of(row: Row, own: Row, section: Section) -> Entry {
   roles = section.roles
   Entry {
     line: row.line,
     address: address_in(row, section),
-    name: cells_for(:full_name, row, roles).join(" "),
+    name: name_in(row, section),
     people: spelling.tidy(cells_for(:people, row, roles).join(" ")),
     phone: spelling.tidy(cells_for(:phone, row, roles).join(" / ")),
     help: cells_for(:help, row, roles).filter(cell => asks_for_help(cell)).join(" / "),
     consent: consent_in(row, section),
     may_have_slipped: row.cells.size != roles.size,
+    has_ditto: dittos.are_in_address(own, section),
   }
 }
+
+pub fn name_in(row: Row, section: Section) -> Text { cells_for(:full_name, row, section.roles).join(" ") }
 
 fn cells_for(wanted: Role, row: Row, roles: [Role]) -> List<Text> {
   var found = List<Text>()
@@ -82,7 +76,7 @@ fn cells_for(wanted: Role, row: Row, roles: [Role]) -> List<Text> {
 }
 
 // It ends in a ? at the first cell that may have a private number, which leaves it unclear.
-fn address_in(row: Row, section: Section) -> Text {
+pub fn address_in(row: Row, section: Section) -> Text {
   var parts = List<Text>()
   for wanted in [Role.address, :building, :room] {
     for column, role in section.roles {
@@ -98,14 +92,14 @@ fn address_in(row: Row, section: Section) -> Text {
 
 // In a row with too many or too few cells, 2 people could pass for room 2, and so could the end of
 // a name such as 健二.
-fn may_have_stray_number(row: Row, column: Int, section: Section) -> Bool {
-  missing = section.roles.size - row.cells.size
-  if missing == 0 or is_before_sure_answer(row, column, section) { return false }
+pub fn may_have_stray_number(row: Row, column: Int, section: Section) -> Bool {
+  if is_in_place(row, column, section) { return false }
 
   cell = row.cell(column)
   (_, numeral) = numerals.trailing(spelling.tidy(cell)) else return false
   if numeral.value >= 100 or address.parse(cell).numbers().size > 1 { return false }
 
+  missing = section.roles.size - row.cells.size
   for source in max(column + min(missing, 0), 0)..=column + max(missing, 0) {
     role = section.roles[source]
     if role is :people | :full_name or (role is :unused and section.may_hold_marks(source)) {
@@ -116,8 +110,10 @@ fn may_have_stray_number(row: Row, column: Int, section: Section) -> Bool {
   false
 }
 
-// A short row has lost nothing before its consent, if that has an answer that no other column gave.
-fn is_before_sure_answer(row: Row, column: Int, section: Section) -> Bool {
+// Whether a cell is surely this column's. A short row has lost nothing before its consent, if that
+// has an answer that no other column gave.
+pub fn is_in_place(row: Row, column: Int, section: Section) -> Bool {
+  if row.cells.size == section.roles.size { return true }
   consent_column = section.roles.find(:consent) else return false
   column < consent_column
     and consent_in(row, section) is not :unrecorded | :unreadable

@@ -128,6 +128,17 @@ test "a ditto repeats an address, but not a consent" {
   expect entries.map(entry => entry.consent) == [:everything, :unreadable, :unrecorded]
 }
 
+test "a ditto works in each of an address's columns, and takes only the name out" {
+  text = "氏名,町名,番地,建物名,部屋\n山田花子,桜台,1-2-3,山田花子,101\n森,同上,同上,同上,102\n岡,同上,1-2-4,,"
+  expect read(text)[1..].map(entry => entry.address) == ["桜台 1-2-3 同上? 102号室", "桜台 1-2-4"]
+}
+
+test "a ditto doesn't repeat what may have slipped in the row above" {
+  entries = read("班,氏名,人数,住所,部屋,年齢\n1,5,1-2-3,85\n1,同上,2,1-2-3,同上,")
+  expect entries[1].name == "同上"
+  expect read("氏名,住所,部屋,人数\n林,1-2-3,2\n森,同上,同上,1")[1].address == "1-2-3 同上?"
+}
+
 test "anything but a plain no asks for help" {
   entries = read("住所,要支援\na,なし\nb,ー\nc,\nd,〇\ne,未確認")
   expect entries.map(entry => entry.help) == ["", "", "", "〇", "未確認"]

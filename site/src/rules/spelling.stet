@@ -2,6 +2,8 @@
 import unicode
 import ./numerals
 
+pub const ditto_marks: [Str] = ["同上", "\u{3003}"]
+
 // Makes wide digits and letters plain, narrow kana wide, every dash a hyphen, and every gap one
 // space.
 pub fn tidy(text: Str) -> Text {

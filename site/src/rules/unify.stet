@@ -7,9 +7,6 @@ import ./towns { Towns }
 
 pub data Placed { entry: Entry, place: Place }
 
-// A surname alone may well be part of a town's or a building's name, as in 山田荘.
-const shortest_full_name = 4
-
 spec fn keeps_numbers(settled: Place, written: Place) -> Bool {
   if settled is :clear(door) {
     written is :clear(own)
@@ -51,18 +48,9 @@ fn settle(place: Place, step: fn(Address) -> Address fails Problem) -> Place {
 // An address is printed without consent, so it mustn't carry the household's name.
 fn read_place(entry: Entry) -> Place {
   settle(parse_own(entry), found => {
-    if gives_away(found, entry.name) { fail Problem.name_in_address }
+    if found.gives_away(entry.name) { fail Problem.name_in_address }
     found
   })
-}
-
-fn gives_away(found: Address, name: Str) -> Bool {
-  label = spelling.key_of(found.label())
-  keys = [spelling.key_of(name), spelling.name_key(name)]
-  if keys.any(key => key.char_count() >= shortest_full_name and label.contains(key)) { return true }
-
-  // A shorter name counts if it's all that the building is called.
-  not keys[1].is_empty() and spelling.name_key(found.building) == keys[1]
 }
 
 // An unclear address's numbers are printed without consent too. If the cells have slipped, a bare 2

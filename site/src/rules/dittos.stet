@@ -1,0 +1,80 @@
+// Writes out the dittos in names and addresses. Consent is never inherited like that.
+import ./address
+import ./cells { Row }
+import ./columns { Section }
+import ./roster { is_part_of_address }
+import ./spelling { ditto_marks }
+
+// An address that has a ditto mark left in it is unclear, and is never quoted.
+const unknown = "同上?"
+const borrowed = "(同上)"
+
+pub fn written_out(section: Section) -> List<Row> {
+  var rows = section.rows
+  for at in 1..max(rows.size, 1) {
+    rows[at] = written_out_below(rows[at - 1], rows[at], section)
+  }
+
+  rows
+}
+
+fn written_out_below(above: Row, own: Row, section: Section) -> Row {
+  var row = copy own, repeats = List<Int>()
+  for column, role in section.roles {
+    cell = own.cell(column)
+    if role is :full_name and ditto_marks.has(cell) and roster.is_in_place(above, column, section) {
+      row.cells[column] = Text(above.cell(column))
+    } else if is_part_of_address(role) and repeated(cell, above, column, section) is some(text) {
+      row.cells[column] = text
+      repeats.push(column)
+    }
+  }
+
+  // An address mustn't print its household's name, and nor must the next row's copy of it.
+  if repeats.is_empty() { return row }
+  name = roster.name_in(above, section)
+  if address.parse(roster.address_in(row, section)) is :clear(found) and found.gives_away(name) {
+    for column in repeats {
+      if spelling.key_of(above.cell(column)).contains(spelling.name_key(name)) { row.cells[column] = unknown }
+    }
+  }
+
+  row
+}
+
+// A ditto stands for the cell above, or for its town if an address's numbers follow.
+fn repeated(cell: Str, above: Row, column: Int, section: Section) -> Text? {
+  rest = try spelling.without_prefix(cell, ditto_marks)
+  if rest.is_empty() {
+    is_doubtful = roster.may_have_stray_number(above, column, section)
+    return Text(if is_doubtful { unknown } else { above.cell(column) })
+  }
+
+  if address.town_in(rest) != "" or address.parse(rest).numbers().size < 2 { return none }
+  (try address.town_in(above.cell(column))) + spelling.tidy(rest)
+}
+
+// Whether any of the row's address was another row's.
+pub fn are_in_address(row: Row, section: Section) -> Bool {
+  any column in 0..section.roles.size {
+    is_part_of_address(section.roles[column]) and has_mark(row.cell(column))
+  }
+}
+
+// Returns the written-out row, with a mark after each part of its address that was another row's.
+pub fn marked(row: Row, own: Row, section: Section) -> Row {
+  var kept = copy row
+  for column, role in section.roles {
+    cell = row.cell(column)
+    if is_part_of_address(role)
+        and cell != own.cell(column)
+        and not cell.is_empty()
+        and not has_mark(cell) {
+      kept.cells[column] = "{cell}{borrowed}"
+    }
+  }
+
+  kept
+}
+
+fn has_mark(cell: Str) -> Bool { ditto_marks.any(mark => cell.contains(mark)) }
