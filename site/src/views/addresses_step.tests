@@ -70,6 +70,16 @@ test "a removed row can be brought back, and its draft doesn't pass to the next"
   expect tab.is_visible("2 unclear addresses")
 }
 
+test "a row that withdraws consent can't be removed as if it were a repeat" {
+  tab = open_with(["山田 太郎,1-2-3 梅荘101,2,090-1111-2222,杖,○", "山田 太郎,1-2-3 梅荘,,,,×"])
+  go(tab, "Addresses")
+  tab.click("Remove line 3 from the roster")
+  expect tab.texts(css(".step-result"))[0] == "2 rows"
+  expect tab.has_text(css(".toast"), "Line 3 wasn’t removed")
+  go(tab, "Print")
+  expect tab.texts(css(".papers .who")) == ["", "", ""]
+}
+
 test "Undo doesn't erase what has been typed since" {
   tab = open_with(["林,どこか", "森,1-1-1"])
   go(tab, "Addresses")
