@@ -388,8 +388,7 @@ fn expect_answers_kept(rows: [Filed]) {
   })
 
   papers = papers_for(text.join("\n"), Settings {})
-  phones = papers.sheets.flatten().flat_map(line => line.shared.phones)
-    + papers.unclear.flat_map(line => line.shared.phones)
+  phones = phones_on(papers)
   for at, row in rows {
     answers = rows.filter(other => may_be_one_person(row, other)).map(other => other.answer)
     is_refused = answers.any(answer => answer is not :yes | :phone_only | :blank)
@@ -419,6 +418,30 @@ test "that holds for a yes and a no at every pair of addresses" {
         Filed { name: :yamada_sama, home: second, answer: :no },
       ])
     }
+  }
+}
+
+fn phones_on(papers: Papers) -> List<Text> {
+  papers.sheets.flatten().flat_map(line => line.shared.phones)
+    + papers.unclear.flat_map(line => line.shared.phones)
+}
+
+fn quotes_on(papers: Papers) -> Int { papers.unclear.count(line => not line.as_written.is_empty()) }
+
+type FewFiled = List<Filed> where it.size <= 6
+
+test "removing an unclear household never prints more of anyone else" (rows: FewFiled) {
+  lines = List.filled_by(rows.size, at => {
+    "{rows[at].name.written},{rows[at].home.written},{at},{rows[at].answer.cell}"
+  })
+
+  text = "氏名,住所,電話,同意\n{lines.join("\n")}"
+  before = papers_from(text, Settings {})
+  for household in plan.households_of(roster.entries_of(columns.sections_of(text))) {
+    if household.place is :clear(_) { continue }
+    after = papers_from(corrections.remove(text, household), Settings {})
+    expect phones_on(after).all(phone => phones_on(before).has(phone))
+    expect quotes_on(after) <= quotes_on(before)
   }
 }
 
