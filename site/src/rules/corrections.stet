@@ -4,17 +4,24 @@ import ./cells { Row }
 import ./columns { Section }
 import ./dittos
 import ./households { Household }
+import ./plan
+import ./review
 import ./roster
 import ./unify
 
-// Both go from the last row up, since a row that shrinks moves the lines below it.
+// This and `remove` go from the last row up, since a row that shrinks moves the lines below it.
 pub fn readdress(text: Str, household: Household, address: Str) -> Text {
   var changed = Text(text)
   for line in reverse household.lines() { changed = with_address(changed, line, address) }
   changed
 }
 
-pub fn remove(text: Str, household: Household) -> Text {
+// Returns none if its rows hold back something of another household's, which would then be printed.
+pub fn remove(text: Str, household: Household) -> Text? {
+  for other in plan.households_of(roster.entries_of(columns.sections_of(text))) {
+    if review.lines_holding_back(other).any(line => household.lines().has(line)) { return none }
+  }
+
   var changed = Text(text)
   for line in reverse household.lines() { changed = without_line(changed, line) }
   changed

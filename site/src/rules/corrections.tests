@@ -1,5 +1,3 @@
-import ./plan
-
 test "a corrected address replaces all the address cells of its row" {
   text = "氏名,住所,建物名,同意\n山田,1-2,梅荘,○\n林"
   expect with_address(text, 2, "1-2-3 梅荘5号")

@@ -241,7 +241,8 @@ test "nor does changing the private words in an address that the next row repeat
     above = plan.households_of(roster.entries_of(columns.sections_of(text)))[1]
 
     // The row above is unclear, so the secretary may correct it or remove it.
-    texts = [text, corrections.readdress(text, above, "1-2-3"), corrections.remove(text, above)]
+    removed = corrections.remove(text, above) else panic("it holds nobody back")
+    texts = [text, corrections.readdress(text, above, "1-2-3"), removed]
     texts.map(changed => papers_from(changed, Settings {}))
   })
 
@@ -439,7 +440,7 @@ test "removing an unclear household never prints more of anyone else" (rows: Few
   before = papers_from(text, Settings {})
   for household in plan.households_of(roster.entries_of(columns.sections_of(text))) {
     if household.place is :clear(_) { continue }
-    after = papers_from(corrections.remove(text, household), Settings {})
+    after = papers_from(corrections.remove(text, household) else continue, Settings {})
     expect phones_on(after).all(phone => phones_on(before).has(phone))
     expect quotes_on(after) <= quotes_on(before)
   }

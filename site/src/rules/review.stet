@@ -45,7 +45,7 @@ fn held_back_groups(all: [Household]) -> List<List<Household>> {
 }
 
 // The lines that object to something which the household's own rows would have had printed.
-fn lines_holding_back(household: Household) -> List<Int> {
+pub fn lines_holding_back(household: Household) -> List<Int> {
   if household.objectors.is_empty() { return [] }
   alone = Household {
     place: household.place,

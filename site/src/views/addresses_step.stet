@@ -3,6 +3,7 @@ import fields
 import icons { Icon }
 import messages
 import extra/data_table { DataTable }
+import widgets/toasts
 import ../rules/corrections
 import ../rules/households { Household }
 import ../rules/walk { Unclear }
@@ -21,6 +22,7 @@ table Say                 | text: Literal? {
   saved(line: Int)        | `Line {line} was corrected.`
   remove(line: Int)       | `Remove line {line} from the roster`
   removed(line: Int)      | `Line {line} was removed.`
+  not_removed(line: Int)  | `Line {line} wasn’t removed, because it withholds consent for another row with this name. Correct its address instead.`
   unified                 | `Unified addresses`
   unified_help            | `Kanji, wide digits and hyphens all come out one way. Addresses are printed for everyone, with or without consent.`
   line                    | `Line`
@@ -79,7 +81,11 @@ view Correction(lost: Unclear) {
   }
 
   fn remove() {
-    changes.make(corrections.remove(state.text, lost.household), say(:removed(@line)))
+    if corrections.remove(state.text, lost.household) is some(text) {
+      changes.make(text, say(:removed(@line)))
+    } else {
+      toasts.show(say(:not_removed(@line)), kind: :warning)
+    }
   }
 
   <form class="card correction" on.submit={save()}>
