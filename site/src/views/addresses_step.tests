@@ -100,6 +100,23 @@ test "the roster's last row can be removed while its correction is half typed" {
   expect not tab.screen().contains("Something went wrong")
 }
 
+test "a correction that isn't saved yet outlasts a look at the roster" {
+  tab = open_with(["林,どこか"])
+  go(tab, "Addresses")
+  tab.type("Address on line 2", "1-1-1")
+  go(tab, "Roster")
+  go(tab, "Addresses")
+  expect tab.value("Address on line 2") == "1-1-1"
+}
+
+test "a saved correction doesn't pass to the next row that says the same" {
+  tab = open_with([",どこか", ",どこか"])
+  go(tab, "Addresses")
+  tab.type("Address on line 2", "1-1-1")
+  tab.press("enter")
+  expect tab.value("Address on line 3") == "どこか"
+}
+
 test "a half-typed correction outlasts the removal of a row above it" {
   tab = open_with(["名簿,", "林,どこか"])
   go(tab, "Addresses")

@@ -22,6 +22,16 @@ test "the roster outlasts a reload, and no other tab can read it" {
   expect open_tab("/").value(css("#roster")) == ""
 }
 
+test "the page says so while the browser won't keep the roster" {
+  tab = open_tab("/")
+  tab.set_storage_full(true)
+  tab.type(css("#roster"), "林,1-1-1")
+  expect tab.count(css(".not-kept")) == 1
+  tab.set_storage_full(false)
+  tab.type(css("#roster"), "林,1-1-2")
+  expect tab.count(css(".not-kept")) == 0
+}
+
 test "clearing a real roster asks first, and then forgets it" {
   tab = open_tab("/")
   tab.type(css("#roster"), "林,1-1-1")
