@@ -28,6 +28,7 @@ h3 { font-size: 1rem }
 
 .sections { display: grid; grid-template-columns: minmax(0, 1fr); gap: 2.25rem }
 .tiles { display: grid; grid-template-columns: repeat(auto-fill, minmax(min(21rem, 100%), 1fr)); gap: 1rem }
+.not-kept { margin-bottom: 1rem }
 .strong { font-weight: 650 }
 .onward { display: flex; justify-content: end; margin-top: 1.5rem }
 

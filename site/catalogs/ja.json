@@ -46,6 +46,7 @@
   "site/src/app.Say.rounds: {count, plural, =0 {None yet} one {# round, {minutes} min} other {# rounds, ≤ {minutes} min}}": "{count, plural, =0 {まだありません} other {#コース・最長{minutes}分}}",
   "site/src/app.Say.sheets: {count, plural, one {# check sheet} other {# check sheets}}": "確認票 {count}組",
   "site/src/app.Say.print_from_last_step: This step is private. Go to step 5 to print the sheets.": "この画面には個人情報があるため印刷できません。手順5から印刷してください。",
+  "site/src/app.Say.not_kept: This browser won’t keep the roster. Save a copy before you reload the page or change its language.": "このブラウザでは名簿を保持できません。再読み込みや言語の切り替えの前に、控えを保存してください。",
   "site/src/app.Say.nothing_yet: There’s nothing here until there’s a roster.": "名簿を貼り付けると、ここに表示されます。",
   "site/src/app.Say.go_paste: Paste a roster": "名簿を貼り付ける",
   "site/src/views/addresses_step.Say.unclear_help: Correct what you can. The rest are printed on a list of their own, so that nobody is forgotten.": "わかるものは直してください。残りは別のリストに印刷されるので、確認もれになりません。",

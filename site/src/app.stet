@@ -30,6 +30,7 @@ table Say                          | text: Literal? {
   rounds(count: Int, minutes: Int) | `{count, plural, =0 {None yet} one {# round, {minutes} min} other {# rounds, ≤ {minutes} min}}`
   sheets(count: Int)               | `{count, plural, one {# check sheet} other {# check sheets}}`
   print_from_last_step             | `This step is private. Go to step 5 to print the sheets.`
+  not_kept                         | `This browser won’t keep the roster. Save a copy before you reload the page or change its language.`
   nothing_yet                      | `There’s nothing here until there’s a roster.`
   go_paste                         | `Paste a roster`
 }
@@ -46,6 +47,9 @@ view Page() {
     </header>
     <main>
       if state.text.is_blank() { <Welcome/> }
+      if not state.is_kept and not state.text.is_blank() {
+        <p class="alert warning private not-kept" role="alert">{say(:not_kept)}</p>
+      }
       <tabs.Tabs
         id="steps"
         class="steps"

@@ -15,6 +15,9 @@ const roster_key = "roster"
 
 pub var text = Storage.get(:tab, roster_key) else ""
 
+// Whether the text would still be here after a reload.
+pub var is_kept = true
+
 live saved_settings = storage.slot("settings", Settings {})
 live saved_heading = storage.slot("heading", Heading {})
 pub live settings = @saved_settings.value
@@ -32,7 +35,8 @@ task keep_text {
   restart on @text
 
   // If there's no room, an older roster mustn't come back in its place.
-  if not Storage.set(:tab, roster_key, @text) { _ = Storage.set(:tab, roster_key, none) }
+  @is_kept = Storage.set(:tab, roster_key, @text)
+  if not @is_kept { _ = Storage.set(:tab, roster_key, none) }
 }
 
 pub fn load_sample() { @text = sample }

@@ -35,6 +35,10 @@ table Say                 | text: Literal? {
 
 Say is translated
 
+// What has been typed and not yet saved. It's kept here so that it outlasts a visit to another
+// step.
+var drafts = Map<Text, Text>()
+
 pub view AddressesStep() {
   live unclear = state.current_plan.unclear
 
@@ -45,7 +49,7 @@ pub view AddressesStep() {
       <section class="stack">
         <hgroup><h2>{say(:unclear(@unclear.size))}</h2><p>{say(:unclear_help)}</p></hgroup>
         <div class="tiles">
-          for id, lost in keyed(@unclear) key id { <Correction lost={lost}/> }
+          for id, lost in keyed(@unclear) key id { <Correction id={id} lost={lost}/> }
         </div>
       </section>
     }
@@ -67,8 +71,8 @@ fn keyed(unclear: [Unclear]) -> Map<Text, Unclear> {
   by_key
 }
 
-view Correction(lost: Unclear) {
-  var draft = lost.household.entries[0].address
+view Correction(id: Text, lost: Unclear) {
+  live draft = Text(@drafts.get(id) else lost.household.entries[0].address)
   live line = lost.household.line()
   live place = if @draft == lost.household.entries[0].address {
     lost.household.place
@@ -78,11 +82,13 @@ view Correction(lost: Unclear) {
 
   fn save() {
     changes.make(corrections.readdress(state.text, lost.household, @draft), say(:saved(@line)))
+    _ = @drafts.swap_remove(id)
   }
 
   fn remove() {
     if corrections.remove(state.text, lost.household) is some(text) {
       changes.make(text, say(:removed(@line)))
+      _ = @drafts.swap_remove(id)
     } else {
       toasts.show(say(:not_removed(@line)), kind: :warning)
     }
@@ -103,7 +109,12 @@ view Correction(lost: Unclear) {
       </button>
     </div>
     <div class="entry">
-      <input aria-label={say(:address_on(@line))} lang="ja" value={edit @draft}/>
+      <input
+        aria-label={say(:address_on(@line))}
+        lang="ja"
+        value={@draft}
+        on.input={@drafts[id] = value}
+      />
       <button disabled={@place is :unclear(_)}>{say(:save)}</button>
     </div>
     <p class="verdict" role="status">
