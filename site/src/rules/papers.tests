@@ -66,6 +66,15 @@ test "a no counts even if its row has too few commas, or too many" {
   }
 }
 
+test "a no counts if its name has another form of a kanji" {
+  for (old_form, usual) in [
+    ("𠮷田 惠", "吉田 恵"), ("德永 眞", "徳永 真"), ("冨澤 龍", "富沢 竜"),
+  ] {
+    papers = papers_for("{old_form},1-2-3,2,111,杖,○\n{usual},1-2-3,,,,×", Settings {})
+    expect doors_on(papers) == [("1-2-3", nothing)]
+  }
+}
+
 test "a no at another building number is someone else's" {
   papers = papers_for("{yamada}\n山田 太郎,2-5-1,,,,×", Settings {})
   expect doors_on(papers) == [("1-2-3 梅荘 101", all_four), ("2-5-1", nothing)]
