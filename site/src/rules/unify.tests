@@ -54,6 +54,12 @@ test "a short spelling vouches for just one of the towns that it could mean" {
     == ["untrusted_town", "本町1-1-2", "本町1-1-5", "本町1-1-3", "本町1-1-4"]
 }
 
+// This is what a list looks like if it's pasted with nothing between its names and its addresses.
+test "thousands of different towns don't freeze the page" {
+  written = List.filled_by(2500, at => "{Char.of(u32(0x7000 + at)) else '山'}桜台1-2-3")
+  expect addresses_of(written).size == 2500
+}
+
 test "a person's name isn't taken for a town or a building" {
   expect unified(["桜台1-1-1", "山田 1-1-2"]) == ["桜台1-1-1", "unknown_town"]
   expect unified(["桜台 1-1-1", "桜台 1-1-2"]) == ["桜台1-1-1", "桜台1-1-2"]
