@@ -22,8 +22,9 @@ pub fn Towns.new(addresses: [Address]) -> Towns {
   keys = by_key.keys()
   full_keys = keys.filter(key => not keys.any(other => is_shortened(key, other)))
   trusted = if is_left_out { named_at_several_lots(full_keys, lots) } else { copy full_keys }
+  by_meaning = keys.group_by(key => trusted.filter(full_key => may_mean(key, full_key)))
   Towns {
-    known: trusted.map(full_key => gather(full_key, trusted, by_key)),
+    known: trusted.map(full_key => gather(full_key, by_meaning[[Text(full_key)]], by_key)),
     untrusted: full_keys.filter(full_key => not trusted.has(full_key)),
   }
 }
@@ -65,10 +66,8 @@ fn may_mean(key: Str, full_key: Str) -> Bool {
   key.is_empty() or key == full_key or is_shortened(key, full_key)
 }
 
-// Describes a town from the addresses that can mean no other.
-fn gather(full_key: Str, full_keys: [Text], by_key: Map<Text, List<Address>>) -> Town {
-  own_keys =
-    by_key.keys().filter(key => full_keys.filter(other => may_mean(key, other)) == [Text(full_key)])
+// Describes a town from the addresses that can mean no other, whose keys are `own_keys`.
+fn gather(full_key: Str, own_keys: [Text], by_key: Map<Text, List<Address>>) -> Town {
   shortest = own_keys.min_by(key => key.size) else panic("a full key means only itself")
   Town {
     full_key,
