@@ -24,6 +24,21 @@ pub fn place_all(entries: [Entry]) -> List<Placed> {
     keeps_numbers(placed.place, address.parse(placed.entry.address))
   }
 
+  // An unclear address's numbers are printed for everyone, so they too are only its own row's.
+  claim every placed in result {
+    if placed.place is :unclear(doubt) {
+      doubt.numbers.is_empty() or doubt.numbers == address.parse(placed.entry.address).numbers()
+    }
+  }
+
+  // An address that can be read is only kept off the rounds for its name, town or building.
+  claim every placed in result {
+    if placed.place is :unclear(doubt) and address.parse(placed.entry.address) is :clear(_) {
+      doubt.problem is :name_in_address | :unknown_town | :untrusted_town | :which_town
+        | :which_building
+    }
+  }
+
   as_read = entries.map(entry => read_place(entry))
   towns = Towns(clear_among(as_read))
   in_towns =
