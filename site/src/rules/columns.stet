@@ -158,7 +158,9 @@ pub fn with_role(text: Str, section: Section, column: Int, role: Role) -> Text {
   }
 
   // The change may take away the words by which the row was known for headings.
-  if role is not :address and section.roles.find(:address) is some(at) and role_named(heading.cells[at]) is none {
+  if role is not :address
+      and section.roles.find(:address) is some(at)
+      and role_named(heading.cells[at]) is none {
     heading.cells[at] = Role.address.heading
   }
 

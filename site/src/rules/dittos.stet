@@ -35,7 +35,9 @@ fn written_out_below(above: Row, own: Row, section: Section) -> Row {
   name = roster.name_in(above, section)
   if address.parse(roster.address_in(row, section)) is :clear(found) and found.gives_away(name) {
     for column in repeats {
-      if spelling.key_of(above.cell(column)).contains(spelling.name_key(name)) { row.cells[column] = unknown }
+      if spelling.key_of(above.cell(column)).contains(spelling.name_key(name)) {
+        row.cells[column] = unknown
+      }
     }
   }
 

@@ -273,7 +273,9 @@ pub fn Household.shared(self, detail: Detail) -> List<Text> {
 // What made an address unclear may be private, so quoting it takes full consent and no objection.
 // Nobody can give that for the words that a ditto took from another row.
 pub fn Household.may_be_quoted(self) -> Bool {
-  @entries.all(entry => entry.consent is :everything) and @objectors.is_empty() and not @entries[0].has_ditto
+  @entries.all(entry => entry.consent is :everything)
+    and @objectors.is_empty()
+    and not @entries[0].has_ditto
 }
 
 // Whether one row allows something that another objects to.

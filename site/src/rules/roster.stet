@@ -63,7 +63,9 @@ fn entry_of(row: Row, own: Row, section: Section) -> Entry {
   }
 }
 
-pub fn name_in(row: Row, section: Section) -> Text { cells_for(:full_name, row, section.roles).join(" ") }
+pub fn name_in(row: Row, section: Section) -> Text {
+  cells_for(:full_name, row, section.roles).join(" ")
+}
 
 fn cells_for(wanted: Role, row: Row, roles: [Role]) -> List<Text> {
   var found = List<Text>()

@@ -66,30 +66,30 @@ table usual_form(c: Char) -> Char? {
   '櫻'                 => '桜'
   '國'                 => '国'
   '嶋'                 => '島'
-  '𠮷' => '吉'
-  '德' => '徳'
-  '惠' => '恵'
-  '眞' => '真'
-  '榮' => '栄'
-  '龍' => '竜'
-  '瀧' => '滝'
-  '冨' => '富'
-  '壽' => '寿'
-  '實' => '実'
-  '藏' => '蔵'
-  '彌' => '弥'
-  '靜' => '静'
-  '瀨' => '瀬'
-  '關' => '関'
-  '條' => '条'
-  '淺' => '浅'
-  '澁' => '渋'
-  '峯' => '峰'
-  '舘' => '館'
-  '渕' => '淵'
-  '曾' => '曽'
-  '栁' => '柳'
-  '桒' => '桑'
+  '𠮷'                 => '吉'
+  '德'                 => '徳'
+  '惠'                 => '恵'
+  '眞'                 => '真'
+  '榮'                 => '栄'
+  '龍'                 => '竜'
+  '瀧'                 => '滝'
+  '冨'                 => '富'
+  '壽'                 => '寿'
+  '實'                 => '実'
+  '藏'                 => '蔵'
+  '彌'                 => '弥'
+  '靜'                 => '静'
+  '瀨'                 => '瀬'
+  '關'                 => '関'
+  '條'                 => '条'
+  '淺'                 => '浅'
+  '澁'                 => '渋'
+  '峯'                 => '峰'
+  '舘'                 => '館'
+  '渕'                 => '淵'
+  '曾'                 => '曽'
+  '栁'                 => '柳'
+  '桒'                 => '桑'
   'ヶ' or 'ヵ'         => 'ケ'
   else                 => none
 }
