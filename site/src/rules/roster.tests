@@ -108,7 +108,16 @@ test "a list is read the same below another, if its name or its address has a kn
 }
 
 test "a household is read, and so is the next, whichever of its answers are also headings" {
-  address = each("1-2-3", "2丁目", "", "公園の隣", "住所（不明）", "住所(確認中)", "番地（未定）")
+  address = each(
+    "1-2-3",
+    "2丁目",
+    "",
+    "公園の隣",
+    "住所（不明）",
+    "住所(確認中)",
+    "番地（未定）",
+    "住所（転居予定）",
+  )
   for phone in ["", "携帯", "電話（なし）", "（不明）"] {
     for help in ["", "要支援"] {
       for remark in ["", "世帯主"] {
