@@ -1,6 +1,7 @@
 // Works out what each column of the roster holds.
 import ./address
 import ./cells { Row }
+import ./consent
 import ./spelling
 
 // `heading` is what the page writes above a column when the secretary chooses its role.
@@ -22,7 +23,8 @@ pub data Section { heading: Row?, roles: List<Role>, rows: List<Row> }
 pub fn sections_of(text: Str) -> List<Section> {
   var sections = List<Section>()
   for row in cells.rows_of(text) {
-    if heading_roles(row) is some(roles) {
+    if heading_roles(row) is some(roles)
+        and not (sections.last() is some(above) and above.could_hold(row, roles)) {
       sections.push(Section { heading: row, roles, rows: [] })
     } else if edit sections.last() is some(section) {
       section.rows.push(row)
@@ -66,6 +68,22 @@ fn heading_roles(row: Row) -> List<Role>? {
   is_heading = (roles.has(some(Role.address)) and known >= min(2, roles.size))
     or (has_sure_word and not has_number)
   if is_heading { roles.map(role => role else :unused) } else { none }
+}
+
+// Whether a row that reads as these headings may be one of this section's households, as
+// "山田,住所(転居予定),同意" is. If it's headings after all, the columns that matter are unchanged.
+fn Section.could_hold(self, row: Row, named: [Role]) -> Bool {
+  if named.size != @roles.size { return false }
+  for column, role in named {
+    cell = row.cell(column)
+    if @roles[column] is :consent and consent.parse(cell) is :unreadable { return false }
+    if cell == Role.unused.heading { return false }
+    if role is :unused { continue }
+    if role != @roles[column] or role is :full_name { return false }
+    if role is :address and not spelling.tidy(cell).has('(') { return false }
+  }
+
+  true
 }
 
 fn role_named(heading: Str) -> Role? {

@@ -107,6 +107,16 @@ test "a list is read the same below another, if its name or its address has a kn
   }
 }
 
+test "an address's heading may have a remark in a second list too" {
+  for headings in [
+    "氏名,住所（自宅）,電話,会費", "会員名,住所（自宅）,電話,会費", "氏名,住所（自宅）,電話,同意",
+  ] {
+    entries = read("氏名,住所,電話,同意\n林,1-1-1,,○\n{headings}\n山田,1-2-3,,○")
+    expect entries.map(entry => entry.consent)
+      == [:everything, if headings.ends_with("同意") { :everything } else { :unrecorded }]
+  }
+}
+
 test "a household is read, and so is the next, whichever of its answers are also headings" {
   address = each(
     "1-2-3",
