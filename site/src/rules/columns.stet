@@ -78,7 +78,8 @@ fn Section.could_hold(self, row: Row, named: [Role]) -> Bool {
     cell = row.cell(column)
     if @roles[column] is :consent and consent.parse(cell) is :unreadable { return false }
     if cell == Role.unused.heading { return false }
-    if role is :unused { continue }
+    is_remark = @roles[column] is :unused and cell == "世帯主"
+    if role is :unused or is_remark { continue }
     if role != @roles[column] or role is :full_name { return false }
     if role is :address and not spelling.tidy(cell).has('(') { return false }
   }
