@@ -67,6 +67,41 @@ test "someone who withdraws without giving their room is on no paper, but keeps 
   expect tab.texts(css(".papers .who")) == ["", "", ""]
 }
 
+const yamada = "山田 太郎,1-2-3,2,090-1111-2222,杖,○"
+const all_four = "山田 太郎 2 people · 090-1111-2222 Needs help 杖"
+
+// What the sheets show beside each door. The master list has the same, but spaced by its style.
+fn details_in(tab: BrowserTab) -> List<Text> {
+  go(tab, "Print")
+  details = tab.texts(css(".sheet .who"))
+  expect tab.texts(css(".everyone .who")).map(text => text.replace(" ", ""))
+    == details.map(text => text.replace(" ", ""))
+  details
+}
+
+test "a no under a surname, or under no name, holds back the household at that door" {
+  for name in ["山田", ""] {
+    tab = open_with([yamada, "{name},1-2-3,,,,×"])
+    expect details_in(tab) == ["", ""]
+    expect tab.is_visible("2 households") and tab.is_visible("1 round, 13 min")
+
+    go(tab, "Households")
+    expect tab.has_text(css(".notes:first-child p"), "held back for the others too")
+    expect tab.texts(css(".notes:first-child li"))
+      == [if name.is_empty() { "山田 太郎 Lines 2, 3" } else { "山田 太郎 and 山田 Lines 2, 3" }]
+  }
+
+  expect details_in(open_with([yamada, "山田,1-2-3,,,,氏名のみ"])) == ["山田 太郎", "山田"]
+}
+
+test "a relative's no, a blank, and a surname's no at the next room hold nothing back" {
+  expect details_in(open_with([yamada, "山田 キヨ,1-2-3,,,,×"])) == [all_four, ""]
+  expect details_in(open_with([yamada, "山田,1-2-3,,,,"])) == [all_four, ""]
+
+  in_room = yamada.replace("1-2-3", "1-2-3 梅荘101")
+  expect details_in(open_with([in_room, "山田,1-2-3 梅荘102,,,,×"])) == [all_four, ""]
+}
+
 test "a no in the help column isn't printed as a need, and takes no extra time" {
   tab = open_with([
     "a,1-1-1,,,ない,○",
