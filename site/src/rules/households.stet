@@ -58,15 +58,28 @@ pub spec fn is_made_from(household: Household, rows: [Placed]) -> Bool {
     }
 }
 
-// Whether a row has a say over whoever has this name and place. It needs the same name, and then
-// only two clear addresses that lead to different buildings show that it's about someone else.
+// Whether a row has a say over whoever has this name and place.
 pub spec fn has_say(row: Placed, name: Str, place: Place) -> Bool {
+  has_say_by_name(row, name, place) or has_say_by_door(row, name, place)
+}
+
+// With the same name, only two clear addresses that lead to different buildings show that a row is
+// about someone else.
+spec fn has_say_by_name(row: Placed, name: Str, place: Place) -> Bool {
   not name_key(name).is_empty()
     and name_key(row.entry.name) == name_key(name)
     and match (row.place, place) {
       (:clear(one), :clear(other)) => one.town == other.town and one.lot == other.lot
       else => true
     }
+}
+
+// At the same door, it's enough that either has no name, or that one name begins with the other.
+spec fn has_say_by_door(row: Placed, name: Str, place: Place) -> Bool {
+  (one, other) = (name_key(row.entry.name), name_key(name))
+  place is :clear(_)
+    and row.place == place
+    and (one.is_empty() or other.is_empty() or one.starts_with(other) or other.starts_with(one))
 }
 
 // Whether `objectors` has every row with a say that withholds anything, and no other.

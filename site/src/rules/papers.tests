@@ -362,33 +362,50 @@ test "the papers have one line for each name at each house" (
   expect papers.unclear.size == distinct.count(pair => pair.0 == 0)
 }
 
-// `building` is the same for clear addresses with the same town and numbers, and none if unclear.
-table Home    | written: Str        | building: Int? {
-  room        | "桜台1-2-3 梅荘101" | 1
-  next_room   | "桜台1-2-3 梅荘102" | 1
-  house       | "桜台1-2-3"         | 1
-  next_number | "桜台1-2-4"         | 2
-  next_block  | "桜台1-3-3"         | 3
-  next_area   | "桜台2-2-3"         | 4
-  next_town   | "緑町1-2-3"         | 5
-  no_room     | "桜台1-2-3 梅荘"    | none
-  no_number   | "桜台2丁目5番"      | none
-  date        | "2001/2/3"          | none
+// `building` is the same for clear addresses with the same town and numbers, and `door` for those
+// that are the same in every part. Both are none if it's unclear.
+table Home      | written: Str                    | building: Int? | door: Int? {
+  room          | "桜台1-2-3 梅荘101"             | 1              | 1
+  room_in_kanji | "桜台一丁目二番三号 梅荘一〇一" | 1              | 1
+  next_room     | "桜台1-2-3 梅荘102"             | 1              | 2
+  next_floor    | "桜台1-2-3 梅荘2階101"          | 1              | 3
+  next_building | "桜台1-2-3 松荘101"             | 1              | 4
+  house         | "桜台1-2-3"                     | 1              | 5
+  next_number   | "桜台1-2-4"                     | 2              | 6
+  next_block    | "桜台1-3-3"                     | 3              | 7
+  next_area     | "桜台2-2-3"                     | 4              | 8
+  next_town     | "緑町1-2-3"                     | 5              | 9
+  no_room       | "桜台1-2-3 梅荘"                | none           | none
+  no_number     | "桜台2丁目5番"                  | none           | none
+  date          | "2001/2/3"                      | none           | none
 }
 
 table Name    | written: Str | person: Int? {
   yamada      | "山田 太郎"  | 1
   yamada_sama | "山田太郎様" | 1
   hayashi     | "林"         | 2
+  relative    | "山田 キヨ"  | 3
+  surname     | "山田様"     | 4
+  given_name  | "太郎"       | 5
   nameless    | ""           | none
+}
+
+table may_stand_for(short: Name, long: Name) -> Bool {
+  :nameless | _                                    => true
+  :surname  | :yamada or :yamada_sama or :relative => true
+  _         | _                                    => false
 }
 
 data Filed { name: Name, home: Home, answer: Answer }
 
 fn may_be_one_person(a: Filed, b: Filed) -> Bool {
-  a.name.person is not none
-    and a.name.person == b.name.person
-    and (a.home.building is none or b.home.building is none or a.home.building == b.home.building)
+  if a.name.person is not none and a.name.person == b.name.person {
+    return a.home.building is none or b.home.building is none or a.home.building == b.home.building
+  }
+
+  a.home.door is not none
+    and a.home.door == b.home.door
+    and (may_stand_for(a.name, b.name) or may_stand_for(b.name, a.name))
 }
 
 // Each row has a phone of its own, so the papers show whose was printed.
@@ -427,6 +444,19 @@ test "that holds for a yes and a no at every pair of addresses" {
         Filed { name: :yamada, home: first, answer: :yes },
         Filed { name: :yamada_sama, home: second, answer: :no },
       ])
+    }
+  }
+}
+
+test "and under every pair of names, at one door and at any other" {
+  for (agreeing, objecting) in Name.all.flat_map(a => Name.all.map(b => (a, b))) {
+    for home in Home.all {
+      for answer in [Answer.no, :name_only, :phone_only, :unsure, :blank] {
+        expect_answers_kept([
+          Filed { name: agreeing, home: :room, answer: :yes },
+          Filed { name: objecting, home, answer },
+        ])
+      }
     }
   }
 }
