@@ -19,7 +19,7 @@ pub fn readdress(text: Str, household: Household, address: Str) -> Text {
 // Returns none if its rows hold back something of another household's, which would then be printed.
 pub fn remove(text: Str, household: Household) -> Text? {
   for other in plan.households_of(roster.entries_of(columns.sections_of(text))) {
-    if review.lines_holding_back(other).any(line => household.lines().has(line)) { return none }
+    if review.rows_holding_back(other).any(row => household.lines().has(row.line)) { return none }
   }
 
   var changed = Text(text)

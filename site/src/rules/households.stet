@@ -141,7 +141,7 @@ pub fn combine(rows: [Placed]) -> List<Household> {
     are_objectors(household.objectors, household.name(), household.place, rows)
   }
 
-  objecting = objecting_by_name(rows)
+  (by_name, by_door) = (objecting_by_name(rows), objecting_by_door(rows))
   var households = List<Household>(), positions = Map<Identity, Size>()
   for at, row in rows {
     invariant every entry: Entry {
@@ -168,7 +168,7 @@ pub fn combine(rows: [Placed]) -> List<Household> {
       households[position].entries.push(row.entry)
     } else {
       positions[identity] = households.size
-      objectors = objectors_to(row, objecting)
+      objectors = objecting_namesakes(row, by_name) + objecting_housemates(row, by_door)
       proof finds_objectors(row, rows)
       households.push(Household {
         place: row.place,
@@ -213,16 +213,79 @@ fn objecting_by_name(rows: [Placed]) -> Map<Text, List<Placed>> {
     .group_by(row => name_key(row.entry.name))
 }
 
+// Each row has its name's key beside it, since it's compared with every household at its door.
+fn objecting_by_door(rows: [Placed]) -> Map<Place, List<(Text, Placed)>> {
+  claim every row in rows {
+    if row.entry.consent is not :unrecorded | :everything {
+      result.get(row.place) is some(group) and group.has((name_key(row.entry.name), row))
+    }
+  }
+
+  claim every place, group in result {
+    every (key, row) in group {
+      rows.has(row)
+        and row.place == place
+        and key == name_key(row.entry.name)
+        and row.entry.consent is not :unrecorded | :everything
+    }
+  }
+
+  rows
+    .filter(row => row.entry.consent is not :unrecorded | :everything)
+    .map(row => (name_key(row.entry.name), row))
+    .group_by(((_, row)) => row.place)
+}
+
 proof fn finds_objectors(row: Placed, rows: [Placed]) {
-  claim are_objectors(objectors_to(row, objecting_by_name(rows)), row.entry.name, row.place, rows)
+  spec namesakes = objecting_namesakes(row, objecting_by_name(rows))
+  spec housemates = objecting_housemates(row, objecting_by_door(rows))
+  claim are_objectors(namesakes + housemates, row.entry.name, row.place, rows)
+
+  prove every other in rows {
+    if other.entry.consent is not :unrecorded | :everything
+        and has_say_by_name(other, row.entry.name, row.place) {
+      namesakes.has(other.entry)
+    }
+  }
+
+  prove every other in rows {
+    if other.entry.consent is not :unrecorded | :everything
+        and has_say_by_door(other, row.entry.name, row.place) {
+      housemates.has(other.entry)
+    }
+  }
+
+  prove every objector in namesakes {
+    objector.consent is not :unrecorded | :everything and any other in rows {
+      other.entry == objector and has_say_by_name(other, row.entry.name, row.place)
+    }
+  }
+
+  prove every objector in housemates {
+    if name_key(objector.name) returns _ and name_key(row.entry.name) returns _ {
+      objector.consent is not :unrecorded | :everything and any other in rows {
+        other.entry == objector and has_say_by_door(other, row.entry.name, row.place)
+      }
+    }
+  }
 }
 
 // Combining rows takes certainty, but holding a detail back only takes a doubt.
-fn objectors_to(row: Placed, objecting: Map<Text, List<Placed>>) -> List<Entry> {
+fn objecting_namesakes(row: Placed, objecting: Map<Text, List<Placed>>) -> List<Entry> {
   name = name_key(row.entry.name)
   if name.is_empty() { return [] }
   namesakes = objecting.get(name) else return []
   namesakes.filter_map(other => if are_apart(row.place, other.place) { none } else { other.entry })
+}
+
+// A missing name has an empty key, which every other begins with.
+fn objecting_housemates(row: Placed, objecting: Map<Place, List<(Text, Placed)>>) -> List<Entry> {
+  if row.place is :unclear(_) { return [] }
+  name = name_key(row.entry.name)
+  at_door = objecting.get(row.place) else return []
+  at_door.filter_map(((key, other)) => {
+    if key.starts_with(name) or name.starts_with(key) { other.entry } else { none }
+  })
 }
 
 fn are_apart(a: Place, b: Place) -> Bool {

@@ -27,25 +27,36 @@ fn groups_with(concern: Concern, all: [Household]) -> List<List<Household>> {
       each_alone(all, household => household.entries.any(entry => entry.consent is :unreadable))
     :silent_help =>
       each_alone(all, household => household.needs_help() and household.shared(:help).is_empty())
-    :same_door => sharing(all, household => household.place.address()?.label() else "")
+    :same_door => sharing(all, household => door_of(household))
     :same_name => sharing(all, household => name_key(household.name()))
   }
 }
 
-// For each name, the households that lose something to another's row, and the ones with those rows.
+// For each name, and then for each door where the names differ, the households that lose something
+// to another's row, and the ones with those rows.
 fn held_back_groups(all: [Household]) -> List<List<Household>> {
-  var lines = Set<Int>()
+  var by_name = Set<Int>(), by_door = Set<Int>()
   for household in all {
-    holding_back = lines_holding_back(household)
-    if not holding_back.is_empty() { lines.extend(household.lines() + holding_back) }
+    name = name_key(household.name())
+    for objector in rows_holding_back(household) {
+      is_namesake = not name.is_empty() and name_key(objector.name) == name
+      edit lines = if is_namesake { by_name } else { by_door }
+      lines.extend([household.line(), objector.line])
+    }
   }
 
-  involved = all.filter(household => household.entries.any(entry => lines.has(entry.line)))
-  sharing(involved, household => name_key(household.name()))
+  sharing(having_any(all, by_name), household => name_key(household.name()))
+    + sharing(having_any(all, by_door), household => door_of(household))
 }
 
-// The lines that object to something which the household's own rows would have had printed.
-pub fn lines_holding_back(household: Household) -> List<Int> {
+fn having_any(all: [Household], lines: Set<Int>) -> List<Household> {
+  all.filter(household => household.entries.any(entry => lines.has(entry.line)))
+}
+
+fn door_of(household: Household) -> Text { household.place.address()?.label() else "" }
+
+// The rows that object to something which the household's own rows would have had printed.
+pub fn rows_holding_back(household: Household) -> List<Entry> {
   if household.objectors.is_empty() { return [] }
   alone = Household {
     place: household.place,
@@ -56,9 +67,9 @@ pub fn lines_holding_back(household: Household) -> List<Int> {
   details = printed_details(alone)
   loses_quote =
     alone.place is :unclear(_) and alone.may_be_quoted() and not alone.entries[0].address.is_empty()
-  household.objectors
-    .filter(objector => loses_quote or details.any(detail => objector.consent.objects_to(detail)))
-    .map(objector => objector.line)
+  household.objectors.filter(
+    objector => loses_quote or details.any(detail => objector.consent.objects_to(detail))
+  )
 }
 
 fn each_alone(all: [Household], has_concern: fn(Household) -> Bool) -> List<List<Household>> {

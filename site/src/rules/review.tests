@@ -17,15 +17,19 @@ fn held_back(rows: Str) -> List<List<Int>> {
 }
 
 test held_back {
-  "林,1-1-1,○\n森,1-1-2,×\n林,2丁目,×\n林,1-1-1"     => [[2, 4, 5]]
-  "林,1-1-1,○\n林,1-1-2,○\n林,,×\n森,,○\n森,,保留"   => [[2, 3, 4], [5, 6]]
-  "林,1-1-1,○\n林,1-1-1-101,×\n林,2-2-2,×\n林,2丁目" => [[2, 3]]
-  "林,1-1-1,○,111\n林,2丁目,氏名のみ"                => [[2, 3]]
+  "林,1-1-1,○\n森,1-1-2,×\n林,2丁目,×\n林,1-1-1"       => [[2, 4, 5]]
+  "林,1-1-1,○\n林,1-1-2,○\n林,,×\n森,,○\n森,,保留"     => [[2, 3, 4], [5, 6]]
+  "林,1-1-1,○\n林,1-1-1-101,×\n林,2-2-2,×\n林,2丁目"   => [[2, 3]]
+  "林,1-1-1,○,111\n林,2丁目,氏名のみ"                  => [[2, 3]]
   // Only the quoting of the address is held back.
-  "林,2丁目,○\n林,1-1-1,氏名のみ"                    => [[2, 3]]
+  "林,2丁目,○\n林,1-1-1,氏名のみ"                      => [[2, 3]]
+  // These are at one door, under names that differ or are missing.
+  "林 実,1-1-1,○\n森,1-1-1,○\n林,1-1-1,×\n林 花,1-1-1" => [[2, 4]]
+  ",1-1-1,○,111\n,1-1-2,○,222\n,1-1-1,×\n,1-1-2,×"     => [[2, 4], [3, 5]]
+  "林 実,1-1-1,○\n林,1-1-1,×\n林 実,2丁目,×"           => [[2, 4], [2, 3]]
   // In these, no other household's row changes what's printed.
-  "林,1-1-1,○\n林,2丁目,氏名のみ"                    => []
-  "林,1-1-1,○\n林,1-1-1,×"                           => []
-  "林,1-1-1\n林,2丁目,×"                             => []
-  ",1-1-1,○,111\n,2丁目,×"                           => []
+  "林,1-1-1,○\n林,2丁目,氏名のみ"                      => []
+  "林,1-1-1,○\n林,1-1-1,×"                             => []
+  "林,1-1-1\n林,2丁目,×"                               => []
+  ",1-1-1,○,111\n,2丁目,×"                             => []
 }

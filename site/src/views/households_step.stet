@@ -99,9 +99,9 @@ view Notes(concern: Concern, notes: List<Note>) {
   <div class="card notes">
     <p>{explain(concern)}</p>
     <ul>
-      for note in notes key note.lines[0] {
+      for at, note in notes key at {
         <li>
-          <b lang="ja">{locale.list(note.names)}</b>
+          <b lang="ja">{locale.list(note.names.filter(name => not name.is_empty()))}</b>
           <small class="muted">" {say(:lines(note.lines.size, listed(note.lines)))}"</small>
         </li>
       }
