@@ -1,5 +1,5 @@
 import test_tabs { BrowserTab, css }
-import ../helpers { go, open_with }
+import ../helpers { go, open_with, usual_headings }
 
 with test_tabs
 
@@ -100,6 +100,31 @@ test "a relative's no, a blank, and a surname's no at the next room hold nothing
 
   in_room = yamada.replace("1-2-3", "1-2-3 梅荘101")
   expect details_in(open_with([in_room, "山田,1-2-3 梅荘102,,,,×"])) == [all_four, ""]
+}
+
+const with_second_consent = "{usual_headings},同意（電話）"
+
+test "a no or an only in a second consent column stops the whole row" {
+  for answer in ["×", "氏名のみ"] {
+    tab = open_with(["{yamada},{answer}"], headings: with_second_consent)
+    expect details_in(tab) == [""]
+    expect tab.is_visible("1 round, 10 min")
+
+    go(tab, "Households")
+    expect tab.has_text(css(".notes:first-child p"), "a column that can only object")
+    expect tab.texts(css(".notes:first-child li")) == ["山田 太郎 Line 2"]
+  }
+}
+
+test "anything else in a second consent column is ignored, even a yes" {
+  expect details_in(open_with(["{yamada},○"], headings: with_second_consent)) == [all_four]
+  expect details_in(open_with(["{yamada},"], headings: with_second_consent)) == [all_four]
+  expect details_in(open_with([yamada.replace("○", ",○")], headings: with_second_consent)) == [""]
+
+  dated = open_with(["{yamada},2026/4/1"], headings: "{usual_headings},同意日")
+  expect details_in(dated) == [all_four]
+  go(dated, "Households")
+  expect dated.count(css(".notes")) == 0
 }
 
 test "a no in the help column isn't printed as a need, and takes no extra time" {
