@@ -461,6 +461,54 @@ test "and under every pair of names, at one door and at any other" {
   }
 }
 
+table Extra     | heading: Str             | can_object: Bool {
+  for_phone     | "同意（電話）"           | true
+  date          | "同意日"                 | true
+  in_the_middle | "写真掲載の同意の有無"   | true
+  spaced        | "同\u{3000}意 書"        | true
+  turned_around | "不同意"                 | true
+  english       | "Photo CONSENT"          | true
+  wide          | "Ｃｏｎｓｅｎｔ (phone)" | true
+  dues          | "会費"                   | false
+  remarks       | "備考"                   | false
+}
+
+data ExtraCell { column: Extra, answer: Answer, is_first: Bool }
+
+// 林 has a row under these columns, and agrees to everything in a second list.
+fn expect_columns_kept(answer: Answer, extras: [ExtraCell]) {
+  var headings = "氏名,住所,電話,同意", cells = "林,1-1-1,111,{answer.cell}"
+  for extra in extras {
+    (heading, cell) = (extra.column.heading, extra.answer.cell)
+    headings = if extra.is_first { "{heading},{headings}" } else { "{headings},{heading}" }
+    cells = if extra.is_first { "{cell},{cells}" } else { "{cells},{cell}" }
+  }
+
+  second_list = "氏名,住所,電話,同意\n林,1-1-1 梅荘101,222,○"
+  is_stopped = extras.any(extra => {
+    extra.column.can_object and extra.answer is not :yes | :blank | :unsure
+  })
+
+  meant = if is_stopped { Answer.no } else { answer }
+  expect papers_from("{headings}\n{cells}\n{second_list}", Settings {})
+    == papers_from("氏名,住所,電話,同意\n林,1-1-1,111,{meant.cell}\n{second_list}", Settings {})
+}
+
+test "a row has the papers of a no if any column about consent objects, and otherwise its own" (
+  answer: Answer,
+  extras: List<ExtraCell>,
+) {
+  expect_columns_kept(answer, extras)
+}
+
+test "that holds for every such heading and pair of answers" {
+  for column in Extra.all {
+    for (own, answer) in Answer.all.flat_map(a => Answer.all.map(b => (a, b))) {
+      expect_columns_kept(own, [ExtraCell { column, answer, is_first: false }])
+    }
+  }
+}
+
 fn phones_on(papers: Papers) -> List<Text> {
   papers.sheets.flatten().flat_map(line => line.shared.phones)
     + papers.unclear.flat_map(line => line.shared.phones)
