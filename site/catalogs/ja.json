@@ -93,6 +93,7 @@
   "site/src/views/households_step.Say.worth_a_look: Worth a look": "確認をおすすめします",
   "site/src/views/households_step.Say.mixed_consent: The rows disagree about consent, so the stricter one is followed.": "行によって同意の内容が違うため、厳しいほうに従います。",
   "site/src/views/households_step.Say.held_back: These may be the same person, so what one row objects to is held back for the others too.": "同じ方かもしれないため、どれかの行が同意していない項目は、ほかの行の分も印刷しません。",
+  "site/src/views/households_step.Say.stopped: There’s a no or an “only” in a column that can only object, so the whole row counts as a no.": "不同意だけを読み取る列に「×」や「〜のみ」があるため、その行全体を不同意として扱います。",
   "site/src/views/households_step.Say.unreadable_consent: The consent wasn’t understood, or the row has too many or too few cells. Only the address is printed.": "同意欄を読み取れないか、列の数が見出しと合いません。住所だけを印刷します。",
   "site/src/views/households_step.Say.silent_help: They need help, but that can’t be shared. A round allows extra time for them without saying why.": "支援が必要ですが、共有の同意がありません。理由は載せずに、コースの時間だけを加算します。",
   "site/src/views/households_step.Say.same_door: Different names share a door. They’re kept as separate households.": "同じ住所に別の氏名があります。別々の世帯として扱います。",
@@ -155,6 +156,7 @@
   "site/src/views/roster_step.Say.columns_from: Columns from line {line}": "{line}行目からの列の内容",
   "site/src/views/roster_step.Say.column: Column {number}": "{number}列目",
   "site/src/views/roster_step.Say.role_of: Column {number}, from line {line}": "{line}行目からの{number}列目",
+  "site/src/views/roster_step.Say.only_objects: This column can only object. A no or an “only” here makes the whole row a no, and anything else is ignored.": "この列は不同意だけを読み取ります。「×」や「〜のみ」があれば行全体を不同意とし、それ以外は無視します。",
   "site/src/views/roster_step.Say.no_consent: No column records consent, so these households will be printed as addresses only.": "同意の列がないため、これらの世帯は住所だけを印刷します。",
   "site/src/views/roster_step.Say.role: {role, select, full_name {Name} address {Address} building {Building name} room {Room} people {People} phone {Phone} help {Help needed} consent {Consent} other {Not used}}": "{role, select, full_name {氏名} address {住所} building {建物名} room {部屋番号} people {人数} phone {電話} help {要支援} consent {同意} other {使わない}}",
   "site/src/views/roster_step.Say.how_consent: How consent is read": "同意欄の読み方",

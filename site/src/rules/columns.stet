@@ -18,7 +18,13 @@ pub table Role | heading: Str {
 }
 
 // Rows that share their columns. Two lists that are pasted one after the other are two sections.
-pub data Section { heading: Row?, roles: List<Role>, rows: List<Row> }
+pub data Section {
+  heading: Row?,
+  roles: List<Role>,
+  rows: List<Row>,
+  // These have no role, but a heading such as 同意(電話), so a no in one counts and a yes doesn't.
+  objecting_columns: List<Int> = [],
+}
 
 pub fn sections_of(text: Str) -> List<Section> {
   var sections = List<Section>()
@@ -36,13 +42,28 @@ pub fn sections_of(text: Str) -> List<Section> {
   for edit section in sections {
     if section.heading is none {
       section.roles = guess_roles(section.rows)
-    } else if not section.roles.has(:address) {
-      column = likeliest(section.rows, section.roles, is_address) else continue
+    } else if not section.roles.has(:address)
+        and likeliest(section.rows, section.roles, is_address) is some(column) {
       section.roles[column] = :address
     }
+
+    section.objecting_columns = objecting_columns_of(section)
   }
 
   sections
+}
+
+fn objecting_columns_of(section: Section) -> List<Int> {
+  heading = section.heading else return []
+  var found = List<Int>()
+  for column, role in section.roles {
+    words = spelling.key_of(heading.cell(column))
+    if role is :unused and (words.contains("同意") or words.contains("consent")) {
+      found.push(column)
+    }
+  }
+
+  found
 }
 
 // No household would give one of these as an answer, as it might 同意, 要支援 or 世帯主.

@@ -7,6 +7,7 @@ import ./spelling { name_key }
 pub type Concern =
   | mixed_consent
   | held_back
+  | stopped
   | unreadable_consent
   | silent_help
   | same_door
@@ -23,6 +24,7 @@ fn groups_with(concern: Concern, all: [Household]) -> List<List<Household>> {
   match concern {
     :mixed_consent => each_alone(all, household => household.has_mixed_consent())
     :held_back => held_back_groups(all)
+    :stopped => each_alone(all, household => household.entries.any(entry => entry.is_stopped))
     :unreadable_consent =>
       each_alone(all, household => household.entries.any(entry => entry.consent is :unreadable))
     :silent_help =>

@@ -16,6 +16,8 @@ pub data Entry {
   // It's empty unless someone there needs help.
   help: Text = "",
   consent: Consent = :unrecorded,
+  // Whether a column that can only object has done so.
+  is_stopped: Bool = false,
   // Whether the row has more or fewer cells than there are columns.
   may_have_slipped: Bool = false,
   // Whether any of its address is another row's, and so isn't covered by its own consent.
@@ -49,7 +51,16 @@ pub fn is_part_of_address(role: Role) -> Bool { role is :address | :building | :
 
 // `own` is the row before its dittos were written out.
 fn entry_of(row: Row, own: Row, section: Section) -> Entry {
+  // A no or an "only" in a column that can only object stops every detail, whatever says yes.
+  claim every column in section.objecting_columns {
+    if consent.parse(row.cell(column)) is :refused | :only(_) {
+      result.is_stopped and result.consent is :refused | :unreadable
+    }
+  }
+
   roles = section.roles
+  answer = consent_in(row, section)
+  is_stopped = section.objecting_columns.any(column => is_no_or_only(row.cell(column)))
   Entry {
     line: row.line,
     address: address_in(row, section),
@@ -57,7 +68,8 @@ fn entry_of(row: Row, own: Row, section: Section) -> Entry {
     people: spelling.tidy(cells_for(:people, row, roles).join(" ")),
     phone: spelling.tidy(cells_for(:phone, row, roles).join(" / ")),
     help: cells_for(:help, row, roles).filter(cell => asks_for_help(cell)).join(" / "),
-    consent: consent_in(row, section),
+    consent: if is_stopped and answer is not :unreadable { :refused } else { answer },
+    is_stopped,
     may_have_slipped: row.cells.size != roles.size,
     has_ditto: dittos.are_in_address(own, section),
   }
@@ -132,11 +144,13 @@ fn asks_for_help(cell: Str) -> Bool {
   not no_help_words.has(spelling.without_suffix(text, full_stops) else text)
 }
 
+// This leaves out the columns that can only object, which don't show that a row is in place.
 pub fn consent_in(row: Row, section: Section) -> Consent {
   // A stray comma moves the later cells along, and then the "yes" under consent is another
   // column's.
   roles = section.roles
-  if row.cells.size > roles.size and roles.has(:consent) { return :unreadable }
+  may_have_answer = roles.has(:consent) or not section.objecting_columns.is_empty()
+  if row.cells.size > roles.size and may_have_answer { return :unreadable }
 
   answer = consent.parse(cells_for(:consent, row, roles).join(" "))
   if row.cells.size >= roles.size or answer is :refused { return answer }
@@ -156,11 +170,13 @@ pub fn consent_in(row: Row, section: Section) -> Consent {
 // Whether a no or an "only" is where the missing cells would have moved it from this column.
 fn has_no_before(row: Row, column: Int, missing: Int) -> Bool {
   for earlier in max(column - missing, 0)..column {
-    if consent.parse(row.cell(earlier)) is :refused | :only(_) { return true }
+    if is_no_or_only(row.cell(earlier)) { return true }
   }
 
   false
 }
+
+fn is_no_or_only(cell: Str) -> Bool { consent.parse(cell) is :refused | :only(_) }
 
 // Whether a cell after the consent would be printed, though it may be a private column's.
 fn may_print_next_cell(row: Row, roles: [Role], consent_column: Int, answer: Consent) -> Bool {

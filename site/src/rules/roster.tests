@@ -47,6 +47,15 @@ test "a row whose cells have slipped gives no consent" {
   expect entries[0].consent == :unreadable
 }
 
+test "a long row objects even if its list has only a column that can object" {
+  expect read("氏名,住所,同意（電話）\n山田,1-2-3,梅荘201,×")[0].consent == :unreadable
+}
+
+test "a no in such a column doesn't make a short row's number of people a room" {
+  entry = read("氏名,住所,部屋番号,人数,同意日,同意,備考\n林,1-2-3,2,,×")[0]
+  expect entry.address == "1-2-3 ?" and entry.is_stopped
+}
+
 fn consent_under(headings: Str, cells: Str) -> Consent {
   read("氏名,住所,{headings}\n山田,1-2-3,{cells}")[0].consent
 }

@@ -19,6 +19,7 @@ table Say                         | text: Literal? {
   columns_from(line: Int)         | `Columns from line {line}`
   column(number: Int)             | `Column {number}`
   role_of(number: Int, line: Int) | `Column {number}, from line {line}`
+  only_objects                    | `This column can only object. A no or an “only” here makes the whole row a no, and anything else is ignored.`
   no_consent                      | `No column records consent, so these households will be printed as addresses only.`
   role(role: Role)                | `{role, select, full_name {Name} address {Address} building {Building name} room {Room} people {People} phone {Phone} help {Help needed} consent {Consent} other {Not used}}`
   how_consent                     | `How consent is read`
@@ -95,6 +96,9 @@ view Columns(at: Int, section: Section) {
               <option value={choice.name}>{say(:role(choice))}</option>
             }
           </select>
+          if section.objecting_columns.has(column) {
+            <p class="only-objects">{say(:only_objects)}</p>
+          }
         </li>
       }
     </ul>

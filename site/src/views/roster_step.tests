@@ -14,6 +14,18 @@ test "pasted columns are named, and a missing consent column can be chosen" {
   expect tab.count(css(".alert.warning")) == 0
 }
 
+test "a column that can only object says so, until it's given a role" {
+  tab = open_tab("/")
+  tab.type(css("#roster"), "氏名,住所,同意,同意（電話）,会費\n林,1-1-1,○,×,×")
+  expect tab.texts(css("li:has(.only-objects) b")) == ["同意（電話）"]
+  expect tab.has_text(css(".only-objects"), "This column can only object.")
+
+  tab.click("日本語")
+  expect tab.has_text(css(".only-objects"), "この列は不同意だけを読み取ります。")
+  tab.type("1行目からの4列目", "同意")
+  expect tab.count(css(".only-objects")) == 0
+}
+
 test "the roster outlasts a reload, and no other tab can read it" {
   tab = open_tab("/")
   tab.type(css("#roster"), "林,1-1-1")
