@@ -127,6 +127,23 @@ test "anything else in a second consent column is ignored, even a yes" {
   expect dated.count(css(".notes")) == 0
 }
 
+test "two consent columns give an answer only if they mean the same" {
+  tab = open_with(
+    [
+      "山田 太郎,1-2-3,090-1111-2222,○,可",
+      "佐藤 花,1-2-4,090-3333-4444,○,",
+      "鈴木 一,1-2-5,090-5555-6666,○,×",
+      "林 直子,1-2-6,090-7777-8888,氏名のみ,名前だけ",
+    ],
+    headings: "氏名,住所,電話,同意,同意",
+  )
+  expect details_in(tab) == ["山田 太郎 090-1111-2222", "", "", "林 直子"]
+
+  go(tab, "Households")
+  expect tab.has_text(css(".notes p"), "The consent wasn’t understood")
+  expect tab.texts(css(".notes li")) == ["佐藤 花 Line 3", "鈴木 一 Line 4"]
+}
+
 test "a no in the help column isn't printed as a need, and takes no extra time" {
   tab = open_with([
     "a,1-1-1,,,ない,○",
