@@ -146,6 +146,20 @@ fn asks_for_help(cell: Str) -> Bool {
 
 // This leaves out the columns that can only object, which don't show that a row is in place.
 pub fn consent_in(row: Row, section: Section) -> Consent {
+  // No cell is overruled: unless the row isn't understood, its answer is that of each consent cell.
+  claim every column, role in section.roles {
+    if role is :consent and result is not :unreadable { result == consent.parse(row.cell(column)) }
+  }
+
+  // A whole row is understood if its consent cells all say one thing that is.
+  claim every column, role in section.roles {
+    if role is :consent and row.cells.size == section.roles.size {
+      result == consent.parse(row.cell(column)) or any other, other_role in section.roles {
+        other_role is :consent and consent.parse(row.cell(other)) != consent.parse(row.cell(column))
+      }
+    }
+  }
+
   // A stray comma moves the later cells along, and then the "yes" under consent is another
   // column's.
   roles = section.roles

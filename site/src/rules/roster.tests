@@ -84,6 +84,28 @@ test consent_under {
   "電話,同意,会費", "111"               => :unrecorded
 }
 
+// The claims compare what the cells were read as, so they can't tell which ones mean the same.
+const same_answers: List<List<Text>> = [
+  ["○", "可", "YES"],
+  ["×", "不可"],
+  ["", " "],
+  ["氏名のみ", "名前だけ", "氏名と名前のみ"],
+  ["氏名と電話のみ", "電話・名前だけ", "phone and name only"],
+  ["電話のみ"],
+  ["確認中", "氏名", "のみ"],
+]
+
+test "consent cells give their answer if they all mean the same, and otherwise aren't understood" {
+  cells = same_answers.flatten()
+  for group in same_answers {
+    for (one, other) in group.flat_map(one => cells.map(other => (Text(one), Text(other)))) {
+      meant = if group.has(other) { consent.parse(group[0]) } else { :unreadable }
+      expect consent_under("同意,同意", "{one},{other}") == meant
+      expect consent_under("同意,同意,電話,共有可否", "{one},{one},111,{other}") == meant
+    }
+  }
+}
+
 test "a household's row isn't taken for headings" {
   expect read("氏名,住所\n山田,住所（不明）\n林,1-2-3").map(entry => entry.name) == ["山田", "林"]
   expect read("氏名,住所,同意\n山田,住所（不明）,同意\n林,1-2-3,○").map(entry => entry.name)
