@@ -94,7 +94,7 @@
   "site/src/views/households_step.Say.mixed_consent: The rows disagree about consent, so the stricter one is followed.": "行によって同意の内容が違うため、厳しいほうに従います。",
   "site/src/views/households_step.Say.held_back: These may be the same person, so what one row objects to is held back for the others too.": "同じ方かもしれないため、どれかの行が同意していない項目は、ほかの行の分も印刷しません。",
   "site/src/views/households_step.Say.stopped: There’s a no or an “only” in a column that can only object, so the whole row counts as a no.": "不同意だけを読み取る列に「×」や「〜のみ」があるため、その行全体を不同意として扱います。",
-  "site/src/views/households_step.Say.unreadable_consent: The consent wasn’t understood, or the row has too many or too few cells. Only the address is printed.": "同意欄を読み取れないか、列の数が見出しと合いません。住所だけを印刷します。",
+  "site/src/views/households_step.Say.unreadable_consent: The consent wasn’t understood, or the row has too many or too few cells. Only the address is printed. The same goes for a row whose consent columns differ.": "同意欄を読み取れないか、列の数が見出しと合いません。住所だけを印刷します。複数の同意欄の内容が違う行も同じです。",
   "site/src/views/households_step.Say.silent_help: They need help, but that can’t be shared. A round allows extra time for them without saying why.": "支援が必要ですが、共有の同意がありません。理由は載せずに、コースの時間だけを加算します。",
   "site/src/views/households_step.Say.same_door: Different names share a door. They’re kept as separate households.": "同じ住所に別の氏名があります。別々の世帯として扱います。",
   "site/src/views/households_step.Say.same_name: One name has several addresses. Each is kept, in case they’re different people.": "同じ氏名に複数の住所があります。別の方かもしれないので、すべて残します。",

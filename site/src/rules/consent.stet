@@ -66,7 +66,8 @@ fn listed_details(text: Str) -> List<Detail>? {
     if word is not "" | "and" { details.push(try detail_named(word)) }
   }
 
-  if details.is_empty() { none } else { details }
+  // Lists that mean the same are equal, whatever their order.
+  if details.is_empty() { none } else { Detail.all.filter(detail => details.has(detail)) }
 }
 
 test parse {

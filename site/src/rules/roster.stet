@@ -166,19 +166,32 @@ pub fn consent_in(row: Row, section: Section) -> Consent {
   may_have_answer = roles.has(:consent) or not section.objecting_columns.is_empty()
   if row.cells.size > roles.size and may_have_answer { return :unreadable }
 
-  answer = consent.parse(cells_for(:consent, row, roles).join(" "))
+  answer = common_answer(row, roles)
   if row.cells.size >= roles.size or answer is :refused { return answer }
 
   // A short row may only have left off its last cells, or may have lost an earlier one. It's read
   // as it stands, unless that could print something private.
-  column = roles.find(:consent) else return answer
-  if has_no_before(row, column, roles.size - row.cells.size) { return :unreadable }
-  if answer is :unrecorded { return answer }
-  if section.may_hold_marks(column + 1) or may_print_next_cell(row, roles, column, answer) {
-    :unreadable
-  } else {
-    answer
+  for column, role in roles {
+    if role is not :consent { continue }
+    if has_no_before(row, column, roles.size - row.cells.size) { return :unreadable }
+    if answer is :unrecorded { continue }
+    if section.may_hold_marks(column + 1) or may_print_next_cell(row, roles, column, answer) {
+      return :unreadable
+    }
   }
+
+  answer
+}
+
+// What all of a row's consent cells say. If they differ, even by a blank, it isn't understood.
+fn common_answer(row: Row, roles: [Role]) -> Consent {
+  first = roles.find(:consent) else return :unrecorded
+  answer = consent.parse(row.cell(first))
+  differs = any column in first + 1..roles.size {
+    roles[column] is :consent and consent.parse(row.cell(column)) != answer
+  }
+
+  if differs { :unreadable } else { answer }
 }
 
 // Whether a no or an "only" is where the missing cells would have moved it from this column.

@@ -74,6 +74,9 @@ test consent_under {
   // What would be printed may be the next column's, which is private.
   "同意,電話,要支援", "電話のみ,透析"   => :unreadable
   "同意,要支援,備考", "○,会費未納"      => :unreadable
+  // Each of two consent columns is doubted like that.
+  "同意,備考,同意,要支援", "○,班長,○"   => :unreadable
+  "同意,備考,電話,同意", ",,×"          => :unreadable
   // In these, leaving off the last cells does no harm.
   "電話,同意,備考", "111,○"             => :everything
   "同意,電話,要支援", "○,111"           => :everything
