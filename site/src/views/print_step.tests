@@ -161,6 +161,28 @@ test "a no in the help column isn't printed as a need, and takes no extra time" 
   expect tab.is_visible("1 round, 25 min")
 }
 
+test "a ditto is a need only below a need, and repeats no words, people or phone" {
+  tab = open_with([
+    "山田 太郎,1-2-3,2,090-1111-2222,なし,○",
+    "佐藤 花,1-2-4,\u{3003},\u{3003},\u{3003},○",
+    "鈴木 一,1-2-5,1,,人工透析,×",
+    "林 直子,1-2-6,1,,同上,○",
+    "森 正人,1-2-7,1,,\u{3003},○",
+  ])
+  go(tab, "Rounds")
+  tab.type("Teams", "1")
+  tab.press("enter")
+  expect details_in(tab) == [
+    "山田 太郎 2 people · 090-1111-2222",
+    "佐藤 花",
+    "",
+    "林 直子 1 person Needs help",
+    "森 正人 1 person Needs help",
+  ]
+  expect tab.is_visible("1 round, 36 min")
+  for word in ["人工透析", "同上", "\u{3003}"] { expect not tab.has_text(css(".papers"), word) }
+}
+
 test "printing from another step doesn't print the secretary's view" {
   set_time_limit(120s)
   tab = open_papers()
