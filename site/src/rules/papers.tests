@@ -1,8 +1,12 @@
 import ./columns
 import ./corrections
 
+fn households_from(text: Str) -> List<Household> {
+  plan.households_of(roster.entries_of(columns.sections_of(text)))
+}
+
 fn papers_from(text: Str, settings: Settings) -> Papers {
-  of(plan.make(plan.households_of(roster.entries_of(columns.sections_of(text))), settings))
+  of(plan.make(households_from(text), settings))
 }
 
 fn papers_for(rows: Str, settings: Settings) -> Papers {
@@ -247,7 +251,7 @@ test "nor does changing the private words in an address that the next row repeat
   papers = ["山田花子", "林ハナコ"].map(name => {
     address = if before.is_empty() { "1-2-3 {name}{after}" } else { "{before}{name}" }
     text = "氏名,住所,同意\n岡,2-1-1,○\n{name},{address},×\n森,{ditto},○\n原,{ditto},○"
-    above = plan.households_of(roster.entries_of(columns.sections_of(text)))[1]
+    above = households_from(text)[1]
 
     // The row above is unclear, so the secretary may correct it or remove it.
     removed = corrections.remove(text, above) else panic("it holds nobody back")
@@ -289,6 +293,84 @@ test "a roster has the same sheets with dittos as with everything written out" (
   }
 
   expect papers_for(with_dittos, Settings {}).sheets == papers_for(written, Settings {}).sheets
+}
+
+table HelpCell | written: Str | is_need: Bool? {
+  blank        | ""           | false
+  no           | "なし"       | false
+  words        | "人工透析"   | true
+  ditto        | "同上"       | none
+  mark         | " \u{3003}"  | none
+}
+
+// A row that isn't whole has left off its remarks, or has a cell too many.
+type Width = whole | short | long
+data Neighbor { help: HelpCell, repeats_figures: Bool, width: Width, is_clear: Bool }
+type FewNeighbors = List<Neighbor> where it.size <= 6
+
+// Each row has a name, a number of people and a phone of its own.
+fn roster_of(neighbors: [Neighbor]) -> Text {
+  var text = "氏名,住所,同意,備考,人数,電話,要支援,メモ"
+  for at, one in neighbors {
+    address = if one.is_clear { "1-1-{at + 1}" } else { "2丁目" }
+    figures = if one.repeats_figures { "同上,\u{3003}" } else { "{at},0{at}" }
+    ending = match one.width {
+      :whole => ","
+      :short => ""
+      :long => ",,"
+    }
+
+    text.add("\n住民{at},{address},○,,{figures},{one.help.written}{ending}")
+  }
+
+  text
+}
+
+fn is_in_need(neighbors: [Neighbor], at: Int) -> Bool {
+  neighbors[at].help.is_need
+    else (at == 0 or neighbors[at - 1].width is not :whole or is_in_need(neighbors, at - 1))
+}
+
+// Whether each name needs help, and what's printed with it.
+fn needs_in(text: Str) -> Map<Text, (Bool, Shared)> {
+  Map.of(households_from(text), household => {
+    (Text(household.name()), (household.needs_help(), shared_by(household)))
+  })
+}
+
+test "a ditto passes on a whole row's no, and otherwise only that there's a need" (
+  neighbors: FewNeighbors,
+) {
+  needs = needs_in(roster_of(neighbors))
+  for at, one in neighbors {
+    (needs_help, shared) = needs["住民{at}"]
+    expect needs_help == is_in_need(neighbors, at)
+    if one.width is not :whole { continue }
+
+    words = if one.help is :words { "人工透析" } else { "" }
+    expect shared == Shared {
+      names: ["住民{at}"],
+      people: if one.repeats_figures { [] } else { ["{at}"] },
+      phones: if one.repeats_figures { [] } else { ["0{at}"] },
+      help: if needs_help { [words] } else { [] },
+    }
+  }
+}
+
+test "correcting or removing a row in step 2 changes no other row's need or details" (
+  neighbors: FewNeighbors,
+) {
+  text = roster_of(neighbors)
+  before = needs_in(text)
+  for household in households_from(text) {
+    if household.place is :clear(_) { continue }
+    removed = corrections.remove(text, household) else panic("it holds nobody back")
+    for changed in [removed, corrections.readdress(text, household, "2-2-2")] {
+      for name, need in needs_in(changed) {
+        if name != household.name() { expect need == before[name] }
+      }
+    }
+  }
 }
 
 type Slip = missing | extra_blank | doubled | cut_short
@@ -525,7 +607,7 @@ test "removing an unclear household never prints more of anyone else" (rows: Few
 
   text = "氏名,住所,電話,同意\n{lines.join("\n")}"
   before = papers_from(text, Settings {})
-  for household in plan.households_of(roster.entries_of(columns.sections_of(text))) {
+  for household in households_from(text) {
     if household.place is :clear(_) { continue }
     after = papers_from(corrections.remove(text, household) else continue, Settings {})
     expect phones_on(after).all(phone => phones_on(before).has(phone))
