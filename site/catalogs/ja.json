@@ -102,6 +102,7 @@
   "site/src/views/households_step.Say.address: Address": "住所",
   "site/src/views/households_step.Say.name: Name": "氏名",
   "site/src/views/households_step.Say.help: Help needed": "必要な支援",
+  "site/src/views/households_step.Say.needs_help: Needs help": "要支援",
   "site/src/views/rounds_step.Say.help: Extra minutes for help": "要支援世帯への加算",
   "site/src/views/households_step.Say.roster_lines: Lines": "行",
   "site/src/views/households_step.Say.printed: Printed with the address": "住所のほかに印刷する項目",

@@ -1,13 +1,23 @@
-// Writes out the dittos in names and addresses. Consent is never inherited like that.
+// Writes out the dittos in names and addresses, and whether one for help means no. Consent, a
+// number of people, a phone and words about help are never inherited like that.
 import ./address
 import ./cells { Row }
 import ./columns { Section }
 import ./roster { is_part_of_address }
 import ./spelling { ditto_marks }
 
-// An address that has a ditto mark left in it is unclear, and is never quoted.
+// An address that has a ditto mark left in it is unclear, and is never quoted. Under help, it's a
+// need with no words.
 const unknown = "同上?"
 const borrowed = "(同上)"
+
+// This isn't なし, which in a short row would look like a no that had slipped from the consent.
+const no_help = "特になし"
+
+fn is_ditto(cell: Str) -> Bool { ditto_marks.has(spelling.tidy(cell)) }
+
+// Whether a cell only points at the row above, and so has nothing to print.
+pub fn has_no_words(cell: Str) -> Bool { is_ditto(cell) or cell == unknown }
 
 pub fn written_out(section: Section) -> List<Row> {
   var rows = section.rows
@@ -24,6 +34,10 @@ fn written_out_below(above: Row, own: Row, section: Section) -> Row {
     cell = own.cell(column)
     if role is :full_name and ditto_marks.has(cell) and roster.is_in_place(above, column, section) {
       row.cells[column] = Text(above.cell(column))
+    } else if role is :help and is_ditto(cell) {
+      is_whole = above.cells.size == section.roles.size
+      means_no = is_whole and not roster.asks_for_help(above.cell(column))
+      row.cells[column] = if means_no { no_help } else { unknown }
     } else if is_part_of_address(role) and repeated(cell, above, column, section) is some(text) {
       row.cells[column] = text
       repeats.push(column)

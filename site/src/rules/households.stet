@@ -301,7 +301,7 @@ pub fn Household.name(self) -> Str { @entries[0].name }
 pub fn Household.lines(self) -> List<Int> { @entries.map(entry => entry.line) }
 
 // This goes by every row, whatever its consent, and so is only for the secretary and for timing.
-pub fn Household.needs_help(self) -> Bool { @entries.any(entry => not entry.help.is_empty()) }
+pub fn Household.needs_help(self) -> Bool { @entries.any(entry => entry.help is not none) }
 
 // Whether one of its own rows objects.
 pub fn Household.objects_to(self, detail: Detail) -> Bool {
@@ -330,10 +330,10 @@ pub fn Household.shared(self, detail: Detail) -> List<Text> {
   // What was agreed to isn't held back.
   claim every entry in @entries {
     if entry.consent.allows(detail)
-        and not entry.detail(detail).is_empty()
+        and entry.detail(detail) is some(value)
         and not @objects_to(detail)
         and not @objectors.any(objector => objector.consent.objects_to(detail)) {
-      result.has(entry.detail(detail))
+      result.has(value)
     }
   }
 
@@ -341,9 +341,7 @@ pub fn Household.shared(self, detail: Detail) -> List<Text> {
     return []
   }
 
-  @entries
-    .filter(entry => entry.consent.allows(detail) and not entry.detail(detail).is_empty())
-    .map(entry => Text(entry.detail(detail)))
+  @entries.filter(entry => entry.consent.allows(detail)).filter_map(entry => entry.detail(detail))
 }
 
 // What made an address unclear may be private, so quoting it takes full consent and no objection.

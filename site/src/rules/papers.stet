@@ -14,6 +14,7 @@ import ./walk { Stop, Unclear }
 pub data Heading { neighborhood: Text = "", meeting_point: Text = "" }
 pub Heading is Json
 
+// An empty text in `help` is a need that has no words.
 pub data Shared { names: List<Text>, people: List<Text>, phones: List<Text>, help: List<Text> }
 
 pub data Line { address: Address, shared: Shared }
@@ -49,8 +50,8 @@ spec fn is_complete(values: [Text], detail: Detail, household: Household) -> Boo
     }
 
   every entry in household.entries {
-    if is_unopposed and entry.consent.allows(detail) and not entry.detail(detail).is_empty() {
-      values.has(entry.detail(detail))
+    if is_unopposed and entry.consent.allows(detail) and entry.detail(detail) is some(value) {
+      values.has(value)
     }
   }
 }
@@ -68,8 +69,10 @@ spec fn is_just_as_agreed(shared: Shared, household: Household) -> Bool {
   every detail: Detail {
     is_agreed(shared.values(detail), detail, household)
       and is_complete(shared.values(detail), detail, household)
-      // Even an empty need for help would be marked on the sheet.
-      and every value in shared.values(detail) { not value.is_empty() }
+      // Even a need with no words is marked on the sheet, so a row has to have asked for it.
+      and every value in shared.values(detail) {
+        not value.is_empty() or (detail is :help and household.needs_help())
+      }
   }
 }
 
@@ -152,21 +155,20 @@ pub proof fn help_reaches_a_volunteer(
   settings: Settings,
   row: Placed,
   door: Address,
+  words: Text,
 ) {
   require rows.has(row) and row.place == :clear(door)
   require every other in rows {
     if other.entry.line == row.entry.line { other == row }
   }
 
-  require row.entry.consent.allows(:help) and not row.entry.help.is_empty()
+  require row.entry.consent.allows(:help) and row.entry.help == words
   require every other in rows {
     if has_say(other, row.entry.name, row.place) { not other.entry.consent.objects_to(:help) }
   }
 
   claim any sheet in of(plan.make(households.combine(rows), settings)).sheets {
-    any line in sheet {
-      line.address == door and line.shared.help.has(row.entry.help)
-    }
+    any line in sheet { line.address == door and line.shared.help.has(words) }
   }
 
   all = households.combine(rows)

@@ -13,8 +13,8 @@ pub data Entry {
   name: Text = "",
   people: Text = "",
   phone: Text = "",
-  // It's empty unless someone there needs help.
-  help: Text = "",
+  // It's none unless someone there needs help, and empty if the row says so with just a ditto.
+  help: Text? = none,
   consent: Consent = :unrecorded,
   // Whether a column that can only object has done so.
   is_stopped: Bool = false,
@@ -24,13 +24,18 @@ pub data Entry {
   has_ditto: Bool = false,
 }
 
-pub fn Entry.detail(self, detail: Detail) -> Str {
+// Returns none if the row doesn't give this detail.
+pub fn Entry.detail(self, detail: Detail) -> Text? {
   match detail {
-    :name => @name
-    :people => @people
-    :phone => @phone
+    :name => unless_empty(@name)
+    :people => unless_empty(@people)
+    :phone => unless_empty(@phone)
     :help => @help
   }
+}
+
+fn unless_empty(text: Str) -> Text? {
+  if text.is_empty() { none } else { Text(text) }
 }
 
 const no_help_words: [Str] = [
@@ -60,19 +65,24 @@ fn entry_of(row: Row, own: Row, section: Section) -> Entry {
 
   roles = section.roles
   answer = consent_in(row, section)
+  needs = cells_for(:help, row, roles).filter(cell => asks_for_help(cell))
   is_stopped = section.objecting_columns.any(column => is_no_or_only(row.cell(column)))
   Entry {
     line: row.line,
     address: address_in(row, section),
     name: name_in(row, section),
-    people: spelling.tidy(cells_for(:people, row, roles).join(" ")),
-    phone: spelling.tidy(cells_for(:phone, row, roles).join(" / ")),
-    help: cells_for(:help, row, roles).filter(cell => asks_for_help(cell)).join(" / "),
+    people: spelling.tidy(without_dittos(cells_for(:people, row, roles)).join(" ")),
+    phone: spelling.tidy(without_dittos(cells_for(:phone, row, roles)).join(" / ")),
+    help: if needs.is_empty() { none } else { without_dittos(needs).join(" / ") },
     consent: if is_stopped and answer is not :unreadable { :refused } else { answer },
     is_stopped,
     may_have_slipped: row.cells.size != roles.size,
     has_ditto: dittos.are_in_address(own, section),
   }
+}
+
+fn without_dittos(cells: [Text]) -> List<Text> {
+  cells.filter(cell => not dittos.has_no_words(cell))
 }
 
 pub fn name_in(row: Row, section: Section) -> Text {
@@ -139,9 +149,9 @@ fn marked_as_room(cell: Str) -> Text {
 }
 
 // Anything but a plain no counts, since a few spare minutes cost less than too few.
-fn asks_for_help(cell: Str) -> Bool {
+pub fn asks_for_help(cell: Str) -> Bool {
   text = spelling.tidy(cell).lower_ascii()
-  not no_help_words.has(spelling.without_suffix(text, full_stops) else text)
+  not cell.is_empty() and not no_help_words.has(spelling.without_suffix(text, full_stops) else text)
 }
 
 // This leaves out the columns that can only object, which don't show that a row is in place.

@@ -169,7 +169,7 @@ test "a household is read, and so is the next, whichever of its answers are also
           "氏名,住所,電話,要支援,同意,備考\n山田,{address},{phone},{help},同意,{remark}\n林,1-1-1,,杖,○,"
         )
         expect entries.map(entry => (entry.name, entry.help))
-          == [("山田", Text(help)), ("林", "杖")]
+          == [("山田", if help.is_empty() { none } else { some(Text(help)) }), ("林", "杖")]
       }
     }
   }
@@ -194,17 +194,17 @@ test "a ditto doesn't repeat what may have slipped in the row above" {
 
 test "anything but a plain no asks for help" {
   entries = read("住所,要支援\na,なし\nb,ー\nc,\nd,〇\ne,未確認")
-  expect entries.map(entry => entry.help) == ["", "", "", "〇", "未確認"]
+  expect entries.map(entry => entry.help) == [none, none, none, "〇", "未確認"]
 }
 
 const plain_noes = "なし ない 無 無し 特になし 特にない 特に無し 不要 不要です いいえ 否"
   + " × ✕ ✖ ✖\u{fe0f} ☓ x Ｘ - ー / \u{ff0f} 0 ０ No none FALSE"
 
-fn help_read_from(cell: Str) -> Text { read("住所,要支援\n1-1-1,{cell}")[0].help }
+fn help_read_from(cell: Str) -> Text? { read("住所,要支援\n1-1-1,{cell}")[0].help }
 
 test "every plain no means no, with or without a full stop" {
   for no in plain_noes.split(' ') {
-    for stop in ["", "。", "｡", ".", "．"] { expect help_read_from("{no}{stop}") == "" }
+    for stop in ["", "。", "｡", ".", "．"] { expect help_read_from("{no}{stop}") is none }
   }
 }
 
@@ -216,6 +216,23 @@ test "a no that's only part of the cell still asks for help" {
   }
 
   expect help_read_from("。") == "。"
+}
+
+test "a ditto for help goes by its own column, and is read as it stands if it has more words" {
+  text = "住所,要支援,支援内容,電話,携帯\na,なし,杖,1,2\nb,同上,なし,同上,3\nc,酸素,同上,,\nd,同上,同上 杖,,"
+  expect read(text).map(entry => entry.help) == ["杖", none, "酸素", "同上 杖"]
+  expect read(text)[1].phone == "3"
+}
+
+test "a doubtful ditto is a need, even below a no" {
+  for cell in ["同上?", "同上？"] {
+    expect read("住所,要支援\na,なし\nb,{cell}")[1].help is not none
+  }
+}
+
+test "a ditto that means no doesn't put a short row's consent in doubt" {
+  entry = read("住所,要支援,同意,備考\n1-1-1,なし,○,\n1-1-2,同上,○")[1]
+  expect entry.help is none and entry.consent is :everything
 }
 
 test "choosing a column's role writes its heading" {

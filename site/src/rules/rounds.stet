@@ -24,7 +24,7 @@ pub Settings is Json
 // Each household takes a visit, and extra time if any of its rows needs help, with consent or not.
 pub spec fn time_for(stops: [Stop], settings: Settings) -> Int {
   stops.sum(stop => {
-    needs_help = any entry in stop.household.entries { not entry.help.is_empty() }
+    needs_help = any entry in stop.household.entries { entry.help is not none }
     settings.visit_minutes + if needs_help { settings.help_minutes } else { 0 }
   })
 }

@@ -27,6 +27,7 @@ table Say                        | text: Literal? {
   unclear                        | `Unclear`
   name                           | `Name`
   help                           | `Help needed`
+  needs_help                     | `Needs help`
   roster_lines                   | `Lines`
   printed                        | `Printed with the address`
   nothing                        | `Nothing`
@@ -115,10 +116,11 @@ data Summary { address: Text, name: Text, help: Text, lines: Text, printed: List
 Summary is fields.Fields
 
 fn summary_of(household: Household) -> Summary {
+  words = spelling.distinct(household.entries.filter_map(entry => entry.help)).join(" / ")
   Summary {
     address: address_of(household),
     name: household.name(),
-    help: spelling.distinct(household.entries.map(entry => entry.help)).join(" / "),
+    help: if words.is_empty() and household.needs_help() { say(:needs_help) } else { words },
     lines: listed(household.lines()),
     printed: review.printed_details(household),
   }

@@ -35,6 +35,13 @@ test "a detail that another household's row holds back is left out, and the line
   expect tab.texts(css(".notes:first-child li")) == ["山田 太郎 and 山田太郎 Lines 2, 4"]
 }
 
+test "a need that's only a ditto is shown as a need" {
+  tab = open_with(["林,1-1-1,,,杖,×", "森,1-1-2,,,同上,○"])
+  go(tab, "Households")
+  expect tab.texts(css("tbody td:not(:has(.badge))"))[4..] == ["1-1-2", "森", "Needs help", "3"]
+  expect tab.texts(css("tbody .badge")) == ["Nothing", "Name", "Help"]
+}
+
 test "a tidy roster has nothing to look at" {
   tab = open_with(["森,1-1-2,3,222,,○"])
   go(tab, "Households")

@@ -50,8 +50,10 @@ pub view Details(shared: Shared) {
     </span>
   }
   if not shared.help.is_empty() {
+    words = spelling.distinct(shared.help).join(" / ")
     <span class="help" lang="ja">
-      <b>{say(:needs_help)}</b>" {spelling.distinct(shared.help).join(" / ")}"
+      <b>{say(:needs_help)}</b>
+      if not words.is_empty() { " {words}" }
     </span>
   }
 }
