@@ -1,5 +1,5 @@
 import test_tabs { BrowserTab, css }
-import ../helpers { go, open_with, usual_headings }
+import ../helpers { go, open_sample, open_with, usual_headings }
 
 with test_tabs
 
@@ -248,4 +248,41 @@ test "there's an unclear list only if someone is on it" {
   go(tab, "Print")
   expect tab.texts(css(".paper h2")) == ["Round A", "Master list"]
   expect tab.texts(css(".sheet .detail")) == ["1 household, 1-1-1"]
+}
+
+test "a private word that passes for a building is pointed out, until it's taken out" {
+  tab = open_with(["原 次郎,1-2-3-202,1,,,○", "山田 太郎,1-2-3 車椅子 201,2,,,×"])
+  go(tab, "Print")
+  expect tab.texts(css(".place-names li")) == ["車椅子 Line 3"]
+  expect tab.has_text(css(".place-names"), "printed for everyone")
+  expect tab.has_text(css(".place-names"), "take it out of the roster in step 1")
+  expect not tab.is_disabled("Print these")
+
+  go(tab, "Roster")
+  tab.type(css("#roster"), tab.value(css("#roster")).replace("車椅子", ""))
+  go(tab, "Print")
+  expect tab.count(css(".place-names")) == 0
+  expect tab.texts(css(".sheet td.where")) == ["1-2-3 201", "1-2-3 202"]
+}
+
+test "the sample's towns and buildings are listed, in either language, and never printed" {
+  set_time_limit(120s)
+  tab = open_sample()
+  go(tab, "Print")
+  expect tab.texts(css(".place-names li")) == [
+    "桜ヶ丘 Line 2",
+    "さくらハイツ Line 5",
+    "グリーンコート Line 12",
+    "第二梅荘 Line 33",
+    "コーポ富士 Line 49",
+  ]
+
+  tab.set_printing(true)
+  expect tab.is_visible("Round A") and not tab.is_visible(css(".place-names"))
+  tab.set_printing(false)
+
+  tab.click("日本語")
+  go(tab, "印刷")
+  expect tab.texts(css(".place-names li"))[0] == "桜ヶ丘 2行目"
+  expect tab.has_text(css(".place-names"), "手順1")
 }
