@@ -134,6 +134,9 @@
   "site/src/views/print_step.Say.everything: Everything": "すべて",
   "site/src/views/print_step.Say.for_meeting_point: Only the meeting point’s": "本部用のみ",
   "site/src/views/print_step.Say.only_round: Only round {letter}": "{letter}コースのみ",
+  "site/src/views/print_step.Say.check_names: Check these names": "次の名前を確認してください",
+  "site/src/views/print_step.Say.about_names: These towns and buildings are printed for everyone, with or without consent. If any word here is private, take it out of the roster in step 1.": "これらの町名・建物名は、同意の有無にかかわらず全世帯について印刷されます。個人情報にあたる言葉があれば、手順1で名簿から消してください。",
+  "site/src/views/print_step.Say.on_line: Line {line}": "{line}行目",
   "site/src/views/problems.Say.blank: There’s no address.": "住所がありません。",
   "site/src/views/problems.Say.missing_number: It needs a district, a block and a building number.": "丁目・番・号の三つが必要です。",
   "site/src/views/problems.Say.turned_into_date: A spreadsheet has turned it into a date, the way 1-2-3 becomes 2001/2/3.": "表計算ソフトで日付に変わっています（例：1-2-3 が 2001/2/3 に）。",

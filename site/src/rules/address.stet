@@ -109,10 +109,21 @@ pub fn town_in(written: Str) -> Text? {
   if reading.numbers.is_empty() { none } else { reading.before }
 }
 
+// What may be a town's or a building's name in an address that's unclear. Other words may stand
+// beside a name there, so each word counts by itself too.
+pub fn possible_names(written: Str) -> List<Text> {
+  text = plain_text(written)
+  reading = find_numbers(text)
+  rest = if reading.numbers.is_empty() { text[..] } else { without_care_of(reading.after) }
+  words = reading.before.split(' ').list() + [rest] + rest.split(' ').list()
+  names = [reading.before.replace(" ", "")].list()
+    + words.map(word => with_plain_wing(split_door(word).0))
+  names.filter(name => not name.is_empty())
+}
+
 // A town keeps any space that follows it, since that makes it more likely to be a stray word.
 pub fn parse(written: Str) -> Place {
-  tidied = spelling.tidy(written).replace("(", " ").replace(")", " ")
-  text = without_postcode(tidied.trim())
+  text = plain_text(written)
   if text.is_empty() { return :unclear(Doubt { problem: :blank }) }
   if is_date(text) { return :unclear(Doubt { problem: :turned_into_date }) }
 
@@ -131,6 +142,11 @@ pub fn parse(written: Str) -> Place {
   }
 
   :unclear(Doubt { problem: :no_room, numbers: reading.numbers })
+}
+
+fn plain_text(written: Str) -> Text {
+  tidied = spelling.tidy(written).replace("(", " ").replace(")", " ")
+  without_postcode(tidied.trim())
 }
 
 fn without_postcode(text: Str) -> Str {
@@ -240,12 +256,9 @@ fn has_stray_word(address: Address) -> Bool {
 // Adds what follows the three numbers. Returns none unless that's a door in a building, since any
 // other words there may be private, and an address is printed for everyone.
 fn with_door(house: Address, written: Str) -> Address? {
-  text = trim_links(written)
-  if text.is_empty() { return house }
+  if trim_links(written).is_empty() { return house }
 
-  (before_room, room) = split_room(text)
-  (before_floor, written_floor) = split_floor(trim_links(before_room))
-  building = trim_links(before_floor)
+  (building, written_floor, room) = split_door(written)
   if room is none and written_floor is none { return none }
 
   // More digits than a wing's number has would be part of a phone number.
@@ -259,6 +272,13 @@ fn with_plain_wing(building: Str) -> Text {
   unmarked = without_suffix(building, after_wing) else return building
   (name, numeral) = numerals.trailing(unmarked) else return building
   "{name}{numeral.value}{building[unmarked.size..]}"
+}
+
+// Returns the building's name, and the floor and the room that are written after it.
+fn split_door(written: Str) -> (Str, FloorNumber?, RoomNumber?) {
+  (before_room, room) = split_room(trim_links(written))
+  (before_floor, floor) = split_floor(trim_links(before_room))
+  (trim_links(before_floor), floor, room)
 }
 
 fn trim_links(text: Str) -> Str {

@@ -11,7 +11,7 @@ pub type Towns { known: List<Town>, untrusted: List<Text> }
 
 const region_endings: [Str] = ["都", "道", "府", "県", "市", "区", "郡", "町", "村"]
 
-fn town_key(town: Str) -> Text { spelling.key_of(town).replace("ガ", "ケ") }
+pub fn town_key(town: Str) -> Text { spelling.key_of(town).replace("ガ", "ケ") }
 
 pub fn Towns.new(addresses: [Address]) -> Towns {
   var by_key = addresses.group_by(found => town_key(found.town))
@@ -60,6 +60,11 @@ fn looks_like_town(group: [Address]) -> Bool {
 fn is_shortened(key: Str, longer: Str) -> Bool {
   region = longer.strip_suffix(key) else return false
   spelling.without_suffix(region, region_endings) is not none
+}
+
+// Whether two keys are equal, or one is a shorter spelling of the other.
+pub fn may_be_same(key: Str, other: Str) -> Bool {
+  key == other or is_shortened(key, other) or is_shortened(other, key)
 }
 
 fn may_mean(key: Str, full_key: Str) -> Bool {

@@ -84,7 +84,7 @@ fn parse_own(entry: Entry) -> Place {
 type BuildingNames = Map<(Text, Lot), Map<Text, Text>>
 
 // A棟101 and A-101 are in the same wing.
-fn building_key(name: Str) -> Text {
+pub fn building_key(name: Str) -> Text {
   spelling.key_of(spelling.without_suffix(name, address.after_wing) else name)
 }
 

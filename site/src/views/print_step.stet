@@ -2,6 +2,7 @@
 import icons { Icon }
 import messages
 import ../rules/papers { Heading }
+import ../rules/place_names
 import ../rules/rounds
 import ../state
 import ./check_sheet { CheckSheet }
@@ -20,6 +21,9 @@ table Say                  | text: Literal? {
   everything               | `Everything`
   for_meeting_point        | `Only the meeting point’s`
   only_round(letter: Text) | `Only round {letter}`
+  check_names              | `Check these names`
+  about_names              | `These towns and buildings are printed for everyone, with or without consent. If any word here is private, take it out of the roster in step 1.`
+  on_line(line: Int)       | `Line {line}`
 }
 
 Say is translated
@@ -67,7 +71,25 @@ view Options(children: view()) {
     <button class="primary" on.click={Window.print()}>
       <Icon name={icons.printer}/>{say(:print_now)}
     </button>
+    <PlaceNames/>
     <small class="muted">{say(:about)}</small>
+  </section>
+}
+
+view PlaceNames() {
+  live names = place_names.on_papers(state.households)
+
+  if @names.is_empty() { return }
+  <section class="place-names">
+    <h3>{say(:check_names)}</h3>
+    <p>{say(:about_names)}</p>
+    <ul>
+      for found in @names key found.name {
+        <li>
+          <b lang="ja">{found.name}</b>" "<small class="muted">{say(:on_line(found.line))}</small>
+        </li>
+      }
+    </ul>
   </section>
 }
 

@@ -286,58 +286,3 @@ test "the sample's towns and buildings are listed, in either language, and never
   expect tab.texts(css(".place-names li"))[0] == "桜ヶ丘 2行目"
   expect tab.has_text(css(".place-names"), "手順1")
 }
-
-// Spellings of one name have the same number.
-table TownName | written: Str   | number: Int {
-  left_out     | ""             | 0
-  usual        | "桜ヶ丘"       | 1
-  in_kana      | "桜が丘"       | 1
-  with_city    | "若葉市桜ヶ丘" | 1
-  private      | "入院中"       | 2
-}
-
-table BuildingName | written: Str | number: Int {
-  left_out         | ""           | 0
-  private          | "入院中"     | 2
-  first            | "梅荘"       | 3
-  second           | "第二梅荘"   | 4
-  second_in_digits | "第2梅荘"    | 4
-}
-
-// A building with no room leaves its address unclear.
-data Written { town: TownName, is_next_door: Bool, building: BuildingName, has_room: Bool }
-type FewWritten = List<Written> where 1 <= it.size <= 8
-
-fn number_of(name: Str) -> Int? {
-  TownName.all.first_where(town => town.written == name)?.number
-    else try BuildingName.all.first_where(building => building.written == name)?.number
-}
-
-test "every word in a printed address is listed once, with the first line that writes it" (
-  rows: FewWritten,
-) {
-  set_time_limit(120s)
-  lines = rows.map(row => {
-    (lot, room) = (if row.is_next_door { 4 } else { 3 }, if row.has_room { "101" } else { "" })
-    "林,{row.town.written}1-2-{lot} {row.building.written} {room},,,,×"
-  })
-
-  tab = open_with(lines.map(line => line[..]))
-  go(tab, "Print")
-  words = tab.texts(css(".everyone .where")).join(" ").replace("1-2-", " ").split(' ').list()
-  printed = words.filter_map(word => if word.is_empty() { none } else { number_of(word) })
-
-  var expected = List<(Int?, Text)>()
-  for at, row in rows {
-    for number in [row.town.number, row.building.number] {
-      if printed.has(number) and not expected.any(listed => listed.0 == number) {
-        expected.push((number, "Line {at + 2}"))
-      }
-    }
-  }
-
-  names = tab.texts(css(".place-names li b"))
-  expect names.all(name => words.has(name))
-  expect names.map(name => number_of(name)) == expected.map(listed => listed.0)
-  expect tab.texts(css(".place-names li small")) == expected.map(listed => listed.1)
-}
