@@ -43,3 +43,18 @@ test "no jumble of a roster makes a correction panic" (jumble: List<Piece>, type
     _ = columns.with_role(text, section, section.roles.size - 1, :help)
   }
 }
+
+// Line 4 is unclear, but without it nothing vouches for 桜台, and the no's address is unclear too.
+test "a row isn't removed if a no's door depends on it" {
+  text = """
+    氏名,住所,電話,同意
+    山田 太郎,1-2-3,111,○
+    山田,桜台1-2-3,,×
+    林,桜台1-2-5-101,,
+    森,1-2-5 梅荘102,,
+    岡,1-2-5 松荘102,,
+    """
+  all = plan.households_of(roster.entries_of(columns.sections_of(text)))
+  expect all[0].shared(:phone).is_empty() and all[2].place is :unclear(_)
+  expect remove(text, all[2]) is none
+}
