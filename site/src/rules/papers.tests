@@ -628,7 +628,23 @@ test "removing an unclear household never prints more of anyone else" (rows: Few
     "{rows[at].name.written},{rows[at].home.written},{at},{rows[at].answer.cell}"
   })
 
-  text = "氏名,住所,電話,同意\n{lines.join("\n")}"
+  expect_no_more_after_removal("氏名,住所,電話,同意\n{lines.join("\n")}")
+}
+
+test "nor does it where towns and buildings are settled by other rows" {
+  addresses = ["1-2-3", "桜台1-2-3", "練馬区桜台1-2-3", "大阪市桜台1-2-4", "桜台1-2-5-101", "3-1-1"]
+  others =
+    each("森,1-2-5 梅荘102,,\n岡,1-2-5 松荘102,,", "森,練馬区桜台1-2-6,,\n岡,大阪市桜台1-2-7,,")
+  for (yes, no) in addresses.flat_map(a => addresses.map(b => (a, b))) {
+    for third in addresses {
+      expect_no_more_after_removal(
+        "氏名,住所,電話,同意\n山田 太郎,{yes},111,○\n山田,{no},,×\n林,{third},,\n{others}"
+      )
+    }
+  }
+}
+
+fn expect_no_more_after_removal(text: Str) {
   before = papers_from(text, Settings {})
   for household in households_from(text) {
     if household.place is :clear(_) { continue }
