@@ -59,7 +59,7 @@
   "site/src/views/addresses_step.Say.saved: Line {line} was corrected.": "{line}行目を直しました。",
   "site/src/views/addresses_step.Say.remove: Remove line {line} from the roster": "{line}行目を名簿から削除",
   "site/src/views/addresses_step.Say.removed: Line {line} was removed.": "{line}行目を削除しました。",
-  "site/src/views/addresses_step.Say.not_removed: Line {line} wasn’t removed, because it withholds consent for another row with this name. Correct its address instead.": "{line}行目は削除しませんでした。この行の不同意が、同じ氏名のほかの行にも適用されているためです。住所を直してください。",
+  "site/src/views/addresses_step.Say.not_removed: Line {line} wasn’t removed, because it withholds consent for another row with this name, or another row’s address depends on it. Correct its address instead.": "{line}行目は削除しませんでした。この行の不同意が、同じ氏名のほかの行にも適用されているか、ほかの行の住所の判断にこの行が使われているためです。住所を直してください。",
   "site/src/views/addresses_step.Say.unified: Unified addresses": "表記をそろえた住所",
   "site/src/views/addresses_step.Say.unified_help: Kanji, wide digits and hyphens all come out one way. Addresses are printed for everyone, with or without consent.": "漢数字・全角数字・ハイフンを一つの書き方にそろえます。住所は、同意の有無にかかわらず印刷されます。",
   "site/src/views/addresses_step.Say.line: Line": "行",

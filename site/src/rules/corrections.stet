@@ -2,11 +2,13 @@
 import ./address { Place }
 import ./cells { Row }
 import ./columns { Section }
+import ./consent { Detail }
 import ./dittos
 import ./households { Household }
 import ./plan
 import ./review
 import ./roster
+import ./spelling
 import ./unify
 
 // This and `remove` go from the last row up, since a row that shrinks moves the lines below it.
@@ -16,15 +18,41 @@ pub fn readdress(text: Str, household: Household, address: Str) -> Text {
   changed
 }
 
-// Returns none if its rows hold back something of another household's, which would then be printed.
+// Returns none if more of another household's could be printed without its rows.
 pub fn remove(text: Str, household: Household) -> Text? {
-  for other in plan.households_of(roster.entries_of(columns.sections_of(text))) {
+  before = households_of(text)
+  for other in before {
     if review.rows_holding_back(other).any(row => household.lines().has(row.line)) { return none }
   }
 
   var changed = Text(text)
   for line in reverse household.lines() { changed = without_line(changed, line) }
+
+  // A row may also vouch for the town of another's no, which counts only while its door is clear.
+  were_printed = printed_for(before)
+  if printed_for(households_of(changed)).any(found => not were_printed.has(found)) { return none }
   changed
+}
+
+fn households_of(text: Str) -> List<Household> {
+  plan.households_of(roster.entries_of(columns.sections_of(text)))
+}
+
+// Every value that's printed, with the key of its household's name. A quoted address is no detail.
+fn printed_for(all: [Household]) -> Set<(Text, Detail?, Text)> {
+  var printed = Set<(Text, Detail?, Text)>()
+  for household in all {
+    name = spelling.name_key(household.name())
+    for detail in Detail.all {
+      for value in household.shared(detail) { printed.add((name, detail, value)) }
+    }
+
+    if household.place is :unclear(_) and household.may_be_quoted() {
+      printed.add((name, none, household.entries[0].address))
+    }
+  }
+
+  printed
 }
 
 // Where the household would be with this address. That depends on the rest of the roster too.

@@ -34,7 +34,7 @@ type Piece = Int where 0 <= it < 15
 test "no jumble of a roster makes a correction panic" (jumble: List<Piece>, typed: List<Piece>) {
   text = jumble.map(piece => pieces[piece]).join("")
   address = typed.map(piece => pieces[piece]).join("").replace("\n", "")
-  for household in plan.households_of(roster.entries_of(columns.sections_of(text))) {
+  for household in households_of(text) {
     _ = place_with(text, household, address)
     _ = remove(text, household)
   }
@@ -54,7 +54,7 @@ test "a row isn't removed if a no's door depends on it" {
     森,1-2-5 梅荘102,,
     岡,1-2-5 松荘102,,
     """
-  all = plan.households_of(roster.entries_of(columns.sections_of(text)))
+  all = households_of(text)
   expect all[0].shared(:phone).is_empty() and all[2].place is :unclear(_)
   expect remove(text, all[2]) is none
 }

@@ -22,7 +22,7 @@ table Say                 | text: Literal? {
   saved(line: Int)        | `Line {line} was corrected.`
   remove(line: Int)       | `Remove line {line} from the roster`
   removed(line: Int)      | `Line {line} was removed.`
-  not_removed(line: Int)  | `Line {line} wasn’t removed, because it withholds consent for another row with this name. Correct its address instead.`
+  not_removed(line: Int)  | `Line {line} wasn’t removed, because it withholds consent for another row with this name, or another row’s address depends on it. Correct its address instead.`
   unified                 | `Unified addresses`
   unified_help            | `Kanji, wide digits and hyphens all come out one way. Addresses are printed for everyone, with or without consent.`
   line                    | `Line`
