@@ -63,6 +63,11 @@ fn entry_of(row: Row, own: Row, section: Section) -> Entry {
     }
   }
 
+  // Nothing else changes the answer in its consent columns.
+  claim result.consent == consent_in(row, section) or any column in section.objecting_columns {
+    consent.parse(row.cell(column)) is :refused | :only(_)
+  }
+
   roles = section.roles
   answer = consent_in(row, section)
   needs = cells_for(:help, row, roles).filter(cell => asks_for_help(cell))
