@@ -161,8 +161,10 @@
   "site/src/views/roster_step.Say.column: Column {number}": "{number}列目",
   "site/src/views/roster_step.Say.role_of: Column {number}, from line {line}": "{line}行目からの{number}列目",
   "site/src/views/roster_step.Say.only_objects: This column can only object. A no or an “only” here makes the whole row a no, and anything else is ignored.": "この列は不同意だけを読み取ります。「×」や「〜のみ」があれば行全体を不同意とし、それ以外は無視します。",
+  "site/src/views/roster_step.Say.group_printed: The group is printed for everyone, like the address, with or without consent. Only its number is printed, and never the cell’s words.": "班は住所と同じく、同意の有無にかかわらず印刷します。印刷するのは番号だけで、欄に書かれた言葉は載せません。",
+  "site/src/views/roster_step.Say.group_ignored: Only the leftmost Group column is read, so this one is ignored.": "班の列はいちばん左のものだけを読み取るため、この列は使いません。",
   "site/src/views/roster_step.Say.no_consent: No column records consent, so these households will be printed as addresses only.": "同意の列がないため、これらの世帯は住所だけを印刷します。",
-  "site/src/views/roster_step.Say.role: {role, select, full_name {Name} address {Address} building {Building name} room {Room} people {People} phone {Phone} help {Help needed} consent {Consent} other {Not used}}": "{role, select, full_name {氏名} address {住所} building {建物名} room {部屋番号} people {人数} phone {電話} help {要支援} consent {同意} other {使わない}}",
+  "site/src/views/roster_step.Say.role: {role, select, full_name {Name} address {Address} building {Building name} room {Room} people {People} phone {Phone} help {Help needed} consent {Consent} group {Group} other {Not used}}": "{role, select, full_name {氏名} address {住所} building {建物名} room {部屋番号} people {人数} phone {電話} help {要支援} consent {同意} group {班} other {使わない}}",
   "site/src/views/roster_step.Say.how_consent: How consent is read": "同意欄の読み方",
   "site/src/views/roster_step.Say.consent_all: Name, number of people, phone and help needed are printed.": "氏名・人数・電話・必要な支援を印刷します。",
   "site/src/views/roster_step.Say.consent_some: Only the details that are listed are printed.": "書かれた項目だけを印刷します。",

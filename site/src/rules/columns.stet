@@ -14,6 +14,7 @@ pub table Role | heading: Str {
   phone        | "電話"
   help         | "要支援"
   consent      | "同意"
+  group        | "班"
   unused       | "(不使用)"
 }
 
@@ -22,7 +23,7 @@ pub data Section {
   heading: Row?,
   roles: List<Role>,
   rows: List<Row>,
-  // These have no role, but a heading such as 同意(電話), so a no in one counts and a yes doesn't.
+  // These have no detail, but a heading such as 同意(電話), so a no in one counts and a yes doesn't.
   objecting_columns: List<Int> = [],
 }
 
@@ -58,7 +59,7 @@ fn objecting_columns_of(section: Section) -> List<Int> {
   var found = List<Int>()
   for column, role in section.roles {
     words = spelling.key_of(heading.cell(column))
-    if role is :unused and (words.contains("同意") or words.contains("consent")) {
+    if role is :unused | :group and (words.contains("同意") or words.contains("consent")) {
       found.push(column)
     }
   }
@@ -99,7 +100,7 @@ fn Section.could_hold(self, row: Row, named: [Role]) -> Bool {
     cell = row.cell(column)
     if @roles[column] is :consent and consent.parse(cell) is :unreadable { return false }
     if cell == Role.unused.heading { return false }
-    is_remark = @roles[column] is :unused and cell == "世帯主"
+    is_remark = @roles[column] is :unused | :group and cell == "世帯主"
     if role is :unused or is_remark { continue }
     if role != @roles[column] or role is :full_name { return false }
     if role is :address and not spelling.tidy(cell).has('(') { return false }
@@ -132,6 +133,7 @@ table role_of_word(word: Str) -> Role? {
   "要支援" or "支援" or "要支援者" or "要援護" or "要配慮" or "支援内容" => :help
   "help" or "needshelp"                 => :help
   "同意" or "同意欄" or "共有同意" or "情報共有" or "共有可否" or "consent" => :consent
+  "班" or "班名" or "班番号" or "group" => :group
   else                                  => none
 }
 
@@ -176,12 +178,16 @@ fn likeliest(rows: [Row], roles: [Role], passes: fn(Str) -> Bool) -> Int? {
 
 const remarks_headings: [Str] = ["備考", "メモ", "notes", "remarks"]
 
-// Whether a column may be filled in with ○ or あり. Any that the page doesn't know may be.
+// Whether a column may be filled in with ○ or あり. Any that the page doesn't know may be, and so may
+// a group's, whose words aren't read.
 pub fn Section.may_hold_marks(self, column: Int) -> Bool {
   role = @roles.get(column) else return false
   is_remarks = @heading is some(row) and remarks_headings.has(spelling.key_of(row.cell(column)))
-  role is :help | :consent | :unused and not is_remarks
+  role is :help | :consent | :group | :unused and not is_remarks
 }
+
+// If there are several, only the leftmost is read.
+pub fn Section.group_column(self) -> Int? { @roles.find(:group) }
 
 // A row of headings is known by its address column, so the last of those has to stay. If it has
 // none, it's known by its names.

@@ -1,5 +1,5 @@
-// Writes out the dittos in names and addresses, and whether one for help means no. Consent, a
-// number of people, a phone and words about help are never inherited like that.
+// Writes out the dittos in names, addresses and groups, and whether one for help means no. Consent,
+// a number of people, a phone and words about help are never inherited like that.
 import ./address
 import ./cells { Row }
 import ./columns { Section }
@@ -7,7 +7,7 @@ import ./roster { is_part_of_address }
 import ./spelling { ditto_marks }
 
 // An address that has a ditto mark left in it is unclear, and is never quoted. Under help, it's a
-// need with no words.
+// need with no words, and it gives no group.
 const unknown = "同上?"
 const borrowed = "(同上)"
 
@@ -38,6 +38,9 @@ fn written_out_below(above: Row, own: Row, section: Section) -> Row {
       is_whole = above.cells.size == section.roles.size
       means_no = is_whole and not roster.asks_for_help(above.cell(column))
       row.cells[column] = if means_no { no_help } else { unknown }
+    } else if section.group_column() == column and is_ditto(cell) {
+      gives_group = roster.group_in(above, section) is not none
+      row.cells[column] = if gives_group { Text(above.cell(column)) } else { unknown }
     } else if is_part_of_address(role) and repeated(cell, above, column, section) is some(text) {
       row.cells[column] = text
       repeats.push(column)

@@ -4,6 +4,7 @@ import ./cells { Row }
 import ./columns { Role, Section }
 import ./consent { Consent, Detail }
 import ./dittos
+import ./groups { GroupNumber }
 import ./numerals
 import ./spelling
 
@@ -16,6 +17,7 @@ pub data Entry {
   // It's none unless someone there needs help, and empty if the row says so with just a ditto.
   help: Text? = none,
   consent: Consent = :unrecorded,
+  group: GroupNumber? = none,
   // Whether a column that can only object has done so.
   is_stopped: Bool = false,
   // Whether the row has more or fewer cells than there are columns.
@@ -80,6 +82,7 @@ fn entry_of(row: Row, own: Row, section: Section) -> Entry {
     phone: spelling.tidy(without_dittos(cells_for(:phone, row, roles)).join(" / ")),
     help: if needs.is_empty() { none } else { without_dittos(needs).join(" / ") },
     consent: if is_stopped and answer is not :unreadable { :refused } else { answer },
+    group: group_in(row, section),
     is_stopped,
     may_have_slipped: row.cells.size != roles.size,
     has_ditto: dittos.are_in_address(own, section),
@@ -92,6 +95,14 @@ fn without_dittos(cells: [Text]) -> List<Text> {
 
 pub fn name_in(row: Row, section: Section) -> Text {
   cells_for(:full_name, row, section.roles).join(" ")
+}
+
+// A group is printed without consent, and in a row that has slipped, it may be a number of people.
+pub fn group_in(row: Row, section: Section) -> GroupNumber? {
+  claim if row.cells.size != section.roles.size { result is none }
+
+  if row.cells.size != section.roles.size { return none }
+  groups.parse(row.cell(try section.group_column()))
 }
 
 fn cells_for(wanted: Role, row: Row, roles: [Role]) -> List<Text> {
@@ -131,7 +142,8 @@ pub fn may_have_stray_number(row: Row, column: Int, section: Section) -> Bool {
   missing = section.roles.size - row.cells.size
   for source in max(column + min(missing, 0), 0)..=column + max(missing, 0) {
     role = section.roles[source]
-    if role is :people | :full_name or (role is :unused and section.may_hold_marks(source)) {
+    if role is :people | :full_name | :group
+        or (role is :unused and section.may_hold_marks(source)) {
       return true
     }
   }
@@ -237,6 +249,6 @@ fn is_printed(role: Role, answer: Consent) -> Bool {
     :people => answer.allows(:people)
     :phone => answer.allows(:phone)
     :help => answer.allows(:help)
-    :consent | :unused => false
+    :consent | :group | :unused => false
   }
 }

@@ -11,6 +11,7 @@ test "columns are found by their headings, in any order, and the others are igno
       phone: "090-1",
       help: "杖",
       consent: :everything,
+      group: 3,
     },
   ]
 }

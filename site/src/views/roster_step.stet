@@ -20,8 +20,10 @@ table Say                         | text: Literal? {
   column(number: Int)             | `Column {number}`
   role_of(number: Int, line: Int) | `Column {number}, from line {line}`
   only_objects                    | `This column can only object. A no or an “only” here makes the whole row a no, and anything else is ignored.`
+  group_printed                   | `The group is printed for everyone, like the address, with or without consent. Only its number is printed, and never the cell’s words.`
+  group_ignored                   | `Only the leftmost Group column is read, so this one is ignored.`
   no_consent                      | `No column records consent, so these households will be printed as addresses only.`
-  role(role: Role)                | `{role, select, full_name {Name} address {Address} building {Building name} room {Room} people {People} phone {Phone} help {Help needed} consent {Consent} other {Not used}}`
+  role(role: Role)                | `{role, select, full_name {Name} address {Address} building {Building name} room {Room} people {People} phone {Phone} help {Help needed} consent {Consent} group {Group} other {Not used}}`
   how_consent                     | `How consent is read`
   consent_all                     | `Name, number of people, phone and help needed are printed.`
   consent_some                    | `Only the details that are listed are printed.`
@@ -96,6 +98,11 @@ view Columns(at: Int, section: Section) {
               <option value={choice.name}>{say(:role(choice))}</option>
             }
           </select>
+          if role is :group {
+            <p class="about-group">
+              {say(if section.group_column() == column { :group_printed } else { :group_ignored })}
+            </p>
+          }
           if section.objecting_columns.has(column) {
             <p class="only-objects">{say(:only_objects)}</p>
           }

@@ -26,6 +26,20 @@ test "a column that can only object says so, until it's given a role" {
   expect tab.count(css(".only-objects")) == 0
 }
 
+test "a group column can be chosen, and says that its number is printed without consent" {
+  tab = open_tab("/")
+  tab.type(css("#roster"), "氏名,住所,区分,班名\n林,1-1-1,3,桜")
+  expect tab.value("Column 4, from line 1") == "group"
+  expect tab.has_text(css(".about-group"), "with or without consent. Only its number is printed")
+
+  tab.type("Column 3, from line 1", "Group")
+  expect tab.value(css("#roster")) == "氏名,住所,班,班名\n林,1-1-1,3,桜"
+  expect tab.texts(css(".about-group")).map(note => note.contains("is ignored")) == [false, true]
+
+  tab.click("日本語")
+  expect tab.texts(css(".about-group"))[0].contains("同意の有無にかかわらず")
+}
+
 test "the roster outlasts a reload, and no other tab can read it" {
   tab = open_tab("/")
   tab.type(css("#roster"), "林,1-1-1")

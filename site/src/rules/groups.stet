@@ -1,0 +1,42 @@
+// The groups, 班, into which an association is divided.
+import ./numerals
+import ./spelling { without_prefix, without_suffix }
+
+const largest_number = 99
+
+pub type GroupNumber = Int where 1 <= it <= largest_number
+
+// The whole cell has to be understood, and only its number is kept. Its words may be a leader's
+// name, and a group is printed without consent.
+pub fn parse(cell: Str) -> GroupNumber? {
+  text = spelling.tidy(cell)
+  bare = without_suffix(text, ["班", "組"]) else text
+  (numeral, rest) = try numerals.leading((without_prefix(bare, ["第"]) else bare).trim())
+  if rest.is_empty() { GroupNumber.of(numeral.value) } else { none }
+}
+
+test parse {
+  "1"            => 1
+  "９９"         => 99
+  "03"           => 3
+  "第1班"        => 1
+  "第 ２ 組"     => 2
+  "第三"         => 3
+  "十二班"       => 12
+  "二〇"         => 20
+  ""             => none
+  "班"           => none
+  "0"            => none
+  "100"          => none
+  "百"           => none
+  "-1"           => none
+  "1.5"          => none
+  "1 2"          => none
+  "2組3班"       => none
+  "3班班"        => none
+  "3班長"        => none
+  "3人"          => none
+  "A"            => none
+  "田中さんの班" => none
+  "三田班"       => none
+}

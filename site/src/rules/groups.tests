@@ -1,0 +1,67 @@
+import ./columns
+import ./roster { Entry }
+
+fn entries_in(text: Str) -> List<Entry> { roster.entries_of(columns.sections_of(text)) }
+
+// The group that each row gives, or 0 for none.
+fn given_in(text: Str) -> List<Int> { entries_in(text).map(entry => Int(entry.group else 0)) }
+
+test "the column is known by its heading, and never guessed" {
+  for heading in ["班", "班名", "班番号", "Group", "班（新）"] {
+    expect given_in("氏名,住所,{heading}\n林,1-1-1,3班") == [3]
+  }
+
+  expect given_in("氏名,住所,班長\n林,1-1-1,3班") == [0]
+  expect given_in("林,1-1-1,3班\n森,1-1-2,4班") == [0, 0]
+}
+
+test "only a list's leftmost column is read, even where it's blank" {
+  expect given_in("班,住所,班名\n1,1-1-1,2\n,1-1-2,2\n住所,班\n1-1-3,4") == [1, 0, 4]
+}
+
+test "a ditto repeats the group that the row above gives, and a blank doesn't" {
+  expect given_in("班,住所\n同上,a\n3,b\n\u{3003},c\n同上,d\n,e\n同上,f\n4,g\n班,住所\n同上,h")
+    == [0, 3, 3, 3, 0, 0, 4, 0]
+}
+
+test "a row with too many or too few cells gives none, and passes none on" {
+  expect given_in("班,住所,備考\n1,a,\n2,b\n同上,c,\n3,d,,\n同上,e,\n4,f,\n同上,g\n同上,h,")
+    == [1, 0, 0, 0, 0, 4, 0, 0]
+}
+
+test "a no still counts in a group column whose heading is about consent" {
+  expect entries_in("住所,同意,班（同意者のみ）\n1-1-1,○,×")[0].consent == :refused
+}
+
+const other_headings: [Str] = ["氏名", "住所", "部屋番号", "人数", "電話", "要支援", "同意", "備考"]
+const other_cells: [Str] = ["健二", "1-2-3", "", "2", "111", "あり", "○", "入院中"]
+
+// Before it had a role, 班 was read as 区分 still is. Each row is followed by one of dittos.
+test "the column changes nothing else that's read, wherever it is and whichever cell slips" {
+  cell = each("3", "○", "×", "\u{3003}")
+  for at in 0..=other_cells.size {
+    var headings = other_headings.list(), whole = other_cells.list()
+    headings.insert(at, "班")
+    whole.insert(at, cell)
+    var text = headings.join(",")
+    for column in 0..whole.size {
+      (before, after) = (whole[..column].list(), whole[column + 1..].list())
+      for row in [
+        whole,
+        before,
+        before + after,
+        whole[..column + 1].list() + whole[column..].list(),
+      ] {
+        text.add("\n{row.join(",")}\n{whole.map(_ => "同上").join(",")}")
+      }
+    }
+
+    expect entries_in(text).map(entry => Entry { ..entry, group: none })
+      == entries_in(text.replace("班", "区分"))
+  }
+}
+
+test "nor does it make a household's row into headings" {
+  entries = entries_in("氏名,住所,同意,班\n山田,住所（転居予定）,同意,世帯主\n林,1-1-1,○,2")
+  expect entries.map(entry => entry.name) == ["山田", "林"]
+}
