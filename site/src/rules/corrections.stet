@@ -4,6 +4,7 @@ import ./cells { Row }
 import ./columns { Section }
 import ./consent { Detail }
 import ./dittos
+import ./groups
 import ./households { Household }
 import ./plan
 import ./review
@@ -83,6 +84,13 @@ fn with_address(text: Str, line: Int, address: Str) -> Text {
   // A short row has now been filled out, so any doubt about its consent has to be written down.
   if roles.find(:consent) is some(column)
       and roster.consent_in(row, section) != roster.consent_in(found, section) {
+    row.cells[column].add("?")
+  }
+
+  // So does the doubt about its group, which may be a number of people that has slipped.
+  if found.cells.size < roles.size
+      and section.group_column() is some(column)
+      and (groups.parse(row.cell(column)) is not none or dittos.is_ditto(row.cell(column))) {
     row.cells[column].add("?")
   }
 

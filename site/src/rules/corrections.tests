@@ -24,6 +24,57 @@ test "a ditto keeps its meaning when the row above it changes or goes" {
   expect with_address(text, 3, "2-2-2") == "氏名,住所\n岡,1-1-1\n林,2-2-2\n森,2丁目(同上)"
 }
 
+test "a short row's number doesn't become a group when its address is corrected" {
+  expect with_address("氏名,住所,班,人数,同意\n佐藤,1丁目,7,×", 2, "1-1-2").lines()[1]
+    == "佐藤,1-1-2,7?,×,?"
+}
+
+test "a ditto for the group is written out when the row above it goes" {
+  expect without_line("班,住所\n1,1-1-1\n2班,2丁目\n同上,1-1-3", 3) == "班,住所\n1,1-1-1\n2班,1-1-3"
+  expect without_line("班,住所\n1,1-1-1\n,2丁目\n同上,1-1-3", 3) == "班,住所\n1,1-1-1\n同上?,1-1-3"
+}
+
+table GroupCell | written: Str {
+  first         | "1"
+  second        | "第二班"
+  blank         | ""
+  words         | "桜"
+  ditto         | "同上"
+  mark          | "\u{3003}"
+}
+
+table Width | ending: Str {
+  whole     | ","
+  short     | ""
+  long      | ",,"
+}
+
+data Member { group: GroupCell, width: Width, is_clear: Bool }
+type FewMembers = List<Member> where it.size <= 6
+
+fn groups_by_name(text: Str) -> Map<Text, Int?> {
+  Map.of(households_of(text), household => {
+    (Text(household.name()), household.entries[0].group.map(number => Int(number)))
+  })
+}
+
+test "no correction or removal changes what any row's group cell gives" (members: FewMembers) {
+  var text = "氏名,住所,班,備考"
+  for at, one in members {
+    address = if one.is_clear { "1-1-{at + 1}" } else { "2丁目" }
+    text.add("\n住民{at},{address},{one.group.written}{one.width.ending}")
+  }
+
+  before = groups_by_name(text)
+  for household in households_of(text) {
+    if household.place is :clear(_) { continue }
+    removed = remove(text, household) else panic("it holds nobody back")
+    for changed in [removed, readdress(text, household, "2-2-2")] {
+      for name, group in groups_by_name(changed) { expect group == before[name] }
+    }
+  }
+}
+
 const pieces: List<Text> = [
   "氏名", "住所", "同意", "林", "1-1-1", "2丁目", "同上", "○", ",", ",", "\t", "、", "\"", "\n",
   "\n",

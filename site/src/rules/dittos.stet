@@ -14,7 +14,7 @@ const borrowed = "(同上)"
 // This isn't なし, which in a short row would look like a no that had slipped from the consent.
 const no_help = "特になし"
 
-fn is_ditto(cell: Str) -> Bool { ditto_marks.has(spelling.tidy(cell)) }
+pub fn is_ditto(cell: Str) -> Bool { ditto_marks.has(spelling.tidy(cell)) }
 
 // Whether a cell only points at the row above, and so has nothing to print.
 pub fn has_no_words(cell: Str) -> Bool { is_ditto(cell) or cell == unknown }
