@@ -6,6 +6,9 @@ const largest_number = 99
 
 pub type GroupNumber = Int where 1 <= it <= largest_number
 
+// A door is in `no_group` if no row in its block gives one. That counts as one more group.
+pub type Group = numbered(GroupNumber) | no_group
+
 // The whole cell has to be understood, and only its number is kept. Its words may be a leader's
 // name, and a group is printed without consent.
 pub fn parse(cell: Str) -> GroupNumber? {

@@ -30,7 +30,7 @@ pub spec fn is_in_walking_order(stops: [Stop]) -> Bool {
 }
 
 // The size of a building's name comes before the name, so that 2号棟 is visited before 10号棟.
-fn position(address: Address) -> (Text, Int, Int, Int, (Int, Text), Int, Int) {
+pub fn position(address: Address) -> (Text, Int, Int, Int, (Int, Text), Int, Int) {
   lot = address.lot
   building = (address.building.size, address.building)
   (
