@@ -98,6 +98,8 @@
   "site/src/views/households_step.Say.silent_help: They need help, but that can’t be shared. A round allows extra time for them without saying why.": "支援が必要ですが、共有の同意がありません。理由は載せずに、コースの時間だけを加算します。",
   "site/src/views/households_step.Say.same_door: Different names share a door. They’re kept as separate households.": "同じ住所に別の氏名があります。別々の世帯として扱います。",
   "site/src/views/households_step.Say.same_name: One name has several addresses. Each is kept, in case they’re different people.": "同じ氏名に複数の住所があります。別の方かもしれないので、すべて残します。",
+  "site/src/views/households_step.Say.mixed_groups: The rows at one door give different groups. The door is in the first that’s given.": "同じ住所の行に別々の班が書かれています。最初に書かれた班に入れます。",
+  "site/src/views/households_step.Say.without_group: No row at this door gives a group. It goes with the nearest door before it in its block that has one, or else the nearest after, or else in “No group”.": "この住所のどの行からも班を読み取れません。同じ街区で班のわかる直前の住戸、なければ直後の住戸と同じ班に入れ、どちらもなければ「班なし」とします。",
   "site/src/views/households_step.Say.households_help: In walking order. This table is for you alone, and is never printed.": "歩く順に並んでいます。この表は事務局の確認用で、印刷されません。",
   "site/src/views/households_step.Say.address: Address": "住所",
   "site/src/views/households_step.Say.name: Name": "氏名",

@@ -2,6 +2,7 @@
 // share.
 import ./address { Address, Place }
 import ./consent { Detail }
+import ./groups { GroupNumber }
 import ./roster { Entry }
 import ./spelling { name_key }
 import ./unify { Placed }
@@ -302,6 +303,9 @@ pub fn Household.lines(self) -> List<Int> { @entries.map(entry => entry.line) }
 
 // This goes by every row, whatever its consent, and so is only for the secretary and for timing.
 pub fn Household.needs_help(self) -> Bool { @entries.any(entry => entry.help is not none) }
+
+// The group of its first row that gives one. Its door may be in another.
+pub fn Household.group(self) -> GroupNumber? { @entries.filter_map(entry => entry.group).first() }
 
 // Whether one of its own rows objects.
 pub fn Household.objects_to(self, detail: Detail) -> Bool {

@@ -12,6 +12,8 @@ pub type Concern =
   | silent_help
   | same_door
   | same_name
+  | mixed_groups
+  | without_group
 
 // `names` has one for each household that the note is about, and `lines` has all their rows.
 pub data Note { concern: Concern, names: List<Text>, lines: List<Int> }
@@ -31,7 +33,24 @@ fn groups_with(concern: Concern, all: [Household]) -> List<List<Household>> {
       each_alone(all, household => household.needs_help() and household.shared(:help).is_empty())
     :same_door => sharing(all, household => door_of(household))
     :same_name => sharing(all, household => name_key(household.name()))
+    :mixed_groups => doors_giving(all, count => count > 1)
+    :without_group => doors_giving(all, count => count == 0)
   }
+}
+
+// The households at each door, if the number of different groups that its rows give passes. There's
+// nothing to say unless some door's rows give one.
+fn doors_giving(all: [Household], passes: fn(Int) -> Bool) -> List<List<Household>> {
+  if not all.any(household => household.place is :clear(_) and household.group() is not none) {
+    return []
+  }
+
+  doors =
+    all.filter(household => household.place is :clear(_)).group_by(household => household.place)
+  doors.values().filter(door => {
+    rows = door.flat_map(household => household.entries)
+    passes(Set.of(rows.filter_map(entry => entry.group)).size)
+  })
 }
 
 // For each name, and then for each door where the names differ, the households that lose something

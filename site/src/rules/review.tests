@@ -1,3 +1,5 @@
+import ./door_groups
+
 fn outline(rows: Str) -> List<(Concern, List<Int>)> {
   notes_on(households.households_in(rows)).map(note => (note.concern, note.lines))
 }
@@ -32,4 +34,19 @@ test held_back {
   "林,1-1-1,○\n林,1-1-1,×"                             => []
   "林,1-1-1\n林,2丁目,×"                               => []
   ",1-1-1,○,111\n,2丁目,×"                             => []
+}
+
+fn about_groups(rows: Str) -> List<(Concern, List<Int>)> {
+  notes_on(door_groups.households_under(rows))
+    .filter(note => note.concern is :mixed_groups | :without_group)
+    .map(note => (note.concern, note.lines))
+}
+
+test about_groups {
+  "1,林,1-1-1,\n第一班,森,1-1-1,\n,岡,1-1-1,"         => []
+  "1,林,1-1-1,\n2,林,1-1-1,\n,森,1-1-1,"              => [(:mixed_groups, [2, 3, 4])]
+  ",林,1-1-1,\n1,岡,1-1-2,\n桜,森,1-1-1,"             => [(:without_group, [2, 4])]
+  // An unclear address is no door.
+  "1,林,2丁目,\n2,林,2丁目,\n,森,3丁目,\n1,岡,1-1-1," => []
+  "1,林,2丁目,\n,森,1-1-1,"                           => []
 }

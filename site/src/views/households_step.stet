@@ -21,6 +21,8 @@ table Say                        | text: Literal? {
   silent_help                    | `They need help, but that can’t be shared. A round allows extra time for them without saying why.`
   same_door                      | `Different names share a door. They’re kept as separate households.`
   same_name                      | `One name has several addresses. Each is kept, in case they’re different people.`
+  mixed_groups                   | `The rows at one door give different groups. The door is in the first that’s given.`
+  without_group                  | `No row at this door gives a group. It goes with the nearest door before it in its block that has one, or else the nearest after, or else in “No group”.`
   households                     | `Households`
   households_help                | `In walking order. This table is for you alone, and is never printed.`
   address                        | `Address`
@@ -94,6 +96,8 @@ fn explain(concern: Concern) -> Text {
     :silent_help => :silent_help
     :same_door => :same_door
     :same_name => :same_name
+    :mixed_groups => :mixed_groups
+    :without_group => :without_group
   })
 }
 

@@ -1,5 +1,5 @@
 import test_tabs { css }
-import ../helpers { go, open_with }
+import ../helpers { go, missing_groups, mixed_door, open_grouped, open_with, three_groups }
 
 with test_tabs
 
@@ -46,4 +46,20 @@ test "a tidy roster has nothing to look at" {
   tab = open_with(["森,1-1-2,3,222,,○"])
   go(tab, "Households")
   expect tab.texts(css("h2")) == ["No repeat rows", "Households"]
+}
+
+test "the lines at a door that gives no group, or several, are listed" {
+  complete = open_grouped(three_groups)
+  go(complete, "Households")
+  expect complete.count(css(".notes")) == 0
+
+  missing = open_grouped(missing_groups)
+  go(missing, "Households")
+  expect missing.has_text(css(".notes p"), "No row at this door gives a group.")
+  expect missing.texts(css(".notes li")) == ["山田 Line 2", "林 Line 5", "森 Line 6"]
+
+  mixed = open_grouped(mixed_door)
+  go(mixed, "Households")
+  expect mixed.has_text(css(".notes:last-child p"), "give different groups")
+  expect mixed.texts(css(".notes:last-child li")) == ["山田 太郎 and 山田 キヨ Lines 2, 3, 5"]
 }
