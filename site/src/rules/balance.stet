@@ -59,6 +59,38 @@ pub fn best_cut(timeline: [Int], runs: Int) -> List<Int> {
   even_cut(timeline, runs, enough, starts)
 }
 
+// Cuts several lines of jobs, with at least one run for each, and no more than `runs` in all.
+pub fn best_cuts(timelines: [List<Int>], runs: Int) -> List<List<Int>> {
+  require timelines.size <= runs
+
+  var cuts = timelines.map(timeline => best_cut(timeline, 1))
+  for _ in timelines.size..runs {
+    line = neediest(cuts, timelines) else break
+    cuts[line] = best_cut(timelines[line], runs_in(cuts[line]) + 1)
+  }
+
+  cuts
+}
+
+fn runs_in(cut: [Int]) -> Int { cut.size - 1 }
+
+// The line with the longest run that could be split. One that's a single job is passed over, or its
+// line would be cut to shreds for nothing.
+fn neediest(cuts: [List<Int>], timelines: [List<Int>]) -> Int? {
+  var found: Int? = none
+  var longest = 0
+  for line, cut in cuts {
+    for run in 0..runs_in(cut) {
+      time = timelines[line][cut[run + 1]] - timelines[line][cut[run]]
+      if cut[run + 1] - cut[run] > 1 and (found is none or time > longest) {
+        (found, longest) = (line, time)
+      }
+    }
+  }
+
+  found
+}
+
 // Whether, for each n, the jobs from `starts[n]` to the end can be done in n runs within the limit.
 spec fn are_starts(starts: [Int], timeline: [Int], runs: Int, limit: Int) -> Bool {
   starts.size == runs + 1

@@ -1,6 +1,11 @@
+fn timeline_for(jobs: [Int]) -> List<Int> { List.filled_by(jobs.size + 1, at => jobs[..at].sum()) }
+
+fn times_in(cut: [Int], jobs: [Int]) -> List<Int> {
+  List.filled_by(cut.size - 1, run => jobs[cut[run]..cut[run + 1]].sum())
+}
+
 fn run_times(jobs: [Int], runs: Int) -> List<Int> {
-  cut = best_cut(List.filled_by(jobs.size + 1, at => jobs[..at].sum()), runs)
-  List.filled_by(runs, run => jobs[cut[run]..cut[run + 1]].sum())
+  times_in(best_cut(timeline_for(jobs), runs), jobs)
 }
 
 test run_times {
@@ -18,4 +23,18 @@ type Few = Int where 1 <= it <= 40
 test "equal jobs are shared so that no run has two more than another" (runs: Few, extra: Few) {
   times = run_times(List.filled(runs + extra, 1), runs)
   expect (times.max() else 0) - (times.min() else 0) <= 1
+}
+
+fn times_by_line(lines: [List<Int>], runs: Int) -> List<List<Int>> {
+  cuts = best_cuts(lines.map(jobs => timeline_for(jobs)), runs)
+  List.filled_by(lines.size, at => times_in(cuts[at], lines[at]))
+}
+
+test times_by_line {
+  [[3, 3], [3, 10, 3, 3], [3, 3, 3]], 3  => [[6], [19], [9]]
+  [[3, 3], [3, 10, 3, 3], [3, 3, 3]], 4  => [[6], [13, 6], [9]]
+  [[3, 3], [3, 10, 3, 3], [3, 3, 3]], 5  => [[6], [3, 10, 6], [9]]
+  [[3, 3], [5]], 9                       => [[3, 3], [5]]
+  // The long job sets the limit, so the other spare runs go where they help.
+  [[50, 3, 3, 3], [6, 6, 6, 6, 6, 6]], 5 => [[50, 9], [12, 12, 12]]
 }
