@@ -9,6 +9,15 @@ pub type GroupNumber = Int where 1 <= it <= largest_number
 // A door is in `no_group` if no row in its block gives one. That counts as one more group.
 pub type Group = numbered(GroupNumber) | no_group
 
+// Groups are walked in this order. While they aren't followed, every door's is none.
+pub fn rank(group: Group?) -> Int {
+  match group {
+    none => 0
+    some(:numbered(number)) => number
+    some(:no_group) => largest_number + 1
+  }
+}
+
 // The whole cell has to be understood, and only its number is kept. Its words may be a leader's
 // name, and a group is printed without consent.
 pub fn parse(cell: Str) -> GroupNumber? {

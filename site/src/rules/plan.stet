@@ -1,4 +1,5 @@
 // Joins the stages together, from the roster's entries to the rounds.
+import ./door_groups
 import ./households { Household, are_objectors, is_made_from, times_listed }
 import ./roster { Entry }
 import ./rounds { Settings }
@@ -53,15 +54,31 @@ pub fn make(all: [Household], settings: Settings) -> Plan {
   claim result.rounds.size <= settings.teams
     and every round in result.rounds { not round.is_empty() }
 
-  // No two teams go to the same door, or to the same floor, building or block if that's kept whole.
-  claim walk.keeps_whole(result.rounds, settings.kept_whole)
-  claim walk.keeps_whole(result.rounds, :door)
+  // No two teams go to the same door. Within a group, nor do they go to the same floor, building or
+  // block if that's kept whole.
+  claim walk.keeps_whole(result.rounds, :in_group(settings.kept_whole))
+  claim every later, round in result.rounds {
+    every earlier in result.rounds[..later] {
+      every one in earlier { every other in round { one.address != other.address } }
+    }
+  }
+
+  // Groups are split only for spare teams, and mixed only for want of teams.
+  claim rounds.respects_groups(result.rounds, settings.teams)
+
+  // A round that has part of a group has nobody from any other.
+  claim every at, round in result.rounds {
+    walk.is_one_piece(round, :group) or every other_at, other in result.rounds {
+      other_at == at or walk.are_separate(round, other, :group)
+    }
+  }
 
   // The longest round is as short as it can be, and no team is idle while a round could be split.
   claim rounds.is_balanced(result.rounds, settings)
   claim result.rounds.size == settings.teams
-    or every round in result.rounds { walk.is_one_piece(round, settings.kept_whole) }
+    or every round in result.rounds { walk.is_one_piece(round, :in_group(settings.kept_whole)) }
 
-  sorted = walk.sort_out(all)
+  group_at = if settings.follows_groups { door_groups.of(all) } else { Map() }
+  sorted = walk.sort_out(all, group_at)
   Plan { rounds: rounds.cut(sorted.walk, settings), unclear: sorted.unclear }
 }

@@ -1,7 +1,7 @@
 // Cuts the walk into a round for each team.
 import json { Json }
 import ./balance
-import ./walk { Grain, Stop, end_to_end, keeps_whole }
+import ./walk { Grain, Stop, Unit, end_to_end, is_one_piece, keeps_whole }
 
 part proofs/rounds
 
@@ -15,8 +15,9 @@ pub data Settings {
   teams: Teams = 4,
   visit_minutes: VisitMinutes = 3,
   help_minutes: HelpMinutes = 7,
-  // No round ends partway through one of these.
+  // No round ends partway through one of these, except where a group does.
   kept_whole: Grain = :floor,
+  follows_groups: Bool = true,
 }
 
 pub Settings is Json
@@ -33,12 +34,27 @@ pub spec fn are_within(rounds: [List<Stop>], settings: Settings, limit: Int) -> 
   every round in rounds { time_for(round, settings) <= limit }
 }
 
+// Whether these rounds share out the walk among the teams, and split no unit.
+spec fn is_sharing(rounds: [List<Stop>], stops: [Stop], teams: Int, unit: Unit) -> Bool {
+  identical(end_to_end(rounds), stops)
+    and rounds.size <= teams
+    and keeps_whole(rounds, unit)
+    and every round in rounds { not round.is_empty() }
+}
+
+// No group is split unless there are more teams than groups, or mixed unless there are fewer.
+pub spec fn respects_groups(rounds: [List<Stop>], teams: Int) -> Bool {
+  groups = walk.count_groups(end_to_end(rounds))
+  (if teams <= groups { keeps_whole(rounds, :group) })
+    and if teams >= groups {
+      every round in rounds { is_one_piece(round, :group) }
+    }
+}
+
 // Whether these rounds are a way to share out the walk that the settings allow.
 pub spec fn is_allowed(rounds: [List<Stop>], stops: [Stop], settings: Settings) -> Bool {
-  identical(end_to_end(rounds), stops)
-    and rounds.size <= settings.teams
-    and keeps_whole(rounds, settings.kept_whole)
-    and every round in rounds { not round.is_empty() }
+  is_sharing(rounds, stops, settings.teams, :in_group(settings.kept_whole))
+    and respects_groups(rounds, settings.teams)
 }
 
 // Whether no other way to share out the same walk has a shorter longest round.
@@ -72,40 +88,84 @@ pub fn cut(stops: [Stop], settings: Settings) -> List<List<Stop>> {
   claim identical(end_to_end(result), stops)
   claim every round in result { not round.is_empty() }
   claim result.size <= settings.teams
-  claim if walk.is_in_walking_order(stops) { keeps_whole(result, settings.kept_whole) }
-  claim is_balanced(result, settings)
+  claim if walk.is_in_walking_order(stops) { is_allowed(result, stops, settings) }
+  claim if walk.is_in_walking_order(stops) { is_balanced(result, settings) }
 
   // A team is only left without a round if no round could be split.
   claim result.size == settings.teams
-    or every round in result { walk.is_one_piece(round, settings.kept_whole) }
+    or every round in result { is_one_piece(round, :in_group(settings.kept_whole)) }
 
-  stretches = walk.stretches(stops, settings.kept_whole)
+  groups = walk.count_groups(stops)
+  if settings.teams <= groups { return cut_between(stops, :group, settings) }
+  if groups <= 1 {
+    return cut_between(stops, :in_group(settings.kept_whole), settings)
+  }
+
+  split_groups(walk.stretches(stops, :group), settings)
+}
+
+// Shares the walk among the teams, cutting it only between one unit and the next.
+fn cut_between(stops: [Stop], unit: Unit, settings: Settings) -> List<List<Stop>> {
+  claim identical(end_to_end(result), stops)
+  claim every round in result { not round.is_empty() }
+  claim result.size == min(settings.teams, walk.stretches(stops, unit).size)
+  claim if walk.is_in_walking_order(stops) { keeps_whole(result, unit) }
+  claim if settings.teams >= walk.stretches(stops, unit).size {
+    every round in result { is_one_piece(round, unit) }
+  }
+
+  claim every rival: List<List<Stop>> {
+    every limit: Int {
+      if is_sharing(rival, stops, settings.teams, unit) and are_within(rival, settings, limit) {
+        are_within(result, settings, limit)
+      }
+    }
+  }
+
+  stretches = walk.stretches(stops, unit)
   if stretches.is_empty() { return [] }
 
   count = min(settings.teams, stretches.size)
   timeline = timeline_of(stretches, settings)
   starts = balance.best_cut(timeline, count)
-  var rounds = List<List<Stop>>()
-  for round in 0..count {
-    invariant rounds.size == round
-      and identical(end_to_end(rounds), end_to_end(stretches[..starts[round]]))
+  rounds = joined(stretches, starts)
 
-    rounds.push(stretches[starts[round]..starts[round + 1]].flatten())
-  }
-
-  proof joining_keeps_whole(rounds, stretches, starts, settings.kept_whole)
+  proof joining_keeps_whole(rounds, stretches, starts, unit)
   proof one_stretch_each(rounds, stretches, starts)
   proof joining_adds_times(rounds, stretches, starts, timeline, settings)
 
   // A limit that any rival keeps to is one that this cut keeps to.
   prove every rival: List<List<Stop>> {
     every limit: Int {
-      if is_allowed(rival, stops, settings) and are_within(rival, settings, limit) {
+      if is_sharing(rival, stops, settings.teams, unit) and are_within(rival, settings, limit) {
         balance.is_cut_within(starts, timeline, count, limit)
       }
     }
   } by {
-    rival_is_a_cut(rival, stretches, timeline, settings, limit)
+    rival_is_a_cut(rival, stretches, timeline, unit, settings, limit)
+  }
+
+  rounds
+}
+
+// Gives each group a team of its own, and the spare teams to those that need them most.
+fn split_groups(groups: [List<Stop>], settings: Settings) -> List<List<Stop>> {
+  stretches = groups.map(group => walk.stretches(group, :in_group(settings.kept_whole)))
+  cuts = balance.best_cuts(stretches.map(own => timeline_of(own, settings)), settings.teams)
+  List.filled_by(groups.size, at => joined(stretches[at], cuts[at])).flatten()
+}
+
+fn joined(stretches: [List<Stop>], starts: [Int]) -> List<List<Stop>> {
+  proved require balance.is_cut(starts, stretches.size, starts.size - 1)
+  claim is_joined(result, stretches, starts)
+  claim identical(end_to_end(result), end_to_end(stretches))
+
+  var rounds = List<List<Stop>>()
+  for round in 0..starts.size - 1 {
+    invariant rounds.size == round
+      and identical(end_to_end(rounds), end_to_end(stretches[..starts[round]]))
+
+    rounds.push(stretches[starts[round]..starts[round + 1]].flatten())
   }
 
   rounds

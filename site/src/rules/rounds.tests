@@ -1,3 +1,4 @@
+import ./door_groups { Members, group_by_model, households_for, households_under, number_of }
 import ./households
 import ./plan
 
@@ -115,6 +116,87 @@ test "the same goes for apartments and repeated rows, whatever is kept whole" (
   expect made.size == min(teams, pieces.size)
   expect (made.map(round => minutes_for(round, settings)).max() else 0)
     == best_by_trying(times, teams)
+}
+
+// Each round's doors, with their groups.
+fn doors_for(rows: Str, settings: Settings) -> List<Text> {
+  plan.make(households_under(rows), settings).rounds.map(round => {
+    round.map(stop => "{stop.group.map(number_of) else -1}:{stop.address.label()}").join(", ")
+  })
+}
+
+test "a building or a block is kept whole only within one group" {
+  rows = "1,山田,1-1-5 梅荘101,\n2,佐藤,1-1-5 梅荘102,\n1,鈴木,1-1-5 梅荘201,\n2,林,1-1-6,"
+  expect doors_for(rows, Settings { kept_whole: :building })
+    == ["1:1-1-5 梅荘 101, 1:1-1-5 梅荘 201", "2:1-1-5 梅荘 102", "2:1-1-6"]
+  expect doors_for(rows, Settings { kept_whole: :block })
+    == ["1:1-1-5 梅荘 101, 1:1-1-5 梅荘 201", "2:1-1-5 梅荘 102, 2:1-1-6"]
+}
+
+test "every number is a group, and with No group they're one more than there can be teams" {
+  rows = List.filled_by(100, at => "{100 - at},,1-{at + 1}-1,").join("\n")
+  doors = doors_for(rows, Settings { teams: most_teams })
+  expect doors.size == 99
+  expect doors.join(", ") == List.filled_by(100, at => "{(at + 1) % 100}:1-{100 - at}-1").join(", ")
+}
+
+// The best longest time, if every group has at least one team of its own.
+fn best_by_sharing(groups: [List<Int>], teams: Int) -> Int {
+  first = groups.first() else return 0
+  spare = teams - groups.size
+  tried = List.filled_by(spare + 1, extra => {
+    max(best_by_trying(first, 1 + extra), best_by_sharing(groups[1..], teams - 1 - extra))
+  })
+
+  tried.min() else panic("there are teams enough")
+}
+
+type SomeTeams = Int where 1 <= it <= 7
+
+test "with groups, the rounds are as short as trying every way that the ticket allows" (
+  members: Members,
+  teams: SomeTeams,
+  drawn: Settings,
+) {
+  settings = Settings { ..drawn, teams, follows_groups: true }
+  made = plan.make(households_for(members), settings).rounds
+
+  // A piece is a group, with "No group" last, and what's kept whole within it.
+  piece_of = members.map(one => {
+    number = group_by_model(one.home, members)
+    within = match settings.kept_whole {
+      :door => Int(one.home)
+      :floor => one.home.floor
+      :building => one.home.building
+      :block => one.home.block
+    }
+
+    (if number == 0 { 100 } else { number }, within)
+  })
+
+  walked = List.filled_by(members.size, at => at).filter(at => members[at].home is not :unclear)
+  pieces = walked.sorted_by(at => piece_of[at]).group_by(at => piece_of[at])
+  var times = Map<Int, List<Int>>()
+  for (group, _), rows in pieces {
+    visits = rows.map(at => members[at]).group_by(one => (one.home, one.name)).values()
+    helped = visits.count(visit => visit.any(one => one.needs_help))
+    times.get_or_insert(group, [])
+      .push(visits.size * settings.visit_minutes + helped * settings.help_minutes)
+  }
+
+  visited = made.map(round => Set.of(round.map(stop => piece_of[stop.household.line() - 2])).keys())
+  expect visited.flatten() == pieces.keys()
+  expect made.size == min(teams, pieces.size)
+
+  named = visited.map(round => Set.of(round.map(piece => piece.0)).keys())
+  if teams <= times.size { expect named.flatten() == times.keys() }
+  if teams >= times.size { expect named.all(groups => groups.size == 1) }
+  expect (made.map(round => minutes_for(round, settings)).max() else 0)
+    == if teams <= times.size {
+      best_by_trying(times.values().map(group => group.sum()), teams)
+    } else {
+      best_by_sharing(times.values(), teams)
+    }
 }
 
 expect [0, 25, 26, 27, 52].map(round => letter(round)) == ["A", "Z", "AA", "AB", "BA"]

@@ -1,14 +1,25 @@
 // Puts the households in the order that a volunteer walks them. Building numbers run clockwise
 // round a Japanese block, so counting upward is a lap of it.
 import ./address { Address, Doubt, Lot }
+import ./groups { Group, GroupNumber }
 import ./households { Household }
 
 part proofs/walk
 
-pub data Stop { address: Address, household: Household }
-pub data Unclear { doubt: Doubt, household: Household }
+// `group` is none in both of these unless the groups are followed.
+pub data Stop { address: Address, group: Group?, household: Household }
+pub data Unclear { doubt: Doubt, group: GroupNumber?, household: Household }
 
-// The walking order, said without the key that the sort uses.
+// The order of the groups, said without the key that the sort uses.
+spec fn is_earlier_group(a: Group?, b: Group?) -> Bool {
+  match (a, b) {
+    (some(:numbered(one)), some(:numbered(other))) => one < other
+    (some(:numbered(_)), some(:no_group)) | (none, some(_)) => true
+    else => false
+  }
+}
+
+// The same for the walking order within a group.
 pub spec fn comes_before(a: Address, b: Address) -> Bool {
   if a.town != b.town { return a.town < b.town }
   if a.lot.district != b.lot.district { return a.lot.district < b.lot.district }
@@ -20,12 +31,14 @@ pub spec fn comes_before(a: Address, b: Address) -> Bool {
   (a.room else 0) < (b.room else 0)
 }
 
+spec fn may_precede(a: Stop, b: Stop) -> Bool {
+  if a.group != b.group { return is_earlier_group(a.group, b.group) }
+  a.address == b.address or comes_before(a.address, b.address)
+}
+
 pub spec fn is_in_walking_order(stops: [Stop]) -> Bool {
   every later in 0..stops.size {
-    every earlier in 0..later {
-      stops[earlier].address == stops[later].address
-        or comes_before(stops[earlier].address, stops[later].address)
-    }
+    every earlier in 0..later { may_precede(stops[earlier], stops[later]) }
   }
 }
 
@@ -46,7 +59,8 @@ pub fn position(address: Address) -> (Text, Int, Int, Int, (Int, Text), Int, Int
 
 pub data Sorted { walk: List<Stop>, unclear: List<Unclear> }
 
-pub fn sort_out(all: [Household]) -> Sorted {
+// `group_at` has each door's group, or is empty if the groups aren't followed.
+pub fn sort_out(all: [Household], group_at: Map<Address, Group>) -> Sorted {
   // Each household is on the walk or on the unclear list, and it's the address that decides which.
   claim every household: Household {
     result.walk.count(stop => stop.household == household)
@@ -57,24 +71,38 @@ pub fn sort_out(all: [Household]) -> Sorted {
   claim every stop in result.walk { stop.household.place == :clear(stop.address) }
   claim every lost in result.unclear { lost.household.place == :unclear(lost.doubt) }
   claim is_in_walking_order(result.walk)
+  claim every stop in result.walk { stop.group == group_at.get(stop.address) }
+  claim every lost in result.unclear {
+    lost.group == if group_at.is_empty() { none } else { lost.household.group() }
+  }
 
   var walk = List<Stop>(), unclear = List<Unclear>()
   for household in all {
     match household.place {
-      :clear(address) => walk.push(Stop { address, household })
-      :unclear(doubt) => unclear.push(Unclear { doubt, household })
+      :clear(address) => walk.push(Stop { address, group: group_at.get(address), household })
+      :unclear(doubt) => {
+        group = if group_at.is_empty() { none } else { household.group() }
+        unclear.push(Unclear { doubt, group, household })
+      }
     }
   }
 
-  walk.sort_by(stop => position(stop.address))
+  walk.sort_by(stop => (groups.rank(stop.group), position(stop.address)))
   Sorted { walk, unclear }
 }
 
 // How much of an address two stops may have in common.
 pub type Grain = door | floor | building | block
 
+// What a cut may keep whole: a group, or as much of a door, floor, building or block as is in one.
+pub type Unit = group | in_group(Grain)
+
+pub spec fn are_together(a: Stop, b: Stop, unit: Unit) -> Bool {
+  a.group == b.group and if unit is :in_group(grain) { are_alike(a.address, b.address, grain) }
+}
+
 // Whether two addresses have the same door, floor, building or block.
-pub spec fn are_together(a: Address, b: Address, grain: Grain) -> Bool {
+spec fn are_alike(a: Address, b: Address, grain: Grain) -> Bool {
   same_block = a.town == b.town and a.lot.district == b.lot.district and a.lot.block == b.lot.block
   same_building = same_block and a.lot.number == b.lot.number and a.building == b.building
   match grain {
@@ -95,32 +123,40 @@ pub fn coarsened(address: Address, grain: Grain) -> Address {
   }
 }
 
+// Two stops are together if this is the same for both.
+fn unit_of(stop: Stop, unit: Unit) -> (Group?, Address?) {
+  (stop.group, if unit is :in_group(grain) { coarsened(stop.address, grain) } else { none })
+}
+
+// While the groups aren't followed, a whole walk counts as one.
+pub fn count_groups(stops: [Stop]) -> Int { stops.chunks_by(stop => unit_of(stop, :group)).size }
+
 pub spec fn end_to_end(parts: [List<Stop>]) -> [Stop] { parts.flat_map(part => part) }
 
-// Whether no door, floor, building or block is split between two parts.
-pub spec fn keeps_whole(parts: [List<Stop>], grain: Grain) -> Bool {
+// Whether no group, door, floor, building or block is split between two parts.
+pub spec fn keeps_whole(parts: [List<Stop>], unit: Unit) -> Bool {
   every later in 0..parts.size {
-    every earlier in 0..later { are_separate(parts[earlier], parts[later], grain) }
+    every earlier in 0..later { are_separate(parts[earlier], parts[later], unit) }
   }
 }
 
-pub spec fn are_separate(these: [Stop], those: [Stop], grain: Grain) -> Bool {
+pub spec fn are_separate(these: [Stop], those: [Stop], unit: Unit) -> Bool {
   every one in these {
-    every other in those { not are_together(one.address, other.address, grain) }
+    every other in those { not are_together(one, other, unit) }
   }
 }
 
-pub spec fn is_one_piece(stops: [Stop], grain: Grain) -> Bool {
-  every stop in stops { are_together(stops[0].address, stop.address, grain) }
+pub spec fn is_one_piece(stops: [Stop], unit: Unit) -> Bool {
+  every stop in stops { are_together(stops[0], stop, unit) }
 }
 
-// Cuts the walk wherever it goes on to another door, floor, building or block.
-pub fn stretches(stops: [Stop], grain: Grain) -> List<List<Stop>> {
+// Cuts the walk wherever it goes on to another group, door, floor, building or block.
+pub fn stretches(stops: [Stop], unit: Unit) -> List<List<Stop>> {
   claim identical(end_to_end(result), stops)
   claim every stretch in result { not stretch.is_empty() }
-  claim every stretch in result { is_one_piece(stretch, grain) }
-  claim if is_in_walking_order(stops) { keeps_whole(result, grain) }
+  claim every stretch in result { is_one_piece(stretch, unit) }
+  claim if is_in_walking_order(stops) { keeps_whole(result, unit) }
 
-  proof runs_are_whole(stops, grain)
-  stops.chunks_by(stop => coarsened(stop.address, grain)).map(stretch => stretch.list())
+  proof runs_are_whole(stops, unit)
+  stops.chunks_by(stop => unit_of(stop, unit)).map(stretch => stretch.list())
 }

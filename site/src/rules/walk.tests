@@ -1,4 +1,4 @@
-pub fn walk_in(rows: Str) -> List<Stop> { sort_out(households.households_in(rows)).walk }
+pub fn walk_in(rows: Str) -> List<Stop> { sort_out(households.households_in(rows), Map()).walk }
 
 fn walk_of(addresses: [Str]) -> List<Stop> {
   walk_in(addresses.map(address => ",{address}").join("\n"))
@@ -65,8 +65,8 @@ test "every two addresses are walked in one order, whichever is written first" {
 
 test "stretches end at a door, a floor, a building or a block" {
   walk = walk_of(["1-1-1", "1-1-1", "1-1-2-101", "1-1-2-102", "1-1-2-201", "1-2-2", "2-2-2"])
-  expect stretches(walk, :door).map(stretch => stretch.size) == [2, 1, 1, 1, 1, 1]
-  expect stretches(walk, :floor).map(stretch => stretch.size) == [2, 2, 1, 1, 1]
-  expect stretches(walk, :building).map(stretch => stretch.size) == [2, 3, 1, 1]
-  expect stretches(walk, :block).map(stretch => stretch.size) == [5, 1, 1]
+  expect stretches(walk, :in_group(:door)).map(stretch => stretch.size) == [2, 1, 1, 1, 1, 1]
+  expect stretches(walk, :in_group(:floor)).map(stretch => stretch.size) == [2, 2, 1, 1, 1]
+  expect stretches(walk, :in_group(:building)).map(stretch => stretch.size) == [2, 3, 1, 1]
+  expect stretches(walk, :in_group(:block)).map(stretch => stretch.size) == [5, 1, 1]
 }

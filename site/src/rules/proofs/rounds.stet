@@ -22,10 +22,10 @@ proof fn joining_keeps_whole(
   rounds: [List<Stop>],
   stretches: [List<Stop>],
   starts: [Int],
-  grain: Grain,
+  unit: Unit,
 ) {
   require is_joined(rounds, stretches, starts)
-  claim if keeps_whole(stretches, grain) { keeps_whole(rounds, grain) }
+  claim if keeps_whole(stretches, unit) { keeps_whole(rounds, unit) }
 
   prove every later in 0..starts.size {
     every earlier in 0..later { starts[earlier + 1] <= starts[later] }
@@ -34,7 +34,9 @@ proof fn joining_keeps_whole(
   prove every at, round in rounds {
     every stop in round {
       any piece in starts[at]..starts[at + 1] {
-        any other in stretches[piece] { other.address == stop.address }
+        any other in stretches[piece] {
+          other.address == stop.address and other.group == stop.group
+        }
       }
     }
   }
@@ -82,14 +84,14 @@ spec fn covering(stretches: [List<Stop>], stops: Int) -> Int {
   }
 }
 
-spec fn are_pieces(stretches: [List<Stop>], grain: Grain) -> Bool {
-  every stretch in stretches { stretch.size > 0 and walk.is_one_piece(stretch, grain) }
+spec fn are_pieces(stretches: [List<Stop>], unit: Unit) -> Bool {
+  every stretch in stretches { stretch.size > 0 and is_one_piece(stretch, unit) }
 }
 
 // A cut that splits nothing falls between two stretches.
-proof fn falls_between(stretches: [List<Stop>], front: [Stop], back: [Stop], grain: Grain) {
-  require are_pieces(stretches, grain)
-  require identical(end_to_end(stretches), front + back) and walk.are_separate(front, back, grain)
+proof fn falls_between(stretches: [List<Stop>], front: [Stop], back: [Stop], unit: Unit) {
+  require are_pieces(stretches, unit)
+  require identical(end_to_end(stretches), front + back) and walk.are_separate(front, back, unit)
   decreases stretches.size
   claim identical(end_to_end(stretches[..covering(stretches, front.size)]), front)
   claim if back.size == 0 { covering(stretches, front.size) == stretches.size }
@@ -101,7 +103,7 @@ proof fn falls_between(stretches: [List<Stop>], front: [Stop], back: [Stop], gra
       // If the front ended inside the first stretch, the back would begin with part of that
       // stretch.
       prove if front.size < first.size { identical(first[front.size], back[0]) }
-      falls_between(stretches[1..], front[first.size..], back, grain)
+      falls_between(stretches[1..], front[first.size..], back, unit)
     }
   }
 }
@@ -115,10 +117,10 @@ proof fn starts_with_a_stretch(
   rival: [List<Stop>],
   stretches: [List<Stop>],
   round: Int,
-  grain: Grain,
+  unit: Unit,
 ) {
-  require are_pieces(stretches, grain) and 0 <= round <= rival.size
-  require identical(end_to_end(rival), end_to_end(stretches)) and keeps_whole(rival, grain)
+  require are_pieces(stretches, unit) and 0 <= round <= rival.size
+  require identical(end_to_end(rival), end_to_end(stretches)) and keeps_whole(rival, unit)
   claim identical(
     end_to_end(stretches[..start_in(stretches, rival, round)]),
     end_to_end(rival[..round]),
@@ -129,10 +131,10 @@ proof fn starts_with_a_stretch(
 
   flat_map_join(rival[..round], rival[round..], part => part)
   prove every earlier in rival[..round] {
-    every later in rival[round..] { walk.are_separate(earlier, later, grain) }
+    every later in rival[round..] { walk.are_separate(earlier, later, unit) }
   }
 
-  falls_between(stretches, end_to_end(rival[..round]), end_to_end(rival[round..]), grain)
+  falls_between(stretches, end_to_end(rival[..round]), end_to_end(rival[round..]), unit)
 }
 
 spec fn cut_of(rival: [List<Stop>], stretches: [List<Stop>]) -> [Int] {
@@ -144,12 +146,13 @@ proof fn rival_is_a_cut(
   rival: [List<Stop>],
   stretches: [List<Stop>],
   timeline: [Int],
+  unit: Unit,
   settings: Settings,
   limit: Int,
 ) {
-  require are_pieces(stretches, settings.kept_whole)
-    and is_timeline_of(timeline, stretches, settings)
-  require is_allowed(rival, end_to_end(stretches), settings) and are_within(rival, settings, limit)
+  require are_pieces(stretches, unit) and is_timeline_of(timeline, stretches, settings)
+  require is_sharing(rival, end_to_end(stretches), settings.teams, unit)
+    and are_within(rival, settings, limit)
   claim balance.is_rival(
     cut_of(rival, stretches),
     timeline,
@@ -162,10 +165,10 @@ proof fn rival_is_a_cut(
     0 <= starts[at] <= stretches.size
       and identical(end_to_end(stretches[..starts[at]]), end_to_end(rival[..at]))
   } by {
-    starts_with_a_stretch(rival, stretches, at, settings.kept_whole)
+    starts_with_a_stretch(rival, stretches, at, unit)
   }
 
-  starts_with_a_stretch(rival, stretches, rival.size, settings.kept_whole)
+  starts_with_a_stretch(rival, stretches, rival.size, unit)
   prove every at in 0..rival.size {
     starts[at] < starts[at + 1] and timeline[starts[at + 1]] - timeline[starts[at]] <= limit
   }
