@@ -87,6 +87,8 @@
   "site/src/views/check_sheet.Say.return_to: Bring this sheet back to {place}.": "この票は{place}へ持ち帰ってください。",
   "site/src/views/check_sheet.Say.ending: End of round {letter}": "{letter}コースはここまで",
   "site/src/views/check_sheet.Say.return_it: Bring this sheet back to the meeting point.": "この票は集合場所へ持ち帰ってください。",
+  "site/src/views/group_names.Say.group: Group {number}": "{number}班",
+  "site/src/views/group_names.Say.no_group: No group": "班なし",
   "site/src/views/households_step.Say.repeats: {count, plural, =0 {No repeat rows} one {# repeat row combined} other {# repeat rows combined}}": "{count, plural, =0 {重複はありません} other {重複していた#行をまとめました}}",
   "site/src/views/households_step.Say.repeats_help: Rows are one household if they have the same name at the same door.": "住所と氏名がどちらも同じ行を、一つの世帯とします。",
   "site/src/views/households_step.Say.lines: {count, plural, one {Line {lines}} other {Lines {lines}}}": "{lines}行目",
@@ -171,20 +173,22 @@
   "site/src/views/roster_step.Say.consent_all: Name, number of people, phone and help needed are printed.": "氏名・人数・電話・必要な支援を印刷します。",
   "site/src/views/roster_step.Say.consent_some: Only the details that are listed are printed.": "書かれた項目だけを印刷します。",
   "site/src/views/roster_step.Say.consent_none: Only the address is printed. The same goes for a blank, or anything that isn’t understood.": "住所だけを印刷します。空欄や、読み取れない場合も同じです。",
-  "site/src/views/rounds_step.Say.teams: Teams": "班の数",
-  "site/src/views/rounds_step.Say.fewer: One team fewer": "班を一つ減らす",
-  "site/src/views/rounds_step.Say.more: One more team": "班を一つ増やす",
+  "site/src/views/rounds_step.Say.teams: Teams": "チームの数",
+  "site/src/views/rounds_step.Say.fewer: One team fewer": "チームを一つ減らす",
+  "site/src/views/rounds_step.Say.more: One more team": "チームを一つ増やす",
+  "site/src/views/rounds_step.Say.follow_groups: Follow the groups": "班に合わせる",
+  "site/src/views/rounds_step.Say.groups: {count, plural, one {There’s # group.} other {There are # groups.}}": "班の数：{count}",
   "site/src/views/rounds_step.Say.visit: Minutes for each household": "1世帯あたりの時間",
   "site/src/views/rounds_step.Say.minutes: {count} min": "{count}分",
   "site/src/views/rounds_step.Say.kept_whole: Never split a": "途中で分けない単位",
   "site/src/views/rounds_step.Say.grain: {grain, select, door {Door} floor {Floor} building {Building} other {Block}}": "{grain, select, door {住戸} floor {階} building {建物} other {街区}}",
-  "site/src/views/rounds_step.Say.spare: {count, plural, one {# team has} other {# teams have}} no round, because the walk can’t be split any finer.": "これ以上細かく分けられないため、{count}班にはコースがありません。",
+  "site/src/views/rounds_step.Say.spare: {count, plural, one {# team has} other {# teams have}} no round, because the walk can’t be split any finer.": "これ以上細かく分けられないため、{count}チームにはコースがありません。",
   "site/src/views/rounds_step.Say.needing_help: {count} needing help": "要支援 {count}",
   "site/src/views/rounds_step.Say.walk: The walk": "歩く順番",
   "site/src/views/rounds_step.Say.walk_help: Block by block, and up each building from its lowest floor. Each door shows its round.": "街区ごとに、集合住宅は下の階から回ります。各戸の文字はコースです。",
   "site/src/views/rounds_step.Say.no_walk: No address is clear yet, so there’s nothing to walk.": "読み取れた住所がまだないため、コースを作れません。",
   "site/src/views/welcome.Say.headline: After the quake, knock on every door.": "地震のあと、すべての玄関へ。",
-  "site/src/views/welcome.Say.pitch: Paste your neighborhood’s roster, however it’s written. You get a fair round for each team, in walking order, on large sheets that show only what residents agreed to share.": "書き方がばらばらの名簿も、貼り付けるだけ。歩く順に並べて各班へ公平に分け、同意のある情報だけを載せた大きな安否確認票にします。",
+  "site/src/views/welcome.Say.pitch: Paste your neighborhood’s roster, however it’s written. You get a fair round for each team, in walking order, on large sheets that show only what residents agreed to share.": "書き方がばらばらの名簿も、貼り付けるだけ。歩く順に並べて各チームへ公平に分け、同意のある情報だけを載せた大きな安否確認票にします。",
   "site/src/views/welcome.Say.try_sample: Try a sample neighborhood": "見本の名簿で試す",
   "document: Roster to Doorknock Sheets": "名簿から安否確認票",
   "text: This page changed before you could answer “{text}”": "「{text}」に答える前にページが変わりました",

@@ -17,7 +17,9 @@ pub fn open_sample() -> BrowserTab {
 
 pub fn go(tab: BrowserTab, step: Str) { tab.click(css(".step-name", text: step)) }
 
-pub fn open_grouped(rows: [Str]) -> BrowserTab { open_with(rows, headings: "班,氏名,住所,人数,要支援,同意") }
+pub fn open_grouped(rows: [Str]) -> BrowserTab {
+  open_with(rows, headings: "班,氏名,住所,人数,要支援,同意")
+}
 
 // Group 1 takes 6 minutes, group 2 takes 3 + 10 + 3 + 3, and group 10 takes 9.
 pub const three_groups: [Str] = [
@@ -46,3 +48,9 @@ pub const mixed_door: [Str] = [
   "1,佐藤,1-1-2,1,,○",
   "1,山田 太郎,1-1-1,,,×",
 ]
+
+pub fn set_teams(tab: BrowserTab, teams: Int) {
+  go(tab, "Rounds")
+  tab.type("Teams", "{teams}")
+  tab.press("enter")
+}

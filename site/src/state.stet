@@ -3,6 +3,7 @@
 import storage
 import extra/code_view
 import ./rules/columns { Role }
+import ./rules/door_groups
 import ./rules/papers { Heading }
 import ./rules/plan
 import ./rules/roster
@@ -26,6 +27,7 @@ pub live heading = @saved_heading.value
 pub live sections = columns.sections_of(@text)
 pub live entries = roster.entries_of(@sections)
 pub live households = plan.households_of(@entries)
+pub live group_count = door_groups.count(@households)
 pub live current_plan = plan.make(@households, @settings)
 pub live round_minutes = @current_plan.rounds.map(round => rounds.minutes_for(round, @settings))
 pub live is_sample = @text == sample

@@ -23,7 +23,8 @@ pub data Section {
   heading: Row?,
   roles: List<Role>,
   rows: List<Row>,
-  // These have no detail, but a heading such as 同意(電話), so a no in one counts and a yes doesn't.
+  // These have no detail, but a heading such as 同意(電話), so a no in one counts and a yes
+  // doesn't.
   objecting_columns: List<Int> = [],
 }
 
@@ -178,8 +179,8 @@ fn likeliest(rows: [Row], roles: [Role], passes: fn(Str) -> Bool) -> Int? {
 
 const remarks_headings: [Str] = ["備考", "メモ", "notes", "remarks"]
 
-// Whether a column may be filled in with ○ or あり. Any that the page doesn't know may be, and so may
-// a group's, whose words aren't read.
+// Whether a column may be filled in with ○ or あり. Any that the page doesn't know may be, and so
+// may a group's, whose words aren't read.
 pub fn Section.may_hold_marks(self, column: Int) -> Bool {
   role = @roles.get(column) else return false
   is_remarks = @heading is some(row) and remarks_headings.has(spelling.key_of(row.cell(column)))

@@ -26,6 +26,9 @@ pub fn of(all: [Household]) -> Map<Address, Group> {
   settled
 }
 
+// How many groups have a door, whether or not the rounds follow them.
+pub fn count(all: [Household]) -> Int { Set.of(of(all).values()).size }
+
 // For each door whose own rows give a group, that of the first such line.
 fn first_given(all: [Household]) -> Map<Address, Group> {
   var first = Map<Address, Group>()

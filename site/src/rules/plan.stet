@@ -59,7 +59,9 @@ pub fn make(all: [Household], settings: Settings) -> Plan {
   claim walk.keeps_whole(result.rounds, :in_group(settings.kept_whole))
   claim every later, round in result.rounds {
     every earlier in result.rounds[..later] {
-      every one in earlier { every other in round { one.address != other.address } }
+      every one in earlier {
+        every other in round { one.address != other.address }
+      }
     }
   }
 

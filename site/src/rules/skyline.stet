@@ -1,4 +1,5 @@
-// Arranges the rounds' stops by block, building and floor, for drawing.
+// Arranges the rounds' stops by group, block, building and floor, for drawing.
+import ./groups { Group }
 import ./walk { Stop, coarsened }
 
 // Rounds are numbered from 0.
@@ -9,13 +10,21 @@ pub data Building { number: Int, name: Text, is_house: Bool, floors: List<List<D
 
 pub data Block { town: Text, district: Int, number: Int, buildings: List<Building> }
 
-pub fn blocks_of(rounds: [List<Stop>]) -> List<Block> {
+// One group's blocks. While the groups aren't followed, the whole walk is one area.
+pub data Area { group: Group?, blocks: List<Block> }
+
+pub fn areas_of(rounds: [List<Stop>]) -> List<Area> {
   var doors = List<Door>()
   for at, round in rounds {
     for stop in round { doors.push(Door { round: at, stop }) }
   }
 
-  doors.chunks_by(door => coarsened(door.stop.address, :block)).map(block => block_of(block))
+  doors.chunks_by(door => door.stop.group).map(area => area_of(area))
+}
+
+fn area_of(doors: [Door]) -> Area {
+  blocks = doors.chunks_by(door => coarsened(door.stop.address, :block))
+  Area { group: doors[0].stop.group, blocks: blocks.map(block => block_of(block)) }
 }
 
 fn block_of(doors: [Door]) -> Block {

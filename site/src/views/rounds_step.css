@@ -23,6 +23,8 @@
 .round:hover { border-color: var(--round) }
 .round[aria-pressed=true] { border-color: var(--round); box-shadow: 0 0 0 1.5px var(--round) }
 
+.group-names { font-size: 0.9rem; font-weight: 400; text-align: start; white-space: normal }
+
 .bar { display: flex; height: 0.6rem; overflow: hidden; border-radius: 0.3rem; background: var(--muted) }
 .bar span { background: var(--round); transition: width 0.35s }
 .bar .for-help { background: repeating-linear-gradient(135deg, var(--round) 0 2px, transparent 2px 5px) }

@@ -4,12 +4,15 @@ import messages
 import ../rules/rounds { Settings, Teams }
 import ../rules/walk { Grain, Stop }
 import ../state
+import ./group_names
 import ./street { HelpMark, Street, color_of }
 
 table Say                                      | text: Literal? {
   teams                                        | `Teams`
   fewer                                        | `One team fewer`
   more                                         | `One more team`
+  follow_groups                                | `Follow the groups`
+  groups(count: Int)                           | `{count, plural, one {There’s # group.} other {There are # groups.}}`
   visit                                        | `Minutes for each household`
   help                                         | `Extra minutes for help`
   minutes(count: Int)                          | `{count} min`
@@ -59,6 +62,7 @@ view Controls() {
 
   <section class="card stack">
     <TeamStepper/>
+    if state.group_count > 0 { <GroupSwitch/> }
     <label>
       <span class="caption">{say(:visit)}<b>{say(:minutes(@settings.visit_minutes))}</b></span>
       <input
@@ -134,6 +138,21 @@ view TeamStepper() {
   </div>
 }
 
+view GroupSwitch() {
+  <div class="caption">
+    <label>
+      <input
+        type="checkbox"
+        role="switch"
+        checked={state.settings.follows_groups}
+        on.change={state.set_settings(Settings { ..state.settings, follows_groups: checked })}
+      />
+      {say(:follow_groups)}
+    </label>
+    <small class="group-count muted">{say(:groups(state.group_count))}</small>
+  </div>
+}
+
 view RoundList(picked: Int?, on.pick: Int) {
   live all = state.current_plan.rounds
   live longest = state.round_minutes.max() else 1
@@ -157,10 +176,14 @@ view RoundSummary(at: Size, round: List<Stop>, longest: Int) {
   minutes = rounds.minutes_for(round, state.settings)
   visit_minutes = round.size * state.settings.visit_minutes
   helped = rounds.needing_help(round)
+  groups = round.filter_map(stop => stop.group)
 
   <span class="caption">
     <b>{say(:round(rounds.letter(at)))}</b><b class="minutes">{say(:minutes(minutes))}</b>
   </span>
+  if not groups.is_empty() {
+    <span class="group-names">{group_names.names_of(groups)}</span>
+  }
   <span class="bar">
     <span style.width="{100 * visit_minutes / longest}%"></span>
     <span class="for-help" style.width="{100 * (minutes - visit_minutes) / longest}%"></span>

@@ -1,5 +1,7 @@
 import test_tabs { BrowserTab, css }
-import ../helpers { go, open_with }
+import ../helpers {
+  go, missing_groups, open_grouped, open_sample, open_with, set_teams, three_groups,
+}
 
 with test_tabs
 
@@ -86,4 +88,78 @@ test "with no clear address there's no walk" {
   go(tab, "Rounds")
   expect tab.is_visible("No address is clear yet, so there’s nothing to walk.")
   expect tab.texts(css(".tally")) == ["0 on rounds + 1 unclear = 1 household"]
+}
+
+test "with a team for each group, each group is a round, and is drawn by itself" {
+  tab = open_grouped(three_groups)
+  set_teams(tab, 3)
+  expect tab.is_visible("There are 3 groups.") and tab.is_checked("Follow the groups")
+  expect tab.texts(css(".group-names")) == ["Group 1", "Group 2", "Group 10"]
+  expect tab.texts(css(".minutes")) == ["6 min", "19 min", "9 min"]
+  expect tab.texts(css(".area, .block h3")) == [
+    "Group 1", "District 1, block 1",
+    "Group 2", "District 1, block 1", "District 1, block 2",
+    "Group 10", "District 1, block 2",
+  ]
+  expect tab.texts(css(".lot")) == ["2", "4", "1", "3", "3", "4", "1", "2", "5"]
+  expect tab.texts(css(".door b")).join("") == "AABBBBCCC"
+}
+
+test "spare teams split a group, and fewer teams take whole groups" {
+  tab = open_grouped(three_groups)
+  set_teams(tab, 4)
+  expect tab.texts(css(".minutes")) == ["6 min", "13 min", "6 min", "9 min"]
+  expect tab.texts(css(".group-names")) == ["Group 1", "Group 2", "Group 2", "Group 10"]
+  set_teams(tab, 5)
+  expect tab.texts(css(".minutes")) == ["6 min", "3 min", "10 min", "6 min", "9 min"]
+  set_teams(tab, 2)
+  expect tab.texts(css(".minutes")) == ["25 min", "9 min"]
+  expect tab.texts(css(".group-names")) == ["Group 1 and Group 2", "Group 10"]
+}
+
+test "the switch turns the groups off, and outlasts a reload" {
+  tab = open_grouped(three_groups)
+  set_teams(tab, 2)
+  tab.click("Follow the groups")
+  tab.reload()
+  go(tab, "Rounds")
+  expect not tab.is_checked("Follow the groups")
+  expect tab.texts(css(".minutes")) == ["16 min", "18 min"]
+  expect tab.count(css(".group-names, .area")) == 0
+  tab.click("Follow the groups")
+  expect tab.texts(css(".minutes")) == ["25 min", "9 min"]
+}
+
+test "settings that were saved before there were groups are kept, with the switch on" {
+  tab = open_grouped(three_groups)
+  old_settings = `{"teams":3,"visit_minutes":5,"help_minutes":0,"kept_whole":"block"}`
+  tab.store(:local, "settings", old_settings)
+  tab.reload()
+  go(tab, "Rounds")
+  expect tab.is_checked("Follow the groups")
+  expect tab.texts(css(".minutes")) == ["10 min", "20 min", "15 min"]
+}
+
+test "No group is counted, and walked last" {
+  tab = open_grouped(missing_groups)
+  set_teams(tab, 3)
+  expect tab.is_visible("There are 3 groups.")
+  expect tab.texts(css(".group-names")) == ["Group 3", "Group 4", "No group"]
+}
+
+test "there's no switch unless a clear address's row gives a group" {
+  for tab in [open_sample(), open_grouped([",林,1-1-1,,,", "3,森,2丁目,,,"])] {
+    go(tab, "Rounds")
+    expect tab.count(css(".round")) > 0
+    expect tab.count(css("[role=switch], .group-count, .group-names, .area")) == 0
+  }
+}
+
+test "in Japanese, only a group is called 班, and a team isn't" {
+  tab = open_grouped(missing_groups)
+  tab.click("日本語")
+  go(tab, "コース")
+  tab.click("チームを一つ減らす")
+  expect tab.is_checked("班に合わせる") and tab.is_visible("班の数：3")
+  expect tab.texts(css(".group-names")) == ["3班", "4班", "班なし"]
 }

@@ -1,3 +1,4 @@
+.area { margin: 0.5rem 0 0; padding-top: 0.75rem; border-top: 1px solid var(--border) }
 .street { display: flex; flex-wrap: wrap; align-items: end; gap: 1.75rem 1.5rem }
 
 .block { flex: 1 1 auto; min-width: 0; max-width: 100% }

@@ -4,6 +4,7 @@ import messages
 import ../rules/rounds { letter }
 import ../rules/skyline { Block, Building, Door }
 import ../rules/walk { Stop }
+import ./group_names
 
 table Say                                      | text: Literal? {
   block(town: Text, district: Int, block: Int) | `{town} District {district}, block {block}`
@@ -20,9 +21,12 @@ pub fn color_of(round: Int) -> Int { round % colors + 1 }
 
 // If a round is `picked`, the others fade.
 pub view Street(all: List<List<Stop>>, picked: Int? = none) {
-  <div class="street">
-    for at, block in skyline.blocks_of(all) key at { <BlockView block={block} picked={picked}/> }
-  </div>
+  for area_at, area in skyline.areas_of(all) key area_at {
+    if area.group is some(group) { <h3 class="area">{group_names.name_of(group)}</h3> }
+    <div class="street">
+      for at, block in area.blocks key at { <BlockView block={block} picked={picked}/> }
+    </div>
+  }
 }
 
 view BlockView(block: Block, picked: Int?) {
