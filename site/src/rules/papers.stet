@@ -3,6 +3,7 @@
 import json { Json }
 import ./address { Address, Doubt }
 import ./consent { Detail }
+import ./groups { Group, GroupNumber }
 import ./households { Household, has_say }
 import ./plan { Plan }
 import ./roster { Entry }
@@ -17,10 +18,17 @@ pub Heading is Json
 // An empty text in `help` is a need that has no words.
 pub data Shared { names: List<Text>, people: List<Text>, phones: List<Text>, help: List<Text> }
 
-pub data Line { address: Address, shared: Shared }
+// `group` is none unless the groups are followed.
+pub data Line { address: Address, group: Group?, shared: Shared }
 
 // `as_written` is empty unless the household may be quoted.
-pub data UnclearLine { roster_line: Int, doubt: Doubt, as_written: Text, shared: Shared }
+pub data UnclearLine {
+  roster_line: Int,
+  doubt: Doubt,
+  as_written: Text,
+  group: GroupNumber?,
+  shared: Shared,
+}
 
 // A sheet has no time estimate, which would give away how many people on it need help.
 pub data Papers { sheets: List<List<Line>>, unclear: List<UnclearLine> }
@@ -79,6 +87,7 @@ spec fn is_just_as_agreed(shared: Shared, household: Household) -> Bool {
 spec fn is_sheet_for(sheet: [Line], round: [Stop]) -> Bool {
   sheet.size == round.size and every at in 0..round.size {
     sheet[at].address == round[at].address
+      and sheet[at].group == round[at].group
       and is_just_as_agreed(sheet[at].shared, round[at].household)
   }
 }
@@ -90,6 +99,7 @@ spec fn is_line_for(line: UnclearLine, lost: Unclear) -> Bool {
     and not household.entries[0].has_ditto
   line.roster_line == household.entries[0].line
     and line.doubt == lost.doubt
+    and line.group == lost.group
     and is_just_as_agreed(line.shared, household)
     and if is_quoted {
       line.as_written == household.entries[0].address
@@ -114,7 +124,11 @@ pub fn of(plan: Plan) -> Papers {
 fn sheet_for(round: [Stop]) -> List<Line> {
   claim is_sheet_for(result, round)
 
-  round.map(stop => Line { address: stop.address, shared: shared_by(stop.household) })
+  round.map(stop => Line {
+    address: stop.address,
+    group: stop.group,
+    shared: shared_by(stop.household),
+  })
 }
 
 fn line_for(lost: Unclear) -> UnclearLine {
@@ -125,6 +139,7 @@ fn line_for(lost: Unclear) -> UnclearLine {
     roster_line: household.line(),
     doubt: lost.doubt,
     as_written: if household.may_be_quoted() { household.entries[0].address } else { "" },
+    group: lost.group,
     shared: shared_by(household),
   }
 }

@@ -1,5 +1,6 @@
 import ./columns
 import ./corrections
+import ./door_groups { Members, households_for }
 
 fn households_from(text: Str) -> List<Household> {
   plan.households_of(roster.entries_of(columns.sections_of(text)))
@@ -172,6 +173,7 @@ table Column | heading: Str {
   help       | "要支援"
   consent    | "同意"
   dues       | "会費"
+  group      | "班"
   remarks    | "備考"
 }
 
@@ -210,6 +212,7 @@ fn Resident.cell(self, column: Column, world: World, all: [Resident]) -> Text {
     }
     :consent => @answer.cell
     :dues => ["○", "OK"][world]
+    :group => if @name == 0 { ["田中さんの班", "○"][world] } else { ["1", "第一班"][world] }
     :remarks => ["入院中", "長男 080-5555-6666"][world]
   }
 }
@@ -428,7 +431,7 @@ test "nor does it if a row has a missing or an extra cell" (
 }
 
 test "that holds for every slip and answer, whichever column comes after the consent" {
-  next = each(Column.people, Column.phone, Column.help, Column.dues, Column.remarks)
+  next = each(Column.people, Column.phone, Column.help, Column.dues, Column.group, Column.remarks)
   order = starting_with([:full_name, :address, :consent, next])
   for answer in Answer.all {
     resident = Resident { name: 1, house: 1, need: :marked, answer }
@@ -439,7 +442,8 @@ test "that holds for every slip and answer, whichever column comes after the con
 }
 
 test "and whichever column is beside the room's" {
-  beside = each(Column.full_name, Column.people, Column.phone, Column.help, Column.remarks)
+  beside =
+    each(Column.full_name, Column.people, Column.phone, Column.help, Column.group, Column.remarks)
   for first in [[Column.address, :room, beside], [Column.address, beside, :room]] {
     resident = Resident { name: 1, house: 1, need: :in_words, answer: :no }
     for slip in Slip.all {
@@ -677,4 +681,21 @@ test "a number of people that has slipped into the address isn't printed as a ro
 test "a number of people that has slipped into the address isn't printed as a district" {
   unclear = papers_for("林,5,111,,×\n森,2-5,,,,×", Settings {}).unclear
   expect unclear.map(line => line.known()) == ["?-?-?", "2-5-?"]
+}
+
+test "an unclear household shows its first group, but only if a clear address has one too" {
+  unclear = "班,氏名,住所\n,林,2丁目\n3,林,2丁目\n4,林,2丁目\n,森,3丁目"
+  expect papers_from("{unclear}\n1,岡,1-1-1", Settings {}).unclear.map(line => line.group)
+    == [3, none]
+  expect papers_from("{unclear}\n,岡,1-1-1", Settings {}).unclear.map(line => line.group)
+    == [none, none]
+}
+
+test "with the switch off, the papers are those of a roster that gives no groups" (
+  members: Members,
+  settings: Settings,
+) {
+  blanked = members.map(one => door_groups.Member { ..one, group: :blank })
+  expect of(plan.make(households_for(members), Settings { ..settings, follows_groups: false }))
+    == of(plan.make(households_for(blanked), Settings { ..settings, follows_groups: true }))
 }

@@ -3,7 +3,8 @@ import messages
 import ../rules/papers { Heading, Line }
 import ../rules/rounds
 import ../rules/walk { coarsened }
-import ./paper_parts { Blank, Details, OutcomeBoxes, OutcomeHeadings, Title, span_of }
+import ./group_names
+import ./paper_parts { Blank, Details, OutcomeBoxes, OutcomeHeadings, Title, groups_on, span_of }
 
 table Say                                      | text: Literal? {
   round(letter: Text)                          | `Round {letter}`
@@ -33,6 +34,7 @@ pub view CheckSheet(round: Size, sheet: List<Line>, heading: Heading) {
         heading={heading}
         title={say(:round(letter))}
         mark={letter}
+        groups={groups_on(sheet)}
         detail={say(:detail(sheet.size, span_of(sheet)))}
       />
       <div class="blanks"><Blank label={say(:volunteers)}/><Blank label={say(:date)}/></div>
@@ -55,7 +57,11 @@ pub view CheckSheet(round: Size, sheet: List<Line>, heading: Heading) {
       </thead>
       <tbody>
         for at, line in sheet key at {
-          if at == 0
+          begins_group = at == 0 or line.group != sheet[at - 1].group
+          if begins_group and line.group is some(group) {
+            <tr class="group-start"><th colspan="7">{group_names.name_of(group)}</th></tr>
+          }
+          if begins_group
               or coarsened(line.address, :block) != coarsened(sheet[at - 1].address, :block) {
             <BlockRow line={line}/>
           }

@@ -2,7 +2,8 @@
 import messages
 import ../rules/papers { Heading, Line, Papers, UnclearLine }
 import ../rules/rounds { letter }
-import ./paper_parts { Blank, Details, OutcomeBoxes, OutcomeHeadings, Title, span_of }
+import ./group_names
+import ./paper_parts { Blank, Details, OutcomeBoxes, OutcomeHeadings, Title, groups_on, span_of }
 import ./problems
 
 table Say                                      | text: Literal? {
@@ -69,9 +70,13 @@ view Dispatch(sheets: List<List<Line>>) {
     </thead>
     <tbody>
       for round, sheet in sheets key round {
+        groups = groups_on(sheet)
         <tr>
           <td class="outcome"><b>{letter(round)}</b></td>
-          <td>{span_of(sheet)}</td>
+          <td>
+            if not groups.is_empty() { <span class="group-names">{groups}</span> }
+            {span_of(sheet)}
+          </td>
           <td class="count">"{sheet.size}"</td>
           <td></td>
           <td class="outcome">":"</td>
@@ -120,7 +125,11 @@ pub view UnclearList(lines: List<UnclearLine>, heading: Heading) {
           <tr>
             <td class="stop">"{line.roster_line}"</td>
             <td class="where">
-              <b lang="ja">{line.known()}</b><small>{problems.explain(line.doubt.problem)}</small>
+              <b lang="ja">{line.known()}</b>
+              if line.group is some(number) {
+                <span class="group-names">{group_names.name_of(:numbered(number))}</span>
+              }
+              <small>{problems.explain(line.doubt.problem)}</small>
             </td>
             <td class="who"><Details shared={line.shared}/></td>
             <OutcomeBoxes/>

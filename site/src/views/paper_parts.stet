@@ -3,6 +3,7 @@ import messages
 import ../rules/address { Address }
 import ../rules/papers { Heading, Line, Shared }
 import ../rules/spelling
+import ./group_names
 
 table Say                       | text: Literal? {
   safety_check                  | `Safety check`
@@ -16,12 +17,15 @@ table Say                       | text: Literal? {
 
 Say is translated
 
-pub view Title(heading: Heading, title: Str, mark: Str = "", detail: Str) {
+pub view Title(heading: Heading, title: Str, mark: Str = "", groups: Str = "", detail: Str) {
   <div class="title">
     if not mark.is_empty() { <span class="mark" aria-hidden="true">{mark}</span> }
     <div>
       <p>{"{heading.neighborhood} {say(:safety_check)}".trim()}</p>
-      <h2>{title}</h2>
+      <h2>
+        {title}
+        if not groups.is_empty() { " "<span class="group-names">{groups}</span> }
+      </h2>
       <p class="detail">{detail}</p>
     </div>
   </div>
@@ -31,6 +35,11 @@ pub view Title(heading: Heading, title: Str, mark: Str = "", detail: Str) {
 pub fn span_of(sheet: [Line]) -> Text {
   (first, last) = (sheet[0].address, sheet[sheet.size - 1].address)
   if first == last { short_label(first) } else { say(:span(short_label(first), short_label(last))) }
+}
+
+// It's empty unless the groups are followed.
+pub fn groups_on(sheet: [Line]) -> Text {
+  group_names.names_of(sheet.filter_map(line => line.group))
 }
 
 fn short_label(address: Address) -> Text { Address { ..address, building: "" }.label() }

@@ -1,5 +1,8 @@
 import test_tabs { BrowserTab, css }
-import ../helpers { go, open_sample, open_with, usual_headings }
+import ../helpers {
+  go, missing_groups, mixed_door, open_grouped, open_sample, open_with, set_teams, three_groups,
+  usual_headings,
+}
 
 with test_tabs
 
@@ -285,4 +288,84 @@ test "the sample's towns and buildings are listed, in either language, and never
   go(tab, "印刷")
   expect tab.texts(css(".place-names li"))[0] == "桜ヶ丘 2行目"
   expect tab.has_text(css(".place-names"), "手順1")
+}
+
+// Each sheet's title, and then its rows: a group's name where it begins, and each door.
+fn sheets_for(tab: BrowserTab, teams: Int) -> List<Text> {
+  set_teams(tab, teams)
+  go(tab, "Print")
+  expect tab.texts(css(".dispatch .group-names")) == tab.texts(css(".sheet h2 .group-names"))
+  tab.texts(css(".sheet h2, .sheet .group-start, .sheet td.where"))
+}
+
+test "each sheet's title and the master list name the round's group" {
+  tab = open_grouped(three_groups)
+  expect sheets_for(tab, 3) == [
+    "Round A Group 1", "Group 1", "1-1-2", "1-1-4",
+    "Round B Group 2", "Group 2", "1-1-1", "1-1-3", "1-2-3", "1-2-4",
+    "Round C Group 10", "Group 10", "1-2-1", "1-2-2", "1-2-5",
+  ]
+  expect not tab.has_text(css(".papers"), "林")
+  expect sheets_for(tab, 4)[4..12].list() == [
+    "Round B Group 2", "Group 2", "1-1-1", "1-1-3",
+    "Round C Group 2", "Group 2", "1-2-3", "1-2-4",
+  ]
+
+  tab.click("日本語")
+  go(tab, "印刷")
+  expect tab.texts(css(".sheet h2"))
+    == ["Aコース 1班", "Bコース 2班", "Cコース 2班", "Dコース 10班"]
+}
+
+test "a sheet with two groups marks where each begins, and names its block again" {
+  tab = open_grouped(three_groups)
+  expect sheets_for(tab, 2) == [
+    "Round A Group 1 and Group 2", "Group 1", "1-1-2", "1-1-4",
+    "Group 2", "1-1-1", "1-1-3", "1-2-3", "1-2-4",
+    "Round B Group 10", "Group 10", "1-2-1", "1-2-2", "1-2-5",
+  ]
+  expect tab.texts(css(".group-start + .group + tr .stop")) == ["A1", "A3", "B1"]
+}
+
+test "with the switch off, no paper names a group" {
+  tab = open_grouped(three_groups.list() + ["3,岡,1丁目5番,1,,○"])
+  go(tab, "Rounds")
+  tab.click("Follow the groups")
+  expect sheets_for(tab, 2) == [
+    "Round A", "1-1-1", "1-1-2", "1-1-3",
+    "Round B", "1-1-4", "1-2-1", "1-2-2", "1-2-3", "1-2-4", "1-2-5",
+  ]
+  expect tab.count(css(".unclear")) == 1 and not tab.has_text(css(".papers"), "Group")
+}
+
+test "a door that gives no group is printed in its neighbor's, and without the cell's words" {
+  tab = open_grouped(missing_groups)
+  expect sheets_for(tab, 3) == [
+    "Round A Group 3", "Group 3", "1-1-1", "1-1-2",
+    "Round B Group 4", "Group 4", "1-1-3", "1-1-4",
+    "Round C No group", "No group", "1-2-1",
+  ]
+  expect not tab.has_text(css(".papers"), "田中")
+}
+
+test "a door is in its first line's group, and a no counts from any group" {
+  tab = open_grouped(mixed_door)
+  expect sheets_for(tab, 2)
+    == ["Round A Group 1", "Group 1", "1-1-2", "Round B Group 2", "Group 2", "1-1-1", "1-1-1"]
+  expect tab.is_visible("3 households")
+  expect details_in(tab) == ["佐藤 1 person", "", "山田 キヨ 1 person"]
+}
+
+test "a slipped number isn't a group, and an unclear household shows its own but adds none" {
+  tab = open_with(
+    ["山田,1-1-1,1,2,○", "佐藤,1-1-2,7,×", "鈴木,1丁目5番,3,1,×"],
+    headings: "氏名,住所,班,人数,同意",
+  )
+  go(tab, "Rounds")
+  expect tab.is_visible("There’s 1 group.")
+  expect sheets_for(tab, 4)
+    == ["Round A Group 1", "Group 1", "1-1-1", "Round B Group 1", "Group 1", "1-1-2"]
+  expect not tab.has_text(css(".papers"), "Group 7")
+  expect tab.texts(css(".unclear :is(td.stop, .where b, .group-names, .who)"))
+    == ["4", "1-5-?", "Group 3", ""]
 }
