@@ -74,7 +74,7 @@ view Dispatch(sheets: List<List<Line>>) {
         <tr>
           <td class="outcome"><b>{letter(round)}</b></td>
           <td>
-            if not groups.is_empty() { <span class="group-names">{groups}</span> }
+            if not groups.is_empty() { <span class="group-names">{groups}</span>" " }
             {span_of(sheet)}
           </td>
           <td class="count">"{sheet.size}"</td>
