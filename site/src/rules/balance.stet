@@ -165,10 +165,10 @@ fn even_cut(timeline: [Int], runs: Int, limit: Int, earliest: [Int]) -> List<Int
 
 // The average time of a run, leaving out the jobs that are so long that they need a run each.
 fn fair_share(timeline: [Int], runs: Int) -> F64 {
-  var jobs = List.filled_by(timeline.size - 1, job => timeline[job + 1] - timeline[job]).sorted()
+  var jobs = List.filled_by(timeline.size - 1, job => timeline[job + 1] - timeline[job])
   var time = jobs.sum(), sharers = runs
-  while sharers > 1 and jobs.pop() is some(longest) and longest * sharers > time {
-    time -= longest
+  while sharers > 1 and jobs.find_max_by(job => job) is some(at) and jobs[at] * sharers > time {
+    time -= jobs.swap_remove(at)
     sharers -= 1
   }
 
