@@ -2,6 +2,7 @@
 //
 // The jobs are given as a timeline, in which item i is the time that it takes to do all the jobs
 // before job i. A cut lists where each run starts, and then where the last one ends.
+part proofs/balance
 
 pub spec fn is_timeline(timeline: [Int]) -> Bool {
   timeline.size > 0 and timeline[0] == 0 and every later in 0..timeline.size {
@@ -59,36 +60,119 @@ pub fn best_cut(timeline: [Int], runs: Int) -> List<Int> {
   even_cut(timeline, runs, enough, starts)
 }
 
-// Cuts several lines of jobs, with at least one run for each, and no more than `runs` in all.
-pub fn best_cuts(timelines: [List<Int>], runs: Int) -> List<List<Int>> {
-  require timelines.size <= runs
+pub spec fn runs_in_all(cuts: [List<Int>]) -> Int { cuts.sum(cut => cut.size - 1) }
 
-  var cuts = timelines.map(timeline => best_cut(timeline, 1))
-  for _ in timelines.size..runs {
-    line = neediest(cuts, timelines) else break
-    cuts[line] = best_cut(timelines[line], runs_in(cuts[line]) + 1)
+// Whether there's a cut for each of several lines of jobs, and no run takes longer than `limit`.
+pub spec fn are_within(cuts: [List<Int>], timelines: [List<Int>], limit: Int) -> Bool {
+  cuts.size == timelines.size and every line in 0..cuts.size {
+    is_cut_within(cuts[line], timelines[line], cuts[line].size - 1, limit)
   }
-
-  cuts
 }
 
-fn runs_in(cut: [Int]) -> Int { cut.size - 1 }
+// Cuts several lines of jobs, with at least one run for each, and no more than `runs` in all.
+pub fn best_cuts(timelines: [List<Int>], runs: Int) -> List<List<Int>> {
+  proved require every timeline in timelines { is_timeline(timeline) }
+  require timelines.size <= runs
+  claim result.size == timelines.size and runs_in_all(result) <= runs
+  claim every line, cut in result { is_cut(cut, timelines[line].size - 1, cut.size - 1) }
 
-// The line with the longest run that could be split. One that's a single job is passed over, or its
-// line would be cut to shreds for nothing.
-fn neediest(cuts: [List<Int>], timelines: [List<Int>]) -> Int? {
-  var found: Int? = none
-  var longest = 0
-  for line, cut in cuts {
-    for run in 0..runs_in(cut) {
-      time = timelines[line][cut[run + 1]] - timelines[line][cut[run]]
-      if cut[run + 1] - cut[run] > 1 and (found is none or time > longest) {
-        (found, longest) = (line, time)
+  // A run is left over only if each job has one to itself.
+  claim runs_in_all(result) == runs or every cut in result {
+    every run in 0..cut.size - 1 { cut[run + 1] == cut[run] + 1 }
+  }
+
+  // Whatever limit any other cuts keep to, however they share the runs, these do too.
+  claim every rivals: List<List<Int>> {
+    every limit: Int {
+      if are_within(rivals, timelines, limit) and runs_in_all(rivals) <= runs {
+        are_within(result, timelines, limit)
       }
     }
   }
 
-  found
+  var cuts = timelines.map(timeline => best_cut(timeline, 1))
+  var spare = runs - timelines.size
+  loop {
+    invariant are_best(cuts, timelines) and wastes_no_run(cuts, timelines)
+    invariant spare >= 0 and runs_in_all(cuts) + spare == runs
+
+    found = neediest(cuts, timelines)
+    prove every rivals: List<List<Int>> {
+      every limit: Int {
+        if are_within(rivals, timelines, limit) and not are_within(cuts, timelines, limit) {
+          found is some(line)
+            and cuts[line].size < rivals[line].size
+            and runs_in_all(cuts) < runs_in_all(rivals)
+        }
+      }
+    } by {
+      neediest_needs_more(cuts, timelines, found, rivals, limit)
+      more_runs_in_all(cuts, rivals, found else 0)
+    }
+
+    if spare == 0 { return cuts }
+    line = found else return cuts
+    cuts[line] = best_cut(timelines[line], runs_in(cuts[line]) + 1)
+    spare -= 1
+  }
+}
+
+fn runs_in(cut: [Int]) -> Int { cut.size - 1 }
+
+// Whether every run of more than one job is within this time.
+spec fn splits_within(cut: [Int], timeline: [Int], runs: Int, time: Int) -> Bool {
+  every run in 0..runs {
+    cut[run + 1] == cut[run] + 1 or timeline[cut[run + 1]] - timeline[cut[run]] <= time
+  }
+}
+
+spec fn is_neediest(found: Int?, cuts: [List<Int>], timelines: [List<Int>]) -> Bool {
+  line = found else return every cut in cuts {
+    every run in 0..cut.size - 1 { cut[run + 1] == cut[run] + 1 }
+  }
+
+  0 <= line < cuts.size and any run in 0..cuts[line].size - 1 {
+    every other, cut in cuts {
+      splits_within(
+        cut,
+        timelines[other],
+        cut.size - 1,
+        timelines[line][cuts[line][run + 1]] - timelines[line][cuts[line][run]],
+      )
+    }
+  }
+}
+
+// The line with the longest run that could be split. One that's a single job is passed over, or its
+// line would be cut to shreds for nothing.
+fn neediest(cuts: [List<Int>], timelines: [List<Int>]) -> Int? {
+  proved require are_best(cuts, timelines)
+  claim is_neediest(result, cuts, timelines)
+
+  longest = List.filled_by(cuts.size, line => longest_splittable(cuts[line], timelines[line]))
+  line = try longest.find_max_by(time => time)
+  if longest[line] < 0 { none } else { line }
+}
+
+// Returns -1 if each run is a single job.
+fn longest_splittable(cut: [Int], timeline: [Int]) -> Int {
+  proved require is_timeline(timeline) and is_cut(cut, timeline.size - 1, cut.size - 1)
+  claim splits_within(cut, timeline, cut.size - 1, result)
+  claim result < 0
+    or any run in 0..cut.size - 1 { result == timeline[cut[run + 1]] - timeline[cut[run]] }
+
+  var longest = -1
+  for run in 0..runs_in(cut) {
+    invariant splits_within(cut, timeline, run, longest)
+    invariant longest < 0
+      or any done in 0..run { longest == timeline[cut[done + 1]] - timeline[cut[done]] }
+
+    if cut[run + 1] - cut[run] > 1 {
+      longest = max(longest, timeline[cut[run + 1]] - timeline[cut[run]])
+    }
+  }
+
+  longest
 }
 
 // Whether, for each n, the jobs from `starts[n]` to the end can be done in n runs within the limit.
