@@ -60,6 +60,10 @@ pub fn best_cut(timeline: [Int], runs: Int) -> List<Int> {
   even_cut(timeline, runs, enough, starts)
 }
 
+pub spec fn has_single_jobs(cut: [Int]) -> Bool {
+  every run in 0..cut.size - 1 { cut[run + 1] == cut[run] + 1 }
+}
+
 pub spec fn runs_in_all(cuts: [List<Int>]) -> Int { cuts.sum(cut => cut.size - 1) }
 
 // Whether there's a cut for each of several lines of jobs, and no run takes longer than `limit`.
@@ -77,9 +81,7 @@ pub fn best_cuts(timelines: [List<Int>], runs: Int) -> List<List<Int>> {
   claim every line, cut in result { is_cut(cut, timelines[line].size - 1, cut.size - 1) }
 
   // A run is left over only if each job has one to itself.
-  claim runs_in_all(result) == runs or every cut in result {
-    every run in 0..cut.size - 1 { cut[run + 1] == cut[run] + 1 }
-  }
+  claim runs_in_all(result) == runs or every cut in result { has_single_jobs(cut) }
 
   // Whatever limit any other cuts keep to, however they share the runs, these do too.
   claim every rivals: List<List<Int>> {
@@ -127,9 +129,7 @@ spec fn splits_within(cut: [Int], timeline: [Int], runs: Int, time: Int) -> Bool
 }
 
 spec fn is_neediest(found: Int?, cuts: [List<Int>], timelines: [List<Int>]) -> Bool {
-  line = found else return every cut in cuts {
-    every run in 0..cut.size - 1 { cut[run + 1] == cut[run] + 1 }
-  }
+  line = found else return every cut in cuts { has_single_jobs(cut) }
 
   0 <= line < cuts.size and any run in 0..cuts[line].size - 1 {
     every other, cut in cuts {

@@ -182,27 +182,29 @@ pub proof fn help_reaches_a_volunteer(
     if has_say(other, row.entry.name, row.place) { not other.entry.consent.objects_to(:help) }
   }
 
-  claim any sheet in of(plan.make(households.combine(rows), settings)).sheets {
-    any line in sheet { line.address == door and line.shared.help.has(words) }
+  claim if households.combine(rows) returns all and plan.make(all, settings) returns made {
+    any sheet in of(made).sheets {
+      any line in sheet { line.address == door and line.shared.help.has(words) }
+    }
   }
 
-  all = households.combine(rows)
-  made = plan.make(all, settings)
-  prove any household in all { household.entries.has(row.entry) }
-  if all.first_where(household => household.entries.has(row.entry)) is some(home) {
-    prove home.place == row.place
-    prove every entry in home.entries { not entry.consent.objects_to(:help) }
-    prove every objector in home.objectors { not objector.consent.objects_to(:help) }
-    prove all.count(other => other == home) > 0
-    prove walk.end_to_end(made.rounds).count(stop => stop.household == home) > 0
-    prove any round in made.rounds {
-      any stop in round { stop.household == home and stop.address == door }
-    }
+  if households.combine(rows) returns all and plan.make(all, settings) returns made {
+    prove any household in all { household.entries.has(row.entry) }
+    if all.first_where(household => household.entries.has(row.entry)) is some(home) {
+      prove home.place == row.place
+      prove every entry in home.entries { not entry.consent.objects_to(:help) }
+      prove every objector in home.objectors { not objector.consent.objects_to(:help) }
+      prove all.count(other => other == home) > 0
+      prove walk.end_to_end(made.rounds).count(stop => stop.household == home) > 0
+      prove any round in made.rounds {
+        any stop in round { stop.household == home and stop.address == door }
+      }
 
-    prove every at, round in made.rounds {
-      every number, stop in round {
-        if stop.household == home {
-          is_complete(of(made).sheets[at][number].shared.values(:help), :help, home)
+      prove every at, round in made.rounds {
+        every number, stop in round {
+          if stop.household == home {
+            is_complete(of(made).sheets[at][number].shared.values(:help), :help, home)
+          }
         }
       }
     }
@@ -224,27 +226,31 @@ spec fn is_agreed_at(door: Address, detail: Detail, value: Str, rows: [Placed]) 
 // The other way round: whatever a volunteer reads at a door was agreed to by someone who lives
 // there.
 pub proof fn sheets_have_only_what_was_agreed(rows: [Placed], settings: Settings, detail: Detail) {
-  claim every sheet in of(plan.make(households.combine(rows), settings)).sheets {
-    every line in sheet {
-      every value in line.shared.values(detail) { is_agreed_at(line.address, detail, value, rows) }
+  claim if households.combine(rows) returns all and plan.make(all, settings) returns made {
+    every sheet in of(made).sheets {
+      every line in sheet {
+        every value in line.shared.values(detail) {
+          is_agreed_at(line.address, detail, value, rows)
+        }
+      }
     }
   }
 
-  all = households.combine(rows)
-  made = plan.make(all, settings)
-  prove every at, round in made.rounds {
-    every number, stop in round {
-      every value in of(made).sheets[at][number].shared.values(detail) {
-        is_agreed_at(stop.address, detail, value, rows)
+  if households.combine(rows) returns all and plan.make(all, settings) returns made {
+    prove every at, round in made.rounds {
+      every number, stop in round {
+        every value in of(made).sheets[at][number].shared.values(detail) {
+          is_agreed_at(stop.address, detail, value, rows)
+        }
       }
+    } by {
+      home = stop.household
+      prove walk.end_to_end(made.rounds).count(other => other.household == home) > 0
+      prove all.count(other => other == home) > 0
+      prove home.place == :clear(stop.address)
+      prove households.is_made_from(home, rows)
+      prove households.are_objectors(home.objectors, home.name(), home.place, rows)
+      prove is_agreed(of(made).sheets[at][number].shared.values(detail), detail, home)
     }
-  } by {
-    home = stop.household
-    prove walk.end_to_end(made.rounds).count(other => other.household == home) > 0
-    prove all.count(other => other == home) > 0
-    prove home.place == :clear(stop.address)
-    prove households.is_made_from(home, rows)
-    prove households.are_objectors(home.objectors, home.name(), home.place, rows)
-    prove is_agreed(of(made).sheets[at][number].shared.values(detail), detail, home)
   }
 }

@@ -4,6 +4,7 @@ import ./balance
 import ./walk { Grain, Stop, Unit, end_to_end, is_one_piece, keeps_whole }
 
 part proofs/rounds
+part proofs/split_groups
 
 pub const most_teams = 99
 
@@ -44,7 +45,7 @@ spec fn is_sharing(rounds: [List<Stop>], stops: [Stop], teams: Int, unit: Unit) 
 
 // No group is split unless there are more teams than groups, or mixed unless there are fewer.
 pub spec fn respects_groups(rounds: [List<Stop>], teams: Int) -> Bool {
-  groups = walk.count_groups(end_to_end(rounds))
+  groups = walk.units_in(end_to_end(rounds), :group)
   (if teams <= groups { keeps_whole(rounds, :group) })
     and if teams >= groups {
       every round in rounds { is_one_piece(round, :group) }
@@ -89,7 +90,9 @@ pub fn cut(stops: [Stop], settings: Settings) -> List<List<Stop>> {
   claim every round in result { not round.is_empty() }
   claim result.size <= settings.teams
   claim if walk.is_in_walking_order(stops) { is_allowed(result, stops, settings) }
-  claim if walk.is_in_walking_order(stops) { is_balanced(result, settings) }
+  claim if walk.is_in_walking_order(stops) or walk.units_in(stops, :group) <= 1 {
+    is_balanced(result, settings)
+  }
 
   // A team is only left without a round if no round could be split.
   claim result.size == settings.teams
@@ -108,9 +111,9 @@ pub fn cut(stops: [Stop], settings: Settings) -> List<List<Stop>> {
 fn cut_between(stops: [Stop], unit: Unit, settings: Settings) -> List<List<Stop>> {
   claim identical(end_to_end(result), stops)
   claim every round in result { not round.is_empty() }
-  claim result.size == min(settings.teams, walk.stretches(stops, unit).size)
+  claim result.size == min(settings.teams, walk.units_in(stops, unit))
   claim if walk.is_in_walking_order(stops) { keeps_whole(result, unit) }
-  claim if settings.teams >= walk.stretches(stops, unit).size {
+  claim if settings.teams >= walk.units_in(stops, unit) {
     every round in result { is_one_piece(round, unit) }
   }
 
@@ -150,9 +153,66 @@ fn cut_between(stops: [Stop], unit: Unit, settings: Settings) -> List<List<Stop>
 
 // Gives each group a team of its own, and the spare teams to those that need them most.
 fn split_groups(groups: [List<Stop>], settings: Settings) -> List<List<Stop>> {
+  proved require mixes_no_groups(groups)
+  require groups.size <= settings.teams
+  spec kept_whole = Unit.in_group(settings.kept_whole)
+  claim identical(end_to_end(result), end_to_end(groups)) and result.size <= settings.teams
+  claim mixes_no_groups(result)
+  claim if keeps_whole(groups, :group)
+      and every group in groups { walk.is_in_walking_order(group) } {
+    keeps_whole(result, kept_whole)
+  }
+
+  claim result.size == settings.teams or every round in result { is_one_piece(round, kept_whole) }
+  claim every rival: List<List<Stop>> {
+    every limit: Int {
+      if keeps_whole(groups, :group)
+          and is_sharing(rival, end_to_end(groups), settings.teams, kept_whole)
+          and mixes_no_groups(rival)
+          and are_within(rival, settings, limit) {
+        are_within(result, settings, limit)
+      }
+    }
+  }
+
   stretches = groups.map(group => walk.stretches(group, :in_group(settings.kept_whole)))
-  cuts = balance.best_cuts(stretches.map(own => timeline_of(own, settings)), settings.teams)
-  List.filled_by(groups.size, at => joined(stretches[at], cuts[at])).flatten()
+  timelines = stretches.map(own => timeline_of(own, settings))
+  cuts = balance.best_cuts(timelines, settings.teams)
+  shares = List.filled_by(groups.size, at => joined(stretches[at], cuts[at]))
+  rounds = shares.flatten()
+
+  prove are_prepared(groups, stretches, timelines, settings)
+  prove every at, own in shares {
+    is_split(own, groups[at], cuts[at], timelines[at], settings)
+  } by {
+    joining_keeps_whole(own, stretches[at], cuts[at], kept_whole)
+    prove every round in 0..own.size {
+      if cuts[at][round + 1] == cuts[at][round] + 1 {
+        identical(own[round], stretches[at][cuts[at][round]])
+      }
+    }
+
+    joining_adds_times(own, stretches[at], cuts[at], timelines[at], settings)
+  }
+
+  proof splitting_keeps_whole(shares, groups, kept_whole)
+  proof splits_add_up(shares, groups, cuts, timelines, settings)
+
+  // A limit that any rival keeps to is one that these cuts keep to.
+  prove every rival: List<List<Stop>> {
+    every limit: Int {
+      if keeps_whole(groups, :group)
+          and is_sharing(rival, end_to_end(groups), settings.teams, kept_whole)
+          and mixes_no_groups(rival)
+          and are_within(rival, settings, limit) {
+        balance.are_within(cuts, timelines, limit)
+      }
+    }
+  } by {
+    rival_is_cuts(rival, groups, stretches, timelines, settings, limit)
+  }
+
+  rounds
 }
 
 fn joined(stretches: [List<Stop>], starts: [Int]) -> List<List<Stop>> {

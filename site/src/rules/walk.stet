@@ -128,8 +128,19 @@ fn unit_of(stop: Stop, unit: Unit) -> (Group?, Address?) {
   (stop.group, if unit is :in_group(grain) { coarsened(stop.address, grain) } else { none })
 }
 
+// How many groups, doors, floors, buildings or blocks a walk goes through.
+pub spec fn units_in(stops: [Stop], unit: Unit) -> Int {
+  stops.chunks_by(stop => unit_of(stop, unit)).size
+}
+
 // While the groups aren't followed, a whole walk counts as one.
-pub fn count_groups(stops: [Stop]) -> Int { stops.chunks_by(stop => unit_of(stop, :group)).size }
+pub fn count_groups(stops: [Stop]) -> Int {
+  claim result == units_in(stops, :group)
+  claim if result <= 1 { is_one_piece(stops, :group) }
+
+  proof runs_are_whole(stops, :group)
+  stops.chunks_by(stop => unit_of(stop, :group)).size
+}
 
 pub spec fn end_to_end(parts: [List<Stop>]) -> [Stop] { parts.flat_map(part => part) }
 
@@ -155,7 +166,11 @@ pub fn stretches(stops: [Stop], unit: Unit) -> List<List<Stop>> {
   claim identical(end_to_end(result), stops)
   claim every stretch in result { not stretch.is_empty() }
   claim every stretch in result { is_one_piece(stretch, unit) }
+  claim result.size == units_in(stops, unit)
   claim if is_in_walking_order(stops) { keeps_whole(result, unit) }
+  claim if is_in_walking_order(stops) {
+    every stretch in result { is_in_walking_order(stretch) }
+  }
 
   proof runs_are_whole(stops, unit)
   stops.chunks_by(stop => unit_of(stop, unit)).map(stretch => stretch.list())

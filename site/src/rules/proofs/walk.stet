@@ -14,6 +14,9 @@ proof fn runs_are_whole(stops: [Stop], unit: Unit) {
   }
 
   claim if is_in_walking_order(stops) { keeps_whole(runs, unit) }
+  claim if is_in_walking_order(stops) {
+    every run in runs { is_in_walking_order(run) }
+  }
 
   if stops.size > 0 {
     end = runs[0].size
