@@ -65,6 +65,11 @@ pub fn make(all: [Household], settings: Settings) -> Plan {
     }
   }
 
+  // Each stop is in the group that was settled for its door, or in none if the switch is off.
+  claim every stop in end_to_end(result.rounds) {
+    stop.group == if settings.follows_groups { door_groups.of(all).get(stop.address) } else { none }
+  }
+
   // Groups are split only for spare teams, and mixed only for want of teams.
   claim rounds.respects_groups(result.rounds, settings.teams)
 

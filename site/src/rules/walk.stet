@@ -102,7 +102,7 @@ pub spec fn are_together(a: Stop, b: Stop, unit: Unit) -> Bool {
 }
 
 // Whether two addresses have the same door, floor, building or block.
-spec fn are_alike(a: Address, b: Address, grain: Grain) -> Bool {
+pub spec fn are_alike(a: Address, b: Address, grain: Grain) -> Bool {
   same_block = a.town == b.town and a.lot.district == b.lot.district and a.lot.block == b.lot.block
   same_building = same_block and a.lot.number == b.lot.number and a.building == b.building
   match grain {
