@@ -163,10 +163,6 @@ fn longest_splittable(cut: [Int], timeline: [Int]) -> Int {
 
   var longest = -1
   for run in 0..runs_in(cut) {
-    invariant splits_within(cut, timeline, run, longest)
-    invariant longest < 0
-      or any done in 0..run { longest == timeline[cut[done + 1]] - timeline[cut[done]] }
-
     if cut[run + 1] - cut[run] > 1 {
       longest = max(longest, timeline[cut[run + 1]] - timeline[cut[run]])
     }

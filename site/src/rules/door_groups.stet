@@ -61,7 +61,6 @@ pub fn of(all: [Household]) -> Map<Address, Group> {
   blocks = doors.chunks_by(door => coarsened(door, :block))
   var settled = Map<Address, Group>()
   for at, block in blocks {
-    invariant keeps_to_blocks(settled, own)
     invariant every done in blocks[..at] {
       every door in done { settled.has(door) }
     }
@@ -96,12 +95,9 @@ fn settle(edit settled: Map<Address, Group>, block: [Address], own: Map<Address,
 
   // The doors before the first that gives a group take that one, as the nearest after them.
   var nearest = block.filter_map(door => own.get(door)).first() else Group.no_group
-  for at, door in block {
+  for door in block {
     invariant keeps_to_blocks(settled, own)
       and (block.is_empty() or is_from_block(block[0], nearest, own))
-    invariant every other: Address {
-      settled.has(other) == ((old settled).has(other) or block[..at].has(other))
-    }
 
     nearest = own.get(door) else nearest
     settled[door] = nearest

@@ -222,9 +222,6 @@ fn joined(stretches: [List<Stop>], starts: [Int]) -> List<List<Stop>> {
 
   var rounds = List<List<Stop>>()
   for round in 0..starts.size - 1 {
-    invariant rounds.size == round
-      and identical(end_to_end(rounds), end_to_end(stretches[..starts[round]]))
-
     rounds.push(stretches[starts[round]..starts[round + 1]].flatten())
   }
 

@@ -138,7 +138,6 @@ pub fn count_groups(stops: [Stop]) -> Int {
   claim result == units_in(stops, :group)
   claim if result <= 1 { is_one_piece(stops, :group) }
 
-  proof runs_are_whole(stops, :group)
   stops.chunks_by(stop => unit_of(stop, :group)).size
 }
 

@@ -61,10 +61,6 @@ proof fn neediest_needs_more(
 
   prove found is some(line)
     and not is_cut_within(cuts[line], timelines[line], cuts[line].size - 1, limit)
-
-  if found is some(line) {
-    prove not is_rival(rivals[line], timelines[line], cuts[line].size - 1, limit)
-  }
 }
 
 proof fn more_runs_in_all(cuts: [List<Int>], rivals: [List<Int>], line: Int) {

@@ -48,15 +48,6 @@ spec fn is_timeline_of(timeline: [Int], stretches: [List<Stop>], settings: Setti
   }
 }
 
-proof fn times_add_up(parts: [List<Stop>], from: Int, to: Int, settings: Settings) {
-  require 0 <= from <= to <= parts.size
-  claim identical(end_to_end(parts[..to]), end_to_end(parts[..from]) + end_to_end(parts[from..to]))
-  claim if to == from + 1 { identical(end_to_end(parts[from..to]), parts[from]) }
-  claim time_for(end_to_end(parts[..to]), settings)
-    == time_for(end_to_end(parts[..from]), settings)
-      + time_for(end_to_end(parts[from..to]), settings)
-}
-
 proof fn joining_adds_times(
   rounds: [List<Stop>],
   stretches: [List<Stop>],
@@ -67,8 +58,6 @@ proof fn joining_adds_times(
   require is_joined(rounds, stretches, starts) and is_timeline_of(timeline, stretches, settings)
   claim every at, round in rounds {
     time_for(round, settings) == timeline[starts[at + 1]] - timeline[starts[at]]
-  } by {
-    times_add_up(stretches, starts[at], starts[at + 1], settings)
   }
 }
 

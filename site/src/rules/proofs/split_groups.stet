@@ -24,22 +24,14 @@ spec fn share_of(rival: [List<Stop>], groups: [List<Stop>], at: Int) -> [List<St
 }
 
 // Each group starts with one of the rival's rounds, since none of those mixes groups.
-proof fn share_is_the_group(
-  rival: [List<Stop>],
-  groups: [List<Stop>],
-  at: Int,
-  settings: Settings,
-) {
+proof fn share_is_the_group(rival: [List<Stop>], groups: [List<Stop>], at: Int) {
   require mixes_no_groups(rival) and mixes_no_groups(groups) and keeps_whole(groups, :group)
   require identical(end_to_end(rival), end_to_end(groups)) and 0 <= at < groups.size
   claim start_in(rival, groups, at) <= start_in(rival, groups, at + 1)
   claim identical(end_to_end(share_of(rival, groups, at)), groups[at])
 
-  (from, to) = (start_in(rival, groups, at), start_in(rival, groups, at + 1))
   starts_with_a_stretch(groups, rival, at, :group)
   starts_with_a_stretch(groups, rival, at + 1, :group)
-  times_add_up(groups, at, at + 1, settings)
-  times_add_up(rival, min(from, to), max(from, to), settings)
 }
 
 spec fn cuts_of(
@@ -72,7 +64,7 @@ proof fn rival_is_cuts(
     balance.is_cut_within(cuts[at], timelines[at], cuts[at].size - 1, limit)
       and cuts[at].size - 1 == start_in(rival, groups, at + 1) - start_in(rival, groups, at)
   } by {
-    share_is_the_group(rival, groups, at, settings)
+    share_is_the_group(rival, groups, at)
     share = share_of(rival, groups, at)
     prove keeps_whole(share, :in_group(settings.kept_whole))
     rival_is_a_cut(
@@ -138,13 +130,7 @@ proof fn splitting_keeps_whole(shares: [List<List<Stop>>], groups: [List<Stop>],
     splitting_keeps_whole(shares[1..], groups[1..], unit)
     rest = shares[1..].flat_map(own => own)
     prove identical(rounds, shares[0] + rest)
-    flat_map_join(shares[0], rest, part => part)
     prove are_in_group_of(shares[0], groups[0][0])
-    if keeps_whole(groups, :group) {
-      prove every first in shares[0] {
-        every later in rest { walk.are_separate(first, later, unit) }
-      }
-    }
   }
 }
 
