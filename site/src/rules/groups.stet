@@ -31,6 +31,7 @@ test parse {
   "1"            => 1
   "９９"         => 99
   "03"           => 3
+  "③"            => 3
   "第1班"        => 1
   "第 ２ 組"     => 2
   "第三"         => 3

@@ -15,6 +15,10 @@ test "the column is known by its heading, and never guessed" {
   expect given_in("林,1-1-1,3班\n森,1-1-2,4班") == [0, 0]
 }
 
+test "its heading helps to tell a list's headings from a household" {
+  expect given_in("氏名,住所,同意\n森,1-1-2,○\n班,氏名,自宅\n3,林,1-1-1") == [0, 3]
+}
+
 test "only a list's leftmost column is read, even where it's blank" {
   expect given_in("班,住所,班名\n1,1-1-1,2\n,1-1-2,2\n住所,班\n1-1-3,4") == [1, 0, 4]
 }

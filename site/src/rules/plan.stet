@@ -70,6 +70,12 @@ pub fn make(all: [Household], settings: Settings) -> Plan {
     stop.group == if settings.follows_groups { door_groups.of(all).get(stop.address) } else { none }
   }
 
+  // An unclear household shows its own group, but only while the rounds follow the groups.
+  claim every lost in result.unclear {
+    is_followed = settings.follows_groups and door_groups.are_any_given(all)
+    lost.group == if is_followed { lost.household.group() } else { none }
+  }
+
   // Groups are split only for spare teams, and mixed only for want of teams.
   claim rounds.respects_groups(result.rounds, settings.teams)
 
