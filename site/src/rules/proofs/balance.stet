@@ -61,6 +61,11 @@ proof fn neediest_needs_more(
 
   prove found is some(line)
     and not is_cut_within(cuts[line], timelines[line], cuts[line].size - 1, limit)
+
+  // Its cut is the best for so few runs, so the rival can't have managed with as few.
+  if found is some(line) {
+    prove not is_rival(rivals[line], timelines[line], cuts[line].size - 1, limit)
+  }
 }
 
 proof fn more_runs_in_all(cuts: [List<Int>], rivals: [List<Int>], line: Int) {
