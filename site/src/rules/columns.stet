@@ -2,6 +2,7 @@
 import ./address
 import ./cells { Row }
 import ./consent
+import ./groups
 import ./spelling
 
 // `heading` is what the page writes above a column when the secretary chooses its role.
@@ -160,8 +161,9 @@ fn guess_roles(rows: [Row]) -> List<Role> {
   roles
 }
 
+// Taken for a name, a leader's mark would change which rows are combined.
 fn is_wordy(cell: Str) -> Bool {
-  cell.char_count() > 1 and not cell.char_list().any(c => c.is_digit())
+  cell.char_count() > 1 and not cell.char_list().any(c => c.is_digit()) and not groups.is_leader_mark(cell)
 }
 
 // Returns the first of the unused columns in which the most cells pass, unless none does.

@@ -53,3 +53,26 @@ test parse {
   "田中さんの班" => none
   "三田班"       => none
 }
+
+const leader_marks: [Str] = ["班長", "組長", "leader"]
+
+// The whole cell has to be the word, since 副班長 is a deputy and 前班長 a former leader.
+pub fn is_leader_mark(cell: Str) -> Bool { leader_marks.has(spelling.tidy(cell).lower_ascii()) }
+
+test is_leader_mark {
+  "班長"          => true
+  "組長"          => true
+  "Leader"        => true
+  "ＬＥＡＤＥＲ"  => true
+  "\u{3000}班長 " => true
+  ""              => false
+  "副班長"        => false
+  "前班長"        => false
+  "3班長"         => false
+  "班長・会計"    => false
+  "班長さん"      => false
+  "班 長"         => false
+  "leaders"       => false
+  "○"             => false
+  "同上"          => false
+}

@@ -69,3 +69,28 @@ test "nor does it make a household's row into headings" {
   entries = entries_in("氏名,住所,同意,班\n山田,住所（転居予定）,同意,世帯主\n林,1-1-1,○,2")
   expect entries.map(entry => entry.name) == ["山田", "林"]
 }
+
+fn marked_in(text: Str) -> List<Int> {
+  entries_in(text).filter(entry => entry.is_marked).map(entry => entry.line)
+}
+
+test "a leader's mark counts in any column with no role, and in no other" {
+  for heading in ["備考", "役職", "班長", "同意日", "", "(不使用)"] {
+    expect marked_in("班,住所,{heading},メモ\n1,1-1-1,,\n1,1-1-2,班長,入院中") == [3]
+  }
+
+  for role in columns.Role.all {
+    expect marked_in("班,住所,{role.heading}\n1,1-1-1,班長").is_empty() == (role is not :unused)
+  }
+}
+
+test "neither a circle under 班長 nor a ditto below a mark is one" {
+  expect marked_in("班,住所,班長\n1,1-1-1,○\n2,1-1-2,組長\n3,1-1-3,同上\n4,1-1-4,\u{3003}") == [3]
+}
+
+test "a mark isn't taken for a name when the columns are guessed" {
+  for text in ["班長,山田,1-1-1\n班長,佐藤,1-1-1", "林,1-1-1,班長\n山田,1-1-2,班長"] {
+    expect entries_in(text).map(entry => Entry { ..entry, is_marked: false })
+      == entries_in(text.replace("班長", ""))
+  }
+}

@@ -18,6 +18,8 @@ pub data Entry {
   help: Text? = none,
   consent: Consent = :unrecorded,
   group: GroupNumber? = none,
+  // Whether a column with no role calls this row a leader. It leads nothing without a group.
+  is_marked: Bool = false,
   // Whether a column that can only object has done so.
   is_stopped: Bool = false,
   // Whether the row has more or fewer cells than there are columns.
@@ -83,6 +85,7 @@ fn entry_of(row: Row, own: Row, section: Section) -> Entry {
     help: if needs.is_empty() { none } else { without_dittos(needs).join(" / ") },
     consent: if is_stopped and answer is not :unreadable { :refused } else { answer },
     group: group_in(row, section),
+    is_marked: cells_for(:unused, row, roles).any(cell => groups.is_leader_mark(cell)),
     is_stopped,
     may_have_slipped: row.cells.size != roles.size,
     has_ditto: dittos.are_in_address(own, section),
