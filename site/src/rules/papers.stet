@@ -18,8 +18,12 @@ pub Heading is Json
 // An empty text in `help` is a need that has no words.
 pub data Shared { names: List<Text>, people: List<Text>, phones: List<Text>, help: List<Text> }
 
-// `group` is none unless the groups are followed.
-pub data Line { address: Address, group: Group?, shared: Shared }
+// Whom to call in a group. What's none is left blank, to fill in by hand, so a leader who shares
+// nothing looks just like no leader.
+pub data Leader { name: Text? = none, phone: Text? = none }
+
+// `group` is none unless the groups are followed, and `leader` unless the group has a number.
+pub data Line { address: Address, group: Group?, leader: Leader?, shared: Shared }
 
 // `as_written` is empty unless the household may be quoted.
 pub data UnclearLine {
@@ -115,20 +119,35 @@ pub fn of(plan: Plan) -> Papers {
   claim result.unclear.size == plan.unclear.size
   claim every at in 0..plan.unclear.size { is_line_for(result.unclear[at], plan.unclear[at]) }
 
+  to_call = Map.of_pairs(plan.leaders.map((number, household) => (number, leader_for(household))))
   Papers {
-    sheets: plan.rounds.map(round => sheet_for(round)),
+    sheets: plan.rounds.map(round => sheet_for(round, to_call)),
     unclear: plan.unclear.map(lost => line_for(lost)),
   }
 }
 
-fn sheet_for(round: [Stop]) -> List<Line> {
+fn sheet_for(round: [Stop], to_call: Map<GroupNumber, Leader>) -> List<Line> {
   claim is_sheet_for(result, round)
 
   round.map(stop => Line {
     address: stop.address,
     group: stop.group,
+    leader: if stop.group is some(:numbered(number)) {
+      to_call.get(number) else Leader {}
+    } else {
+      none
+    },
     shared: shared_by(stop.household),
   })
+}
+
+// A mark isn't consent, so this has only what the household's own line has.
+fn leader_for(household: Household) -> Leader {
+  shared = shared_by(household)
+  Leader {
+    name: shared.names.first(),
+    phone: shared.phones.flat_map(phone => roster.numbers_in(phone)).first(),
+  }
 }
 
 fn line_for(lost: Unclear) -> UnclearLine {

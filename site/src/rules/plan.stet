@@ -1,13 +1,15 @@
 // Joins the stages together, from the roster's entries to the rounds.
 import ./door_groups
+import ./groups { GroupNumber }
 import ./households { Household, are_objectors, is_made_from, times_listed }
+import ./leaders
 import ./roster { Entry }
 import ./rounds { Settings }
 import ./spelling { name_key }
 import ./unify
 import ./walk { Stop, Unclear, end_to_end }
 
-pub data Plan { rounds: List<List<Stop>>, unclear: List<Unclear> }
+pub data Plan { rounds: List<List<Stop>>, unclear: List<Unclear>, leaders: Map<GroupNumber, Household> }
 
 pub fn households_of(entries: [Entry]) -> List<Household> {
   // Every row is in exactly one household.
@@ -93,5 +95,5 @@ pub fn make(all: [Household], settings: Settings) -> Plan {
 
   group_at = if settings.follows_groups { door_groups.of(all) } else { Map() }
   sorted = walk.sort_out(all, group_at)
-  Plan { rounds: rounds.cut(sorted.walk, settings), unclear: sorted.unclear }
+  Plan { rounds: rounds.cut(sorted.walk, settings), unclear: sorted.unclear, leaders: leaders.of(all) }
 }

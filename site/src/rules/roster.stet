@@ -42,6 +42,14 @@ fn unless_empty(text: Str) -> Text? {
   if text.is_empty() { none } else { Text(text) }
 }
 
+const between_phones = " / "
+
+// A row's phone has a part for each of its columns. One with no digit, such as なし, can't be rung.
+pub fn numbers_in(phone: Str) -> List<Text> {
+  parts = phone.split_text(between_phones).map(part => Text(part))
+  parts.filter(part => spelling.key_of(part).bytes.any(c => c.is_digit()))
+}
+
 const no_help_words: [Str] = [
   "なし", "ない", "無", "無し", "特になし", "特にない", "特に無し", "不要", "不要です", "いいえ",
   "否", "×", "✕", "✖", "☓", "x", "-", "/", "0", "no", "none", "false",
@@ -81,7 +89,7 @@ fn entry_of(row: Row, own: Row, section: Section) -> Entry {
     address: address_in(row, section),
     name: name_in(row, section),
     people: spelling.tidy(without_dittos(cells_for(:people, row, roles)).join(" ")),
-    phone: spelling.tidy(without_dittos(cells_for(:phone, row, roles)).join(" / ")),
+    phone: spelling.tidy(without_dittos(cells_for(:phone, row, roles)).join(between_phones)),
     help: if needs.is_empty() { none } else { without_dittos(needs).join(" / ") },
     consent: if is_stopped and answer is not :unreadable { :refused } else { answer },
     group: group_in(row, section),
