@@ -38,9 +38,13 @@
 .paper thead th { font-size: 9pt; font-weight: 700; line-height: 1.15 }
 .paper :is(.group, .group-start) { break-after: avoid }
 .paper .group th { border-top-width: 0.7mm; background: #eee; font-size: 1.05em; font-weight: 700 }
-.paper .group-start th { border-top-width: 1.2mm; font-size: 15pt; font-weight: 800 }
+.paper .group-start th { border-top-width: 1.2mm }
 .paper .group-names { display: block; font-weight: 700 }
 .paper h2 .group-names { font-size: 15pt }
+.paper :is(.group-and-leader, .leader) { display: flex; flex-wrap: wrap; align-items: baseline; gap: 0 2.5mm }
+.paper .group-and-leader { break-inside: avoid; font-weight: 400 }
+.paper .group-name { margin-inline-end: 2mm; font-weight: 700 }
+.paper .leader .blank { width: 50mm; height: 9mm }
 .paper .stop { width: 12mm; padding-inline: 0; text-align: center }
 .paper .outcome { width: 15mm; padding-inline: 0; text-align: center }
 .paper .box { display: block; width: 4mm; height: 4mm; margin: auto; border: 0.4mm solid }
@@ -57,12 +61,18 @@
 .sheet .name { font-size: 15pt; line-height: 1.2 }
 .sheet :is(.building-name, .name, .facts, .help) { display: block }
 .sheet .help { margin-block: 0.6mm; font-size: 12pt }
+.sheet .group-and-leader { font-size: 13pt }
+.sheet .group-name { font-size: 15pt; font-weight: 800 }
 .sheet .ending { margin-top: 2mm; break-before: avoid; font-weight: 700; text-align: end }
 .sheet .box { width: 7.5mm; height: 7.5mm }
 
 .master table { margin-top: 5mm }
 .master .dispatch td { height: 10mm }
-.master .dispatch b { font-size: 15pt }
+.master .dispatch .outcome b { font-size: 15pt }
+/* A round with many groups can be taller than a page. */
+.master .dispatch tr:has(.group-and-leader:nth-child(4)) { break-inside: auto }
+.master .group-and-leader { margin-bottom: 2mm }
+.master .leader .blank { width: 34mm }
 .master .count { width: 25mm; padding-inline: 0; text-align: center }
 .master .volunteers { width: 40mm }
 .master .address { width: 54mm }

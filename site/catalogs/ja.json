@@ -129,6 +129,9 @@
   "site/src/views/paper_parts.Say.needs_rescue: Needs rescue": "要救助",
   "site/src/views/paper_parts.Say.no_answer: No answer": "応答なし",
   "site/src/views/paper_parts.Say.span: {first} to {last}": "{first} ～ {last}",
+  "site/src/views/paper_parts.Say.leader: Leader": "班長",
+  "site/src/views/paper_parts.Say.name: Name": "氏名",
+  "site/src/views/paper_parts.Say.phone: Phone": "電話",
   "site/src/views/print_step.Say.neighborhood: Neighborhood": "自治会・町内会の名前",
   "site/src/views/print_step.Say.meeting_point: Meeting point": "集合場所",
   "site/src/views/print_step.Say.print: Print": "印刷",

@@ -3,8 +3,7 @@ import messages
 import ../rules/papers { Heading, Line }
 import ../rules/rounds
 import ../rules/walk { coarsened }
-import ./group_names
-import ./paper_parts { Blank, Details, OutcomeBoxes, OutcomeHeadings, Title, groups_on, span_of }
+import ./paper_parts { Blank, Details, GroupAndLeader, OutcomeBoxes, OutcomeHeadings, Title, groups_on, span_of }
 
 table Say                                      | text: Literal? {
   round(letter: Text)                          | `Round {letter}`
@@ -58,8 +57,8 @@ pub view CheckSheet(round: Size, sheet: List<Line>, heading: Heading) {
       <tbody>
         for at, line in sheet key at {
           begins_group = at == 0 or line.group != sheet[at - 1].group
-          if begins_group and line.group is some(group) {
-            <tr class="group-start"><th colspan="7">{group_names.name_of(group)}</th></tr>
+          if begins_group and line.group is not none {
+            <tr class="group-start"><th colspan="7"><GroupAndLeader line={line}/></th></tr>
           }
           if begins_group
               or coarsened(line.address, :block) != coarsened(sheet[at - 1].address, :block) {

@@ -3,7 +3,7 @@ import messages
 import ../rules/papers { Heading, Line, Papers, UnclearLine }
 import ../rules/rounds { letter }
 import ./group_names
-import ./paper_parts { Blank, Details, OutcomeBoxes, OutcomeHeadings, Title, groups_on, span_of }
+import ./paper_parts { Blank, Details, GroupAndLeader, OutcomeBoxes, OutcomeHeadings, Title, span_of }
 import ./problems
 
 table Say                                      | text: Literal? {
@@ -70,11 +70,12 @@ view Dispatch(sheets: List<List<Line>>) {
     </thead>
     <tbody>
       for round, sheet in sheets key round {
-        groups = groups_on(sheet)
         <tr>
           <td class="outcome"><b>{letter(round)}</b></td>
           <td>
-            if not groups.is_empty() { <span class="group-names">{groups}</span>" " }
+            for at, lines in sheet.chunks_by(line => line.group) key at {
+              <GroupAndLeader line={lines[0]}/>
+            }
             {span_of(sheet)}
           </td>
           <td class="count">"{sheet.size}"</td>

@@ -1,7 +1,7 @@
 // The pieces that every printed page is made of. Nothing here can reach the roster.
 import messages
 import ../rules/address { Address }
-import ../rules/papers { Heading, Line, Shared }
+import ../rules/papers { Heading, Leader, Line, Shared }
 import ../rules/spelling
 import ./group_names
 
@@ -13,6 +13,9 @@ table Say                       | text: Literal? {
   needs_rescue                  | `Needs rescue`
   no_answer                     | `No answer`
   span(first: Text, last: Text) | `{first} to {last}`
+  leader | `Leader`
+  name | `Name`
+  phone | `Phone`
 }
 
 Say is translated
@@ -40,6 +43,24 @@ pub fn span_of(sheet: [Line]) -> Text {
 // It's empty unless the groups are followed.
 pub fn groups_on(sheet: [Line]) -> Text {
   group_names.names_of(sheet.filter_map(line => line.group))
+}
+
+// The name of a line's group, and whom to call in it.
+pub view GroupAndLeader(line: Line) {
+  group = line.group else return
+
+  <div class="group-and-leader">
+    <span class="group-name">{group_names.name_of(group)}</span>
+    if line.leader is some(leader) { " {say(:leader)} "<WhomToCall leader={leader}/> }
+  </div>
+}
+
+view WhomToCall(leader: Leader) {
+  <span class="leader">
+    if leader.name is some(name) { <b lang="ja">{name}</b> } else { <Blank label={say(:name)}/> }
+    " "
+    if leader.phone is some(phone) { <b>{phone}</b> } else { <Blank label={say(:phone)}/> }
+  </span>
 }
 
 fn short_label(address: Address) -> Text { Address { ..address, building: "" }.label() }

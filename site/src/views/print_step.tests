@@ -294,8 +294,9 @@ test "the sample's towns and buildings are listed, in either language, and never
 fn sheets_for(tab: BrowserTab, teams: Int) -> List<Text> {
   set_teams(tab, teams)
   go(tab, "Print")
-  expect tab.texts(css(".dispatch .group-names")) == tab.texts(css(".sheet h2 .group-names"))
-  tab.texts(css(".sheet h2, .sheet .group-start, .sheet td.where"))
+  expect tab.texts(css(".dispatch :is(.outcome b, .group-name)"))
+    == tab.texts(css(".sheet :is(.mark, .group-name)"))
+  tab.texts(css(".sheet h2, .sheet .group-start .group-name, .sheet td.where"))
 }
 
 test "each sheet's title and the master list name the round's group" {
@@ -368,4 +369,129 @@ test "a slipped number isn't a group, and an unclear household shows its own but
   expect not tab.has_text(css(".papers"), "Group 7")
   expect tab.texts(css(".unclear :is(td.stop, .where b, .group-names, .who)"))
     == ["4", "1-5-?", "Group 3", ""]
+}
+
+fn open_marked(rows: [Str]) -> BrowserTab {
+  open_with(rows, headings: "班,氏名,住所,電話,同意,備考")
+}
+
+const roster_l: [Str] = [
+  "1,山田,1-1-1,090-0000-0001,○,",
+  "1,佐藤,1-1-2,090-0000-0002,○,班長",
+  "2,鈴木,1-1-3,090-0000-0003,○,副班長",
+  "2,林,1-1-4,090-0000-0004,○,組長",
+  "3,森,1-2-1,090-0000-0005,○,",
+]
+
+// A blank reads as its label.
+const sato = "Group 1 Leader 佐藤 090-0000-0002"
+const hayashi = "Group 2 Leader 林 090-0000-0004"
+const blanks = "Group 3 Leader Name Phone"
+
+// Each group where it begins, and each door's number. The master list has the same for each round.
+fn leaders_for(tab: BrowserTab, teams: Int) -> List<Text> {
+  set_teams(tab, teams)
+  go(tab, "Print")
+  expect tab.texts(css(".dispatch :is(.outcome b, .group-and-leader)"))
+    == tab.texts(css(".sheet :is(.mark, .group-start)"))
+  expect tab.count(css(".dispatch .blank")) == tab.count(css(".group-start .blank"))
+  tab.texts(css(".sheet :is(.group-start, td.stop)"))
+}
+
+test "each sheet and the master list say whom to call, in either language" {
+  tab = open_marked(roster_l)
+  expect leaders_for(tab, 3) == [sato, "A1", "A2", hayashi, "B1", "B2", blanks, "C1"]
+  expect tab.texts(css(".group-start .blank")) == ["Name", "Phone"]
+  expect tab.texts(css(".sheet .who"))[1] == "佐藤 090-0000-0002"
+  expect not tab.has_text(css(".papers"), "副班長")
+
+  go(tab, "Rounds")
+  expect tab.texts(css(".minutes")) == ["6 min", "6 min", "3 min"]
+
+  tab.click("日本語")
+  go(tab, "印刷")
+  expected: List<Text> = [
+    "1班 班長 佐藤 090-0000-0002",
+    "2班 班長 林 090-0000-0004",
+    "3班 班長 氏名 電話",
+  ]
+  expect tab.texts(css(".group-start")) == expected
+  expect tab.texts(css(".dispatch .group-and-leader")) == expected
+}
+
+test "a split group has its leader on each sheet, and a sheet has each of its groups' leaders" {
+  tab = open_marked(roster_l)
+  expect leaders_for(tab, 5) == [sato, "A1", sato, "B1", hayashi, "C1", hayashi, "D1", blanks, "E1"]
+  expect leaders_for(tab, 1) == [sato, "A1", "A2", hayashi, "A3", "A4", blanks, "A5"]
+}
+
+fn expect_no_leaders(tab: BrowserTab) {
+  go(tab, "Print")
+  expect tab.count(css(".sheet")) == 4 and tab.count(css(".papers table .blank")) == 0
+  expect not tab.has_text(css(".papers"), "Leader")
+}
+
+test "with the switch off, no paper has a leader or blanks for one" {
+  tab = open_marked(roster_l)
+  go(tab, "Rounds")
+  tab.click("Follow the groups")
+  expect_no_leaders(tab)
+}
+
+test "nor has the sample, which marks a row but gives no groups" {
+  set_time_limit(120s)
+  expect_no_leaders(open_sample())
+}
+
+test "of two marked rows, the first line leads, and not the first door" {
+  tab = open_marked(["1,山田,1-1-2,090-0000-0001,○,班長", "1,佐藤,1-1-1,090-0000-0002,○,班長"])
+  expect leaders_for(tab, 1) == ["Group 1 Leader 山田 090-0000-0001", "A1", "A2"]
+  expect tab.texts(css(".sheet .name")) == ["佐藤", "山田"]
+}
+
+test "a leader has their household's first phone, or a blank for it" {
+  tab = open_marked([
+    "1,山田,1-1-1,,○,班長",
+    "1,山田,1-1-1,090-0000-0001,○,",
+    "1,山田,1-1-1,090-0000-0009,○,",
+    "2,林,1-1-2,,○,班長",
+  ])
+  expect leaders_for(tab, 2)
+    == ["Group 1 Leader 山田 090-0000-0001", "A1", "Group 2 Leader 林 Phone", "B1"]
+}
+
+test "a leader's address may be unclear, and a marked row that gives no group leads none" {
+  tab = open_marked([
+    "1,山田,1-1-1,090-0000-0001,○,",
+    "1,佐藤,1丁目5番,090-0000-0002,○,班長",
+    ",林,1-2-1,090-0000-0004,○,班長",
+  ])
+  expect leaders_for(tab, 2) == [sato, "A1", "No group", "B1"]
+  expect tab.texts(css(".unclear .who")) == ["佐藤 090-0000-0002"]
+  expect not tab.has_text(css(".unclear"), "Leader")
+}
+
+test "a leader leads their own row's group, though their door is in another" {
+  tab = open_with(
+    [
+      ",1,山田,1-1-1,090-0000-0001,○", "Leader,2,佐藤,1-1-1,090-0000-0002,○",
+      ",2,林,1-1-2,090-0000-0004,○",
+    ],
+    headings: "役職,班,氏名,住所,電話,同意",
+  )
+  expect leaders_for(tab, 2)
+    == ["Group 1 Leader Name Phone", "A1", "A2", "Group 2 Leader 佐藤 090-0000-0002", "B1"]
+  expect tab.texts(css(".sheet td.where")) == ["1-1-1", "1-1-1", "1-1-2"]
+}
+
+test "what a leader hasn't agreed to share is a blank" {
+  tab = open_marked([
+    "1,Abe,1-1-1,hush-1,氏名のみ,班長",
+    "2,hush-b,1-1-2,090-2,電話のみ,班長",
+    "3,hush-c,1-1-3,hush-3,○,班長",
+    "3,hush-c,1丁目,,×,",
+  ])
+  expect leaders_for(tab, 1)
+    == ["Group 1 Leader Abe Phone", "A1", "Group 2 Leader Name 090-2", "A2", blanks, "A3"]
+  expect not tab.has_text(css(".papers"), "hush")
 }
