@@ -176,6 +176,9 @@
   "site/src/views/roster_step.Say.consent_all: Name, number of people, phone and help needed are printed.": "氏名・人数・電話・必要な支援を印刷します。",
   "site/src/views/roster_step.Say.consent_some: Only the details that are listed are printed.": "書かれた項目だけを印刷します。",
   "site/src/views/roster_step.Say.consent_none: Only the address is printed. The same goes for a blank, or anything that isn’t understood.": "住所だけを印刷します。空欄や、読み取れない場合も同じです。",
+  "site/src/views/roster_step.Say.how_leader: How to mark a group’s leader": "班長の指定のしかた",
+  "site/src/views/roster_step.Say.leader_mark: Put one of these words alone in a cell, in a column that’s “Not used”, such as one for notes. The row must give its group too. If a group has several, the first line leads.": "備考や役職など「使わない」になっている列に、このどれか一語だけを書いてください。同じ行に班の番号も必要です。一つの班に複数あるときは、最初の行を班長とします。",
+  "site/src/views/roster_step.Say.leader_printed: While the rounds follow the groups, the leader’s name and phone are printed beside the group, if they’ve agreed to share them. What isn’t printed is left blank, to fill in by hand.": "コースを班に合わせているとき、班名の横に班長の氏名と電話を印刷します。同意がない項目は、手書き用の空欄になります。",
   "site/src/views/rounds_step.Say.teams: Teams": "チームの数",
   "site/src/views/rounds_step.Say.fewer: One team fewer": "チームを一つ減らす",
   "site/src/views/rounds_step.Say.more: One more team": "チームを一つ増やす",

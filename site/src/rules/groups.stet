@@ -54,7 +54,7 @@ test parse {
   "三田班"       => none
 }
 
-const leader_marks: [Str] = ["班長", "組長", "leader"]
+pub const leader_marks: [Str] = ["班長", "組長", "leader"]
 
 // The whole cell has to be the word, since 副班長 is a deputy and 前班長 a former leader.
 pub fn is_leader_mark(cell: Str) -> Bool { leader_marks.has(spelling.tidy(cell).lower_ascii()) }

@@ -18,8 +18,8 @@
 .column-list b, .column-list small { display: block; overflow: hidden; white-space: nowrap; text-overflow: ellipsis; line-height: 1.3 }
 .only-objects, .about-group { grid-column: 1 / -1; margin: -0.5rem 0 0; color: var(--muted-foreground); font-size: 0.85rem }
 
-.consent-guide { display: block; margin: 0 }
-.consent-guide dt { display: flex; flex-wrap: wrap; gap: 0.3rem }
-.consent-guide kbd { font: inherit; padding: 0 0.45rem; color: var(--foreground) }
-.consent-guide dd { margin: 0.25rem 0 0.8rem; color: var(--muted-foreground); font-size: 0.9rem }
-.consent-guide dd:last-child { margin-bottom: 0 }
+.guide { display: block; margin: 0 }
+.guide dt { display: flex; flex-wrap: wrap; gap: 0.3rem }
+.guide kbd { font: inherit; padding: 0 0.45rem; color: var(--foreground) }
+.guide dd { margin: 0.25rem 0 0.8rem; color: var(--muted-foreground); font-size: 0.9rem }
+.guide dd:last-child { margin-bottom: 0 }

@@ -4,6 +4,7 @@ import icons { Icon }
 import messages
 import widgets/dialog
 import ../rules/columns { Role, Section }
+import ../rules/groups
 import ../state
 import ./roster_files { OpenButton, SaveButton }
 
@@ -28,6 +29,9 @@ table Say                         | text: Literal? {
   consent_all                     | `Name, number of people, phone and help needed are printed.`
   consent_some                    | `Only the details that are listed are printed.`
   consent_none                    | `Only the address is printed. The same goes for a blank, or anything that isn’t understood.`
+  how_leader                      | `How to mark a group’s leader`
+  leader_mark                     | `Put one of these words alone in a cell, in a column that’s “Not used”, such as one for notes. The row must give its group too. If a group has several, the first line leads.`
+  leader_printed                  | `While the rounds follow the groups, the leader’s name and phone are printed beside the group, if they’ve agreed to share them. What isn’t printed is left blank, to fill in by hand.`
 }
 
 Say is translated
@@ -54,6 +58,7 @@ pub view RosterStep() {
     <aside class="stack">
       for at, section in state.sections key at { <Columns at={at} section={section}/> }
       <ConsentGuide/>
+      <LeaderGuide/>
     </aside>
   </div>
 }
@@ -120,13 +125,26 @@ fn example_of(section: Section, column: Int) -> Text {
 view ConsentGuide() {
   <section class="card stack">
     <h3>{say(:how_consent)}</h3>
-    <dl class="consent-guide">
+    <dl class="guide">
       <dt lang="ja"><kbd>"○"</kbd><kbd>"可"</kbd><kbd>"yes"</kbd></dt>
       <dd>{say(:consent_all)}</dd>
       <dt lang="ja"><kbd>"氏名と支援のみ"</kbd><kbd>"name only"</kbd></dt>
       <dd>{say(:consent_some)}</dd>
       <dt lang="ja"><kbd>"×"</kbd><kbd>"不可"</kbd><kbd>"no"</kbd></dt>
       <dd>{say(:consent_none)}</dd>
+    </dl>
+  </section>
+}
+
+view LeaderGuide() {
+  <section class="card stack leader-guide">
+    <h3>{say(:how_leader)}</h3>
+    <dl class="guide">
+      <dt lang="ja">
+        for mark in groups.leader_marks { <kbd>{mark}</kbd> }
+      </dt>
+      <dd>{say(:leader_mark)}</dd>
+      <dd>{say(:leader_printed)}</dd>
     </dl>
   </section>
 }

@@ -40,6 +40,16 @@ test "a group column can be chosen, and says that its number is printed without 
   expect tab.texts(css(".about-group"))[0].contains("同意の有無にかかわらず")
 }
 
+test "the page says how to mark a leader, in either language" {
+  tab = open_tab("/")
+  expect tab.texts(css(".leader-guide kbd")) == ["班長", "組長", "leader"]
+  expect tab.has_text(css(".leader-guide"), "alone in a cell, in a column that’s “Not used”")
+
+  tab.click("日本語")
+  expect tab.has_text(css(".leader-guide"), "「使わない」になっている列に、このどれか一語だけ")
+  expect tab.has_text(css(".leader-guide"), "同意がない項目は、手書き用の空欄")
+}
+
 test "the roster outlasts a reload, and no other tab can read it" {
   tab = open_tab("/")
   tab.type(css("#roster"), "林,1-1-1")
