@@ -163,7 +163,9 @@ fn guess_roles(rows: [Row]) -> List<Role> {
 
 // Taken for a name, a leader's mark would change which rows are combined.
 fn is_wordy(cell: Str) -> Bool {
-  cell.char_count() > 1 and not cell.char_list().any(c => c.is_digit()) and not groups.is_leader_mark(cell)
+  cell.char_count() > 1
+    and not cell.char_list().any(c => c.is_digit())
+    and not groups.is_leader_mark(cell)
 }
 
 // Returns the first of the unused columns in which the most cells pass, unless none does.

@@ -3,7 +3,9 @@ import messages
 import ../rules/papers { Heading, Line }
 import ../rules/rounds
 import ../rules/walk { coarsened }
-import ./paper_parts { Blank, Details, GroupAndLeader, OutcomeBoxes, OutcomeHeadings, Title, groups_on, span_of }
+import ./paper_parts {
+  Blank, Details, GroupAndLeader, OutcomeBoxes, OutcomeHeadings, Title, groups_on, span_of,
+}
 
 table Say                                      | text: Literal? {
   round(letter: Text)                          | `Round {letter}`

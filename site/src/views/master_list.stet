@@ -3,7 +3,9 @@ import messages
 import ../rules/papers { Heading, Line, Papers, UnclearLine }
 import ../rules/rounds { letter }
 import ./group_names
-import ./paper_parts { Blank, Details, GroupAndLeader, OutcomeBoxes, OutcomeHeadings, Title, span_of }
+import ./paper_parts {
+  Blank, Details, GroupAndLeader, OutcomeBoxes, OutcomeHeadings, Title, span_of,
+}
 import ./problems
 
 table Say                                      | text: Literal? {

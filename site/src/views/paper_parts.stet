@@ -13,9 +13,9 @@ table Say                       | text: Literal? {
   needs_rescue                  | `Needs rescue`
   no_answer                     | `No answer`
   span(first: Text, last: Text) | `{first} to {last}`
-  leader | `Leader`
-  name | `Name`
-  phone | `Phone`
+  leader                        | `Leader`
+  name                          | `Name`
+  phone                         | `Phone`
 }
 
 Say is translated
