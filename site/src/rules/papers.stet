@@ -88,6 +88,27 @@ spec fn is_just_as_agreed(shared: Shared, household: Household) -> Bool {
   }
 }
 
+// Whether it's the first name and the first number that the household's own line has.
+spec fn is_leader_for(leader: Leader, household: Household) -> Bool {
+  leader.name == shared_by(household).names.first()
+    and leader.phone
+      == shared_by(household).phones.flat_map(phone => roster.numbers_in(phone)).first()
+}
+
+// A numbered group has its own leader, or else blanks. No other line has either.
+spec fn has_own_leader(line: Line, leaders: Map<GroupNumber, Household>) -> Bool {
+  if line.group is some(:numbered(number)) {
+    line.leader is some(leader)
+      and if leaders.get(number) is some(household) {
+        is_leader_for(leader, household)
+      } else {
+        leader.name is none and leader.phone is none
+      }
+  } else {
+    line.leader is none
+  }
+}
+
 spec fn is_sheet_for(sheet: [Line], round: [Stop]) -> Bool {
   sheet.size == round.size and every at in 0..round.size {
     sheet[at].address == round[at].address
@@ -118,6 +139,9 @@ pub fn of(plan: Plan) -> Papers {
   claim every at in 0..plan.rounds.size { is_sheet_for(result.sheets[at], plan.rounds[at]) }
   claim result.unclear.size == plan.unclear.size
   claim every at in 0..plan.unclear.size { is_line_for(result.unclear[at], plan.unclear[at]) }
+  claim every sheet in result.sheets {
+    every line in sheet { has_own_leader(line, plan.leaders) }
+  }
 
   to_call = Map.of_pairs(plan.leaders.map((number, household) => (number, leader_for(household))))
   Papers {
@@ -143,6 +167,8 @@ fn sheet_for(round: [Stop], to_call: Map<GroupNumber, Leader>) -> List<Line> {
 
 // A mark isn't consent, so this has only what the household's own line has.
 fn leader_for(household: Household) -> Leader {
+  claim is_leader_for(result, household)
+
   shared = shared_by(household)
   Leader {
     name: shared.names.first(),
@@ -271,5 +297,89 @@ pub proof fn sheets_have_only_what_was_agreed(rows: [Placed], settings: Settings
       prove households.are_objectors(home.objectors, home.name(), home.place, rows)
       prove is_agreed(of(made).sheets[at][number].shared.values(detail), detail, home)
     }
+  }
+}
+
+// Whether one of the household's rows agrees to share the detail, and no row with a say objects.
+spec fn is_offered(entry: Entry, detail: Detail, home: Household, rows: [Placed]) -> Bool {
+  entry.consent.allows(detail) and every other in rows {
+    if has_say(other, home.name(), home.place) { not other.entry.consent.objects_to(detail) }
+  }
+}
+
+// Whether all that's shown was offered by this household, whose own marked row gives the group.
+spec fn is_offered_as(
+  leader: Leader,
+  number: GroupNumber,
+  home: Household,
+  rows: [Placed],
+) -> Bool {
+  (any entry in home.entries { entry.is_marked and entry.group == number })
+    and (if leader.name is some(name) {
+      any entry in home.entries { entry.name == name and is_offered(entry, :name, home, rows) }
+    })
+    and if leader.phone is some(phone) {
+      any entry in home.entries {
+        roster.numbers_in(entry.phone).has(phone) and is_offered(entry, :phone, home, rows)
+      }
+    }
+}
+
+// Nobody is given out as the leader of a group that isn't theirs, or against their wish.
+pub proof fn leaders_have_agreed(rows: [Placed], settings: Settings) {
+  claim if households.combine(rows) returns all
+      and plan.make(all, settings) returns made
+      and of(made) returns papers {
+    every sheet in papers.sheets {
+      every line in sheet {
+        if line.leader is some(leader) {
+          settings.follows_groups
+            and line.group is some(:numbered(number))
+            and if made.leaders.get(number) is some(home) {
+              all.has(home) and is_offered_as(leader, number, home, rows)
+            } else {
+              leader.name is none and leader.phone is none
+            }
+        }
+      }
+    }
+  }
+
+  if households.combine(rows) returns all
+      and plan.make(all, settings) returns made
+      and of(made) returns papers {
+    prove every sheet in papers.sheets {
+      every line in sheet {
+        if line.leader is some(leader)
+            and line.group is some(:numbered(number))
+            and made.leaders.get(number) is some(home) {
+          all.has(home) and is_offered_as(leader, number, home, rows)
+        }
+      }
+    } by {
+      if line.leader is some(leader)
+          and line.group is some(:numbered(number))
+          and made.leaders.get(number) is some(home) {
+        prove all.has(home)
+        prove households.are_objectors(home.objectors, home.name(), home.place, rows)
+        prove is_leader_for(leader, home)
+        leader_was_offered(leader, number, home, rows)
+      }
+    }
+  }
+}
+
+proof fn leader_was_offered(leader: Leader, number: GroupNumber, home: Household, rows: [Placed]) {
+  require any entry in home.entries { entry.is_marked and entry.group == number }
+  require households.are_objectors(home.objectors, home.name(), home.place, rows)
+  require shared_by(home) returns _ and is_leader_for(leader, home)
+  claim is_offered_as(leader, number, home, rows)
+
+  prove is_agreed(shared_by(home).values(:name), :name, home)
+  prove is_agreed(shared_by(home).values(:phone), :phone, home)
+
+  if leader.name is some(name) { prove shared_by(home).names.has(name) }
+  if leader.phone is some(part) {
+    prove any phone in shared_by(home).phones { roster.numbers_in(phone).has(part) }
   }
 }

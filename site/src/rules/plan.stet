@@ -9,7 +9,11 @@ import ./spelling { name_key }
 import ./unify
 import ./walk { Stop, Unclear, end_to_end }
 
-pub data Plan { rounds: List<List<Stop>>, unclear: List<Unclear>, leaders: Map<GroupNumber, Household> }
+pub data Plan {
+  rounds: List<List<Stop>>,
+  unclear: List<Unclear>,
+  leaders: Map<GroupNumber, Household>,
+}
 
 pub fn households_of(entries: [Entry]) -> List<Household> {
   // Every row is in exactly one household.
@@ -78,6 +82,9 @@ pub fn make(all: [Household], settings: Settings) -> Plan {
     lost.group == if is_followed { lost.household.group() } else { none }
   }
 
+  // A group is led by the household of the first marked row that gives it.
+  claim leaders.are_first_marked(result.leaders, all)
+
   // Groups are split only for spare teams, and mixed only for want of teams.
   claim rounds.respects_groups(result.rounds, settings.teams)
 
@@ -95,5 +102,9 @@ pub fn make(all: [Household], settings: Settings) -> Plan {
 
   group_at = if settings.follows_groups { door_groups.of(all) } else { Map() }
   sorted = walk.sort_out(all, group_at)
-  Plan { rounds: rounds.cut(sorted.walk, settings), unclear: sorted.unclear, leaders: leaders.of(all) }
+  Plan {
+    rounds: rounds.cut(sorted.walk, settings),
+    unclear: sorted.unclear,
+    leaders: leaders.of(all),
+  }
 }
