@@ -362,7 +362,6 @@ pub proof fn leaders_have_agreed(rows: [Placed], settings: Settings) {
           and made.leaders.get(number) is some(home) {
         prove all.has(home)
         prove households.are_objectors(home.objectors, home.name(), home.place, rows)
-        prove is_leader_for(leader, home)
         leader_was_offered(leader, number, home, rows)
       }
     }
@@ -375,11 +374,7 @@ proof fn leader_was_offered(leader: Leader, number: GroupNumber, home: Household
   require shared_by(home) returns _ and is_leader_for(leader, home)
   claim is_offered_as(leader, number, home, rows)
 
+  // Both come from the household's own line, which has only what was agreed.
   prove is_agreed(shared_by(home).values(:name), :name, home)
   prove is_agreed(shared_by(home).values(:phone), :phone, home)
-
-  if leader.name is some(name) { prove shared_by(home).names.has(name) }
-  if leader.phone is some(part) {
-    prove any phone in shared_by(home).phones { roster.numbers_in(phone).has(part) }
-  }
 }
