@@ -2,7 +2,8 @@
 import unicode
 import ./spelling
 
-// The personal details. Nothing else in a row is read, apart from its address.
+// The personal details. Nothing else in a row is read, apart from its address, its group and a
+// leader's mark.
 pub type Detail = name | people | phone | help
 
 pub type Consent = unrecorded | everything | only(List<Detail>) | refused | unreadable
