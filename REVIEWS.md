@@ -117,3 +117,135 @@ These look deliberate, and README.md gives all but the last three. Each could hu
   `山田, 太郎,1-1-5,○,杖` to 1-1-5 leaves `山田,1-1-5,1-1-5,○,杖`, so a saved copy has lost 太郎.
 - **A UTF-8 file that's cut off inside a character opens without an error,** but with its headings unread.
   Clear addresses in plain digits still make sheets, with no names on them.
+
+## 2027-01-09, of d6788a0
+
+This looks where the review above didn't. The code hasn't changed since, so its bugs aren't repeated here.
+I drove the built page in Chromium, and saw everything below there, with the default settings. I tried the
+Japanese page, the browser's Back and Undo, the clipboard, typing with an input method, five encodings of a
+file, guessed columns, more headings and addresses, and README's limit 5.
+
+These held up. The sample's papers have the same doors and phones in both languages. A PDF of 35 households,
+made in dark mode, breaks its pages well, and one of step 3 has only the notice. On random rosters with dittos
+and quoted cells, 190 corrections and removals lost no other household and printed no new phone. With 1,000
+rows, all unclear or all at one door, nothing took a second. I didn't try real paper, or see Japanese drawn,
+for want of a font.
+
+### Bugs, worst first
+
+**1. After a change of language, Back brings up an old roster, which then overwrites the new one.**
+
+    氏名,住所,電話,同意
+    山田,1-1-1,090-0000-0001,○
+    林,1丁目5番,090-0000-0002,○
+
+Paste this, and click 日本語. Change 山田's ○ to ×, and correct 林 to 1-5-2 in step 2. Press the browser's Back.
+
+- Right: the English page has both changes, as it does by the English link. README.md says that the tab keeps
+  the roster and its corrections.
+- Seen: the papers have 山田's name and phone, and 林 is unclear again, with no warning. Add a row there, and
+  both changes are gone from the Japanese page too.
+- Clear is undone in the same way. Clear the roster on the Japanese page, as step 1 advises for a shared
+  computer, and whoever presses Back has all of it.
+
+**2. A no under 電話（同意） or 要支援（同意） is ignored, and the detail is printed.**
+
+    氏名,住所,要支援,要支援（同意）,同意
+    山田,1-1-1,認知症,×,○
+    林,1-1-2,,○,○
+
+- Right: 認知症 is on no paper, since 山田 refused that, and README.md says that a yes in one column never
+  overrules a no in another. 林 needs no help.
+- Seen: "山田 Needs help 認知症", and "林 Needs help ○", with 7 extra minutes. Step 3 lists nothing.
+- Under `氏名,住所,電話,同意,電話（同意）`, the row `山田,1-1-1,090-0000-0001,○,×` prints "090-0000-0001 / ×".
+  With the heading 同意（電話） it prints only the address. A column headed 携帯（非公開） is printed too.
+
+**3. A second list's headings are missed if one begins with a numeral, so a × is printed as a yes.**
+
+    氏名,住所,電話,同意,備考
+    山田,1-1-1,090-0000-0001,○,
+    氏名,自宅,電話,一人暮らし,同意
+    林,1-1-2,090-0000-0002,○,×
+
+- Right: 林 is a bare address, as with 独居 in place of 一人暮らし. README.md says that a row is headings if it has
+  氏名 with another heading that the page knows, and no address or phone. This one has three, so it isn't limit 3.
+- Seen: 林's name and phone are printed. Line 3 is an unclear household, and step 3 mentions only that line.
+- A list of withdrawals is lost in the same way. Below `氏名,住所,電話,同意` and `林 花子,1-1-2,090-0000-0002,○`,
+  the lines `氏名,同意,2027年の確認日,備考` and `林 花子,×,1月5日,` hold nothing back. With 確認日 they do.
+
+**4. A column of dates is guessed to be the address, which cancels a no or prints a date of birth.**
+
+    氏名,住所,電話,同意
+    林 花子,1-1-2,090-0000-0002,○
+    氏名,撤回日,同意
+    林 花子,27-1-5,×
+
+- Right: only 1-1-2 is printed, as it is if the date is 2027/1/5. README.md says that a list with no addresses
+  still counts for its objections.
+- Seen: "All clear". Her name and phone are printed, and team B is sent to 27-1-5. Step 3 says only that one name
+  has several addresses. Step 1 shows the column as Address, but its menu is disabled.
+- Under `氏名,生年月日,自宅,同意`, the rows `山田,S20-4-1,1-1-1,×` and `林,S15-12-3,1-1-2,×` are "All clear" too.
+  The sheets have the two dates of birth as doors, and neither home.
+
+**5. Enter adds a tab in the roster's field, which shifts the next list's headings and loses its noes.**
+Here → stands for a tab.
+
+    役職→氏名→住所→電話→同意
+    →林 花子→1-1-2→090-0000-0002→○
+
+Paste that, press Enter, and paste this:
+
+    氏名→同意
+    林 花子→×
+
+- Right: only 1-1-2 is printed, as it is if her 役職 cell isn't blank. Every row that was pasted is whole.
+- Seen: line 3 begins with a tab that nobody typed, and her name and phone are printed. Step 3 lists line 4 as
+  not understood, under the name "×". If the second list is headed `氏名→住所→電話→同意`, all of it is unclear.
+
+**6. A circled number joins the number beside it, and sends a team to another door.**
+
+    氏名,住所,同意
+    山田,1-2-3①,○
+    佐藤,1-2-3②,○
+
+- Right: both are at 1-2-3, or else unclear. Neither row says 31 or 32.
+- Seen: "All clear", and the sheets have 1-2-31 and 1-2-32. Nobody goes to 1-2-3, and steps 3 and 5 list nothing.
+  `1-2-5 サンハイツ②201` becomes room 2201 of サンハイツ.
+
+**7. A room with its floor after it becomes a building's name, and is printed on the neighbors' doors.**
+
+    氏名,住所,同意
+    山田,1-2-3 201号室（2階）,○
+    佐藤,1-2-3-101,○
+
+- Right: 佐藤 is at 1-2-3 101. 山田 is at 1-2-3 201, or else unclear.
+- Seen: "All clear". 佐藤 is at "1-2-3 201号室 101", and 山田 at "1-2-3 201号室 2F". Step 5 lists 201号室.
+- `1-2-3 さくらハイツ201（2階）` isn't combined with the same person's `1-2-3 さくらハイツ201`. It counts as a second
+  building, so a neighbor's `1-2-3-301` is taken off the rounds.
+
+**8. A row of tabs is cut at a comma, if a quoted word follows that.**
+
+    氏名→住所→要支援→同意→備考
+    山田→1-1-1→車椅子→○→犬,"ポチ"
+
+- Right: 山田 is at 1-1-1, and needs help, as with `犬、"ポチ"`. The row has its five cells.
+- Seen: no round, and a line on the unclear list with no address, name or need.
+
+### For the owner to decide
+
+README.md gives only the last two of these. Each could hurt someone.
+
+- **A column headed 棟 or 住所2 isn't read, and there's no warning.** Under `氏名,住所,棟,部屋番号,電話,同意`, two
+  families called 佐藤, in room 101 of 1号棟 and of 2号棟 at 1-2-3, become one household with both phones. Under
+  `氏名,住所1,住所2,同意`, the buildings and rooms are left off. Step 1 does show each column as Not used.
+- **Two lists side by side become one.** Under `氏名,住所,同意,氏名,住所,同意`, the row `山田,1-1-1,○,林,1-4-2,○` is
+  "All clear", as one household at "1-1-1 1-4 2". Nobody goes to 1-4-2.
+- **Opening a file replaces a corrected roster without asking,** even an empty file, though Clear asks. The
+  toast's Undo lasts about 10 s, and the browser's doesn't bring the roster back.
+- **The browser's Undo stops working** after a visit to another step, or a change of a column's role. After the
+  latter, Undo twice and then Redo added the pasted roster again, on the end of the last row.
+- **A cell of 13 lines is torn into rows.** One long 備考 made 12 unclear households, and its own lost its consent.
+- **A short round gives away a need that was refused** (limit 5). Of ten houses that all say ×, the one that needs
+  help gets sheet A to itself, while B, C and D have three each.
+- **A no under `〃 花子` holds nothing back** for 山田 花子 at the same door, though the row above it is 山田 太郎
+  (limit 2). Nor does one under `山田 花子（妻）` with an unclear address, and step 3 doesn't list that.
