@@ -495,3 +495,21 @@ test "what a leader hasn't agreed to share is a blank" {
     == ["Group 1 Leader Abe Phone", "A1", "Group 2 Leader Name 090-2", "A2", blanks, "A3"]
   expect not tab.has_text(css(".papers"), "hush")
 }
+
+test "a household is on the unclear list if its address, or a remark, is 住所 with a note" {
+  tab = open_with(
+    ["山田,1-1-1,,○", "佐藤,住所（調査中）,要支援,未回答", "林,1-1-3,車椅子,○"],
+    headings: "氏名,住所,要支援,同意",
+  )
+  expect details_in(tab) == ["山田", "林 Needs help 車椅子"]
+  expect tab.is_visible("3 households")
+  expect tab.texts(css(".unclear :is(td.stop, .who)")) == ["3", ""]
+
+  remarked = open_with(
+    ["佐藤,1丁目5番,要支援,○,住所（要確認）", "林,1-1-3,車椅子,○,"],
+    headings: "氏名,住所,要支援,同意,備考",
+  )
+  expect details_in(remarked) == ["林 Needs help 車椅子"]
+  expect remarked.texts(css(".sheet td.stop")) == ["A1"]
+  expect remarked.texts(css(".unclear .who")) == ["佐藤 Needs help 要支援"]
+}
