@@ -1,0 +1,44 @@
+import ./roster { Entry }
+
+fn read(text: Str) -> List<Entry> { roster.entries_of(sections_of(text)) }
+
+// What a household may write in any column. Many of these are headings too.
+const answers: List<Text> = [
+  "", "未回答", "○", "公園の隣", "1丁目5番", "同意", "要支援", "携帯", "電話（日中）", "（空き家）",
+  "住所（不明）", "住所（調査中）", "現住所 (要確認)", "番地（自宅は別）", "Address (moved)",
+]
+
+type Answer = Int where 0 <= it < 15
+
+test "a row is a household's, and changes no other, whatever it answers in any column" (
+  cells: List<Answer>,
+  is_head: Bool,
+) {
+  written = List.filled_by(5, at => answers[cells.get(at) else 0]).join(",")
+  row = "佐藤,{if is_head { "世帯主" } else { "" }},{written}"
+  headings = "氏名,続柄,住所,電話,要支援,同意,備考"
+  (above, below) = ("山田,,1-1-1,111,,○,", "林,,1-1-3,333,車椅子,○,")
+  entries = read("{headings}\n{above}\n{row}\n{below}")
+  expect entries.map(entry => entry.name) == ["山田", "佐藤", "林"]
+  expect entries.filter(entry => entry.line != 3) == read("{headings}\n{above}\n\n{below}")
+}
+
+// It's tried at the top of a roster, and below lists that are as wide as it is or not.
+fn expect_headings(cells: [Str]) {
+  for turn in 0..cells.size {
+    row = (cells[turn..].list() + cells[..turn].list()).join(",")
+    for above in [
+      "\n", "氏名,住所,電話,同意\n林,1-1-1,,○", "番号,氏名,住所,同意,備考\n1,林,1-1-1,○,",
+    ] {
+      expect sections_of("{above}\n{row}").last()?.heading?.line == 3
+    }
+  }
+}
+
+test "a row with a name's heading and an address's is headings, whatever their remarks" {
+  for name in ["氏名", "氏名（漢字）", "お名前（ふりがな）", "世帯主", "Name (kana)"] {
+    for home in ["住所", "住所（自宅）", "住所（現在）", "番地（丁目から）"] {
+      expect_headings([name, home, "電話", "会費"])
+    }
+  }
+}
