@@ -32,7 +32,7 @@ pub data Section {
 pub fn sections_of(text: Str) -> List<Section> {
   var sections = List<Section>()
   for row in cells.rows_of(text) {
-    if heading_roles(row) is some(roles)
+    if heading_roles(row, sections.last()?.roles else []) is some(roles)
         and not (sections.last() is some(above) and above.could_hold(row, roles)) {
       sections.push(Section { heading: row, roles, rows: [] })
     } else if edit sections.last() is some(section) {
@@ -74,11 +74,17 @@ const sure_address_headings: [Str] = ["住所", "ご住所", "現住所", "所�
 const sure_name_headings: [Str] = ["氏名", "名前", "お名前", "世帯主名", "世帯主氏名", "姓", "name"]
 
 // With one of these after it, as in 住所(不明), a heading's word is a household's answer.
-const unknown_remarks: [Str] = ["不明)", "未定)", "確認中)", "未確認)", "なし)", "unknown)"]
+const answering_remarks: [Str] = ["不明)", "未定)", "確認中)", "未確認)", "なし)", "unknown)"]
+
+// With one of these after it, a heading is still about the household's own address or detail.
+const known_remarks: [Str] = [
+  "自宅)", "携帯)", "固定)", "本人)", "世帯主)", "漢字)", "内容)", "有無)", "人)", "必須)", "任意)",
+  "home)", "mobile)",
+]
 
 // Returns none if the row isn't a row of headings. Missing one would leave its list under the
 // columns of the list above, where a ○ for something else may be read as consent.
-fn heading_roles(row: Row) -> List<Role>? {
+fn heading_roles(row: Row, above: [Role]) -> List<Role>? {
   roles = row.cells.map(cell => role_named(cell))
   known = roles.count(role => role is not none)
   if known == 0 or row.cells.any(cell => is_address(cell) or is_phone(cell)) { return none }
@@ -89,21 +95,35 @@ fn heading_roles(row: Row) -> List<Role>? {
     sure_address_headings.has(word) or (known > 1 and sure_name_headings.has(word))
   })
 
-  is_heading = (roles.has(some(Role.address)) and known >= min(2, roles.size))
-    or (has_sure_word and not has_number)
+  // Without a name's heading beside it, 住所(調査中) is a household's answer.
+  has_name = any column in 0..roles.size {
+    roles[column] is some(:full_name) and not marks_head_of_household(row, column, above)
+  }
+
+  has_address = any column in 0..roles.size {
+    roles[column] is some(:address) and (has_name or not has_unknown_remark(row.cell(column)))
+  }
+
+  is_heading = (has_address and known >= min(2, roles.size)) or (has_sure_word and not has_number)
   if is_heading { roles.map(role => role else :unused) } else { none }
 }
 
+// 世帯主 heads a column of names, but it's also what a row says of the person that it names.
+fn marks_head_of_household(row: Row, column: Int, roles: [Role]) -> Bool {
+  row.cell(column) == "世帯主"
+    and roles.get(column) is some(:unused | :group)
+    and not (roles.find(:full_name) is some(at) and role_named(row.cell(at)) is not none)
+}
+
 // Whether a row that reads as these headings may be one of this section's households, as
-// "山田,住所(転居予定),同意" is. If it's headings after all, the columns that matter are unchanged.
+// "山田,住所(自宅),同意" is. If it's headings after all, the columns that matter are unchanged.
 fn Section.could_hold(self, row: Row, named: [Role]) -> Bool {
   if named.size != @roles.size { return false }
   for column, role in named {
     cell = row.cell(column)
     if @roles[column] is :consent and consent.parse(cell) is :unreadable { return false }
     if cell == Role.unused.heading { return false }
-    is_remark = @roles[column] is :unused | :group and cell == "世帯主"
-    if role is :unused or is_remark { continue }
+    if role is :unused or marks_head_of_household(row, column, @roles) { continue }
     if role != @roles[column] or role is :full_name { return false }
     if role is :address and not spelling.tidy(cell).has('(') { return false }
   }
@@ -111,11 +131,24 @@ fn Section.could_hold(self, row: Row, named: [Role]) -> Bool {
   true
 }
 
-fn role_named(heading: Str) -> Role? {
+// Returns a heading's word, and all that follows its opening bracket.
+fn word_and_remark(heading: Str) -> (Text, Text?) {
   text = spelling.tidy(heading).lower_ascii().replace(" ", "")
   (word, remark) = text.cut('(')
+  (Text(word), remark.map(rest => Text(rest)))
+}
+
+fn has_unknown_remark(heading: Str) -> Bool {
+  (word, some(remark)) = word_and_remark(heading) else return false
+  role_of_word(word) is some(role)
+    and role is not :consent | :group
+    and not known_remarks.has(remark)
+}
+
+fn role_named(heading: Str) -> Role? {
+  (word, remark) = word_and_remark(heading)
   rest = remark else return role_of_word(word)
-  if unknown_remarks.has(rest) { return none }
+  if answering_remarks.has(rest) { return none }
   if word.is_empty() { return :unused }
 
   // A remark can turn consent around, as in 同意(しない人は○), "circle if you don't agree".
