@@ -819,3 +819,12 @@ test "marking leaders changes no household, address, round or time" (
   ignoring = Settings { ..settings, follows_groups: false }
   expect papers_from(listing(rows), ignoring) == papers_from(unmarked, ignoring)
 }
+
+test "a contact's address is no part of the household's, and isn't guessed to be it" {
+  after =
+    papers_from("氏名,住所,同意,住所（緊急連絡先）\n林,1-1-2,×,横浜市港北区日吉2-3-4", Settings {})
+  expect doors_on(after) == [("1-1-2", nothing)]
+
+  before = papers_from("氏名,住所（緊急連絡先）,自宅,同意\n林,2-3-4,1-1-2,○", Settings {})
+  expect doors_on(before) == [("1-1-2", Shared { ..nothing, names: ["林"] })]
+}

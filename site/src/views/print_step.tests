@@ -513,3 +513,13 @@ test "a household is on the unclear list if its address, or a remark, is 住所 
   expect remarked.texts(css(".sheet td.stop")) == ["A1"]
   expect remarked.texts(css(".unclear .who")) == ["佐藤 Needs help 要支援"]
 }
+
+test "an emergency contact isn't printed as part of the household" {
+  tab = open_with(
+    ["山田 太郎,1-1-1,,○,佐藤 花子,090-0000-0009", "佐藤 花子,1-1-3,090-0000-0009,×,,"],
+    headings: "氏名,住所,電話,同意,氏名（緊急連絡先）,電話（緊急連絡先）",
+  )
+  expect details_in(tab) == ["山田 太郎", ""]
+  expect tab.texts(css(".sheet td.where")) == ["1-1-1", "1-1-3"]
+  for private in ["佐藤", "0009"] { expect not tab.has_text(css(".papers"), private) }
+}
