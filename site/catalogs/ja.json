@@ -168,6 +168,7 @@
   "site/src/views/roster_step.Say.column: Column {number}": "{number}列目",
   "site/src/views/roster_step.Say.role_of: Column {number}, from line {line}": "{line}行目からの{number}列目",
   "site/src/views/roster_step.Say.only_objects: This column can only object. A no or an “only” here makes the whole row a no, and anything else is ignored.": "この列は不同意だけを読み取ります。「×」や「〜のみ」があれば行全体を不同意とし、それ以外は無視します。",
+  "site/src/views/roster_step.Say.unread: This column isn’t read until you choose its role, since the remark in its heading may mean that it isn’t the household’s own.": "見出しのかっこ書きから、世帯自身の情報かどうか判断できません。列の内容を選ぶまで、この列は読み取りません。",
   "site/src/views/roster_step.Say.group_printed: The group is printed for everyone, like the address, with or without consent. Only its number is printed, and never the cell’s words.": "班は住所と同じく、同意の有無にかかわらず印刷します。印刷するのは番号だけで、欄に書かれた言葉は載せません。",
   "site/src/views/roster_step.Say.group_ignored: Only the leftmost Group column is read, so this one is ignored.": "班の列はいちばん左のものだけを読み取るため、この列は使いません。",
   "site/src/views/roster_step.Say.no_consent: No column records consent, so these households will be printed as addresses only.": "同意の列がないため、これらの世帯は住所だけを印刷します。",

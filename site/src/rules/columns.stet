@@ -27,14 +27,21 @@ pub data Section {
   // These have no detail, but a heading such as 同意(電話), so a no in one counts and a yes
   // doesn't.
   objecting_columns: List<Int> = [],
+  // These have no role because of a remark, as in 電話(緊急連絡先). What they hold may be someone
+  // else's.
+  unread_columns: List<Int> = [],
 }
 
 pub fn sections_of(text: Str) -> List<Section> {
   var sections = List<Section>()
   for row in cells.rows_of(text) {
-    if heading_roles(row, sections.last()?.roles else []) is some(roles)
-        and not (sections.last() is some(above) and above.could_hold(row, roles)) {
-      sections.push(Section { heading: row, roles, rows: [] })
+    if is_heading(row, sections.last()?.roles else [])
+        and not (sections.last() is some(above) and above.could_hold(row)) {
+      sections.push(Section {
+        heading: row,
+        roles: row.cells.map(cell => role_under(cell)),
+        rows: [],
+      })
     } else if edit sections.last() is some(section) {
       section.rows.push(row)
     } else {
@@ -43,30 +50,30 @@ pub fn sections_of(text: Str) -> List<Section> {
   }
 
   for edit section in sections {
+    section.unread_columns = section.columns_headed(has_unknown_remark)
     if section.heading is none {
       section.roles = guess_roles(section.rows)
     } else if not section.roles.has(:address)
-        and likeliest(section.rows, section.roles, is_address) is some(column) {
+        and likeliest(section.rows, section.roles, is_address, except: section.unread_columns)
+          is some(column) {
       section.roles[column] = :address
     }
 
-    section.objecting_columns = objecting_columns_of(section)
+    section.objecting_columns = section.columns_headed(is_about_consent)
+      .filter(column => section.roles[column] is :unused | :group)
   }
 
   sections
 }
 
-fn objecting_columns_of(section: Section) -> List<Int> {
-  heading = section.heading else return []
-  var found = List<Int>()
-  for column, role in section.roles {
-    words = spelling.key_of(heading.cell(column))
-    if role is :unused | :group and (words.contains("同意") or words.contains("consent")) {
-      found.push(column)
-    }
-  }
+fn Section.columns_headed(self, passes: fn(Str) -> Bool) -> List<Int> {
+  heading = @heading else return []
+  List.filled_by(@roles.size, column => column).filter(column => passes(heading.cell(column)))
+}
 
-  found
+fn is_about_consent(heading: Str) -> Bool {
+  words = spelling.key_of(heading)
+  words.contains("同意") or words.contains("consent")
 }
 
 // No household would give one of these as an answer, as it might 同意, 要支援 or 世帯主.
@@ -82,12 +89,12 @@ const known_remarks: [Str] = [
   "home)", "mobile)",
 ]
 
-// Returns none if the row isn't a row of headings. Missing one would leave its list under the
-// columns of the list above, where a ○ for something else may be read as consent.
-fn heading_roles(row: Row, above: [Role]) -> List<Role>? {
+// Missing a row of headings would leave its list under the columns of the list above, where a ○ for
+// something else may be read as consent.
+fn is_heading(row: Row, above: [Role]) -> Bool {
   roles = row.cells.map(cell => role_named(cell))
   known = roles.count(role => role is not none)
-  if known == 0 or row.cells.any(cell => is_address(cell) or is_phone(cell)) { return none }
+  if known == 0 or row.cells.any(cell => is_address(cell) or is_phone(cell)) { return false }
 
   words = row.cells.map(cell => spelling.key_of(cell))
   has_number = words.any(word => word.size > 0 and word[0].is_digit())
@@ -104,8 +111,7 @@ fn heading_roles(row: Row, above: [Role]) -> List<Role>? {
     roles[column] is some(:address) and (has_name or not has_unknown_remark(row.cell(column)))
   }
 
-  is_heading = (has_address and known >= min(2, roles.size)) or (has_sure_word and not has_number)
-  if is_heading { roles.map(role => role else :unused) } else { none }
+  (has_address and known >= min(2, roles.size)) or (has_sure_word and not has_number)
 }
 
 // 世帯主 heads a column of names, but it's also what a row says of the person that it names.
@@ -115,16 +121,17 @@ fn marks_head_of_household(row: Row, column: Int, roles: [Role]) -> Bool {
     and not (roles.find(:full_name) is some(at) and role_named(row.cell(at)) is not none)
 }
 
-// Whether a row that reads as these headings may be one of this section's households, as
+// Whether a row that reads as headings may be one of this section's households, as
 // "山田,住所(自宅),同意" is. If it's headings after all, the columns that matter are unchanged.
-fn Section.could_hold(self, row: Row, named: [Role]) -> Bool {
-  if named.size != @roles.size { return false }
-  for column, role in named {
+fn Section.could_hold(self, row: Row) -> Bool {
+  if row.cells.size != @roles.size { return false }
+  for column in 0..@roles.size {
     cell = row.cell(column)
+    role = role_named(cell) else :unused
     if @roles[column] is :consent and consent.parse(cell) is :unreadable { return false }
     if cell == Role.unused.heading { return false }
     if role is :unused or marks_head_of_household(row, column, @roles) { continue }
-    if role != @roles[column] or role is :full_name { return false }
+    if role != @roles[column] or role is :full_name or has_unknown_remark(cell) { return false }
     if role is :address and not spelling.tidy(cell).has('(') { return false }
   }
 
@@ -145,6 +152,12 @@ fn has_unknown_remark(heading: Str) -> Bool {
     and not known_remarks.has(remark)
 }
 
+fn role_under(heading: Str) -> Role {
+  if has_unknown_remark(heading) { :unused } else { role_named(heading) else :unused }
+}
+
+// Returns none unless the page knows the heading. Even with an unknown remark, a known word helps
+// to tell headings from a household.
 fn role_named(heading: Str) -> Role? {
   (word, remark) = word_and_remark(heading)
   rest = remark else return role_of_word(word)
@@ -202,11 +215,11 @@ fn is_wordy(cell: Str) -> Bool {
 }
 
 // Returns the first of the unused columns in which the most cells pass, unless none does.
-fn likeliest(rows: [Row], roles: [Role], passes: fn(Str) -> Bool) -> Int? {
+fn likeliest(rows: [Row], roles: [Role], passes: fn(Str) -> Bool, except: [Int] = []) -> Int? {
   var best: Int? = none
   var most = 0
   for column, role in roles {
-    if role is not :unused { continue }
+    if role is not :unused or except.has(column) { continue }
     count = rows.count(row => passes(row.cell(column)))
     if count > most { (best, most) = (column, count) }
   }

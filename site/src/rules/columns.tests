@@ -95,3 +95,13 @@ test "a heading keeps its role with a remark that's known, and a group's with an
 
   expect sections_of("住所,班（旧）,同意（本人）")[0].roles == [:address, :group, :unused]
 }
+
+test "like any column with no role, one with an unknown remark can object, or mark a leader" {
+  entry = read("氏名,住所,同意,電話（同意）,氏名（役職）\n林,1-1-1,○,×,班長")[0]
+  expect entry.consent is :refused and entry.is_marked
+}
+
+test "a second list's unknown remark is heeded, even if its headings could be a household's" {
+  entries = read("氏名,住所,電話,同意\n会員名,住所（自宅）,電話（緊急連絡先）,同意\n林,1-1-1,111,○")
+  expect entries == [Entry { line: 3, address: "1-1-1", consent: :everything }]
+}

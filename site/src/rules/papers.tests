@@ -828,3 +828,10 @@ test "a contact's address is no part of the household's, and isn't guessed to be
   before = papers_from("氏名,住所（緊急連絡先）,自宅,同意\n林,2-3-4,1-1-2,○", Settings {})
   expect doors_on(before) == [("1-1-2", Shared { ..nothing, names: ["林"] })]
 }
+
+test "a household's own details are printed, under headings with remarks that are known" {
+  headings = "氏名（漢字）,住所（自宅）,電話（自宅）,電話（携帯）,要支援（内容）,同意"
+  papers = papers_from("{headings}\n山田,1-1-1,03-0000-0001,090-0000-0001,杖,○", Settings {})
+  expect doors_on(papers).map(door => (door.0, details_of(door.1)))
+    == [("1-1-1", "山田|03-0000-0001 / 090-0000-0001|杖")]
+}

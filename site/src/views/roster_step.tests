@@ -1,4 +1,5 @@
 import test_tabs { css, open_tab }
+import ../helpers { go, open_with }
 
 with test_tabs
 
@@ -24,6 +25,33 @@ test "a column that can only object says so, until it's given a role" {
   expect tab.has_text(css(".only-objects"), "この列は不同意だけを読み取ります。")
   tab.type("1行目からの4列目", "同意")
   expect tab.count(css(".only-objects")) == 0
+}
+
+test "a column with an unknown remark has a warning, in either language, and a known one has none" {
+  tab = open_with(
+    ["山田 太郎,1-1-1,,○,佐藤 花子,090-0000-0009"],
+    headings: "氏名（漢字）,住所（自宅）,電話（携帯）,同意,氏名（緊急連絡先）,電話（緊急連絡先）",
+  )
+  expect tab.texts(css("li:has(.unread) b")) == ["氏名（緊急連絡先）", "電話（緊急連絡先）"]
+  expect tab.value("Column 5, from line 1") == "unused"
+  expect tab.texts(css(".unread"))[0]
+    .starts_with("This column isn’t read until you choose its role")
+
+  tab.click("日本語")
+  expect tab.texts(css(".unread"))[0].ends_with("列の内容を選ぶまで、この列は読み取りません。")
+}
+
+test "such a column is printed once its role is chosen, and the warning goes" {
+  tab = open_with(["林,1-1-2,090-0000-0002,○"], headings: "氏名,住所,電話（日中）,同意")
+  expect tab.count(css(".unread")) == 1
+  go(tab, "Print")
+  expect tab.texts(css(".sheet .who")) == ["林"]
+
+  go(tab, "Roster")
+  tab.type("Column 3, from line 1", "Phone")
+  expect tab.count(css(".unread")) == 0
+  go(tab, "Print")
+  expect tab.texts(css(".sheet .who")) == ["林 090-0000-0002"]
 }
 
 test "a group column can be chosen, and says that its number is printed without consent" {
