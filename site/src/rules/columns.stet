@@ -262,6 +262,14 @@ pub fn with_role(text: Str, section: Section, column: Int, role: Role) -> Text {
   }
 
   heading.cells[column] = role.heading
+  changed = cells.with_row(text, heading)
+  if sections_of(changed).any(other => other.heading?.line == heading.line) { return changed }
+
+  // What's left has only remarks after its words, as a household's answers might. A plain 住所
+  // makes it headings again.
+  at = heading.cells.find_where(cell => role_under(cell) is :address)
+    else return with_address_column(text, Section { ..section, heading })
+  heading.cells[at] = Role.address.heading
   cells.with_row(text, heading)
 }
 
@@ -270,7 +278,10 @@ pub fn with_address_column(text: Str, section: Section) -> Text {
   heading = section.heading else panic("without headings, an address column is always guessed")
   var widened = Text(text)
   for row in reverse section.rows {
-    widened = cells.with_row(widened, Row { ..row, cells: row.cells + [""] })
+    // A long row's spare cells stay out of the new column, where they would be printed.
+    var wider = copy row
+    wider.cells.insert(min(row.cells.size, heading.cells.size), "")
+    widened = cells.with_row(widened, wider)
   }
 
   cells.with_row(widened, Row { ..heading, cells: heading.cells + [Role.address.heading] })
