@@ -1,5 +1,5 @@
 import test_tabs { css, open_tab }
-import ./helpers { go, open_sample }
+import ./helpers { go, open_sample, open_with }
 
 with test_tabs
 
@@ -69,4 +69,33 @@ test "switching to Japanese keeps the roster, and the sheets are in Japanese too
   expect tab.texts(css(".sheet .group"))[0] == "桜ヶ丘 1丁目1番"
   tab.click("English")
   expect tab.is_visible("55 rows")
+}
+
+test "Back and Forward show the latest roster, and none once it's cleared" {
+  set_time_limit(120s)
+  tab = open_with(
+    ["山田,1-1-1,090-0000-0001,○", "林,1丁目5番,090-0000-0002,○"],
+    headings: "氏名,住所,電話,同意",
+  )
+  tab.click("日本語")
+  tab.type(css("#roster"), tab.value(css("#roster")).replace("0001,○", "0001,×"))
+  go(tab, "住所")
+  tab.type(css(".correction input"), "1-5-2")
+  tab.press("enter")
+
+  tab.back()
+  go(tab, "Print")
+  expect tab.texts(css(".sheet :is(td.where, .who)")) == ["1-1-1", "", "1-5-2", "林 090-0000-0002"]
+
+  go(tab, "Roster")
+  tab.type(css("#roster"), "{tab.value(css("#roster"))}\n森,1-1-4,,○")
+  tab.forward()
+  go(tab, "名簿")
+  expect tab.value(css("#roster")).lines()[1..]
+    == ["山田,1-1-1,090-0000-0001,×", "林,1-5-2,090-0000-0002,○", "森,1-1-4,,○"]
+
+  tab.click("消去")
+  tab.click(css("dialog .danger"))
+  tab.back()
+  expect tab.value(css("#roster")) == ""
 }
