@@ -99,3 +99,43 @@ test "Back and Forward show the latest roster, and none once it's cleared" {
   tab.back()
   expect tab.value(css("#roster")) == ""
 }
+
+type Move = write | erase | switch_language | back | forward | reload
+
+// The tab's history has a page in each language, and the one that it's on is the second.
+fn expect_latest_after(moves: [Move]) {
+  tab = open_with(["林,1-1-1"])
+  var latest = tab.value(css("#roster"))
+  tab.click("日本語")
+  var at = 1, last = 1
+  for count, move in moves {
+    match move {
+      :write | :erase => {
+        latest = if move is :write { "森,1-1-{count + 1}" } else { "" }
+        tab.type(css("#roster"), latest)
+      }
+      :switch_language => {
+        tab.click(css(".masthead a"))
+        (at, last) = (at + 1, at + 1)
+      }
+      :back => if at > 0 {
+        tab.back()
+        at -= 1
+      }
+      :forward => if at < last {
+        tab.forward()
+        at += 1
+      }
+      :reload => tab.reload()
+    }
+
+    expect tab.value(css("#roster")) == latest
+  }
+}
+
+test "the roster is the one last typed, however the tab moves among its pages" {
+  set_time_limit(120s)
+  (change, move) =
+    (each(Move.write, Move.erase), each(Move.switch_language, Move.reload, Move.back))
+  expect_latest_after([change, move, :back, :write, :forward, change, :back, :forward, :reload])
+}
