@@ -139,3 +139,22 @@ test "the roster is the one last typed, however the tab moves among its pages" {
     (each(Move.write, Move.erase), each(Move.switch_language, Move.reload, Move.back))
   expect_latest_after([change, move, :back, :write, :forward, change, :back, :forward, :reload])
 }
+
+test "an older roster doesn't come back for one that wasn't kept" {
+  tab = open_with(["林,1-1-1"])
+  tab.click("日本語")
+  tab.set_storage_full(true)
+  tab.type(css("#roster"), "森,1-1-2")
+  tab.back()
+  expect tab.value(css("#roster")) == ""
+}
+
+test "a roster that the browser won't keep outlasts Back and Forward" {
+  tab = open_tab("/")
+  tab.click("日本語")
+  tab.set_storage_full(true)
+  tab.type(css("#roster"), "森,1-1-2")
+  tab.back()
+  tab.forward()
+  expect tab.value(css("#roster")) == "森,1-1-2"
+}

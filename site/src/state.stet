@@ -41,6 +41,18 @@ task keep_text {
   if not @is_kept { _ = Storage.set(:tab, roster_key, none) }
 }
 
+// Back and Forward bring a page back as it was left, though the other language's may have changed
+// the roster since.
+task catch_up {
+  loop {
+    await Window.wait_for(["pageshow"])
+    kept = Storage.get(:tab, roster_key)
+
+    // If the browser wouldn't keep this page's roster, and has none, this is the only copy.
+    if @is_kept or kept is not none { @text = kept else "" }
+  }
+}
+
 pub fn load_sample() { @text = sample }
 
 pub fn replace_text(new_text: Str) { @text = new_text }
