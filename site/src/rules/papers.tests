@@ -835,3 +835,17 @@ test "a household's own details are printed, under headings with remarks that ar
   expect doors_on(papers).map(door => (door.0, details_of(door.1)))
     == [("1-1-1", "山田|03-0000-0001 / 090-0000-0001|杖")]
 }
+
+test "a second list's no counts if one of its headings begins with a numeral" {
+  first = "氏名,住所,電話,同意,備考\n山田,1-1-1,090-0000-0001,○,"
+  second = "氏名,自宅,電話,一人暮らし,同意\n林,1-1-2,090-0000-0002,○,×"
+  papers = papers_from("{first}\n{second}", Settings {})
+  expect doors_on(papers).map(door => (door.0, details_of(door.1)))
+    == [("1-1-1", "山田|090-0000-0001"), ("1-1-2", "")]
+  expect papers.unclear.is_empty()
+
+  agreed = "氏名,住所,電話,同意\n林 花子,1-1-2,090-0000-0002,○"
+  refused = papers_from("{agreed}\n氏名,同意,2027年の確認日,備考\n林 花子,×,1月5日,", Settings {})
+  expect doors_on(refused) == [("1-1-2", nothing)]
+  expect unclear_on(refused) == [(4, "?-?-?", nothing)]
+}
