@@ -129,3 +129,32 @@ test "a long row's last cell doesn't become its address when the list is given t
   text = "氏名,同意,住所（緊急連絡先）\n山田, 太郎,○,2-3-4"
   expect read(with_address_column(text, sections_of(text)[0]))[0].address == ""
 }
+
+test "an unknown heading doesn't stop a row being headings, whichever numeral it begins with" {
+  numeral = each("一", "二", "1", "２", "③", "65", "2027")
+  for words in [
+    "人暮らし", "人目", "年の確認日", "年度", "歳以上", "月", "番目の連絡先", " or older",
+  ] {
+    expect_headings(["氏名", "自宅", "同意", "{numeral}{words}"])
+    expect_headings(["会員名", "住所", "会費", "{numeral}{words}"])
+  }
+}
+
+test "nor does a year" { expect_headings(["氏名", "同意", "2026", "2027"]) }
+
+// Only its number or its mark shows that such a row isn't headings.
+test "a household that answers 氏名 or 住所 is known by its figures, or by its consent" {
+  for cells in [
+    "佐藤,1丁目5番,,要支援,氏名,",
+    "佐藤,二丁目 公園の隣,,要支援,氏名,",
+    "佐藤,2-1-3 グリーンコート,,要支援,名前,",
+    "佐藤,2001/2/3,,要支援,氏名,",
+    "佐藤,5番地の3,,,,住所",
+    "佐藤,,2,要支援,氏名,",
+    "佐藤,,二人,要支援,氏名,",
+    "三浦,公園の隣,,要支援,○,氏名",
+    "一ノ瀬,,,,×,住所",
+  ] {
+    expect read("氏名,住所,人数,要支援,同意,備考\n{cells}").map(entry => entry.line) == [2]
+  }
+}
