@@ -96,8 +96,12 @@ fn is_heading(row: Row, above: [Role]) -> Bool {
   known = roles.count(role => role is not none)
   if known == 0 or row.cells.any(cell => is_address(cell) or is_phone(cell)) { return false }
 
+  has_answer = any column in 0..roles.size {
+    is_figure(row.cell(column))
+      or (above.get(column) is some(:consent) and is_mark(row.cell(column)))
+  }
+
   words = row.cells.map(cell => spelling.key_of(cell))
-  has_number = words.any(word => word.size > 0 and word[0].is_digit())
   has_sure_word = words.any(word => {
     sure_address_headings.has(word) or (known > 1 and sure_name_headings.has(word))
   })
@@ -111,7 +115,29 @@ fn is_heading(row: Row, above: [Role]) -> Bool {
     roles[column] is some(:address) and (has_name or not has_unknown_remark(row.cell(column)))
   }
 
-  (has_address and known >= min(2, roles.size)) or (has_sure_word and not has_number)
+  (has_address and known >= min(2, roles.size)) or (has_sure_word and not has_answer)
+}
+
+// What may stand between and after a household's numbers, as their keys.
+const figure_words: [Str] = [
+  "丁目", "番地", "番", "号", "棟", "室", "ノ", "/", "人", "名", "班", "組",
+]
+
+// Whether a cell is a household's number or the start of its address, as 2人 and 1丁目5番 are. A
+// heading may begin with a numeral too, as 一人暮らし does, or be a year.
+fn is_figure(cell: Str) -> Bool {
+  var key = spelling.key_of(cell)
+  if key.is_empty() or not key[0].is_digit() { return false }
+  if spelling.tidy(cell).to_int() is some(2000..=2099) { return false }
+  if address.parse(cell).numbers().size > 1 or key.contains("丁目") { return true }
+
+  for word in figure_words { key = key.replace(word, "") }
+  key.bytes.all(c => c.is_digit())
+}
+
+// A longer yes or no, such as 同意 or No, may be a heading.
+fn is_mark(cell: Str) -> Bool {
+  cell.char_count() == 1 and consent.parse(cell) is :everything | :refused
 }
 
 // 世帯主 heads a column of names, but it's also what a row says of the person that it names.
