@@ -523,3 +523,21 @@ test "an emergency contact isn't printed as part of the household" {
   expect tab.texts(css(".sheet td.where")) == ["1-1-1", "1-1-3"]
   for private in ["佐藤", "0009"] { expect not tab.has_text(css(".papers"), private) }
 }
+
+test "anything but a blank or なし under 同意撤回 stops its row" {
+  tab = open_with(
+    [
+      "山田,1-1-1,090-0000-0001,○,あり",
+      "林,1-1-2,090-0000-0002,○,なし",
+      "森,1-1-3,090-0000-0003,○,2027/1/5",
+      "岡,1-1-4,090-0000-0004,○,",
+      "原,1-1-5,090-0000-0005,,なし",
+      "谷,1-1-6,090-0000-0006,○,×",
+    ],
+    headings: "氏名,住所,電話,同意,同意撤回",
+  )
+  expect details_in(tab) == ["", "林 090-0000-0002", "", "岡 090-0000-0004", "", ""]
+
+  go(tab, "Households")
+  expect tab.texts(css(".notes li")) == ["山田 Line 2", "森 Line 4", "谷 Line 7"]
+}
