@@ -849,3 +849,53 @@ test "a second list's no counts if one of its headings begins with a numeral" {
   expect doors_on(refused) == [("1-1-2", nothing)]
   expect unclear_on(refused) == [(4, "?-?-?", nothing)]
 }
+
+table Withdrawal | cell: Str   | is_one: Bool {
+  blank          | ""          | false
+  space          | "\u{3000}"  | false
+  in_kana        | "なし"      | false
+  mixed          | " 無し"     | false
+  in_kanji       | "無"        | false
+  yes            | "あり"      | true
+  circle         | "○"         | true
+  cross          | "×"         | true
+  no             | "no"        | true
+  only           | "電話のみ"  | true
+  date           | "2027/1/5"  | true
+  short_date     | "27-1-5"    | true
+  ditto          | "同上"      | true
+  more_words     | "なし→撤回" | true
+}
+
+const withdrawal_headings: [Str] = [
+  "同意撤回",
+  "撤回日",
+  "同意（撤回）",
+  "同意の撤\u{3000}回の有無",
+  "電話（撤回）",
+]
+
+// A no here reaches a namesake at the same number, a longer name at the door, and a quoted address.
+const within_reach =
+  "氏名,住所,電話,同意\n林,1-1-1 梅荘101,222,○\n林 実,1-1-1,333,○\n林,2丁目,444,○"
+
+test "a row that has withdrawn has the papers of a no, and one that hasn't has its own" {
+  heading = withdrawal_headings[each(0..withdrawal_headings.size)]
+  for (own, withdrawal) in Answer.all.flat_map(a => Withdrawal.all.map(b => (a, b))) {
+    meant = if withdrawal.is_one { Answer.no } else { own }
+
+    // The second of these lists has no address column, so one might be guessed.
+    for (headings, cells) in [("氏名,住所,電話", "林,1-1-1,111"), ("氏名,電話", "林,111")] {
+      list = "{headings},同意,{heading}\n{cells},{own.cell},{withdrawal.cell}"
+      expect papers_from("{within_reach}\n{list}", Settings {})
+        == papers_from("{within_reach}\n{headings},同意\n{cells},{meant.cell}", Settings {})
+    }
+  }
+}
+
+test "a list of withdrawals needs no consent column, even if its row has a cell too many" {
+  for cells in ["あり", ",あり"] {
+    expect papers_from("{within_reach}\n氏名,同意撤回\n林,{cells}", Settings {})
+      == papers_from("{within_reach}\n氏名,同意\n林,×", Settings {})
+  }
+}
