@@ -96,6 +96,7 @@
   "site/src/views/households_step.Say.mixed_consent: The rows disagree about consent, so the stricter one is followed.": "行によって同意の内容が違うため、厳しいほうに従います。",
   "site/src/views/households_step.Say.held_back: These may be the same person, so what one row objects to is held back for the others too.": "同じ方かもしれないため、どれかの行が同意していない項目は、ほかの行の分も印刷しません。",
   "site/src/views/households_step.Say.stopped: There’s a no or an “only” in a column that can only object, so the whole row counts as a no.": "不同意だけを読み取る列に「×」や「〜のみ」があるため、その行全体を不同意として扱います。",
+  "site/src/views/households_step.Say.withdrawn: There’s something other than a blank, なし, 無し or 無 in a column for withdrawals (撤回), so the whole row counts as a no.": "撤回の列に、空欄・「なし」・「無し」・「無」以外の記入があるため、その行全体を不同意として扱います。",
   "site/src/views/households_step.Say.unreadable_consent: The consent wasn’t understood, or the row has too many or too few cells. Only the address is printed. The same goes for a row whose consent columns differ.": "同意欄を読み取れないか、列の数が見出しと合いません。住所だけを印刷します。複数の同意欄の内容が違う行も同じです。",
   "site/src/views/households_step.Say.silent_help: They need help, but that can’t be shared. A round allows extra time for them without saying why.": "支援が必要ですが、共有の同意がありません。理由は載せずに、コースの時間だけを加算します。",
   "site/src/views/households_step.Say.same_door: Different names share a door. They’re kept as separate households.": "同じ住所に別の氏名があります。別々の世帯として扱います。",
@@ -168,6 +169,7 @@
   "site/src/views/roster_step.Say.column: Column {number}": "{number}列目",
   "site/src/views/roster_step.Say.role_of: Column {number}, from line {line}": "{line}行目からの{number}列目",
   "site/src/views/roster_step.Say.only_objects: This column can only object. A no or an “only” here makes the whole row a no, and anything else is ignored.": "この列は不同意だけを読み取ります。「×」や「〜のみ」があれば行全体を不同意とし、それ以外は無視します。",
+  "site/src/views/roster_step.Say.withdraws: This column is for withdrawals. A blank, なし, 無し or 無 leaves the row’s consent alone. Anything else, even a date, makes the whole row a no.": "この列は同意の撤回を読み取ります。空欄・「なし」・「無し」・「無」なら、その行の同意は変わりません。それ以外は、日付でも行全体を不同意とします。",
   "site/src/views/roster_step.Say.unread: This column isn’t read until you choose its role, since the remark in its heading may mean that it isn’t the household’s own.": "見出しのかっこ書きから、世帯自身の情報かどうか判断できません。列の内容を選ぶまで、この列は読み取りません。",
   "site/src/views/roster_step.Say.group_printed: The group is printed for everyone, like the address, with or without consent. Only its number is printed, and never the cell’s words.": "班は住所と同じく、同意の有無にかかわらず印刷します。印刷するのは番号だけで、欄に書かれた言葉は載せません。",
   "site/src/views/roster_step.Say.group_ignored: Only the leftmost Group column is read, so this one is ignored.": "班の列はいちばん左のものだけを読み取るため、この列は使いません。",

@@ -27,6 +27,8 @@ pub data Section {
   // These have no detail, but a heading such as 同意(電話), so a no in one counts and a yes
   // doesn't.
   objecting_columns: List<Int> = [],
+  // These have no role, but a heading such as 同意撤回, so nearly anything in one is a no.
+  withdrawal_columns: List<Int> = [],
   // These have no role because of a remark, as in 電話(緊急連絡先). What they hold may be someone
   // else's.
   unread_columns: List<Int> = [],
@@ -51,16 +53,22 @@ pub fn sections_of(text: Str) -> List<Section> {
 
   for edit section in sections {
     section.unread_columns = section.columns_headed(has_unknown_remark)
+    section.withdrawal_columns =
+      section.columns_headed(is_about_withdrawal).filter(column => section.roles[column] is :unused)
+
+    // A contact's address would pass for the household's, and so would a date such as 27-1-5.
+    never_guessed = section.unread_columns + section.withdrawal_columns
     if section.heading is none {
       section.roles = guess_roles(section.rows)
     } else if not section.roles.has(:address)
-        and likeliest(section.rows, section.roles, is_address, except: section.unread_columns)
+        and likeliest(section.rows, section.roles, is_address, except: never_guessed)
           is some(column) {
       section.roles[column] = :address
     }
 
-    section.objecting_columns = section.columns_headed(is_about_consent)
-      .filter(column => section.roles[column] is :unused | :group)
+    section.objecting_columns = section.columns_headed(is_about_consent).filter(column => {
+      section.roles[column] is :unused | :group and not section.withdrawal_columns.has(column)
+    })
   }
 
   sections
@@ -75,6 +83,8 @@ fn is_about_consent(heading: Str) -> Bool {
   words = spelling.key_of(heading)
   words.contains("同意") or words.contains("consent")
 }
+
+fn is_about_withdrawal(heading: Str) -> Bool { spelling.key_of(heading).contains("撤回") }
 
 // No household would give one of these as an answer, as it might 同意, 要支援 or 世帯主.
 const sure_address_headings: [Str] = ["住所", "ご住所", "現住所", "所在地", "address"]
@@ -102,8 +112,9 @@ fn is_heading(row: Row, above: [Role]) -> Bool {
   }
 
   words = row.cells.map(cell => spelling.key_of(cell))
+  has_second_heading = known > 1 or words.any(word => is_about_withdrawal(word))
   has_sure_word = words.any(word => {
-    sure_address_headings.has(word) or (known > 1 and sure_name_headings.has(word))
+    sure_address_headings.has(word) or (has_second_heading and sure_name_headings.has(word))
   })
 
   // Without a name's heading beside it, 住所(調査中) is a household's answer.
@@ -155,7 +166,7 @@ fn Section.could_hold(self, row: Row) -> Bool {
     cell = row.cell(column)
     role = role_named(cell) else :unused
     if @roles[column] is :consent and consent.parse(cell) is :unreadable { return false }
-    if cell == Role.unused.heading { return false }
+    if cell == Role.unused.heading or is_about_withdrawal(cell) { return false }
     if role is :unused or marks_head_of_household(row, column, @roles) { continue }
     if role != @roles[column] or role is :full_name or has_unknown_remark(cell) { return false }
     if role is :address and not spelling.tidy(cell).has('(') { return false }

@@ -71,6 +71,11 @@ fn listed_details(text: Str) -> List<Detail>? {
   if details.is_empty() { none } else { Detail.all.filter(detail => details.has(detail)) }
 }
 
+const not_withdrawn_words: [Str] = ["", "なし", "無し", "無"]
+
+// Reads a cell under a heading such as 同意撤回. Even a × there may mean that consent is gone.
+pub fn is_withdrawal(cell: Str) -> Bool { not not_withdrawn_words.has(spelling.tidy(cell)) }
+
 test parse {
   " "                  => :unrecorded
   "○"                  => :everything

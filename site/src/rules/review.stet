@@ -8,6 +8,7 @@ pub type Concern =
   | mixed_consent
   | held_back
   | stopped
+  | withdrawn
   | unreadable_consent
   | silent_help
   | same_door
@@ -15,7 +16,8 @@ pub type Concern =
   | mixed_groups
   | without_group
 
-// `names` has one for each household that the note is about, and `lines` has all their rows.
+// `names` has one for each household that the note is about, and `lines` has all their rows, or
+// for a withdrawal just those that it stops.
 pub data Note { concern: Concern, names: List<Text>, lines: List<Int> }
 
 pub fn notes_on(all: [Household]) -> List<Note> {
@@ -27,6 +29,7 @@ fn groups_with(concern: Concern, all: [Household]) -> List<List<Household>> {
     :mixed_consent => each_alone(all, household => household.has_mixed_consent())
     :held_back => held_back_groups(all)
     :stopped => each_alone(all, household => household.entries.any(entry => entry.is_stopped))
+    :withdrawn => each_alone(all, household => household.entries.any(entry => entry.is_withdrawn))
     :unreadable_consent =>
       each_alone(all, household => household.entries.any(entry => entry.consent is :unreadable))
     :silent_help =>
@@ -105,10 +108,13 @@ fn sharing(all: [Household], text_of: fn(Household) -> Text) -> List<List<Househ
 }
 
 fn note_on(concern: Concern, group: [Household]) -> Note {
+  rows = group
+    .flat_map(household => household.entries)
+    .filter(entry => concern is not :withdrawn or entry.is_withdrawn)
   Note {
     concern,
     names: group.map(household => Text(household.name())),
-    lines: group.flat_map(household => household.lines()).sorted(),
+    lines: rows.map(entry => entry.line).sorted(),
   }
 }
 

@@ -22,6 +22,8 @@ pub data Entry {
   is_marked: Bool = false,
   // Whether a column that can only object has done so.
   is_stopped: Bool = false,
+  // Whether a column for withdrawals says that its consent was taken back.
+  is_withdrawn: Bool = false,
   // Whether the row has more or fewer cells than there are columns.
   may_have_slipped: Bool = false,
   // Whether any of its address is another row's, and so isn't covered by its own consent.
@@ -75,15 +77,27 @@ fn entry_of(row: Row, own: Row, section: Section) -> Entry {
     }
   }
 
-  // Nothing else changes the answer in its consent columns.
-  claim result.consent == consent_in(row, section) or any column in section.objecting_columns {
-    consent.parse(row.cell(column)) is :refused | :only(_)
+  // A row that has withdrawn shares nothing, and objects to everything, as a no does.
+  claim every column in section.withdrawal_columns {
+    if consent.is_withdrawal(row.cell(column)) {
+      result.is_withdrawn and every detail: Detail {
+        not result.consent.allows(detail) and result.consent.objects_to(detail)
+      }
+    }
   }
+
+  // Nothing else changes the answer in its consent columns.
+  claim result.consent == consent_in(row, section)
+    or (any column in section.objecting_columns {
+      consent.parse(row.cell(column)) is :refused | :only(_)
+    })
+    or any column in section.withdrawal_columns { consent.is_withdrawal(row.cell(column)) }
 
   roles = section.roles
   answer = consent_in(row, section)
   needs = cells_for(:help, row, roles).filter(cell => asks_for_help(cell))
   is_stopped = section.objecting_columns.any(column => is_no_or_only(row.cell(column)))
+  is_withdrawn = section.withdrawal_columns.any(column => consent.is_withdrawal(row.cell(column)))
   Entry {
     line: row.line,
     address: address_in(row, section),
@@ -91,10 +105,15 @@ fn entry_of(row: Row, own: Row, section: Section) -> Entry {
     people: spelling.tidy(without_dittos(cells_for(:people, row, roles)).join(" ")),
     phone: spelling.tidy(without_dittos(cells_for(:phone, row, roles)).join(between_phones)),
     help: if needs.is_empty() { none } else { without_dittos(needs).join(" / ") },
-    consent: if is_stopped and answer is not :unreadable { :refused } else { answer },
+    consent: if (is_stopped or is_withdrawn) and answer is not :unreadable {
+      :refused
+    } else {
+      answer
+    },
     group: group_in(row, section),
     is_marked: cells_for(:unused, row, roles).any(cell => groups.is_leader_mark(cell)),
     is_stopped,
+    is_withdrawn,
     may_have_slipped: row.cells.size != roles.size,
     has_ditto: dittos.are_in_address(own, section),
   }
@@ -182,7 +201,8 @@ pub fn asks_for_help(cell: Str) -> Bool {
   not cell.is_empty() and not no_help_words.has(spelling.without_suffix(text, full_stops) else text)
 }
 
-// This leaves out the columns that can only object, which don't show that a row is in place.
+// This leaves out the columns that can only object or withdraw, which don't show that a row is in
+// place.
 pub fn consent_in(row: Row, section: Section) -> Consent {
   // No cell is overruled: unless the row isn't understood, its answer is that of each consent cell.
   claim every column, role in section.roles {
@@ -201,7 +221,9 @@ pub fn consent_in(row: Row, section: Section) -> Consent {
   // A stray comma moves the later cells along, and then the "yes" under consent is another
   // column's.
   roles = section.roles
-  may_have_answer = roles.has(:consent) or not section.objecting_columns.is_empty()
+  may_have_answer = roles.has(:consent)
+    or not section.objecting_columns.is_empty()
+    or not section.withdrawal_columns.is_empty()
   if row.cells.size > roles.size and may_have_answer { return :unreadable }
 
   answer = common_answer(row, roles)

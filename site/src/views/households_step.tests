@@ -35,6 +35,17 @@ test "a detail that another household's row holds back is left out, and the line
   expect tab.texts(css(".notes:first-child li")) == ["山田 太郎 and 山田太郎 Lines 2, 4"]
 }
 
+test "a withdrawal is listed by its own line, in either language" {
+  tab = open_with(["林,1-1-1,,", "林,1-1-1,○,あり"], headings: "氏名,住所,同意,撤回")
+  go(tab, "Households")
+  expect tab.has_text(css(".notes p"), "in a column for withdrawals")
+  expect tab.texts(css(".notes li")) == ["林 Line 3"]
+
+  tab.click("日本語")
+  go(tab, "世帯")
+  expect tab.has_text(css(".notes p"), "撤回の列に")
+}
+
 test "a need that's only a ditto is shown as a need" {
   tab = open_with(["林,1-1-1,,,杖,×", "森,1-1-2,,,同上,○"])
   go(tab, "Households")

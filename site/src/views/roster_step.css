@@ -16,7 +16,7 @@
 .column-list { display: grid; gap: 0.5rem; margin: 0; padding: 0; list-style: none }
 .column-list li { display: grid; grid-template-columns: minmax(0, 1fr) 9.5rem; gap: 0.75rem; align-items: center }
 .column-list b, .column-list small { display: block; overflow: hidden; white-space: nowrap; text-overflow: ellipsis; line-height: 1.3 }
-.only-objects, .about-group { grid-column: 1 / -1; margin: -0.5rem 0 0; color: var(--muted-foreground); font-size: 0.85rem }
+.only-objects, .withdraws, .about-group { grid-column: 1 / -1; margin: -0.5rem 0 0; color: var(--muted-foreground); font-size: 0.85rem }
 .unread { grid-column: 1 / -1; margin: -0.25rem 0 0.25rem; font-size: 0.85rem }
 
 .guide { display: block; margin: 0 }

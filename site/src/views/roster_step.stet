@@ -21,6 +21,7 @@ table Say                         | text: Literal? {
   column(number: Int)             | `Column {number}`
   role_of(number: Int, line: Int) | `Column {number}, from line {line}`
   only_objects                    | `This column can only object. A no or an “only” here makes the whole row a no, and anything else is ignored.`
+  withdraws                       | `This column is for withdrawals. A blank, なし, 無し or 無 leaves the row’s consent alone. Anything else, even a date, makes the whole row a no.`
   unread                          | `This column isn’t read until you choose its role, since the remark in its heading may mean that it isn’t the household’s own.`
   group_printed                   | `The group is printed for everyone, like the address, with or without consent. Only its number is printed, and never the cell’s words.`
   group_ignored                   | `Only the leftmost Group column is read, so this one is ignored.`
@@ -114,6 +115,9 @@ view Columns(at: Int, section: Section) {
           }
           if section.objecting_columns.has(column) {
             <p class="only-objects">{say(:only_objects)}</p>
+          }
+          if section.withdrawal_columns.has(column) {
+            <p class="withdraws">{say(:withdraws)}</p>
           }
         </li>
       }

@@ -27,6 +27,16 @@ test "a column that can only object says so, until it's given a role" {
   expect tab.count(css(".only-objects")) == 0
 }
 
+test "a column for withdrawals says how it's read, in either language" {
+  tab = open_with(["林,1-1-1,○,あり,"], headings: "氏名,住所,同意,同意撤回,同意日")
+  expect tab.texts(css("li:has(.withdraws) b")) == ["同意撤回"]
+  expect tab.texts(css("li:has(.only-objects) b")) == ["同意日"]
+  expect tab.has_text(css(".withdraws"), "Anything else, even a date, makes the whole row a no.")
+
+  tab.click("日本語")
+  expect tab.has_text(css(".withdraws"), "日付でも行全体を不同意とします。")
+}
+
 test "a column with an unknown remark has a warning, in either language, and a known one has none" {
   tab = open_with(
     ["山田 太郎,1-1-1,,○,佐藤 花子,090-0000-0009"],
