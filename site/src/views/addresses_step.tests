@@ -1,4 +1,4 @@
-import test_tabs { css, open_tab }
+import test_tabs { BrowserTab, css, open_tab }
 import ../helpers { go, open_with }
 
 with test_tabs
@@ -123,4 +123,46 @@ test "a half-typed correction outlasts the removal of a row above it" {
   tab.type("Address on line 3", "1-1-1")
   tab.click("Remove line 2 from the roster")
   expect tab.value("Address on line 2") == "1-1-1"
+}
+
+fn open_namesakes(second_answer: Str) -> BrowserTab {
+  open_with(
+    [
+      "佐藤,2-1-3 グリーンコート,090-0000-0001,○",
+      "佐藤,2-1-3 グリーンコート,090-0000-0002,{second_answer}",
+    ],
+    headings: "氏名,住所,電話,同意",
+  )
+}
+
+fn correct(tab: BrowserTab, line: Int, address: Str) {
+  go(tab, "Addresses")
+  tab.type("Address on line {line}", address)
+  tab.press("enter")
+}
+
+// Each line of the sheets and the unclear list, with its details.
+fn lines_in(tab: BrowserTab) -> List<Text> {
+  go(tab, "Print")
+  tab.texts(css(":is(.sheet, .unclear) :is(td.stop, .who)"))
+}
+
+test "two rows with one name and one unclear address are corrected alone, and combine once clear" {
+  tab = open_namesakes("○")
+  expect lines_in(tab) == ["2", "佐藤 090-0000-0001", "3", "佐藤 090-0000-0002"]
+
+  correct(tab, 2, "2-1-3 グリーンコート101")
+  expect lines_in(tab) == ["A1", "佐藤 090-0000-0001", "3", "佐藤 090-0000-0002"]
+  go(tab, "Roster")
+  expect tab.value(css("#roster")).lines()[2] == "佐藤,2-1-3 グリーンコート,090-0000-0002,○"
+
+  correct(tab, 3, "2-1-3 グリーンコート101")
+  expect lines_in(tab) == ["A1", "佐藤 090-0000-0001 / 090-0000-0002"]
+}
+
+test "a no on one of them holds back the other, before and after that's corrected" {
+  tab = open_namesakes("×")
+  expect lines_in(tab) == ["2", "", "3", ""]
+  correct(tab, 2, "2-1-3 グリーンコート101")
+  expect lines_in(tab) == ["A1", "", "3", ""]
 }
