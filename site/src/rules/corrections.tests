@@ -75,6 +75,51 @@ test "no correction or removal changes what any row's group cell gives" (members
   }
 }
 
+// These are few, so that rows often say the same.
+table Surname | written: Str {
+  sato        | "佐藤"
+  hayashi     | "林"
+  repeated    | "同上"
+}
+
+table Home | written: Str {
+  no_room  | "2-1-3 グリーンコート"
+  spelled  | "２－１－３ グリーンコート"
+  room     | "2-1-3 グリーンコート201"
+  repeated | "同上"
+}
+
+type FewFamilies = List<(Surname, Home)> where it.size <= 6
+
+// Each row has a phone of its own, by which it's known wherever its line moves.
+fn doors_by_phone(text: Str) -> Map<Text, Text?> {
+  var doors = Map<Text, Text?>()
+  for household in households_of(text) {
+    for entry in household.entries {
+      doors[entry.phone] = household.place.address().map(door => door.label())
+    }
+  }
+
+  doors
+}
+
+test "correcting or removing an unclear row moves or removes no other" (families: FewFamilies) {
+  var text = "氏名,住所,電話"
+  for at, (name, home) in families { text.add("\n{name.written},{home.written},{at}") }
+
+  before = doors_by_phone(text)
+  for household in households_of(text) {
+    if household.place is :clear(_) { continue }
+    phone = household.entries[0].phone
+    var expected = copy before
+    expected[phone] = "2-1-3 グリーンコート 101"
+    expect doors_by_phone(readdress(text, household, "2-1-3 グリーンコート101")) == expected
+
+    _ = expected.swap_remove(phone)
+    expect doors_by_phone(remove(text, household) else panic("it holds nobody back")) == expected
+  }
+}
+
 const pieces: List<Text> = [
   "氏名", "住所", "同意", "林", "1-1-1", "2丁目", "同上", "○", ",", ",", "\t", "、", "\"", "\n",
   "\n",

@@ -157,7 +157,7 @@ test "two rows with one name and one unclear address are corrected alone, and co
   expect tab.value(css("#roster")).lines()[2] == "佐藤,2-1-3 グリーンコート,090-0000-0002,○"
 
   correct(tab, 3, "2-1-3 グリーンコート101")
-  expect lines_in(tab) == ["A1", "佐藤 090-0000-0001 / 090-0000-0002"]
+  expect lines_in(tab) == ["A1", "佐藤 090-0000-0001 · 090-0000-0002"]
 }
 
 test "a no on one of them holds back the other, before and after that's corrected" {
