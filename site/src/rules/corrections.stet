@@ -1,4 +1,5 @@
-// The changes that the secretary makes from the unclear list. Each gives the roster's new text.
+// The changes that the secretary makes from the unclear list, where each household has just one
+// row. Each change gives the roster's new text.
 import ./address { Place }
 import ./cells { Row }
 import ./columns { Section }
@@ -12,22 +13,18 @@ import ./roster
 import ./spelling
 import ./unify
 
-// This and `remove` go from the last row up, since a row that shrinks moves the lines below it.
 pub fn readdress(text: Str, household: Household, address: Str) -> Text {
-  var changed = Text(text)
-  for line in reverse household.lines() { changed = with_address(changed, line, address) }
-  changed
+  with_address(text, household.line(), address)
 }
 
-// Returns none if more of another household's could be printed without its rows.
+// Returns none if more of another household's could be printed without its row.
 pub fn remove(text: Str, household: Household) -> Text? {
   before = households_of(text)
   for other in before {
-    if review.rows_holding_back(other).any(row => household.lines().has(row.line)) { return none }
+    if review.rows_holding_back(other).any(row => row.line == household.line()) { return none }
   }
 
-  var changed = Text(text)
-  for line in reverse household.lines() { changed = without_line(changed, line) }
+  changed = without_line(text, household.line())
 
   // A row may also vouch for the town of another's no, which counts only while its door is clear.
   were_printed = printed_for(before)

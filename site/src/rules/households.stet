@@ -15,17 +15,16 @@ pub type Entries = List<Entry> where not it.is_empty()
 pub data Household { place: Place, entries: Entries, objectors: Frozen<List<Entry>> }
 
 // Knocking twice costs a minute, and a wrong merge can leave someone under the rubble. So rows are
-// only combined if they have the same name at the same address.
-type Identity = resident(Address, Text) | as_written(Text, Text) | alone(Int)
+// only combined if they have the same name at the same door. An unclear address has no door, and
+// two families in one building may write it alike.
+type Identity = resident(Address, Text) | alone(Int)
 
 fn identity_of(placed: Placed, at: Int) -> Identity {
   name = name_key(placed.entry.name)
-  written = spelling.tidy(placed.entry.address)
   if name.is_empty() { return :alone(at) }
   match placed.place {
     :clear(found) => :resident(found, name)
-    :unclear(_) if written.is_empty() => :alone(at)
-    :unclear(_) => :as_written(written, name)
+    :unclear(_) => :alone(at)
   }
 }
 
@@ -33,18 +32,12 @@ pub spec fn times_listed(entry: Entry, households: [Household]) -> Int {
   households.sum(household => household.entries.count(listed => listed == entry))
 }
 
-// Whether a row has this household's name and door. An unclear address has no door to compare, so
-// it has to be written the same way.
+// Whether a row has this household's name and door.
 spec fn is_repeat(row: Placed, household: Household) -> Bool {
-  written = spelling.tidy(row.entry.address)
   not name_key(row.entry.name).is_empty()
     and name_key(row.entry.name) == name_key(household.entries[0].name)
-    and match (row.place, household.place) {
-      (:clear(one), :clear(other)) => one == other
-      (:unclear(_), :unclear(_)) =>
-        not written.is_empty() and written == spelling.tidy(household.entries[0].address)
-      else => false
-    }
+    and row.place is :clear(_)
+    and row.place == household.place
 }
 
 // Whether a household has the place of its first row, and all its other rows are repeats.
@@ -187,9 +180,6 @@ spec fn is_identity_of(identity: Identity, household: Household, done: Int) -> B
   first = household.entries[0]
   match identity {
     :resident(door, name) => household.place == :clear(door) and name == name_key(first.name)
-    :as_written(written, name) => household.place is :unclear(_)
-      and written == spelling.tidy(first.address)
-      and name == name_key(first.name)
     :alone(at) => at < done
   }
 }

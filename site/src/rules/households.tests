@@ -20,8 +20,8 @@ test "another name, another door or no name is another household" {
   expect lines_in(",1-2-3\n,1-2-3") == [[2], [3]]
 }
 
-test "unclear rows are combined only if they say the same thing" {
-  expect lines_in("林,2丁目\n林,２丁目\n林,3丁目\n林,\n林,") == [[2, 3], [4], [5], [6]]
+test "unclear rows are never combined, even if they say the same thing" {
+  expect lines_in("林,2丁目\n林,２丁目\n林,3丁目\n林,\n林,") == [[2], [3], [4], [5], [6]]
 }
 
 test "rows with no name stay apart, whatever their line numbers" {

@@ -460,7 +460,7 @@ test "a short row keeps its room if its answer is in place, or the number can't 
   expect doors_on(papers).map(door => door.0) == ["1-2-3 5", "1-2-3 6", "1-2-3 201"]
 }
 
-test "the papers have one line for each name at each house" (
+test "the papers have one line for each name at each house, and for each unclear row" (
   residents: List<Resident>,
   settings: Settings,
 ) {
@@ -468,7 +468,7 @@ test "the papers have one line for each name at each house" (
   distinct = Set.of(residents.map(resident => (resident.house, resident.name))).keys()
   houses = papers.sheets.flatten().map(line => line.address.lot.number)
   expect houses == distinct.map(pair => Int(pair.0)).filter(house => house > 0).sorted()
-  expect papers.unclear.size == distinct.count(pair => pair.0 == 0)
+  expect papers.unclear.size == residents.count(resident => resident.house == 0)
 }
 
 // `building` is the same for clear addresses with the same town and numbers, and `door` for those
@@ -532,11 +532,7 @@ fn expect_answers_kept(rows: [Filed]) {
 
     line = papers.unclear.first_where(lost => lost.roster_line == at + 2) else continue
     is_limited = row.answer is not :yes or answers.any(answer => answer is not :yes | :blank)
-    has_blank_repeat = row.name.person is not none and rows.any(other => {
-      other.name.person == row.name.person and other.home == row.home and other.answer is :blank
-    })
-
-    expect line.as_written == if is_limited or has_blank_repeat { "" } else { row.home.written }
+    expect line.as_written == if is_limited { "" } else { row.home.written }
   }
 }
 
@@ -683,12 +679,12 @@ test "a number of people that has slipped into the address isn't printed as a di
   expect unclear.map(line => line.known()) == ["?-?-?", "2-5-?"]
 }
 
-test "an unclear household shows its first group, but only if a clear address has one too" {
+test "an unclear household shows its own group, but only if a clear address has one too" {
   unclear = "班,氏名,住所\n,林,2丁目\n3,林,2丁目\n4,林,2丁目\n,森,3丁目"
   expect papers_from("{unclear}\n1,岡,1-1-1", Settings {}).unclear.map(line => line.group)
-    == [3, none]
+    == [none, 3, 4, none]
   expect papers_from("{unclear}\n,岡,1-1-1", Settings {}).unclear.map(line => line.group)
-    == [none, none]
+    == [none, none, none, none]
 }
 
 test "with the switch off, the papers are those of a roster that gives no groups" (
@@ -765,9 +761,14 @@ fn listing(rows: [Listed]) -> Text {
 
 // The ticket's rule, with README.md's for consent.
 fn leader_by_model(number: Int, rows: [Listed]) -> Leader {
-  marked = rows.first_where(row => row.remark.is_mark and row.member.group.number == number)
+  marked = rows.find_where(row => row.remark.is_mark and row.member.group.number == number)
     else return Leader {}
-  (name, home) = (marked.member.name, marked.member.home)
+  (name, home) = (rows[marked].member.name, rows[marked].member.home)
+  own_rows = List.filled_by(rows.size, at => at).filter(at => {
+    at == marked
+      or (home is not :unclear and (rows[at].member.name, rows[at].member.home) == (name, home))
+  })
+
   with_a_say = rows.filter(row => {
     other = row.member.home
     row.member.name == name
@@ -776,11 +777,7 @@ fn leader_by_model(number: Int, rows: [Listed]) -> Leader {
 
   [name_at, phone_at] = [Answer.name_only, :phone_only].map(only => {
     if with_a_say.any(row => row.answer is not :yes | :blank and row.answer != only) { return none }
-    rows.find_where(row => {
-      row.member.name == name
-        and row.member.home == home
-        and (row.answer is :yes or row.answer == only)
-    })
+    own_rows.first_where(at => rows[at].answer is :yes or rows[at].answer == only)
   }) else panic("there are two details")
 
   Leader { name: name_at.map(_ => "住民{name}"), phone: phone_at.map(at => "0{at}") }

@@ -16,21 +16,23 @@ test "each row is shown as it was written and as it was read" {
   ]
 }
 
-test "a correction is checked as it's typed, and saved to every row of the household" {
+test "a correction is checked as it's typed, and saved to its own row" {
   tab = open_with(["林,2丁目5番,,,,○", "森,桜台1-1-1", "林,２丁目５番", "岡,桜台1-1-2"])
   go(tab, "Addresses")
-  expect tab.is_visible("1 unclear address") and tab.is_disabled("Save")
+  save = css(".correction:first-child .entry button")
+  expect tab.is_visible("2 unclear addresses") and tab.is_disabled(save)
 
   tab.type("Address on line 2", "2-5-3 梅荘")
-  expect tab.has_text(css(".verdict"), "no room number") and tab.is_disabled("Save")
+  expect tab.texts(css(".verdict"))[0].contains("no room number") and tab.is_disabled(save)
   tab.type("Address on line 2", "二丁目五番三号")
-  expect tab.texts(css(".verdict")) == ["Reads as 桜台2-5-3"]
-  tab.click("Save")
-  expect tab.is_visible("Every address was understood.")
+  expect tab.texts(css(".verdict"))
+    == ["Reads as 桜台2-5-3", "It needs a district, a block and a building number."]
+  tab.click(save)
+  expect tab.is_visible("1 unclear address")
 
   go(tab, "Roster")
   expect tab.value(css("#roster")).lines()[1..]
-    == ["林,二丁目五番三号,,,,○", "森,桜台1-1-1", "林,二丁目五番三号,,,,", "岡,桜台1-1-2"]
+    == ["林,二丁目五番三号,,,,○", "森,桜台1-1-1", "林,２丁目５番", "岡,桜台1-1-2"]
 }
 
 test "a town that no other address names is explained, and can be taken out" {
