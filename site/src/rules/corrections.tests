@@ -24,6 +24,10 @@ test "a ditto keeps its meaning when the row above it changes or goes" {
   expect with_address(text, 3, "2-2-2") == "氏名,住所\n岡,1-1-1\n林,2-2-2\n森,2丁目(同上)"
 }
 
+test "a ditto of a ditto that stands for nothing doesn't follow a correction" {
+  expect with_address("氏名,住所\n林,同上\n森,同上", 2, "2-2-2") == "氏名,住所\n林,2-2-2\n森,同上?"
+}
+
 test "a short row's number doesn't become a group when its address is corrected" {
   expect with_address("氏名,住所,班,人数,同意\n佐藤,1丁目,7,×", 2, "1-1-2").lines()[1]
     == "佐藤,1-1-2,7?,×,?"

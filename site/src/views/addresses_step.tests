@@ -119,6 +119,25 @@ test "a saved correction doesn't pass to the next row that says the same" {
   expect tab.value("Address on line 3") == "どこか"
 }
 
+test "each of several rows that say the same keeps its own draft as the others go" {
+  tab = open_with(["佐藤,どこか", "佐藤,どこか", "佐藤,どこか", "佐藤,どこか"])
+  go(tab, "Addresses")
+  for line in [3, 4] { tab.type("Address on line {line}", "1-1-{line}") }
+  tab.click("Remove line 2 from the roster")
+  expect [2, 3, 4].map(line => tab.value("Address on line {line}")) == ["1-1-3", "1-1-4", "どこか"]
+
+  tab.press_in("Address on line 2", "enter")
+  expect [3, 4].map(line => tab.value("Address on line {line}")) == ["1-1-4", "どこか"]
+}
+
+test "nor does a draft pass to a row that Undo brings back" {
+  tab = open_with(["佐藤,どこか", "佐藤,どこか"])
+  correct(tab, 2, "1-1-2")
+  tab.type("Address on line 3", "1-1-3")
+  tab.click("Undo")
+  expect tab.value("Address on line 2") == "どこか"
+}
+
 test "a half-typed correction outlasts the removal of a row above it" {
   tab = open_with(["名簿,", "林,どこか"])
   go(tab, "Addresses")
