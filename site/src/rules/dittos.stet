@@ -65,7 +65,9 @@ fn written_out_below(above: Row, own: Row, section: Section) -> Row {
 fn repeated(cell: Str, above: Row, column: Int, section: Section) -> Text? {
   rest = try spelling.without_prefix(cell, ditto_marks)
   if rest.is_empty() {
-    is_doubtful = roster.may_have_stray_number(above, column, section)
+    // If the cell above is still a ditto, there was nothing for it to repeat.
+    is_doubtful =
+      is_ditto(above.cell(column)) or roster.may_have_stray_number(above, column, section)
     return Text(if is_doubtful { unknown } else { above.cell(column) })
   }
 
