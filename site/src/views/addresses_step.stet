@@ -35,9 +35,31 @@ table Say                 | text: Literal? {
 
 Say is translated
 
-// What has been typed and not yet saved. It's kept here so that it outlasts a visit to another
-// step.
-var drafts = Map<Text, Text>()
+// A half-typed correction has to stay with its household when a removal moves the lines up. So a
+// row is known by what it says, and by its position among the `count` rows that say the same.
+data Slot { says: Text, position: Int, count: Int }
+
+// What has been typed and not yet saved, for each of the rows that say something. It's kept here so
+// that it outlasts a visit to another step.
+var drafts = Map<Text, List<Text?>>()
+
+// If such rows have come or gone some other way, there's no telling whose drafts they were.
+fn drafts_beside(slot: Slot) -> List<Text?> {
+  if @drafts.get(slot.says) is some(typed) and typed.size == slot.count { return typed }
+  List.filled(slot.count, none)
+}
+
+fn set_draft(slot: Slot, draft: Str) {
+  var typed = drafts_beside(slot)
+  typed[slot.position] = Text(draft)
+  @drafts[slot.says] = typed
+}
+
+fn drop_draft(slot: Slot) {
+  var typed = drafts_beside(slot)
+  _ = typed.remove(slot.position)
+  @drafts[slot.says] = typed
+}
 
 pub view AddressesStep() {
   live unclear = state.current_plan.unclear
@@ -49,7 +71,9 @@ pub view AddressesStep() {
       <section class="stack">
         <hgroup><h2>{say(:unclear(@unclear.size))}</h2><p>{say(:unclear_help)}</p></hgroup>
         <div class="tiles">
-          for id, lost in keyed(@unclear) key id { <Correction id={id} lost={lost}/> }
+          for (slot, lost) in with_slots(@unclear) key "{slot.says}/{slot.position}" {
+            <Correction slot={slot} lost={lost}/>
+          }
         </div>
       </section>
     }
@@ -57,22 +81,25 @@ pub view AddressesStep() {
   </div>
 }
 
-// A half-typed correction has to stay with its household when a removal moves the lines up. So the
-// key is what the row says, with a mark to tell apart rows that say the same.
-fn keyed(unclear: [Unclear]) -> Map<Text, Unclear> {
-  var by_key = Map<Text, Unclear>()
-  for lost in unclear {
+fn with_slots(unclear: [Unclear]) -> List<(Slot, Unclear)> {
+  alike = unclear.group_by(lost => {
     entry = lost.household.entries[0]
-    var key = "{entry.name}/{entry.address}/{entry.phone}"
-    if by_key.has(key) { key.add("/{entry.line}") }
-    by_key[key] = lost
-  }
+    "{entry.name}/{entry.address}/{entry.phone}"
+  })
 
-  by_key
+  alike
+    .map(
+      (says, rows) => List.filled_by(
+        rows.size,
+        position => (Slot { says, position, count: rows.size }, rows[position]),
+      )
+    )
+    .flatten()
+    .sorted_by(((_, lost)) => lost.household.line())
 }
 
-view Correction(id: Text, lost: Unclear) {
-  live draft = Text(@drafts.get(id) else lost.household.entries[0].address)
+view Correction(slot: Slot, lost: Unclear) {
+  live draft = Text(drafts_beside(slot)[slot.position] else lost.household.entries[0].address)
   live line = lost.household.line()
   live place = if @draft == lost.household.entries[0].address {
     lost.household.place
@@ -82,13 +109,13 @@ view Correction(id: Text, lost: Unclear) {
 
   fn save() {
     changes.make(corrections.readdress(state.text, lost.household, @draft), say(:saved(@line)))
-    _ = @drafts.swap_remove(id)
+    drop_draft(slot)
   }
 
   fn remove() {
     if corrections.remove(state.text, lost.household) is some(text) {
       changes.make(text, say(:removed(@line)))
-      _ = @drafts.swap_remove(id)
+      drop_draft(slot)
     } else {
       toasts.show(say(:not_removed(@line)), kind: :warning)
     }
@@ -113,7 +140,7 @@ view Correction(id: Text, lost: Unclear) {
         aria-label={say(:address_on(@line))}
         lang="ja"
         value={@draft}
-        on.input={@drafts[id] = value}
+        on.input={set_draft(slot, value)}
       />
       <button disabled={@place is :unclear(_)}>{say(:save)}</button>
     </div>
