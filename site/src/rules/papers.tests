@@ -896,3 +896,12 @@ test "a list of withdrawals needs no consent column, even if its row has a cell 
       == papers_from("{within_reach}\n氏名,同意\n林,×", Settings {})
   }
 }
+
+test "a wing that's written both ways is printed with its 号棟, whichever comes first" {
+  rows = ["山田,1-2-4-2-101,○", "林,1-2-4 2号棟102,○"]
+  for ordered in [rows.list(), rows.reversed()] {
+    papers = papers_from("氏名,住所,同意\n{ordered.join("\n")}", Settings {})
+    expect papers.sheets[0].map(line => line.address.label())
+      == ["1-2-4 2号棟 101", "1-2-4 2号棟 102"]
+  }
+}
