@@ -111,6 +111,25 @@ test "a room on a lot with two buildings has to say which" {
   ]
 }
 
+table Wing | bare: Str | in_full: Str {
+  second   | "2"       | "2号棟"
+  tenth    | "10"      | "10号棟"
+  lettered | "桜団地A" | "桜団地A棟"
+}
+
+test "a wing is printed in full just if some row at its number writes it so" (
+  rows: List<(Wing, Bool, OneOrTwo)>,
+) {
+  written = rows.map(((wing, is_full, number)) => {
+    if is_full { "1-2-{number} {wing.in_full}101" } else { "1-2-{number}-{wing.bare}-101" }
+  })
+
+  expect addresses_of(written).map(found => Text(found?.building else ""))
+    == rows.map(((wing, _, number)) => {
+      Text(if rows.has((wing, true, number)) { wing.in_full } else { wing.bare })
+    })
+}
+
 // `town` is the same for spellings of one town, and is what its printed name ends with.
 table Naming | written: Str       | town: Str {
   left_out   | ""                 | ""
