@@ -95,10 +95,16 @@ fn building_names(addresses: [Address]) -> BuildingNames {
     found => (found.town, found.lot, building_key(found.building))
   ) {
     edit on_lot = names.get_or_insert((town, lot), Map())
-    on_lot[key] = spelling.commonest(group.map(found => found.building))
+    on_lot[key] = best_spelling(group.map(found => found.building))
   }
 
   names
+}
+
+// Without its 号棟, a wing's name is just another number in the address.
+fn best_spelling(spellings: [Text]) -> Text {
+  in_full = spellings.filter(name => spelling.without_suffix(name, address.after_wing) is not none)
+  spelling.commonest(if in_full.is_empty() { spellings } else { in_full })
 }
 
 // A room with no building's name is in the lot's only building. An address with no room may be the
