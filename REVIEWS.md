@@ -1,5 +1,9 @@
 # Reviews
 
+Since these reviews, bugs 1 to 3 of the first and 1 to 3 of the second have been mended, and so has the first's
+gap about two families with one unclear address. So has the second's bug 4, but only under a heading with 撤回.
+The rest are open.
+
 ## 2027-01-09, of fb30140
 
 I drove the built page in Chromium, and saw everything below there, with the default settings. I tried

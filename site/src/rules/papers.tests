@@ -905,3 +905,10 @@ test "a wing that's written both ways is printed with its 号棟, whichever come
       == ["1-2-4 2号棟 101", "1-2-4 2号棟 102"]
   }
 }
+
+test "a title, a total and a room such as 2A are on the unclear list" {
+  text = "桜台自治会 名簿\n氏名,住所,同意\n林,1-1-1 梅荘2A,○\n森,1-1-1 梅荘2階,○\n合計,2世帯,"
+  papers = papers_from(text, Settings {})
+  expect papers.unclear.map(line => line.roster_line) == [1, 3, 5]
+  expect doors_on(papers).map(door => door.0) == ["1-1-1 梅荘 2F"]
+}
