@@ -98,6 +98,7 @@ pub fn combine(rows: [Placed]) -> List<Household> {
 
   // Nobody is hidden behind another's name, or sought at another's door.
   claim every household in result { is_made_from(household, rows) }
+  claim every household in result { household.place is :clear(_) or household.entries.size == 1 }
 
   // No two households have the same name at the same door.
   claim every later, household in result {
@@ -147,6 +148,10 @@ pub fn combine(rows: [Placed]) -> List<Household> {
     }
 
     invariant every household in households { is_made_from(household, rows) }
+    invariant every household in households {
+      household.place is :clear(_) or household.entries.size == 1
+    }
+
     invariant every known, position in positions {
       position < households.size and is_identity_of(known, households[position], at)
     }
