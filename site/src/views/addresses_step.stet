@@ -44,21 +44,23 @@ data Slot { says: Text, position: Int, count: Int }
 var drafts = Map<Text, List<Text?>>()
 
 // If such rows have come or gone some other way, there's no telling whose drafts they were.
-fn drafts_beside(slot: Slot) -> List<Text?> {
-  if @drafts.get(slot.says) is some(typed) and typed.size == slot.count { return typed }
-  List.filled(slot.count, none)
+fn has_drafts(slot: Slot) -> Bool { @drafts.get(slot.says)?.size == slot.count }
+
+fn draft_in(slot: Slot) -> Text? {
+  if has_drafts(slot) { @drafts[slot.says][slot.position] } else { none }
 }
 
 fn set_draft(slot: Slot, draft: Str) {
-  var typed = drafts_beside(slot)
-  typed[slot.position] = Text(draft)
-  @drafts[slot.says] = typed
+  if not has_drafts(slot) { @drafts[slot.says] = List.filled(slot.count, none) }
+  @drafts[slot.says][slot.position] = Text(draft)
 }
 
 fn drop_draft(slot: Slot) {
-  var typed = drafts_beside(slot)
-  _ = typed.remove(slot.position)
-  @drafts[slot.says] = typed
+  if has_drafts(slot) {
+    _ = @drafts[slot.says].remove(slot.position)
+  } else {
+    _ = @drafts.swap_remove(slot.says)
+  }
 }
 
 pub view AddressesStep() {
@@ -99,7 +101,7 @@ fn with_slots(unclear: [Unclear]) -> List<(Slot, Unclear)> {
 }
 
 view Correction(slot: Slot, lost: Unclear) {
-  live draft = Text(drafts_beside(slot)[slot.position] else lost.household.entries[0].address)
+  live draft = Text(draft_in(slot) else lost.household.entries[0].address)
   live line = lost.household.line()
   live place = if @draft == lost.household.entries[0].address {
     lost.household.place
