@@ -18,6 +18,7 @@
 .column-list b, .column-list small { display: block; overflow: hidden; white-space: nowrap; text-overflow: ellipsis; line-height: 1.3 }
 .only-objects, .withdraws, .about-group { grid-column: 1 / -1; margin: -0.5rem 0 0; color: var(--muted-foreground); font-size: 0.85rem }
 .unread { grid-column: 1 / -1; margin: -0.25rem 0 0.25rem; font-size: 0.85rem }
+.column-list li:has(.unread) b { white-space: normal; overflow-wrap: anywhere }
 
 .guide { display: block; margin: 0 }
 .guide dt { display: flex; flex-wrap: wrap; gap: 0.3rem }
