@@ -1,5 +1,5 @@
 import test_tabs { css, open_tab }
-import ./helpers { go, open_sample, open_with }
+import ./helpers { go, open_sample, open_with, set_teams }
 
 with test_tabs
 
@@ -17,6 +17,43 @@ test "with no roster, each later step leads back to the first" {
     tab.click("Paste a roster")
     expect tab.is_visible(css("#roster"))
   }
+}
+
+// README.md shows this roster and these papers, so change them together.
+test "a small roster gives two check sheets, a master list and an unclear list" {
+  tab = open_with([
+    "山田 花子,一丁目二番三号,2,090-0000-0001,車椅子,○",
+    "林 実,１－２－１０,1,090-0000-0002,,×",
+    "森 一郎,1丁目2-5 梅荘201,3,,,氏名のみ",
+    "岡 愛,1-2-5-101,1,,,○",
+    "山田花子,1-2-3,,,,",
+    "原 誠,1丁目5番,2,,,○",
+  ])
+  set_teams(tab, 2)
+  expect tab.texts(css(".step-result"))
+    == ["6 rows", "1 unclear", "5 households", "2 rounds, ≤ 10 min", "2 check sheets"]
+  expect tab.texts(css(".minutes")) == ["10 min", "9 min"]
+
+  go(tab, "Print")
+  expect tab.texts(css(".sheet :is(td.stop, td.where, .who)")) == [
+    "A1",
+    "1-2-3",
+    "山田 花子 2 people · 090-0000-0001 Needs help 車椅子",
+    "B1",
+    "1-2-5 101 梅荘",
+    "岡 愛 1 person",
+    "B2",
+    "1-2-5 201 梅荘",
+    "森 一郎",
+    "B3",
+    "1-2-10",
+    "",
+  ]
+  expect tab.texts(css(".everyone .where"))
+    == ["1-2-3", "1-2-5 梅荘 101", "1-2-5 梅荘 201", "1-2-10"]
+  expect tab.texts(css(".unclear :is(td.stop, .where b, .who)"))
+    == ["7", "1丁目5番", "原 誠 2 people"]
+  expect tab.texts(css(".place-names li")) == ["梅荘 Line 4"]
 }
 
 // The sample has 55 rows, of which 4 are repeats. Of the 48 households with a clear address, 10

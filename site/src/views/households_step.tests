@@ -1,5 +1,7 @@
 import test_tabs { css }
-import ../helpers { go, missing_groups, mixed_door, open_grouped, open_with, three_groups }
+import ../helpers {
+  go, missing_groups, mixed_door, open_grouped, open_with, set_teams, three_groups,
+}
 
 with test_tabs
 
@@ -44,6 +46,22 @@ test "a withdrawal is listed by its own line, in either language" {
   tab.click("日本語")
   go(tab, "世帯")
   expect tab.has_text(css(".notes p"), "撤回の列に")
+}
+
+test "an objection is listed by all its household's lines, and a withdrawal by just its own" {
+  tab = open_with(
+    ["林,1-1-1,○,,", "林,1-1-1,○,×,", "林,1-1-1,○,,あり"],
+    headings: "氏名,住所,同意,同意（電話）,撤回",
+  )
+  set_teams(tab, 1)
+  go(tab, "Households")
+  expect tab.has_text(css(".notes:nth-child(1) p"), "disagree about consent")
+  expect tab.has_text(css(".notes:nth-child(2) p"), "a column that can only object")
+  expect tab.has_text(css(".notes:nth-child(3) p"), "a column for withdrawals")
+  expect tab.texts(css(".notes li")) == ["林 Lines 2, 3, 4", "林 Lines 2, 3, 4", "林 Line 4"]
+
+  go(tab, "Print")
+  expect tab.texts(css(".sheet :is(td.where, .who)")) == ["1-1-1", ""]
 }
 
 test "a need that's only a ditto is shown as a need" {

@@ -246,6 +246,17 @@ test "a room's floor is printed if its number doesn't give it" {
   expect tab.texts(css(".sheet .room")) == ["1F-5", "2F-5", "201"]
 }
 
+test "a wing is printed with its 棟 only if a row writes that, and the bare one comes first" {
+  tab = open_with(
+    ["山田,1-2-4-2-101,○", "林,1-2-4 2棟102,○", "岡,1-2-4-3-101,○"],
+    headings: "氏名,住所,同意",
+  )
+  set_teams(tab, 1)
+  go(tab, "Print")
+  expect tab.texts(css(".everyone .where")) == ["1-2-4 3 101", "1-2-4 2棟 101", "1-2-4 2棟 102"]
+  expect tab.texts(css(".place-names li")) == ["2棟 Line 2", "3 Line 4"]
+}
+
 test "there's an unclear list only if someone is on it" {
   tab = open_with(["林,1-1-1"])
   go(tab, "Print")
@@ -494,6 +505,15 @@ test "what a leader hasn't agreed to share is a blank" {
   expect leaders_for(tab, 1)
     == ["Group 1 Leader Abe Phone", "A1", "Group 2 Leader Name 090-2", "A2", blanks, "A3"]
   expect not tab.has_text(css(".papers"), "hush")
+}
+
+test "a leader who has withdrawn is a blank, and the next marked row doesn't step in" {
+  tab = open_with(
+    ["1,山田,1-1-1,090-0000-0001,○,済,班長", "1,林,1-1-2,090-0000-0002,○,,班長"],
+    headings: "班,氏名,住所,電話,同意,撤回,役職",
+  )
+  expect leaders_for(tab, 1) == ["Group 1 Leader Name Phone", "A1", "A2"]
+  expect tab.texts(css(".sheet :is(td.where, .who)")) == ["1-1-1", "", "1-1-2", "林 090-0000-0002"]
 }
 
 test "a household is on the unclear list if its address, or a remark, is 住所 with a note" {

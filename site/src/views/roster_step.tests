@@ -1,5 +1,5 @@
 import test_tabs { css, open_tab }
-import ../helpers { go, open_with }
+import ../helpers { go, open_with, set_teams }
 
 with test_tabs
 
@@ -62,6 +62,41 @@ test "such a column is printed once its role is chosen, and the warning goes" {
   expect tab.count(css(".unread")) == 0
   go(tab, "Print")
   expect tab.texts(css(".sheet .who")) == ["林 090-0000-0002"]
+}
+
+test "a column that isn't read can still object, or be for withdrawals" {
+  tab = open_with(
+    ["山田,1-1-1,○,×,", "林,1-1-2,○,,済", "森,1-1-3,○,090-0000-0003,なし"],
+    headings: "氏名,住所,同意,電話（同意）,電話（撤回）",
+  )
+  expect tab.texts(css("li:has(.unread) b")) == ["電話（同意）", "電話（撤回）"]
+  expect tab.texts(css("li:has(.only-objects) b")) == ["電話（同意）"]
+  expect tab.texts(css("li:has(.withdraws) b")) == ["電話（撤回）"]
+
+  set_teams(tab, 1)
+  go(tab, "Households")
+  expect tab.has_text(css(".notes:nth-child(1) p"), "a column that can only object")
+  expect tab.has_text(css(".notes:nth-child(2) p"), "a column for withdrawals")
+  expect tab.texts(css(".notes li")) == ["山田 Line 2", "林 Line 3"]
+
+  go(tab, "Print")
+  expect tab.texts(css(".papers .who")) == ["", "", "森", "", "", "森"]
+}
+
+test "an address column with an unknown remark gives no rounds until its role is chosen" {
+  tab = open_with(["山田,1-1-1,○", "林,1-1-2,×"], headings: "氏名,住所（番地まで）,同意")
+  expect tab.texts(css("li:has(.unread) b")) == ["住所（番地まで）"]
+  set_teams(tab, 1)
+  go(tab, "Print")
+  expect tab.count(css(".sheet")) == 0
+  expect tab.texts(css(".unclear :is(td.stop, .where b, .who)"))
+    == ["2", "?-?-?", "山田", "3", "?-?-?", ""]
+
+  go(tab, "Roster")
+  tab.type("Column 2, from line 1", "Address")
+  expect tab.value(css("#roster")).lines()[0] == "氏名,住所,同意"
+  go(tab, "Print")
+  expect tab.texts(css(".sheet :is(td.where, .who)")) == ["1-1-1", "山田", "1-1-2", ""]
 }
 
 test "a group column can be chosen, and says that its number is printed without consent" {
