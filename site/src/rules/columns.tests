@@ -1,6 +1,5 @@
 import ./roster { Entry }
-
-fn read(text: Str) -> List<Entry> { roster.entries_of(sections_of(text)) }
+import ./rosters { entries_in }
 
 // What a household may write in any column. Many of these are headings too.
 const answers: List<Text> = [
@@ -18,9 +17,9 @@ test "a row is a household's, and changes no other, whatever it answers in any c
   row = "佐藤,{if is_head { "世帯主" } else { "" }},{written}"
   headings = "氏名,続柄,住所,電話,要支援,同意,備考"
   (above, below) = ("山田,,1-1-1,111,,○,", "林,,1-1-3,333,車椅子,○,")
-  entries = read("{headings}\n{above}\n{row}\n{below}")
+  entries = entries_in("{headings}\n{above}\n{row}\n{below}")
   expect entries.map(entry => entry.name) == ["山田", "佐藤", "林"]
-  expect entries.filter(entry => entry.line != 3) == read("{headings}\n{above}\n\n{below}")
+  expect entries.filter(entry => entry.line != 3) == entries_in("{headings}\n{above}\n\n{below}")
 }
 
 // It's tried at the top of a roster, and below lists that are as wide as it is or not.
@@ -74,7 +73,7 @@ test "a column with an unknown remark changes nothing that's read" (
 ) {
   var headings = "氏名,{if is_address_guessed { "自宅" } else { "住所" }},人数,電話,要支援,同意"
   var cells = "林,1-1-2,2,111,杖,○"
-  without = read("{headings}\n{cells}")
+  without = entries_in("{headings}\n{cells}")
   for extra in extras {
     heading = "{detail_headings[extra.word]}（{other_remarks[extra.remark]}）"
     cell = telling_cells[extra.cell]
@@ -82,7 +81,7 @@ test "a column with an unknown remark changes nothing that's read" (
     cells = if extra.is_first { "{cell},{cells}" } else { "{cells},{cell}" }
   }
 
-  expect read("{headings}\n{cells}") == without
+  expect entries_in("{headings}\n{cells}") == without
 }
 
 test "a heading keeps its role with a remark that's known, and a group's with any" {
@@ -97,12 +96,13 @@ test "a heading keeps its role with a remark that's known, and a group's with an
 }
 
 test "like any column with no role, one with an unknown remark can object, or mark a leader" {
-  entry = read("氏名,住所,同意,電話（同意）,氏名（役職）\n林,1-1-1,○,×,班長")[0]
+  entry = entries_in("氏名,住所,同意,電話（同意）,氏名（役職）\n林,1-1-1,○,×,班長")[0]
   expect entry.consent is :refused and entry.is_marked
 }
 
 test "a second list's unknown remark is heeded, even if its headings could be a household's" {
-  entries = read("氏名,住所,電話,同意\n会員名,住所（自宅）,電話（緊急連絡先）,同意\n林,1-1-1,111,○")
+  entries =
+    entries_in("氏名,住所,電話,同意\n会員名,住所（自宅）,電話（緊急連絡先）,同意\n林,1-1-1,111,○")
   expect entries == [Entry { line: 3, address: "1-1-1", consent: :everything }]
 }
 
@@ -118,7 +118,7 @@ test "a list keeps its headings and its rows, whichever role is chosen beside an
       if not section.can_change(column) { continue }
       for role in Role.all {
         changed = with_role(text, section, column, role)
-        expect read(changed).map(entry => entry.line) == [2, 4]
+        expect entries_in(changed).map(entry => entry.line) == [2, 4]
         expect sections_of(changed)[1].roles[column] == role
       }
     }
@@ -127,7 +127,7 @@ test "a list keeps its headings and its rows, whichever role is chosen beside an
 
 test "a long row's last cell doesn't become its address when the list is given that column" {
   text = "氏名,同意,住所（緊急連絡先）\n山田, 太郎,○,2-3-4"
-  expect read(with_address_column(text, sections_of(text)[0]))[0].address == ""
+  expect entries_in(with_address_column(text, sections_of(text)[0]))[0].address == ""
 }
 
 test "an unknown heading doesn't stop a row being headings, whichever numeral it begins with" {
@@ -155,6 +155,6 @@ test "a household that answers 氏名 or 住所 is known by its figures, or by i
     "三浦,公園の隣,,要支援,○,氏名",
     "一ノ瀬,,,,×,住所",
   ] {
-    expect read("氏名,住所,人数,要支援,同意,備考\n{cells}").map(entry => entry.line) == [2]
+    expect entries_in("氏名,住所,人数,要支援,同意,備考\n{cells}").map(entry => entry.line) == [2]
   }
 }

@@ -1,3 +1,5 @@
+import ./rosters { households_in }
+
 test "a corrected address replaces all the address cells of its row" {
   text = "氏名,住所,建物名,同意\n山田,1-2,梅荘,○\n林"
   expect with_address(text, 2, "1-2-3 梅荘5号")
@@ -57,7 +59,7 @@ data Member { group: GroupCell, width: Width, is_clear: Bool }
 type FewMembers = List<Member> where it.size <= 6
 
 fn groups_by_name(text: Str) -> Map<Text, Int?> {
-  Map.of(households_of(text), household => {
+  Map.of(households_in(text), household => {
     (Text(household.name()), household.entries[0].group.map(number => Int(number)))
   })
 }
@@ -70,7 +72,7 @@ test "no correction or removal changes what any row's group cell gives" (members
   }
 
   before = groups_by_name(text)
-  for household in households_of(text) {
+  for household in households_in(text) {
     if household.place is :clear(_) { continue }
     removed = remove(text, household) else panic("it holds nobody back")
     for changed in [removed, readdress(text, household, "2-2-2")] {
@@ -98,7 +100,7 @@ type FewFamilies = List<(Surname, Home)> where it.size <= 6
 // Each row has a phone of its own, by which it's known wherever its line moves.
 fn doors_by_phone(text: Str) -> Map<Text, Text?> {
   var doors = Map<Text, Text?>()
-  for household in households_of(text) {
+  for household in households_in(text) {
     for entry in household.entries {
       doors[entry.phone] = household.place.address().map(door => door.label())
     }
@@ -112,7 +114,7 @@ test "correcting or removing an unclear row moves or removes no other" (families
   for at, (name, home) in families { text.add("\n{name.written},{home.written},{at}") }
 
   before = doors_by_phone(text)
-  for household in households_of(text) {
+  for household in households_in(text) {
     if household.place is :clear(_) { continue }
     phone = household.entries[0].phone
     var expected = copy before
@@ -134,7 +136,7 @@ type Piece = Int where 0 <= it < 15
 test "no jumble of a roster makes a correction panic" (jumble: List<Piece>, typed: List<Piece>) {
   text = jumble.map(piece => pieces[piece]).join("")
   address = typed.map(piece => pieces[piece]).join("").replace("\n", "")
-  for household in households_of(text) {
+  for household in households_in(text) {
     _ = place_with(text, household, address)
     _ = remove(text, household)
   }
@@ -154,7 +156,7 @@ test "a row isn't removed if a no's door depends on it" {
     森,1-2-5 梅荘102,,
     岡,1-2-5 松荘102,,
     """
-  all = households_of(text)
+  all = households_in(text)
   expect all[0].shared(:phone).is_empty() and all[2].place is :unclear(_)
   expect remove(text, all[2]) is none
 }

@@ -1,10 +1,4 @@
-import ./columns
-import ./plan
-import ./roster
-
-pub fn households_under(rows: Str) -> List<Household> {
-  plan.households_of(roster.entries_of(columns.sections_of("班,氏名,住所,要支援\n{rows}")))
-}
+import ./rosters { grouped_roster, households_in }
 
 // "No group" is 0 here.
 pub fn number_of(group: Group) -> Int {
@@ -12,7 +6,9 @@ pub fn number_of(group: Group) -> Int {
 }
 
 // The doors' groups, in the order of their addresses.
-fn settled(rows: Str) -> List<Int> { of(households_under(rows)).values().map(number_of) }
+fn settled(rows: Str) -> List<Int> {
+  of(households_in(grouped_roster(rows))).values().map(number_of)
+}
 
 test settled {
   // It's the first line that counts, and not the first household.
@@ -55,7 +51,7 @@ pub fn households_for(members: [Member]) -> List<Household> {
   rows = members.map(
     one => "{one.group.written},住民{one.name},{one.home.written},{if one.needs_help { "杖" } else { "" }}"
   )
-  households_under(rows.join("\n"))
+  households_in(grouped_roster(rows.join("\n")))
 }
 
 fn own_group(home: Home, members: [Member]) -> Int? {

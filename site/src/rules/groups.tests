@@ -1,7 +1,6 @@
 import ./columns
 import ./roster { Entry }
-
-fn entries_in(text: Str) -> List<Entry> { roster.entries_of(columns.sections_of(text)) }
+import ./rosters { entries_in }
 
 // The group that each row gives, or 0 for none.
 fn given_in(text: Str) -> List<Int> { entries_in(text).map(entry => Int(entry.group else 0)) }

@@ -1,12 +1,7 @@
-import ./columns
-
-pub fn households_in(rows: Str) -> List<Household> {
-  text = "氏名,住所,同意,電話,要支援\n{rows}"
-  combine(unify.place_all(roster.entries_of(columns.sections_of(text))))
-}
+import ./rosters { brief_roster, households_in }
 
 fn lines_in(rows: Str) -> List<List<Int>> {
-  households_in(rows).map(household => household.lines())
+  households_in(brief_roster(rows)).map(household => household.lines())
 }
 
 test "the same name at the same door is one household, however each is spelled" {
@@ -39,24 +34,24 @@ test "names that only look or sound alike are different households" {
 }
 
 test "a need for help on any row counts" {
-  expect households_in("林,1-2-3,○\n林,1-2-3,×,,杖")[0].needs_help()
-  expect not households_in("林,1-2-3,○,,なし")[0].needs_help()
+  expect households_in(brief_roster("林,1-2-3,○\n林,1-2-3,×,,杖"))[0].needs_help()
+  expect not households_in(brief_roster("林,1-2-3,○,,なし"))[0].needs_help()
 }
 
 test "a no on one row outweighs a yes on another" {
-  household = households_in("林,1-2-3,○,111\n林,1-2-3,×,222")[0]
+  household = households_in(brief_roster("林,1-2-3,○,111\n林,1-2-3,×,222"))[0]
   expect Detail.all.all(detail => household.shared(detail).is_empty())
   expect household.has_mixed_consent()
 }
 
 test "a limited yes narrows a full one" {
-  household = households_in("林,1-2-3,○,111\n林,1-2-3,氏名のみ,222")[0]
+  household = households_in(brief_roster("林,1-2-3,○,111\n林,1-2-3,氏名のみ,222"))[0]
   expect household.shared(:name) == ["林", "林"]
   expect household.shared(:phone).is_empty()
 }
 
 test "a row with no answer neither objects nor borrows another row's yes" {
-  household = households_in("林,1-2-3,○,111\n林,1-2-3,,222,透析")[0]
+  household = households_in(brief_roster("林,1-2-3,○,111\n林,1-2-3,,222,透析"))[0]
   expect household.shared(:phone) == ["111"]
   expect household.shared(:help).is_empty()
   expect not household.has_mixed_consent()

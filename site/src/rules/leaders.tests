@@ -1,13 +1,7 @@
-import ./columns
 import ./corrections
-import ./plan
-import ./roster
+import ./rosters { households_in }
 
 const headings = "班,氏名,住所,備考"
-
-fn households_in(text: Str) -> List<Household> {
-  plan.households_of(roster.entries_of(columns.sections_of(text)))
-}
 
 fn leaders_in(text: Str) -> List<Text> {
   of(households_in(text)).map((number, household) => "{number} {household.name()}").sorted()

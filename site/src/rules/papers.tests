@@ -1,26 +1,14 @@
-import ./columns
 import ./corrections
 import ./door_groups { Members, households_for }
-
-fn households_from(text: Str) -> List<Household> {
-  plan.households_of(roster.entries_of(columns.sections_of(text)))
-}
-
-fn papers_from(text: Str, settings: Settings) -> Papers {
-  of(plan.make(households_from(text), settings))
-}
-
-fn papers_for(rows: Str, settings: Settings) -> Papers {
-  papers_from("氏名,住所,人数,電話,要支援,同意\n{rows}", settings)
-}
+import ./rosters { full_roster, households_in, papers_in }
 
 test "each detail goes to its own place on the line" {
-  shared = papers_for("林,1-1-1,2,111,杖,○", Settings {}).sheets[0][0].shared
+  shared = papers_in(full_roster("林,1-1-1,2,111,杖,○")).sheets[0][0].shared
   expect shared == Shared { names: ["林"], people: ["2"], phones: ["111"], help: ["杖"] }
 }
 
 test "an unclear address is quoted only with full consent" {
-  unclear = papers_for("林,1-1-1 車椅子,,,,○\n森,1-1-2 車椅子,,,,氏名のみ", Settings {}).unclear
+  unclear = papers_in(full_roster("林,1-1-1 車椅子,,,,○\n森,1-1-2 車椅子,,,,氏名のみ")).unclear
   expect unclear.map(line => line.as_written) == ["1-1-1 車椅子", ""]
   expect unclear[1].doubt.numbers == [1, 1, 2] and unclear[1].shared.names == ["森"]
 }
@@ -45,28 +33,28 @@ fn unclear_on(papers: Papers) -> List<(Int, Text, Shared)> {
 }
 
 test "a no counts even if its row leaves off the room, or the building too" {
-  no_room = papers_for("{yamada}\n山田 太郎,1-2-3 梅荘,,,,×", Settings {})
+  no_room = papers_in(full_roster("{yamada}\n山田 太郎,1-2-3 梅荘,,,,×"))
   expect doors_on(no_room) == [("1-2-3 梅荘 101", nothing)]
   expect unclear_on(no_room) == [(3, "1-2-3", nothing)]
 
-  no_building = papers_for("{yamada}\n山田 太郎,1-2-3,,,,×", Settings {})
+  no_building = papers_in(full_roster("{yamada}\n山田 太郎,1-2-3,,,,×"))
   expect doors_on(no_building) == [("1-2-3", nothing), ("1-2-3 梅荘 101", nothing)]
 }
 
 test "a limited yes with an unreadable address narrows a full one" {
-  papers = papers_for("{yamada}\n山田太郎,2001/2/3,,,,氏名のみ", Settings {})
+  papers = papers_in(full_roster("{yamada}\n山田太郎,2001/2/3,,,,氏名のみ"))
   expect doors_on(papers) == [("1-2-3 梅荘 101", Shared { ..nothing, names: ["山田 太郎"] })]
   expect unclear_on(papers) == [(3, "?-?-?", Shared { ..nothing, names: ["山田太郎"] })]
 }
 
 test "a no counts between unclear rows that are spelled differently, and stops the quoting" {
-  papers = papers_for("林,2丁目5番 角の家,2,111,杖,○\n林様,二丁目五番,,,,×", Settings {})
+  papers = papers_in(full_roster("林,2丁目5番 角の家,2,111,杖,○\n林様,二丁目五番,,,,×"))
   expect unclear_on(papers) == [(2, "2-5-?", nothing), (3, "2-5-?", nothing)]
 }
 
 test "a no counts even if its row has too few commas, or too many" {
   for commas in 1..=6 {
-    papers = papers_for("{yamada}\n山田 太郎,1-2-3 梅荘101{",".repeat(commas)}×", Settings {})
+    papers = papers_in(full_roster("{yamada}\n山田 太郎,1-2-3 梅荘101{",".repeat(commas)}×"))
     expect doors_on(papers) == [("1-2-3 梅荘 101", nothing)]
   }
 }
@@ -75,41 +63,41 @@ test "a no counts if its name has another form of a kanji" {
   for (old_form, usual) in [
     ("𠮷田 惠", "吉田 恵"), ("德永 眞", "徳永 真"), ("冨澤 龍", "富沢 竜"),
   ] {
-    papers = papers_for("{old_form},1-2-3,2,111,杖,○\n{usual},1-2-3,,,,×", Settings {})
+    papers = papers_in(full_roster("{old_form},1-2-3,2,111,杖,○\n{usual},1-2-3,,,,×"))
     expect doors_on(papers) == [("1-2-3", nothing)]
   }
 }
 
 test "a no at another building number is someone else's" {
-  papers = papers_for("{yamada}\n山田 太郎,2-5-1,,,,×", Settings {})
+  papers = papers_in(full_roster("{yamada}\n山田 太郎,2-5-1,,,,×"))
   expect doors_on(papers) == [("1-2-3 梅荘 101", all_four), ("2-5-1", nothing)]
 }
 
 test "a blank under the same name neither objects nor borrows the yes" {
-  papers = papers_for("{yamada}\n山田 太郎,1-2-3 梅荘,2,,,", Settings {})
+  papers = papers_in(full_roster("{yamada}\n山田 太郎,1-2-3 梅荘,2,,,"))
   expect doors_on(papers) == [("1-2-3 梅荘 101", all_four)]
   expect unclear_on(papers) == [(3, "1-2-3", nothing)]
 }
 
 test "a no counts if its name or its town is a ditto" {
-  named = papers_for("{yamada}\n同上,同上,,,,×", Settings {})
+  named = papers_in(full_roster("{yamada}\n同上,同上,,,,×"))
   expect doors_on(named) == [("1-2-3 梅荘 101", nothing)]
 
-  in_town = papers_for("林,桜台1-2-3,,111,,○\n林,\u{3003}1-2-3,,,,×", Settings {})
+  in_town = papers_in(full_roster("林,桜台1-2-3,,111,,○\n林,\u{3003}1-2-3,,,,×"))
   expect doors_on(in_town) == [("桜台1-2-3", nothing)]
 }
 
 test "a ditto doesn't print what the row above keeps private" {
-  quoted = papers_for("林,1-2-3 入院中,,,,×\n森,同上,,,,○", Settings {})
+  quoted = papers_in(full_roster("林,1-2-3 入院中,,,,×\n森,同上,,,,○"))
   expect quoted.unclear.map(line => line.known()) == ["1-2-3", "1-2-3"]
 
-  named = papers_for("山田 花子,1-2-3 山田花子 201,,,,×\n森,同上,,,,○", Settings {})
+  named = papers_in(full_roster("山田 花子,1-2-3 山田花子 201,,,,×\n森,同上,,,,○"))
   expect doors_on(named) == []
 }
 
 const sample: Str = embed "../sample.csv"
 
-fn sample_with(more: Str) -> Papers { papers_from("{sample.trim()}\n{more}", Settings {}) }
+fn sample_with(more: Str) -> Papers { papers_in("{sample.trim()}\n{more}") }
 
 // Each household's round or line, its address and its details.
 const sample_papers: Str = embed "../sample_papers.txt"
@@ -144,11 +132,11 @@ test "a landlord's town, or a mistyped one, leaves the sample's sheets as they w
 
 test "where no other row names a town, one row's town isn't given to the rest" {
   locals = "林,1-2-3,,,,○\n森,1-2-4,,,,○\n岡,2-1-1,,,,○"
-  landlord = papers_for("{locals}\n大野,大阪市北区梅田3-1-1,,,,○", Settings {})
+  landlord = papers_in(full_roster("{locals}\n大野,大阪市北区梅田3-1-1,,,,○"))
   expect doors_on(landlord).map(door => door.0) == ["1-2-3", "1-2-4", "2-1-1"]
   expect landlord.unclear.map(line => line.known()) == ["大阪市北区梅田3-1-1"]
 
-  patient = papers_for("{locals}\n大野,入院中1-2-5,,,,×", Settings {})
+  patient = papers_in(full_roster("{locals}\n大野,入院中1-2-5,,,,×"))
   expect patient.sheets == landlord.sheets
   expect unclear_on(patient) == [(5, "1-2-5", nothing)]
 }
@@ -223,10 +211,15 @@ fn cells_in(world: World, residents: [Resident], order: [Column]) -> List<List<T
 
 fn papers_under(order: [Column], rows: [List<Text>], settings: Settings) -> Papers {
   headings = order.map(column => Text(column.heading)).join(",")
-  papers_from("{headings}\n{rows.map(row => row.join(",")).join("\n")}", settings)
+  papers_in("{headings}\n{rows.map(row => row.join(",")).join("\n")}", settings: settings)
 }
 
-fn papers_in(world: World, residents: [Resident], order: [Column], settings: Settings) -> Papers {
+fn papers_in_world(
+  world: World,
+  residents: [Resident],
+  order: [Column],
+  settings: Settings,
+) -> Papers {
   papers_under(order, cells_in(world, residents, order), settings)
 }
 
@@ -241,13 +234,14 @@ test "changing a private detail changes nothing on paper" (
   settings: Settings,
 ) {
   order = starting_with(first)
-  expect papers_in(0, residents, order, settings) == papers_in(1, residents, order, settings)
+  expect papers_in_world(0, residents, order, settings)
+    == papers_in_world(1, residents, order, settings)
 }
 
 // Beside these there's a town that can be trusted, and a building that's named as a person might
 // be.
 fn papers_beside_neighbors(name: Str, address: Str) -> Papers {
-  papers_for("岡,中野2-1-1 山田荘101,,,,\n森,中野2-1-2,,,,\n{name},{address},,,,×", Settings {})
+  papers_in(full_roster("岡,中野2-1-1 山田荘101,,,,\n森,中野2-1-2,,,,\n{name},{address},,,,×"))
 }
 
 test "nor does changing a phone that was typed in the address cell" {
@@ -277,12 +271,12 @@ test "nor does changing the private words in an address that the next row repeat
   papers = ["山田花子", "林ハナコ"].map(name => {
     address = if before.is_empty() { "1-2-3 {name}{after}" } else { "{before}{name}" }
     text = "氏名,住所,同意\n岡,2-1-1,○\n{name},{address},×\n森,{ditto},○\n原,{ditto},○"
-    above = households_from(text)[1]
+    above = households_in(text)[1]
 
     // The row above is unclear, so the secretary may correct it or remove it.
     removed = corrections.remove(text, above) else panic("it holds nobody back")
     texts = [text, corrections.readdress(text, above, "1-2-3"), removed]
-    texts.map(changed => papers_from(changed, Settings {}))
+    texts.map(changed => papers_in(changed))
   })
 
   expect papers[0] == papers[1]
@@ -318,7 +312,7 @@ test "a roster has the same sheets with dittos as with everything written out" (
     above = (copy name, Text(town), copy address)
   }
 
-  expect papers_for(with_dittos, Settings {}).sheets == papers_for(written, Settings {}).sheets
+  expect papers_in(full_roster(with_dittos)).sheets == papers_in(full_roster(written)).sheets
 }
 
 table HelpCell | written: Str | is_need: Bool? {
@@ -359,7 +353,7 @@ fn is_in_need(neighbors: [Neighbor], at: Int) -> Bool {
 
 // Whether each name needs help, and what's printed with it.
 fn needs_in(text: Str) -> Map<Text, (Bool, Shared)> {
-  Map.of(households_from(text), household => {
+  Map.of(households_in(text), household => {
     (Text(household.name()), (household.needs_help(), shared_by(household)))
   })
 }
@@ -388,7 +382,7 @@ test "correcting or removing a row in step 2 changes no other row's need or deta
 ) {
   text = roster_of(neighbors)
   before = needs_in(text)
-  for household in households_from(text) {
+  for household in households_in(text) {
     if household.place is :clear(_) { continue }
     removed = corrections.remove(text, household) else panic("it holds nobody back")
     for changed in [removed, corrections.readdress(text, household, "2-2-2")] {
@@ -456,7 +450,7 @@ test "and whichever column is beside the room's" {
 
 test "a short row keeps its room if its answer is in place, or the number can't be of people" {
   headings = "氏名,住所,部屋番号,人数,同意,備考"
-  papers = papers_from("{headings}\n林,1-2-3,5,2,○\n森,1-2-3,6,2,×\n岡,1-2-3,201", Settings {})
+  papers = papers_in("{headings}\n林,1-2-3,5,2,○\n森,1-2-3,6,2,×\n岡,1-2-3,201")
   expect doors_on(papers).map(door => door.0) == ["1-2-3 5", "1-2-3 6", "1-2-3 201"]
 }
 
@@ -464,7 +458,7 @@ test "the papers have one line for each name at each house, and for each unclear
   residents: List<Resident>,
   settings: Settings,
 ) {
-  papers = papers_in(0, residents, Column.all, settings)
+  papers = papers_in_world(0, residents, Column.all, settings)
   distinct = Set.of(residents.map(resident => (resident.house, resident.name))).keys()
   houses = papers.sheets.flatten().map(line => line.address.lot.number)
   expect houses == distinct.map(pair => Int(pair.0)).filter(house => house > 0).sorted()
@@ -523,7 +517,7 @@ fn expect_answers_kept(rows: [Filed]) {
     "{rows[at].name.written},{rows[at].home.written},,{at},,{rows[at].answer.cell}"
   })
 
-  papers = papers_for(text.join("\n"), Settings {})
+  papers = papers_in(full_roster(text.join("\n")))
   phones = phones_on(papers)
   for at, row in rows {
     answers = rows.filter(other => may_be_one_person(row, other)).map(other => other.answer)
@@ -595,8 +589,8 @@ fn expect_columns_kept(answer: Answer, extras: [ExtraCell]) {
   })
 
   meant = if is_stopped { Answer.no } else { answer }
-  expect papers_from("{headings}\n{cells}\n{second_list}", Settings {})
-    == papers_from("氏名,住所,電話,同意\n林,1-1-1,111,{meant.cell}\n{second_list}", Settings {})
+  expect papers_in("{headings}\n{cells}\n{second_list}")
+    == papers_in("氏名,住所,電話,同意\n林,1-1-1,111,{meant.cell}\n{second_list}")
 }
 
 test "a row has the papers of a no if any column about consent objects, and otherwise its own" (
@@ -645,45 +639,44 @@ test "nor does it where towns and buildings are settled by other rows" {
 }
 
 fn expect_no_more_after_removal(text: Str) {
-  before = papers_from(text, Settings {})
-  for household in households_from(text) {
+  before = papers_in(text)
+  for household in households_in(text) {
     if household.place is :clear(_) { continue }
-    after = papers_from(corrections.remove(text, household) else continue, Settings {})
+    after = papers_in(corrections.remove(text, household) else continue)
     expect phones_on(after).all(phone => phones_on(before).has(phone))
     expect quotes_on(after) <= quotes_on(before)
   }
 }
 
 test "the numbers that are missing from an unclear address are marked" {
-  unclear = papers_for("林,2丁目5番\n森,どこか", Settings {}).unclear
+  unclear = papers_in(full_roster("林,2丁目5番\n森,どこか")).unclear
   expect unclear.map(line => line.known()) == ["2-5-?", "?-?-?"]
 }
 
 test "a phone in the address column isn't printed as a district and a block" {
-  unclear = papers_for("林,03-1234-5678,,,,×\n森,3丁目1234番,,,,×", Settings {}).unclear
+  unclear = papers_in(full_roster("林,03-1234-5678,,,,×\n森,3丁目1234番,,,,×")).unclear
   expect unclear.map(line => line.known()) == ["?-?-?", "3-1234-?"]
 }
 
 test "a short name in an address isn't printed" {
-  papers = papers_for("林 直子,1-2-3 林直子 201,,,,×", Settings {})
+  papers = papers_in(full_roster("林 直子,1-2-3 林直子 201,,,,×"))
   expect unclear_on(papers) == [(2, "1-2-3", nothing)]
 }
 
 test "a number of people that has slipped into the address isn't printed as a room" {
-  papers = papers_from("氏名,住所,部屋番号,人数,同意\n林,1-2-3,2,×", Settings {})
+  papers = papers_in("氏名,住所,部屋番号,人数,同意\n林,1-2-3,2,×")
   expect unclear_on(papers) == [(2, "1-2-3", nothing)]
 }
 
 test "a number of people that has slipped into the address isn't printed as a district" {
-  unclear = papers_for("林,5,111,,×\n森,2-5,,,,×", Settings {}).unclear
+  unclear = papers_in(full_roster("林,5,111,,×\n森,2-5,,,,×")).unclear
   expect unclear.map(line => line.known()) == ["?-?-?", "2-5-?"]
 }
 
 test "an unclear household shows its own group, but only if a clear address has one too" {
   unclear = "班,氏名,住所\n,林,2丁目\n3,林,2丁目\n4,林,2丁目\n,森,3丁目"
-  expect papers_from("{unclear}\n1,岡,1-1-1", Settings {}).unclear.map(line => line.group)
-    == [none, 3, 4, none]
-  expect papers_from("{unclear}\n,岡,1-1-1", Settings {}).unclear.map(line => line.group)
+  expect papers_in("{unclear}\n1,岡,1-1-1").unclear.map(line => line.group) == [none, 3, 4, none]
+  expect papers_in("{unclear}\n,岡,1-1-1").unclear.map(line => line.group)
     == [none, none, none, none]
 }
 
@@ -697,7 +690,7 @@ test "with the switch off, the papers are those of a roster that gives no groups
 }
 
 fn leader_under(headings: Str, rows: Str) -> Leader? {
-  papers_from("{headings}\n{rows}", Settings { teams: 1 }).sheets[0][0].leader
+  papers_in("{headings}\n{rows}", settings: Settings { teams: 1 }).sheets[0][0].leader
 }
 
 fn first_leader(rows: Str) -> Leader? { leader_under("班,氏名,住所,電話,同意,備考", rows) }
@@ -787,7 +780,7 @@ test "every line has the leader that a plain model gives its group" (
   rows: FewListed,
   settings: Settings,
 ) {
-  for line in papers_from(listing(rows), settings).sheets.flatten() {
+  for line in papers_in(listing(rows), settings: settings).sheets.flatten() {
     expect line.leader
       == if line.group is some(:numbered(number)) { leader_by_model(number, rows) } else { none }
   }
@@ -795,7 +788,7 @@ test "every line has the leader that a plain model gives its group" (
 
 // Each round's minutes, each household's lines, and the papers without their leaders.
 fn all_but_leaders(text: Str, settings: Settings) -> (List<Int>, List<List<Int>>, Papers) {
-  all = households_from(text)
+  all = households_in(text)
   made = plan.make(all, settings)
   var papers = of(made)
   for edit sheet in papers.sheets {
@@ -814,21 +807,20 @@ test "marking leaders changes no household, address, round or time" (
   expect all_but_leaders(listing(rows), settings) == all_but_leaders(unmarked, settings)
 
   ignoring = Settings { ..settings, follows_groups: false }
-  expect papers_from(listing(rows), ignoring) == papers_from(unmarked, ignoring)
+  expect papers_in(listing(rows), settings: ignoring) == papers_in(unmarked, settings: ignoring)
 }
 
 test "a contact's address is no part of the household's, and isn't guessed to be it" {
-  after =
-    papers_from("氏名,住所,同意,住所（緊急連絡先）\n林,1-1-2,×,横浜市港北区日吉2-3-4", Settings {})
+  after = papers_in("氏名,住所,同意,住所（緊急連絡先）\n林,1-1-2,×,横浜市港北区日吉2-3-4")
   expect doors_on(after) == [("1-1-2", nothing)]
 
-  before = papers_from("氏名,住所（緊急連絡先）,自宅,同意\n林,2-3-4,1-1-2,○", Settings {})
+  before = papers_in("氏名,住所（緊急連絡先）,自宅,同意\n林,2-3-4,1-1-2,○")
   expect doors_on(before) == [("1-1-2", Shared { ..nothing, names: ["林"] })]
 }
 
 test "a household's own details are printed, under headings with remarks that are known" {
   headings = "氏名（漢字）,住所（自宅）,電話（自宅）,電話（携帯）,要支援（内容）,同意"
-  papers = papers_from("{headings}\n山田,1-1-1,03-0000-0001,090-0000-0001,杖,○", Settings {})
+  papers = papers_in("{headings}\n山田,1-1-1,03-0000-0001,090-0000-0001,杖,○")
   expect doors_on(papers).map(door => (door.0, details_of(door.1)))
     == [("1-1-1", "山田|03-0000-0001 / 090-0000-0001|杖")]
 }
@@ -836,13 +828,13 @@ test "a household's own details are printed, under headings with remarks that ar
 test "a second list's no counts if one of its headings begins with a numeral" {
   first = "氏名,住所,電話,同意,備考\n山田,1-1-1,090-0000-0001,○,"
   second = "氏名,自宅,電話,一人暮らし,同意\n林,1-1-2,090-0000-0002,○,×"
-  papers = papers_from("{first}\n{second}", Settings {})
+  papers = papers_in("{first}\n{second}")
   expect doors_on(papers).map(door => (door.0, details_of(door.1)))
     == [("1-1-1", "山田|090-0000-0001"), ("1-1-2", "")]
   expect papers.unclear.is_empty()
 
   agreed = "氏名,住所,電話,同意\n林 花子,1-1-2,090-0000-0002,○"
-  refused = papers_from("{agreed}\n氏名,同意,2027年の確認日,備考\n林 花子,×,1月5日,", Settings {})
+  refused = papers_in("{agreed}\n氏名,同意,2027年の確認日,備考\n林 花子,×,1月5日,")
   expect doors_on(refused) == [("1-1-2", nothing)]
   expect unclear_on(refused) == [(4, "?-?-?", nothing)]
 }
@@ -884,23 +876,23 @@ test "a row that has withdrawn has the papers of a no, and one that hasn't has i
     // The second of these lists has no address column, so one might be guessed.
     for (headings, cells) in [("氏名,住所,電話", "林,1-1-1,111"), ("氏名,電話", "林,111")] {
       list = "{headings},同意,{heading}\n{cells},{own.cell},{withdrawal.cell}"
-      expect papers_from("{within_reach}\n{list}", Settings {})
-        == papers_from("{within_reach}\n{headings},同意\n{cells},{meant.cell}", Settings {})
+      expect papers_in("{within_reach}\n{list}")
+        == papers_in("{within_reach}\n{headings},同意\n{cells},{meant.cell}")
     }
   }
 }
 
 test "a list of withdrawals needs no consent column, even if its row has a cell too many" {
   for cells in ["あり", ",あり"] {
-    expect papers_from("{within_reach}\n氏名,同意撤回\n林,{cells}", Settings {})
-      == papers_from("{within_reach}\n氏名,同意\n林,×", Settings {})
+    expect papers_in("{within_reach}\n氏名,同意撤回\n林,{cells}")
+      == papers_in("{within_reach}\n氏名,同意\n林,×")
   }
 }
 
 test "a wing that's written both ways is printed with its 号棟, whichever comes first" {
   rows = ["山田,1-2-4-2-101,○", "林,1-2-4 2号棟102,○"]
   for ordered in [rows.list(), rows.reversed()] {
-    papers = papers_from("氏名,住所,同意\n{ordered.join("\n")}", Settings {})
+    papers = papers_in("氏名,住所,同意\n{ordered.join("\n")}")
     expect papers.sheets[0].map(line => line.address.label())
       == ["1-2-4 2号棟 101", "1-2-4 2号棟 102"]
   }
@@ -908,7 +900,7 @@ test "a wing that's written both ways is printed with its 号棟, whichever come
 
 test "a title, a total and a room such as 2A are on the unclear list" {
   text = "桜台自治会 名簿\n氏名,住所,同意\n林,1-1-1 梅荘2A,○\n森,1-1-1 梅荘2階,○\n合計,2世帯,"
-  papers = papers_from(text, Settings {})
+  papers = papers_in(text)
   expect papers.unclear.map(line => line.roster_line) == [1, 3, 5]
   expect doors_on(papers).map(door => door.0) == ["1-1-1 梅荘 2F"]
 }

@@ -1,9 +1,10 @@
 import ./papers
 import ./plan
+import ./rosters { brief_roster, households_in }
 import ./rounds { Settings }
 
 fn households_at(addresses: Str) -> List<Household> {
-  households.households_in(addresses.split(';').list().map(written => "林,{written}").join("\n"))
+  households_in(brief_roster(addresses.split(';').list().map(written => "林,{written}").join("\n")))
 }
 
 fn listed(addresses: Str) -> List<Text> {

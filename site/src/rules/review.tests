@@ -1,7 +1,7 @@
-import ./door_groups
+import ./rosters { brief_roster, grouped_roster, households_in }
 
 fn outline(rows: Str) -> List<(Concern, List<Int>)> {
-  notes_on(households.households_in(rows)).map(note => (note.concern, note.lines))
+  notes_on(households_in(brief_roster(rows))).map(note => (note.concern, note.lines))
 }
 
 test outline {
@@ -37,7 +37,7 @@ test held_back {
 }
 
 fn about_groups(rows: Str) -> List<(Concern, List<Int>)> {
-  notes_on(door_groups.households_under(rows))
+  notes_on(households_in(grouped_roster(rows)))
     .filter(note => note.concern is :mixed_groups | :without_group)
     .map(note => (note.concern, note.lines))
 }

@@ -1,8 +1,8 @@
-fn read(text: Str) -> List<Entry> { entries_of(columns.sections_of(text)) }
+import ./rosters { entries_in }
 
 test "columns are found by their headings, in any order, and the others are ignored" {
   text = "同意\t班\tお名前\t電話（携帯）\t住所\t世帯人数\t要支援\t備考\n○\t3\t山田 花\t０９０－１\t1-2-3\t２\t杖\t会費未納"
-  expect read(text) == [
+  expect entries_in(text) == [
     Entry {
       line: 2,
       address: "1-2-3",
@@ -17,12 +17,12 @@ test "columns are found by their headings, in any order, and the others are igno
 }
 
 test "an address and a name can be spread over several columns" {
-  entries = read("姓,名,部屋番号,町名,丁目,番,号,建物名\n山田,花,5,桜台,1,2,3,梅荘")
+  entries = entries_in("姓,名,部屋番号,町名,丁目,番,号,建物名\n山田,花,5,桜台,1,2,3,梅荘")
   expect entries == [Entry { line: 2, address: "桜台 1 2 3 梅荘 5号室", name: "山田 花" }]
 }
 
 test "a second list brings its own columns" {
-  entries = read("氏名,住所,同意\n山田,1-2-3,○\nAddress\tName\tHelp\n4-5-6\t林\t○")
+  entries = entries_in("氏名,住所,同意\n山田,1-2-3,○\nAddress\tName\tHelp\n4-5-6\t林\t○")
   expect entries == [
     Entry { line: 2, address: "1-2-3", name: "山田", consent: :everything },
     Entry { line: 4, address: "4-5-6", name: "林", help: "○" },
@@ -30,7 +30,7 @@ test "a second list brings its own columns" {
 }
 
 test "without headings, consent is never guessed" {
-  entries = read("1,山田 花,1-2-3,03-0000-0001,○\n2,林 実,一丁目二番四号,,○")
+  entries = entries_in("1,山田 花,1-2-3,03-0000-0001,○\n2,林 実,一丁目二番四号,,○")
   expect entries == [
     Entry { line: 1, address: "1-2-3", name: "山田 花", phone: "03-0000-0001" },
     Entry { line: 2, address: "一丁目二番四号", name: "林 実" },
@@ -39,26 +39,26 @@ test "without headings, consent is never guessed" {
 
 test "a heading that turns consent around isn't taken for consent" {
   for heading in ["不同意", "非公開", "同意しない", "同意（しない人は○）"] {
-    expect read("氏名,住所,{heading}\n山田,1-2-3,○")[0].consent == :unrecorded
+    expect entries_in("氏名,住所,{heading}\n山田,1-2-3,○")[0].consent == :unrecorded
   }
 }
 
 test "a row whose cells have slipped gives no consent" {
-  entries = read("氏名,住所,要支援,同意\n山田,1-2-3,梅荘201,あり,×")
+  entries = entries_in("氏名,住所,要支援,同意\n山田,1-2-3,梅荘201,あり,×")
   expect entries[0].consent == :unreadable
 }
 
 test "a long row objects even if its list has only a column that can object" {
-  expect read("氏名,住所,同意（電話）\n山田,1-2-3,梅荘201,×")[0].consent == :unreadable
+  expect entries_in("氏名,住所,同意（電話）\n山田,1-2-3,梅荘201,×")[0].consent == :unreadable
 }
 
 test "a no in such a column doesn't make a short row's number of people a room" {
-  entry = read("氏名,住所,部屋番号,人数,同意日,同意,備考\n林,1-2-3,2,,×")[0]
+  entry = entries_in("氏名,住所,部屋番号,人数,同意日,同意,備考\n林,1-2-3,2,,×")[0]
   expect entry.address == "1-2-3 ?" and entry.is_stopped
 }
 
 fn consent_under(headings: Str, cells: Str) -> Consent {
-  read("氏名,住所,{headings}\n山田,1-2-3,{cells}")[0].consent
+  entries_in("氏名,住所,{headings}\n山田,1-2-3,{cells}")[0].consent
 }
 
 // Every one of these rows is short.
@@ -111,14 +111,15 @@ test "consent cells give their answer if they all mean the same, and otherwise a
 }
 
 test "a household's row isn't taken for headings" {
-  expect read("氏名,住所\n山田,住所（不明）\n林,1-2-3").map(entry => entry.name) == ["山田", "林"]
-  expect read("氏名,住所,同意\n山田,住所（不明）,同意\n林,1-2-3,○").map(entry => entry.name)
+  expect entries_in("氏名,住所\n山田,住所（不明）\n林,1-2-3").map(entry => entry.name)
+    == ["山田", "林"]
+  expect entries_in("氏名,住所,同意\n山田,住所（不明）,同意\n林,1-2-3,○").map(entry => entry.name)
     == ["山田", "林"]
 }
 
 test "a second list's circles aren't read as the first list's consent" {
   for headings in ["氏名,自宅住所,要支援", "会員名,住所,会費"] {
-    entries = read("氏名,住所,同意\n林,1-1-1,○\n{headings}\n山田,1-2-3,○")
+    entries = entries_in("氏名,住所,同意\n林,1-1-1,○\n{headings}\n山田,1-2-3,○")
     expect entries.map(entry => (entry.address, entry.consent))
       == [("1-1-1", :everything), ("1-2-3", :unrecorded)]
   }
@@ -134,8 +135,8 @@ test "a list is read the same below another, if its name or its address has a kn
       list = [[name, address, third], ["山田", "1-2-3", "○"], ["森", "1-2-4", "×"]]
         .map(cells => (cells[turn..].list() + cells[..turn].list()).join(","))
         .join("\n")
-      below = read("氏名,住所,同意\n林,1-1-1,○\n{list}")[1..].list()
-      expect below == read("\n\n{list}")
+      below = entries_in("氏名,住所,同意\n林,1-1-1,○\n{list}")[1..].list()
+      expect below == entries_in("\n\n{list}")
       expect below.map(entry => entry.address) == ["1-2-3", "1-2-4"]
       expect below[0].consent == if third == "同意" { :everything } else { :unrecorded }
     }
@@ -146,7 +147,7 @@ test "an address's heading may have a remark in a second list too" {
   for headings in [
     "氏名,住所（自宅）,電話,会費", "会員名,住所（自宅）,電話,会費", "氏名,住所（自宅）,電話,同意",
   ] {
-    entries = read("氏名,住所,電話,同意\n林,1-1-1,,○\n{headings}\n山田,1-2-3,,○")
+    entries = entries_in("氏名,住所,電話,同意\n林,1-1-1,,○\n{headings}\n山田,1-2-3,,○")
     expect entries.map(entry => entry.consent)
       == [:everything, if headings.ends_with("同意") { :everything } else { :unrecorded }]
   }
@@ -166,7 +167,7 @@ test "a household is read, and so is the next, whichever of its answers are also
   for phone in ["", "携帯", "電話（なし）", "（不明）"] {
     for help in ["", "要支援"] {
       for remark in ["", "世帯主"] {
-        entries = read(
+        entries = entries_in(
           "氏名,住所,電話,要支援,同意,備考\n山田,{address},{phone},{help},同意,{remark}\n林,1-1-1,,杖,○,"
         )
         expect entries.map(entry => (entry.name, entry.help))
@@ -177,31 +178,32 @@ test "a household is read, and so is the next, whichever of its answers are also
 }
 
 test "a ditto repeats an address, but not a consent" {
-  entries = read("住所,同意\n1-2-3,○\n同上,\u{3003}\n\u{3003},")
+  entries = entries_in("住所,同意\n1-2-3,○\n同上,\u{3003}\n\u{3003},")
   expect entries.map(entry => entry.address) == ["1-2-3", "1-2-3", "1-2-3"]
   expect entries.map(entry => entry.consent) == [:everything, :unreadable, :unrecorded]
 }
 
 test "a ditto works in each of an address's columns, and takes only the name out" {
   text = "氏名,町名,番地,建物名,部屋\n山田花子,桜台,1-2-3,山田花子,101\n森,同上,同上,同上,102\n岡,同上,1-2-4,,"
-  expect read(text)[1..].map(entry => entry.address) == ["桜台 1-2-3 同上? 102号室", "桜台 1-2-4"]
+  expect entries_in(text)[1..].map(entry => entry.address)
+    == ["桜台 1-2-3 同上? 102号室", "桜台 1-2-4"]
 }
 
 test "a ditto doesn't repeat what may have slipped in the row above" {
-  entries = read("班,氏名,人数,住所,部屋,年齢\n1,5,1-2-3,85\n1,同上,2,1-2-3,同上,")
+  entries = entries_in("班,氏名,人数,住所,部屋,年齢\n1,5,1-2-3,85\n1,同上,2,1-2-3,同上,")
   expect entries[1].name == "同上"
-  expect read("氏名,住所,部屋,人数\n林,1-2-3,2\n森,同上,同上,1")[1].address == "1-2-3 同上?"
+  expect entries_in("氏名,住所,部屋,人数\n林,1-2-3,2\n森,同上,同上,1")[1].address == "1-2-3 同上?"
 }
 
 test "anything but a plain no asks for help" {
-  entries = read("住所,要支援\na,なし\nb,ー\nc,\nd,〇\ne,未確認")
+  entries = entries_in("住所,要支援\na,なし\nb,ー\nc,\nd,〇\ne,未確認")
   expect entries.map(entry => entry.help) == [none, none, none, "〇", "未確認"]
 }
 
 const plain_noes = "なし ない 無 無し 特になし 特にない 特に無し 不要 不要です いいえ 否"
   + " × ✕ ✖ ✖\u{fe0f} ☓ x Ｘ - ー / \u{ff0f} 0 ０ No none FALSE"
 
-fn help_read_from(cell: Str) -> Text? { read("住所,要支援\n1-1-1,{cell}")[0].help }
+fn help_read_from(cell: Str) -> Text? { entries_in("住所,要支援\n1-1-1,{cell}")[0].help }
 
 test "every plain no means no, with or without a full stop" {
   for no in plain_noes.split(' ') {
@@ -221,18 +223,18 @@ test "a no that's only part of the cell still asks for help" {
 
 test "a ditto for help goes by its own column, and is read as it stands if it has more words" {
   text = "住所,要支援,支援内容,電話,携帯\na,なし,杖,1,2\nb,同上,なし,同上,3\nc,酸素,同上,,\nd,同上,同上 杖,,"
-  expect read(text).map(entry => entry.help) == ["杖", none, "酸素", "同上 杖"]
-  expect read(text)[1].phone == "3"
+  expect entries_in(text).map(entry => entry.help) == ["杖", none, "酸素", "同上 杖"]
+  expect entries_in(text)[1].phone == "3"
 }
 
 test "a doubtful ditto is a need, even below a no" {
   for cell in ["同上?", "同上？"] {
-    expect read("住所,要支援\na,なし\nb,{cell}")[1].help is not none
+    expect entries_in("住所,要支援\na,なし\nb,{cell}")[1].help is not none
   }
 }
 
 test "a ditto that means no doesn't put a short row's consent in doubt" {
-  entry = read("住所,要支援,同意,備考\n1-1-1,なし,○,\n1-1-2,同上,○")[1]
+  entry = entries_in("住所,要支援,同意,備考\n1-1-1,なし,○,\n1-1-2,同上,○")[1]
   expect entry.help is none and entry.consent is :everything
 }
 
@@ -241,7 +243,7 @@ test "choosing a column's role writes its heading" {
   headed = columns.with_role(text, columns.sections_of(text)[0], 2, :consent)
   expect headed == "氏名,住所,同意\n山田,1-2-3,○"
   unnamed = columns.with_role(headed, columns.sections_of(headed)[0], 0, :unused)
-  expect read(unnamed) == [Entry { line: 2, address: "1-2-3", consent: :everything }]
+  expect entries_in(unnamed) == [Entry { line: 2, address: "1-2-3", consent: :everything }]
 }
 
 test "headings stay headings whichever role is chosen for a column" {

@@ -1,6 +1,6 @@
-import ./door_groups { Members, group_by_model, households_for, households_under, number_of }
-import ./households
+import ./door_groups { Members, group_by_model, households_for, number_of }
 import ./plan
+import ./rosters { brief_roster, grouped_roster, households_in }
 
 fn sizes(rows: Str, settings: Settings) -> List<Int> {
   cut(walk.walk_in(rows), settings).map(round => round.size)
@@ -96,7 +96,7 @@ test "the same goes for apartments and repeated rows, whatever is kept whole" (
   rows = residents.map(
     one => "住民{one.name},{one.block.written}-{one.home.written},,,{if one.needs_help { "杖" } else { "" }}"
   )
-  made = plan.make(households.households_in(rows.join("\n")), settings).rounds
+  made = plan.make(households_in(brief_roster(rows.join("\n"))), settings).rounds
 
   pieces = residents
     .sorted_by(one => one.piece(settings.kept_whole))
@@ -120,7 +120,7 @@ test "the same goes for apartments and repeated rows, whatever is kept whole" (
 
 // Each round's doors, with their groups.
 fn doors_for(rows: Str, settings: Settings) -> List<Text> {
-  plan.make(households_under(rows), settings).rounds.map(round => {
+  plan.make(households_in(grouped_roster(rows)), settings).rounds.map(round => {
     round.map(stop => "{stop.group.map(number_of) else -1}:{stop.address.label()}").join(", ")
   })
 }

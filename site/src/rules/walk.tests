@@ -1,4 +1,6 @@
-pub fn walk_in(rows: Str) -> List<Stop> { sort_out(households.households_in(rows), Map()).walk }
+import ./rosters { brief_roster, households_in }
+
+pub fn walk_in(rows: Str) -> List<Stop> { sort_out(households_in(brief_roster(rows)), Map()).walk }
 
 fn walk_of(addresses: [Str]) -> List<Stop> {
   walk_in(addresses.map(address => ",{address}").join("\n"))

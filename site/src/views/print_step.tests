@@ -19,9 +19,7 @@ fn open_papers() -> BrowserTab {
     "Goto,2丁目5番,2,090-7,,○",
     "hush-h,2-5-1 hush,hush,hush,hush,保留",
   ])
-  go(tab, "Rounds")
-  tab.type("Teams", "2")
-  tab.press("enter")
+  set_teams(tab, 2)
   tab.click("Next: Print")
   tab
 }
@@ -156,9 +154,7 @@ test "a no in the help column isn't printed as a need, and takes no extra time" 
     "e,1-1-5,,,\u{ff0f},○",
     "f,1-1-6,,,歩けない,○",
   ])
-  go(tab, "Rounds")
-  tab.type("Teams", "1")
-  tab.press("enter")
+  set_teams(tab, 1)
   tab.click("Next: Print")
   expect tab.texts(css(".sheet .who")) == ["a", "b", "c", "d", "e", "f Needs help 歩けない"]
   expect tab.is_visible("1 round, 25 min")
@@ -172,9 +168,7 @@ test "a ditto is a need only below a need, and repeats no words, people or phone
     "林 直子,1-2-6,1,,同上,○",
     "森 正人,1-2-7,1,,\u{3003},○",
   ])
-  go(tab, "Rounds")
-  tab.type("Teams", "1")
-  tab.press("enter")
+  set_teams(tab, 1)
   expect details_in(tab) == [
     "山田 太郎 2 people · 090-1111-2222",
     "佐藤 花",

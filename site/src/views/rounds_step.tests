@@ -17,9 +17,7 @@ fn open_street() -> BrowserTab {
     "f,1-2-9",
     "f,1-2-9",
   ])
-  go(tab, "Rounds")
-  tab.type("Teams", "2")
-  tab.press("enter")
+  set_teams(tab, 2)
   tab.click("Door")
   tab
 }
