@@ -4,6 +4,7 @@ import storage
 import extra/code_view
 import ./rules/columns { Role }
 import ./rules/door_groups
+import ./rules/heading_edits
 import ./rules/papers { Heading }
 import ./rules/plan
 import ./rules/roster
@@ -62,7 +63,7 @@ pub fn set_settings(settings: Settings) { @saved_settings.set(settings) }
 pub fn set_heading(heading: Heading) { @saved_heading.set(heading) }
 
 pub fn set_role(section: Int, column: Int, role: Role) {
-  @text = columns.with_role(@text, @sections[section], column, role)
+  @text = heading_edits.with_role(@text, @sections[section], column, role)
 }
 
 // This view is here because only a var's own file can tie a field to it.

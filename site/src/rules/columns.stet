@@ -1,8 +1,8 @@
 // Works out what each column of the roster holds.
 import ./address
 import ./cells { Row }
+import ./column_guesses { guess_roles, is_address, is_phone, likeliest }
 import ./consent
-import ./groups
 import ./spelling
 
 // `heading` is what the page writes above a column when the secretary chooses its role.
@@ -189,13 +189,13 @@ fn has_unknown_remark(heading: Str) -> Bool {
     and not known_remarks.has(remark)
 }
 
-fn role_under(heading: Str) -> Role {
+pub fn role_under(heading: Str) -> Role {
   if has_unknown_remark(heading) { :unused } else { role_named(heading) else :unused }
 }
 
 // Returns none unless the page knows the heading. Even with an unknown remark, a known word helps
 // to tell headings from a household.
-fn role_named(heading: Str) -> Role? {
+pub fn role_named(heading: Str) -> Role? {
   (word, remark) = word_and_remark(heading)
   rest = remark else return role_of_word(word)
   if answering_remarks.has(rest) { return none }
@@ -222,48 +222,6 @@ table role_of_word(word: Str) -> Role? {
   else                                  => none
 }
 
-fn is_address(cell: Str) -> Bool { address.parse(cell) is :clear(_) }
-
-fn is_phone(cell: Str) -> Bool {
-  digits = spelling.key_of(cell)
-  digits.size is 10 | 11 and digits.starts_with("0") and digits.to_int() is not none
-}
-
-// Without headings, only the columns that give themselves away are read. Consent is never guessed:
-// a column of circles might as well mean that the dues are paid.
-fn guess_roles(rows: [Row]) -> List<Role> {
-  var roles = List.filled(rows.map(row => row.cells.size).max() else 1, Role.unused)
-  if likeliest(rows, roles, is_phone) is some(column) and roles.size > 1 { roles[column] = :phone }
-  if likeliest(rows, roles, is_address) is some(column) {
-    roles[column] = :address
-  } else {
-    roles[roles.size - 1] = :address
-  }
-
-  if likeliest(rows, roles, is_wordy) is some(column) and column < 2 { roles[column] = :full_name }
-  roles
-}
-
-// Taken for a name, a leader's mark would change which rows are combined.
-fn is_wordy(cell: Str) -> Bool {
-  cell.char_count() > 1
-    and not cell.char_list().any(c => c.is_digit())
-    and not groups.is_leader_mark(cell)
-}
-
-// Returns the first of the unused columns in which the most cells pass, unless none does.
-fn likeliest(rows: [Row], roles: [Role], passes: fn(Str) -> Bool, except: [Int] = []) -> Int? {
-  var best: Int? = none
-  var most = 0
-  for column, role in roles {
-    if role is not :unused or except.has(column) { continue }
-    count = rows.count(row => passes(row.cell(column)))
-    if count > most { (best, most) = (column, count) }
-  }
-
-  best
-}
-
 const remarks_headings: [Str] = ["備考", "メモ", "notes", "remarks"]
 
 // Whether a column may be filled in with ○ or あり. Any that the page doesn't know may be, and so
@@ -276,50 +234,3 @@ pub fn Section.may_hold_marks(self, column: Int) -> Bool {
 
 // If there are several, only the leftmost is read.
 pub fn Section.group_column(self) -> Int? { @roles.find(:group) }
-
-// A row of headings is known by its address column, so the last of those has to stay. If it has
-// none, it's known by its names.
-pub fn Section.can_change(self, column: Int) -> Bool {
-  if not @roles.has(:address) { return @roles[column] is not :full_name }
-  @roles[column] is not :address or @roles.count(role => role is :address) > 1
-}
-
-// Returns the text with a heading that gives the column this role. The choice is kept in the text,
-// so that it can't carry over to the next roster that's pasted.
-pub fn with_role(text: Str, section: Section, column: Int, role: Role) -> Text {
-  var heading = copy section.heading else {
-    Row { ..section.rows[0], height: 0, cells: section.roles.map(known => Text(known.heading)) }
-  }
-
-  // The change may take away the words by which the row was known for headings.
-  if role is not :address
-      and section.roles.find(:address) is some(at)
-      and role_named(heading.cells[at]) is none {
-    heading.cells[at] = Role.address.heading
-  }
-
-  heading.cells[column] = role.heading
-  changed = cells.with_row(text, heading)
-  if sections_of(changed).any(other => other.heading?.line == heading.line) { return changed }
-
-  // What's left has only remarks after its words, as a household's answers might. A plain 住所
-  // makes it headings again.
-  at = heading.cells.find_where(cell => role_under(cell) is :address)
-    else return with_address_column(text, Section { ..section, heading })
-  heading.cells[at] = Role.address.heading
-  cells.with_row(text, heading)
-}
-
-// Returns the text with a blank address column added to a section that has headings.
-pub fn with_address_column(text: Str, section: Section) -> Text {
-  heading = section.heading else panic("without headings, an address column is always guessed")
-  var widened = Text(text)
-  for row in reverse section.rows {
-    // A long row's spare cells stay out of the new column, where they would be printed.
-    var wider = copy row
-    wider.cells.insert(min(row.cells.size, heading.cells.size), "")
-    widened = cells.with_row(widened, wider)
-  }
-
-  cells.with_row(widened, Row { ..heading, cells: heading.cells + [Role.address.heading] })
-}

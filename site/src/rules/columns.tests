@@ -106,30 +106,6 @@ test "a second list's unknown remark is heeded, even if its headings could be a 
   expect entries == [Entry { line: 3, address: "1-1-1", consent: :everything }]
 }
 
-test "a list keeps its headings and its rows, whichever role is chosen beside an unknown remark" {
-  for headings in [
-    "氏名（ふりがな）,住所（現在）,電話,同意",
-    "氏名（漢字）,住所（現在）,電話（日中）,同意",
-    "会員名,住所（自宅）,電話（日中）,同意",
-  ] {
-    text = "氏名,住所,電話,同意\n林,1-1-1,,○\n{headings}\n山田,1-2-3,111,○"
-    section = sections_of(text)[1]
-    for column in 0..section.roles.size {
-      if not section.can_change(column) { continue }
-      for role in Role.all {
-        changed = with_role(text, section, column, role)
-        expect entries_in(changed).map(entry => entry.line) == [2, 4]
-        expect sections_of(changed)[1].roles[column] == role
-      }
-    }
-  }
-}
-
-test "a long row's last cell doesn't become its address when the list is given that column" {
-  text = "氏名,同意,住所（緊急連絡先）\n山田, 太郎,○,2-3-4"
-  expect entries_in(with_address_column(text, sections_of(text)[0]))[0].address == ""
-}
-
 test "an unknown heading doesn't stop a row being headings, whichever numeral it begins with" {
   numeral = each("一", "二", "1", "２", "③", "65", "2027")
   for words in [

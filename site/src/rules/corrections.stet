@@ -6,6 +6,7 @@ import ./columns { Section }
 import ./consent { Detail }
 import ./dittos
 import ./groups
+import ./heading_edits
 import ./households { Household }
 import ./plan
 import ./review
@@ -68,7 +69,7 @@ fn with_address(text: Str, line: Int, address: Str) -> Text {
   (loosened, found, section) = loosen(text, line)
   roles = section.roles
   at = roles.find(:address)
-    else return with_address(columns.with_address_column(text, section), line, address)
+    else return with_address(heading_edits.with_address_column(text, section), line, address)
 
   var row = copy found
   if row.cells.size < roles.size { row.cells.grow_by(roles.size - row.cells.size, "") }

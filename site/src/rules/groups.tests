@@ -86,10 +86,3 @@ test "a leader's mark counts in any column with no role, and in no other" {
 test "neither a circle under 班長 nor a ditto below a mark is one" {
   expect marked_in("班,住所,班長\n1,1-1-1,○\n2,1-1-2,組長\n3,1-1-3,同上\n4,1-1-4,\u{3003}") == [3]
 }
-
-test "a mark isn't taken for a name when the columns are guessed" {
-  for text in ["班長,山田,1-1-1\n班長,佐藤,1-1-1", "林,1-1-1,班長\n山田,1-1-2,班長"] {
-    expect entries_in(text).map(entry => Entry { ..entry, is_marked: false })
-      == entries_in(text.replace("班長", ""))
-  }
-}

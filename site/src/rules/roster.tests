@@ -29,14 +29,6 @@ test "a second list brings its own columns" {
   ]
 }
 
-test "without headings, consent is never guessed" {
-  entries = entries_in("1,山田 花,1-2-3,03-0000-0001,○\n2,林 実,一丁目二番四号,,○")
-  expect entries == [
-    Entry { line: 1, address: "1-2-3", name: "山田 花", phone: "03-0000-0001" },
-    Entry { line: 2, address: "一丁目二番四号", name: "林 実" },
-  ]
-}
-
 test "a heading that turns consent around isn't taken for consent" {
   for heading in ["不同意", "非公開", "同意しない", "同意（しない人は○）"] {
     expect entries_in("氏名,住所,{heading}\n山田,1-2-3,○")[0].consent == :unrecorded
@@ -236,29 +228,6 @@ test "a doubtful ditto is a need, even below a no" {
 test "a ditto that means no doesn't put a short row's consent in doubt" {
   entry = entries_in("住所,要支援,同意,備考\n1-1-1,なし,○,\n1-1-2,同上,○")[1]
   expect entry.help is none and entry.consent is :everything
-}
-
-test "choosing a column's role writes its heading" {
-  text = "山田,1-2-3,○"
-  headed = columns.with_role(text, columns.sections_of(text)[0], 2, :consent)
-  expect headed == "氏名,住所,同意\n山田,1-2-3,○"
-  unnamed = columns.with_role(headed, columns.sections_of(headed)[0], 0, :unused)
-  expect entries_in(unnamed) == [Entry { line: 2, address: "1-2-3", consent: :everything }]
-}
-
-test "headings stay headings whichever role is chosen for a column" {
-  for text in [
-    "氏名,自宅住所,同意\n山田,1-2-3,○", "会員名,住所,会費\n山田,1-2-3,○", "氏名,同意\n山田,×",
-  ] {
-    section = columns.sections_of(text)[0]
-    for column in 0..section.roles.size {
-      if not section.can_change(column) { continue }
-      for role in Role.all {
-        changed = columns.sections_of(columns.with_role(text, section, column, role))[0]
-        expect changed.rows == section.rows and changed.roles[column] == role
-      }
-    }
-  }
 }
 
 test "every role's heading reads back as that role" {

@@ -5,6 +5,7 @@ import messages
 import widgets/dialog
 import ../rules/columns { Role, Section }
 import ../rules/groups
+import ../rules/heading_edits
 import ../state
 import ./roster_files { OpenButton, SaveButton }
 
@@ -97,7 +98,7 @@ view Columns(at: Int, section: Section) {
           </div>
           <select
             aria-label={say(:role_of(column + 1, line))}
-            disabled={not section.can_change(column)}
+            disabled={not heading_edits.can_change(section, column)}
             value={role}
             on.change={state.set_role(at, column, value)}
           >
