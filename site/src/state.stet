@@ -2,9 +2,10 @@
 // written back into it, and everything else is worked out from it.
 import storage
 import extra/code_view
-import ./rules/columns { Role }
+import ./rules/columns
 import ./rules/door_groups
 import ./rules/heading_edits
+import ./rules/headings { Role }
 import ./rules/papers { Heading }
 import ./rules/plan
 import ./rules/roster

@@ -1,8 +1,8 @@
 // Guesses what a column holds from its cells, where no heading says.
 import ./address
 import ./cells { Row }
-import ./columns { Role }
 import ./groups
+import ./headings { Role }
 import ./spelling
 
 pub fn is_address(cell: Str) -> Bool { address.parse(cell) is :clear(_) }

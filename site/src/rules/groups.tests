@@ -1,4 +1,4 @@
-import ./columns
+import ./headings { Role }
 import ./roster { Entry }
 import ./rosters { entries_in }
 
@@ -78,7 +78,7 @@ test "a leader's mark counts in any column with no role, and in no other" {
     expect marked_in("班,住所,{heading},メモ\n1,1-1-1,,\n1,1-1-2,班長,入院中") == [3]
   }
 
-  for role in columns.Role.all {
+  for role in Role.all {
     expect marked_in("班,住所,{role.heading}\n1,1-1-1,班長").is_empty() == (role is not :unused)
   }
 }

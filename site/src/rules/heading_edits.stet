@@ -1,7 +1,8 @@
 // Rewrites a list's headings, when the secretary chooses a column's role or a list needs an address
 // column. Each change gives the roster's new text.
 import ./cells { Row }
-import ./columns { Role, Section, role_named, role_under, sections_of }
+import ./columns { Section, sections_of }
+import ./headings { Role }
 
 // A row of headings is known by its address column, so the last of those has to stay. If it has
 // none, it's known by its names.
@@ -21,7 +22,7 @@ pub fn with_role(text: Str, section: Section, column: Int, role: Role) -> Text {
   // The change may take away the words by which the row was known for headings.
   if role is not :address
       and section.roles.find(:address) is some(at)
-      and role_named(heading.cells[at]) is none {
+      and headings.parse(heading.cells[at]).looks_like is none {
     heading.cells[at] = Role.address.heading
   }
 
@@ -31,7 +32,7 @@ pub fn with_role(text: Str, section: Section, column: Int, role: Role) -> Text {
 
   // What's left has only remarks after its words, as a household's answers might. A plain 住所
   // makes it headings again.
-  at = heading.cells.find_where(cell => role_under(cell) is :address)
+  at = heading.cells.find_where(cell => headings.parse(cell).read_as() is :address)
     else return with_address_column(text, Section { ..section, heading })
   heading.cells[at] = Role.address.heading
   cells.with_row(text, heading)

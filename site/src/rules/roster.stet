@@ -1,10 +1,11 @@
 // Turns the pasted text into entries, one for each row that isn't a heading.
 import ./address
 import ./cells { Row }
-import ./columns { Role, Section }
+import ./columns { Section }
 import ./consent { Consent, Detail }
 import ./dittos
 import ./groups { GroupNumber }
+import ./headings { Role }
 import ./numerals
 import ./spelling
 

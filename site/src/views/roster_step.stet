@@ -3,9 +3,10 @@
 import icons { Icon }
 import messages
 import widgets/dialog
-import ../rules/columns { Role, Section }
+import ../rules/columns { Section }
 import ../rules/groups
 import ../rules/heading_edits
+import ../rules/headings { Role }
 import ../state
 import ./roster_files { OpenButton, SaveButton }
 
