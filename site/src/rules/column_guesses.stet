@@ -14,17 +14,29 @@ pub fn is_phone(cell: Str) -> Bool {
 
 // Without headings, only the columns that give themselves away are read. Consent is never guessed:
 // a column of circles might as well mean that the dues are paid.
-pub fn guess_roles(rows: [Row]) -> List<Role> {
+pub fn roles_in(rows: [Row]) -> List<Role> {
   var roles = List.filled(rows.map(row => row.cells.size).max() else 1, Role.unused)
-  if likeliest(rows, roles, is_phone) is some(column) and roles.size > 1 { roles[column] = :phone }
-  if likeliest(rows, roles, is_address) is some(column) {
+  if likeliest(unused_among(roles), rows, is_phone) is some(column) and roles.size > 1 {
+    roles[column] = :phone
+  }
+
+  if address_among(unused_among(roles), rows) is some(column) {
     roles[column] = :address
   } else {
     roles[roles.size - 1] = :address
   }
 
-  if likeliest(rows, roles, is_wordy) is some(column) and column < 2 { roles[column] = :full_name }
+  if likeliest(unused_among(roles), rows, is_wordy) is some(column) and column < 2 {
+    roles[column] = :full_name
+  }
+
   roles
+}
+
+pub fn address_among(columns: [Int], rows: [Row]) -> Int? { likeliest(columns, rows, is_address) }
+
+fn unused_among(roles: [Role]) -> List<Int> {
+  List.filled_by(roles.size, column => column).filter(column => roles[column] is :unused)
 }
 
 // Taken for a name, a leader's mark would change which rows are combined.
@@ -34,12 +46,11 @@ fn is_wordy(cell: Str) -> Bool {
     and not groups.is_leader_mark(cell)
 }
 
-// Returns the first of the unused columns in which the most cells pass, unless none does.
-pub fn likeliest(rows: [Row], roles: [Role], passes: fn(Str) -> Bool, except: [Int] = []) -> Int? {
+// Returns the first of these columns in which the most cells pass, unless none does.
+fn likeliest(columns: [Int], rows: [Row], passes: fn(Str) -> Bool) -> Int? {
   var best: Int? = none
   var most = 0
-  for column, role in roles {
-    if role is not :unused or except.has(column) { continue }
+  for column in columns {
     count = rows.count(row => passes(row.cell(column)))
     if count > most { (best, most) = (column, count) }
   }

@@ -1,80 +1,94 @@
-// Cuts the roster into its lists, and settles what each of their columns holds.
+// Cuts the roster into its lists, and settles what each of their columns means.
 import ./cells { Row }
-import ./column_guesses { guess_roles, is_address, likeliest }
+import ./column_guesses
+import ./consent { Veto }
 import ./heading_rows
 import ./headings { Heading, Role }
 
-// Rows that share their columns. Two lists that are pasted one after the other are two sections.
-pub data Section {
-  heading: Row?,
-  roles: List<Role>,
-  rows: List<Row>,
-  // These have no detail, but a heading such as 同意(電話), so a no in one counts and a yes
-  // doesn't.
-  objecting_columns: List<Int> = [],
-  // These have no role, but a heading such as 同意撤回, so nearly anything in one is a no.
-  withdrawal_columns: List<Int> = [],
-  // These have no role because of a remark, as in 電話(緊急連絡先). What they hold may be someone
-  // else's.
-  unread_columns: List<Int> = [],
+pub data Column {
+  role: Role,
+  // Whether it has no role because of a remark, as in 電話(緊急連絡先). What it holds may be
+  // someone else's.
+  is_unread: Bool = false,
+  veto: Veto? = none,
 }
 
+// Rows that share their columns. Two lists that are pasted one after the other are two sections.
+pub data Section { heading: Row?, columns: List<Column>, rows: List<Row> }
+
 pub fn sections_of(text: Str) -> List<Section> {
-  var sections = List<Section>()
+  var sections = List<Section>(), roles_above = List<Role>()
   for row in cells.rows_of(text) {
-    if heading_rows.is_heading(row, sections.last()?.roles else []) {
-      sections.push(Section {
+    if heading_rows.is_heading(row, roles_above) {
+      section = Section {
         heading: row,
-        roles: row.cells.map(cell => headings.parse(cell).read_as()),
+        columns: row.cells.map(cell => column_under(headings.parse(cell))),
         rows: [],
-      })
+      }
+
+      roles_above = section.roles()
+      sections.push(section)
     } else if edit sections.last() is some(section) {
       section.rows.push(row)
     } else {
-      sections.push(Section { heading: none, roles: [], rows: [row] })
+      sections.push(Section { heading: none, columns: [], rows: [row] })
     }
   }
 
   for edit section in sections {
-    section.unread_columns = section.columns_headed(heading => heading.has_unknown_remark)
-    section.withdrawal_columns = section
-      .columns_headed(heading => heading.is_about_withdrawal())
-      .filter(column => section.roles[column] is :unused)
-
-    // A contact's address would pass for the household's, and so would a date such as 27-1-5.
-    never_guessed = section.unread_columns + section.withdrawal_columns
     if section.heading is none {
-      section.roles = guess_roles(section.rows)
-    } else if not section.roles.has(:address)
-        and likeliest(section.rows, section.roles, is_address, except: never_guessed)
-          is some(column) {
-      section.roles[column] = :address
+      section.columns = column_guesses.roles_in(section.rows).map(role => Column { role })
+    } else if not section.has(:address) {
+      section.guess_address()
     }
-
-    section.objecting_columns = section
-      .columns_headed(heading => heading.is_about_consent())
-      .filter(column => {
-        section.roles[column] is :unused | :group and not section.withdrawal_columns.has(column)
-      })
   }
 
   sections
 }
 
-fn Section.columns_headed(self, passes: fn(Heading) -> Bool) -> List<Int> {
-  heading = @heading else return []
-  List
-    .filled_by(@roles.size, column => column)
-    .filter(column => passes(headings.parse(heading.cell(column))))
+fn column_under(heading: Heading) -> Column {
+  role = heading.read_as()
+  Column { role, is_unread: heading.has_unknown_remark, veto: veto_under(heading, role) }
 }
+
+// 同意撤回 is about both, and is for withdrawals. A group's column can object, as 班(同意者のみ)
+// does, but it can't be for withdrawals, or every group's number would be one.
+fn veto_under(heading: Heading, role: Role) -> Veto? {
+  match role {
+    :unused if heading.is_about_withdrawal() => :withdrawal
+    :unused | :group if heading.is_about_consent() => :objection
+    else => none
+  }
+}
+
+// A column that's guessed to be the address is only that, and no longer has a veto.
+fn Section.guess_address(edit self) {
+  candidates = List.filled_by(@columns.size, at => at).filter(at => @columns[at].may_be_address())
+  if column_guesses.address_among(candidates, @rows) is some(at) {
+    @columns[at] = Column { role: :address }
+  }
+}
+
+// A contact's address would pass for the household's, and so would a withdrawal's date, such as
+// 27-1-5.
+fn Column.may_be_address(self) -> Bool {
+  @role is :unused and not @is_unread and @veto is not some(:withdrawal)
+}
+
+pub fn Section.roles(self) -> List<Role> { @columns.map(column => column.role) }
+
+// The position of the leftmost column with this role.
+pub fn Section.find(self, role: Role) -> Int? { @columns.find_where(column => column.role == role) }
+
+pub fn Section.has(self, role: Role) -> Bool { @find(role) is not none }
+
+// If there are several, only the leftmost is read.
+pub fn Section.group_column(self) -> Int? { @find(:group) }
 
 // Whether a column may be filled in with ○ or あり. Any that the page doesn't know may be, and so
 // may a group's, whose words aren't read.
-pub fn Section.may_hold_marks(self, column: Int) -> Bool {
-  role = @roles.get(column) else return false
-  is_for_notes = @heading is some(row) and headings.parse(row.cell(column)).is_for_notes()
-  role is :help | :consent | :group | :unused and not is_for_notes
+pub fn Section.may_hold_marks(self, at: Int) -> Bool {
+  column = @columns.get(at) else return false
+  is_for_notes = @heading is some(row) and headings.parse(row.cell(at)).is_for_notes()
+  column.role is :help | :consent | :group | :unused and not is_for_notes
 }
-
-// If there are several, only the leftmost is read.
-pub fn Section.group_column(self) -> Int? { @roles.find(:group) }

@@ -85,14 +85,14 @@ test "a column with an unknown remark changes nothing that's read" (
 }
 
 test "a heading keeps its role with a remark that's known, and a group's with any" {
-  roles = sections_of(detail_headings.join(","))[0].roles
+  roles = sections_of(detail_headings.join(","))[0].roles()
   expect not roles.has(:unused)
   for remark in own_remarks {
-    expect sections_of(detail_headings.map(word => "{word}（{remark}）").join(","))[0].roles
+    expect sections_of(detail_headings.map(word => "{word}（{remark}）").join(","))[0].roles()
       == roles
   }
 
-  expect sections_of("住所,班（旧）,同意（本人）")[0].roles == [:address, :group, :unused]
+  expect sections_of("住所,班（旧）,同意（本人）")[0].roles() == [:address, :group, :unused]
 }
 
 test "like any column with no role, one with an unknown remark can object, or mark a leader" {

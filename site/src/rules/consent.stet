@@ -71,10 +71,23 @@ fn listed_details(text: Str) -> List<Detail>? {
   if details.is_empty() { none } else { Detail.all.filter(detail => details.has(detail)) }
 }
 
+pub fn is_no_or_only(cell: Str) -> Bool { parse(cell) is :refused | :only(_) }
+
 const not_withdrawn_words: [Str] = ["", "なし", "無し", "無"]
 
 // Reads a cell under a heading such as 同意撤回. Even a × there may mean that consent is gone.
 pub fn is_withdrawal(cell: Str) -> Bool { not not_withdrawn_words.has(spelling.tidy(cell)) }
+
+// The two ways in which a column that gives no consent can still make its whole row a no. One
+// headed 同意(電話) can only object, and one headed 同意撤回 is for withdrawals.
+pub type Veto = objection | withdrawal
+
+pub fn Veto.is_cast_by(self, cell: Str) -> Bool {
+  match self {
+    :objection => is_no_or_only(cell)
+    :withdrawal => is_withdrawal(cell)
+  }
+}
 
 test parse {
   " "                  => :unrecorded

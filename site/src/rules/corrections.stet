@@ -67,29 +67,29 @@ fn place_on(text: Str, line: Int) -> Place? {
 // The new address goes in place of all the row's address cells.
 fn with_address(text: Str, line: Int, address: Str) -> Text {
   (loosened, found, section) = loosen(text, line)
-  roles = section.roles
-  at = roles.find(:address)
+  width = section.columns.size
+  address_at = section.find(:address)
     else return with_address(heading_edits.with_address_column(text, section), line, address)
 
   var row = copy found
-  if row.cells.size < roles.size { row.cells.grow_by(roles.size - row.cells.size, "") }
-  for column, role in roles {
-    if roster.is_part_of_address(role) { row.cells[column] = "" }
+  if row.cells.size < width { row.cells.grow_by(width - row.cells.size, "") }
+  for at, column in section.columns {
+    if roster.is_part_of_address(column.role) { row.cells[at] = "" }
   }
 
-  row.cells[at] = address
+  row.cells[address_at] = address
 
   // A short row has now been filled out, so any doubt about its consent has to be written down.
-  if roles.find(:consent) is some(column)
+  if section.find(:consent) is some(at)
       and roster.consent_in(row, section) != roster.consent_in(found, section) {
-    row.cells[column].add("?")
+    row.cells[at].add("?")
   }
 
   // So does the doubt about its group, which may be a number of people that has slipped.
-  if found.cells.size < roles.size
-      and section.group_column() is some(column)
-      and (groups.parse(row.cell(column)) is not none or dittos.is_ditto(row.cell(column))) {
-    row.cells[column].add("?")
+  if found.cells.size < width
+      and section.group_column() is some(at)
+      and (groups.parse(row.cell(at)) is not none or dittos.is_ditto(row.cell(at))) {
+    row.cells[at].add("?")
   }
 
   cells.with_row(loosened, row)

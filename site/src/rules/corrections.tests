@@ -142,7 +142,7 @@ test "no jumble of a roster makes a correction panic" (jumble: List<Piece>, type
   }
 
   for section in columns.sections_of(text) {
-    _ = heading_edits.with_role(text, section, section.roles.size - 1, :help)
+    _ = heading_edits.with_role(text, section, section.columns.size - 1, :help)
   }
 }
 

@@ -30,20 +30,22 @@ pub fn written_out(section: Section) -> List<Row> {
 
 fn written_out_below(above: Row, own: Row, section: Section) -> Row {
   var row = copy own, repeats = List<Int>()
-  for column, role in section.roles {
-    cell = own.cell(column)
-    if role is :full_name and ditto_marks.has(cell) and roster.is_in_place(above, column, section) {
-      row.cells[column] = Text(above.cell(column))
-    } else if role is :help and is_ditto(cell) {
-      is_whole = above.cells.size == section.roles.size
-      means_no = is_whole and not roster.asks_for_help(above.cell(column))
-      row.cells[column] = if means_no { no_help } else { unknown }
-    } else if section.group_column() == column and is_ditto(cell) {
+  for at, column in section.columns {
+    cell = own.cell(at)
+    if column.role is :full_name
+        and ditto_marks.has(cell)
+        and roster.is_in_place(above, at, section) {
+      row.cells[at] = Text(above.cell(at))
+    } else if column.role is :help and is_ditto(cell) {
+      is_whole = above.cells.size == section.columns.size
+      means_no = is_whole and not roster.asks_for_help(above.cell(at))
+      row.cells[at] = if means_no { no_help } else { unknown }
+    } else if section.group_column() == at and is_ditto(cell) {
       gives_group = roster.group_in(above, section) is not none
-      row.cells[column] = if gives_group { Text(above.cell(column)) } else { unknown }
-    } else if is_part_of_address(role) and repeated(cell, above, column, section) is some(text) {
-      row.cells[column] = text
-      repeats.push(column)
+      row.cells[at] = if gives_group { Text(above.cell(at)) } else { unknown }
+    } else if is_part_of_address(column.role) and repeated(cell, above, at, section) is some(text) {
+      row.cells[at] = text
+      repeats.push(at)
     }
   }
 
@@ -51,9 +53,9 @@ fn written_out_below(above: Row, own: Row, section: Section) -> Row {
   if repeats.is_empty() { return row }
   name = roster.name_in(above, section)
   if address.parse(roster.address_in(row, section)) is :clear(found) and found.gives_away(name) {
-    for column in repeats {
-      if spelling.key_of(above.cell(column)).contains(spelling.name_key(name)) {
-        row.cells[column] = unknown
+    for at in repeats {
+      if spelling.key_of(above.cell(at)).contains(spelling.name_key(name)) {
+        row.cells[at] = unknown
       }
     }
   }
@@ -62,36 +64,35 @@ fn written_out_below(above: Row, own: Row, section: Section) -> Row {
 }
 
 // A ditto stands for the cell above, or for its town if an address's numbers follow.
-fn repeated(cell: Str, above: Row, column: Int, section: Section) -> Text? {
+fn repeated(cell: Str, above: Row, at: Int, section: Section) -> Text? {
   rest = try spelling.without_prefix(cell, ditto_marks)
   if rest.is_empty() {
     // If the cell above is still a ditto, there was nothing for it to repeat.
-    is_doubtful =
-      is_ditto(above.cell(column)) or roster.may_have_stray_number(above, column, section)
-    return Text(if is_doubtful { unknown } else { above.cell(column) })
+    is_doubtful = is_ditto(above.cell(at)) or roster.may_have_stray_number(above, at, section)
+    return Text(if is_doubtful { unknown } else { above.cell(at) })
   }
 
   if address.town_in(rest) != "" or address.parse(rest).numbers().size < 2 { return none }
-  (try address.town_in(above.cell(column))) + spelling.tidy(rest)
+  (try address.town_in(above.cell(at))) + spelling.tidy(rest)
 }
 
 // Whether any of the row's address was another row's.
 pub fn are_in_address(row: Row, section: Section) -> Bool {
-  any column in 0..section.roles.size {
-    is_part_of_address(section.roles[column]) and has_mark(row.cell(column))
+  any at in 0..section.columns.size {
+    is_part_of_address(section.columns[at].role) and has_mark(row.cell(at))
   }
 }
 
 // Returns the written-out row, with a mark after each part of its address that was another row's.
 pub fn marked(row: Row, own: Row, section: Section) -> Row {
   var kept = copy row
-  for column, role in section.roles {
-    cell = row.cell(column)
-    if is_part_of_address(role)
-        and cell != own.cell(column)
+  for at, column in section.columns {
+    cell = row.cell(at)
+    if is_part_of_address(column.role)
+        and cell != own.cell(at)
         and not cell.is_empty()
         and not has_mark(cell) {
-      kept.cells[column] = "{cell}{borrowed}"
+      kept.cells[at] = "{cell}{borrowed}"
     }
   }
 

@@ -7,7 +7,7 @@ import ./headings { Role }
 // A row of headings is known by its address column, so the last of those has to stay. If it has
 // none, it's known by its names.
 pub fn can_change(section: Section, column: Int) -> Bool {
-  roles = section.roles
+  roles = section.roles()
   if not roles.has(:address) { return roles[column] is not :full_name }
   roles[column] is not :address or roles.count(role => role is :address) > 1
 }
@@ -16,12 +16,12 @@ pub fn can_change(section: Section, column: Int) -> Bool {
 // so that it can't carry over to the next roster that's pasted.
 pub fn with_role(text: Str, section: Section, column: Int, role: Role) -> Text {
   var heading = copy section.heading else {
-    Row { ..section.rows[0], height: 0, cells: section.roles.map(known => Text(known.heading)) }
+    Row { ..section.rows[0], height: 0, cells: section.roles().map(known => Text(known.heading)) }
   }
 
   // The change may take away the words by which the row was known for headings.
   if role is not :address
-      and section.roles.find(:address) is some(at)
+      and section.find(:address) is some(at)
       and headings.parse(heading.cells[at]).looks_like is none {
     heading.cells[at] = Role.address.heading
   }

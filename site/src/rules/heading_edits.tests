@@ -14,11 +14,11 @@ test "headings stay headings whichever role is chosen for a column" {
     "氏名,自宅住所,同意\n山田,1-2-3,○", "会員名,住所,会費\n山田,1-2-3,○", "氏名,同意\n山田,×",
   ] {
     section = sections_of(text)[0]
-    for column in 0..section.roles.size {
+    for column in 0..section.columns.size {
       if not can_change(section, column) { continue }
       for role in Role.all {
         changed = sections_of(with_role(text, section, column, role))[0]
-        expect changed.rows == section.rows and changed.roles[column] == role
+        expect changed.rows == section.rows and changed.columns[column].role == role
       }
     }
   }
@@ -32,12 +32,12 @@ test "a list keeps its headings and its rows, whichever role is chosen beside an
   ] {
     text = "氏名,住所,電話,同意\n林,1-1-1,,○\n{headings}\n山田,1-2-3,111,○"
     section = sections_of(text)[1]
-    for column in 0..section.roles.size {
+    for column in 0..section.columns.size {
       if not can_change(section, column) { continue }
       for role in Role.all {
         changed = with_role(text, section, column, role)
         expect entries_in(changed).map(entry => entry.line) == [2, 4]
-        expect sections_of(changed)[1].roles[column] == role
+        expect sections_of(changed)[1].columns[column].role == role
       }
     }
   }

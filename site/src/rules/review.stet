@@ -28,8 +28,10 @@ fn groups_with(concern: Concern, all: [Household]) -> List<List<Household>> {
   match concern {
     :mixed_consent => each_alone(all, household => household.has_mixed_consent())
     :held_back => held_back_groups(all)
-    :stopped => each_alone(all, household => household.entries.any(entry => entry.is_stopped))
-    :withdrawn => each_alone(all, household => household.entries.any(entry => entry.is_withdrawn))
+    :stopped =>
+      each_alone(all, household => household.entries.any(entry => entry.vetoes.has(:objection)))
+    :withdrawn =>
+      each_alone(all, household => household.entries.any(entry => entry.vetoes.has(:withdrawal)))
     :unreadable_consent =>
       each_alone(all, household => household.entries.any(entry => entry.consent is :unreadable))
     :silent_help =>
@@ -110,7 +112,7 @@ fn sharing(all: [Household], text_of: fn(Household) -> Text) -> List<List<Househ
 fn note_on(concern: Concern, group: [Household]) -> Note {
   rows = group
     .flat_map(household => household.entries)
-    .filter(entry => concern is not :withdrawn or entry.is_withdrawn)
+    .filter(entry => concern is not :withdrawn or entry.vetoes.has(:withdrawal))
   Note {
     concern,
     names: group.map(household => Text(household.name())),

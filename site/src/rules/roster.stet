@@ -2,7 +2,7 @@
 import ./address
 import ./cells { Row }
 import ./columns { Section }
-import ./consent { Consent, Detail }
+import ./consent { Consent, Detail, Veto }
 import ./dittos
 import ./groups { GroupNumber }
 import ./headings { Role }
@@ -21,10 +21,8 @@ pub data Entry {
   group: GroupNumber? = none,
   // Whether a column with no role calls this row a leader. It leads nothing without a group.
   is_marked: Bool = false,
-  // Whether a column that can only object has done so.
-  is_stopped: Bool = false,
-  // Whether a column for withdrawals says that its consent was taken back.
-  is_withdrawn: Bool = false,
+  // One for each of its cells that objects or withdraws. Any of them makes the whole row a no.
+  vetoes: List<Veto> = [],
   // Whether the row has more or fewer cells than there are columns.
   may_have_slipped: Bool = false,
   // Whether any of its address is another row's, and so isn't covered by its own consent.
@@ -69,78 +67,76 @@ pub fn entries_of(sections: [Section]) -> List<Entry> {
 
 pub fn is_part_of_address(role: Role) -> Bool { role is :address | :building | :room }
 
+// A no or an "only" objects, and nearly anything withdraws.
+spec fn casts(veto: Veto, cell: Str) -> Bool {
+  (veto is :objection and consent.parse(cell) is :refused | :only(_))
+    or (veto is :withdrawal and consent.is_withdrawal(cell))
+}
+
 // `own` is the row before its dittos were written out.
 fn entry_of(row: Row, own: Row, section: Section) -> Entry {
-  // A no or an "only" in a column that can only object stops every detail, whatever says yes.
-  claim every column in section.objecting_columns {
-    if consent.parse(row.cell(column)) is :refused | :only(_) {
-      result.is_stopped and result.consent is :refused | :unreadable
-    }
-  }
-
-  // A row that has withdrawn shares nothing, and objects to everything, as a no does.
-  claim every column in section.withdrawal_columns {
-    if consent.is_withdrawal(row.cell(column)) {
-      result.is_withdrawn and every detail: Detail {
-        not result.consent.allows(detail) and result.consent.objects_to(detail)
-      }
+  // A row that objects or withdraws shares nothing, and objects to everything, whatever says yes.
+  claim every at, column in section.columns {
+    if column.veto is some(veto) and casts(veto, row.cell(at)) {
+      result.vetoes.has(veto)
+        and result.consent is :refused | :unreadable
+        and every detail: Detail {
+          not result.consent.allows(detail) and result.consent.objects_to(detail)
+        }
     }
   }
 
   // Nothing else changes the answer in its consent columns.
   claim result.consent == consent_in(row, section)
-    or (any column in section.objecting_columns {
-      consent.parse(row.cell(column)) is :refused | :only(_)
-    })
-    or any column in section.withdrawal_columns { consent.is_withdrawal(row.cell(column)) }
+    or any at, column in section.columns { column.veto is some(veto) and casts(veto, row.cell(at)) }
 
-  roles = section.roles
   answer = consent_in(row, section)
-  needs = cells_for(:help, row, roles).filter(cell => asks_for_help(cell))
-  is_stopped = section.objecting_columns.any(column => is_no_or_only(row.cell(column)))
-  is_withdrawn = section.withdrawal_columns.any(column => consent.is_withdrawal(row.cell(column)))
+  vetoes = vetoes_in(row, section)
+  needs = cells_for(:help, row, section).filter(cell => asks_for_help(cell))
   Entry {
     line: row.line,
     address: address_in(row, section),
     name: name_in(row, section),
-    people: spelling.tidy(without_dittos(cells_for(:people, row, roles)).join(" ")),
-    phone: spelling.tidy(without_dittos(cells_for(:phone, row, roles)).join(between_phones)),
+    people: spelling.tidy(without_dittos(cells_for(:people, row, section)).join(" ")),
+    phone: spelling.tidy(without_dittos(cells_for(:phone, row, section)).join(between_phones)),
     help: if needs.is_empty() { none } else { without_dittos(needs).join(" / ") },
-    consent: if (is_stopped or is_withdrawn) and answer is not :unreadable {
-      :refused
-    } else {
-      answer
-    },
+    consent: if vetoes.is_empty() or answer is :unreadable { answer } else { :refused },
     group: group_in(row, section),
-    is_marked: cells_for(:unused, row, roles).any(cell => groups.is_leader_mark(cell)),
-    is_stopped,
-    is_withdrawn,
-    may_have_slipped: row.cells.size != roles.size,
+    is_marked: cells_for(:unused, row, section).any(cell => groups.is_leader_mark(cell)),
+    vetoes,
+    may_have_slipped: row.cells.size != section.columns.size,
     has_ditto: dittos.are_in_address(own, section),
   }
+}
+
+fn vetoes_in(row: Row, section: Section) -> List<Veto> {
+  var vetoes = List<Veto>()
+  for at, column in section.columns {
+    if column.veto is some(veto) and veto.is_cast_by(row.cell(at)) { vetoes.push(veto) }
+  }
+
+  vetoes
 }
 
 fn without_dittos(cells: [Text]) -> List<Text> {
   cells.filter(cell => not dittos.has_no_words(cell))
 }
 
-pub fn name_in(row: Row, section: Section) -> Text {
-  cells_for(:full_name, row, section.roles).join(" ")
-}
+pub fn name_in(row: Row, section: Section) -> Text { cells_for(:full_name, row, section).join(" ") }
 
 // A group is printed without consent, and in a row that has slipped, it may be a number of people.
 pub fn group_in(row: Row, section: Section) -> GroupNumber? {
-  claim if row.cells.size != section.roles.size { result is none }
+  claim if row.cells.size != section.columns.size { result is none }
 
-  if row.cells.size != section.roles.size { return none }
+  if row.cells.size != section.columns.size { return none }
   groups.parse(row.cell(try section.group_column()))
 }
 
-fn cells_for(wanted: Role, row: Row, roles: [Role]) -> List<Text> {
+fn cells_for(wanted: Role, row: Row, section: Section) -> List<Text> {
   var found = List<Text>()
-  for column, role in roles {
-    cell = row.cell(column)
-    if role == wanted and not cell.is_empty() { found.push(cell.replace("\n", " ")) }
+  for at, column in section.columns {
+    cell = row.cell(at)
+    if column.role == wanted and not cell.is_empty() { found.push(cell.replace("\n", " ")) }
   }
 
   found
@@ -150,11 +146,11 @@ fn cells_for(wanted: Role, row: Row, roles: [Role]) -> List<Text> {
 pub fn address_in(row: Row, section: Section) -> Text {
   var parts = List<Text>()
   for wanted in [Role.address, :building, :room] {
-    for column, role in section.roles {
-      cell = row.cell(column).replace("\n", " ")
-      if role != wanted or cell.is_empty() { continue }
-      if may_have_stray_number(row, column, section) { return (parts + ["?"]).join(" ") }
-      parts.push(if role is :room { marked_as_room(cell) } else { cell })
+    for at, column in section.columns {
+      if column.role != wanted or row.cell(at).is_empty() { continue }
+      if may_have_stray_number(row, at, section) { return (parts + ["?"]).join(" ") }
+      cell = row.cell(at).replace("\n", " ")
+      parts.push(if wanted is :room { marked_as_room(cell) } else { cell })
     }
   }
 
@@ -170,9 +166,9 @@ pub fn may_have_stray_number(row: Row, column: Int, section: Section) -> Bool {
   (_, numeral) = numerals.trailing(spelling.tidy(cell)) else return false
   if numeral.value >= 100 or address.parse(cell).numbers().size > 1 { return false }
 
-  missing = section.roles.size - row.cells.size
+  missing = section.columns.size - row.cells.size
   for source in max(column + min(missing, 0), 0)..=column + max(missing, 0) {
-    role = section.roles[source]
+    role = section.columns[source].role
     if role is :people | :full_name | :group
         or (role is :unused and section.may_hold_marks(source)) {
       return true
@@ -185,8 +181,8 @@ pub fn may_have_stray_number(row: Row, column: Int, section: Section) -> Bool {
 // Whether a cell is surely this column's. A short row has lost nothing before its consent, if that
 // has an answer that no other column gave.
 pub fn is_in_place(row: Row, column: Int, section: Section) -> Bool {
-  if row.cells.size == section.roles.size { return true }
-  consent_column = section.roles.find(:consent) else return false
+  if row.cells.size == section.columns.size { return true }
+  consent_column = section.find(:consent) else return false
   column < consent_column
     and consent_in(row, section) is not :unrecorded | :unreadable
     and not section.may_hold_marks(consent_column + 1)
@@ -202,41 +198,42 @@ pub fn asks_for_help(cell: Str) -> Bool {
   not cell.is_empty() and not no_help_words.has(spelling.without_suffix(text, full_stops) else text)
 }
 
-// This leaves out the columns that can only object or withdraw, which don't show that a row is in
-// place.
+// This leaves out the vetoes, which don't show that a row is in place.
 pub fn consent_in(row: Row, section: Section) -> Consent {
   // No cell is overruled: unless the row isn't understood, its answer is that of each consent cell.
-  claim every column, role in section.roles {
-    if role is :consent and result is not :unreadable { result == consent.parse(row.cell(column)) }
+  claim every at, column in section.columns {
+    if column.role is :consent and result is not :unreadable {
+      result == consent.parse(row.cell(at))
+    }
   }
 
   // A whole row is understood if its consent cells all say one thing that is.
-  claim every column, role in section.roles {
-    if role is :consent and row.cells.size == section.roles.size {
-      result == consent.parse(row.cell(column)) or any other, other_role in section.roles {
-        other_role is :consent and consent.parse(row.cell(other)) != consent.parse(row.cell(column))
+  claim every at, column in section.columns {
+    if column.role is :consent and row.cells.size == section.columns.size {
+      result == consent.parse(row.cell(at)) or any other_at, other in section.columns {
+        other.role is :consent and consent.parse(row.cell(other_at)) != consent.parse(row.cell(at))
       }
     }
   }
 
   // A stray comma moves the later cells along, and then the "yes" under consent is another
   // column's.
-  roles = section.roles
-  may_have_answer = roles.has(:consent)
-    or not section.objecting_columns.is_empty()
-    or not section.withdrawal_columns.is_empty()
-  if row.cells.size > roles.size and may_have_answer { return :unreadable }
+  missing = section.columns.size - row.cells.size
+  if missing < 0
+      and section.columns.any(column => column.role is :consent or column.veto is not none) {
+    return :unreadable
+  }
 
-  answer = common_answer(row, roles)
-  if row.cells.size >= roles.size or answer is :refused { return answer }
+  answer = common_answer(row, section)
+  if missing <= 0 or answer is :refused { return answer }
 
   // A short row may only have left off its last cells, or may have lost an earlier one. It's read
   // as it stands, unless that could print something private.
-  for column, role in roles {
-    if role is not :consent { continue }
-    if has_no_before(row, column, roles.size - row.cells.size) { return :unreadable }
+  for at, column in section.columns {
+    if column.role is not :consent { continue }
+    if has_no_before(row, at, missing) { return :unreadable }
     if answer is :unrecorded { continue }
-    if section.may_hold_marks(column + 1) or may_print_next_cell(row, roles, column, answer) {
+    if section.may_hold_marks(at + 1) or may_print_next_cell(row, at, section, answer) {
       return :unreadable
     }
   }
@@ -245,11 +242,11 @@ pub fn consent_in(row: Row, section: Section) -> Consent {
 }
 
 // What all of a row's consent cells say. If they differ, even by a blank, it isn't understood.
-fn common_answer(row: Row, roles: [Role]) -> Consent {
-  first = roles.find(:consent) else return :unrecorded
+fn common_answer(row: Row, section: Section) -> Consent {
+  first = section.find(:consent) else return :unrecorded
   answer = consent.parse(row.cell(first))
-  differs = any column in first + 1..roles.size {
-    roles[column] is :consent and consent.parse(row.cell(column)) != answer
+  differs = any at in first + 1..section.columns.size {
+    section.columns[at].role is :consent and consent.parse(row.cell(at)) != answer
   }
 
   if differs { :unreadable } else { answer }
@@ -258,19 +255,17 @@ fn common_answer(row: Row, roles: [Role]) -> Consent {
 // Whether a no or an "only" is where the missing cells would have moved it from this column.
 fn has_no_before(row: Row, column: Int, missing: Int) -> Bool {
   for earlier in max(column - missing, 0)..column {
-    if is_no_or_only(row.cell(earlier)) { return true }
+    if consent.is_no_or_only(row.cell(earlier)) { return true }
   }
 
   false
 }
 
-fn is_no_or_only(cell: Str) -> Bool { consent.parse(cell) is :refused | :only(_) }
-
 // Whether a cell after the consent would be printed, though it may be a private column's.
-fn may_print_next_cell(row: Row, roles: [Role], consent_column: Int, answer: Consent) -> Bool {
-  for column in consent_column + 1..max(row.cells.size, consent_column + 1) {
-    is_shown = is_printed(roles[column], answer) and not row.cell(column).is_empty()
-    if is_shown and not is_printed(roles[column + 1], answer) { return true }
+fn may_print_next_cell(row: Row, consent_at: Int, section: Section, answer: Consent) -> Bool {
+  for at in consent_at + 1..max(row.cells.size, consent_at + 1) {
+    is_shown = is_printed(section.columns[at].role, answer) and not row.cell(at).is_empty()
+    if is_shown and not is_printed(section.columns[at + 1].role, answer) { return true }
   }
 
   false

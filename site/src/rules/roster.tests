@@ -46,7 +46,7 @@ test "a long row objects even if its list has only a column that can object" {
 
 test "a no in such a column doesn't make a short row's number of people a room" {
   entry = entries_in("氏名,住所,部屋番号,人数,同意日,同意,備考\n林,1-2-3,2,,×")[0]
-  expect entry.address == "1-2-3 ?" and entry.is_stopped
+  expect entry.address == "1-2-3 ?" and entry.vetoes == [:objection]
 }
 
 fn consent_under(headings: Str, cells: Str) -> Consent {
@@ -232,5 +232,5 @@ test "a ditto that means no doesn't put a short row's consent in doubt" {
 
 test "every role's heading reads back as that role" {
   text = Role.all.map(role => Text(role.heading)).join(",")
-  expect columns.sections_of(text)[0].roles == Role.all.list()
+  expect columns.sections_of(text)[0].roles() == Role.all.list()
 }

@@ -60,7 +60,7 @@ pub view RosterStep() {
       <p class="muted hint"><Icon name={icons.lock}/>{say(:stays_here)}</p>
     </section>
     <aside class="stack">
-      for at, section in state.sections key at { <Columns at={at} section={section}/> }
+      for at, section in state.sections key at { <Columns section_at={at} section={section}/> }
       <ConsentGuide/>
       <LeaderGuide/>
     </aside>
@@ -83,7 +83,7 @@ action clear() {
   }
 }
 
-view Columns(at: Int, section: Section) {
+view Columns(section_at: Int, section: Section) {
   line = (section.heading else section.rows[0]).line
 
   <section class="card stack">
@@ -91,40 +91,39 @@ view Columns(at: Int, section: Section) {
       {if state.sections.size == 1 { say(:columns) } else { say(:columns_from(line)) }}
     </h3>
     <ul class="column-list">
-      for column, role in section.roles key column {
+      for at, column in section.columns key at {
         <li>
           <div>
-            <b>{section.heading?.cell(column) else say(:column(column + 1))}</b>
-            <small class="muted" lang="ja">{example_of(section, column)}</small>
+            <b>{section.heading?.cell(at) else say(:column(at + 1))}</b>
+            <small class="muted" lang="ja">{example_of(section, at)}</small>
           </div>
           <select
-            aria-label={say(:role_of(column + 1, line))}
-            disabled={not heading_edits.can_change(section, column)}
-            value={role}
-            on.change={state.set_role(at, column, value)}
+            aria-label={say(:role_of(at + 1, line))}
+            disabled={not heading_edits.can_change(section, at)}
+            value={column.role}
+            on.change={state.set_role(section_at, at, value)}
           >
             for choice in Role.all {
               <option value={choice.name}>{say(:role(choice))}</option>
             }
           </select>
-          if role is :group {
+          if column.role is :group {
             <p class="about-group">
-              {say(if section.group_column() == column { :group_printed } else { :group_ignored })}
+              {say(if section.group_column() == at { :group_printed } else { :group_ignored })}
             </p>
           }
-          if section.unread_columns.has(column) {
+          if column.is_unread {
             <p class="alert warning unread">{say(:unread)}</p>
           }
-          if section.objecting_columns.has(column) {
-            <p class="only-objects">{say(:only_objects)}</p>
-          }
-          if section.withdrawal_columns.has(column) {
-            <p class="withdraws">{say(:withdraws)}</p>
+          match column.veto {
+            some(:objection) => <p class="only-objects">{say(:only_objects)}</p>
+            some(:withdrawal) => <p class="withdraws">{say(:withdraws)}</p>
+            none => {}
           }
         </li>
       }
     </ul>
-    if not section.roles.has(:consent) { <p class="alert warning">{say(:no_consent)}</p> }
+    if not section.has(:consent) { <p class="alert warning">{say(:no_consent)}</p> }
   </section>
 }
 
