@@ -95,7 +95,7 @@
   "site/src/views/households_step.Say.worth_a_look: Worth a look": "確認をおすすめします",
   "site/src/views/households_step.Say.mixed_consent: The rows disagree about consent, so the stricter one is followed.": "行によって同意の内容が違うため、厳しいほうに従います。",
   "site/src/views/households_step.Say.held_back: These may be the same person, so what one row objects to is held back for the others too.": "同じ方かもしれないため、どれかの行が同意していない項目は、ほかの行の分も印刷しません。",
-  "site/src/views/households_step.Say.stopped: There’s a no or an “only” in a column that can only object, so the whole row counts as a no.": "不同意だけを読み取る列に「×」や「〜のみ」があるため、その行全体を不同意として扱います。",
+  "site/src/views/households_step.Say.objected: There’s a no or an “only” in a column that can only object, so the whole row counts as a no.": "不同意だけを読み取る列に「×」や「〜のみ」があるため、その行全体を不同意として扱います。",
   "site/src/views/households_step.Say.withdrawn: There’s something other than a blank, なし, 無し or 無 in a column for withdrawals (撤回), so the whole row counts as a no.": "撤回の列に、空欄・「なし」・「無し」・「無」以外の記入があるため、その行全体を不同意として扱います。",
   "site/src/views/households_step.Say.unreadable_consent: The consent wasn’t understood, or the row has too many or too few cells. Only the address is printed. The same goes for a row whose consent columns differ.": "同意欄を読み取れないか、列の数が見出しと合いません。住所だけを印刷します。複数の同意欄の内容が違う行も同じです。",
   "site/src/views/households_step.Say.silent_help: They need help, but that can’t be shared. A round allows extra time for them without saying why.": "支援が必要ですが、共有の同意がありません。理由は載せずに、コースの時間だけを加算します。",

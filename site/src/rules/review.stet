@@ -7,7 +7,7 @@ import ./spelling { name_key }
 pub type Concern =
   | mixed_consent
   | held_back
-  | stopped
+  | objected
   | withdrawn
   | unreadable_consent
   | silent_help
@@ -16,51 +16,86 @@ pub type Concern =
   | mixed_groups
   | without_group
 
-// `names` has one for each household that the note is about, and `lines` has all their rows, or
-// for a withdrawal just those that it stops.
+// `names` has one for each household that the note is about.
 pub data Note { concern: Concern, names: List<Text>, lines: List<Int> }
 
+data Finding { names: List<Text>, lines: List<Int> }
+
 pub fn notes_on(all: [Household]) -> List<Note> {
-  Concern.all.flat_map(concern => groups_with(concern, all).map(group => note_on(concern, group)))
+  Concern.all.flat_map(concern => {
+    findings_of(concern, all).map(found => Note { concern, names: found.names, lines: found.lines })
+  })
 }
 
-fn groups_with(concern: Concern, all: [Household]) -> List<List<Household>> {
+fn findings_of(concern: Concern, all: [Household]) -> List<Finding> {
   match concern {
-    :mixed_consent => each_alone(all, household => household.has_mixed_consent())
-    :held_back => held_back_groups(all)
-    :stopped =>
-      each_alone(all, household => household.entries.any(entry => entry.vetoes.has(:objection)))
-    :withdrawn =>
-      each_alone(all, household => household.entries.any(entry => entry.vetoes.has(:withdrawal)))
+    :mixed_consent => each_household(all, household => household.has_mixed_consent())
+    :held_back => holdbacks(all)
+    :objected =>
+      each_household(all, household => household.entries.any(entry => entry.vetoes.has(:objection)))
+    :withdrawn => just_the_rows(all, entry => entry.vetoes.has(:withdrawal))
     :unreadable_consent =>
-      each_alone(all, household => household.entries.any(entry => entry.consent is :unreadable))
-    :silent_help =>
-      each_alone(all, household => household.needs_help() and household.shared(:help).is_empty())
-    :same_door => sharing(all, household => door_of(household))
-    :same_name => sharing(all, household => name_key(household.name()))
-    :mixed_groups => doors_giving(all, count => count > 1)
-    :without_group => doors_giving(all, count => count == 0)
+      each_household(all, household => household.entries.any(entry => entry.consent is :unreadable))
+    :silent_help => each_household(
+      all,
+      household => household.needs_help() and household.shared(:help).is_empty(),
+    )
+    :same_door => alike_in(all, household => door_of(household))
+    :same_name => alike_in(all, household => name_key(household.name()))
+    :mixed_groups => doors_giving_groups(all, count => count > 1)
+    :without_group => doors_giving_groups(all, count => count == 0)
   }
 }
 
+// A finding with all the rows of these households.
+fn about(concerned: [Household]) -> Finding {
+  Finding {
+    names: concerned.map(household => Text(household.name())),
+    lines: concerned.flat_map(household => household.lines()).sorted(),
+  }
+}
+
+fn each_household(all: [Household], passes: fn(Household) -> Bool) -> List<Finding> {
+  all.filter(passes).map(household => about([household]))
+}
+
+// A finding for each household with a row that passes, which leaves out its other rows.
+fn just_the_rows(all: [Household], passes: fn(Entry) -> Bool) -> List<Finding> {
+  all.filter_map(household => {
+    lines = household.entries.filter(passes).map(entry => entry.line)
+    if lines.is_empty() { none } else { Finding { names: [household.name()], lines } }
+  })
+}
+
+// A finding for each text that several households have, unless it's empty.
+fn alike_in(all: [Household], text_of: fn(Household) -> Text) -> List<Finding> {
+  var by_text = all.group_by(text_of)
+  by_text.retain((text, alike) => not text.is_empty() and alike.size > 1)
+  by_text.map((_, alike) => about(alike))
+}
+
+fn door_of(household: Household) -> Text { household.place.address()?.label() else "" }
+
 // The households at each door, if the number of different groups that its rows give passes. There's
 // nothing to say unless some door's rows give one.
-fn doors_giving(all: [Household], passes: fn(Int) -> Bool) -> List<List<Household>> {
+fn doors_giving_groups(all: [Household], passes: fn(Int) -> Bool) -> List<Finding> {
   if not all.any(household => household.place is :clear(_) and household.group() is not none) {
     return []
   }
 
   doors =
     all.filter(household => household.place is :clear(_)).group_by(household => household.place)
-  doors.values().filter(door => {
-    rows = door.flat_map(household => household.entries)
-    passes(Set.of(rows.filter_map(entry => entry.group)).size)
-  })
+  doors.values()
+    .filter(door => {
+      rows = door.flat_map(household => household.entries)
+      passes(Set.of(rows.filter_map(entry => entry.group)).size)
+    })
+    .map(door => about(door))
 }
 
 // For each name, and then for each door where the names differ, the households that lose something
 // to another's row, and the ones with those rows.
-fn held_back_groups(all: [Household]) -> List<List<Household>> {
+fn holdbacks(all: [Household]) -> List<Finding> {
   var by_name = Set<Int>(), by_door = Set<Int>()
   for household in all {
     name = name_key(household.name())
@@ -71,15 +106,13 @@ fn held_back_groups(all: [Household]) -> List<List<Household>> {
     }
   }
 
-  sharing(having_any(all, by_name), household => name_key(household.name()))
-    + sharing(having_any(all, by_door), household => door_of(household))
+  alike_in(having_any(all, by_name), household => name_key(household.name()))
+    + alike_in(having_any(all, by_door), household => door_of(household))
 }
 
 fn having_any(all: [Household], lines: Set<Int>) -> List<Household> {
   all.filter(household => household.entries.any(entry => lines.has(entry.line)))
 }
-
-fn door_of(household: Household) -> Text { household.place.address()?.label() else "" }
 
 // The rows that object to something which the household's own rows would have had printed.
 pub fn rows_holding_back(household: Household) -> List<Entry> {
@@ -96,28 +129,6 @@ pub fn rows_holding_back(household: Household) -> List<Entry> {
   household.objectors.filter(
     objector => loses_quote or details.any(detail => objector.consent.objects_to(detail))
   )
-}
-
-fn each_alone(all: [Household], has_concern: fn(Household) -> Bool) -> List<List<Household>> {
-  all.filter(has_concern).map(household => [household].list())
-}
-
-// The groups of households that have the same text, unless it's empty.
-fn sharing(all: [Household], text_of: fn(Household) -> Text) -> List<List<Household>> {
-  var groups = all.group_by(text_of)
-  groups.retain((text, group) => not text.is_empty() and group.size > 1)
-  groups.values()
-}
-
-fn note_on(concern: Concern, group: [Household]) -> Note {
-  rows = group
-    .flat_map(household => household.entries)
-    .filter(entry => concern is not :withdrawn or entry.vetoes.has(:withdrawal))
-  Note {
-    concern,
-    names: group.map(household => Text(household.name())),
-    lines: rows.map(entry => entry.line).sorted(),
-  }
 }
 
 // The details that will be printed for a household.

@@ -16,7 +16,7 @@ table Say                        | text: Literal? {
   worth_a_look                   | `Worth a look`
   mixed_consent                  | `The rows disagree about consent, so the stricter one is followed.`
   held_back                      | `These may be the same person, so what one row objects to is held back for the others too.`
-  stopped                        | `There’s a no or an “only” in a column that can only object, so the whole row counts as a no.`
+  objected                       | `There’s a no or an “only” in a column that can only object, so the whole row counts as a no.`
   withdrawn                      | `There’s something other than a blank, なし, 無し or 無 in a column for withdrawals (撤回), so the whole row counts as a no.`
   unreadable_consent             | `The consent wasn’t understood, or the row has too many or too few cells. Only the address is printed. The same goes for a row whose consent columns differ.`
   silent_help                    | `They need help, but that can’t be shared. A round allows extra time for them without saying why.`
@@ -92,7 +92,7 @@ fn explain(concern: Concern) -> Text {
   say(match concern {
     :mixed_consent => :mixed_consent
     :held_back => :held_back
-    :stopped => :stopped
+    :objected => :objected
     :withdrawn => :withdrawn
     :unreadable_consent => :unreadable_consent
     :silent_help => :silent_help
