@@ -84,11 +84,3 @@ pub fn Section.has(self, role: Role) -> Bool { @find(role) is not none }
 
 // If there are several, only the leftmost is read.
 pub fn Section.group_column(self) -> Int? { @find(:group) }
-
-// Whether a column may be filled in with ○ or あり. Any that the page doesn't know may be, and so
-// may a group's, whose words aren't read.
-pub fn Section.may_hold_marks(self, at: Int) -> Bool {
-  column = @columns.get(at) else return false
-  is_for_notes = @heading is some(row) and headings.parse(row.cell(at)).is_for_notes()
-  column.role is :help | :consent | :group | :unused and not is_for_notes
-}

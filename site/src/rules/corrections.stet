@@ -5,12 +5,12 @@ import ./cells { Row }
 import ./columns { Section }
 import ./consent { Detail }
 import ./dittos
-import ./groups
 import ./heading_edits
 import ./households { Household }
 import ./plan
 import ./review
 import ./roster
+import ./slips
 import ./spelling
 import ./unify
 
@@ -67,31 +67,15 @@ fn place_on(text: Str, line: Int) -> Place? {
 // The new address goes in place of all the row's address cells.
 fn with_address(text: Str, line: Int, address: Str) -> Text {
   (loosened, found, section) = loosen(text, line)
-  width = section.columns.size
   address_at = section.find(:address)
     else return with_address(heading_edits.with_address_column(text, section), line, address)
 
-  var row = copy found
-  if row.cells.size < width { row.cells.grow_by(width - row.cells.size, "") }
+  var row = slips.filled_out(found, section)
   for at, column in section.columns {
-    if roster.is_part_of_address(column.role) { row.cells[at] = "" }
+    if column.role.is_part_of_address() { row.cells[at] = "" }
   }
 
   row.cells[address_at] = address
-
-  // A short row has now been filled out, so any doubt about its consent has to be written down.
-  if section.find(:consent) is some(at)
-      and roster.consent_in(row, section) != roster.consent_in(found, section) {
-    row.cells[at].add("?")
-  }
-
-  // So does the doubt about its group, which may be a number of people that has slipped.
-  if found.cells.size < width
-      and section.group_column() is some(at)
-      and (groups.parse(row.cell(at)) is not none or dittos.is_ditto(row.cell(at))) {
-    row.cells[at].add("?")
-  }
-
   cells.with_row(loosened, row)
 }
 

@@ -15,6 +15,8 @@ pub table Role | heading: Str {
   unused       | "(不使用)"
 }
 
+pub fn Role.is_part_of_address(self) -> Bool { self is :address | :building | :room }
+
 table known_word(word: Str) -> Role? {
   "氏名" or "名前" or "お名前" or "世帯主" or "世帯主名" or "世帯主氏名" => :full_name
   "姓" or "名" or "name" or "household" => :full_name

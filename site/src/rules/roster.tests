@@ -1,3 +1,4 @@
+import ./headings { Role }
 import ./rosters { entries_in }
 
 test "columns are found by their headings, in any order, and the others are ignored" {

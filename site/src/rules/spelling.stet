@@ -4,6 +4,8 @@ import ./numerals
 
 pub const ditto_marks: [Str] = ["同上", "\u{3003}"]
 
+pub fn is_ditto(cell: Str) -> Bool { ditto_marks.has(tidy(cell)) }
+
 // Makes wide digits and letters plain, narrow kana wide, every dash a hyphen, and every gap one
 // space.
 pub fn tidy(text: Str) -> Text {
