@@ -29,6 +29,10 @@ pub fn Consent.objects_to(self, detail: Detail) -> Bool {
   self is not :unrecorded and not @allows(detail)
 }
 
+// Whether it's a no, an "only" or an answer that isn't understood. Even an "only" that lists every
+// detail withholds something, since it stops an unclear address being quoted.
+pub fn Consent.withholds_anything(self) -> Bool { self is not :unrecorded | :everything }
+
 const yes_words: [Str] = [
   "○", "〇", "◯", "◎", "✓", "✔", "可", "はい", "同意", "同意する", "同意済", "同意済み", "あり",
   "有", "すべて", "全て", "yes", "ok", "all",

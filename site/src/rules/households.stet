@@ -3,6 +3,7 @@
 import ./address { Address, Place }
 import ./consent { Detail }
 import ./groups { GroupNumber }
+import ./objectors { are_objectors, has_say }
 import ./roster { Entry }
 import ./spelling { name_key }
 import ./unify { Placed }
@@ -49,43 +50,6 @@ pub spec fn is_made_from(household: Household, rows: [Placed]) -> Bool {
       any row in rows {
         row.entry == household.entries[at] and is_repeat(row, household)
       }
-    }
-}
-
-// Whether a row has a say over whoever has this name and place.
-pub spec fn has_say(row: Placed, name: Str, place: Place) -> Bool {
-  has_say_by_name(row, name, place) or has_say_by_door(row, name, place)
-}
-
-// With the same name, only two clear addresses that lead to different buildings show that a row is
-// about someone else.
-spec fn has_say_by_name(row: Placed, name: Str, place: Place) -> Bool {
-  not name_key(name).is_empty()
-    and name_key(row.entry.name) == name_key(name)
-    and match (row.place, place) {
-      (:clear(one), :clear(other)) => one.town == other.town and one.lot == other.lot
-      else => true
-    }
-}
-
-// At the same door, it's enough that either has no name, or that one name begins with the other.
-spec fn has_say_by_door(row: Placed, name: Str, place: Place) -> Bool {
-  (one, other) = (name_key(row.entry.name), name_key(name))
-  place is :clear(_)
-    and row.place == place
-    and (one.is_empty() or other.is_empty() or one.starts_with(other) or other.starts_with(one))
-}
-
-// Whether `objectors` has every row with a say that withholds anything, and no other.
-pub spec fn are_objectors(objectors: [Entry], name: Str, place: Place, rows: [Placed]) -> Bool {
-  (every row in rows {
-    if has_say(row, name, place) and row.entry.consent is not :unrecorded | :everything {
-      objectors.has(row.entry)
-    }
-  })
-    and every objector in objectors {
-      objector.consent is not :unrecorded | :everything
-        and any row in rows { row.entry == objector and has_say(row, name, place) }
     }
 }
 
@@ -136,7 +100,7 @@ pub fn combine(rows: [Placed]) -> List<Household> {
     are_objectors(household.objectors, household.name(), household.place, rows)
   }
 
-  (by_name, by_door) = (objecting_by_name(rows), objecting_by_door(rows))
+  index = objectors.index_of(rows)
   var households = List<Household>(), positions = Map<Identity, Size>()
   for at, row in rows {
     invariant every entry: Entry {
@@ -167,12 +131,11 @@ pub fn combine(rows: [Placed]) -> List<Household> {
       households[position].entries.push(row.entry)
     } else {
       positions[identity] = households.size
-      objectors = objecting_namesakes(row, by_name) + objecting_housemates(row, by_door)
-      proof finds_objectors(row, rows)
+      proof objectors.index_finds_objectors(row, rows)
       households.push(Household {
         place: row.place,
         entries: [row.entry],
-        objectors: Frozen.of(objectors),
+        objectors: Frozen.of(index.objectors_to(row)),
       })
     }
   }
@@ -187,105 +150,6 @@ spec fn is_identity_of(identity: Identity, household: Household, done: Int) -> B
     :resident(door, name) => household.place == :clear(door) and name == name_key(first.name)
     :alone(at) => at < done
   }
-}
-
-fn objecting_by_name(rows: [Placed]) -> Map<Text, List<Placed>> {
-  claim every row in rows {
-    if row.entry.consent is not :unrecorded | :everything {
-      result.get(name_key(row.entry.name)) is some(group) and group.has(row)
-    }
-  }
-
-  claim every name, group in result {
-    every row in group {
-      rows.has(row)
-        and name_key(row.entry.name) == name
-        and row.entry.consent is not :unrecorded | :everything
-    }
-  }
-
-  rows
-    .filter(row => row.entry.consent is not :unrecorded | :everything)
-    .group_by(row => name_key(row.entry.name))
-}
-
-// Each row has its name's key beside it, since it's compared with every household at its door.
-fn objecting_by_door(rows: [Placed]) -> Map<Place, List<(Text, Placed)>> {
-  claim every row in rows {
-    if row.entry.consent is not :unrecorded | :everything {
-      result.get(row.place) is some(group) and group.has((name_key(row.entry.name), row))
-    }
-  }
-
-  claim every place, group in result {
-    every (key, row) in group {
-      rows.has(row)
-        and row.place == place
-        and key == name_key(row.entry.name)
-        and row.entry.consent is not :unrecorded | :everything
-    }
-  }
-
-  rows
-    .filter(row => row.entry.consent is not :unrecorded | :everything)
-    .map(row => (name_key(row.entry.name), row))
-    .group_by(((_, row)) => row.place)
-}
-
-proof fn finds_objectors(row: Placed, rows: [Placed]) {
-  spec namesakes = objecting_namesakes(row, objecting_by_name(rows))
-  spec housemates = objecting_housemates(row, objecting_by_door(rows))
-  claim are_objectors(namesakes + housemates, row.entry.name, row.place, rows)
-
-  prove every other in rows {
-    if other.entry.consent is not :unrecorded | :everything
-        and has_say_by_name(other, row.entry.name, row.place) {
-      namesakes.has(other.entry)
-    }
-  }
-
-  prove every other in rows {
-    if other.entry.consent is not :unrecorded | :everything
-        and has_say_by_door(other, row.entry.name, row.place) {
-      housemates.has(other.entry)
-    }
-  }
-
-  prove every objector in namesakes {
-    objector.consent is not :unrecorded | :everything and any other in rows {
-      other.entry == objector and has_say_by_name(other, row.entry.name, row.place)
-    }
-  }
-
-  prove every objector in housemates {
-    if name_key(objector.name) returns _ and name_key(row.entry.name) returns _ {
-      objector.consent is not :unrecorded | :everything and any other in rows {
-        other.entry == objector and has_say_by_door(other, row.entry.name, row.place)
-      }
-    }
-  }
-}
-
-// Combining rows takes certainty, but holding a detail back only takes a doubt.
-fn objecting_namesakes(row: Placed, objecting: Map<Text, List<Placed>>) -> List<Entry> {
-  name = name_key(row.entry.name)
-  if name.is_empty() { return [] }
-  namesakes = objecting.get(name) else return []
-  namesakes.filter_map(other => if are_apart(row.place, other.place) { none } else { other.entry })
-}
-
-// A missing name has an empty key, which every other begins with.
-fn objecting_housemates(row: Placed, objecting: Map<Place, List<(Text, Placed)>>) -> List<Entry> {
-  if row.place is :unclear(_) { return [] }
-  name = name_key(row.entry.name)
-  at_door = objecting.get(row.place) else return []
-  at_door.filter_map(((key, other)) => {
-    if key.starts_with(name) or name.starts_with(key) { other.entry } else { none }
-  })
-}
-
-fn are_apart(a: Place, b: Place) -> Bool {
-  a is :clear(one) and b is :clear(other) and (one.town != other.town or one.lot != other.lot)
 }
 
 // The line of its first row, which no other household has.

@@ -4,7 +4,8 @@ import json { Json }
 import ./address { Address, Doubt }
 import ./consent { Detail }
 import ./groups { Group, GroupNumber }
-import ./households { Household, has_say }
+import ./households { Household }
+import ./objectors { are_objectors, has_say }
 import ./plan { Plan }
 import ./roster { Entry }
 import ./rounds { Settings }

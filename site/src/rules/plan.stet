@@ -1,8 +1,9 @@
 // Joins the stages together, from the roster's entries to the rounds.
 import ./door_groups
 import ./groups { GroupNumber }
-import ./households { Household, are_objectors, is_made_from, times_listed }
+import ./households { Household, is_made_from, times_listed }
 import ./leaders
+import ./objectors { are_objectors }
 import ./roster { Entry }
 import ./rounds { Settings }
 import ./spelling { name_key }

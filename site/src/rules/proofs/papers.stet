@@ -87,7 +87,7 @@ pub proof fn sheets_have_only_what_was_agreed(rows: [Placed], settings: Settings
       prove all.count(other => other == home) > 0
       prove home.place == :clear(stop.address)
       prove households.is_made_from(home, rows)
-      prove households.are_objectors(home.objectors, home.name(), home.place, rows)
+      prove are_objectors(home.objectors, home.name(), home.place, rows)
       prove is_agreed(of(made).sheets[at][number].shared.values(detail), detail, home)
     }
   }
@@ -154,7 +154,7 @@ pub proof fn leaders_have_agreed(rows: [Placed], settings: Settings) {
           and line.group is some(:numbered(number))
           and made.leaders.get(number) is some(home) {
         prove all.has(home)
-        prove households.are_objectors(home.objectors, home.name(), home.place, rows)
+        prove are_objectors(home.objectors, home.name(), home.place, rows)
         leader_was_offered(leader, number, home, rows)
       }
     }
@@ -163,7 +163,7 @@ pub proof fn leaders_have_agreed(rows: [Placed], settings: Settings) {
 
 proof fn leader_was_offered(leader: Leader, number: GroupNumber, home: Household, rows: [Placed]) {
   require any entry in home.entries { entry.is_marked and entry.group == number }
-  require households.are_objectors(home.objectors, home.name(), home.place, rows)
+  require are_objectors(home.objectors, home.name(), home.place, rows)
   require shared_by(home) returns _ and is_leader_for(leader, home)
   claim is_offered_as(leader, number, home, rows)
 
