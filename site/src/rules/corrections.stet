@@ -8,8 +8,8 @@ import ./dittos
 import ./heading_edits
 import ./households { Household }
 import ./plan
-import ./review
 import ./roster
+import ./sharing
 import ./slips
 import ./spelling
 import ./unify
@@ -22,7 +22,7 @@ pub fn readdress(text: Str, household: Household, address: Str) -> Text {
 pub fn remove(text: Str, household: Household) -> Text? {
   before = households_of(text)
   for other in before {
-    if review.rows_holding_back(other).any(row => row.line == household.line()) { return none }
+    if sharing.rows_holding_back(other).any(row => row.line == household.line()) { return none }
   }
 
   changed = without_line(text, household.line())
@@ -43,10 +43,10 @@ fn printed_for(all: [Household]) -> Set<(Text, Detail?, Text)> {
   for household in all {
     name = spelling.name_key(household.name())
     for detail in Detail.all {
-      for value in household.shared(detail) { printed.add((name, detail, value)) }
+      for value in sharing.values_of(household, detail) { printed.add((name, detail, value)) }
     }
 
-    if household.place is :unclear(_) and household.may_be_quoted() {
+    if household.place is :unclear(_) and sharing.may_be_quoted(household) {
       printed.add((name, none, household.entries[0].address))
     }
   }

@@ -157,6 +157,6 @@ test "a row isn't removed if a no's door depends on it" {
     岡,1-2-5 松荘102,,
     """
   all = households_in(text)
-  expect all[0].shared(:phone).is_empty() and all[2].place is :unclear(_)
+  expect sharing.values_of(all[0], :phone).is_empty() and all[2].place is :unclear(_)
   expect remove(text, all[2]) is none
 }

@@ -1,9 +1,7 @@
-// Combines the rows that are about the same household, and says what a household has agreed to
-// share.
+// Combines the rows that are about the same household.
 import ./address { Address, Place }
-import ./consent { Detail }
 import ./groups { GroupNumber }
-import ./objectors { are_objectors, has_say }
+import ./objectors { are_objectors }
 import ./roster { Entry }
 import ./spelling { name_key }
 import ./unify { Placed }
@@ -74,28 +72,7 @@ pub fn combine(rows: [Placed]) -> List<Household> {
     }
   }
 
-  // What someone refused isn't shared, whichever household their refusal ended up in.
-  claim every household in result {
-    every row in rows {
-      every detail: Detail {
-        if has_say(row, household.name(), household.place)
-            and not household.shared(detail).is_empty() {
-          row.entry.consent is :unrecorded or row.entry.consent.allows(detail)
-        }
-      }
-    }
-  }
-
-  // Nor is an address quoted against the wish of anyone who may live there.
-  claim every household in result {
-    every row in rows {
-      if has_say(row, household.name(), household.place) and household.may_be_quoted() {
-        row.entry.consent is :unrecorded | :everything
-      }
-    }
-  }
-
-  // Nothing is held back for a row that has no say.
+  // Each household has every objection that counts for it, and no other.
   claim every household in result {
     are_objectors(household.objectors, household.name(), household.place, rows)
   }
@@ -165,59 +142,3 @@ pub fn Household.needs_help(self) -> Bool { @entries.any(entry => entry.help is 
 
 // The group of its first row that gives one. Its door may be in another.
 pub fn Household.group(self) -> GroupNumber? { @entries.filter_map(entry => entry.group).first() }
-
-// Whether one of its own rows objects.
-pub fn Household.objects_to(self, detail: Detail) -> Bool {
-  @entries.any(entry => entry.consent.objects_to(detail))
-}
-
-// What may be printed for one detail. Rows carry no dates, so where they disagree, no wins.
-pub fn Household.shared(self, detail: Detail) -> List<Text> {
-  // Each value comes from a row that itself records consent to it.
-  claim every value in result {
-    any entry in @entries {
-      entry.consent.allows(detail) and entry.detail(detail) == value
-    }
-  }
-
-  // Someone who has said no is never exposed by another row that says yes.
-  claim if @entries.any(entry => entry.consent is :refused | :unreadable) { result.is_empty() }
-  claim every entry in @entries {
-    if entry.consent is :only(details) and not details.has(detail) { result.is_empty() }
-  }
-
-  claim every objector in @objectors {
-    if objector.consent.objects_to(detail) { result.is_empty() }
-  }
-
-  // What was agreed to isn't held back.
-  claim every entry in @entries {
-    if entry.consent.allows(detail)
-        and entry.detail(detail) is some(value)
-        and not @objects_to(detail)
-        and not @objectors.any(objector => objector.consent.objects_to(detail)) {
-      result.has(value)
-    }
-  }
-
-  if @objects_to(detail) or @objectors.any(objector => objector.consent.objects_to(detail)) {
-    return []
-  }
-
-  @entries.filter(entry => entry.consent.allows(detail)).filter_map(entry => entry.detail(detail))
-}
-
-// What made an address unclear may be private, so quoting it takes full consent and no objection.
-// Nobody can give that for the words that a ditto took from another row.
-pub fn Household.may_be_quoted(self) -> Bool {
-  @entries.all(entry => entry.consent is :everything)
-    and @objectors.is_empty()
-    and not @entries[0].has_ditto
-}
-
-// Whether one row allows something that another objects to.
-pub fn Household.has_mixed_consent(self) -> Bool {
-  Detail.all.any(
-    detail => @objects_to(detail) and @entries.any(entry => entry.consent.allows(detail))
-  )
-}

@@ -37,22 +37,3 @@ test "a need for help on any row counts" {
   expect households_in(brief_roster("林,1-2-3,○\n林,1-2-3,×,,杖"))[0].needs_help()
   expect not households_in(brief_roster("林,1-2-3,○,,なし"))[0].needs_help()
 }
-
-test "a no on one row outweighs a yes on another" {
-  household = households_in(brief_roster("林,1-2-3,○,111\n林,1-2-3,×,222"))[0]
-  expect Detail.all.all(detail => household.shared(detail).is_empty())
-  expect household.has_mixed_consent()
-}
-
-test "a limited yes narrows a full one" {
-  household = households_in(brief_roster("林,1-2-3,○,111\n林,1-2-3,氏名のみ,222"))[0]
-  expect household.shared(:name) == ["林", "林"]
-  expect household.shared(:phone).is_empty()
-}
-
-test "a row with no answer neither objects nor borrows another row's yes" {
-  household = households_in(brief_roster("林,1-2-3,○,111\n林,1-2-3,,222,透析"))[0]
-  expect household.shared(:phone) == ["111"]
-  expect household.shared(:help).is_empty()
-  expect not household.has_mixed_consent()
-}

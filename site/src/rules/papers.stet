@@ -9,6 +9,7 @@ import ./objectors { are_objectors, has_say }
 import ./plan { Plan }
 import ./roster { Entry }
 import ./rounds { Settings }
+import ./sharing { Shared, is_just_as_agreed, shared_by }
 import ./unify { Placed }
 import ./walk { Stop, Unclear }
 
@@ -17,9 +18,6 @@ part proofs/papers
 // What the secretary has typed for the top of each page.
 pub data Heading { neighborhood: Text = "", meeting_point: Text = "" }
 pub Heading is Json
-
-// An empty text in `help` is a need that has no words.
-pub data Shared { names: List<Text>, people: List<Text>, phones: List<Text>, help: List<Text> }
 
 // Whom to call in a group. What's none is left blank, to fill in by hand, so a leader who shares
 // nothing looks just like no leader.
@@ -39,57 +37,6 @@ pub data UnclearLine {
 
 // A sheet has no time estimate, which would give away how many people on it need help.
 pub data Papers { sheets: List<List<Line>>, unclear: List<UnclearLine> }
-
-// Whether every value is one that a row of this household gives, with consent, and no row objects.
-spec fn is_agreed(values: [Text], detail: Detail, household: Household) -> Bool {
-  every value in values {
-    (any entry in household.entries {
-      entry.detail(detail) == value and entry.consent.allows(detail)
-    })
-      and every entry in household.entries {
-        entry.consent is :unrecorded or entry.consent.allows(detail)
-      }
-      and every objector in household.objectors {
-        objector.consent is :unrecorded or objector.consent.allows(detail)
-      }
-  }
-}
-
-// Whether every value that a row gives with consent is there, unless some row objects.
-spec fn is_complete(values: [Text], detail: Detail, household: Household) -> Bool {
-  is_unopposed = (every entry in household.entries {
-    entry.consent is :unrecorded or entry.consent.allows(detail)
-  })
-    and every objector in household.objectors {
-      objector.consent is :unrecorded or objector.consent.allows(detail)
-    }
-
-  every entry in household.entries {
-    if is_unopposed and entry.consent.allows(detail) and entry.detail(detail) is some(value) {
-      values.has(value)
-    }
-  }
-}
-
-spec fn Shared.values(self, detail: Detail) -> [Text] {
-  match detail {
-    :name => @names
-    :people => @people
-    :phone => @phones
-    :help => @help
-  }
-}
-
-spec fn is_just_as_agreed(shared: Shared, household: Household) -> Bool {
-  every detail: Detail {
-    is_agreed(shared.values(detail), detail, household)
-      and is_complete(shared.values(detail), detail, household)
-      // Even a need with no words is marked on the sheet, so a row has to have asked for it.
-      and every value in shared.values(detail) {
-        not value.is_empty() or (detail is :help and household.needs_help())
-      }
-  }
-}
 
 // Whether it's the first name and the first number that the household's own line has.
 spec fn is_leader_for(leader: Leader, household: Household) -> Bool {
@@ -186,20 +133,9 @@ fn line_for(lost: Unclear) -> UnclearLine {
   UnclearLine {
     roster_line: household.line(),
     doubt: lost.doubt,
-    as_written: if household.may_be_quoted() { household.entries[0].address } else { "" },
+    as_written: if sharing.may_be_quoted(household) { household.entries[0].address } else { "" },
     group: lost.group,
     shared: shared_by(household),
-  }
-}
-
-pub fn shared_by(household: Household) -> Shared {
-  claim is_just_as_agreed(result, household)
-
-  Shared {
-    names: household.shared(:name),
-    people: household.shared(:people),
-    phones: household.shared(:phone),
-    help: household.shared(:help),
   }
 }
 

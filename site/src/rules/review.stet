@@ -1,7 +1,7 @@
 // Finds what the secretary may want to check. None of it stops the sheets from being printed.
-import ./consent { Detail }
 import ./households { Household }
 import ./roster { Entry }
+import ./sharing
 import ./spelling { name_key }
 
 pub type Concern =
@@ -29,7 +29,7 @@ pub fn notes_on(all: [Household]) -> List<Note> {
 
 fn findings_of(concern: Concern, all: [Household]) -> List<Finding> {
   match concern {
-    :mixed_consent => each_household(all, household => household.has_mixed_consent())
+    :mixed_consent => each_household(all, household => sharing.has_mixed_consent(household))
     :held_back => holdbacks(all)
     :objected =>
       each_household(all, household => household.entries.any(entry => entry.vetoes.has(:objection)))
@@ -38,7 +38,7 @@ fn findings_of(concern: Concern, all: [Household]) -> List<Finding> {
       each_household(all, household => household.entries.any(entry => entry.consent is :unreadable))
     :silent_help => each_household(
       all,
-      household => household.needs_help() and household.shared(:help).is_empty(),
+      household => household.needs_help() and sharing.values_of(household, :help).is_empty(),
     )
     :same_door => alike_in(all, household => door_of(household))
     :same_name => alike_in(all, household => name_key(household.name()))
@@ -99,7 +99,7 @@ fn holdbacks(all: [Household]) -> List<Finding> {
   var by_name = Set<Int>(), by_door = Set<Int>()
   for household in all {
     name = name_key(household.name())
-    for objector in rows_holding_back(household) {
+    for objector in sharing.rows_holding_back(household) {
       is_namesake = not name.is_empty() and name_key(objector.name) == name
       edit lines = if is_namesake { by_name } else { by_door }
       lines.extend([household.line(), objector.line])
@@ -112,26 +112,4 @@ fn holdbacks(all: [Household]) -> List<Finding> {
 
 fn having_any(all: [Household], lines: Set<Int>) -> List<Household> {
   all.filter(household => household.entries.any(entry => lines.has(entry.line)))
-}
-
-// The rows that object to something which the household's own rows would have had printed.
-pub fn rows_holding_back(household: Household) -> List<Entry> {
-  if household.objectors.is_empty() { return [] }
-  alone = Household {
-    place: household.place,
-    entries: household.entries,
-    objectors: Frozen.of(List<Entry>()),
-  }
-
-  details = printed_details(alone)
-  loses_quote =
-    alone.place is :unclear(_) and alone.may_be_quoted() and not alone.entries[0].address.is_empty()
-  household.objectors.filter(
-    objector => loses_quote or details.any(detail => objector.consent.objects_to(detail))
-  )
-}
-
-// The details that will be printed for a household.
-pub fn printed_details(household: Household) -> List<Detail> {
-  Detail.all.filter(detail => not household.shared(detail).is_empty())
 }

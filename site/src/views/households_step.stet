@@ -6,6 +6,7 @@ import extra/data_table { DataTable }
 import ../rules/consent { Detail }
 import ../rules/households { Household }
 import ../rules/review { Concern, Note }
+import ../rules/sharing
 import ../rules/spelling
 import ../state
 
@@ -128,7 +129,7 @@ fn summary_of(household: Household) -> Summary {
     name: household.name(),
     help: if words.is_empty() and household.needs_help() { say(:needs_help) } else { words },
     lines: listed(household.lines()),
-    printed: review.printed_details(household),
+    printed: sharing.printed_details(household),
   }
 }
 

@@ -1,7 +1,8 @@
 // The pieces that every printed page is made of. Nothing here can reach the roster.
 import messages
 import ../rules/address { Address }
-import ../rules/papers { Heading, Leader, Line, Shared }
+import ../rules/papers { Heading, Leader, Line }
+import ../rules/sharing { Shared }
 import ../rules/spelling
 import ./group_names
 

@@ -41,7 +41,7 @@ pub proof fn help_reaches_a_volunteer(
       prove every at, round in made.rounds {
         every number, stop in round {
           if stop.household == home {
-            is_complete(of(made).sheets[at][number].shared.values(:help), :help, home)
+            sharing.is_complete(of(made).sheets[at][number].shared.values(:help), :help, home)
           }
         }
       }
@@ -88,7 +88,7 @@ pub proof fn sheets_have_only_what_was_agreed(rows: [Placed], settings: Settings
       prove home.place == :clear(stop.address)
       prove households.is_made_from(home, rows)
       prove are_objectors(home.objectors, home.name(), home.place, rows)
-      prove is_agreed(of(made).sheets[at][number].shared.values(detail), detail, home)
+      prove sharing.is_agreed(of(made).sheets[at][number].shared.values(detail), detail, home)
     }
   }
 }
@@ -168,6 +168,6 @@ proof fn leader_was_offered(leader: Leader, number: GroupNumber, home: Household
   claim is_offered_as(leader, number, home, rows)
 
   // Both come from the household's own line, which has only what was agreed.
-  prove is_agreed(shared_by(home).values(:name), :name, home)
-  prove is_agreed(shared_by(home).values(:phone), :phone, home)
+  prove sharing.is_agreed(shared_by(home).values(:name), :name, home)
+  prove sharing.is_agreed(shared_by(home).values(:phone), :phone, home)
 }
