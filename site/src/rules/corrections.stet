@@ -46,9 +46,7 @@ fn printed_for(all: [Household]) -> Set<(Text, Detail?, Text)> {
       for value in sharing.values_of(household, detail) { printed.add((name, detail, value)) }
     }
 
-    if household.place is :unclear(_) and sharing.may_be_quoted(household) {
-      printed.add((name, none, household.entries[0].address))
-    }
+    if sharing.quote_for(household) is some(quote) { printed.add((name, none, quote)) }
   }
 
   printed

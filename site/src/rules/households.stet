@@ -11,7 +11,13 @@ pub type Entries = List<Entry> where not it.is_empty()
 // `objectors` are the rows that object to anything and may be about the same people, whether or not
 // they were combined into this household. They can only hold details back. A common name can have
 // many, so they're frozen, and not copied along with the household at each stage.
-pub data Household { place: Place, entries: Entries, objectors: Frozen<List<Entry>> }
+pub type Household {
+  pub readonly place: Place,
+  pub readonly entries: Entries,
+  pub readonly objectors: Frozen<List<Entry>>,
+}
+  // Rows whose addresses are unclear may be different families, however alike they are.
+  claim @place is :clear(_) or @entries.size == 1
 
 // Knocking twice costs a minute, and a wrong merge can leave someone under the rubble. So rows are
 // only combined if they have the same name at the same door. An unclear address has no door, and
@@ -60,7 +66,6 @@ pub fn combine(rows: [Placed]) -> List<Household> {
 
   // Nobody is hidden behind another's name, or sought at another's door.
   claim every household in result { is_made_from(household, rows) }
-  claim every household in result { household.place is :clear(_) or household.entries.size == 1 }
 
   // No two households have the same name at the same door.
   claim every later, household in result {
@@ -89,10 +94,6 @@ pub fn combine(rows: [Placed]) -> List<Household> {
     }
 
     invariant every household in households { is_made_from(household, rows) }
-    invariant every household in households {
-      household.place is :clear(_) or household.entries.size == 1
-    }
-
     invariant every known, position in positions {
       position < households.size and is_identity_of(known, households[position], at)
     }
@@ -129,6 +130,14 @@ spec fn is_identity_of(identity: Identity, household: Household, done: Int) -> B
   }
 }
 
+// The one row of a household whose address is unclear.
+pub fn Household.only_row(self) -> read Entry {
+  proved require @place is :unclear(_)
+  claim @entries == [result]
+
+  @entries[0]
+}
+
 // The line of its first row, which no other household has.
 pub fn Household.line(self) -> Int { @entries[0].line }
 
@@ -142,3 +151,8 @@ pub fn Household.needs_help(self) -> Bool { @entries.any(entry => entry.help is 
 
 // The group of its first row that gives one. Its door may be in another.
 pub fn Household.group(self) -> GroupNumber? { @entries.filter_map(entry => entry.group).first() }
+
+// The household as it would be if no other row had a say.
+pub fn Household.without_objectors(self) -> Household {
+  Household { place: @place, entries: @entries, objectors: Frozen.of(List<Entry>()) }
+}

@@ -133,7 +133,7 @@ fn line_for(lost: Unclear) -> UnclearLine {
   UnclearLine {
     roster_line: household.line(),
     doubt: lost.doubt,
-    as_written: if sharing.may_be_quoted(household) { household.entries[0].address } else { "" },
+    as_written: sharing.quote_for(household) else "",
     group: lost.group,
     shared: shared_by(household),
   }

@@ -26,9 +26,6 @@ pub fn households_of(entries: [Entry]) -> List<Household> {
   // door.
   claim every household in result { is_made_from(household, unify.place_all(entries)) }
 
-  // Rows whose addresses are unclear may be different families, however alike they are.
-  claim every household in result { household.place is :clear(_) or household.entries.size == 1 }
-
   // No two households have the same name at the same door.
   claim every later, household in result {
     every earlier in 0..later {

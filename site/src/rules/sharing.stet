@@ -120,12 +120,15 @@ fn objects_to(household: Household, detail: Detail) -> Bool {
   household.entries.any(entry => entry.consent.objects_to(detail))
 }
 
-// What made an address unclear may be private, so quoting it takes full consent and no objection.
-// Nobody can give that for the words that a ditto took from another row.
-pub fn may_be_quoted(household: Household) -> Bool {
-  household.entries.all(entry => entry.consent is :everything)
-    and household.objectors.is_empty()
-    and not household.entries[0].has_ditto
+// An unclear address as it was written, if that may be printed. What made it unclear may be
+// private, so this takes full consent and no objection. Nobody can give that for the words that a
+// ditto took from another row.
+pub fn quote_for(household: Household) -> Text? {
+  if household.place is :clear(_) { return none }
+  row = household.only_row()
+  may_be_quoted =
+    row.consent is :everything and household.objectors.is_empty() and not row.has_ditto
+  if may_be_quoted { row.address } else { none }
 }
 
 // The details that will be printed for a household.
@@ -144,15 +147,9 @@ pub fn has_mixed_consent(household: Household) -> Bool {
 // The rows that object to something which the household's own rows would have had printed.
 pub fn rows_holding_back(household: Household) -> List<Entry> {
   if household.objectors.is_empty() { return [] }
-  alone = Household {
-    place: household.place,
-    entries: household.entries,
-    objectors: Frozen.of(List<Entry>()),
-  }
-
+  alone = household.without_objectors()
   details = printed_details(alone)
-  loses_quote =
-    alone.place is :unclear(_) and may_be_quoted(alone) and not alone.entries[0].address.is_empty()
+  loses_quote = quote_for(alone) is some(address) and not address.is_empty()
   household.objectors.filter(
     objector => loses_quote or details.any(detail => objector.consent.objects_to(detail))
   )

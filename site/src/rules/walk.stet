@@ -8,7 +8,13 @@ part proofs/walk
 
 // `group` is none in both of these unless the groups are followed.
 pub data Stop { address: Address, group: Group?, household: Household }
-pub data Unclear { doubt: Doubt, group: GroupNumber?, household: Household }
+
+pub type Unclear {
+  pub readonly doubt: Doubt,
+  pub readonly group: GroupNumber?,
+  pub readonly household: Household,
+}
+  claim @household.place is :unclear(_)
 
 // The order of the groups, said without the key that the sort uses.
 spec fn is_earlier_group(a: Group?, b: Group?) -> Bool {

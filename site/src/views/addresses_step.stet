@@ -85,7 +85,7 @@ pub view AddressesStep() {
 
 fn with_slots(unclear: [Unclear]) -> List<(Slot, Unclear)> {
   alike = unclear.group_by(lost => {
-    entry = lost.household.entries[0]
+    entry = lost.household.only_row()
     "{entry.name}/{entry.address}/{entry.phone}"
   })
 
@@ -101,9 +101,9 @@ fn with_slots(unclear: [Unclear]) -> List<(Slot, Unclear)> {
 }
 
 view Correction(slot: Slot, lost: Unclear) {
-  live draft = Text(draft_in(slot) else lost.household.entries[0].address)
+  live draft = Text(draft_in(slot) else lost.household.only_row().address)
   live line = lost.household.line()
-  live place = if @draft == lost.household.entries[0].address {
+  live place = if @draft == lost.household.only_row().address {
     lost.household.place
   } else {
     corrections.place_with(state.text, lost.household, @draft) else lost.household.place

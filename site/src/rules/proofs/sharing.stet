@@ -20,7 +20,7 @@ pub proof fn objections_are_heeded(rows: [Placed]) {
   claim if households.combine(rows) returns all {
     every household in all {
       every row in rows {
-        if has_say(row, household.name(), household.place) and may_be_quoted(household) {
+        if has_say(row, household.name(), household.place) and quote_for(household) is not none {
           row.entry.consent is :unrecorded | :everything
         }
       }
