@@ -36,8 +36,8 @@
 .paper tr { break-inside: avoid; background: none }
 .paper :is(th, td) { height: auto; padding: 1mm 2mm; border: 0.25mm solid #000; background: none; color: inherit; vertical-align: middle; white-space: normal; overflow-wrap: anywhere }
 .paper thead th { font-size: 9pt; font-weight: 700; line-height: 1.15 }
-.paper :is(.group, .group-start) { break-after: avoid }
-.paper .group th { border-top-width: 0.7mm; background: #eee; font-size: 1.05em; font-weight: 700 }
+.paper :is(.block-start, .group-start) { break-after: avoid }
+.paper .block-start th { border-top-width: 0.7mm; background: #eee; font-size: 1.05em; font-weight: 700 }
 .paper .group-start th { border-top-width: 1.2mm }
 .paper .group-names { display: block; font-weight: 700 }
 .paper h2 .group-names { font-size: 15pt }

@@ -103,7 +103,7 @@ test "switching to Japanese keeps the roster, and the sheets are in Japanese too
   go(tab, "印刷")
   expect tab.texts(css(".paper h2"))
     == ["Aコース", "Bコース", "Cコース", "Dコース", "本部用一覧", "住所不明リスト"]
-  expect tab.texts(css(".sheet .group"))[0] == "桜ヶ丘 1丁目1番"
+  expect tab.texts(css(".sheet .block-start"))[0] == "桜ヶ丘 1丁目1番"
   tab.click("English")
   expect tab.is_visible("55 rows")
 }

@@ -94,9 +94,9 @@ const same_answers: List<List<Text>> = [
 
 test "consent cells give their answer if they all mean the same, and otherwise aren't understood" {
   cells = same_answers.flatten()
-  for group in same_answers {
-    for (one, other) in group.flat_map(one => cells.map(other => (Text(one), Text(other)))) {
-      meant = if group.has(other) { consent.parse(group[0]) } else { :unreadable }
+  for synonyms in same_answers {
+    for (one, other) in synonyms.flat_map(one => cells.map(other => (Text(one), Text(other)))) {
+      meant = if synonyms.has(other) { consent.parse(synonyms[0]) } else { :unreadable }
       expect consent_under("同意,同意", "{one},{other}") == meant
       expect consent_under("同意,同意,電話,共有可否", "{one},{one},111,{other}") == meant
     }

@@ -104,8 +104,8 @@ pub fn distinct(texts: [Text]) -> List<Text> {
 
 // Returns the spelling that's used most, or the first of those that tie.
 pub fn commonest(spellings: [Text]) -> Text {
-  groups = spellings.group_by(spelling => Text(spelling)).values()
-  (groups.min_by(group => -group.size) else return "")[0]
+  repeats = spellings.group_by(spelling => Text(spelling)).values()
+  (repeats.min_by(same => -same.size) else return "")[0]
 }
 
 // Returns the text without the first of `prefixes` that it starts with.

@@ -18,7 +18,7 @@ pub fn Towns.new(addresses: [Address]) -> Towns {
   is_left_out = by_key.has("")
   by_key.retain((key, _) => not key.is_empty())
   lots = Map.of(by_key.keys(), key => (Text(key), by_key[key].map(found => found.lot)))
-  by_key.retain((_, group) => looks_like_town(group))
+  by_key.retain((_, naming_it) => looks_like_town(naming_it))
   keys = by_key.keys()
   full_keys = keys.filter(key => not keys.any(other => is_shortened(key, other)))
   trusted = if is_left_out { named_at_several_lots(full_keys, lots) } else { copy full_keys }
@@ -52,8 +52,8 @@ fn named_at_several_lots(full_keys: [Text], lots: Map<Text, List<Lot>>) -> List<
 
 // In "山田 1-2-3" the word before the numbers is a person. A town is written with no space after
 // it, or else has more than one building.
-fn looks_like_town(group: [Address]) -> Bool {
-  group.any(found => not found.town.has(' ') or found.lot != group[0].lot)
+fn looks_like_town(naming_it: [Address]) -> Bool {
+  naming_it.any(found => not found.town.has(' ') or found.lot != naming_it[0].lot)
 }
 
 // Whether `key` is `longer` without its prefecture, city or ward.

@@ -91,11 +91,11 @@ pub fn building_key(name: Str) -> Text {
 fn building_names(addresses: [Address]) -> BuildingNames {
   var names = BuildingNames()
   named = addresses.filter(found => not found.building.is_empty())
-  for (town, lot, key), group in named.group_by(
+  for (town, lot, key), in_building in named.group_by(
     found => (found.town, found.lot, building_key(found.building))
   ) {
     edit on_lot = names.get_or_insert((town, lot), Map())
-    on_lot[key] = best_spelling(group.map(found => found.building))
+    on_lot[key] = best_spelling(in_building.map(found => found.building))
   }
 
   names

@@ -78,7 +78,7 @@ pub view CheckSheet(round: Size, sheet: List<Line>, heading: Heading) {
 view BlockRow(line: Line) {
   lot = line.address.lot
 
-  <tr class="group">
+  <tr class="block-start">
     <th colspan="7">{say(:block(line.address.town, lot.district, lot.block)).trim()}</th>
   </tr>
 }

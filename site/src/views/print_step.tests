@@ -29,7 +29,7 @@ test "each sheet has its round's doors in order, and the details that were agree
   expect tab.texts(css(".sheet h2")) == ["Round A", "Round B"]
   expect tab.texts(css(".sheet .detail"))
     == ["2 households, 1-1-2 to 1-1-5 101", "3 households, 1-1-5 201 to 1-2-9"]
-  expect tab.texts(css(".sheet .group"))
+  expect tab.texts(css(".sheet .block-start"))
     == ["District 1, block 1", "District 1, block 1", "District 1, block 2"]
   expect tab.texts(css(".sheet .ending")) == ["End of round A", "End of round B"]
   expect tab.texts(css(".sheet td.stop")) == ["A1", "A2", "B1", "B2", "B3"]
@@ -330,7 +330,7 @@ test "a sheet with two groups marks where each begins, and names its block again
     "Group 2", "1-1-1", "1-1-3", "1-2-3", "1-2-4",
     "Round B Group 10", "Group 10", "1-2-1", "1-2-2", "1-2-5",
   ]
-  expect tab.texts(css(".group-start + .group + tr .stop")) == ["A1", "A3", "B1"]
+  expect tab.texts(css(".group-start + .block-start + tr .stop")) == ["A1", "A3", "B1"]
 }
 
 test "with the switch off, no paper names a group" {
