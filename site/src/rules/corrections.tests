@@ -1,4 +1,6 @@
-import ./rosters { households_in }
+import ./objectors { Filed }
+import ./papers { Papers }
+import ./rosters { households_in, papers_in, phones_on }
 
 test "a corrected address replaces all the address cells of its row" {
   text = "氏名,住所,建物名,同意\n山田,1-2,梅荘,○\n林"
@@ -159,4 +161,39 @@ test "a row isn't removed if a no's door depends on it" {
   all = households_in(text)
   expect sharing.values_of(all[0], :phone).is_empty() and all[2].place is :unclear(_)
   expect remove(text, all[2]) is none
+}
+
+fn quotes_on(papers: Papers) -> Int { papers.unclear.count(line => not line.as_written.is_empty()) }
+
+fn expect_no_more_after_removal(text: Str) {
+  before = papers_in(text)
+  for household in households_in(text) {
+    if household.place is :clear(_) { continue }
+    after = papers_in(remove(text, household) else continue)
+    expect phones_on(after).all(phone => phones_on(before).has(phone))
+    expect quotes_on(after) <= quotes_on(before)
+  }
+}
+
+type FewFiled = List<Filed> where it.size <= 6
+
+test "removing an unclear household never prints more of anyone else" (rows: FewFiled) {
+  lines = List.filled_by(rows.size, at => {
+    "{rows[at].name.written},{rows[at].home.written},{at},{rows[at].answer.cell}"
+  })
+
+  expect_no_more_after_removal("氏名,住所,電話,同意\n{lines.join("\n")}")
+}
+
+test "nor does it where towns and buildings are settled by other rows" {
+  addresses = ["1-2-3", "桜台1-2-3", "練馬区桜台1-2-3", "大阪市桜台1-2-4", "桜台1-2-5-101", "3-1-1"]
+  others =
+    each("森,1-2-5 梅荘102,,\n岡,1-2-5 松荘102,,", "森,練馬区桜台1-2-6,,\n岡,大阪市桜台1-2-7,,")
+  for (yes, no) in addresses.flat_map(a => addresses.map(b => (a, b))) {
+    for third in addresses {
+      expect_no_more_after_removal(
+        "氏名,住所,電話,同意\n山田 太郎,{yes},111,○\n山田,{no},,×\n林,{third},,\n{others}"
+      )
+    }
+  }
 }

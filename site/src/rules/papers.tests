@@ -1,90 +1,13 @@
 import ./corrections
 import ./door_groups { Members, households_for }
-import ./rosters { full_roster, households_in, papers_in }
+import ./rosters {
+  Answer, details_of, doors_on, full_roster, households_in, nothing, papers_in, sample_with,
+  unclear_on,
+}
 
 test "each detail goes to its own place on the line" {
   shared = papers_in(full_roster("林,1-1-1,2,111,杖,○")).sheets[0][0].shared
   expect shared == Shared { names: ["林"], people: ["2"], phones: ["111"], help: ["杖"] }
-}
-
-test "an unclear address is quoted only with full consent" {
-  unclear = papers_in(full_roster("林,1-1-1 車椅子,,,,○\n森,1-1-2 車椅子,,,,氏名のみ")).unclear
-  expect unclear.map(line => line.as_written) == ["1-1-1 車椅子", ""]
-  expect unclear[1].doubt.numbers == [1, 1, 2] and unclear[1].shared.names == ["森"]
-}
-
-const yamada = "山田 太郎,1-2-3 梅荘101,2,090-1111-2222,杖,○"
-
-const all_four = Shared {
-  names: ["山田 太郎"],
-  people: ["2"],
-  phones: ["090-1111-2222"],
-  help: ["杖"],
-}
-
-const nothing = Shared { names: [], people: [], phones: [], help: [] }
-
-fn doors_on(papers: Papers) -> List<(Text, Shared)> {
-  papers.sheets.flatten().map(line => (line.address.label(), line.shared))
-}
-
-fn unclear_on(papers: Papers) -> List<(Int, Text, Shared)> {
-  papers.unclear.map(line => (line.roster_line, line.known(), line.shared))
-}
-
-test "a no counts even if its row leaves off the room, or the building too" {
-  no_room = papers_in(full_roster("{yamada}\n山田 太郎,1-2-3 梅荘,,,,×"))
-  expect doors_on(no_room) == [("1-2-3 梅荘 101", nothing)]
-  expect unclear_on(no_room) == [(3, "1-2-3", nothing)]
-
-  no_building = papers_in(full_roster("{yamada}\n山田 太郎,1-2-3,,,,×"))
-  expect doors_on(no_building) == [("1-2-3", nothing), ("1-2-3 梅荘 101", nothing)]
-}
-
-test "a limited yes with an unreadable address narrows a full one" {
-  papers = papers_in(full_roster("{yamada}\n山田太郎,2001/2/3,,,,氏名のみ"))
-  expect doors_on(papers) == [("1-2-3 梅荘 101", Shared { ..nothing, names: ["山田 太郎"] })]
-  expect unclear_on(papers) == [(3, "?-?-?", Shared { ..nothing, names: ["山田太郎"] })]
-}
-
-test "a no counts between unclear rows that are spelled differently, and stops the quoting" {
-  papers = papers_in(full_roster("林,2丁目5番 角の家,2,111,杖,○\n林様,二丁目五番,,,,×"))
-  expect unclear_on(papers) == [(2, "2-5-?", nothing), (3, "2-5-?", nothing)]
-}
-
-test "a no counts even if its row has too few commas, or too many" {
-  for commas in 1..=6 {
-    papers = papers_in(full_roster("{yamada}\n山田 太郎,1-2-3 梅荘101{",".repeat(commas)}×"))
-    expect doors_on(papers) == [("1-2-3 梅荘 101", nothing)]
-  }
-}
-
-test "a no counts if its name has another form of a kanji" {
-  for (old_form, usual) in [
-    ("𠮷田 惠", "吉田 恵"), ("德永 眞", "徳永 真"), ("冨澤 龍", "富沢 竜"),
-  ] {
-    papers = papers_in(full_roster("{old_form},1-2-3,2,111,杖,○\n{usual},1-2-3,,,,×"))
-    expect doors_on(papers) == [("1-2-3", nothing)]
-  }
-}
-
-test "a no at another building number is someone else's" {
-  papers = papers_in(full_roster("{yamada}\n山田 太郎,2-5-1,,,,×"))
-  expect doors_on(papers) == [("1-2-3 梅荘 101", all_four), ("2-5-1", nothing)]
-}
-
-test "a blank under the same name neither objects nor borrows the yes" {
-  papers = papers_in(full_roster("{yamada}\n山田 太郎,1-2-3 梅荘,2,,,"))
-  expect doors_on(papers) == [("1-2-3 梅荘 101", all_four)]
-  expect unclear_on(papers) == [(3, "1-2-3", nothing)]
-}
-
-test "a no counts if its name or its town is a ditto" {
-  named = papers_in(full_roster("{yamada}\n同上,同上,,,,×"))
-  expect doors_on(named) == [("1-2-3 梅荘 101", nothing)]
-
-  in_town = papers_in(full_roster("林,桜台1-2-3,,111,,○\n林,\u{3003}1-2-3,,,,×"))
-  expect doors_on(in_town) == [("桜台1-2-3", nothing)]
 }
 
 test "a ditto doesn't print what the row above keeps private" {
@@ -95,16 +18,8 @@ test "a ditto doesn't print what the row above keeps private" {
   expect doors_on(named) == []
 }
 
-const sample: Str = embed "../sample.csv"
-
-fn sample_with(more: Str) -> Papers { papers_in("{sample.trim()}\n{more}") }
-
 // Each household's round or line, its address and its details.
 const sample_papers: Str = embed "../sample_papers.txt"
-
-fn details_of(shared: Shared) -> Text {
-  (shared.names + shared.people + shared.phones + shared.help).join("|")
-}
 
 test "the sample's papers don't change" {
   papers = sample_with("")
@@ -139,17 +54,6 @@ test "where no other row names a town, one row's town isn't given to the rest" {
   patient = papers_in(full_roster("{locals}\n大野,入院中1-2-5,,,,×"))
   expect patient.sheets == landlord.sheets
   expect unclear_on(patient) == [(5, "1-2-5", nothing)]
-}
-
-table Answer  | cell: Str {
-  yes         | "○"
-  phone_only  | "電話のみ"
-  name_only   | "氏名のみ"
-  people_only | "人数のみ"
-  help_only   | "支援のみ"
-  blank       | ""
-  no          | "×"
-  unsure      | "確認中"
 }
 
 table Column | heading: Str {
@@ -465,189 +369,6 @@ test "the papers have one line for each name at each house, and for each unclear
   expect papers.unclear.size == residents.count(resident => resident.house == 0)
 }
 
-// `building` is the same for clear addresses with the same town and numbers, and `door` for those
-// that are the same in every part. Both are none if it's unclear.
-table Home      | written: Str                    | building: Int? | door: Int? {
-  room          | "桜台1-2-3 梅荘101"             | 1              | 1
-  room_in_kanji | "桜台一丁目二番三号 梅荘一〇一" | 1              | 1
-  next_room     | "桜台1-2-3 梅荘102"             | 1              | 2
-  next_floor    | "桜台1-2-3 梅荘2階101"          | 1              | 3
-  next_building | "桜台1-2-3 松荘101"             | 1              | 4
-  house         | "桜台1-2-3"                     | 1              | 5
-  next_number   | "桜台1-2-4"                     | 2              | 6
-  next_block    | "桜台1-3-3"                     | 3              | 7
-  next_area     | "桜台2-2-3"                     | 4              | 8
-  next_town     | "緑町1-2-3"                     | 5              | 9
-  no_room       | "桜台1-2-3 梅荘"                | none           | none
-  no_number     | "桜台2丁目5番"                  | none           | none
-  date          | "2001/2/3"                      | none           | none
-}
-
-table Name    | written: Str | person: Int? {
-  yamada      | "山田 太郎"  | 1
-  yamada_sama | "山田太郎様" | 1
-  hayashi     | "林"         | 2
-  relative    | "山田 キヨ"  | 3
-  surname     | "山田様"     | 4
-  given_name  | "太郎"       | 5
-  nameless    | ""           | none
-}
-
-table may_stand_for(short: Name, long: Name) -> Bool {
-  :nameless | _                                    => true
-  :surname  | :yamada or :yamada_sama or :relative => true
-  _         | _                                    => false
-}
-
-data Filed { name: Name, home: Home, answer: Answer }
-
-fn may_be_one_person(a: Filed, b: Filed) -> Bool {
-  if a.name.person is not none and a.name.person == b.name.person {
-    return a.home.building is none or b.home.building is none or a.home.building == b.home.building
-  }
-
-  a.home.door is not none
-    and a.home.door == b.home.door
-    and (may_stand_for(a.name, b.name) or may_stand_for(b.name, a.name))
-}
-
-// Each row has a phone of its own, so the papers show whose was printed.
-fn expect_answers_kept(rows: [Filed]) {
-  text = List.filled_by(rows.size, at => {
-    "{rows[at].name.written},{rows[at].home.written},,{at},,{rows[at].answer.cell}"
-  })
-
-  papers = papers_in(full_roster(text.join("\n")))
-  phones = phones_on(papers)
-  for at, row in rows {
-    answers = rows.filter(other => may_be_one_person(row, other)).map(other => other.answer)
-    is_refused = answers.any(answer => answer is not :yes | :phone_only | :blank)
-    expect phones.has("{at}") == (row.answer is :yes | :phone_only and not is_refused)
-
-    line = papers.unclear.first_where(lost => lost.roster_line == at + 2) else continue
-    is_limited = row.answer is not :yes or answers.any(answer => answer is not :yes | :blank)
-    expect line.as_written == if is_limited { "" } else { row.home.written }
-  }
-}
-
-test "a row is printed just when it agrees, and no row that may be the same person objects" (
-  rows: List<Filed>,
-) {
-  expect_answers_kept(rows)
-}
-
-test "that holds for a yes and a no at every pair of addresses" {
-  for first in Home.all {
-    for second in Home.all {
-      expect_answers_kept([
-        Filed { name: :yamada, home: first, answer: :yes },
-        Filed { name: :yamada_sama, home: second, answer: :no },
-      ])
-    }
-  }
-}
-
-test "and under every pair of names, at one door and at any other" {
-  for (agreeing, objecting) in Name.all.flat_map(a => Name.all.map(b => (a, b))) {
-    for home in Home.all {
-      for answer in [Answer.no, :name_only, :phone_only, :unsure, :blank] {
-        expect_answers_kept([
-          Filed { name: agreeing, home: :room, answer: :yes },
-          Filed { name: objecting, home, answer },
-        ])
-      }
-    }
-  }
-}
-
-table Extra     | heading: Str             | can_object: Bool {
-  for_phone     | "同意（電話）"           | true
-  date          | "同意日"                 | true
-  in_the_middle | "写真掲載の同意の有無"   | true
-  spaced        | "同\u{3000}意 書"        | true
-  turned_around | "不同意"                 | true
-  english       | "Photo CONSENT"          | true
-  wide          | "Ｃｏｎｓｅｎｔ (phone)" | true
-  dues          | "会費"                   | false
-  remarks       | "備考"                   | false
-}
-
-data ExtraCell { column: Extra, answer: Answer, is_first: Bool }
-
-// 林 has a row under these columns, and agrees to everything in a second list.
-fn expect_columns_kept(answer: Answer, extras: [ExtraCell]) {
-  var headings = "氏名,住所,電話,同意", cells = "林,1-1-1,111,{answer.cell}"
-  for extra in extras {
-    (heading, cell) = (extra.column.heading, extra.answer.cell)
-    headings = if extra.is_first { "{heading},{headings}" } else { "{headings},{heading}" }
-    cells = if extra.is_first { "{cell},{cells}" } else { "{cells},{cell}" }
-  }
-
-  second_list = "氏名,住所,電話,同意\n林,1-1-1 梅荘101,222,○"
-  is_stopped = extras.any(extra => {
-    extra.column.can_object and extra.answer is not :yes | :blank | :unsure
-  })
-
-  meant = if is_stopped { Answer.no } else { answer }
-  expect papers_in("{headings}\n{cells}\n{second_list}")
-    == papers_in("氏名,住所,電話,同意\n林,1-1-1,111,{meant.cell}\n{second_list}")
-}
-
-test "a row has the papers of a no if any column about consent objects, and otherwise its own" (
-  answer: Answer,
-  extras: List<ExtraCell>,
-) {
-  expect_columns_kept(answer, extras)
-}
-
-test "that holds for every such heading and pair of answers" {
-  for column in Extra.all {
-    for (own, answer) in Answer.all.flat_map(a => Answer.all.map(b => (a, b))) {
-      expect_columns_kept(own, [ExtraCell { column, answer, is_first: false }])
-    }
-  }
-}
-
-fn phones_on(papers: Papers) -> List<Text> {
-  papers.sheets.flatten().flat_map(line => line.shared.phones)
-    + papers.unclear.flat_map(line => line.shared.phones)
-}
-
-fn quotes_on(papers: Papers) -> Int { papers.unclear.count(line => not line.as_written.is_empty()) }
-
-type FewFiled = List<Filed> where it.size <= 6
-
-test "removing an unclear household never prints more of anyone else" (rows: FewFiled) {
-  lines = List.filled_by(rows.size, at => {
-    "{rows[at].name.written},{rows[at].home.written},{at},{rows[at].answer.cell}"
-  })
-
-  expect_no_more_after_removal("氏名,住所,電話,同意\n{lines.join("\n")}")
-}
-
-test "nor does it where towns and buildings are settled by other rows" {
-  addresses = ["1-2-3", "桜台1-2-3", "練馬区桜台1-2-3", "大阪市桜台1-2-4", "桜台1-2-5-101", "3-1-1"]
-  others =
-    each("森,1-2-5 梅荘102,,\n岡,1-2-5 松荘102,,", "森,練馬区桜台1-2-6,,\n岡,大阪市桜台1-2-7,,")
-  for (yes, no) in addresses.flat_map(a => addresses.map(b => (a, b))) {
-    for third in addresses {
-      expect_no_more_after_removal(
-        "氏名,住所,電話,同意\n山田 太郎,{yes},111,○\n山田,{no},,×\n林,{third},,\n{others}"
-      )
-    }
-  }
-}
-
-fn expect_no_more_after_removal(text: Str) {
-  before = papers_in(text)
-  for household in households_in(text) {
-    if household.place is :clear(_) { continue }
-    after = papers_in(corrections.remove(text, household) else continue)
-    expect phones_on(after).all(phone => phones_on(before).has(phone))
-    expect quotes_on(after) <= quotes_on(before)
-  }
-}
-
 test "the numbers that are missing from an unclear address are marked" {
   unclear = papers_in(full_roster("林,2丁目5番\n森,どこか")).unclear
   expect unclear.map(line => line.known()) == ["2-5-?", "?-?-?"]
@@ -837,56 +558,6 @@ test "a second list's no counts if one of its headings begins with a numeral" {
   refused = papers_in("{agreed}\n氏名,同意,2027年の確認日,備考\n林 花子,×,1月5日,")
   expect doors_on(refused) == [("1-1-2", nothing)]
   expect unclear_on(refused) == [(4, "?-?-?", nothing)]
-}
-
-table Withdrawal | cell: Str   | is_one: Bool {
-  blank          | ""          | false
-  space          | "\u{3000}"  | false
-  in_kana        | "なし"      | false
-  mixed          | " 無し"     | false
-  in_kanji       | "無"        | false
-  yes            | "あり"      | true
-  circle         | "○"         | true
-  cross          | "×"         | true
-  no             | "no"        | true
-  only           | "電話のみ"  | true
-  date           | "2027/1/5"  | true
-  short_date     | "27-1-5"    | true
-  ditto          | "同上"      | true
-  more_words     | "なし→撤回" | true
-}
-
-const withdrawal_headings: [Str] = [
-  "同意撤回",
-  "撤回日",
-  "同意（撤回）",
-  "同意の撤\u{3000}回の有無",
-  "電話（撤回）",
-]
-
-// A no here reaches a namesake at the same number, a longer name at the door, and a quoted address.
-const within_reach =
-  "氏名,住所,電話,同意\n林,1-1-1 梅荘101,222,○\n林 実,1-1-1,333,○\n林,2丁目,444,○"
-
-test "a row that has withdrawn has the papers of a no, and one that hasn't has its own" {
-  heading = withdrawal_headings[each(0..withdrawal_headings.size)]
-  for (own, withdrawal) in Answer.all.flat_map(a => Withdrawal.all.map(b => (a, b))) {
-    meant = if withdrawal.is_one { Answer.no } else { own }
-
-    // The second of these lists has no address column, so one might be guessed.
-    for (headings, cells) in [("氏名,住所,電話", "林,1-1-1,111"), ("氏名,電話", "林,111")] {
-      list = "{headings},同意,{heading}\n{cells},{own.cell},{withdrawal.cell}"
-      expect papers_in("{within_reach}\n{list}")
-        == papers_in("{within_reach}\n{headings},同意\n{cells},{meant.cell}")
-    }
-  }
-}
-
-test "a list of withdrawals needs no consent column, even if its row has a cell too many" {
-  for cells in ["あり", ",あり"] {
-    expect papers_in("{within_reach}\n氏名,同意撤回\n林,{cells}")
-      == papers_in("{within_reach}\n氏名,同意\n林,×")
-  }
 }
 
 test "a wing that's written both ways is printed with its 号棟, whichever comes first" {

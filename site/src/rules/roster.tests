@@ -1,5 +1,5 @@
 import ./headings { Role }
-import ./rosters { entries_in }
+import ./rosters { consent_under, entries_in }
 
 test "columns are found by their headings, in any order, and the others are ignored" {
   text = "同意\t班\tお名前\t電話（携帯）\t住所\t世帯人数\t要支援\t備考\n○\t3\t山田 花\t０９０－１\t1-2-3\t２\t杖\t会費未納"
@@ -50,10 +50,6 @@ test "a no in such a column doesn't make a short row's number of people a room" 
   expect entry.address == "1-2-3 ?" and entry.vetoes == [:objection]
 }
 
-fn consent_under(headings: Str, cells: Str) -> Consent {
-  entries_in("氏名,住所,{headings}\n山田,1-2-3,{cells}")[0].consent
-}
-
 // Every one of these rows is short.
 test consent_under {
   // The yes may be the next column's.
@@ -79,28 +75,6 @@ test consent_under {
   "要支援,電話,同意,備考", "なし,111,○" => :everything
   "電話,同意,会費", "111,×"             => :refused
   "電話,同意,会費", "111"               => :unrecorded
-}
-
-// The claims compare what the cells were read as, so they can't tell which ones mean the same.
-const same_answers: List<List<Text>> = [
-  ["○", "可", "YES"],
-  ["×", "不可"],
-  ["", " "],
-  ["氏名のみ", "名前だけ", "氏名と名前のみ"],
-  ["氏名と電話のみ", "電話・名前だけ", "phone and name only"],
-  ["電話のみ"],
-  ["確認中", "氏名", "のみ"],
-]
-
-test "consent cells give their answer if they all mean the same, and otherwise aren't understood" {
-  cells = same_answers.flatten()
-  for synonyms in same_answers {
-    for (one, other) in synonyms.flat_map(one => cells.map(other => (Text(one), Text(other)))) {
-      meant = if synonyms.has(other) { consent.parse(synonyms[0]) } else { :unreadable }
-      expect consent_under("同意,同意", "{one},{other}") == meant
-      expect consent_under("同意,同意,電話,共有可否", "{one},{one},111,{other}") == meant
-    }
-  }
 }
 
 test "a household's row isn't taken for headings" {

@@ -1,4 +1,4 @@
-import ./rosters { brief_roster, households_in }
+import ./rosters { brief_roster, full_roster, households_in, papers_in }
 
 test "a no on one row outweighs a yes on another" {
   household = households_in(brief_roster("林,1-2-3,○,111\n林,1-2-3,×,222"))[0]
@@ -17,4 +17,10 @@ test "a row with no answer neither objects nor borrows another row's yes" {
   expect values_of(household, :phone) == ["111"]
   expect values_of(household, :help).is_empty()
   expect not has_mixed_consent(household)
+}
+
+test "an unclear address is quoted only with full consent" {
+  unclear = papers_in(full_roster("林,1-1-1 車椅子,,,,○\n森,1-1-2 車椅子,,,,氏名のみ")).unclear
+  expect unclear.map(line => line.as_written) == ["1-1-1 車椅子", ""]
+  expect unclear[1].doubt.numbers == [1, 1, 2] and unclear[1].shared.names == ["森"]
 }
