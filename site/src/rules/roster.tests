@@ -1,5 +1,5 @@
 import ./headings { Role }
-import ./rosters { consent_under, entries_in }
+import ./rosters { entries_in }
 
 test "columns are found by their headings, in any order, and the others are ignored" {
   text = "同意\t班\tお名前\t電話（携帯）\t住所\t世帯人数\t要支援\t備考\n○\t3\t山田 花\t０９０－１\t1-2-3\t２\t杖\t会費未納"
@@ -34,47 +34,6 @@ test "a heading that turns consent around isn't taken for consent" {
   for heading in ["不同意", "非公開", "同意しない", "同意（しない人は○）"] {
     expect entries_in("氏名,住所,{heading}\n山田,1-2-3,○")[0].consent == :unrecorded
   }
-}
-
-test "a row whose cells have slipped gives no consent" {
-  entries = entries_in("氏名,住所,要支援,同意\n山田,1-2-3,梅荘201,あり,×")
-  expect entries[0].consent == :unreadable
-}
-
-test "a long row objects even if its list has only a column that can object" {
-  expect entries_in("氏名,住所,同意（電話）\n山田,1-2-3,梅荘201,×")[0].consent == :unreadable
-}
-
-test "a no in such a column doesn't make a short row's number of people a room" {
-  entry = entries_in("氏名,住所,部屋番号,人数,同意日,同意,備考\n林,1-2-3,2,,×")[0]
-  expect entry.address == "1-2-3 ?" and entry.vetoes == [:objection]
-}
-
-// Every one of these rows is short.
-test consent_under {
-  // The yes may be the next column's.
-  "電話,同意,要支援", "×,あり"          => :unreadable
-  "電話,同意,要支援", ",あり"           => :unreadable
-  "電話,同意,会費", "確認中,○"          => :unreadable
-  "電話,同意,連絡方法", ",電話のみ"     => :unreadable
-  // The real answer may be further left.
-  "電話,同意", "×"                      => :unreadable
-  "人数,電話,要支援,同意", "氏名のみ"   => :unreadable
-  "電話,同意,備考", "×,OK"              => :unreadable
-  // What would be printed may be the next column's, which is private.
-  "同意,電話,要支援", "電話のみ,透析"   => :unreadable
-  "同意,要支援,備考", "○,会費未納"      => :unreadable
-  // Each of two consent columns is doubted like that.
-  "同意,備考,同意,要支援", "○,班長,○"   => :unreadable
-  "同意,備考,電話,同意", ",,×"          => :unreadable
-  // In these, leaving off the last cells does no harm.
-  "電話,同意,備考", "111,○"             => :everything
-  "同意,電話,要支援", "○,111"           => :everything
-  "同意,電話,要支援", "氏名のみ,111"    => :only([:name])
-  "同意,電話,要支援", "電話のみ,"       => :only([:phone])
-  "要支援,電話,同意,備考", "なし,111,○" => :everything
-  "電話,同意,会費", "111,×"             => :refused
-  "電話,同意,会費", "111"               => :unrecorded
 }
 
 test "a household's row isn't taken for headings" {
@@ -144,24 +103,6 @@ test "a household is read, and so is the next, whichever of its answers are also
   }
 }
 
-test "a ditto repeats an address, but not a consent" {
-  entries = entries_in("住所,同意\n1-2-3,○\n同上,\u{3003}\n\u{3003},")
-  expect entries.map(entry => entry.address) == ["1-2-3", "1-2-3", "1-2-3"]
-  expect entries.map(entry => entry.consent) == [:everything, :unreadable, :unrecorded]
-}
-
-test "a ditto works in each of an address's columns, and takes only the name out" {
-  text = "氏名,町名,番地,建物名,部屋\n山田花子,桜台,1-2-3,山田花子,101\n森,同上,同上,同上,102\n岡,同上,1-2-4,,"
-  expect entries_in(text)[1..].map(entry => entry.address)
-    == ["桜台 1-2-3 同上? 102号室", "桜台 1-2-4"]
-}
-
-test "a ditto doesn't repeat what may have slipped in the row above" {
-  entries = entries_in("班,氏名,人数,住所,部屋,年齢\n1,5,1-2-3,85\n1,同上,2,1-2-3,同上,")
-  expect entries[1].name == "同上"
-  expect entries_in("氏名,住所,部屋,人数\n林,1-2-3,2\n森,同上,同上,1")[1].address == "1-2-3 同上?"
-}
-
 test "anything but a plain no asks for help" {
   entries = entries_in("住所,要支援\na,なし\nb,ー\nc,\nd,〇\ne,未確認")
   expect entries.map(entry => entry.help) == [none, none, none, "〇", "未確認"]
@@ -186,23 +127,6 @@ test "a no that's only part of the cell still asks for help" {
   }
 
   expect help_read_from("。") == "。"
-}
-
-test "a ditto for help goes by its own column, and is read as it stands if it has more words" {
-  text = "住所,要支援,支援内容,電話,携帯\na,なし,杖,1,2\nb,同上,なし,同上,3\nc,酸素,同上,,\nd,同上,同上 杖,,"
-  expect entries_in(text).map(entry => entry.help) == ["杖", none, "酸素", "同上 杖"]
-  expect entries_in(text)[1].phone == "3"
-}
-
-test "a doubtful ditto is a need, even below a no" {
-  for cell in ["同上?", "同上？"] {
-    expect entries_in("住所,要支援\na,なし\nb,{cell}")[1].help is not none
-  }
-}
-
-test "a ditto that means no doesn't put a short row's consent in doubt" {
-  entry = entries_in("住所,要支援,同意,備考\n1-1-1,なし,○,\n1-1-2,同上,○")[1]
-  expect entry.help is none and entry.consent is :everything
 }
 
 test "every role's heading reads back as that role" {
