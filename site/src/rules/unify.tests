@@ -1,3 +1,5 @@
+import ./rosters { doors_on, full_roster, nothing, papers_in, sample_with, unclear_on }
+
 fn label_of(placed: Placed) -> Text {
   match placed.place {
     :clear(found) => found.label()
@@ -219,4 +221,32 @@ test "a row whose town isn't trusted changes no other address, wherever it's add
 
 test "the town that's named first stays first when a longer spelling of it is added" {
   expect_untrusted_rows_idle(["東区本町1-1-1", "西区本町1-1-1", "本町1-1-2", "北市東区本町1-1-1"])
+}
+
+test "a landlord's town, or a mistyped one, leaves the sample's sheets as they were" {
+  for address in ["大阪市北区梅田1-1-3", "桜ヶ岡1-2-12", "大阪府豊中市桜ヶ丘1-1-3"] {
+    papers = sample_with("大野 正,{address},1,,,○,家主")
+    expect papers.unclear.map(line => line.roster_line) == [30, 39, 46, 57]
+    expect papers.sheets == sample_with("").sheets
+  }
+}
+
+test "where no other row names a town, one row's town isn't given to the rest" {
+  locals = "林,1-2-3,,,,○\n森,1-2-4,,,,○\n岡,2-1-1,,,,○"
+  landlord = papers_in(full_roster("{locals}\n大野,大阪市北区梅田3-1-1,,,,○"))
+  expect doors_on(landlord).map(door => door.0) == ["1-2-3", "1-2-4", "2-1-1"]
+  expect landlord.unclear.map(line => line.known()) == ["大阪市北区梅田3-1-1"]
+
+  patient = papers_in(full_roster("{locals}\n大野,入院中1-2-5,,,,×"))
+  expect patient.sheets == landlord.sheets
+  expect unclear_on(patient) == [(5, "1-2-5", nothing)]
+}
+
+test "a wing that's written both ways is printed with its 号棟, whichever comes first" {
+  rows = ["山田,1-2-4-2-101,○", "林,1-2-4 2号棟102,○"]
+  for ordered in [rows.list(), rows.reversed()] {
+    papers = papers_in("氏名,住所,同意\n{ordered.join("\n")}")
+    expect papers.sheets[0].map(line => line.address.label())
+      == ["1-2-4 2号棟 101", "1-2-4 2号棟 102"]
+  }
 }
