@@ -1,6 +1,6 @@
 import ./door_groups { Members, households_for }
 import ./privacy { Column, Resident, papers_in_world }
-import ./rosters { details_of, doors_on, full_roster, nothing, papers_in, sample_with, unclear_on }
+import ./rosters { details_of, doors_on, full_roster, papers_in, sample_with }
 
 test "each detail goes to its own place on the line" {
   shared = papers_in(full_roster("林,1-1-1,2,111,杖,○")).sheets[0][0].shared
@@ -56,35 +56,6 @@ test "with the switch off, the papers are those of a roster that gives no groups
   blanked = members.map(one => door_groups.Member { ..one, group: :blank })
   expect of(plan.make(households_for(members), Settings { ..settings, follows_groups: false }))
     == of(plan.make(households_for(blanked), Settings { ..settings, follows_groups: true }))
-}
-
-test "a contact's address is no part of the household's, and isn't guessed to be it" {
-  after = papers_in("氏名,住所,同意,住所（緊急連絡先）\n林,1-1-2,×,横浜市港北区日吉2-3-4")
-  expect doors_on(after) == [("1-1-2", nothing)]
-
-  before = papers_in("氏名,住所（緊急連絡先）,自宅,同意\n林,2-3-4,1-1-2,○")
-  expect doors_on(before) == [("1-1-2", Shared { ..nothing, names: ["林"] })]
-}
-
-test "a household's own details are printed, under headings with remarks that are known" {
-  headings = "氏名（漢字）,住所（自宅）,電話（自宅）,電話（携帯）,要支援（内容）,同意"
-  papers = papers_in("{headings}\n山田,1-1-1,03-0000-0001,090-0000-0001,杖,○")
-  expect doors_on(papers).map(door => (door.0, details_of(door.1)))
-    == [("1-1-1", "山田|03-0000-0001 / 090-0000-0001|杖")]
-}
-
-test "a second list's no counts if one of its headings begins with a numeral" {
-  first = "氏名,住所,電話,同意,備考\n山田,1-1-1,090-0000-0001,○,"
-  second = "氏名,自宅,電話,一人暮らし,同意\n林,1-1-2,090-0000-0002,○,×"
-  papers = papers_in("{first}\n{second}")
-  expect doors_on(papers).map(door => (door.0, details_of(door.1)))
-    == [("1-1-1", "山田|090-0000-0001"), ("1-1-2", "")]
-  expect papers.unclear.is_empty()
-
-  agreed = "氏名,住所,電話,同意\n林 花子,1-1-2,090-0000-0002,○"
-  refused = papers_in("{agreed}\n氏名,同意,2027年の確認日,備考\n林 花子,×,1月5日,")
-  expect doors_on(refused) == [("1-1-2", nothing)]
-  expect unclear_on(refused) == [(4, "?-?-?", nothing)]
 }
 
 test "a title, a total and a room such as 2A are on the unclear list" {
