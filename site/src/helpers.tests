@@ -54,3 +54,12 @@ pub fn set_teams(tab: BrowserTab, teams: Int) {
   tab.type("Teams", "{teams}")
   tab.press("enter")
 }
+
+// What the sheets show beside each door. The master list has the same, but spaced by its style.
+pub fn details_in(tab: BrowserTab) -> List<Text> {
+  go(tab, "Print")
+  details = tab.texts(css(".sheet .who"))
+  expect tab.texts(css(".everyone .who")).map(text => text.replace(" ", ""))
+    == details.map(text => text.replace(" ", ""))
+  details
+}
