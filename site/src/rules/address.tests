@@ -70,7 +70,7 @@ test "a circle among kanji numerals is a zero" {
   expect label_of("1-2-3 梅荘二○一号") == "1-2-3 梅荘 201"
 }
 
-test "rooms and floors" {
+test "a room and its floor are read from an address" {
   expect label_of("1-2-3-201") == "1-2-3 201"
   expect label_of("1丁目2番3-201号") == "1-2-3 201"
   expect label_of("1-2-3 桜団地Ａー３０５") == "1-2-3 桜団地A 305"
@@ -196,7 +196,7 @@ test "what's printed for a door tells it from every other in its building" {
   }
 }
 
-test "no text makes it panic" (text: Text) {
+test "no text makes reading an address panic" (text: Text) {
   _ = parse(text)
   _ = parse("1-2-3{text}")
 }

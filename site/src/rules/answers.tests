@@ -62,7 +62,7 @@ test "a row has the papers of a no if any column about consent objects, and othe
   expect_columns_kept(answer, extras)
 }
 
-test "that holds for every such heading and pair of answers" {
+test "each heading about consent, and no other, lets a no or an only stop a row of any answer" {
   for column in Extra.all {
     for (own, answer) in Answer.all.flat_map(a => Answer.all.map(b => (a, b))) {
       expect_columns_kept(own, [ExtraCell { column, answer, is_first: false }])

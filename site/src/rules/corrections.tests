@@ -185,7 +185,7 @@ test "removing an unclear household never prints more of anyone else" (rows: Few
   expect_no_more_after_removal("氏名,住所,電話,同意\n{lines.join("\n")}")
 }
 
-test "nor does it where towns and buildings are settled by other rows" {
+test "a removal prints no more of anyone else where other rows settle towns and buildings" {
   addresses = ["1-2-3", "桜台1-2-3", "練馬区桜台1-2-3", "大阪市桜台1-2-4", "桜台1-2-5-101", "3-1-1"]
   others =
     each("森,1-2-5 梅荘102,,\n岡,1-2-5 松荘102,,", "森,練馬区桜台1-2-6,,\n岡,大阪市桜台1-2-7,,")

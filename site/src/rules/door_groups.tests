@@ -58,7 +58,8 @@ fn own_group(home: Home, members: [Member]) -> Int? {
   members.filter(one => one.home == home).filter_map(one => one.group.number).first()
 }
 
-// The ticket's rule, word for word. "No group" is 0.
+// A door has its own rows' group, or else that of the nearest door before it in its block, or else
+// the nearest after. "No group" is 0.
 pub fn group_by_model(home: Home, members: [Member]) -> Int {
   in_block = Home.all.filter(other => other.block == home.block)
   before = in_block.filter(other => Int(other) < Int(home))

@@ -43,7 +43,7 @@ test "a list keeps its headings and its rows, whichever role is chosen beside an
   }
 }
 
-test "a long row's last cell doesn't become its address when the list is given that column" {
+test "a long row's last cell doesn't become its address when its list is given an address column" {
   text = "氏名,同意,住所（緊急連絡先）\n山田, 太郎,○,2-3-4"
   expect entries_in(with_address_column(text, sections_of(text)[0]))[0].address == ""
 }

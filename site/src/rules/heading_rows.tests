@@ -101,7 +101,9 @@ test "an unknown heading doesn't stop a row being headings, whichever numeral it
   }
 }
 
-test "nor does a year" { expect_headings(["氏名", "同意", "2026", "2027"]) }
+test "a year doesn't stop a row being headings" {
+  expect_headings(["氏名", "同意", "2026", "2027"])
+}
 
 test "a second list's circles aren't read as the first list's consent" {
   for headings in ["氏名,自宅住所,要支援", "会員名,住所,会費"] {

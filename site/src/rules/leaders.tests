@@ -101,7 +101,8 @@ fn listing(rows: [Listed]) -> Text {
   text
 }
 
-// The ticket's rule, with README.md's for consent.
+// The first marked row that gives the group leads it. Its name and phone are the first that its
+// household's rows agree to, unless a namesake who may live in the same building objects.
 fn leader_by_model(number: Int, rows: [Listed]) -> Leader {
   marked = rows.find_where(row => row.remark.is_mark and row.member.group.number == number)
     else return Leader {}

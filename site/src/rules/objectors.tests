@@ -136,7 +136,7 @@ test "a row is printed just when it agrees, and no row that may be the same pers
   expect_answers_kept(rows)
 }
 
-test "that holds for a yes and a no at every pair of addresses" {
+test "a no holds back a namesake's yes just where they may be one person, at any two addresses" {
   for first in Home.all {
     for second in Home.all {
       expect_answers_kept([
@@ -147,7 +147,7 @@ test "that holds for a yes and a no at every pair of addresses" {
   }
 }
 
-test "and under every pair of names, at one door and at any other" {
+test "an objection holds back a yes just where they may be one person, under any two names" {
   for (agreeing, objecting) in Name.all.flat_map(a => Name.all.map(b => (a, b))) {
     for home in Home.all {
       for answer in [Answer.no, :name_only, :phone_only, :unsure, :blank] {

@@ -97,7 +97,7 @@ fn papers_beside_neighbors(name: Str, address: Str) -> Papers {
   papers_in(full_roster("岡,中野2-1-1 山田荘101,,,,\n森,中野2-1-2,,,,\n{name},{address},,,,×"))
 }
 
-test "nor does changing a phone that was typed in the address cell" {
+test "changing a phone that was typed in the address cell changes nothing on paper" {
   phones = ["03-1234-5678", "06(8765)4321", "TEL 04-2222-3333", "45-6789", "090-1111-2222"]
   for before in ["", "中野", "中野1-2-3 梅荘201 "] {
     papers = phones.map(phone => papers_beside_neighbors("林", "{before}{phone}"))
@@ -105,7 +105,7 @@ test "nor does changing a phone that was typed in the address cell" {
   }
 }
 
-test "nor does changing a name that was typed as the building, however short it is" {
+test "changing a name that was typed as the building, even a short one, changes nothing on paper" {
   names = ["山田 花子", "林 直子", "林直子", "原 実", "岸"]
   for title in ["", "様"] {
     papers = names.map(name => papers_beside_neighbors(name, "1-2-3 {name}{title} 201"))
@@ -118,7 +118,7 @@ test "nor does changing a name that was typed as the building, however short it 
   }
 }
 
-test "nor does changing the private words in an address that the next row repeats" {
+test "changing private words in an address that the next row repeats changes nothing on paper" {
   (before, after) = each(("", " 入院中"), ("", " 201"), ("2丁目", ""), ("", ""))
   ditto = each("同上", "\u{3003}")
   papers = ["山田花子", "林ハナコ"].map(name => {

@@ -87,7 +87,7 @@ fn Resident.piece(self, grain: Grain) -> (Int, Int) {
   (Int(@block), within_block)
 }
 
-test "the same goes for apartments and repeated rows, whatever is kept whole" (
+test "with apartments and repeated rows, no cut beats the longest round, whatever is kept whole" (
   residents: FewResidents,
   teams: FewTeams,
   drawn: Settings,
@@ -153,7 +153,7 @@ fn best_by_sharing(groups: [List<Int>], teams: Int) -> Int {
 
 type SomeTeams = Int where 1 <= it <= 7
 
-test "with groups, the rounds are as short as trying every way that the ticket allows" (
+test "with groups, no way of splitting or joining them has a shorter longest round" (
   members: Members,
   teams: SomeTeams,
   drawn: Settings,

@@ -13,7 +13,7 @@ test "a long row objects even if its list has only a column that can object" {
   expect entries_in("氏名,住所,同意（電話）\n山田,1-2-3,梅荘201,×")[0].consent == :unreadable
 }
 
-test "a no in such a column doesn't make a short row's number of people a room" {
+test "a no in a column that can only object doesn't make a short row's number of people a room" {
   entry = entries_in("氏名,住所,部屋番号,人数,同意日,同意,備考\n林,1-2-3,2,,×")[0]
   expect entry.address == "1-2-3 ?" and entry.vetoes == [:objection]
 }
@@ -82,7 +82,7 @@ fn expect_private_despite(slip: Slip, column: Column, residents: [Resident], ord
   expect papers[0] == papers[1]
 }
 
-test "nor does it if a row has a missing or an extra cell" (
+test "no private detail changes the papers if a row has a missing or an extra cell" (
   slip: Slip,
   column: Column,
   slipped: Resident,
@@ -92,7 +92,7 @@ test "nor does it if a row has a missing or an extra cell" (
   expect_private_despite(slip, column, [slipped].list() + others, starting_with(first))
 }
 
-test "that holds for every slip and answer, whichever column comes after the consent" {
+test "no slip lets a private detail change the papers, whichever column is after the consent" {
   next = each(Column.people, Column.phone, Column.help, Column.dues, Column.group, Column.remarks)
   order = starting_with([:full_name, :address, :consent, next])
   for answer in Answer.all {
@@ -103,7 +103,7 @@ test "that holds for every slip and answer, whichever column comes after the con
   }
 }
 
-test "and whichever column is beside the room's" {
+test "no slip lets a private detail change the papers, whichever column is beside the room's" {
   beside =
     each(Column.full_name, Column.people, Column.phone, Column.help, Column.group, Column.remarks)
   for first in [[Column.address, :room, beside], [Column.address, beside, :room]] {

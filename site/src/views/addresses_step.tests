@@ -55,7 +55,7 @@ test "a town that no other address names is explained, and can be taken out" {
   expect tab.texts(css(".everyone .where")).has("桜ヶ丘1-2-12")
 }
 
-test "that explanation is in Japanese too" {
+test "a town that no other address names is explained in Japanese too" {
   tab = open_with(["林,1-1-1", "大野,大阪市北区梅田3-1-1"])
   tab.click("日本語")
   go(tab, "住所")
@@ -130,7 +130,7 @@ test "each of several rows that say the same keeps its own draft as the others g
   expect [3, 4].map(line => tab.value("Address on line {line}")) == ["1-1-4", "どこか"]
 }
 
-test "nor does a draft pass to a row that Undo brings back" {
+test "a draft doesn't pass to a row that Undo brings back" {
   tab = open_with(["佐藤,どこか", "佐藤,どこか"])
   correct(tab, 2, "1-1-2")
   tab.type("Address on line 3", "1-1-3")
@@ -181,7 +181,7 @@ test "two rows with one name and one unclear address are corrected alone, and co
   expect lines_in(tab) == ["A1", "佐藤 090-0000-0001 · 090-0000-0002"]
 }
 
-test "a no on one of them holds back the other, before and after that's corrected" {
+test "a no holds back a row with the same name and unclear address, even once that's corrected" {
   tab = open_namesakes("×")
   expect lines_in(tab) == ["2", "", "3", ""]
   correct(tab, 2, "2-1-3 グリーンコート101")

@@ -66,7 +66,7 @@ test "a no or an only in a second consent column stops the whole row" {
   }
 }
 
-test "anything else in a second consent column is ignored, even a yes" {
+test "a yes, a blank or a date in a second consent column is ignored" {
   expect details_in(open_with(["{yamada},○"], headings: with_second_consent)) == [all_four]
   expect details_in(open_with(["{yamada},"], headings: with_second_consent)) == [all_four]
   expect details_in(open_with([yamada.replace("○", ",○")], headings: with_second_consent)) == [""]

@@ -45,7 +45,7 @@ test "a sheet with two groups marks where each begins, and names its block again
   expect tab.texts(css(".group-start + .block-start + tr .stop")) == ["A1", "A3", "B1"]
 }
 
-test "with the switch off, no paper names a group" {
+test "while groups aren't followed, no paper names one" {
   tab = open_grouped(three_groups.list() + ["3,岡,1丁目5番,1,,○"])
   go(tab, "Rounds")
   tab.click("Follow the groups")
@@ -148,14 +148,14 @@ fn expect_no_leaders(tab: BrowserTab) {
   expect not tab.has_text(css(".papers"), "Leader")
 }
 
-test "with the switch off, no paper has a leader or blanks for one" {
+test "while groups aren't followed, no paper has a leader or blanks for one" {
   tab = open_marked(with_two_leaders)
   go(tab, "Rounds")
   tab.click("Follow the groups")
   expect_no_leaders(tab)
 }
 
-test "nor has the sample, which marks a row but gives no groups" {
+test "the sample's papers have no leader, since it marks a row but gives no groups" {
   set_time_limit(120s)
   expect_no_leaders(open_sample())
 }

@@ -51,7 +51,7 @@ test "a column with an unknown remark has a warning, in either language, and a k
   expect tab.texts(css(".unread"))[0].ends_with("列の内容を選ぶまで、この列は読み取りません。")
 }
 
-test "such a column is printed once its role is chosen, and the warning goes" {
+test "a column with an unknown remark is printed once its role is chosen, and its warning goes" {
   tab = open_with(["林,1-1-2,090-0000-0002,○"], headings: "氏名,住所,電話（日中）,同意")
   expect tab.count(css(".unread")) == 1
   go(tab, "Print")
