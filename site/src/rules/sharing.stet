@@ -8,71 +8,6 @@ import ./unify { Placed }
 
 part proofs/sharing
 
-// An empty text in `help` is a need that has no words.
-pub data Shared { names: List<Text>, people: List<Text>, phones: List<Text>, help: List<Text> }
-
-// Whether every value is one that a row of this household gives, with consent, and no row objects.
-pub spec fn is_agreed(values: [Text], detail: Detail, household: Household) -> Bool {
-  every value in values {
-    (any entry in household.entries {
-      entry.detail(detail) == value and entry.consent.allows(detail)
-    })
-      and every entry in household.entries {
-        entry.consent is :unrecorded or entry.consent.allows(detail)
-      }
-      and every objector in household.objectors {
-        objector.consent is :unrecorded or objector.consent.allows(detail)
-      }
-  }
-}
-
-// Whether every value that a row gives with consent is there, unless some row objects.
-pub spec fn is_complete(values: [Text], detail: Detail, household: Household) -> Bool {
-  is_unopposed = (every entry in household.entries {
-    entry.consent is :unrecorded or entry.consent.allows(detail)
-  })
-    and every objector in household.objectors {
-      objector.consent is :unrecorded or objector.consent.allows(detail)
-    }
-
-  every entry in household.entries {
-    if is_unopposed and entry.consent.allows(detail) and entry.detail(detail) is some(value) {
-      values.has(value)
-    }
-  }
-}
-
-pub spec fn Shared.values(self, detail: Detail) -> [Text] {
-  match detail {
-    :name => @names
-    :people => @people
-    :phone => @phones
-    :help => @help
-  }
-}
-
-pub spec fn is_just_as_agreed(shared: Shared, household: Household) -> Bool {
-  every detail: Detail {
-    is_agreed(shared.values(detail), detail, household)
-      and is_complete(shared.values(detail), detail, household)
-      // Even a need with no words is marked on the sheet, so a row has to have asked for it.
-      and every value in shared.values(detail) {
-        not value.is_empty() or (detail is :help and household.needs_help())
-      }
-  }
-}
-
-pub fn shared_by(household: Household) -> Shared {
-  claim is_just_as_agreed(result, household)
-
-  Shared {
-    names: values_of(household, :name),
-    people: values_of(household, :people),
-    phones: values_of(household, :phone),
-    help: values_of(household, :help),
-  }
-}
-
 // What may be printed for one detail. Rows carry no dates, so where they disagree, no wins.
 pub fn values_of(household: Household, detail: Detail) -> List<Text> {
   // Each value comes from a row that itself records consent to it.
@@ -153,4 +88,69 @@ pub fn rows_holding_back(household: Household) -> List<Entry> {
   household.objectors.filter(
     objector => loses_quote or details.any(detail => objector.consent.objects_to(detail))
   )
+}
+
+// An empty text in `help` is a need that has no words.
+pub data Shared { names: List<Text>, people: List<Text>, phones: List<Text>, help: List<Text> }
+
+pub fn shared_by(household: Household) -> Shared {
+  claim is_just_as_agreed(result, household)
+
+  Shared {
+    names: values_of(household, :name),
+    people: values_of(household, :people),
+    phones: values_of(household, :phone),
+    help: values_of(household, :help),
+  }
+}
+
+pub spec fn is_just_as_agreed(shared: Shared, household: Household) -> Bool {
+  every detail: Detail {
+    is_agreed(shared.values(detail), detail, household)
+      and is_complete(shared.values(detail), detail, household)
+      // Even a need with no words is marked on the sheet, so a row has to have asked for it.
+      and every value in shared.values(detail) {
+        not value.is_empty() or (detail is :help and household.needs_help())
+      }
+  }
+}
+
+// Whether every value is one that a row of this household gives, with consent, and no row objects.
+pub spec fn is_agreed(values: [Text], detail: Detail, household: Household) -> Bool {
+  every value in values {
+    (any entry in household.entries {
+      entry.detail(detail) == value and entry.consent.allows(detail)
+    })
+      and every entry in household.entries {
+        entry.consent is :unrecorded or entry.consent.allows(detail)
+      }
+      and every objector in household.objectors {
+        objector.consent is :unrecorded or objector.consent.allows(detail)
+      }
+  }
+}
+
+// Whether every value that a row gives with consent is there, unless some row objects.
+pub spec fn is_complete(values: [Text], detail: Detail, household: Household) -> Bool {
+  is_unopposed = (every entry in household.entries {
+    entry.consent is :unrecorded or entry.consent.allows(detail)
+  })
+    and every objector in household.objectors {
+      objector.consent is :unrecorded or objector.consent.allows(detail)
+    }
+
+  every entry in household.entries {
+    if is_unopposed and entry.consent.allows(detail) and entry.detail(detail) is some(value) {
+      values.has(value)
+    }
+  }
+}
+
+pub spec fn Shared.values(self, detail: Detail) -> [Text] {
+  match detail {
+    :name => @names
+    :people => @people
+    :phone => @phones
+    :help => @help
+  }
 }
