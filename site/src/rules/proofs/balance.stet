@@ -59,6 +59,7 @@ proof fn neediest_needs_more(
     jobs_fit(rivals[line], timelines[line], limit)
   }
 
+  // The line that was found has a run over the limit.
   prove found is some(line)
     and not is_cut_within(cuts[line], timelines[line], cuts[line].size - 1, limit)
 

@@ -32,7 +32,6 @@ pub proof fn help_reaches_a_volunteer(
       prove home.place == row.place
       prove every entry in home.entries { not entry.consent.objects_to(:help) }
       prove every objector in home.objectors { not objector.consent.objects_to(:help) }
-      prove all.count(other => other == home) > 0
       prove walk.end_to_end(made.rounds).count(stop => stop.household == home) > 0
       prove any round in made.rounds {
         any stop in round { stop.household == home and stop.address == door }
@@ -167,7 +166,9 @@ proof fn leader_was_offered(leader: Leader, number: GroupNumber, home: Household
   require shared_by(home) returns _ and is_leader_for(leader, home)
   claim is_offered_as(leader, number, home, rows)
 
-  // Both come from the household's own line, which has only what was agreed.
+  // The name comes from the household's own line, which has only what was agreed.
   prove sharing.is_agreed(shared_by(home).values(:name), :name, home)
+
+  // So does the phone.
   prove sharing.is_agreed(shared_by(home).values(:phone), :phone, home)
 }

@@ -119,6 +119,8 @@ proof fn starts_with_a_stretch(
   prove identical(rival, rival[..round] + rival[round..])
 
   flat_map_join(rival[..round], rival[round..], part => part)
+
+  // Nothing that's kept whole is on both sides of this round's start.
   prove every earlier in rival[..round] {
     every later in rival[round..] { walk.are_separate(earlier, later, unit) }
   }
